@@ -1,0 +1,71 @@
+// What a pair of parents' offspring are worth.
+//
+// A plant's value is the sum of the values of its versions, two at each segment. A seedling gets
+// one version of each segment from each parent, by a separate toss of a fair coin. So its mean,
+// variance and maximum are each the sum of one share from each parent, and a parent's segments only
+// have to be read once, however many pairs it's in.
+
+// With 32-bit values, this keeps every score within 64 bits, even when it's counted in hundredths.
+pub const max_segments = 10_000_000
+
+pub type Points = Decimal(2)
+
+// The values of a parent's two versions of each segment.
+pub data Genome { left: List<i32>, right: List<i32> }
+  where left.size == right.size, left.size <= max_segments
+
+// A parent's share of its offspring's scores.
+pub data Share { twice_mean: Int, four_variances: i128, best: Int }
+
+pub simd fn Genome.share(self) -> Share {
+  claim result.best == range_list(0, @left.size).sum(s => max(@left[s], @right[s]))
+  claim result.twice_mean == range_list(0, @left.size).sum(s => Int(@left[s]) + @right[s])
+
+  var better_sum = 0, worse_sum = 0, squares_high = 0, squares_low = 0
+  for s in 0..@left.size {
+    better = Int(max(@left[s], @right[s]))
+    worse = Int(min(@left[s], @right[s]))
+    better_sum += better
+    worse_sum += worse
+
+    // A square can fill 64 bits, and no vector has wider lanes, so its halves are added separately.
+    gap = u64(u32(better - worse))
+    squares_high += Int((gap * gap) >> 32)
+    squares_low += Int((gap * gap) & 0xffff_ffff)
+  }
+
+  Share {
+    twice_mean: better_sum + worse_sum,
+    four_variances: i128(squares_high) * (1 << 32) + squares_low,
+    best: better_sum,
+  }
+}
+
+// The mean value of the pair's seedlings.
+pub fn expected(a: Share, b: Share) -> Points { Points.units(50 * (a.twice_mean + b.twice_mean)) }
+
+// The standard deviation of the pair's seedlings, to the nearest hundredth.
+pub fn spread(a: Share, b: Share) -> Points {
+  hundredths = 50.0 * F64(a.four_variances + b.four_variances).sqrt()
+  Points.units(hundredths.round().to_int() else panic("max_segments keeps a spread small"))
+}
+
+// The value of the best seedling that the pair could have.
+pub fn best(a: Share, b: Share) -> Int { a.best + b.best }
+
+// The plain calculation: at each segment, try all four ways to inherit it, and keep the best.
+spec fn plain_best(a: Genome, b: Genome, segment_count: Int) -> Int {
+  require 0 <= segment_count <= a.left.size, a.left.size == b.left.size
+
+  range_list(0, segment_count).sum(
+    s => max(
+      max(Int(a.left[s]) + b.left[s], Int(a.left[s]) + b.right[s]),
+      max(Int(a.right[s]) + b.left[s], Int(a.right[s]) + b.right[s]),
+    )
+  )
+}
+
+pub proof fn best_matches_the_plain_calculation(a: Genome, b: Genome) {
+  require a.left.size == b.left.size
+  claim best(a.share(), b.share()) == plain_best(a, b, a.left.size)
+}
