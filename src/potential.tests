@@ -1,0 +1,45 @@
+import random
+
+fn by_hand(a: Genome, b: Genome) -> Int {
+  var total = 0
+  for s in 0..a.left.size {
+    versions = [a.left[s], a.right[s], b.left[s], b.right[s]]
+    total += 2 * Int(versions.max() else panic("there are four"))
+  }
+
+  total
+}
+
+fn expect_all_pairs_match(genomes: [Genome]) {
+  expect of_all_pairs(genomes) == List.filled_by(genomes.size, later => {
+    genomes[..later].map(earlier => by_hand(genomes[later], earlier))
+  })
+}
+
+// Every value is from `low` to `low + width`, and most are at one end or the other.
+fn random_genomes(seed: u64, count: Size, segments: Size, low: Int, width: Int) -> List<Genome> {
+  var rng = random.new(seed)
+  List.filled_by(count, _ => {
+    values = List.filled_by(2 * segments, _ => {
+      i32(low + [0, width, rng.below(width + 1)][rng.below(3)])
+    })
+
+    Genome { left: values[..segments], right: values[segments..] }
+  })
+}
+
+test "parents that are strong in different places have more potential" {
+  early = Genome { left: [5, 0], right: [1, 0] }
+  late = Genome { left: [0, 1], right: [0, 5] }
+  expect of_pair(early, late) == 20
+  expect of_all_pairs([early, late, early]) == [[], [20], [10, 20]]
+}
+
+test "every pair matches the calculation by hand" (seed: u64, count: u8, segments: u8, bits: u8) {
+  width = (1 << (bits % 33)) - 1
+  expect_all_pairs_match(random_genomes(seed, count % 70, segments % 20, -(width + 1) / 2, width))
+}
+
+test "bands that are empty, partly filled and full" {
+  expect_all_pairs_match(random_genomes(1, each(0, 1, 2, 31, 32, 33, 64, 65), 9, -50, 100))
+}
