@@ -2,17 +2,23 @@
 // copies of the best of the four versions at every segment. Unlike the other scores, it rewards
 // parents for being strong in different places, so it takes a pass over the segments for each pair.
 import parallel
+import ./panels { Panels, panel_size }
 import ./scores { Genome, max_segments }
-
-// The parents are taken in bands, so that a partner is fetched from memory once for a whole band.
-const band_size = 32
 
 // Returns a triangle, in which result[later][earlier] is the potential of those two parents.
 pub fn of_all_pairs(genomes: [Genome]) -> List<List<Int>> {
   require genomes.all(genome => genome.left.size == genomes[0].left.size)
+  tested claim result.size == genomes.size
+  tested claim every later, row in result {
+    row == genomes[..later].map(earlier => plain_potential(genomes[later], earlier))
+  }
 
   tops = parallel.map(genomes, genome => better_values(genome))
-  bands = parallel.filled_by(tops.size.ceil_div(band_size), band => wide_band(tops, band))
+  narrow = Panels.of(tops)
+  bands = parallel.filled_by(tops.size.ceil_div(panel_size), band => {
+    if narrow is some(panels) { panels.potentials(band) } else { wide_band(tops, band) }
+  })
+
   var triangle = List<List<Int>>()
   for band in take bands { triangle.append(band) }
   triangle
@@ -32,10 +38,11 @@ spec fn plain_potential(a: Genome, b: Genome) -> Int {
     .sum(s => 2 * Int(max(max(a.left[s], a.right[s]), max(b.left[s], b.right[s]))))
 }
 
-// Returns one band's rows of the triangle.
+// Returns the same rows as `Panels.potentials`, for values of any size, but more slowly. A partner
+// is fetched from memory once for the whole band.
 fn wide_band(tops: [List<i32>], band: Size) -> List<List<Int>> {
-  start = band * band_size
-  end = min(start + band_size, tops.size)
+  start = band * panel_size
+  end = min(start + panel_size, tops.size)
   var rows = List.filled_by(end - start, row => List.filled(start + row, 0))
   for earlier in 0..end {
     for later in max(start, earlier + 1)..end {

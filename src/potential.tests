@@ -43,3 +43,8 @@ test "every pair matches the calculation by hand" (seed: u64, count: u8, segment
 test "bands that are empty, partly filled and full" {
   expect_all_pairs_match(random_genomes(1, each(0, 1, 2, 31, 32, 33, 64, 65), 9, -50, 100))
 }
+
+test "values at the edge of what narrow lanes and their runs can hold" {
+  width = each(21_845, 21_846, 32_767, 32_768, 65_535, 65_536)
+  expect_all_pairs_match(random_genomes(2, each(5, 35), 7, i32.min_value(), width))
+}
