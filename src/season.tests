@@ -1,0 +1,33 @@
+fn flowering(first_flower: Day, last_flower: Day, pollen_days: Size) -> Parent {
+  Parent { name: "", first_flower, last_flower, blooms: 1, pollen_days }
+}
+
+fn season_of(a: Parent, b: Parent) -> Season { Season { parents: [a, b], incompatible: Set() } }
+
+test "parents that flower together are crossed with fresh pollen, on the first day that they can be" {
+  expect season_of(flowering(10, 20, 0), flowering(15, 30, 0)).arrange(0, 1)
+    == :possible(Cross { seed: 1, donor: 0, collect_on: 15, pollinate_on: 15 })
+}
+
+test "an early parent's pollen is collected on its last day, and keeps until its life is up" {
+  late = flowering(27, 30, 99)
+  expect season_of(late, flowering(10, 20, 7)).arrange(0, 1)
+    == :possible(Cross { seed: 0, donor: 1, collect_on: 20, pollinate_on: 27 })
+  expect season_of(late, flowering(10, 20, 6)).arrange(0, 1) == :pollen_expires
+}
+
+test "of two parents that open on the same day, the one that's named first bears the seed" {
+  expect season_of(flowering(10, 10, 0), flowering(10, 12, 0)).arrange(0, 1)
+    == :possible(Cross { seed: 0, donor: 1, collect_on: 10, pollinate_on: 10 })
+}
+
+test "a mark rules out both directions" {
+  var season = season_of(flowering(10, 20, 0), flowering(10, 20, 0))
+  season.incompatible.add((1, 0))
+  expect season.arrange(0, 1) == :incompatible and season.arrange(1, 0) == :incompatible
+}
+
+test "dates at the ends of the calendar" {
+  season = season_of(flowering(-719_528, -719_528, 1 << 56), flowering(2_932_896, 2_932_896, 0))
+  expect season.arrange(0, 1) is :possible(Cross { seed: 1, .. })
+}
