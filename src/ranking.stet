@@ -1,0 +1,64 @@
+// Scores every pair of parents, and puts the pairs in order of merit.
+import parallel
+import ./potential
+import ./scores { Genome, Points, Share }
+import ./season { ParentIndex }
+
+pub data Scores { expected: Points, spread: Points, best: Int, potential: Int }
+
+pub type Criterion = potential | best | upside | expected
+
+// `first` comes before `second` in the list of parents. A merit is only for comparing with others.
+pub data Pair { first: ParentIndex, second: ParentIndex, merit: Int } where first < second
+
+pub type Ranking {
+  pub readonly pairs: List<Pair>,  // Every pair, once, with the best first.
+  shares: List<Share>,
+  potentials: List<List<Int>>,
+}
+
+// A tie goes to the higher expected value, and then to the parents that are listed first.
+pub fn Ranking.of(genomes: [Genome], criterion: Criterion) -> Ranking {
+  shares = parallel.map(genomes, genome => genome.share())
+  potentials = potential.of_all_pairs(genomes)
+
+  var pairs = List<Pair>()
+  pairs.reserve(genomes.size * (genomes.size - 1) / 2)
+  for first, a in shares {
+    for second in first + 1..shares.size {
+      merit = merit_of(criterion, a, shares[second], potentials[second][first])
+      pairs.push(Pair { first: u32(first), second: u32(second), merit })
+    }
+  }
+
+  // The sort is stable, so a complete tie keeps the order of the loops above.
+  parallel.sort_with(edit pairs, (a, b) => {
+    if a.merit != b.merit { return a.merit > b.merit }
+    scores.expected(shares[a.first], shares[a.second])
+      > scores.expected(shares[b.first], shares[b.second])
+  })
+
+  Ranking { pairs, shares, potentials }
+}
+
+pub fn Ranking.scores(self, pair: Pair) -> Scores {
+  Scores.of(@shares[pair.first], @shares[pair.second], @potentials[pair.second][pair.first])
+}
+
+pub fn Scores.of(a: Share, b: Share, potential: Int) -> Scores {
+  Scores {
+    expected: scores.expected(a, b),
+    spread: scores.spread(a, b),
+    best: scores.best(a, b),
+    potential,
+  }
+}
+
+fn merit_of(criterion: Criterion, a: Share, b: Share, potential: Int) -> Int {
+  match criterion {
+    :potential => potential
+    :best => scores.best(a, b)
+    :upside => (scores.expected(a, b) + scores.spread(a, b) * 2).units
+    :expected => scores.expected(a, b).units
+  }
+}
