@@ -1,0 +1,34 @@
+import ./season { Day, Parent }
+
+fn parent(blooms: Size, first_flower: Day = 0) -> Parent {
+  Parent { name: "", first_flower, last_flower: first_flower + 5, blooms, pollen_days: 3 }
+}
+
+const ranked: List<Pair> = [
+  Pair { first: 0, second: 1, merit: 9 },
+  Pair { first: 0, second: 2, merit: 8 },
+  Pair { first: 1, second: 2, merit: 7 },
+]
+
+fn ranks(parents: [Parent], incompatible: [(u32, u32)] = [], limit: Size? = none) -> List<Size> {
+  season = Season { parents, incompatible: Set.of(incompatible) }
+  choose(season, ranked, limit).map(choice => choice.rank)
+}
+
+test "a cross takes a bloom from each parent, and the best pairs get them first" {
+  expect ranks([parent(2), parent(2), parent(2)]) == [0, 1, 2]
+  expect ranks([parent(1), parent(2), parent(2)]) == [0, 2]
+  expect ranks([parent(2), parent(1), parent(2)]) == [0, 1]
+  expect ranks([parent(0), parent(9), parent(9)]) == [2]
+}
+
+test "a pair that can't be crossed leaves its blooms for the next" {
+  expect ranks([parent(1), parent(1), parent(1)], incompatible: [(1, 0)]) == [1]
+  expect ranks([parent(1), parent(1, first_flower: 9), parent(1)]) == [1]
+}
+
+test "the limit counts crosses, and not pairs that were passed over" {
+  parents = [parent(9), parent(9), parent(9)]
+  expect ranks(parents, incompatible: [(0, 1)], limit: 1) == [1]
+  expect ranks(parents, limit: 0).is_empty()
+}
