@@ -1,0 +1,53 @@
+const header = "parent,first_flower,last_flower,blooms,pollen_days\n"
+const two_parents = header + "Ada,1970-01-02,1970-01-05,3,7\nBo,1970-01-04,1970-01-04,0,0\n"
+const no_marks = "parent,partner\n"
+
+fn mistake_in(parents: Str, incompatible: Str = no_marks) -> Text {
+  _ = read(parents, incompatible) catch mistake { return mistake.describe() }
+  "none"
+}
+
+test "parents and marks are read" {
+  season = read(two_parents, "parent,partner\nBo,Ada\nBo,Ada\n")
+  expect season.parents == [
+    Parent { name: "Ada", first_flower: 1, last_flower: 4, blooms: 3, pollen_days: 7 },
+    Parent { name: "Bo", first_flower: 3, last_flower: 3, blooms: 0, pollen_days: 0 },
+  ]
+  expect season.incompatible.keys() == [(1, 0)]
+}
+
+test "a spreadsheet's habits make no difference" {
+  exported = "\u{feff}blooms, parent ,note,pollen_days,last_flower,first_flower\r\n"
+    + "3, Ada ,\"red, tall\",7,1970-01-05,1970-01-02\r\n,,,,,\r\n\r\n"
+    + "0,Bo,,0,1970-01-04,1970-01-04"
+  expect read(exported, no_marks) == read(two_parents, no_marks)
+}
+
+test "a mistake in a parent is reported with its line" {
+  (row, message) = each(
+    ("Ada,2027-04-01,2027-04-02,1,1", `"Ada" is listed twice`),
+    (
+      ",2027-04-01,2027-04-02,1,1",
+      `parent is "", but should be a name, with no control characters`,
+    ),
+    ("Cy,2027-04-02,2027-04-01,1,1", "last_flower is before first_flower"),
+    (
+      "Cy,2027-02-29,2027-04-01,1,1",
+      `first_flower is "2027-02-29", but should be a date, like 2027-04-15`,
+    ),
+    ("Cy,2027-04-01,2027-04-02,-1,1", `blooms is "-1", but should be a count, of 0 or more`),
+    ("Cy,2027-04-01,2027-04-02,1,", `pollen_days is "", but should be a count, of 0 or more`),
+    ("Cy,2027-04-01", "a row has a different number of cells than the header"),
+  )
+
+  expect mistake_in(two_parents + row) == "parents.csv, line 4: {message}"
+}
+
+test "a mark that can't be understood is never dropped" {
+  expect mistake_in(two_parents, "parent,partner\nAda,bo\n")
+    == `incompatible.csv, line 2: "bo" isn't in parents.csv`
+  expect mistake_in(two_parents, "parent,partner\nAda,Ada\n")
+    == "incompatible.csv, line 2: the parent and its partner are the same"
+  expect mistake_in(two_parents, each("Ada,Bo\n", ""))
+    == `incompatible.csv: the header has no column "parent"`
+}

@@ -1,0 +1,81 @@
+// Reads one of the breeder's CSV files, and says where each mistake is.
+import csv
+import time
+
+// `line` is none if the mistake is in the file as a whole.
+pub data Mistake { file: Text, line: Size?, message: Text }
+
+pub fn Mistake.describe(self) -> Text {
+  if @line is some(line) { "{@file}, line {line}: {@message}" } else { "{@file}: {@message}" }
+}
+
+pub type Sheet { file: Text, reader: csv.Reader }
+
+// The header has to have the `required` columns, in any order, and may have others.
+pub fn Sheet.open(file: Str, text: Str, required: [Str]) -> Sheet {
+  var reader = csv.named_reader(text, ',') catch e { fail malformed(file, e) }
+  reader.rename_columns(name => name.trim()) catch e { fail malformed(file, e) }
+  if required.first_where(column => not reader.names.has(column)) is some(missing) {
+    fail Mistake { file, line: none, message: "the header has no column \"{missing}\"" }
+  }
+
+  Sheet { file, reader }
+}
+
+// Returns the position and name of each column that isn't one of `known`.
+pub fn Sheet.other_columns(self, known: [Str]) -> List<(Size, Text)> {
+  var columns = List<(Size, Text)>()
+  for position, name in @reader.names {
+    if name.is_empty() { fail @mistake("column {position + 1} has no name") }
+    if not known.has(name) { columns.push((position, name)) }
+  }
+
+  columns
+}
+
+// Moves to the next row. It passes over rows of empty cells, which spreadsheets often leave.
+pub fn Sheet.next(edit self) -> Bool {
+  loop {
+    has_row = @reader.next() catch e { fail malformed(@file, e) }
+    if not has_row { return false }
+    if @reader.row.any(cell => not cell.is_blank()) { return true }
+  }
+}
+
+pub fn Sheet.cell_at(self, position: Size) -> Str { @reader.row[position].trim() }
+
+pub fn Sheet.cell(self, column: Str) -> Str {
+  (@reader.get(column) else panic("the column was found in the header")).trim()
+}
+
+pub fn Sheet.name(self, column: Str) -> Str {
+  name = @cell(column)
+  if name.is_empty() or name.chars.any(char => char.is_unsafe_to_print()) {
+    fail @wrong_cell(column, "a name, with no control characters")
+  }
+
+  name
+}
+
+pub fn Sheet.count(self, column: Str) -> Size {
+  if @cell(column).to_int() is some(number) and Size.of(number) is some(count) { return count }
+  fail @wrong_cell(column, "a count, of 0 or more")
+}
+
+pub fn Sheet.day(self, column: Str) -> time.DayNumber {
+  date = time.Date.parse(@cell(column)) else fail @wrong_cell(column, "a date, like 2027-04-15")
+  date.day_number()
+}
+
+pub fn Sheet.wrong_cell(self, column: Str, wanted: Str) -> Mistake {
+  @mistake("{column} is \"{@cell(column)}\", but should be {wanted}")
+}
+
+// A mistake in the current row.
+pub fn Sheet.mistake(self, message: Str) -> Mistake {
+  Mistake { file: @file, line: @reader.line, message }
+}
+
+fn malformed(file: Str, error: csv.ParseError) -> Mistake {
+  Mistake { file, line: error.line, message: "{error.kind.message()}" }
+}
