@@ -1,0 +1,60 @@
+// Reads the estimated effects, and gives each version of each segment one value.
+import ./scores { max_segments }
+import ./sheet { Mistake, Sheet }
+
+pub const effects_file = "effects.csv"
+
+const whole_number = "a whole number from -2147483648 to 2147483647"
+
+// The value of each version, by its name.
+pub type Versions = Map<Text, i32>
+
+// The versions of each segment, by its name.
+pub type Effects = Map<Text, Versions>
+
+// How much a trait counts, by its name. One that isn't listed has a weight of 1.
+pub type Weights = Map<Text, i32>
+
+// A version's value is the sum of its effects on the traits, each times that trait's weight.
+pub fn read(text: Str, weights: Weights) -> Effects {
+  var sheet = Sheet.open(effects_file, text, ["segment", "version"])
+  traits = sheet.other_columns(["segment", "version"]).map(((_, name)) => name)
+  if traits.is_empty() { fail in_file("the header has no column for a trait") }
+  for name, _ in weights {
+    if not traits.has(name) {
+      fail in_file("--weight names \"{name}\", which isn't a trait")
+    }
+  }
+
+  var effects: Effects = Map()
+  while sheet.next() {
+    segment = sheet.name("segment")
+    version = sheet.name("version")
+    if version.has('/') { fail sheet.wrong_cell("version", "a name with no slash") }
+
+    edit versions = effects.get_or_insert(segment, Map())
+    if versions.has(version) {
+      fail sheet.mistake("version {version} of {segment} is listed twice")
+    }
+
+    versions[version] = read_value(sheet, traits, weights)
+    if effects.size > max_segments { fail sheet.mistake("there are over {max_segments} segments") }
+  }
+
+  if effects.is_empty() { fail in_file("there are no segments") }
+  effects
+}
+
+fn read_value(sheet: Sheet, traits: [Text], weights: Weights) -> i32 {
+  var total: i128 = 0
+  for name in traits {
+    effect = parse_i32(sheet.cell(name)) else fail sheet.wrong_cell(name, whole_number)
+    total += i128(effect) * (weights.get(name) else 1)
+  }
+
+  i32.of(total) else fail sheet.mistake("the effects come to {total}, which isn't {whole_number}")
+}
+
+fn parse_i32(text: Str) -> i32? { i32.of(try text.to_int()) }
+
+fn in_file(message: Str) -> Mistake { Mistake { file: effects_file, line: none, message } }
