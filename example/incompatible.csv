@@ -1,0 +1,2 @@
+parent,partner
+Red Lantern,Ivory Bell
