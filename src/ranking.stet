@@ -20,6 +20,8 @@ pub type Ranking {
 // A tie goes to the higher expected value, and then to the parents that are listed first.
 pub fn Ranking.of(genomes: [Genome], criterion: Criterion) -> Ranking {
   shares = parallel.map(genomes, genome => genome.share())
+
+  // allow(slow-guard): it compares the genomes' sizes once in a run.
   potentials = potential.of_all_pairs(genomes)
 
   var pairs = List<Pair>()
