@@ -1,4 +1,5 @@
 // These tests run the real main on a simulated machine.
+import random
 import server/scenarios { CommandResult, read_file, run_command, write_file }
 
 const example = embed "../example/"
@@ -172,5 +173,134 @@ test "explain needs two of the season's parents" with scenarios {
       == failure(2, `"Nobody" isn't in parents.csv`)
     expect run_command(`explain . "Late Gold" "Late Gold"`)
       == failure(2, "name two different parents")
+  })
+}
+
+test "a damaged file is either read or refused with one line" (
+  file: u8,
+  position: u16,
+  new_byte: u8?,
+) with scenarios {
+  (name, original) = example[file % example.size]
+  var damaged = copy original
+  at = Int(position) % damaged.size
+  if new_byte is some(byte) { damaged[at] = byte } else { damaged.truncate(at) }
+
+  with_example(() => {
+    write_file(name, damaged)
+    outcome = run_command("plan .")
+    if outcome.exit_code == 0 {
+      expect outcome.stderr == "" and outcome.stdout.contains("from 10 pairs")
+    } else {
+      expect outcome.exit_code == if damaged.utf8() is none { 2 } else { 1 }
+      expect outcome.stdout == "" and outcome.stderr.lines().size == 1
+    }
+  })
+}
+
+// The rest is a slow model of the whole plan, which calls none of the program's code.
+
+// Its days are in April, and it has two segments. A version is named after its value.
+data Tulip { name: Text, opens: Int, closes: Int, blooms: Int, keeps: Int, versions: [Int; 4] }
+
+fn april(day: Int) -> Text { "2027-04-{day.zero_pad(2)}" }
+
+fn write_season(tulips: [Tulip], marks: [(Int, Int)]) {
+  var parents = "parent,first_flower,last_flower,blooms,pollen_days\n", genotypes = "parent,x,y\n"
+  for t in tulips {
+    parents += "{t.name},{april(t.opens)},{april(t.closes)},{t.blooms},{t.keeps}\n"
+    genotypes += "{t.name},{t.versions[0]}/{t.versions[1]},{t.versions[2]}/{t.versions[3]}\n"
+  }
+
+  var effects_text = "segment,version,color\n", incompatible = "parent,partner\n"
+  for value in -3..=3 { effects_text += "x,{value},{value}\ny,{value},{value}\n" }
+  for (a, b) in marks { incompatible += "{tulips[a].name},{tulips[b].name}\n" }
+
+  write_file("parents.csv", parents)
+  write_file("genotypes.csv", genotypes)
+  write_file("effects.csv", effects_text)
+  write_file("incompatible.csv", incompatible)
+}
+
+// Tries every pair of days in both directions. It prefers the freshest pollen, then the earliest
+// day, then the seed parent that opens later, and then the one that's listed first.
+fn model_dates(a: Tulip, b: Tulip) -> (Text, Text, Int, Int)? {
+  var ways = List<(Int, Int, Int, Text, Text)>()
+  for (seed, donor) in [(a, b), (b, a)] {
+    for collect in donor.opens..=donor.closes {
+      for use in seed.opens..=seed.closes {
+        if collect <= use and use - collect <= donor.keeps {
+          ways.push((use - collect, use, -seed.opens, seed.name, donor.name))
+        }
+      }
+    }
+  }
+
+  (stored, use, _, seed, donor) = try ways.min()
+  (seed, donor, use - stored, use)
+}
+
+// Returns each cross as "seed donor collect use best", and ranks by the best of all 16 seedlings.
+fn model_plan(tulips: [Tulip], marks: [(Int, Int)]) -> List<Text> {
+  var pairs = List<(Int, Int, Int, Int)>()
+  for second, b in tulips {
+    for first, a in tulips[..second] {
+      seedlings = List.filled_by(16, tosses => {
+        from_a = a.versions[tosses % 2] + a.versions[2 + tosses / 2 % 2]
+        from_a + b.versions[tosses / 4 % 2] + b.versions[2 + tosses / 8]
+      })
+
+      pairs.push((-(seedlings.max() else panic("there are 16")), -seedlings.sum(), first, second))
+    }
+  }
+
+  var crosses = List<Text>(), used = List<Int>()
+  for (minus_best, _, a, b) in pairs.sorted() {
+    if marks.has((a, b)) or marks.has((b, a)) { continue }
+    if [a, b].any(t => used.count(other => other == t) >= tulips[t].blooms) { continue }
+    (seed, donor, collect, use) = model_dates(tulips[a], tulips[b]) else continue
+    used.extend([a, b])
+    crosses.push("{seed} {donor} {april(collect)} {april(use)} {-minus_best}")
+  }
+
+  crosses
+}
+
+// Joins the crossing list to the pollen calendar, in the model's form.
+fn printed_plan(output: Str) -> List<Text> {
+  sections = output.split_text("\n\n").list()
+  if sections.size == 1 { return [] }
+
+  calendar = sections[2].lines()[1..].map(line => line.words().list())
+  sections[1].lines()[1..].map(line => {
+    cross = line.words().list()
+    pollen = calendar.first_where(row => row[2] == cross[0]) else panic("a cross has no pollen")
+    expect pollen[1] == cross[2] and pollen[3] == cross[3]
+    "{cross[1]} {cross[2]} {pollen[0]} {cross[3]} {cross[6]}"
+  })
+}
+
+test "the printed plan matches the model" (seed: u64) with scenarios {
+  var rng = random.new(seed)
+  tulips = List.filled_by(2 + rng.below(7), index => {
+    opens = 1 + rng.below(12)
+    Tulip {
+      name: "T{index}",
+      opens,
+      closes: opens + rng.below(4),
+      blooms: rng.below(4),
+      keeps: rng.below(6),
+      versions: [rng.below(7) - 3, rng.below(7) - 3, rng.below(7) - 3, rng.below(7) - 3],
+    }
+  })
+
+  marks = List
+    .filled_by(rng.below(6), _ => (rng.below(tulips.size), rng.below(tulips.size)))
+    .filter(((a, b)) => a != b)
+  with_example(() => {
+    write_season(tulips, marks)
+    outcome = run_command("plan . --rank-by best")
+    expect outcome.exit_code == 0
+    expect printed_plan(outcome.stdout) == model_plan(tulips, marks)
   })
 }
