@@ -21,6 +21,12 @@ expect_text() {
 example=$(dirname "$0")/../example
 cp -R "$example" season
 
+expect_exit 0 "$PROGRAM" plan season
+expect_text out '3 crosses from 10 pairs'
+
+expect_exit 0 "$PROGRAM" explain season 'Ivory Bell' 'Late Gold'
+expect_text out 'Collect pollen from Ivory Bell on 2027-04-22'
+
 expect_exit 0 "$PROGRAM" pairs season
 expect_text out '1,Night Velvet,Late Gold,47.00,10.44,64,116,possible'
 
