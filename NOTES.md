@@ -19,4 +19,26 @@
    flower on the day that I need it.
 4. The score of the best possible offspring is exactly what I'd get by hand, segment by segment.
 5. A pair that I could have crossed is only left out in favor of pairs that rank above it.
-6. A mistake in my files is reported, and never quietly changes the plan.
+6. An entry in my files that can't be understood is reported, and never skipped or guessed at.
+
+## Other rules
+- Pairs that tie are ordered by expected value, and then by their parents' order in parents.csv.
+- A pair is crossed at most once, and a parent is never crossed with itself.
+- The parent that opens later bears the seed, and is pollinated on its first day. If both open on
+  the same day, it's the one that's listed first. Pollen is collected as late as it can be.
+- Both flowering dates are inclusive. Pollen with a life of 7 days can be used on the 7th day after
+  it's collected, and with 0, only on the same day.
+- A plan names each parent's five largest complementary segments, and counts the rest.
+- A season with no possible cross has an empty plan, which isn't an error.
+- In `pairs`, the status is `incompatible`, `pollen expires`, `no blooms` or `possible`, whichever
+  applies first. It doesn't say whether the plan has the pair. A name that a spreadsheet would run as
+  a formula gets a ' before it.
+- Names are matched exactly, apart from spaces around them. They can't have control characters, and
+  a version's can't have a slash.
+- Columns and rows may be in any order, and empty rows are passed over. Extra columns are ignored in
+  parents.csv and incompatible.csv.
+- The files have to agree: every parent has one genotype row, every segment has one column, and no
+  version is missing or unknown. To rest a parent for a season, give it 0 blooms.
+- Marking a parent incompatible with itself is refused, as a likely slip for another pair.
+- An effect, a weight and a version's value each have to fit in 32 bits, and there can be up to
+  10,000,000 segments. That keeps the scores within 64 bits.
