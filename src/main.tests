@@ -1,6 +1,8 @@
 // These tests run the real main on a simulated machine.
 import random
 import server/scenarios { CommandResult, read_file, run_command, write_file }
+import ./plain
+import ./samples { Sample }
 
 const example = embed "../example/"
 
@@ -195,6 +197,34 @@ test "a damaged file is either read or refused with one line" (
       expect outcome.exit_code == if damaged.utf8() is none { 2 } else { 1 }
       expect outcome.stdout == "" and outcome.stderr.lines().size == 1
     }
+  })
+}
+
+fn with_sample(sample: Sample, scene: fn()) {
+  with_example(() => {
+    write_file("parents.csv", sample.parents_csv())
+    write_file("genotypes.csv", sample.genotypes_csv())
+    write_file("effects.csv", sample.effects_csv())
+    write_file("incompatible.csv", sample.incompatible_csv())
+    scene()
+  })
+}
+
+test "plan prints what the plain version does" (seed: u64, criterion: Criterion, limit: u8?)
+    with scenarios {
+  sample = Sample.of(seed, samples.any_shape(seed, 40))
+  option = if limit is some(most) { "--crosses {most}" } else { "" }
+  with_sample(sample, () => {
+    expect run_command("plan . --rank-by {criterion.name} {option}")
+      == CommandResult { stdout: plain.plan_output(sample, criterion, limit.map(n => Size(n))) }
+  })
+}
+
+test "pairs prints what the plain version does" (seed: u64, criterion: Criterion) with scenarios {
+  sample = Sample.of(seed, samples.any_shape(seed, 20))
+  with_sample(sample, () => {
+    expect run_command("pairs . --rank-by {criterion.name}")
+      == CommandResult { stdout: plain.pairs_output(sample, criterion) }
   })
 }
 

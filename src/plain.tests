@@ -1,0 +1,156 @@
+// The plain way to work out and print everything, which the tests compare the fast code with. It
+// scores each pair a segment at a time, sorts all the pairs, and leaves formatting to libraries.
+import csv
+import time
+import unicode
+import ./plan { Choice }
+import ./ranking { Criterion, Pair, Scores }
+import ./samples { Sample }
+import ./scores { Genome }
+
+pub fn potential(a: Genome, b: Genome) -> Int {
+  var total = 0
+  for s in 0..a.left.size {
+    total += 2 * Int(max(max(a.left[s], a.right[s]), max(b.left[s], b.right[s])))
+  }
+
+  total
+}
+
+pub fn merit(pair: Scores, criterion: Criterion) -> Int {
+  match criterion {
+    :potential => pair.potential
+    :best => pair.best
+    :upside => pair.expected.units + 2 * pair.spread.units
+    :expected => pair.expected.units
+  }
+}
+
+fn scores_of(sample: Sample, first: Int, second: Int) -> Scores {
+  (a, b) = (sample.genome(first), sample.genome(second))
+  Scores.of(a.share(), b.share(), potential(a, b))
+}
+
+// Every pair, with the best first.
+pub fn ranking(sample: Sample, criterion: Criterion) -> List<Pair> {
+  genomes = List.filled_by(sample.picks.size, parent => sample.genome(parent))
+  shares = genomes.map(genome => genome.share())
+  var keys = List<(Int, Int, Int, Int)>()
+  for second, b in genomes {
+    for first, a in genomes[..second] {
+      pair = Scores.of(shares[first], shares[second], potential(a, b))
+      keys.push((-merit(pair, criterion), -pair.expected.units, first, second))
+    }
+  }
+
+  keys.sorted().map(key => Pair { first: u32(key.2), second: u32(key.3), merit: -key.0 })
+}
+
+pub fn pairs_output(sample: Sample, criterion: Criterion) -> Text {
+  var writer = csv.Writer.for_people(',', line_ending: :lf)
+  for rank, pair in ranking(sample, criterion) {
+    (a, b) = (sample.season.parents[pair.first], sample.season.parents[pair.second])
+    Scores { expected, spread, best, potential: most } = scores_of(sample, pair.first, pair.second)
+    status = match sample.season.arrange(pair.first, pair.second) {
+      :incompatible => "incompatible"
+      :pollen_expires => "pollen expires"
+      :possible(_) => if a.blooms > 0 and b.blooms > 0 { "possible" } else { "no blooms" }
+    }
+
+    cells: List<Text> = [
+      "{rank + 1}",
+      a.name,
+      b.name,
+      "{expected}",
+      "{spread}",
+      "{best}",
+      "{most}",
+      status,
+    ]
+    for cell in cells { writer.write_cell(cell) }
+    writer.end_row()
+  }
+
+  "rank,parent,partner,expected,spread,best,potential,status\n{writer.take_text()}"
+}
+
+pub fn plan_output(sample: Sample, criterion: Criterion, limit: Size?) -> Text {
+  ranked = ranking(sample, criterion)
+  choices = plan.choose(sample.season, ranked, limit)
+  headline = "{choices.size.with_noun("cross", "crosses")} from "
+    + "{ranked.size.with_noun("pair", "pairs")}, ranked by {criterion.name}\n"
+  if choices.is_empty() { return headline }
+  "{headline}\n{crossing_list(sample, choices)}\n{pollen_calendar(sample, choices)}\n"
+    + complements(sample, choices)
+}
+
+fn crossing_list(sample: Sample, choices: [Choice]) -> Text {
+  heading = "Cross,Seed parent,Pollen parent,Pollinate,Expected,Spread,Best,Potential"
+  var rows: List<List<Text>> = [heading.split(',').map(cell => Text(cell))]
+  for index, Choice { cross, .. } in choices {
+    pair = scores_of(sample, cross.seed, cross.donor)
+    rows.push([
+      "{index + 1}",
+      sample.season.parents[cross.seed].name,
+      sample.season.parents[cross.donor].name,
+      "{time.Date.from_day_number(cross.pollinate_on)}",
+      "{pair.expected}",
+      "{pair.spread}",
+      "{pair.best}",
+      "{pair.potential}",
+    ])
+  }
+
+  unicode.format_table(rows, [:right, :left, :left, :left, :right, :right, :right, :right])
+}
+
+fn pollen_calendar(sample: Sample, choices: [Choice]) -> Text {
+  var rows: List<List<Text>> = [["Collect", "Pollen parent", "Cross", "Use", "Storage"]]
+  for (_, index) in List.filled_by(choices.size, i => (choices[i].cross.collect_on, i)).sorted() {
+    cross = choices[index].cross
+    donor = sample.season.parents[cross.donor]
+    days = cross.pollinate_on - cross.collect_on
+    rows.push([
+      "{time.Date.from_day_number(cross.collect_on)}",
+      donor.name,
+      "{index + 1}",
+      "{time.Date.from_day_number(cross.pollinate_on)}",
+      if days == 0 { "fresh" } else { "{days} of {donor.pollen_days.with_noun("day", "days")}" },
+    ])
+  }
+
+  unicode.format_table(rows, [:left, :left, :right])
+}
+
+fn complements(sample: Sample, choices: [Choice]) -> Text {
+  var text = "Complementary segments\n"
+  for index, Choice { cross, .. } in choices {
+    parents = sample.season.parents
+    text += "{index + 1}. {parents[cross.seed].name} x {parents[cross.donor].name}\n"
+    text += "   {advantages(sample, cross.seed, cross.donor)}\n"
+    text += "   {advantages(sample, cross.donor, cross.seed)}\n"
+  }
+
+  text
+}
+
+fn advantages(sample: Sample, parent: Int, partner: Int) -> Text {
+  (own, other) = (sample.genome(parent), sample.genome(partner))
+  var found = List<(Int, Text)>()
+  for s, segment in sample.segments {
+    (left, right) = sample.picks[parent][s]
+    version = segment.versions[if own.left[s] >= own.right[s] { left } else { right }]
+    margin = Int(version.value) - max(other.left[s], other.right[s])
+    if margin > 0 {
+      found.push((margin, "{segment.name} ({version.name}) +{margin}"))
+    }
+  }
+
+  name = sample.season.parents[parent].name
+  if found.is_empty() { return "{name} is better at no segment" }
+  found.sort_by(((margin, _)) => -margin)
+  var parts = found.first_items(5).map(((_, part)) => part)
+  if found.size > 5 { parts.push("and {found.size - 5} more") }
+  "{name} is better by {found.sum(((margin, _)) => margin)} at "
+    + "{found.size.with_noun("segment", "segments")}: {parts.join(", ")}"
+}

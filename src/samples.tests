@@ -1,0 +1,151 @@
+// Random seasons for the tests, both as values and as the breeder's files.
+import csv
+import random
+import time
+import ./scores { Genome }
+import ./season { Parent, Season }
+
+pub data Version { name: Text, value: i32 }
+pub data Segment { name: Text, versions: List<Version> }
+
+// `picks` has each parent's two versions of each segment, as positions in its `versions`.
+pub data Sample { season: Season, segments: List<Segment>, picks: List<List<(Int, Int)>> }
+
+pub type Naming = letters | numbered | by_segment | uneven
+
+pub data Shape {
+  parents: Size,
+  segments: Size = 5,
+  most_versions: Size = 4,
+  largest_value: Int = 100,
+  naming: Naming = :numbered,
+  has_odd_names: Bool = false,
+}
+
+const odd_names = [
+  "=1+1",
+  "-5",
+  "a,b",
+  "say \"hi\"",
+  "'t",
+  "é",
+  "郁金香",
+  "x;=y",
+  "a@b",
+  "+31 6",
+  "#",
+  "\u{200b}z",
+  "a name that's a good deal longer than most names are",
+]
+
+// The sizes and values are on both sides of where the fast code changes its method.
+pub fn any_shape(seed: u64, most_parents: Size) -> Shape {
+  var rng = random.new(seed)
+  Shape {
+    parents: rng.below(most_parents + 1),
+    segments: [1, 2, 7, 20, 65, 130][rng.below(6)],
+    most_versions: [1, 2, 3, 6, 6, 6, 16, 20][rng.below(8)],
+    largest_value: [1, 3, 100, 100, 1000, 20_000, 0x7fff_ffff][rng.below(7)],
+    naming: Naming.all[rng.below(Naming.all.size)],
+    has_odd_names: rng.chance(0.3),
+  }
+}
+
+pub fn Sample.of(seed: u64, shape: Shape) -> Sample {
+  var rng = random.new(seed)
+  segments = List.filled_by(shape.segments, s => {
+    count = if s == 0 { shape.most_versions } else { rng.between(1, shape.most_versions) }
+    versions = List.filled_by(count, v => {
+      value = i32(rng.between(-shape.largest_value - 1, shape.largest_value))
+      Version { name: version_name(shape.naming, s, v), value }
+    })
+
+    Segment { name: "s{s}", versions }
+  })
+
+  parents = List.filled_by(shape.parents, index => {
+    is_odd = shape.has_odd_names and rng.chance(0.5)
+    first_flower = 20_900 + rng.below(20)
+    Parent {
+      name: "{if is_odd { odd_names[rng.below(odd_names.size)] } else { "P" }}{index}",
+      first_flower,
+      last_flower: first_flower + rng.below(5),
+      blooms: rng.below(5),
+      pollen_days: rng.below(12),
+    }
+  })
+
+  marks = List.filled_by(3 * parents.size, _ => {
+    (u32(rng.below(parents.size)), u32(rng.below(parents.size)))
+  })
+
+  picks = List.filled_by(parents.size, _ => {
+    segments.map(segment => (rng.below(segment.versions.size), rng.below(segment.versions.size)))
+  })
+
+  season = Season { parents, incompatible: Set.of(marks.filter(((a, b)) => a != b)) }
+  Sample { season, segments, picks }
+}
+
+fn version_name(naming: Naming, segment: Int, version: Int) -> Text {
+  match naming {
+    :letters => "{Char(u8(65 + version % 26))}".repeat(1 + version / 26)
+    :numbered => "h{version + 1}"
+    :by_segment => "s{segment}é{version}"
+    :uneven => "{"long ".repeat(version % 3)}{version}"
+  }
+}
+
+pub fn Sample.genome(self, parent: Int) -> Genome {
+  picks = @picks[parent]
+  Genome {
+    left: List.filled_by(picks.size, s => @segments[s].versions[picks[s].0].value),
+    right: List.filled_by(picks.size, s => @segments[s].versions[picks[s].1].value),
+  }
+}
+
+pub fn Sample.parents_csv(self) -> Text {
+  rows = @season.parents.map(parent => {
+    first = time.Date.from_day_number(parent.first_flower)
+    last = time.Date.from_day_number(parent.last_flower)
+    row([parent.name, "{first}", "{last}", "{parent.blooms}", "{parent.pollen_days}"])
+  })
+
+  "parent,first_flower,last_flower,blooms,pollen_days\n{rows.join("")}"
+}
+
+pub fn Sample.incompatible_csv(self) -> Text {
+  parents = @season.parents
+  rows = @season.incompatible.map(((a, b)) => row([parents[a].name, parents[b].name]))
+  "parent,partner\n{rows.join("")}"
+}
+
+pub fn Sample.effects_csv(self) -> Text {
+  rows = @segments.flat_map(segment => {
+    segment.versions.map(version => "{segment.name},{version.name},{version.value}\n")
+  })
+
+  "segment,version,color\n{rows.join("")}"
+}
+
+// Its rows and columns are in the opposite order to the other files'.
+pub fn Sample.genotypes_csv(self) -> Text {
+  var text = "parent,{@segments.reversed().map(segment => segment.name).join(",")}\n"
+  for parent, picks in reverse @picks {
+    var cells: List<Text> = [@season.parents[parent].name]
+    for s, (left, right) in reverse picks {
+      cells.push("{@segments[s].versions[left].name}/{@segments[s].versions[right].name}")
+    }
+
+    text += row(cells)
+  }
+
+  text
+}
+
+fn row(cells: [Text]) -> Text {
+  var writer = csv.Writer.for_programs(',', line_ending: :lf)
+  for cell in cells { writer.write_cell(cell) }
+  writer.end_row()
+  writer.take_text()
+}
