@@ -1,7 +1,9 @@
 // Reads the folder that describes a season.
 import io
+import ./catalog { Catalog }
 import ./effects { Weights, effects_file }
-import ./genetics { Genetics, genotypes_file }
+import ./genetics { Genetics }
+import ./read_genotypes { genotypes_file }
 import ./read_season { incompatible_file, parents_file }
 import ./season { Season }
 
@@ -15,7 +17,8 @@ pub fn Inputs.read(folder: Path, weights: Weights) -> Inputs {
     io.read_text("{folder}/{incompatible_file}"),
   )
 
-  values = effects.read(io.read_text("{folder}/{effects_file}"), weights)
-  genetics = Genetics.read(io.read_text("{folder}/{genotypes_file}"), season.parents, values)
-  Inputs { season, genetics }
+  catalog = Catalog.of(effects.read(io.read_text("{folder}/{effects_file}"), weights))
+  genotypes =
+    read_genotypes.read(io.read_text("{folder}/{genotypes_file}"), season.parents, catalog)
+  Inputs { season, genetics: Genetics { catalog, genotypes } }
 }

@@ -42,7 +42,7 @@ data UsageError { message: Text }
 
 fn print_plan(folder: Path, weights: Weights, options: PlanOptions) {
   Inputs { season, genetics } = Inputs.read(folder, weights)
-  ranking = Ranking.of(genetics.genomes, options.rank_by)
+  ranking = Ranking.of(genetics, options.rank_by)
   choices = plan.choose(season, ranking.pairs, options.crosses)
   io.with_stdout(add => {
     add(report.headline(choices.size, ranking.pairs.size, options.rank_by))
@@ -55,7 +55,7 @@ fn print_plan(folder: Path, weights: Weights, options: PlanOptions) {
 
 fn print_pairs(folder: Path, weights: Weights, options: PairsOptions) {
   Inputs { season, genetics } = Inputs.read(folder, weights)
-  ranking = Ranking.of(genetics.genomes, options.rank_by)
+  ranking = Ranking.of(genetics, options.rank_by)
   io.with_stdout(add => pair_table.write(season, ranking, add))
 }
 

@@ -1,3 +1,4 @@
+import ./samples
 import ./scores { Genome }
 import ./season { Parent }
 
@@ -9,7 +10,12 @@ fn table_of(parent_count: Size, rows_per_piece: Size) -> List<u8> {
   genomes = List.filled_by(parent_count, index => Genome { left: [i32(index)], right: [0] })
   var table = List<u8>()
   season = Season { parents, incompatible: Set() }
-  write(season, Ranking.of(genomes, :best), piece => table.extend(piece), rows_per_piece)
+  write(
+    season,
+    Ranking.of(samples.genetics_of(genomes), :best),
+    piece => table.extend(piece),
+    rows_per_piece,
+  )
   table
 }
 

@@ -2,18 +2,21 @@
 // copies of the best of the four versions at every segment. Unlike the other scores, it rewards
 // parents for being strong in different places, so it takes a pass over the segments for each pair.
 import parallel
+import ./genetics { Genetics }
 import ./panels { Panels, panel_size }
-import ./scores { Genome, max_segments }
+import ./scores { max_segments }
 
 // Returns a triangle, in which result[later][earlier] is the potential of those two parents.
-pub fn of_all_pairs(genomes: [Genome]) -> List<List<Int>> {
-  require genomes.all(genome => genome.left.size == genomes[0].left.size)
-  tested claim result.size == genomes.size
+pub fn of_all_pairs(genetics: Genetics) -> List<List<Int>> {
+  tested claim result.size == genetics.genotypes.size
   tested claim every later, row in result {
-    row == genomes[..later].map(earlier => plain_potential(genomes[later], earlier))
+    every earlier, found in row {
+      found
+        == plain_potential(genetics.better_values(u32(later)), genetics.better_values(u32(earlier)))
+    }
   }
 
-  tops = parallel.map(genomes, genome => better_values(genome))
+  tops = parallel.filled_by(genetics.genotypes.size, parent => genetics.better_values(u32(parent)))
   narrow = Panels.of(tops)
   bands = parallel.filled_by(tops.size.ceil_div(panel_size), band => {
     if narrow is some(panels) { panels.potentials(band) } else { wide_band(tops, band) }
@@ -24,18 +27,18 @@ pub fn of_all_pairs(genomes: [Genome]) -> List<List<Int>> {
   triangle
 }
 
-pub fn of_pair(a: Genome, b: Genome) -> Int {
-  require a.left.size == b.left.size
+// It takes the value of each parent's better version of each segment.
+pub fn of_pair(a: [i32], b: [i32]) -> Int {
+  require a.size == b.size, a.size <= max_segments
   claim result == plain_potential(a, b)
 
-  2 * sum_of_maxima(better_values(a), better_values(b))
+  2 * sum_of_maxima(a, b)
 }
 
-spec fn plain_potential(a: Genome, b: Genome) -> Int {
-  require a.left.size == b.left.size
+spec fn plain_potential(a: [i32], b: [i32]) -> Int {
+  require a.size == b.size
 
-  range_list(0, a.left.size)
-    .sum(s => 2 * Int(max(max(a.left[s], a.right[s]), max(b.left[s], b.right[s]))))
+  range_list(0, a.size).sum(s => 2 * Int(max(a[s], b[s])))
 }
 
 // Returns the same rows as `Panels.potentials`, for values of any size, but more slowly. A partner
@@ -51,10 +54,6 @@ fn wide_band(tops: [List<i32>], band: Size) -> List<List<Int>> {
   }
 
   rows
-}
-
-fn better_values(genome: Genome) -> List<i32> {
-  List.filled_by(genome.left.size, s => max(genome.left[s], genome.right[s]))
 }
 
 simd fn sum_of_maxima(a: [i32], b: [i32]) -> Int {

@@ -1,18 +1,11 @@
 import random
-
-fn by_hand(a: Genome, b: Genome) -> Int {
-  var total = 0
-  for s in 0..a.left.size {
-    versions = [a.left[s], a.right[s], b.left[s], b.right[s]]
-    total += 2 * Int(versions.max() else panic("there are four"))
-  }
-
-  total
-}
+import ./plain
+import ./samples { genetics_of }
+import ./scores { Genome }
 
 fn expect_all_pairs_match(genomes: [Genome]) {
-  expect of_all_pairs(genomes) == List.filled_by(genomes.size, later => {
-    genomes[..later].map(earlier => by_hand(genomes[later], earlier))
+  expect of_all_pairs(genetics_of(genomes)) == List.filled_by(genomes.size, later => {
+    genomes[..later].map(earlier => plain.potential(genomes[later], earlier))
   })
 }
 
@@ -31,8 +24,8 @@ fn random_genomes(seed: u64, count: Size, segments: Size, low: Int, width: Int) 
 test "parents that are strong in different places have more potential" {
   early = Genome { left: [5, 0], right: [1, 0] }
   late = Genome { left: [0, 1], right: [0, 5] }
-  expect of_pair(early, late) == 20
-  expect of_all_pairs([early, late, early]) == [[], [20], [10, 20]]
+  expect of_pair([5, 0], [0, 5]) == 20
+  expect of_all_pairs(genetics_of([early, late, early])) == [[], [20], [10, 20]]
 }
 
 test "every pair matches the calculation by hand" (seed: u64, count: u8, segments: u8, bits: u8) {

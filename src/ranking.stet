@@ -1,7 +1,8 @@
 // Scores every pair of parents, and puts the pairs in order of merit.
 import parallel
+import ./genetics { Genetics }
 import ./potential
-import ./scores { Genome, Points, Share }
+import ./scores { Points, Share }
 import ./season { ParentIndex }
 
 pub data Scores { expected: Points, spread: Points, best: Int, potential: Int }
@@ -18,14 +19,12 @@ pub type Ranking {
 }
 
 // A tie goes to the higher expected value, and then to the parents that are listed first.
-pub fn Ranking.of(genomes: [Genome], criterion: Criterion) -> Ranking {
-  shares = parallel.map(genomes, genome => genome.share())
-
-  // allow(slow-guard): it compares the genomes' sizes once in a run.
-  potentials = potential.of_all_pairs(genomes)
+pub fn Ranking.of(genetics: Genetics, criterion: Criterion) -> Ranking {
+  shares = genetics.genotypes.map(genotype => genotype.share)
+  potentials = potential.of_all_pairs(genetics)
 
   var pairs = List<Pair>()
-  pairs.reserve(genomes.size * (genomes.size - 1) / 2)
+  pairs.reserve(shares.size * (shares.size - 1) / 2)
   for first, a in shares {
     for second in first + 1..shares.size {
       merit = merit_of(criterion, a, shares[second], potentials[second][first])

@@ -1,5 +1,10 @@
+import ./plain
+import ./samples
+import ./scores { Genome }
+
 fn order(genomes: [Genome], criterion: Criterion) -> List<(Int, Int)> {
-  Ranking.of(genomes, criterion).pairs.map(pair => (Int(pair.first), Int(pair.second)))
+  Ranking.of(samples.genetics_of(genomes), criterion).pairs
+    .map(pair => (Int(pair.first), Int(pair.second)))
 }
 
 test "each criterion can prefer a different pair" {
@@ -32,7 +37,7 @@ test "every pair is listed once, in order" (parents: [[u8; 4]], criterion: Crite
   var keyed = List<(Int, Int, Int, Int)>()
   for second, b in genomes {
     for first, a in genomes[..second] {
-      pair = Scores.of(a.share(), b.share(), potential.of_pair(a, b))
+      pair = Scores.of(a.share(), b.share(), plain.potential(a, b))
       merit = match criterion {
         :potential => pair.potential
         :best => pair.best

@@ -83,8 +83,8 @@ pub fn complements(season: Season, genetics: Genetics, choices: [Choice]) -> Tex
 
 // Describes any one pair, with all of its complementary segments.
 pub fn explanation(season: Season, genetics: Genetics, a: ParentIndex, b: ParentIndex) -> Text {
-  (genome_a, genome_b) = (genetics.genomes[a], genetics.genomes[b])
-  scores = Scores.of(genome_a.share(), genome_b.share(), potential.of_pair(genome_a, genome_b))
+  most = potential.of_pair(genetics.better_values(a), genetics.better_values(b))
+  scores = Scores.of(genetics.share(a), genetics.share(b), most)
   "Expected {scores.expected}, spread {scores.spread}, best {scores.best}, "
     + "potential {scores.potential}\n"
     + "{timing(season, a, b)}\n\n"

@@ -2,6 +2,10 @@
 import csv
 import random
 import time
+import ./catalog { Catalog }
+import ./effects { Effects }
+import ./genetics { Genetics, Genotype }
+import ./ranks { Ranks }
 import ./scores { Genome }
 import ./season { Parent, Season }
 
@@ -102,6 +106,32 @@ pub fn Sample.genome(self, parent: Int) -> Genome {
     left: List.filled_by(picks.size, s => @segments[s].versions[picks[s].0].value),
     right: List.filled_by(picks.size, s => @segments[s].versions[picks[s].1].value),
   }
+}
+
+pub fn Sample.genetics(self) -> Genetics {
+  genetics_of(List.filled_by(@picks.size, parent => @genome(parent)))
+}
+
+// Each version is named after its value.
+pub fn genetics_of(genomes: [Genome]) -> Genetics {
+  var effects: Effects = Map()
+  for genome in genomes {
+    for s in 0..genome.left.size {
+      edit versions = effects.get_or_insert("s{s}", Map())
+      for value in [genome.left[s], genome.right[s]] { versions["{value}"] = value }
+    }
+  }
+
+  catalog = Catalog.of(effects)
+  genotypes = genomes.map(genome => {
+    better = List.filled_by(genome.left.size, s => {
+      u32(catalog.values_at(s).find(max(genome.left[s], genome.right[s])) else panic("it's listed"))
+    })
+
+    Genotype { better: Ranks.of(better, catalog.depth()), share: genome.share() }
+  })
+
+  Genetics { catalog, genotypes }
 }
 
 pub fn Sample.parents_csv(self) -> Text {
