@@ -2,9 +2,54 @@
 // copies of the best of the four versions at every segment. Unlike the other scores, it rewards
 // parents for being strong in different places, so it takes a pass over the segments for each pair.
 import parallel
+import ./bit_panels { Tile, Words, panel_size }
 import ./genetics { Genetics }
-import ./panels { Panels, panel_size }
+import ./ranks { Ranks }
 import ./scores { max_segments }
+import ./season { ParentIndex }
+import ./steps { Layout }
+
+// Counting bits is far faster, unless the versions are very many or their values very far apart.
+pub type Method = count_bits(Layout) | compare_values
+
+// Up to `panel_size` parents, in the form that a method needs.
+pub type Panel = bits(List<Words>) | values(List<List<i32>>)
+
+pub fn Method.of(genetics: Genetics) -> Method {
+  // A word of bits takes the same memory as a segment's value, and somewhat less time.
+  if Layout.of(genetics.catalog) is some(layout)
+      and layout.weights.size <= 32 + genetics.catalog.segments.size {
+    return :count_bits(layout)
+  }
+
+  :compare_values
+}
+
+pub fn Method.panel(self, genetics: Genetics, parents: [ParentIndex]) -> Panel {
+  require 1 <= parents.size <= panel_size
+
+  match self {
+    :count_bits(layout) => {
+      var versions = List<read Ranks>()
+      for parent in parents { versions.push(genetics.genotypes[parent].better) }
+      :bits(bit_panels.pack(layout, versions))
+    }
+    :compare_values => :values(parents.map(parent => genetics.better_values(parent)))
+  }
+}
+
+// Sets `tile[row][column]` to the potential of those two parents. The rest of it means nothing.
+pub fn Method.fill(self, rows: Panel, columns: Panel, edit tile: Tile) {
+  if self is :count_bits(layout) and rows is :bits(a) and columns is :bits(b) {
+    bit_panels.potentials(layout, a, b, edit tile)
+  } else if rows is :values(a) and columns is :values(b) {
+    for row, own in a {
+      for column, other in b { tile[row][column] = of_pair(own, other) }
+    }
+  } else {
+    panic("a panel was made by another method")
+  }
+}
 
 // Returns a triangle, in which result[later][earlier] is the potential of those two parents.
 pub fn of_all_pairs(genetics: Genetics) -> List<List<Int>> {
@@ -16,10 +61,22 @@ pub fn of_all_pairs(genetics: Genetics) -> List<List<Int>> {
     }
   }
 
-  tops = parallel.filled_by(genetics.genotypes.size, parent => genetics.better_values(u32(parent)))
-  narrow = Panels.of(tops)
-  bands = parallel.filled_by(tops.size.ceil_div(panel_size), band => {
-    if narrow is some(panels) { panels.potentials(band) } else { wide_band(tops, band) }
+  method = Method.of(genetics)
+  parents = List.filled_by(genetics.genotypes.size, parent => u32(parent))
+  groups = parents.chunks(panel_size).list()
+  panels = parallel.map(groups, group => method.panel(genetics, group))
+  bands = parallel.filled_by(panels.size, band => {
+    var rows = groups[band].map(later => List.filled(later, 0))
+    var tile = [[0; panel_size]; panel_size]
+    for other in 0..=band {
+      method.fill(panels[band], panels[other], edit tile)
+      for index in 0..rows.size {
+        edit cells = rows[index].chunk_up_to(other, panel_size)
+        cells.copy_from(tile[index][..cells.size])
+      }
+    }
+
+    rows
   })
 
   var triangle = List<List<Int>>()
@@ -39,21 +96,6 @@ spec fn plain_potential(a: [i32], b: [i32]) -> Int {
   require a.size == b.size
 
   range_list(0, a.size).sum(s => 2 * Int(max(a[s], b[s])))
-}
-
-// Returns the same rows as `Panels.potentials`, for values of any size, but more slowly. A partner
-// is fetched from memory once for the whole band.
-fn wide_band(tops: [List<i32>], band: Size) -> List<List<Int>> {
-  start = band * panel_size
-  end = min(start + panel_size, tops.size)
-  var rows = List.filled_by(end - start, row => List.filled(start + row, 0))
-  for earlier in 0..end {
-    for later in max(start, earlier + 1)..end {
-      rows[later - start][earlier] = 2 * sum_of_maxima(tops[later], tops[earlier])
-    }
-  }
-
-  rows
 }
 
 simd fn sum_of_maxima(a: [i32], b: [i32]) -> Int {

@@ -37,7 +37,32 @@ test "bands that are empty, partly filled and full" {
   expect_all_pairs_match(random_genomes(1, each(0, 1, 2, 31, 32, 33, 64, 65), 9, -50, 100))
 }
 
-test "values at the edge of what narrow lanes and their runs can hold" {
-  width = each(21_845, 21_846, 32_767, 32_768, 65_535, 65_536)
+test "heights at the edge of each digit" {
+  width = each(255, 256, 65_535, 65_536, 0xff_ffff, 0x100_0000)
   expect_all_pairs_match(random_genomes(2, each(5, 35), 7, i32.min_value(), width))
+}
+
+fn homozygous(values: [i32]) -> Genome { Genome { left: values, right: values } }
+
+test "bits are counted until the heights fill 32 bits" {
+  (extra, counts_bits) = each((i32(0), true), (i32(1), false))
+  genomes = [homozygous([i32.min_value(), extra]), homozygous([i32.max_value(), 0])]
+  expect (Method.of(genetics_of(genomes)) is :count_bits(_)) == counts_bits
+  expect_all_pairs_match(genomes)
+}
+
+test "bits are counted until the ranks fill a byte" {
+  (count, counts_bits) = each((255, true), (256, false))
+  genetics = genetics_of(List.filled_by(count, index => homozygous([i32(index)])))
+  method = Method.of(genetics)
+  expect (method is :count_bits(_)) == counts_bits
+
+  var tile = [[0; panel_size]; panel_size]
+  panel = method.panel(genetics, [0, 17, u32(count - 1)])
+  method.fill(panel, panel, edit tile)
+  expect tile[0][..3] == [0, 34, 2 * (count - 1)]
+}
+
+test "segments that take more than one block" {
+  expect_all_pairs_match(random_genomes(3, each(3, 33), each(128, 129), -5, each(9, 40)))
 }
