@@ -9,6 +9,7 @@ import ./plan
 import ./ranking { Criterion, Ranking }
 import ./read_season { Roster, parents_file }
 import ./report
+import ./search
 import ./season { ParentIndex }
 import ./sheet { Mistake }
 
@@ -42,12 +43,14 @@ data UsageError { message: Text }
 
 fn print_plan(folder: Path, weights: Weights, options: PlanOptions) {
   Inputs { season, genetics } = Inputs.read(folder, weights)
-  ranking = Ranking.of(genetics, options.rank_by)
-  choices = plan.choose(season, ranking.pairs, options.crosses)
+
+  // The search only proposes pairs. What goes in the plan is up to `choose`, which is proved.
+  proposals = search.find_crosses(season, genetics, options.rank_by, options.crosses)
+  choices = plan.choose(season, proposals, options.crosses)
   io.with_stdout(add => {
-    add(report.headline(choices.size, ranking.pairs.size, options.rank_by))
+    add(report.headline(choices.size, ranking.pair_count(season.parents.size), options.rank_by))
     if choices.is_empty() { return }
-    add("\n{report.crossing_list(season, ranking, choices)}")
+    add("\n{report.crossing_list(season, genetics, choices)}")
     add("\n{report.pollen_calendar(season, choices)}")
     add("\n{report.complements(season, genetics, choices)}")
   })
@@ -55,8 +58,8 @@ fn print_plan(folder: Path, weights: Weights, options: PlanOptions) {
 
 fn print_pairs(folder: Path, weights: Weights, options: PairsOptions) {
   Inputs { season, genetics } = Inputs.read(folder, weights)
-  ranking = Ranking.of(genetics, options.rank_by)
-  io.with_stdout(add => pair_table.write(season, ranking, add))
+  ranked = Ranking.of(genetics, options.rank_by)
+  io.with_stdout(add => pair_table.write(season, ranked, add))
 }
 
 fn print_explanation(folder: Path, weights: Weights, parent: Str, partner: Str) {

@@ -24,10 +24,15 @@ pub fn Ranking.of(genetics: Genetics, criterion: Criterion) -> Ranking {
   potentials = potential.of_all_pairs(genetics)
 
   var pairs = List<Pair>()
-  pairs.reserve(shares.size * (shares.size - 1) / 2)
+  pairs.reserve(pair_count(shares.size))
   for first, a in shares {
     for second in first + 1..shares.size {
-      merit = merit_of(criterion, a, shares[second], potentials[second][first])
+      merit = if criterion is :potential {
+        potentials[second][first]
+      } else {
+        merit_of_shares(criterion, a, shares[second])
+      }
+
       pairs.push(Pair { first: u32(first), second: u32(second), merit })
     }
   }
@@ -55,11 +60,21 @@ pub fn Scores.of(a: Share, b: Share, potential: Int) -> Scores {
   }
 }
 
-fn merit_of(criterion: Criterion, a: Share, b: Share, potential: Int) -> Int {
+pub fn pair_count(parent_count: Size) -> Size { parent_count * (parent_count - 1) / 2 }
+
+// Every criterion but potential follows from the two shares, and never falls as a share grows.
+pub inline fn merit_of_shares(criterion: Criterion, a: Share, b: Share) -> Int {
   match criterion {
-    :potential => potential
     :best => scores.best(a, b)
     :upside => (scores.expected(a, b) + scores.spread(a, b) * 2).units
     :expected => scores.expected(a, b).units
+    :potential => panic("potential takes more than the shares")
   }
+}
+
+// A tie goes to the higher expected value, and then to the parents that are listed first.
+pub fn wins_tie(genetics: Genetics, a: Pair, b: Pair) -> Bool {
+  own = scores.expected(genetics.share(a.first), genetics.share(a.second))
+  other = scores.expected(genetics.share(b.first), genetics.share(b.second))
+  if own != other { own > other } else { (a.first, a.second) < (b.first, b.second) }
 }

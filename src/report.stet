@@ -5,7 +5,7 @@ import unicode
 import ./genetics { Advantage, Genetics }
 import ./plan { Choice }
 import ./potential
-import ./ranking { Criterion, Ranking, Scores }
+import ./ranking { Criterion, Scores }
 import ./season { Day, ParentIndex, Season }
 
 // A plan names this many segments for each parent of a cross. An explanation has them all.
@@ -16,7 +16,7 @@ pub fn headline(cross_count: Size, pair_count: Size, criterion: Criterion) -> Te
   "{crosses} from {pair_count.with_noun("pair", "pairs")}, ranked by {criterion.name}\n"
 }
 
-pub fn crossing_list(season: Season, ranking: Ranking, choices: [Choice]) -> Text {
+pub fn crossing_list(season: Season, genetics: Genetics, choices: [Choice]) -> Text {
   var rows: List<List<Text>> = [
     [
       "Cross", "Seed parent", "Pollen parent", "Pollinate", "Expected", "Spread", "Best",
@@ -26,7 +26,7 @@ pub fn crossing_list(season: Season, ranking: Ranking, choices: [Choice]) -> Tex
 
   for index, choice in choices {
     cross = choice.cross
-    scores = ranking.scores(ranking.pairs[choice.rank])
+    scores = scores_of(genetics, cross.seed, cross.donor)
     rows.push([
       "{index + 1}",
       season.parents[cross.seed].name,
@@ -83,13 +83,17 @@ pub fn complements(season: Season, genetics: Genetics, choices: [Choice]) -> Tex
 
 // Describes any one pair, with all of its complementary segments.
 pub fn explanation(season: Season, genetics: Genetics, a: ParentIndex, b: ParentIndex) -> Text {
-  most = potential.of_pair(genetics.better_values(a), genetics.better_values(b))
-  scores = Scores.of(genetics.share(a), genetics.share(b), most)
+  scores = scores_of(genetics, a, b)
   "Expected {scores.expected}, spread {scores.spread}, best {scores.best}, "
     + "potential {scores.potential}\n"
     + "{timing(season, a, b)}\n\n"
     + "{all_advantages(season, genetics, a, b)}\n"
     + all_advantages(season, genetics, b, a)
+}
+
+fn scores_of(genetics: Genetics, a: ParentIndex, b: ParentIndex) -> Scores {
+  most = potential.of_pair(genetics.better_values(a), genetics.better_values(b))
+  Scores.of(genetics.share(a), genetics.share(b), most)
 }
 
 fn timing(season: Season, a: ParentIndex, b: ParentIndex) -> Text {

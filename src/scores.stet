@@ -41,6 +41,18 @@ pub simd fn Genome.share(self) -> Share {
   }
 }
 
+// Returns the greatest of each part, so that no score of these parents is above the result's.
+pub fn greatest(shares: [Share]) -> Share {
+  var most = shares[0]
+  for share in shares {
+    most.twice_mean = max(most.twice_mean, share.twice_mean)
+    most.four_variances = max(most.four_variances, share.four_variances)
+    most.best = max(most.best, share.best)
+  }
+
+  most
+}
+
 // The mean value of the pair's seedlings.
 pub fn expected(a: Share, b: Share) -> Points { Points.units(50 * (a.twice_mean + b.twice_mean)) }
 
