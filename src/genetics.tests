@@ -1,6 +1,7 @@
 import ./effects
 import ./potential
 import ./read_genotypes
+import ./read_season { Roster }
 import ./season { Parent }
 
 const effects_text = "segment,version,color\nc1,A,5\nc1,B,1\nc1,C,5\nc2,A,0\nc2,B,7\nc2,C,-2\n"
@@ -11,7 +12,7 @@ fn read_two(text: Str) -> Genetics {
   })
 
   catalog = Catalog.of(effects.read(effects_text, Map()))
-  Genetics { genotypes: read_genotypes.read(text, parents, catalog), catalog }
+  Genetics { genotypes: read_genotypes.read(text, Roster.of(parents), catalog), catalog }
 }
 
 test "an advantage names the better version, and a tie is nobody's" {

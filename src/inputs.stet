@@ -1,10 +1,12 @@
 // Reads the folder that describes a season.
 import io
+import parallel
 import ./catalog { Catalog }
 import ./effects { Weights, effects_file }
 import ./genetics { Genetics }
+import ./quick_genotypes
 import ./read_genotypes { genotypes_file }
-import ./read_season { incompatible_file, parents_file }
+import ./read_season { Roster, incompatible_file, parents_file }
 import ./season { Season }
 
 pub data Inputs { season: Season, genetics: Genetics }
@@ -12,13 +14,22 @@ pub data Inputs { season: Season, genetics: Genetics }
 // All four files are required. If a missing one meant "no marks", then a slip in its name would put
 // incompatible pairs in the plan.
 pub fn Inputs.read(folder: Path, weights: Weights) -> Inputs {
-  season = read_season.read(
-    io.read_text("{folder}/{parents_file}"),
-    io.read_text("{folder}/{incompatible_file}"),
+  parents_text = io.read_text("{folder}/{parents_file}")
+  incompatible_text = io.read_text("{folder}/{incompatible_file}")
+  effects_text = io.read_text("{folder}/{effects_file}") catch error {
+    // A mistake in an earlier file is reported first.
+    _ = read_season.read(parents_text, incompatible_text)
+    fail error
+  }
+
+  (season, catalog) = parallel.both_complete(
+    () => read_season.read(parents_text, incompatible_text),
+    () => Catalog.of(effects.read(effects_text, weights)),
   )
 
-  catalog = Catalog.of(effects.read(io.read_text("{folder}/{effects_file}"), weights))
-  genotypes =
-    read_genotypes.read(io.read_text("{folder}/{genotypes_file}"), season.parents, catalog)
+  roster = Roster.of(season.parents)
+  path: Path = "{folder}/{genotypes_file}"
+  genotypes = quick_genotypes.read(path, roster, catalog)
+    else read_genotypes.read(io.read_text(path), roster, catalog)
   Inputs { season, genetics: Genetics { catalog, genotypes } }
 }

@@ -1,41 +1,49 @@
 // Reads which versions each parent has.
-import ./catalog { Catalog, Segment }
+import ./catalog { Catalog }
 import ./effects { effects_file }
 import ./genetics { Genotype }
 import ./ranks { Ranks }
 import ./read_season { Roster }
 import ./scores { Genome }
-import ./season { Parent }
 import ./sheet { Mistake, Sheet }
 
 pub const genotypes_file = "genotypes.csv"
 
-// Returns the genotypes in the order of `parents`.
-pub fn read(text: Str, parents: [Parent], catalog: Catalog) -> List<Genotype> {
-  var sheet = Sheet.open(genotypes_file, text, ["parent"])
-  columns = segment_columns(sheet, catalog)
-  roster = Roster.of(parents)
+// How many cells a row has, and which of them has the parent's name and each segment's versions.
+pub data Columns { count: Size, parent: Size, segments: List<Size> }
 
-  var rows: List<Genotype?> = List.filled(parents.size, none)
+pub type BadCell = not_two_versions(segment: Size) | unknown_version(segment: Size, name: Text)
+
+// Returns the genotypes in the roster's order.
+pub fn read(text: Str, roster: Roster, catalog: Catalog) -> List<Genotype> {
+  var sheet = Sheet.open(genotypes_file, text, ["parent"])
+  columns = columns_of(sheet, catalog)
+
+  var rows: List<Genotype?> = List.filled(roster.size(), none)
   while sheet.next() {
     parent = roster.read(sheet, "parent")
     if rows[parent] is not none {
-      fail sheet.mistake("\"{parents[parent].name}\" is listed twice")
+      fail sheet.mistake("\"{roster.name(parent)}\" is listed twice")
     }
 
-    rows[parent] = read_row(sheet, columns, catalog)
+    rows[parent] = genotype_in(sheet.cells(), columns, catalog) catch bad {
+      fail describe(bad, sheet, catalog)
+    }
   }
 
   var genotypes = List<Genotype>()
   for parent, row in take rows {
-    genotypes.push(row else fail in_file("there's no row for \"{parents[parent].name}\""))
+    genotypes.push(row else fail in_file("there's no row for \"{roster.name(u32(parent))}\""))
   }
 
   genotypes
 }
 
-// Returns the position of each segment's column.
-fn segment_columns(sheet: Sheet, catalog: Catalog) -> List<Size> {
+pub fn columns_in(header: Str, catalog: Catalog) -> Columns {
+  columns_of(Sheet.open(genotypes_file, header, ["parent"]), catalog)
+}
+
+fn columns_of(sheet: Sheet, catalog: Catalog) -> Columns {
   var positions: Map<Str, Size?> = Map.of(catalog.segments, segment => (segment.name[..], none))
   for (position, name) in sheet.other_columns(["parent"]) {
     edit found =
@@ -43,32 +51,40 @@ fn segment_columns(sheet: Sheet, catalog: Catalog) -> List<Size> {
     found = position
   }
 
-  positions.map((name, position) => {
+  segments = positions.map((name, position) => {
     position else fail in_file("the header has no column for the segment \"{name}\"")
   })
+
+  Columns { count: sheet.column_count(), parent: sheet.position("parent"), segments }
 }
 
-fn read_row(sheet: Sheet, columns: [Size], catalog: Catalog) -> Genotype {
-  var left = List.filled(columns.size, i32(0)), right = List.filled(columns.size, i32(0))
-  var better = List.filled(columns.size, u32(0))
-  for s, column in columns {
-    segment = catalog.segments[s]
-    (left_name, some(right_name)) = sheet.cell_at(column).cut('/')
-      else fail sheet.wrong_cell(segment.name, "two versions, like A/B")
-
-    left_rank = find_version(sheet, segment, left_name)
-    right_rank = find_version(sheet, segment, right_name)
-    left[s] = catalog.values_at(s)[left_rank]
-    right[s] = catalog.values_at(s)[right_rank]
-    better[s] = u32(if left[s] >= right[s] { left_rank } else { right_rank })
+pub fn genotype_in(cells: [Text], columns: Columns, catalog: Catalog) -> Genotype {
+  count = columns.segments.size
+  var left = List.filled(count, i32(0)), right = List.filled(count, i32(0))
+  var better = List.filled(count, u32(0))
+  for s, column in columns.segments {
+    (left_name, some(right_name)) = cells[column].cut('/') else fail BadCell.not_two_versions(s)
+    left_rank = rank_of(catalog, s, left_name.trim())
+    right_rank = rank_of(catalog, s, right_name.trim())
+    values = catalog.values_at(s)
+    (left[s], right[s]) = (values[left_rank], values[right_rank])
+    better[s] = u32(left_rank + Int(left[s] < right[s]) * (right_rank - left_rank))
   }
 
   Genotype { better: Ranks.of(better, catalog.depth()), share: Genome { left, right }.share() }
 }
 
-fn find_version(sheet: Sheet, segment: Segment, name: Str) -> Int {
-  segment.versions.position(name.trim())
-    else fail sheet.mistake("version \"{name.trim()}\" of {segment.name} isn't in {effects_file}")
+inline fn rank_of(catalog: Catalog, s: Size, name: Str) -> Size {
+  catalog.rank_of(s, name) else fail BadCell.unknown_version(s, name)
+}
+
+fn describe(bad: BadCell, sheet: Sheet, catalog: Catalog) -> Mistake {
+  match bad {
+    :not_two_versions(s) => sheet.wrong_cell(catalog.segments[s].name, "two versions, like A/B")
+    :unknown_version(s, name) => {
+      sheet.mistake("version \"{name}\" of {catalog.segments[s].name} isn't in {effects_file}")
+    }
+  }
 }
 
 fn in_file(message: Str) -> Mistake { Mistake { file: genotypes_file, line: none, message } }

@@ -1,4 +1,5 @@
 import ./genetics { Genetics }
+import ./season { Parent }
 
 const effects_text = "segment,version,color\nc1,A,5\nc1,B,1\nc1,C,5\nc2,A,0\nc2,B,7\nc2,C,-2\n"
 
@@ -8,7 +9,7 @@ fn read_two(text: Str) -> Genetics {
   })
 
   catalog = Catalog.of(effects.read(effects_text, Map()))
-  Genetics { genotypes: read(text, parents, catalog), catalog }
+  Genetics { genotypes: read(text, Roster.of(parents), catalog), catalog }
 }
 
 fn mistake_in(text: Str) -> Text {

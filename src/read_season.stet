@@ -14,6 +14,10 @@ pub fn Roster.of(parents: [Parent]) -> Roster {
   Roster { indexes }
 }
 
+pub fn Roster.size(self) -> Size { @indexes.size }
+
+pub fn Roster.name(self, parent: ParentIndex) -> Str { @indexes.key_at(parent) }
+
 pub fn Roster.find(self, name: Str) -> ParentIndex? { try @indexes.get(name) }
 
 // Returns the parent that the current row names in that column.

@@ -42,11 +42,16 @@ pub fn Sheet.next(edit self) -> Bool {
   }
 }
 
-pub fn Sheet.cell_at(self, position: Size) -> Str { @reader.row[position].trim() }
+pub fn Sheet.column_count(self) -> Size { @reader.names.size }
 
-pub fn Sheet.cell(self, column: Str) -> Str {
-  (@reader.get(column) else panic("the column was found in the header")).trim()
+pub fn Sheet.position(self, column: Str) -> Size {
+  @reader.names.find(column) else panic("the column was found in the header")
 }
+
+// The current row, with any spaces around its cells.
+pub fn Sheet.cells(self) -> [Text] { @reader.row }
+
+pub fn Sheet.cell(self, column: Str) -> Str { @reader.row[@position(column)].trim() }
 
 pub fn Sheet.name(self, column: Str) -> Str {
   name = @cell(column)

@@ -1,0 +1,88 @@
+import random
+import system { FakeDisk }
+import ./effects
+import ./samples { Sample, Shape }
+
+with Fs, Disk, FileInfo, FileControl = FakeDisk.new()
+
+// Returns what this reader makes of the file, and what the plain one does.
+fn read_both_ways(
+  sample: Sample,
+  file: [u8],
+  part_size: Size,
+) -> (List<Genotype>?, List<Genotype>?) {
+  catalog = Catalog.of(effects.read(sample.effects_csv(), Map()))
+  roster = Roster.of(sample.season.parents)
+  io.save("genotypes.csv", file)
+  quick = read("genotypes.csv", roster, catalog, part_size)
+  text = file.utf8() else return (quick, none)
+  (quick, read_genotypes.read(text, roster, catalog) catch _ { return (quick, none) })
+}
+
+test "it reads a sound file as the plain reader does" (seed: u64, part_size: u8, style: u8) {
+  sample = Sample.of(seed, samples.any_shape(seed, 8))
+  text = sample.genotypes_csv()
+  styled = match style % 5 {
+    0 => text
+    1 => "\u{feff}{text.replace("\n", "\r\n")}"
+    2 => text.trim_end()
+    3 => text.replace("/", " / ")
+    else => text.replace("\n", "\n\n{",".repeat(sample.segments.size)}\n")
+  }
+
+  (quick, plain) = read_both_ways(sample, styled, 1 + Int(part_size))
+  expect quick is not none and quick == plain
+}
+
+const splinters = [
+  ",",
+  "\"",
+  "\n",
+  "\r",
+  " ",
+  "/",
+  "\u{0}",
+  "\u{feff}",
+  "A",
+  "h",
+  "1",
+  "2",
+  "7",
+  "",
+]
+
+test "it never accepts what the plain reader would refuse or read differently" (seed: u64) {
+  var rng = random.new(seed)
+  sample = Sample.of(seed, Shape { ..samples.any_shape(seed, 3), segments: 1 + rng.below(25) })
+  for _ in 0..5 {
+    var file = sample.genotypes_csv().into_bytes()
+    at = rng.below(file.size)
+    splinter = if rng.chance(0.1) {
+      rng.bytes(1)
+    } else {
+      splinters[rng.below(splinters.size)].bytes.list()
+    }
+
+    file.replace_range(at, at + rng.below(2), splinter)
+    (quick, plain) = read_both_ways(sample, file, 1 + rng.below(300))
+    expect quick is none or quick == plain
+  }
+}
+
+test "it leaves odd rows, and rows that are missing or repeated, to the plain reader" {
+  sample = Sample.of(1, Shape { parents: 2 })
+  text = sample.genotypes_csv()
+  last_row = text.lines()[2]
+  (changed, is_sound) = each(
+    (text.replace("P0", "\"P0\n\""), true),
+    ("\n{text}", true),
+    (text.replace("P1", "\u{feff}P1"), false),
+    (text.replace(last_row, ""), false),
+    (text + last_row, false),
+    ("{text.trim_end()}\r", false),
+    (Text(""), false),
+  )
+
+  (quick, plain) = read_both_ways(sample, changed, 1)
+  expect quick is none and (plain is not none) == is_sound
+}
