@@ -1,11 +1,27 @@
 // What each parent can pass on, and the segments where one parent beats another.
 import ./catalog { Catalog }
 import ./ranks { Ranks }
-import ./scores { Share }
+import ./scores { Genome, Share }
 import ./season { ParentIndex }
 
 // All that the scores need to know about a parent. Of two equal versions, `better` has the first.
 pub data Genotype { better: Ranks, share: Share }
+
+// It takes the ranks of the parent's two versions of each segment.
+pub fn Genotype.of(catalog: Catalog, left: [u32], right: [u32]) -> Genotype {
+  genome = Genome {
+    left: List.filled_by(left.size, s => catalog.values_at(s)[left[s]]),
+    right: List.filled_by(right.size, s => catalog.values_at(s)[right[s]]),
+  }
+
+  better = List.filled_by(left.size, s => if genome.left[s] >= genome.right[s] {
+    left[s]
+  } else {
+    right[s]
+  })
+
+  Genotype { better: Ranks.of(better, catalog.depth()), share: genome.share() }
+}
 
 // Parents are in the season's order.
 pub data Genetics { catalog: Catalog, genotypes: List<Genotype> }

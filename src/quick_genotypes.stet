@@ -7,12 +7,16 @@ import csv
 import io
 import ./catalog { Catalog }
 import ./genetics { Genotype }
+import ./heights { Heights }
 import ./lines
 import ./read_genotypes { Columns }
 import ./read_season { Roster }
 import ./season { ParentIndex }
+import ./template { Reading, Template }
 
 const buffer_size = 128 * 1024
+
+const ends_of_name = ascii_set(",\"\r")
 
 data Row { parent: ParentIndex, genotype: Genotype }
 
@@ -48,21 +52,54 @@ fn read_parts(path: Path, roster: Roster, catalog: Catalog, part_size: Size) -> 
   file.fail_if_changed(() => {
     header = lines.first(file)
     columns = read_genotypes.columns_in(header.utf8() else fail GaveUp {}, catalog)
+    template = Template.of(catalog, columns)
+    heights = Heights.of(catalog)
 
     // Each part reads the line before its own, so it shouldn't be much shorter than a line.
     step = max(part_size, header.size)
     size = file.size()
     starts = List.filled_by(max(size - header.size, 0).ceil_div(step), k => header.size + k * step)
     cores.map(starts, start => {
-      var rows = List<Row>(), cells = csv.line_reader(',')
+      var rows = List<Row>(), reading = template?.reading(), cells = csv.line_reader(',')
       cells.max_row_bytes = size
       lines.each_starting_in(file, start, start + step, min(buffer_size, size), line => {
-        if any_row(line, edit cells, columns, roster, catalog) is some(row) { rows.push(row) }
+        if template is some(usual)
+            and edit reading is some(found)
+            and usual_row(line, usual, edit found, roster) is some(parent) {
+          rows.push(Row { parent, genotype: summarize(found, catalog, heights) })
+        } else if any_row(line, edit cells, columns, roster, catalog) is some(row) {
+          rows.push(row)
+        }
       })
 
       rows
     })
   })
+}
+
+// Returns the parent if the row fits the template, and then `reading` has its versions.
+fn usual_row(
+  line: [u8],
+  template: Template,
+  edit reading: Reading,
+  roster: Roster,
+) -> ParentIndex? {
+  row = line.strip_suffix("\r\n") else line.strip_suffix("\n") else line
+  name_size = row.find_in_or_end(ends_of_name)
+  if not template.read(row[name_size..], edit reading) { return none }
+  roster.find((try row[..name_size].utf8()).trim())
+}
+
+fn summarize(reading: Reading, catalog: Catalog, heights: Heights?) -> Genotype {
+  if heights is some(narrow) {
+    (better, share) = narrow.summarize(reading.left, reading.right)
+    return Genotype { better, share }
+  }
+
+  count = catalog.segments.size
+  left = List.filled_by(count, s => u32(reading.left[s / 64][s % 64]))
+  right = List.filled_by(count, s => u32(reading.right[s / 64][s % 64]))
+  Genotype.of(catalog, left, right)
 }
 
 // Returns none for a row with nothing in it.

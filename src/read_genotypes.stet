@@ -2,9 +2,7 @@
 import ./catalog { Catalog }
 import ./effects { effects_file }
 import ./genetics { Genotype }
-import ./ranks { Ranks }
 import ./read_season { Roster }
-import ./scores { Genome }
 import ./sheet { Mistake, Sheet }
 
 pub const genotypes_file = "genotypes.csv"
@@ -60,22 +58,18 @@ fn columns_of(sheet: Sheet, catalog: Catalog) -> Columns {
 
 pub fn genotype_in(cells: [Text], columns: Columns, catalog: Catalog) -> Genotype {
   count = columns.segments.size
-  var left = List.filled(count, i32(0)), right = List.filled(count, i32(0))
-  var better = List.filled(count, u32(0))
+  var left = List.filled(count, u32(0)), right = List.filled(count, u32(0))
   for s, column in columns.segments {
     (left_name, some(right_name)) = cells[column].cut('/') else fail BadCell.not_two_versions(s)
-    left_rank = rank_of(catalog, s, left_name.trim())
-    right_rank = rank_of(catalog, s, right_name.trim())
-    values = catalog.values_at(s)
-    (left[s], right[s]) = (values[left_rank], values[right_rank])
-    better[s] = u32(left_rank + Int(left[s] < right[s]) * (right_rank - left_rank))
+    left[s] = rank_of(catalog, s, left_name.trim())
+    right[s] = rank_of(catalog, s, right_name.trim())
   }
 
-  Genotype { better: Ranks.of(better, catalog.depth()), share: Genome { left, right }.share() }
+  Genotype.of(catalog, left, right)
 }
 
-inline fn rank_of(catalog: Catalog, s: Size, name: Str) -> Size {
-  catalog.rank_of(s, name) else fail BadCell.unknown_version(s, name)
+inline fn rank_of(catalog: Catalog, s: Size, name: Str) -> u32 {
+  u32(catalog.rank_of(s, name) else fail BadCell.unknown_version(s, name))
 }
 
 fn describe(bad: BadCell, sheet: Sheet, catalog: Catalog) -> Mistake {

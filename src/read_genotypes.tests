@@ -1,4 +1,5 @@
 import ./genetics { Genetics }
+import ./scores { Genome }
 import ./season { Parent }
 
 const effects_text = "segment,version,color\nc1,A,5\nc1,B,1\nc1,C,5\nc2,A,0\nc2,B,7\nc2,C,-2\n"
