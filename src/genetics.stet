@@ -1,5 +1,7 @@
 // What each parent can pass on, and the segments where one parent beats another.
 import ./catalog { Catalog }
+import ./heights { Heights }
+import ./lead { Advantage, Lead }
 import ./ranks { Ranks }
 import ./scores { Genome, Share }
 import ./season { ParentIndex }
@@ -23,11 +25,8 @@ pub fn Genotype.of(catalog: Catalog, left: [u32], right: [u32]) -> Genotype {
   Genotype { better: Ranks.of(better, catalog.depth()), share: genome.share() }
 }
 
-// Parents are in the season's order.
-pub data Genetics { catalog: Catalog, genotypes: List<Genotype> }
-
-// A segment where a parent's better version is worth `margin` more than either of its partner's.
-pub data Advantage { segment: Str, version: Str, margin: Int }
+// Parents are in the season's order. `heights` is none if the catalog doesn't suit narrow lanes.
+pub data Genetics { catalog: Catalog, heights: Heights?, genotypes: List<Genotype> }
 
 pub fn Genetics.share(self, parent: ParentIndex) -> Share { @genotypes[parent].share }
 
@@ -41,13 +40,26 @@ pub fn Genetics.advantages(self, parent: ParentIndex, partner: ParentIndex) -> L
   own = @better_values(parent)
   other = @better_values(partner)
   var found = List<Advantage>()
-  for s, segment in @catalog.segments {
+  for s in 0..own.size {
     margin = Int(own[s]) - other[s]
-    if margin <= 0 { continue }
-    version = segment.versions.key_at(@genotypes[parent].better.get(s))
-    found.push(Advantage { segment: segment.name, version, margin })
+    if margin > 0 {
+      found.push(Advantage { segment: u32(s), margin: u32(margin) })
+    }
   }
 
-  found.sort_by_int(advantage => -advantage.margin)
+  found.sort_by_int(advantage => -Int(advantage.margin))
   found
+}
+
+// Returns where `a` beats `b`, and where `b` beats `a`.
+pub fn Genetics.leads(self, a: ParentIndex, b: ParentIndex) -> (Lead, Lead) {
+  if @heights is some(narrow) {
+    return narrow.leads(@genotypes[a].better, @genotypes[b].better)
+  }
+
+  (Lead.of(@advantages(a, b)), Lead.of(@advantages(b, a)))
+}
+
+pub fn Genetics.better_version(self, parent: ParentIndex, segment: Size) -> Str {
+  @catalog.segments[segment].versions.key_at(@genotypes[parent].better.get(segment))
 }

@@ -1,7 +1,10 @@
 // Works on 64 segments at a time in 16-bit lanes, for a catalog whose versions are few and close.
 //
 // A version's height is how far its value is above the lowest at its segment.
+import arrays
+import masks
 import ./catalog { Catalog }
+import ./lead { Advantage, Lead, named_count }
 import ./ranks { Ranks }
 import ./scores { Share }
 import ./steps { Sum }
@@ -12,6 +15,9 @@ pub type Bytes64 = [u8; 64]
 type Lanes = [i16; 32]
 
 const max_height = 16_383
+
+// A count over this many Bytes64 fits in 16-bit lanes.
+const max_run = 16_383
 
 pub type Heights {
   table: List<[Lanes; 2]>,  // By 64 segments, and then by rank.
@@ -38,7 +44,8 @@ pub fn Heights.of(catalog: Catalog) -> Heights? {
     }
   }
 
-  Heights { table, rank_count, run: i32.max_value() / (4 * tallest * tallest), floor_sum }
+  run = min(i32.max_value() / (4 * tallest * tallest), max_run)
+  Heights { table, rank_count, run, floor_sum }
 }
 
 // Returns the ranks of a parent's better versions, and its share.
@@ -77,6 +84,105 @@ pub simd fn Heights.summarize(self, left: [Bytes64], right: [Bytes64]) -> (Ranks
   }
 
   (Ranks { blocks, depth: 1 }, Share { twice_mean: 2 * best - gaps, four_variances: squares, best })
+}
+
+// Returns where the first parent beats the second, and where the second beats the first.
+pub simd fn Heights.leads(self, first: Ranks, second: Ranks) -> (Lead, Lead) {
+  require first.blocks.size == second.blocks.size
+
+  var margins = List.filled(@table.size / @rank_count, [[i16(0); 32]; 2])
+  var greatest = [[i16(0); 32]; 2], totals = [0, 0], counts = [0, 0]
+  for start in 0..margins.size by @run {
+    var total_lanes = [[i32(0); 16]; 2], count_lanes = [[i16(0); 32]; 2]
+    for at in start..min(start + @run, margins.size) {
+      (a, b) = look_up(@table.chunk(at, @rank_count), unpacked(first, at), unpacked(second, at))
+      for half in 0..2 {
+        var margin = [i16(0); 32], ahead = [[i16(0); 32]; 2]
+        for k in 0..32 { margin[k] = a[half][k] -% b[half][k] }
+        for k in 0..32 { ahead[0][k] = max(margin[k], 0) }
+        for k in 0..32 { ahead[1][k] = ahead[0][k] -% margin[k] }
+        margins[at][half] = margin
+        for side in 0..2 {
+          for k in 0..32 { greatest[side][k] = max(greatest[side][k], ahead[side][k]) }
+          for k in 0..32 { count_lanes[side][k] +%= min(ahead[side][k], 1) }
+          add_products(edit total_lanes[side], ahead[side], [1; 32])
+        }
+      }
+    }
+
+    for side in 0..2 {
+      var sums = [i32(0); 16]
+      add_products(edit sums, count_lanes[side], [1; 32])
+      counts[side] += total(sums)
+      totals[side] += total(total_lanes[side])
+    }
+  }
+
+  largest = largest_margins(margins, cutoff(greatest[0]), cutoff(greatest[1]))
+  (
+    Lead { total: totals[0], count: counts[0], largest: largest[0] },
+    Lead { total: totals[1], count: counts[1], largest: largest[1] },
+  )
+}
+
+// Returns a margin that the named segments all reach, and few others do, from each lane's greatest.
+inline fn cutoff(greatest: Lanes) -> i16 {
+  var as_great = [i16(0); 32]
+  for other in greatest {
+    for k in 0..32 {
+      as_great[k] +%= if other >= greatest[k] { 1 } else { 0 }
+    }
+  }
+
+  var margin: i16 = 1
+  for k in 0..32 {
+    margin = max(margin, if as_great[k] >= named_count { greatest[k] } else { 0 })
+  }
+
+  margin
+}
+
+// The first parent is ahead where a margin is positive, and the second where it's negative.
+inline fn largest_margins(
+  margins: [[Lanes; 2]],
+  first_cutoff: i16,
+  second_cutoff: i16,
+) -> [[Advantage; named_count]; 2] {
+  // A key has the margin above the segment's complement, so the greatest is the one to name first.
+  var keys = [[0xffff_ffff; named_count]; 2]
+  for at, lanes in margins {
+    var found: u64 = 0
+    for half in 0..2 {
+      some_margins = lanes[half]
+      bits = masks.bitmask_x32(
+        k => (some_margins[k] >= first_cutoff) | (some_margins[k] <= 0 -% second_cutoff)
+      )
+      found |= u64(bits) << (32 * half)
+    }
+
+    while found != 0 {
+      lane = masks.first_set_bit(found)
+      found = masks.clear_first_set_bit(found)
+      margin = Int(lanes[lane / 32][lane % 32])
+      for side in 0..2 {
+        var key = (1 - 2 * side) * margin * (1 << 32) + ~u32(64 * at + lane)
+        for edit kept in keys[side] { (kept, key) = (max(kept, key), min(kept, key)) }
+      }
+    }
+  }
+
+  arrays.map(keys, side => {
+    arrays.map(side, key => Advantage { segment: ~u32.wrap(key), margin: u32(key >> 32) })
+  })
+}
+
+inline fn unpacked(ranks: Ranks, at: Size) -> [Lanes; 2] {
+  var lanes = widened(ranks.blocks[at / 2])
+  for half in 0..2 {
+    for k in 0..32 { lanes[half][k] = (lanes[half][k] >> (at % 2 * 4)) & 15 }
+  }
+
+  lanes
 }
 
 inline fn widened(ranks: Bytes64) -> [Lanes; 2] {

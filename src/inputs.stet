@@ -4,6 +4,7 @@ import parallel
 import ./catalog { Catalog }
 import ./effects { Weights, effects_file }
 import ./genetics { Genetics }
+import ./heights { Heights }
 import ./quick_genotypes
 import ./read_genotypes { genotypes_file }
 import ./read_season { Roster, incompatible_file, parents_file }
@@ -27,9 +28,10 @@ pub fn Inputs.read(folder: Path, weights: Weights) -> Inputs {
     () => Catalog.of(effects.read(effects_text, weights)),
   )
 
+  heights = Heights.of(catalog)
   roster = Roster.of(season.parents)
   path: Path = "{folder}/{genotypes_file}"
-  genotypes = quick_genotypes.read(path, roster, catalog)
+  genotypes = quick_genotypes.read(path, roster, catalog, heights)
     else read_genotypes.read(io.read_text(path), roster, catalog)
-  Inputs { season, genetics: Genetics { catalog, genotypes } }
+  Inputs { season, genetics: Genetics { catalog, heights, genotypes } }
 }

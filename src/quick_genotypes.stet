@@ -27,11 +27,12 @@ pub fn read(
   path: Path,
   roster: Roster,
   catalog: Catalog,
+  heights: Heights?,
   part_size: Size = 1 << 20,
 ) -> List<Genotype>? {
   require 1 <= part_size <= 1 << 30
 
-  parts = read_parts(path, roster, catalog, part_size) catch _ { return none }
+  parts = read_parts(path, roster, catalog, heights, part_size) catch _ { return none }
   var rows: List<Genotype?> = List.filled(roster.size(), none)
   for part in take parts {
     for Row { parent, genotype } in take part {
@@ -45,7 +46,13 @@ pub fn read(
   genotypes
 }
 
-fn read_parts(path: Path, roster: Roster, catalog: Catalog, part_size: Size) -> List<List<Row>> {
+fn read_parts(
+  path: Path,
+  roster: Roster,
+  catalog: Catalog,
+  heights: Heights?,
+  part_size: Size,
+) -> List<List<Row>> {
   // A pipe can only be read once, so it's left unopened.
   if not (io.stat(path) is some(stat) and stat.kind is :file) { fail GaveUp {} }
   file = io.open(path)
@@ -53,7 +60,6 @@ fn read_parts(path: Path, roster: Roster, catalog: Catalog, part_size: Size) -> 
     header = lines.first(file)
     columns = read_genotypes.columns_in(header.utf8() else fail GaveUp {}, catalog)
     template = Template.of(catalog, columns)
-    heights = Heights.of(catalog)
 
     // Each part reads the line before its own, so it shouldn't be much shorter than a line.
     step = max(part_size, header.size)

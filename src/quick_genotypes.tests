@@ -14,7 +14,7 @@ fn read_both_ways(
   catalog = Catalog.of(effects.read(sample.effects_csv(), Map()))
   roster = Roster.of(sample.season.parents)
   io.save("genotypes.csv", file)
-  quick = read("genotypes.csv", roster, catalog, part_size)
+  quick = read("genotypes.csv", roster, catalog, Heights.of(catalog), part_size)
   text = file.utf8() else return (quick, none)
   (quick, read_genotypes.read(text, roster, catalog) catch _ { return (quick, none) })
 }

@@ -2,14 +2,12 @@
 import parallel
 import time
 import unicode
-import ./genetics { Advantage, Genetics }
+import ./genetics { Genetics }
+import ./lead { Lead }
 import ./plan { Choice }
 import ./potential
 import ./ranking { Criterion, Scores }
 import ./season { Day, ParentIndex, Season }
-
-// A plan names this many segments for each parent of a cross. An explanation has them all.
-const segments_in_plan = 5
 
 pub fn headline(cross_count: Size, pair_count: Size, criterion: Criterion) -> Text {
   crosses = cross_count.with_noun("cross", "crosses")
@@ -73,9 +71,10 @@ pub fn pollen_calendar(season: Season, choices: [Choice]) -> Text {
 pub fn complements(season: Season, genetics: Genetics, choices: [Choice]) -> Text {
   paragraphs = parallel.filled_by(choices.size, index => {
     cross = choices[index].cross
+    (seed_lead, donor_lead) = genetics.leads(cross.seed, cross.donor)
     "{index + 1}. {season.parents[cross.seed].name} x {season.parents[cross.donor].name}\n"
-      + "   {brief_advantages(season, genetics, cross.seed, cross.donor)}\n"
-      + "   {brief_advantages(season, genetics, cross.donor, cross.seed)}\n"
+      + "   {brief_advantages(season, genetics, cross.seed, seed_lead)}\n"
+      + "   {brief_advantages(season, genetics, cross.donor, donor_lead)}\n"
   })
 
   "Complementary segments\n{paragraphs.join("")}"
@@ -111,17 +110,14 @@ fn timing(season: Season, a: ParentIndex, b: ParentIndex) -> Text {
   }
 }
 
-fn brief_advantages(
-  season: Season,
-  genetics: Genetics,
-  parent: ParentIndex,
-  partner: ParentIndex,
-) -> Text {
-  advantages = genetics.advantages(parent, partner)
-  var parts = advantages.first_items(segments_in_plan)
-    .map(found => "{found.segment} ({found.version}) +{found.margin}")
-  if advantages.size > parts.size { parts.push("and {advantages.size - parts.size} more") }
-  heading = advantages_heading(season.parents[parent].name, advantages)
+fn brief_advantages(season: Season, genetics: Genetics, parent: ParentIndex, lead: Lead) -> Text {
+  var parts = lead.named().map(found => {
+    segment = genetics.catalog.segments[found.segment].name
+    "{segment} ({genetics.better_version(parent, found.segment)}) +{found.margin}"
+  })
+
+  if lead.count > parts.size { parts.push("and {lead.count - parts.size} more") }
+  heading = lead_heading(season.parents[parent].name, lead)
   if parts.is_empty() { heading } else { "{heading}: {parts.join(", ")}" }
 }
 
@@ -132,18 +128,21 @@ fn all_advantages(
   partner: ParentIndex,
 ) -> Text {
   advantages = genetics.advantages(parent, partner)
-  heading = advantages_heading(season.parents[parent].name, advantages)
+  heading = lead_heading(season.parents[parent].name, Lead.of(advantages))
   if advantages.is_empty() { return "{heading}\n" }
 
   var rows: List<List<Text>> = [["Segment", "Version", "Margin"]]
-  for found in advantages { rows.push([found.segment, found.version, "+{found.margin}"]) }
+  for found in advantages {
+    segment = genetics.catalog.segments[found.segment].name
+    rows.push([segment, genetics.better_version(parent, found.segment), "+{found.margin}"])
+  }
+
   "{heading}\n{unicode.format_table(rows, [:left, :left, :right])}"
 }
 
-fn advantages_heading(name: Str, advantages: [Advantage]) -> Text {
-  if advantages.is_empty() { return "{name} is better at no segment" }
-  total = advantages.sum(found => found.margin)
-  "{name} is better by {total} at {advantages.size.with_noun("segment", "segments")}"
+fn lead_heading(name: Str, lead: Lead) -> Text {
+  if lead.count == 0 { return "{name} is better at no segment" }
+  "{name} is better by {lead.total} at {lead.count.with_noun("segment", "segments")}"
 }
 
 fn date(day: Day) -> Text { "{time.Date.from_day_number(day)}" }

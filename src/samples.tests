@@ -5,6 +5,7 @@ import time
 import ./catalog { Catalog }
 import ./effects { Effects }
 import ./genetics { Genetics, Genotype }
+import ./heights { Heights }
 import ./ranks { Ranks }
 import ./scores { Genome }
 import ./season { Parent, Season }
@@ -131,7 +132,7 @@ pub fn genetics_of(genomes: [Genome]) -> Genetics {
     Genotype { better: Ranks.of(better, catalog.depth()), share: genome.share() }
   })
 
-  Genetics { catalog, genotypes }
+  Genetics { heights: Heights.of(catalog), catalog, genotypes }
 }
 
 pub fn Sample.parents_csv(self) -> Text {
