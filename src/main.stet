@@ -47,13 +47,7 @@ fn print_plan(folder: Path, weights: Weights, options: PlanOptions) {
   // The search only proposes pairs. What goes in the plan is up to `choose`, which is proved.
   proposals = search.find_crosses(season, genetics, options.rank_by, options.crosses)
   choices = plan.choose(season, proposals, options.crosses)
-  io.with_stdout(add => {
-    add(report.headline(choices.size, ranking.pair_count(season.parents.size), options.rank_by))
-    if choices.is_empty() { return }
-    add("\n{report.crossing_list(season, genetics, choices)}")
-    add("\n{report.pollen_calendar(season, choices)}")
-    add("\n{report.complements(season, genetics, choices)}")
-  })
+  io.with_stdout(add => report.write_plan(season, genetics, choices, options.rank_by, add))
 }
 
 fn print_pairs(folder: Path, weights: Weights, options: PairsOptions) {

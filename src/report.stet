@@ -1,98 +1,197 @@
 // Writes plans and explanations for the breeder to read.
+import io
 import parallel
 import time
 import unicode
+import ./columns { Column, date_width }
 import ./genetics { Genetics }
 import ./lead { Lead }
 import ./plan { Choice }
 import ./potential
 import ./ranking { Criterion, Scores }
-import ./season { Day, ParentIndex, Season }
+import ./scores { Points }
+import ./season { Cross, Day, ParentIndex, Season }
 
-pub fn headline(cross_count: Size, pair_count: Size, criterion: Criterion) -> Text {
-  crosses = cross_count.with_noun("cross", "crosses")
-  "{crosses} from {pair_count.with_noun("pair", "pairs")}, ranked by {criterion.name}\n"
+// Crosses are formatted on all cores, a batch at a time, so the whole text is never in memory.
+const pieces_per_batch = 32
+const crosses_per_piece = 64
+
+// What a plan says about one cross. Its `number` counts from 1.
+data Entry { number: Size, cross: Cross, scores: Scores, seed_lead: Lead, donor_lead: Lead }
+
+pub fn write_plan(
+  season: Season,
+  genetics: Genetics,
+  choices: [Choice],
+  criterion: Criterion,
+  add: fn([u8]) fails io.Error,
+) {
+  crosses = choices.size.with_noun("cross", "crosses")
+  pairs = ranking.pair_count(season.parents.size).with_noun("pair", "pairs")
+  add("{crosses} from {pairs}, ranked by {criterion.name}\n")
+  if choices.is_empty() { return }
+
+  entries = parallel.filled_by(choices.size, at => Entry.of(genetics, at + 1, choices[at].cross))
+  name_widths = season.parents.map(parent => unicode.display_width(parent.name))
+  write_crossing_list(season, entries, name_widths, add)
+  write_pollen_calendar(season, entries, name_widths, add)
+  add("\nComplementary segments\n")
+  write_each(
+    entries.size,
+    add,
+    (at, edit text) => add_complements(edit text, season, genetics, entries[at]),
+  )
 }
 
-pub fn crossing_list(season: Season, genetics: Genetics, choices: [Choice]) -> Text {
-  var rows: List<List<Text>> = [
-    [
-      "Cross", "Seed parent", "Pollen parent", "Pollinate", "Expected", "Spread", "Best",
-      "Potential",
-    ],
-  ]
+fn Entry.of(genetics: Genetics, number: Size, cross: Cross) -> Entry {
+  (seed_lead, donor_lead) = genetics.leads(cross.seed, cross.donor)
+  (seed, donor) = (genetics.share(cross.seed), genetics.share(cross.donor))
 
-  for index, choice in choices {
-    cross = choice.cross
-    scores = scores_of(genetics, cross.seed, cross.donor)
-    rows.push([
-      "{index + 1}",
-      season.parents[cross.seed].name,
-      season.parents[cross.donor].name,
-      date(cross.pollinate_on),
-      "{scores.expected}",
-      "{scores.spread}",
-      "{scores.best}",
-      "{scores.potential}",
-    ])
+  // The best plant has the seed parent's better versions, apart from where the donor beats them.
+  scores = Scores.of(seed, donor, 2 * (seed.best + donor_lead.total))
+  Entry { number, cross, scores, seed_lead, donor_lead }
+}
+
+fn write_each(count: Size, add: fn([u8]) fails io.Error, format: pure fn(Size, edit Text)) {
+  var pieces = List.filled(pieces_per_batch, Text(""))
+  for batch in 0..count by pieces_per_batch * crosses_per_piece {
+    edit used = pieces.first_items((count - batch).ceil_div(crosses_per_piece))
+    used.parallel_each((piece, edit text) => {
+      text.clear()
+      start = batch + piece * crosses_per_piece
+      for at in start..min(start + crosses_per_piece, count) { format(at, edit text) }
+    })
+
+    for text in used { add(text) }
   }
+}
 
-  unicode.format_table(rows, [:right, :left, :left, :left, :right, :right, :right, :right])
+fn write_crossing_list(
+  season: Season,
+  entries: [Entry],
+  name_widths: [Int],
+  add: fn([u8]) fails io.Error,
+) {
+  number = Column.right("Cross", "{entries.size}".size)
+  seed = Column.left("Seed parent", greatest(entries, entry => name_widths[entry.cross.seed]))
+  donor = Column.left("Pollen parent", greatest(entries, entry => name_widths[entry.cross.donor]))
+  day = Column.left("Pollinate", date_width)
+  expected = Column.right("Expected", points_width(entries, entry => entry.scores.expected))
+  spread = Column.right("Spread", points_width(entries, entry => entry.scores.spread))
+  best = Column.right("Best", number_width(entries, entry => entry.scores.best))
+  most = Column.right("Potential", number_width(entries, entry => entry.scores.potential))
+
+  add("\n{columns.header([number, seed, donor, day, expected, spread, best, most])}")
+  write_each(entries.size, add, (at, edit text) => {
+    Entry { cross, scores: pair, .. } = entries[at]
+    number.add_number(edit text, at + 1)
+    seed.add_text(edit text, season.parents[cross.seed].name, name_widths[cross.seed])
+    donor.add_text(edit text, season.parents[cross.donor].name, name_widths[cross.donor])
+    day.add_date(edit text, cross.pollinate_on)
+    expected.add_points(edit text, pair.expected)
+    spread.add_points(edit text, pair.spread)
+    best.add_number(edit text, pair.best)
+    most.add_number(edit text, pair.potential)
+    columns.end_row(edit text)
+  })
 }
 
 // Lists the pollen in the order that it has to be collected.
-pub fn pollen_calendar(season: Season, choices: [Choice]) -> Text {
-  var rows: List<List<Text>> = [["Collect", "Pollen parent", "Cross", "Use", "Storage"]]
-  order =
-    List.filled_by(choices.size, index => index).sorted_by(index => choices[index].cross.collect_on)
-  for index in order {
-    cross = choices[index].cross
-    donor = season.parents[cross.donor]
+fn write_pollen_calendar(
+  season: Season,
+  entries: [Entry],
+  name_widths: [Int],
+  add: fn([u8]) fails io.Error,
+) {
+  collect = Column.left("Collect", date_width)
+  donor = Column.left("Pollen parent", greatest(entries, entry => name_widths[entry.cross.donor]))
+  number = Column.right("Cross", "{entries.size}".size)
+  use = Column.left("Use", date_width)
+  var order = entries.map(entry => (entry.number, entry.cross))
+  order.sort_by_int(((_, cross)) => cross.collect_on)
+
+  add("\n{columns.header([collect, donor, number, use, Column.left("Storage", 0)])}")
+  write_each(order.size, add, (at, edit text) => {
+    (cross_number, cross) = order[at]
+    parent = season.parents[cross.donor]
+    collect.add_date(edit text, cross.collect_on)
+    donor.add_text(edit text, parent.name, name_widths[cross.donor])
+    number.add_number(edit text, cross_number)
+    use.add_date(edit text, cross.pollinate_on)
     days = cross.pollinate_on - cross.collect_on
-    storage = if days == 0 {
-      "fresh"
+    if days == 0 {
+      text.add("fresh\n")
     } else {
-      "{days} of {donor.pollen_days.with_noun("day", "days")}"
+      text.add("{days} of ")
+      add_count(edit text, parent.pollen_days, "day")
+      text.push('\n')
     }
-
-    rows.push([
-      date(cross.collect_on),
-      donor.name,
-      "{index + 1}",
-      date(cross.pollinate_on),
-      storage,
-    ])
-  }
-
-  unicode.format_table(rows, [:left, :left, :right])
+  })
 }
 
-// For each cross, names the few segments where each parent adds most to the other.
-pub fn complements(season: Season, genetics: Genetics, choices: [Choice]) -> Text {
-  paragraphs = parallel.filled_by(choices.size, index => {
-    cross = choices[index].cross
-    (seed_lead, donor_lead) = genetics.leads(cross.seed, cross.donor)
-    "{index + 1}. {season.parents[cross.seed].name} x {season.parents[cross.donor].name}\n"
-      + "   {brief_advantages(season, genetics, cross.seed, seed_lead)}\n"
-      + "   {brief_advantages(season, genetics, cross.donor, donor_lead)}\n"
-  })
+inline fn greatest(entries: [Entry], measure: fn(Entry) -> Int) -> Int {
+  var most = measure(entries[0])
+  for entry in entries { most = max(most, measure(entry)) }
+  most
+}
 
-  "Complementary segments\n{paragraphs.join("")}"
+// The widest number is the greatest or the least.
+inline fn number_width(entries: [Entry], score: fn(Entry) -> Int) -> Size {
+  max("{greatest(entries, score)}".size, "{-greatest(entries, entry => -score(entry))}".size)
+}
+
+inline fn points_width(entries: [Entry], score: fn(Entry) -> Points) -> Size {
+  most = Points.units(greatest(entries, entry => score(entry).units))
+  least = Points.units(-greatest(entries, entry => -score(entry).units))
+  max("{most}".size, "{least}".size)
+}
+
+// Names the few segments where each parent adds most to the other.
+fn add_complements(edit text: Text, season: Season, genetics: Genetics, entry: Entry) {
+  Cross { seed, donor, .. } = entry.cross
+  text.add("{entry.number}. {season.parents[seed].name} x {season.parents[donor].name}\n")
+  add_lead(edit text, season, genetics, seed, entry.seed_lead)
+  add_lead(edit text, season, genetics, donor, entry.donor_lead)
+}
+
+fn add_lead(edit text: Text, season: Season, genetics: Genetics, parent: ParentIndex, lead: Lead) {
+  text.add("   ")
+  add_lead_heading(edit text, season.parents[parent].name, lead)
+  for index, found in lead.named() {
+    text.push(if index == 0 { ':' } else { ',' })
+    segment = genetics.catalog.segments[found.segment].name
+    text.add(" {segment} ({genetics.better_version(parent, found.segment)}) +{found.margin}")
+  }
+
+  if lead.count > lead.named().size { text.add(", and {lead.count - lead.named().size} more") }
+  text.push('\n')
+}
+
+fn add_lead_heading(edit text: Text, name: Str, lead: Lead) {
+  if lead.count == 0 {
+    text.add("{name} is better at no segment")
+  } else {
+    text.add("{name} is better by {lead.total} at ")
+    add_count(edit text, lead.count, "segment")
+  }
+}
+
+// It adds what `with_noun` would return, without making a Text for most counts.
+inline fn add_count(edit text: Text, count: Size, noun: Str) {
+  if count < 1000 { text.add_int(count) } else { text.add(count.with_commas()) }
+  text.add(" {noun}")
+  if count != 1 { text.push('s') }
 }
 
 // Describes any one pair, with all of its complementary segments.
 pub fn explanation(season: Season, genetics: Genetics, a: ParentIndex, b: ParentIndex) -> Text {
-  scores = scores_of(genetics, a, b)
-  "Expected {scores.expected}, spread {scores.spread}, best {scores.best}, "
-    + "potential {scores.potential}\n"
+  most = potential.of_pair(genetics.better_values(a), genetics.better_values(b))
+  pair = Scores.of(genetics.share(a), genetics.share(b), most)
+  "Expected {pair.expected}, spread {pair.spread}, best {pair.best}, "
+    + "potential {pair.potential}\n"
     + "{timing(season, a, b)}\n\n"
     + "{all_advantages(season, genetics, a, b)}\n"
     + all_advantages(season, genetics, b, a)
-}
-
-fn scores_of(genetics: Genetics, a: ParentIndex, b: ParentIndex) -> Scores {
-  most = potential.of_pair(genetics.better_values(a), genetics.better_values(b))
-  Scores.of(genetics.share(a), genetics.share(b), most)
 }
 
 fn timing(season: Season, a: ParentIndex, b: ParentIndex) -> Text {
@@ -110,17 +209,6 @@ fn timing(season: Season, a: ParentIndex, b: ParentIndex) -> Text {
   }
 }
 
-fn brief_advantages(season: Season, genetics: Genetics, parent: ParentIndex, lead: Lead) -> Text {
-  var parts = lead.named().map(found => {
-    segment = genetics.catalog.segments[found.segment].name
-    "{segment} ({genetics.better_version(parent, found.segment)}) +{found.margin}"
-  })
-
-  if lead.count > parts.size { parts.push("and {lead.count - parts.size} more") }
-  heading = lead_heading(season.parents[parent].name, lead)
-  if parts.is_empty() { heading } else { "{heading}: {parts.join(", ")}" }
-}
-
 fn all_advantages(
   season: Season,
   genetics: Genetics,
@@ -128,7 +216,8 @@ fn all_advantages(
   partner: ParentIndex,
 ) -> Text {
   advantages = genetics.advantages(parent, partner)
-  heading = lead_heading(season.parents[parent].name, Lead.of(advantages))
+  var heading = ""
+  add_lead_heading(edit heading, season.parents[parent].name, Lead.of(advantages))
   if advantages.is_empty() { return "{heading}\n" }
 
   var rows: List<List<Text>> = [["Segment", "Version", "Margin"]]
@@ -138,11 +227,6 @@ fn all_advantages(
   }
 
   "{heading}\n{unicode.format_table(rows, [:left, :left, :right])}"
-}
-
-fn lead_heading(name: Str, lead: Lead) -> Text {
-  if lead.count == 0 { return "{name} is better at no segment" }
-  "{name} is better by {lead.total} at {lead.count.with_noun("segment", "segments")}"
 }
 
 fn date(day: Day) -> Text { "{time.Date.from_day_number(day)}" }

@@ -40,6 +40,8 @@ const odd_names = [
   "+31 6",
   "#",
   "\u{200b}z",
+  "e\u{301}",
+  "👩\u{200d}🌾",
   "a name that's a good deal longer than most names are",
 ]
 
