@@ -51,6 +51,9 @@ inline fn short_key(name: Str) -> u64? {
 // The values of a segment's versions, by rank.
 pub fn Catalog.values_at(self, s: Size) -> [i32] { @values[@starts[s]..@starts[s + 1]] }
 
+// The sum of each segment's highest value.
+pub fn Catalog.ceiling_sum(self) -> Int { @starts[1..].sum(end => Int(@values[end - 1])) }
+
 // The values of those versions, by segment.
 pub fn Catalog.values_of(self, versions: Ranks) -> List<i32> {
   List.filled_by(@segments.size, s => @values[@starts[s] + versions.get(s)])

@@ -2,11 +2,12 @@
 import cli
 import io
 import system
+import ./all_pairs { Ranking }
 import ./effects { Weights }
 import ./inputs { Inputs }
 import ./pair_table
 import ./plan
-import ./ranking { Criterion, Ranking }
+import ./ranking { Criterion }
 import ./read_season { Roster, parents_file }
 import ./report
 import ./search
@@ -53,7 +54,7 @@ fn print_plan(folder: Path, weights: Weights, options: PlanOptions) {
 fn print_pairs(folder: Path, weights: Weights, options: PairsOptions) {
   Inputs { season, genetics } = Inputs.read(folder, weights)
   ranked = Ranking.of(genetics, options.rank_by)
-  io.with_stdout(add => pair_table.write(season, ranked, add))
+  io.with_stdout(add => pair_table.write(season, genetics, ranked, add))
 }
 
 fn print_explanation(folder: Path, weights: Weights, parent: Str, partner: Str) {

@@ -2,40 +2,29 @@
 import csv
 import io
 import parallel
-import ./ranking { Pair, Ranking }
+import ./all_pairs { Page, Ranking }
+import ./genetics { Genetics }
+import ./ranking { Pair, Scores }
 import ./season { Season }
 
 const header = "rank,parent,partner,expected,spread,best,potential,status\n"
 
-// Rows are formatted on all cores, a batch at a time, so the whole table is never in memory.
-const pieces_per_batch = 64
-
-pub fn write(
-  season: Season,
-  ranking: Ranking,
-  add: fn([u8]) fails io.Error,
-  rows_per_piece: Size = 2048,
-) {
-  require 1 <= rows_per_piece <= 1 << 20
-
+// Pages are sorted and formatted on all cores, so the whole table is never in memory.
+pub fn write(season: Season, genetics: Genetics, ranked: Ranking, add: fn([u8]) fails io.Error) {
   add(header)
-  row_count = ranking.pairs.size
-  for batch in 0..row_count by pieces_per_batch * rows_per_piece {
-    piece_count = min(pieces_per_batch, (row_count - batch).ceil_div(rows_per_piece))
-    pieces = parallel.filled_by(piece_count, piece => {
-      start = batch + piece * rows_per_piece
-      format_rows(season, ranking, start, min(start + rows_per_piece, row_count))
-    })
-
-    for piece in pieces { add(piece) }
+  for batch in ranked.pages.chunks(32) {
+    for text in parallel.map(batch, page => format_page(season, genetics, ranked, page)) {
+      add(text)
+    }
   }
 }
 
-fn format_rows(season: Season, ranking: Ranking, start: Size, end: Size) -> Text {
+fn format_page(season: Season, genetics: Genetics, ranked: Ranking, page: Page) -> Text {
   var writer = csv.Writer.for_people(',', line_ending: :lf)
-  for rank in start..end {
-    pair = ranking.pairs[rank]
-    scores = ranking.scores(pair)
+  for index, pair in ranked.pairs_on(genetics, page) {
+    rank = page.rank + index
+    scores =
+      Scores.of(genetics.share(pair.first), genetics.share(pair.second), ranked.potential(pair))
     writer.write_cell("{rank + 1}")
     writer.write_cell(season.parents[pair.first].name)
     writer.write_cell(season.parents[pair.second].name)

@@ -1,7 +1,6 @@
 // A pair's potential is the value of the best plant that its descendants could become: one with two
 // copies of the best of the four versions at every segment. Unlike the other scores, it rewards
 // parents for being strong in different places, so it takes a pass over the segments for each pair.
-import parallel
 import ./bit_panels { Tile, Words, panel_size }
 import ./genetics { Genetics }
 import ./ranks { Ranks }
@@ -49,39 +48,6 @@ pub fn Method.fill(self, rows: Panel, columns: Panel, edit tile: Tile) {
   } else {
     panic("a panel was made by another method")
   }
-}
-
-// Returns a triangle, in which result[later][earlier] is the potential of those two parents.
-pub fn of_all_pairs(genetics: Genetics) -> List<List<Int>> {
-  tested claim result.size == genetics.genotypes.size
-  tested claim every later, row in result {
-    every earlier, found in row {
-      found
-        == plain_potential(genetics.better_values(u32(later)), genetics.better_values(u32(earlier)))
-    }
-  }
-
-  method = Method.of(genetics)
-  parents = List.filled_by(genetics.genotypes.size, parent => u32(parent))
-  groups = parents.chunks(panel_size).list()
-  panels = parallel.map(groups, group => method.panel(genetics, group))
-  bands = parallel.filled_by(panels.size, band => {
-    var rows = groups[band].map(later => List.filled(later, 0))
-    var tile = [[0; panel_size]; panel_size]
-    for other in 0..=band {
-      method.fill(panels[band], panels[other], edit tile)
-      for index in 0..rows.size {
-        edit cells = rows[index].chunk_up_to(other, panel_size)
-        cells.copy_from(tile[index][..cells.size])
-      }
-    }
-
-    rows
-  })
-
-  var triangle = List<List<Int>>()
-  for band in take bands { triangle.append(band) }
-  triangle
 }
 
 // It takes the value of each parent's better version of each segment.

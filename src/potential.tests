@@ -3,6 +3,23 @@ import ./plain
 import ./samples { genetics_of }
 import ./scores { Genome }
 
+// Returns a triangle, in which result[later][earlier] is the potential of those two parents.
+fn of_all_pairs(genetics: Genetics) -> List<List<Int>> {
+  method = Method.of(genetics)
+  parents = List.filled_by(genetics.genotypes.size, parent => u32(parent))
+  panels = parents.chunks(panel_size).map(members => method.panel(genetics, members))
+  var triangle = parents.map(_ => List<Int>()), tile = [[0; panel_size]; panel_size]
+  for band, rows in panels {
+    for columns in panels[..band + 1] {
+      method.fill(rows, columns, edit tile)
+      for index, edit row in triangle.chunk_up_to(band, panel_size) { row.extend(tile[index]) }
+    }
+  }
+
+  for later, edit row in triangle { row.truncate(later) }
+  triangle
+}
+
 fn expect_all_pairs_match(genomes: [Genome]) {
   expect of_all_pairs(genetics_of(genomes)) == List.filled_by(genomes.size, later => {
     genomes[..later].map(earlier => plain.potential(genomes[later], earlier))

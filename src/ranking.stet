@@ -1,7 +1,5 @@
-// Scores every pair of parents, and puts the pairs in order of merit.
-import parallel
+// What puts one pair of parents above another.
 import ./genetics { Genetics }
-import ./potential
 import ./scores { Points, Share }
 import ./season { ParentIndex }
 
@@ -11,45 +9,6 @@ pub type Criterion = potential | best | upside | expected
 
 // `first` comes before `second` in the list of parents. A merit is only for comparing with others.
 pub data Pair { first: ParentIndex, second: ParentIndex, merit: Int } where first < second
-
-pub type Ranking {
-  pub readonly pairs: List<Pair>,  // Every pair, once, with the best first.
-  shares: List<Share>,
-  potentials: List<List<Int>>,
-}
-
-// A tie goes to the higher expected value, and then to the parents that are listed first.
-pub fn Ranking.of(genetics: Genetics, criterion: Criterion) -> Ranking {
-  shares = genetics.genotypes.map(genotype => genotype.share)
-  potentials = potential.of_all_pairs(genetics)
-
-  var pairs = List<Pair>()
-  pairs.reserve(pair_count(shares.size))
-  for first, a in shares {
-    for second in first + 1..shares.size {
-      merit = if criterion is :potential {
-        potentials[second][first]
-      } else {
-        merit_of_shares(criterion, a, shares[second])
-      }
-
-      pairs.push(Pair { first: u32(first), second: u32(second), merit })
-    }
-  }
-
-  // The sort is stable, so a complete tie keeps the order of the loops above.
-  parallel.sort_with(edit pairs, (a, b) => {
-    if a.merit != b.merit { return a.merit > b.merit }
-    scores.expected(shares[a.first], shares[a.second])
-      > scores.expected(shares[b.first], shares[b.second])
-  })
-
-  Ranking { pairs, shares, potentials }
-}
-
-pub fn Ranking.scores(self, pair: Pair) -> Scores {
-  Scores.of(@shares[pair.first], @shares[pair.second], @potentials[pair.second][pair.first])
-}
 
 pub fn Scores.of(a: Share, b: Share, potential: Int) -> Scores {
   Scores {

@@ -1,9 +1,13 @@
+import ./all_pairs { Ranking }
 import ./plain
 import ./samples
 import ./scores { Genome }
 
 fn order(genomes: [Genome], criterion: Criterion) -> List<(Int, Int)> {
-  Ranking.of(samples.genetics_of(genomes), criterion).pairs
+  genetics = samples.genetics_of(genomes)
+  ranked = Ranking.of(genetics, criterion)
+  ranked.pages
+    .flat_map(page => ranked.pairs_on(genetics, page))
     .map(pair => (Int(pair.first), Int(pair.second)))
 }
 

@@ -53,6 +53,17 @@ pub fn greatest(shares: [Share]) -> Share {
   most
 }
 
+pub fn least(shares: [Share]) -> Share {
+  var lowest = shares[0]
+  for share in shares {
+    lowest.twice_mean = min(lowest.twice_mean, share.twice_mean)
+    lowest.four_variances = min(lowest.four_variances, share.four_variances)
+    lowest.best = min(lowest.best, share.best)
+  }
+
+  lowest
+}
+
 // The mean value of the pair's seedlings.
 pub fn expected(a: Share, b: Share) -> Points { Points.units(50 * (a.twice_mean + b.twice_mean)) }
 

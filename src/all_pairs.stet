@@ -1,0 +1,326 @@
+// Ranks every pair of parents, in about four bytes a pair.
+//
+// A band is a panel's pairs with the parents after it. Each band sorts its pairs into buckets by
+// merit, while they're in the cache. A bucket is only gathered and sorted when its page is wanted.
+import parallel
+import sorted/numbers
+import ./bit_panels { panel_size }
+import ./genetics { Genetics }
+import ./potential { Method, Panel }
+import ./ranking { Criterion, Pair, merit_of_shares }
+import ./season { ParentIndex }
+import ./scores
+
+const row_bits = 5
+
+// A band's table of buckets stays small, however wrong the sample of merits is.
+const max_bucket_bits = 17
+
+// An entry has a pair's second parent in its low bits, and above that its first parent's row in the
+// band. If the merit is the potential and there's room, the rest is its offset in its bucket.
+type Format {
+  criterion: Criterion,
+  highest: Int,      // No merit is above this, and bucket 0 begins with it.
+  bucket_bits: Int,  // A bucket has 2^bucket_bits merits.
+  parent_bits: Int,
+  has_merit: Bool,
+} where 0 <= bucket_bits <= 63, 0 <= parent_bits <= 32 - row_bits
+
+type Band {
+  entries: List<u32>,
+  first_bucket: Size,
+  starts: List<u32>,            // Where each bucket's entries begin, and where the last's end.
+  potentials: List<List<Int>>,  // By row, unless the entries have them.
+}
+
+// Some pairs in a row, of which the first has that rank, counting from 0.
+pub data Page { rank: Size, source: Source }
+
+// A bucket that's too large for a page is sorted in advance, and then cut up.
+pub type Source = buckets(start: Size, end: Size) | sorted(bucket: Size, start: Size, end: Size)
+
+pub type Ranking {
+  pub readonly pages: List<Page>,  // They have every pair, once, with the best first.
+  format: Format,
+  bands: List<Band>,
+  large_buckets: List<List<Pair>>,
+  // How far each parent's `twice_mean` is below the greatest, which is how ties are broken.
+  shortfalls: List<u64>,
+  shortfall_bits: Int,  // The size of the sum of any two.
+}
+
+// Buckets and pages have about `page_size` pairs.
+pub fn Ranking.of(genetics: Genetics, criterion: Criterion, page_size: Size = 4096) -> Ranking {
+  require 1 <= page_size <= 1 << 20
+
+  method = Method.of(genetics)
+  parents = List.filled_by(genetics.genotypes.size, parent => u32(parent))
+  panels =
+    parallel.map(parents.chunks(panel_size).list(), members => method.panel(genetics, members))
+  format = Format.of(genetics, criterion, method, panels, page_size)
+  bands = parallel.filled_by(panels.size, at => {
+    Band.of(
+      genetics,
+      format,
+      at * panel_size,
+      potentials_of_band(method, panels[at..], parents.size - at * panel_size),
+    )
+  })
+
+  means = genetics.genotypes.map(genotype => genotype.share.twice_mean)
+  greatest = means.max() else 0
+  shortfalls = means.map(mean => u64(greatest - mean))
+  shortfall_bits = (2 * (shortfalls.max() else 0)).bit_width()
+  var ranking = Ranking { pages: [], format, bands, large_buckets: [], shortfalls, shortfall_bits }
+  ranking.cut_into_pages(genetics, page_size)
+  ranking
+}
+
+// Returns a row for each parent in the first panel, with its potential with each later parent.
+fn potentials_of_band(method: Method, panels: [Panel], parent_count: Size) -> List<List<Int>> {
+  var rows = List.filled(min(panel_size, parent_count), List<Int>())
+  for edit row in rows { row.reserve_exact(parent_count) }
+  var tile = [[0; panel_size]; panel_size]
+  for at, panel in panels {
+    method.fill(panels[0], panel, edit tile)
+    end = min(panel_size, parent_count - at * panel_size)
+    for index, edit row in rows {
+      row.extend(tile[index][(if at == 0 { index + 1 } else { 0 })..end])
+    }
+  }
+
+  rows
+}
+
+fn Format.of(
+  genetics: Genetics,
+  criterion: Criterion,
+  method: Method,
+  panels: [Panel],
+  page_size: Size,
+) -> Format {
+  count = genetics.genotypes.size
+  parent_bits = max(count - 1, 0).bit_width()
+  if count == 0 {
+    return Format { criterion, highest: 0, bucket_bits: 0, parent_bits, has_merit: false }
+  }
+
+  (lowest, highest) = bounds(genetics, criterion)
+  range = if criterion is :potential {
+    sampled_range(method, panels, count)
+  } else {
+    highest - lowest
+  }
+
+  bucket_count = ranking.pair_count(count) / page_size + 1
+  bucket_bits =
+    max((range / bucket_count).bit_width(), (highest - lowest).bit_width() - max_bucket_bits)
+  has_merit = criterion is :potential and bucket_bits + row_bits + parent_bits <= 32
+  Format { criterion, highest, bucket_bits, parent_bits, has_merit }
+}
+
+// Every merit is within these. For potential, they're often several times too far apart.
+fn bounds(genetics: Genetics, criterion: Criterion) -> (Int, Int) {
+  shares = genetics.genotypes.map(genotype => genotype.share)
+  (least, greatest) = (scores.least(shares), scores.greatest(shares))
+  if criterion is :potential { return (2 * least.best, 2 * genetics.catalog.ceiling_sum()) }
+  (merit_of_shares(criterion, least, least), merit_of_shares(criterion, greatest, greatest))
+}
+
+// Returns the range of the potentials in a few tiles, or 0 if there's no full one.
+fn sampled_range(method: Method, panels: [Panel], parent_count: Size) -> Size {
+  var sample = List<Int>(), tile = [[0; panel_size]; panel_size]
+  for at in 1..min(parent_count / panel_size, 32) by 2 {
+    method.fill(panels[at - 1], panels[at], edit tile)
+    for row in tile { sample.extend(row) }
+  }
+
+  (sample.max() else 0) - (sample.min() else 0)
+}
+
+// `first` is the parent in the band's first row.
+fn Band.of(
+  genetics: Genetics,
+  format: Format,
+  first: Size,
+  take potentials: List<List<Int>>,
+) -> Band {
+  if format.criterion is :potential {
+    band = Band.sorting(format, first, potentials)
+    return if format.has_merit { band } else { Band { ..band, potentials } }
+  }
+
+  merits = List.filled_by(potentials.size, row => {
+    own = genetics.share(u32(first + row))
+    genetics.genotypes[first + row + 1..].map(
+      other => merit_of_shares(format.criterion, own, other.share)
+    )
+  })
+
+  Band { ..Band.sorting(format, first, merits), potentials }
+}
+
+// A counting sort.
+fn Band.sorting(format: Format, first: Size, merits: [List<Int>]) -> Band {
+  var least = Int.max_value(), greatest = Int.min_value()
+  for row in merits { widen(edit least, edit greatest, row) }
+  if least > greatest {
+    return Band { entries: [], first_bucket: 0, starts: [0], potentials: [] }
+  }
+
+  first_bucket = (format.highest - greatest) >> format.bucket_bits
+  top = format.highest - (first_bucket << format.bucket_bits)
+  var starts = List.filled(((top - least) >> format.bucket_bits) + 2, u32(0))
+  for row in merits {
+    for merit in row { starts[(top - merit) >> format.bucket_bits] += 1 }
+  }
+
+  // Each bucket is filled from its end, which leaves `starts` at its beginning.
+  for bucket in 1..starts.size { starts[bucket] += starts[bucket - 1] }
+  var entries = List.filled(starts[starts.size - 1], u32(0))
+  merit_mask = if format.has_merit { (1 << format.bucket_bits) - 1 } else { 0 }
+  for index, row in merits {
+    var place = (index << format.parent_bits) + first + index
+    for merit in row {
+      place += 1
+      edit start = starts[(top - merit) >> format.bucket_bits]
+      start -= 1
+      entries[start] =
+        u32((((top - merit) & merit_mask) << (row_bits + format.parent_bits)) | place)
+    }
+  }
+
+  Band { entries, first_bucket, starts, potentials: [] }
+}
+
+simd fn widen(edit least: Int, edit greatest: Int, numbers: [Int]) {
+  var low = least, high = greatest
+  for number in numbers { (low, high) = (min(low, number), max(high, number)) }
+  (least, greatest) = (low, high)
+}
+
+inline fn Band.entries_in(self, bucket: Size) -> [u32] {
+  at = bucket - @first_bucket
+  if at < 0 or at + 1 >= @starts.size { return [] }
+  @entries[@starts[at]..@starts[at + 1]]
+}
+
+fn Ranking.cut_into_pages(edit self, genetics: Genetics, page_size: Size) {
+  var sizes = List<Int>()
+  for band in @bands {
+    sizes.grow_to(band.first_bucket + band.starts.size - 1, 0)
+    for at in 1..band.starts.size {
+      sizes[band.first_bucket + at - 1] += band.starts[at] - band.starts[at - 1]
+    }
+  }
+
+  var rank = 0, start = 0
+  while start < sizes.size {
+    if sizes[start] > 8 * page_size {
+      for at in 0..sizes[start] by page_size {
+        source = Source.sorted(@large_buckets.size, at, min(at + page_size, sizes[start]))
+        @pages.push(Page { rank: rank + at, source })
+      }
+
+      var pairs = List<Pair>()
+      @add_bucket(genetics, start, edit pairs)
+      @large_buckets.push(pairs)
+      (rank, start) = (rank + sizes[start], start + 1)
+      continue
+    }
+
+    var size = sizes[start], end = start + 1
+    while end < sizes.size and size + sizes[end] <= page_size {
+      (size, end) = (size + sizes[end], end + 1)
+    }
+
+    if size > 0 { @pages.push(Page { rank, source: :buckets(start, end) }) }
+    (rank, start) = (rank + size, end)
+  }
+}
+
+pub fn Ranking.pairs_on(self, genetics: Genetics, page: Page) -> List<Pair> {
+  match page.source {
+    :sorted(bucket, start, end) => @large_buckets[bucket][start..end]
+    :buckets(start, end) => {
+      var pairs = List<Pair>()
+      for bucket in start..end { @add_bucket(genetics, bucket, edit pairs) }
+      pairs
+    }
+  }
+}
+
+pub inline fn Ranking.potential(self, pair: Pair) -> Int {
+  if @format.criterion is :potential {
+    pair.merit
+  } else {
+    @stored_potential(pair.first, pair.second)
+  }
+}
+
+fn Ranking.stored_potential(self, first: ParentIndex, second: ParentIndex) -> Int {
+  @bands[first / panel_size].potentials[first % panel_size][second - first - 1]
+}
+
+// Adds the bucket's pairs, with the best first.
+fn Ranking.add_bucket(self, genetics: Genetics, bucket: Size, edit pairs: List<Pair>) {
+  top = @format.highest - (bucket << @format.bucket_bits)
+  if @format.bucket_bits + @shortfall_bits + 2 * @format.parent_bits > 63 {
+    start = pairs.size
+    @each_in(genetics, bucket, (first, second, offset) => {
+      pairs.push(Pair { first, second, merit: top - offset })
+    })
+
+    parallel.sort_with(edit pairs[start..], (a, b) => {
+      if a.merit != b.merit { a.merit > b.merit } else { ranking.wins_tie(genetics, a, b) }
+    })
+
+    return
+  }
+
+  // Usually all that decides a pair's rank fits in one number, and those sort far faster.
+  (parent_bits, shortfall_bits) = (@format.parent_bits, @shortfall_bits)
+  var keys = List<u64>()
+  keys.reserve(@bands.sum(band => band.entries_in(bucket).size))
+  @each_in(genetics, bucket, (first, second, offset) => {
+    rank = (u64(offset) <<% shortfall_bits) | (@shortfalls[first] + @shortfalls[second])
+    keys.push((((rank <<% parent_bits) | first) <<% parent_bits) | second)
+  })
+
+  numbers.sort_u64s(edit keys)
+  parent_mask = (u64(1) << parent_bits) - 1
+  pairs.reserve(keys.size)
+  for key in keys {
+    pairs.push(Pair {
+      first: u32((key >> parent_bits) & parent_mask),
+      second: u32(key & parent_mask),
+      merit: top - Int(key >> (shortfall_bits + 2 * parent_bits)),
+    })
+  }
+}
+
+// Passes each pair in the bucket, with how far its merit is below the bucket's first.
+inline fn Ranking.each_in(
+  self,
+  genetics: Genetics,
+  bucket: Size,
+  visit: fn(ParentIndex, ParentIndex, Int),
+) {
+  Format { criterion, highest, bucket_bits, parent_bits, has_merit } = @format
+  top = highest - (bucket << bucket_bits)
+  for at, band in @bands {
+    for entry in band.entries_in(bucket) {
+      first = u32(at * panel_size) + ((entry >> parent_bits) % panel_size)
+      second = entry & ((1 << parent_bits) - 1)
+      offset = if has_merit {
+        Int(entry) >> (row_bits + parent_bits)
+      } else if criterion is :potential {
+        top - @stored_potential(first, second)
+      } else {
+        top - merit_of_shares(criterion, genetics.share(first), genetics.share(second))
+      }
+
+      visit(first, second, offset)
+    }
+  }
+}

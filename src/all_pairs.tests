@@ -1,0 +1,30 @@
+import ./plain
+import ./samples { Sample, Shape }
+
+fn expect_plain_ranking(sample: Sample, criterion: Criterion, page_size: Size) {
+  genetics = sample.genetics()
+  ranked = Ranking.of(genetics, criterion, page_size)
+  var pairs = List<Pair>()
+  for page in ranked.pages {
+    expect page.rank == pairs.size
+    pairs.append(ranked.pairs_on(genetics, page))
+    expect 0 < pairs.size - page.rank <= 8 * page_size
+  }
+
+  expect pairs == plain.ranking(sample, criterion)
+  for pair in pairs {
+    expect ranked.potential(pair)
+      == plain.potential(sample.genome(pair.first), sample.genome(pair.second))
+  }
+}
+
+test "the pages have every pair once, in order" (seed: u64, criterion: Criterion, page_size: u8) {
+  sample = Sample.of(seed, Shape { ..samples.any_shape(seed, 70), segments: 1 + Int(seed % 7) })
+  expect_plain_ranking(sample, criterion, 1 + Int(page_size))
+}
+
+test "ties everywhere, merits too wide for an entry, and keys too wide for a number" {
+  sample =
+    Sample.of(1, Shape { parents: 65, segments: 9, largest_value: each(0, 1 << 22, 0x7fff_ffff) })
+  expect_plain_ranking(sample, each(Criterion.potential, :upside), each(1, 4096))
+}
