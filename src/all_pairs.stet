@@ -3,15 +3,13 @@
 // A band is a panel's pairs with the parents after it. Each band sorts its pairs into buckets by
 // merit, while they're in the cache. A bucket is only gathered and sorted when its page is wanted.
 import parallel
-import sorted/numbers
 import ./bit_panels { panel_size }
 import ./genetics { Genetics }
 import ./potential { Method, Panel }
 import ./ranking { Criterion, Pair, merit_of_shares }
 import ./season { ParentIndex }
+import ./sort_keys { KeyLayout, row_bits }
 import ./scores
-
-const row_bits = 5
 
 // A band's table of buckets stays small, however wrong the sample of merits is.
 const max_bucket_bits = 17
@@ -44,9 +42,7 @@ pub type Ranking {
   format: Format,
   bands: List<Band>,
   large_buckets: List<List<Pair>>,
-  // How far each parent's `twice_mean` is below the greatest, which is how ties are broken.
-  shortfalls: List<u64>,
-  shortfall_bits: Int,  // The size of the sum of any two.
+  keys: KeyLayout?,
 }
 
 // Buckets and pages have about `page_size` pairs.
@@ -67,11 +63,8 @@ pub fn Ranking.of(genetics: Genetics, criterion: Criterion, page_size: Size = 40
     )
   })
 
-  means = genetics.genotypes.map(genotype => genotype.share.twice_mean)
-  greatest = means.max() else 0
-  shortfalls = means.map(mean => u64(greatest - mean))
-  shortfall_bits = (2 * (shortfalls.max() else 0)).bit_width()
-  var ranking = Ranking { pages: [], format, bands, large_buckets: [], shortfalls, shortfall_bits }
+  keys = KeyLayout.of(genetics, format.bucket_bits, format.parent_bits)
+  var ranking = Ranking { pages: [], format, bands, large_buckets: [], keys }
   ranking.cut_into_pages(genetics, page_size)
   ranking
 }
@@ -113,8 +106,10 @@ fn Format.of(
   }
 
   bucket_count = ranking.pair_count(count) / page_size + 1
-  bucket_bits =
-    max((range / bucket_count).bit_width(), (highest - lowest).bit_width() - max_bucket_bits)
+  bucket_bits = max(
+    (range / bucket_count).bit_width(),
+    (highest - lowest).bit_width() - min(max_bucket_bits, count.bit_width() + 4),
+  )
   has_merit = criterion is :potential and bucket_bits + row_bits + parent_bits <= 32
   Format { criterion, highest, bucket_bits, parent_bits, has_merit }
 }
@@ -250,12 +245,14 @@ pub fn Ranking.pairs_on(self, genetics: Genetics, page: Page) -> List<Pair> {
   }
 }
 
-pub inline fn Ranking.potential(self, pair: Pair) -> Int {
-  if @format.criterion is :potential {
-    pair.merit
-  } else {
-    @stored_potential(pair.first, pair.second)
+// Returns the same pairs, with each one's potential in place of its merit.
+pub fn Ranking.potentials_on(self, genetics: Genetics, page: Page) -> List<Pair> {
+  var pairs = @pairs_on(genetics, page)
+  if @format.criterion is not :potential {
+    for edit pair in pairs { pair.merit = @stored_potential(pair.first, pair.second) }
   }
+
+  pairs
 }
 
 fn Ranking.stored_potential(self, first: ParentIndex, second: ParentIndex) -> Int {
@@ -265,62 +262,50 @@ fn Ranking.stored_potential(self, first: ParentIndex, second: ParentIndex) -> In
 // Adds the bucket's pairs, with the best first.
 fn Ranking.add_bucket(self, genetics: Genetics, bucket: Size, edit pairs: List<Pair>) {
   top = @format.highest - (bucket << @format.bucket_bits)
-  if @format.bucket_bits + @shortfall_bits + 2 * @format.parent_bits > 63 {
-    start = pairs.size
-    @each_in(genetics, bucket, (first, second, offset) => {
-      pairs.push(Pair { first, second, merit: top - offset })
-    })
+  by_band = @bands.map(band => band.entries_in(bucket))
+  for entries in by_band {
+    for at in 0..min(entries.size, 128) by 16 { entries.prefetch(at) }
+  }
 
-    parallel.sort_with(edit pairs[start..], (a, b) => {
-      if a.merit != b.merit { a.merit > b.merit } else { ranking.wins_tie(genetics, a, b) }
-    })
+  start = pairs.size
+  if @keys is some(layout) and @format.has_merit {
+    var keys = List.filled(by_band.sum(entries => entries.size), u64(0)), at = 0
+    for band, entries in by_band {
+      layout.pack_entries(band, entries, edit keys[at..at + entries.size])
+      at += entries.size
+    }
 
+    layout.add_sorted(keys, top, edit pairs)
     return
   }
 
-  // Usually all that decides a pair's rank fits in one number, and those sort far faster.
-  (parent_bits, shortfall_bits) = (@format.parent_bits, @shortfall_bits)
-  var keys = List<u64>()
-  keys.reserve(@bands.sum(band => band.entries_in(bucket).size))
-  @each_in(genetics, bucket, (first, second, offset) => {
-    rank = (u64(offset) <<% shortfall_bits) | (@shortfalls[first] + @shortfalls[second])
-    keys.push((((rank <<% parent_bits) | first) <<% parent_bits) | second)
-  })
+  for band, entries in by_band {
+    for entry in entries { pairs.push(@pair_in(genetics, band, entry, top)) }
+  }
 
-  numbers.sort_u64s(edit keys)
-  parent_mask = (u64(1) << parent_bits) - 1
-  pairs.reserve(keys.size)
-  for key in keys {
-    pairs.push(Pair {
-      first: u32((key >> parent_bits) & parent_mask),
-      second: u32(key & parent_mask),
-      merit: top - Int(key >> (shortfall_bits + 2 * parent_bits)),
+  if @keys is some(layout) {
+    keys = pairs[start..].map(pair => layout.pack(pair, top))
+    pairs.truncate(start)
+    layout.add_sorted(keys, top, edit pairs)
+  } else {
+    parallel.sort_with(edit pairs[start..], (a, b) => {
+      if a.merit != b.merit { a.merit > b.merit } else { ranking.wins_tie(genetics, a, b) }
     })
   }
 }
 
-// Passes each pair in the bucket, with how far its merit is below the bucket's first.
-inline fn Ranking.each_in(
-  self,
-  genetics: Genetics,
-  bucket: Size,
-  visit: fn(ParentIndex, ParentIndex, Int),
-) {
-  Format { criterion, highest, bucket_bits, parent_bits, has_merit } = @format
-  top = highest - (bucket << bucket_bits)
-  for at, band in @bands {
-    for entry in band.entries_in(bucket) {
-      first = u32(at * panel_size) + ((entry >> parent_bits) % panel_size)
-      second = entry & ((1 << parent_bits) - 1)
-      offset = if has_merit {
-        Int(entry) >> (row_bits + parent_bits)
-      } else if criterion is :potential {
-        top - @stored_potential(first, second)
-      } else {
-        top - merit_of_shares(criterion, genetics.share(first), genetics.share(second))
-      }
-
-      visit(first, second, offset)
-    }
+// `top` is the first merit in the entry's bucket.
+fn Ranking.pair_in(self, genetics: Genetics, band: Size, entry: u32, top: Int) -> Pair {
+  Format { criterion, parent_bits, has_merit, .. } = @format
+  first = u32(band * panel_size) + (entry >> parent_bits) % panel_size
+  second = entry & ((1 << parent_bits) - 1)
+  merit = if has_merit {
+    top - (Int(entry) >> (row_bits + parent_bits))
+  } else if criterion is :potential {
+    @stored_potential(first, second)
+  } else {
+    merit_of_shares(criterion, genetics.share(first), genetics.share(second))
   }
+
+  Pair { first, second, merit }
 }

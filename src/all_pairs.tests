@@ -12,9 +12,8 @@ fn expect_plain_ranking(sample: Sample, criterion: Criterion, page_size: Size) {
   }
 
   expect pairs == plain.ranking(sample, criterion)
-  for pair in pairs {
-    expect ranked.potential(pair)
-      == plain.potential(sample.genome(pair.first), sample.genome(pair.second))
+  for pair in ranked.pages.flat_map(page => ranked.potentials_on(genetics, page)) {
+    expect pair.merit == plain.potential(sample.genome(pair.first), sample.genome(pair.second))
   }
 }
 

@@ -53,8 +53,7 @@ fn print_plan(folder: Path, weights: Weights, options: PlanOptions) {
 
 fn print_pairs(folder: Path, weights: Weights, options: PairsOptions) {
   Inputs { season, genetics } = Inputs.read(folder, weights)
-  ranked = Ranking.of(genetics, options.rank_by)
-  io.with_stdout(add => pair_table.write(season, genetics, ranked, add))
+  pair_table.write(season, genetics, Ranking.of(genetics, options.rank_by))
 }
 
 fn print_explanation(folder: Path, weights: Weights, parent: Str, partner: Str) {
@@ -84,6 +83,8 @@ fn main() -> u8 {
     return match failure {
       Mistake(mistake) => io.report(1, "tulip-cross: {system.unquoted_line(mistake.describe())}")
       UsageError(usage) => io.report(2, "tulip-cross: {system.unquoted_line(usage.message)}")
+      // A reader such as `head` has all that it wants, so this ends quietly, as other tools do.
+      io.Error(error) if error.reason is :closed => 141
       io.Error(error) => io.report(2, "tulip-cross: {error}")
     }
   }

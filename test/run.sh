@@ -30,6 +30,11 @@ expect_text out 'Collect pollen from Ivory Bell on 2027-04-22'
 expect_exit 0 "$PROGRAM" pairs season
 expect_text out '1,Night Velvet,Late Gold,47.00,10.44,64,116,possible'
 
+if [ -w /dev/full ]; then
+  expect_exit 2 sh -c '"$PROGRAM" pairs season > /dev/full'
+  expect_text err 'the disk is full'
+fi
+
 echo 'Late Gold,Nobody' >> season/incompatible.csv
 expect_exit 1 "$PROGRAM" pairs season
 expect_text err 'incompatible.csv, line 3'

@@ -1,0 +1,270 @@
+// Writes the usual rows of the table of pairs, byte for byte as csv.Writer would, but far faster.
+//
+// A row is usual unless it has a very long name or a very large number. Its numbers become text in
+// vector lanes, and each piece takes one store of a fixed size, whose excess the next overwrites.
+//
+// csv.Writer quotes the first cell that isn't plain, and all the cells after it. That's an odd name
+// or a negative expected value, since no later score can be negative unless that one is.
+import hint
+import ./digits { Lanes, lane_count, max_number }
+import ./ranking { Pair }
+import ./row_parts { Facts, Parts, Status, has_no_blooms, is_unusual, max_name_size, starts_quotes }
+import ./season { Season }
+
+// Rows are written in batches whose ranks differ only in their last two digits.
+const batch_size = 100
+const lanes_per_batch = 112
+
+// It has room for a batch, and then for a row whose pieces all take 255 bytes.
+const row_room = 2816
+const buffer_size = (2 * max_name_size + 100) * batch_size + row_room
+
+// A batch's pairs, as the sums of their parents' facts, and each parent's span.
+data Columns {
+  mean_and_best: [u64; lanes_per_batch] = [0; lanes_per_batch],
+  variance_and_flags: [u64; lanes_per_batch] = [0; lanes_per_batch],
+  first_span: [u64; lanes_per_batch] = [0; lanes_per_batch],
+  second_span: [u64; lanes_per_batch] = [0; lanes_per_batch],
+  potential: [i32; lanes_per_batch] = [0; lanes_per_batch],
+}
+
+// For each score, 16 bytes of each row: eight digits, and then all that comes before the next
+// score's. A row takes `size` of them, after `padding`.
+data Spelling {
+  opening: [u32; lanes_per_batch] = [0; lanes_per_batch],  // It has its size in its high byte.
+  text: [[u8; 16 * lanes_per_batch]; 4] = [[0; 16 * lanes_per_batch]; 4],
+  padding: [[u8; lanes_per_batch]; 4] = [[0; lanes_per_batch]; 4],
+  size: [[u8; lanes_per_batch]; 4] = [[0; lanes_per_batch]; 4],
+  ending: [u8; lanes_per_batch] = [0; lanes_per_batch],  // A position in `Parts.endings`.
+}
+
+// Up to eight bytes of text in each lane, with the first in the lowest byte of `first`.
+data Joint { first: Lanes, last: Lanes, size: Lanes }
+
+// The space that a batch takes, which is costly to make each time.
+pub type Batch {
+  columns: Columns = Columns {},
+  spelling: Spelling = Spelling {},
+  buffer: [u8; buffer_size] = [0; buffer_size],
+}
+
+pub fn Batch.new() -> Batch { Batch {} }
+
+// Adds the rows for the first few pairs, and returns how many. That's 0 if the first isn't usual.
+// `rank` is the first one's, from 1, and each pair's `merit` has to be its potential.
+pub fn Batch.add_rows(
+  edit self,
+  season: Season,
+  parts: Parts,
+  rank: Size,
+  pairs: [Pair],
+  edit out: List<u8>,
+) -> Size {
+  if rank < batch_size { return 0 }
+  count = gather(parts.facts, pairs.first_items(batch_size - rank % batch_size), edit @columns)
+  if count == 0 { return 0 }
+
+  spell_out(@columns, count, edit @spelling)
+  for row in parts.marked(season, pairs[..count]) {
+    // The last status has all of the others' bits.
+    @spelling.ending[row] |= u8(2 * Int(Status.incompatible))
+  }
+
+  size = assemble(parts, rank, pairs[..count], @spelling, edit @buffer)
+  out.extend(@buffer[..size])
+  count
+}
+
+// It stops at the first pair that isn't usual, and returns how many came before it.
+fn gather(facts: [Facts], pairs: [Pair], edit columns: Columns) -> Size {
+  require pairs.size <= batch_size
+
+  hint.no_inline()
+  for row, pair in pairs {
+    (a, b) = (facts[pair.first], facts[pair.second])
+    variance_and_flags = a.variance_and_flags +% b.variance_and_flags
+    if variance_and_flags & (3 * is_unusual) != 0 or not (-max_number <= pair.merit <= max_number) {
+      return row
+    }
+
+    columns.mean_and_best[row] = a.mean_and_best +% b.mean_and_best
+    columns.variance_and_flags[row] = variance_and_flags
+    columns.first_span[row] = a.span
+    columns.second_span[row] = b.span
+    columns.potential[row] = i32(pair.merit)
+  }
+
+  pairs.size
+}
+
+simd fn spell_out(columns: Columns, count: Size, edit spelling: Spelling) {
+  require count <= batch_size
+
+  for group in 0..(count + lane_count - 1) / lane_count {
+    at = group * lane_count
+    var twice_mean = [i32(0); lane_count]
+    var best = [i32(0); lane_count]
+    var potential = [i32(0); lane_count]
+    var flags = [u32(0); lane_count], spread = [u32(0); lane_count], cents = [u32(0); lane_count]
+    var gap = [i32(0); lane_count]
+    for k in 0..lane_count {
+      twice_mean[k] = i32.wrap(columns.mean_and_best[at + k]) -% 2 * row_parts.bias
+    }
+
+    for k in 0..lane_count {
+      best[k] = i32.wrap(columns.mean_and_best[at + k] >> 32) -% 2 * row_parts.bias
+    }
+
+    for k in 0..lane_count { flags[k] = u32.wrap(columns.variance_and_flags[at + k]) }
+    for k in 0..lane_count { potential[k] = columns.potential[at + k] }
+    for k in 0..lane_count {
+      (a, b) = (columns.first_span[at + k], columns.second_span[at + k])
+      gap[k] = max(i32.wrap(a) -% i32.wrap(b >> 32), i32.wrap(b) -% i32.wrap(a >> 32))
+    }
+
+    for k in 0..lane_count {
+      hundredths = (50.0 * F64(Int(columns.variance_and_flags[at + k] >> 8)).sqrt()).round()
+      whole = ((hundredths + 0.5) * 0.01).floor()
+      (spread[k], cents[k]) = (whole_number(whole), whole_number(hundredths - 100.0 * whole))
+    }
+
+    var is_quoted = [u32(0); lane_count]
+    var ending = [u32(0); lane_count]
+    var expected = [u32(0); lane_count]
+    var halves = [u32(0); lane_count], opening = [u32(0); lane_count]
+    for k in 0..lane_count {
+      is_quoted[k] = if (flags[k] & (3 * starts_quotes) != 0) | (twice_mean[k] < 0) { 1 } else { 0 }
+      status: u32 = if gap[k] > 0 { 4 } else if flags[k] & (3 * has_no_blooms) != 0 { 2 } else { 0 }
+      ending[k] = status | is_quoted[k]
+      expected[k] = magnitude(twice_mean[k]) >> 1
+      halves[k] = if twice_mean[k] & 1 == 1 { 0x30_352e } else { 0x30_302e }  // .50 or .00
+      cents[k] = ((digits.four_of(cents[k]) >> 8) & 0xff_ff00) | '.'
+
+      // It's a comma, and then perhaps a quote and a minus sign. A name closes its own quotes.
+      opening[k] = 0x2d_222c | ((1 +% is_quoted[k] +% sign_size(twice_mean[k])) <<% 24)
+    }
+
+    for k in 0..lane_count { spelling.ending[at + k] = u8.wrap(ending[k]) }
+    for k in 0..lane_count { spelling.opening[at + k] = opening[k] }
+    nothing = [u32(0); lane_count]
+    spelling.set(0, at, expected, after_fraction(halves, is_quoted, [0; lane_count]))
+    spelling.set(1, at, spread, after_fraction(cents, is_quoted, best))
+    spelling.set(2, at, magnitudes(best), comma(is_quoted, potential))
+    spelling.set(3, at, magnitudes(potential), Joint {
+      first: nothing,
+      last: nothing,
+      size: nothing,
+    })
+  }
+}
+
+inline fn sign_size(number: i32) -> u32 { u32.wrap(number) >> 31 }
+
+inline fn magnitude(number: i32) -> u32 { u32.wrap(max(number, 0 -% number)) }
+
+inline fn magnitudes(numbers: [i32; lane_count]) -> Lanes {
+  var found = [u32(0); lane_count]
+  for k in 0..lane_count { found[k] = magnitude(numbers[k]) }
+  found
+}
+
+// Adding 2^52 leaves a smaller whole number in a float's low bits.
+inline fn whole_number(number: F64) -> u32 { u32.wrap((number + 4_503_599_627_370_496.0).bits()) }
+
+// A comma with any quotes, and the next number's sign. The size leaves out an unwanted sign.
+inline fn comma(is_quoted: Lanes, next: [i32; lane_count]) -> Joint {
+  var first = [u32(0); lane_count], size = [u32(0); lane_count]
+  for k in 0..lane_count {
+    first[k] = if is_quoted[k] != 0 { 0x2d22_2c22 } else { ',' }
+    size[k] = 1 +% (is_quoted[k] <<% 1) +% sign_size(next[k])
+  }
+
+  Joint { first, last: [0; lane_count], size }
+}
+
+// The same, after a point and two digits.
+inline fn after_fraction(fraction: Lanes, is_quoted: Lanes, next: [i32; lane_count]) -> Joint {
+  rest = comma(is_quoted, next)
+  var first = [u32(0); lane_count], last = [u32(0); lane_count], size = [u32(0); lane_count]
+  for k in 0..lane_count {
+    first[k] = fraction[k] | (rest.first[k] <<% 24)
+    last[k] = rest.first[k] >> 8
+    size[k] = rest.size[k] +% 3
+  }
+
+  Joint { first, last, size }
+}
+
+inline fn Spelling.set(edit self, score: Size, at: Size, numbers: Lanes, joint: Joint) {
+  require score < 4, at + lane_count <= lanes_per_batch
+
+  found = digits.of(numbers)
+  quarters = [found.first, found.last, joint.first, joint.last]
+  var text = [u32(0); 4 * lane_count]
+  for k in 0..4 * lane_count { text[k] = quarters[k % 4][k / 4] }
+  for k in 0..4 * lane_count { @text[score].store_le32(16 * at + 4 * k, text[k]) }
+  for k in 0..lane_count { @padding[score][at + k] = u8.wrap(found.padding[k]) }
+  for k in 0..lane_count {
+    @size[score][at + k] = u8.wrap(8 -% found.padding[k] +% joint.size[k])
+  }
+}
+
+// Returns the size of the rows.
+simd fn assemble(
+  parts: Parts,
+  rank: Size,
+  pairs: [Pair],
+  spelling: Spelling,
+  edit buffer: [u8; buffer_size],
+) -> Size {
+  require pairs.size <= batch_size
+
+  hundreds = row_parts.padded("{rank / batch_size}")
+  units = last_digits[rank % batch_size..][..pairs.size]
+  (facts, parent_count) = (parts.facts[..], parts.parent_count)
+  var size: Size = 0
+  for row, pair in pairs {
+    edit out = buffer[size..size + row_room]
+    out[..16].copy_from(hundreds.bytes[..16])
+    out.store_le16(hundreds.size, units[row])
+    var at = Int(hundreds.size) + 2
+    at += put_name(edit out, at, parts, facts, pair.first)
+    is_quoted = facts[pair.first].variance_and_flags & starts_quotes != 0
+    at += put_name(
+      edit out,
+      at,
+      parts,
+      facts,
+      pair.second + if is_quoted { parent_count } else { 0 },
+    )
+
+    out.store_le32(at, spelling.opening[row])
+    at += spelling.opening[row] >> 24
+    for score in 0..4 {
+      start = 16 * row + (spelling.padding[score][row] & 7)
+      out[at..at + 16].copy_from(spelling.text[score][start..start + 16])
+      at += spelling.size[score][row]
+    }
+
+    ending = parts.endings[spelling.ending[row]]
+    out[at..at + 32].copy_from(ending.bytes)
+    size += at + ending.size
+  }
+
+  size
+}
+
+const last_digits: List<u16> =
+  List.filled_by(batch_size, number => u16(digits.four_of(u32(number)) >> 16))
+
+// Returns the name's size.
+inline fn put_name(edit out: [u8], at: Size, parts: Parts, facts: [Facts], form: Size) -> u8 {
+  name = facts[form].name
+  out[at..at + 32].copy_from(name.bytes)
+  if name.size > 32 {
+    hint.cold_path()
+    out[at..at + name.size].copy_from(parts.names[form].bytes)
+  }
+
+  name.size
+}

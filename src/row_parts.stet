@@ -1,0 +1,138 @@
+// What the rows of the table of pairs are made from, worked out once for each parent.
+import csv
+import hint
+import ./digits { max_number }
+import ./genetics { Genetics }
+import ./ranking { Pair }
+import ./scores { Share }
+import ./season { Parent, ParentIndex, Season }
+
+// A pair has the last of these that applies.
+pub table Status | text: Str {
+  possible       | "possible"
+  no_blooms      | "no blooms"
+  pollen_expires | "pollen expires"
+  incompatible   | "incompatible"
+}
+
+// With its comma and any quotes.
+pub const max_name_size = 128
+
+// The first 32 bytes of some text, and its whole size.
+pub data Padded { bytes: [u8; 32], size: u8 }
+
+// Each flag has two bits, so that it survives being added to the partner's.
+pub const is_unusual = 1
+pub const starts_quotes = 4
+pub const has_no_blooms = 16
+
+// It's added to a number to keep it from being negative.
+pub const bias = 1 << 28
+
+// All that a row needs from one parent, in one cache line. Numbers are packed in twos, so that one
+// addition gives both of a pair's sums. The mean, the flags and the first day are in the low bits.
+pub data Facts {
+  mean_and_best: u64 = 0,
+  variance_and_flags: u64 = is_unusual,
+  span: u64 = 0,
+  name: Padded = padded(""),
+  spare: [u8; 7] = [0; 7],
+}
+
+pub type Parts {
+  // Each parent's, and then the same again with each name as it's written after a quoted cell.
+  pub readonly facts: List<Facts>,
+  pub readonly names: List<Text>,  // In the same order, each with a comma before it.
+  pub readonly parent_count: u32,
+  // All that follows the potential's digits, by status and then by whether it's in quotes.
+  pub readonly endings: [Padded; 8],
+  // Each marked pair sets two bits in one word, so most pairs don't have to be looked up.
+  marks: List<u64>,
+} where marks.size.is_power_of_two()
+
+pub fn Parts.of(season: Season, genetics: Genetics) -> Parts {
+  count = season.parents.size
+  var facts = List.filled(2 * count, Facts {}), names = List.filled(2 * count, Text(""))
+  for index, parent in season.parents {
+    (first_form, is_odd) = form_after("0", parent.name)
+    (quoted_form, _) = form_after("-1", parent.name)
+    share = genetics.share(u32(index))
+    if max(first_form.size, quoted_form.size) > max_name_size or not is_small(share) { continue }
+    facts[index] = Facts.of(parent, share, first_form, is_odd)
+    facts[count + index] = Facts.of(parent, share, quoted_form, is_odd)
+    (names[index], names[count + index]) = (first_form, quoted_form)
+  }
+
+  var endings = [padded(""); 8]
+  for status in Status.all {
+    endings[2 * Int(status)] = padded(",{status.text}\n")
+    endings[2 * Int(status) + 1] = padded("\",\"{status.text}\"\n")
+  }
+
+  var marks = List.filled(1 << (season.incompatible.size / 2).bit_width(), u64(0))
+  for (a, b) in season.incompatible {
+    (word, bits) = filter_bits(min(a, b), max(a, b), marks.size)
+    marks[word] |= bits
+  }
+
+  Parts { facts, names, parent_count: u32(count), endings, marks }
+}
+
+// Two such shares give scores within `max_number`, and a variance that's exact as a float.
+fn is_small(share: Share) -> Bool {
+  share.twice_mean.abs() <= max_number
+    and share.best.abs() <= max_number / 2
+    and share.four_variances < 1 << 52
+}
+
+fn Facts.of(parent: Parent, share: Share, name: Str, is_odd: Bool) -> Facts {
+  flags = Int(is_odd) * starts_quotes + Int(parent.blooms == 0) * has_no_blooms
+
+  // Pollen that keeps until after the calendar's last day is as good as any that keeps longer.
+  last_day = min(parent.last_flower + parent.pollen_days, bias)
+  Facts {
+    mean_and_best: both(share.twice_mean, share.best),
+    variance_and_flags: (u64(share.four_variances) << 8) | u64(flags),
+    span: both(parent.first_flower, last_day),
+    name: padded(name),
+  }
+}
+
+fn both(low: Int, high: Int) -> u64 { u64(low + bias) | (u64(high + bias) << 32) }
+
+pub fn padded(text: Str) -> Padded {
+  var found = Padded { bytes: [0; 32], size: u8(text.size) }
+  found.bytes.first_items(text.size).copy_from(text.bytes.first_items(32))
+  found
+}
+
+// Asks csv.Writer what it adds for a name after that cell, and whether it then quotes the next.
+fn form_after(cell: Str, name: Str) -> (Text, Bool) {
+  var writer = csv.Writer.for_people(',', line_ending: :lf)
+  for written in ["0", cell, name, "0"] { writer.write_cell(written) }
+  writer.end_row()
+  row = writer.take_text()
+  start = 2 + row[2..].bytes.find_or_end(',')
+  (row[start..row.bytes.find_last(',') else panic("it has four cells")], row.ends_with("\"\n"))
+}
+
+// Passes the position of each pair that's marked incompatible.
+pub simd fn Parts.marked(self, season: Season, pairs: [Pair]) -> List<Size> {
+  marks = @marks[..]
+  var found = List<Size>()
+  for index, pair in pairs {
+    (word, bits) = filter_bits(pair.first, pair.second, marks.size)
+    if marks[word] & bits == bits {
+      hint.cold_path()
+      if season.arrange(pair.first, pair.second) is :incompatible { found.push(index) }
+    }
+  }
+
+  found
+}
+
+inline fn filter_bits(first: ParentIndex, second: ParentIndex, word_count: Size) -> (Int, u64) {
+  hash = ((u64(second) << 32) | first) *% 0x9e37_79b9_7f4a_7c15
+  word = Int((hash ^ (hash >> 32)) >> 16) & (word_count - 1)
+  (word, (u64(1) << Int(hash >> 58)) | (u64(1) << Int((hash >> 52) & 63)))
+}

@@ -1,0 +1,77 @@
+// Sorts a bucket's pairs quickly, by putting all that decides a pair's rank in one number.
+//
+// From its high bits down, a key has how far the merit is below the bucket's first, how far the
+// expected value is below the greatest possible, the first parent, and the second.
+import sorted/numbers
+import ./bit_panels { panel_size }
+import ./genetics { Genetics }
+import ./ranking { Pair }
+
+// The size of a parent's position in its panel.
+pub const row_bits = 5
+
+pub type KeyLayout {
+  // What each parent adds to a key, as a pair's first parent and as its second.
+  as_first: List<u64>,
+  as_second: List<u64>,
+  parent_bits: Int,
+  merit_shift: Int,
+} where 0 <= parent_bits <= 32 - row_bits, 0 <= merit_shift <= 63
+
+// Returns none if a key wouldn't fit in 63 bits.
+pub fn KeyLayout.of(genetics: Genetics, bucket_bits: Size, parent_bits: Size) -> KeyLayout? {
+  means = genetics.genotypes.map(genotype => genotype.share.twice_mean)
+  greatest = try means.max()
+  merit_shift = (2 * (greatest - try means.min())).bit_width() + 2 * parent_bits
+  if bucket_bits + merit_shift > 63 { return none }
+
+  shortfalls = means.map(mean => u64(greatest - mean) << (2 * parent_bits))
+  KeyLayout {
+    as_first: List.filled_by(
+      means.size,
+      parent => shortfalls[parent] | (u64(parent) << parent_bits),
+    ),
+    as_second: List.filled_by(means.size, parent => shortfalls[parent] | u64(parent)),
+    parent_bits,
+    merit_shift,
+  }
+}
+
+// `top` is the first merit in the pair's bucket.
+pub fn KeyLayout.pack(self, pair: Pair, top: Int) -> u64 {
+  (u64(top - pair.merit) << @merit_shift) + @as_first[pair.first] + @as_second[pair.second]
+}
+
+// It does the same for a band's entries that have their merits. The parts of a key never overlap.
+pub simd fn KeyLayout.pack_entries(self, band: Size, entries: [u32], edit keys: [u64]) {
+  require keys.size == entries.size
+
+  (rows, seconds) = (@as_first[band * panel_size..], @as_second[..])
+  (parent_bits, merit_shift) = (@parent_bits, @merit_shift)
+  parent_mask = (u32(1) << parent_bits) - 1
+  for at, entry in entries {
+    above = entry >> parent_bits
+    keys[at] = (u64(above >> row_bits) <<% merit_shift)
+      +% rows[above % panel_size]
+      +% seconds[entry & parent_mask]
+  }
+}
+
+// Adds the pairs that have those keys, with the best first.
+pub fn KeyLayout.add_sorted(self, take keys: List<u64>, top: Int, edit pairs: List<Pair>) {
+  numbers.sort_u64s(edit keys)
+  @unpack(keys, top, edit pairs)
+}
+
+simd fn KeyLayout.unpack(self, keys: [u64], top: Int, edit pairs: List<Pair>) {
+  (parent_bits, merit_shift) = (@parent_bits, @merit_shift)
+  parent_mask = (u32(1) << parent_bits) - 1
+  pairs.reserve(keys.size)
+  for key in keys {
+    pairs.push(Pair {
+      first: u32.wrap(key >> parent_bits) & parent_mask,
+      second: u32.wrap(key) & parent_mask,
+      merit: top - Int(key >> merit_shift),
+    })
+  }
+}
