@@ -87,8 +87,17 @@ simd fn words_of(layout: Layout, ranks: [Lanes]) -> List<Words> {
   panel
 }
 
-pub fn potentials(layout: Layout, rows: [Words], columns: [Words], edit tile: Tile) {
-  for group in 0..panel_size / group_size { fill_group(layout, rows, columns, group, edit tile) }
+// Fills at least the first `row_count` rows of the tile.
+pub fn potentials(
+  layout: Layout,
+  rows: [Words],
+  row_count: Size,
+  columns: [Words],
+  edit tile: Tile,
+) {
+  for group in 0..row_count.ceil_div(group_size) {
+    fill_group(layout, rows, columns, group, edit tile)
+  }
 }
 
 // The hot loop. Its sums are exact, since a Layout's heights add up to less than 2^32. They're kept

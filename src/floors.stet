@@ -1,80 +1,95 @@
 // Guesses how far down the ranking each parent will have to go to use up its blooms.
 //
-// The best parents take each other, so a parent ends up with partners about as strong as itself.
-// Its floor is therefore twice its own strength, moved by a margin that's the same for everyone.
-// A bad guess costs the search time, but can't change the plan.
+// The strongest parents take each other, so a parent can only count on partners that are weaker
+// than itself. Its floor is set to leave it a few of those for each bloom. A bad guess costs the
+// search time, but can't change the plan.
 import parallel
-import ./bit_panels { panel_size }
-import ./merits { Group, Scorer }
+import random
+import ./merits { Estimate }
+import ./season { ParentIndex, Season }
 
 // A floor that every pair is above.
 pub const no_floor = Int.min_value()
 
-// About how many pairs should be above their floors, and how far down the ranking any floor can be.
-pub data Budget { pairs: Size, depth: Size }
+// A parent, and about how many of its pairs with weaker parents should be above its floor.
+pub data Need { estimate: Estimate, partners: Size }
 
-// One pair's merit, and how far half of that is above the greater of its parents' strengths.
-data Draw { merit: Int, margin: Int }
-
-const draws_per_parent = 2
-
-// Returns the floors by group and member. A parent's strength is its mean merit with `reference`.
-// Pairs at or above `ceiling` don't count, and each floor is below it.
-pub fn guess(
-  scorer: Scorer,
-  groups: [Group],
-  reference: Group,
-  ceiling: Int,
-  budget: Budget,
-) -> List<List<Int>> {
-  var tile = [[0; panel_size]; panel_size]
-  scorer.fill(reference, reference, edit tile)
-  count = reference.parents.size
-  reference_strengths = tile[..count].map(row => mean(row[..count]))
-
-  trials = parallel.map(groups, group => try_out(scorer, group, reference, reference_strengths))
-  draws = trials.flat_map(trial => trial.draws.filter(draw => draw.merit < ceiling))
-  parent_count = groups.sum(group => group.parents.size)
-  pairs_per_draw = max(1, parent_count / (2 * draws_per_parent))
-  (by_merit, by_margin) = parallel.both_complete(
-    () => descending(draws.map(draw => draw.merit)),
-    () => descending(draws.map(draw => draw.margin)),
-  )
-
-  // No floor is above `highest`, so however bad the guess is, the search gets that far.
-  highest = by_merit.get(budget.pairs / 8 / pairs_per_draw) else no_floor
-  lowest = min(highest, by_merit.get(budget.depth / pairs_per_draw) else no_floor)
-  margin = by_margin.get(budget.pairs / pairs_per_draw)
-  trials.map(trial => trial.strengths.map(strength => {
-    found = margin else return lowest
-    Int(min(max(2 * (i128(strength) + found), lowest), highest))
-  }))
+// How many pairs to keep, and how hard to try at guessing which.
+pub data Effort {
+  pairs_per_bloom: Size,
+  // Every floor is between the merits that about this many pairs are above.
+  least_depth: Size,
+  most_depth: Size,
+  reference_size: Size,  // How many others each parent is tried with, to estimate its strength.
 }
 
-data Trial { strengths: List<Int>, draws: List<Draw> }
+// A parent is given pairs as if it had this many more blooms, since luck matters most with few.
+const spare_blooms = 4
 
-fn try_out(scorer: Scorer, group: Group, reference: Group, reference_strengths: [Int]) -> Trial {
-  var tile = [[0; panel_size]; panel_size], trial = Trial { strengths: [], draws: [] }
-  scorer.fill(group, reference, edit tile)
-  count = reference.parents.size
-  for row in 0..group.parents.size {
-    strength = mean(tile[row][..count])
-    trial.strengths.push(strength)
-    for draw in 0..draws_per_parent {
-      column = (row * draws_per_parent + draw) % count
-      merit = tile[row][column]
-      margin = merit / 2 - max(strength, reference_strengths[column])
-      trial.draws.push(Draw { merit, margin })
+// `estimates` is in the order of `parents`.
+pub fn needs(
+  season: Season,
+  parents: [ParentIndex],
+  estimates: [Estimate],
+  blooms: [Size],
+  effort: Effort,
+) -> List<Need> {
+  spans = evenly_spaced(parents, 32).map(parent => season.span(parent))
+  parallel.filled_by(parents.size, at => {
+    span = season.span(parents[at])
+    in_season = max(1, spans.count(other => span.overlaps(other)))
+    wanted = effort.pairs_per_bloom * (min(blooms[parents[at]], parents.size) + spare_blooms)
+    Need { estimate: estimates[at], partners: min(wanted * spans.size / in_season, parents.size) }
+  })
+}
+
+pub fn evenly_spaced(parents: [ParentIndex], most: Size) -> List<ParentIndex> {
+  count = min(most, parents.size)
+  List.filled_by(count, k => parents[(2 * k + 1) * parents.size / (2 * count)])
+}
+
+// Returns each parent's floor, and the lowest that one could have. Pairs at or above `ceiling`
+// don't count, and each floor is below it.
+pub fn guess(needs: [Need], effort: Effort, ceiling: Int) -> (List<Int>, Int) {
+  sample = sampled_merits(needs, ceiling)
+  pairs_per_draw = max(1, needs.size / 2)
+  highest = sample.get(effort.least_depth / pairs_per_draw) else no_floor
+  lowest = min(highest, sample.get(effort.most_depth / pairs_per_draw) else no_floor)
+
+  var order = List.filled_by(needs.size, at => u32(at))
+  order.sort_by_int(at => needs[at].estimate.strength)
+  most_partners = needs.map(need => need.partners).max() else 0
+
+  // It has the greatest `as_partner` of the parents so far, in rising order.
+  var weaker = List<Int>(), floors = List.filled(needs.size, lowest)
+  for at in order {
+    Need { estimate, partners } = needs[at]
+    if weaker.get(weaker.size - partners) is some(partner) {
+      floors[at] = Int(min(max(i128(estimate.strength) + partner, lowest), highest))
     }
+
+    var place = weaker.size
+    if weaker.get(place - most_partners) is some(last) and last >= estimate.as_partner { continue }
+    if weaker.last() is some(top) and top > estimate.as_partner {
+      start = max(0, place - most_partners)
+      place = start + weaker[start..].partition_point(other => other < estimate.as_partner)
+    }
+
+    weaker.insert(place, estimate.as_partner)
   }
 
-  trial
+  (floors, lowest)
 }
 
-// Merits can be too large to add up in an Int.
-fn mean(merits: [Int]) -> Int { Int(merits.sum(merit => i128(merit)) / merits.size) }
+// Returns a guess at the merit of one pair for each parent, with the highest first.
+fn sampled_merits(needs: [Need], ceiling: Int) -> List<Int> {
+  var rng = random.new(0), merits = List<Int>()
+  for need in needs {
+    partner = needs[rng.below(needs.size)]
+    merit = Int.of(i128(need.estimate.strength) + partner.estimate.as_partner) else continue
+    if merit < ceiling { merits.push(merit) }
+  }
 
-fn descending(take numbers: List<Int>) -> List<Int> {
-  numbers.sort_by_int(number => -number)
-  numbers
+  merits.sort_by_int(merit => ~merit)
+  merits
 }

@@ -1,4 +1,5 @@
 // Works out the merits of one group of parents against another, by any criterion.
+import parallel
 import ./bit_panels { Tile, panel_size }
 import ./genetics { Genetics }
 import ./potential { Method, Panel }
@@ -13,6 +14,9 @@ pub type Group { pub readonly parents: List<ParentIndex>, form: Form }
 
 // `greatest` has the greatest of each part of the shares.
 type Form = panel(Panel) | shares(all: List<Share>, greatest: Share)
+
+// A pair's merit is roughly one parent's `strength` plus the other's `as_partner`.
+pub data Estimate { strength: Int, as_partner: Int }
 
 pub fn Scorer.new(genetics: Genetics, criterion: Criterion) -> Scorer {
   Scorer { criterion, method: if criterion is :potential { Method.of(genetics) } else { none } }
@@ -47,4 +51,51 @@ pub fn Scorer.fill(self, rows: Group, columns: Group, edit tile: Tile) {
   } else {
     panic("a group was made by another scorer")
   }
+}
+
+// Returns one for each member of each group. The `reference` parents should be typical of them.
+pub fn Scorer.estimates(
+  self,
+  genetics: Genetics,
+  groups: [Group],
+  reference: [ParentIndex],
+) -> List<Estimate> {
+  if @method is none {
+    return groups.flat_map(group => group.parents.map(parent => {
+      half = merit_of_shares(@criterion, genetics.share(parent), genetics.share(parent)) / 2
+      Estimate { strength: half, as_partner: half }
+    }))
+  }
+
+  typical = parallel.map(reference.chunks(panel_size).list(), members => @group(genetics, members))
+  strengths = @try_out(typical[0], typical).map(trial => trial.mean)
+
+  // Without the other parent's strength, one pair's merit varies as a partner's part really does.
+  parallel
+    .map(groups, group => @try_out(group, typical).map(trial => {
+      Estimate { strength: trial.mean, as_partner: trial.merit - strengths[trial.partner] }
+    }))
+    .flatten()
+}
+
+// A parent's mean merit with the reference, and its merit with one of the first group's parents.
+data Trial { mean: Int, partner: Size, merit: Int }
+
+fn Scorer.try_out(self, group: Group, reference: [Group]) -> List<Trial> {
+  var tile = [[0; panel_size]; panel_size], totals = [0; panel_size], counts = [0; panel_size]
+  for others in reverse reference {
+    @fill(group, others, edit tile)
+    for row, parent in group.parents {
+      // A parent has far less potential with itself than with others, so that pair is left out.
+      own = others.parents.find(parent)
+      totals[row] += tile[row][..others.parents.size].sum() - (own.map(at => tile[row][at]) else 0)
+      counts[row] += others.parents.size - Int(own is not none)
+    }
+  }
+
+  partners = reference[0].parents
+  List.filled_by(group.parents.size, row => {
+    partner = (row + Int(partners[row % partners.size] == group.parents[row])) % partners.size
+    Trial { mean: totals[row] / max(counts[row], 1), partner, merit: tile[row][partner] }
+  })
 }

@@ -12,7 +12,7 @@ import ./steps { Layout }
 pub type Method = count_bits(Layout) | compare_values
 
 // Up to `panel_size` parents, in the form that a method needs.
-pub type Panel = bits(List<Words>) | values(List<List<i32>>)
+pub type Panel = bits(words: List<Words>, count: Size) | values(List<List<i32>>)
 
 pub fn Method.of(genetics: Genetics) -> Method {
   // A word of bits takes the same memory as a segment's value, and somewhat less time.
@@ -31,7 +31,7 @@ pub fn Method.panel(self, genetics: Genetics, parents: [ParentIndex]) -> Panel {
     :count_bits(layout) => {
       var versions = List<read Ranks>()
       for parent in parents { versions.push(genetics.genotypes[parent].better) }
-      :bits(bit_panels.pack(layout, versions))
+      :bits(bit_panels.pack(layout, versions), parents.size)
     }
     :compare_values => :values(parents.map(parent => genetics.better_values(parent)))
   }
@@ -39,8 +39,8 @@ pub fn Method.panel(self, genetics: Genetics, parents: [ParentIndex]) -> Panel {
 
 // Sets `tile[row][column]` to the potential of those two parents. The rest of it means nothing.
 pub fn Method.fill(self, rows: Panel, columns: Panel, edit tile: Tile) {
-  if self is :count_bits(layout) and rows is :bits(a) and columns is :bits(b) {
-    bit_panels.potentials(layout, a, b, edit tile)
+  if self is :count_bits(layout) and rows is :bits(a, count) and columns is :bits(b, _) {
+    bit_panels.potentials(layout, a, count, b, edit tile)
   } else if rows is :values(a) and columns is :values(b) {
     for row, own in a {
       for column, other in b { tile[row][column] = of_pair(own, other) }

@@ -10,6 +10,10 @@ pub type Criterion = potential | best | upside | expected
 // `first` comes before `second` in the list of parents. A merit is only for comparing with others.
 pub data Pair { first: ParentIndex, second: ParentIndex, merit: Int } where first < second
 
+pub fn Pair.of(a: ParentIndex, b: ParentIndex, merit: Int) -> Pair {
+  Pair { first: min(a, b), second: max(a, b), merit }
+}
+
 pub fn Scores.of(a: Share, b: Share, potential: Int) -> Scores {
   Scores {
     expected: scores.expected(a, b),

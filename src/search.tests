@@ -3,9 +3,9 @@ import ./plan
 import ./samples { Sample, Shape }
 
 // A small first shortlist makes the search take several rounds.
-fn expect_plain_plan(sample: Sample, criterion: Criterion, limit: Size?, pairs_per_parent: Size) {
+fn expect_plain_plan(sample: Sample, criterion: Criterion, limit: Size?, pairs_per_bloom: Size) {
   ranked = plain.ranking(sample, criterion)
-  expect find_crosses(sample.season, sample.genetics(), criterion, limit, pairs_per_parent)
+  expect find_crosses(sample.season, sample.genetics(), criterion, limit, pairs_per_bloom)
     == plan.choose(sample.season, ranked, limit).map(choice => ranked[choice.rank])
 }
 

@@ -22,6 +22,27 @@ pub data Cross { seed: ParentIndex, donor: ParentIndex, collect_on: Day, pollina
 
 pub type Arrangement = possible(Cross) | incompatible | pollen_expires
 
+// The days from a parent's first flower until its last pollen expires.
+pub data Span { first: Int, last: Int }
+
+pub fn Season.span(self, parent: ParentIndex) -> Span {
+  dates = @parents[parent]
+  Span { first: dates.first_flower, last: dates.last_flower + dates.pollen_days }
+}
+
+pub fn Span.overlaps(self, other: Span) -> Bool { (@first <= other.last) & (other.first <= @last) }
+
+// So a search can pass over a pair whose spans don't overlap.
+pub proof fn pollen_expires_just_if_spans_are_apart(
+  season: Season,
+  a: ParentIndex,
+  b: ParentIndex,
+) {
+  require a < season.parents.size, b < season.parents.size
+  require season.arrange(a, b) is not :incompatible
+  claim (season.arrange(a, b) is :possible(_)) == season.span(a).overlaps(season.span(b))
+}
+
 // Chooses which parent bears the seed, and the earliest dates that store the pollen least.
 pub fn Season.arrange(self, a: ParentIndex, b: ParentIndex) -> Arrangement {
   require a < @parents.size, b < @parents.size

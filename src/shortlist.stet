@@ -1,125 +1,123 @@
-// Scores the pairs of some parents, and keeps the few that a plan is likely to want.
-import masks
+// Hands out the pairs of some parents in order of merit, while keeping only a few of them.
+//
+// Each parent has a floor, and only a pair that reaches both of its parents' floors is kept. No
+// pair is missed for as long as the merit is at or above the floor of every parent that still has
+// blooms. When that stops being so, the parent with the highest floor has its floor lowered.
 import parallel
-import ./bit_panels { Tile, panel_size }
-import ./floors { Budget, no_floor }
+import ./floors { Effort, no_floor }
 import ./genetics { Genetics }
-import ./merits { Group, Scorer }
+import ./merits { Scorer }
 import ./ranking { Pair }
 import ./season { ParentIndex, Season }
+import ./sieve { Sieve }
 
-pub data Floor { parent: ParentIndex, merit: Int }
+// If more than one parent in this many needs its floor lowered, it's quicker to start again.
+const parents_per_repair = 64
 
-// It has every pair whose dates agree, and whose merit is under the ceiling and at or above both
-// of its parents' floors. Both lists have the highest merit first.
-pub data Shortlist { pairs: List<Pair>, floors: List<Floor> }
+// A lowered floor leaves this many more pairs for each bloom that's left.
+const pairs_per_repaired_bloom = 32
 
-// The days from a parent's first flower until its last pollen expires. Two parents can be crossed
-// just if theirs overlap.
-pub data Span { first: Int, last: Int }
+data Floor { parent: ParentIndex, merit: Int }
 
-pub fn Span.of(season: Season, parent: ParentIndex) -> Span {
-  dates = season.parents[parent]
-  Span { first: dates.first_flower, last: dates.last_flower + dates.pollen_days }
+// Each list has the highest merit last.
+pub type Shortlist {
+  sieve: Sieve,
+  floors: List<Floor>,
+  pairs: List<Pair>,
+  late_pairs: List<Pair> = [],  // Those that came from lowering floors. Some may be here twice.
+  lowest_floor: Int,
+  repairs_left: Size,
 }
 
-fn Span.overlaps(self, other: Span) -> Bool { (@first <= other.last) & (other.first <= @last) }
+// With `ended`, it has handed out just the pairs at or above that merit.
+pub type Outcome = found | ended(ceiling: Int)
 
-// What a group's members ask of a pair, and the least that any of them asks.
-data Demands { floors: [Int; panel_size], spans: List<Span>, lowest_floor: Int, whole_span: Span }
-
-// Whole tiles are passed over if the order of `parents` keeps similar ones together.
+// It leaves out the pairs whose dates don't agree, and those at or above `ceiling`.
 pub fn Shortlist.of(
   season: Season,
   genetics: Genetics,
   scorer: Scorer,
   parents: [ParentIndex],
+  blooms: [Size],
   ceiling: Int,
-  budget: Budget,
+  effort: Effort,
 ) -> Shortlist {
-  require not parents.is_empty()
+  sieve = Sieve.of(season, genetics, scorer, parents)
+  needs = floors.needs(
+    season,
+    parents,
+    sieve.estimates(genetics, scorer, effort.reference_size),
+    blooms,
+    effort,
+  )
+  (guesses, lowest_floor) = floors.guess(needs, effort, ceiling)
 
-  groups =
-    parallel.map(parents.chunks(panel_size).list(), members => scorer.group(genetics, members))
-  reference = scorer.group(genetics, evenly_spaced(parents))
-  guesses = floors.guess(scorer, groups, reference, ceiling, budget)
-  demands = List.filled_by(groups.size, at => Demands.of(season, groups[at].parents, guesses[at]))
-
-  var pairs = parallel
-    .filled_by(groups.size, at => band(scorer, groups[at..], demands[at..], ceiling))
-    .flatten()
-  parallel.sort_by_int(edit pairs, pair => -pair.merit)
-
-  var by_merit = List.filled_by(parents.size, at => {
-    Floor { parent: parents[at], merit: guesses[at / panel_size][at % panel_size] }
-  })
-
-  by_merit.sort_by_int(floor => ~floor.merit)
-  Shortlist { pairs, floors: by_merit }
+  var pairs = sieve.pairs_above(scorer, guesses, ceiling)
+  parallel.sort_by_int(edit pairs, pair => pair.merit)
+  var by_merit =
+    List.filled_by(parents.size, at => Floor { parent: parents[at], merit: guesses[at] })
+  by_merit.sort_by_int(floor => floor.merit)
+  repairs_left = 1 + parents.size / parents_per_repair
+  Shortlist { sieve, floors: by_merit, pairs, lowest_floor, repairs_left }
 }
 
-fn evenly_spaced(parents: [ParentIndex]) -> List<ParentIndex> {
-  count = min(panel_size, parents.size)
-  List.filled_by(count, k => parents[(2 * k + 1) * parents.size / (2 * count)])
-}
-
-fn Demands.of(season: Season, parents: [ParentIndex], guesses: [Int]) -> Demands {
-  spans = parents.map(parent => Span.of(season, parent))
-
-  // No pair reaches a spare lane's floor.
-  var demands = Demands {
-    floors: [Int.max_value(); panel_size],
-    spans,
-    lowest_floor: guesses[0],
-    whole_span: spans[0],
-  }
-
-  for lane, span in spans {
-    demands.floors[lane] = guesses[lane]
-    demands.lowest_floor = min(demands.lowest_floor, guesses[lane])
-    demands.whole_span.first = min(demands.whole_span.first, span.first)
-    demands.whole_span.last = max(demands.whole_span.last, span.last)
-  }
-
-  demands
-}
-
-// Returns the first group's pairs, among themselves and with each of the other groups.
-fn band(scorer: Scorer, groups: [Group], demands: [Demands], ceiling: Int) -> List<Pair> {
-  (rows, own) = (groups[0], demands[0])
-  var pairs = List<Pair>(), tile = [[0; panel_size]; panel_size]
-  for at, columns in groups {
-    other = demands[at]
-    if not own.whole_span.overlaps(other.whole_span) { continue }
-    if scorer.rules_out(rows, columns, max(own.lowest_floor, other.lowest_floor)) { continue }
-    scorer.fill(rows, columns, edit tile)
-
-    for word, bits in above_floors(tile, own.floors, other.floors) {
-      var found = bits
-      while found != 0 {
-        cell = 64 * word + masks.first_set_bit(found)
-        found = masks.clear_first_set_bit(found)
-        (row, column) = (cell / panel_size, cell % panel_size)
-        if at == 0 and column <= row { continue }
-        merit = tile[row][column]
-        if merit >= ceiling or not own.spans[row].overlaps(other.spans[column]) { continue }
-        (a, b) = (rows.parents[row], columns.parents[column])
-        pairs.push(Pair { first: min(a, b), second: max(a, b), merit })
-      }
+// Sets `tied` to the pairs that have the next merit, and whose parents both still have blooms.
+pub fn Shortlist.next(
+  edit self,
+  season: Season,
+  genetics: Genetics,
+  scorer: Scorer,
+  blooms: [Size],
+  edit tied: List<Pair>,
+) -> Outcome {
+  loop {
+    floor = @floors.last() else return :ended(no_floor)
+    if blooms[floor.parent] == 0 {
+      @floors.pop()
+      continue
     }
-  }
 
-  pairs
+    merit = max(@pairs.last()?.merit else no_floor, @late_pairs.last()?.merit else no_floor)
+    if merit >= floor.merit and merit != no_floor {
+      tied.clear()
+      move_tied(edit @pairs, merit, blooms, edit tied)
+      move_tied(edit @late_pairs, merit, blooms, edit tied)
+      return :found
+    }
+
+    // Many parents share the lowest floor, so there's no use in lowering it for one.
+    if floor.merit <= @lowest_floor or @repairs_left == 0 { return :ended(floor.merit) }
+    @lower_highest_floor(season, genetics, scorer, blooms)
+  }
 }
 
-// Returns a bit for each cell of the tile, row by row.
-simd fn above_floors(tile: Tile, rows: [Int; panel_size], columns: [Int; panel_size]) -> [u64; 16] {
-  var bits = [u64(0); 16]
-  for row in 0..panel_size {
-    (merits, floor) = (tile[row], rows[row])
-    found = masks.bitmask_x32(k => merits[k] >= max(floor, columns[k]))
-    bits[row / 2] |= u64(found) << (row % 2 * 32)
+fn move_tied(edit pairs: List<Pair>, merit: Int, blooms: [Size], edit tied: List<Pair>) {
+  var end = pairs.size
+  while end > 0 and pairs[end - 1].merit == merit {
+    end -= 1
+    pair = pairs[end]
+    if min(blooms[pair.first], blooms[pair.second]) > 0 { tied.push(pair) }
   }
 
-  bits
+  pairs.truncate(end)
+}
+
+fn Shortlist.lower_highest_floor(
+  edit self,
+  season: Season,
+  genetics: Genetics,
+  scorer: Scorer,
+  blooms: [Size],
+) {
+  Floor { parent, merit: old_floor } = @floors.pop() else panic("a parent is at its floor")
+  var pairs = @sieve.pairs_of(season, genetics, scorer, parent, blooms, old_floor)
+  pairs.sort_by_int(pair => pair.merit)
+  merit = pairs.get(
+    pairs.size - pairs_per_repaired_bloom * min(blooms[parent], pairs.size + 1)
+  )?.merit else no_floor
+
+  @late_pairs.extend(pairs[pairs.partition_point(pair => pair.merit < merit)..])
+  @late_pairs.sort_by_int(pair => pair.merit)
+  @floors.insert(@floors.partition_point(floor => floor.merit < merit), Floor { parent, merit })
+  @repairs_left -= 1
 }
