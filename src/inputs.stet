@@ -7,7 +7,7 @@ import ./genetics { Genetics }
 import ./heights { Heights }
 import ./quick_genotypes
 import ./read_genotypes { genotypes_file }
-import ./read_season { Roster, incompatible_file, parents_file }
+import ./read_season { incompatible_file, parents_file }
 import ./season { Season }
 
 pub data Inputs { season: Season, genetics: Genetics }
@@ -23,13 +23,12 @@ pub fn Inputs.read(folder: Path, weights: Weights) -> Inputs {
     fail error
   }
 
-  (season, catalog) = parallel.both_complete(
+  ((season, roster), catalog) = parallel.both_complete(
     () => read_season.read(parents_text, incompatible_text),
     () => Catalog.of(effects.read(effects_text, weights)),
   )
 
   heights = Heights.of(catalog)
-  roster = Roster.of(season.parents)
   path: Path = "{folder}/{genotypes_file}"
   genotypes = quick_genotypes.read(path, roster, catalog, heights)
     else read_genotypes.read(io.read_text(path), roster, catalog)

@@ -1,4 +1,6 @@
 // Reads the list of parents, and the pairs that are marked incompatible.
+import parallel
+import csv/split
 import ./season { Parent, ParentIndex, Season }
 import ./sheet { Sheet }
 
@@ -26,19 +28,21 @@ pub fn Roster.read(self, sheet: Sheet, column: Str) -> ParentIndex {
   @find(name) else fail sheet.mistake("\"{name}\" isn't in {parents_file}")
 }
 
-pub fn read(parents_text: Str, incompatible_text: Str) -> Season {
-  parents = read_parents(parents_text)
-  incompatible = read_incompatible(incompatible_text, Roster.of(parents))
-  Season { parents, incompatible }
+pub fn read(parents_text: Str, incompatible_text: Str) -> (Season, Roster) {
+  (parents, roster) = read_parents(parents_text)
+  (Season { parents, incompatible: read_incompatible(incompatible_text, roster) }, roster)
 }
 
-fn read_parents(text: Str) -> List<Parent> {
+fn read_parents(text: Str) -> (List<Parent>, Roster) {
   columns = ["parent", "first_flower", "last_flower", "blooms", "pollen_days"]
   var sheet = Sheet.open(parents_file, text, columns)
-  var parents = List<Parent>(), names = Set<Text>()
+  var parents = List<Parent>(), indexes = Map<Text, ParentIndex>()
   while sheet.next() {
     name = sheet.name("parent")
-    if not names.add(name) { fail sheet.mistake("\"{name}\" is listed twice") }
+    if indexes.put(name, u32(parents.size)) is not none {
+      fail sheet.mistake("\"{name}\" is listed twice")
+    }
+
     first_flower = sheet.day("first_flower")
     last_flower = sheet.day("last_flower")
     if last_flower < first_flower { fail sheet.mistake("last_flower is before first_flower") }
@@ -47,12 +51,42 @@ fn read_parents(text: Str) -> List<Parent> {
     parents.push(Parent { name, first_flower, last_flower, blooms, pollen_days })
   }
 
-  parents
+  (parents, Roster { indexes })
 }
 
-fn read_incompatible(text: Str, roster: Roster) -> Set<(ParentIndex, ParentIndex)> {
+// A long file is read in parts on all cores, each with a copy of the header.
+fn read_incompatible(
+  text: Str,
+  roster: Roster,
+  part_size: Size = 32 * 1024,
+) -> Set<(ParentIndex, ParentIndex)> {
+  require part_size > 0
+
+  header = text[..min(text.bytes.find_or_end('\n') + 1, text.size)]
+  rows = text[header.size..]
+  is_whole_header = header.contains("partner") and not header.has('"')
+  if rows.size <= part_size or not is_whole_header { return Set.of(read_marks(text, roster)) }
+
+  var bounds: List<Size> = [0]
+  bounds.append(split.split_offsets(rows.bytes, part_size))
+  bounds.push(rows.size)
+  parts = parallel.filled_by(
+    bounds.size - 1,
+    at => read_marks(header + rows[bounds[at]..bounds[at + 1]], roster),
+  ) catch _ {
+    // Only the whole file gives a mistake its right line.
+    return Set.of(read_marks(text, roster))
+  }
+
+  var marks = Set<(ParentIndex, ParentIndex)>()
+  marks.reserve(parts.sum(part => part.size))
+  for part in parts { marks.extend(part) }
+  marks
+}
+
+fn read_marks(text: Str, roster: Roster) -> List<(ParentIndex, ParentIndex)> {
   var sheet = Sheet.open(incompatible_file, text, ["parent", "partner"])
-  var pairs = Set<(ParentIndex, ParentIndex)>()
+  var pairs = List<(ParentIndex, ParentIndex)>()
   while sheet.next() {
     parent = roster.read(sheet, "parent")
     partner = roster.read(sheet, "partner")
@@ -62,7 +96,7 @@ fn read_incompatible(text: Str, roster: Roster) -> Set<(ParentIndex, ParentIndex
       fail sheet.mistake("the parent and its partner are the same")
     }
 
-    pairs.add((parent, partner))
+    pairs.push((parent, partner))
   }
 
   pairs

@@ -8,7 +8,7 @@ fn mistake_in(parents: Str, incompatible: Str = no_marks) -> Text {
 }
 
 test "parents and marks are read" {
-  season = read(two_parents, "parent,partner\nBo,Ada\nBo,Ada\n")
+  (season, _) = read(two_parents, "parent,partner\nBo,Ada\nBo,Ada\n")
   expect season.parents == [
     Parent { name: "Ada", first_flower: 1, last_flower: 4, blooms: 3, pollen_days: 7 },
     Parent { name: "Bo", first_flower: 3, last_flower: 3, blooms: 0, pollen_days: 0 },
@@ -20,7 +20,7 @@ test "a spreadsheet's habits make no difference" {
   exported = "\u{feff}blooms, parent ,note,pollen_days,last_flower,first_flower\r\n"
     + "3, Ada ,\"red, tall\",7,1970-01-05,1970-01-02\r\n,,,,,\r\n\r\n"
     + "0,Bo,,0,1970-01-04,1970-01-04"
-  expect read(exported, no_marks) == read(two_parents, no_marks)
+  expect read(exported, no_marks).0 == read(two_parents, no_marks).0
 }
 
 test "a mistake in a parent is reported with its line" {
@@ -50,4 +50,32 @@ test "a mark that can't be understood is never dropped" {
     == "incompatible.csv, line 2: the parent and its partner are the same"
   expect mistake_in(two_parents, each("Ada,Bo\n", ""))
     == `incompatible.csv: the header has no column "parent"`
+}
+
+const odd_rows = [
+  "Ada,Bo",
+  "Bo,Ada\r",
+  "",
+  ",",
+  "\"Ada\n\",Bo",
+  "Ada,Ada",
+  "\u{feff}Ada,Bo",
+  "\"",
+  "Ada",
+]
+
+test "marks are read the same in parts as they are whole" (picks: [u8], part_size: u8, start: u8) {
+  (_, roster) = read_parents(two_parents)
+  rows = picks.map(pick => odd_rows[if pick < 200 { pick % 5 } else { pick % odd_rows.size }])
+  text = ["", "\u{feff}", "\n"][start % 3] + no_marks + rows.join("\n")
+  whole = (Set.of(read_marks(text, roster))) catch mistake {
+    _ = read_incompatible(text, roster, 1 + part_size % 20) catch again {
+      expect again == mistake
+      return
+    }
+
+    panic("a mistake was missed")
+  }
+
+  expect read_incompatible(text, roster, 1 + part_size % 20) == whole
 }
