@@ -2,6 +2,7 @@
 //
 // A panel holds 32 parents side by side. With AVX-512, three instructions deal with 32 steps of 16
 // pairs: an OR, a count of each byte's bits, and a sum of those counts times their weights.
+import masks { Lane32 }
 import ./ranks { Block, Ranks, block_size }
 import ./steps { Layout }
 
@@ -14,19 +15,10 @@ pub type Tile = [[Int; panel_size]; panel_size]
 pub type Words = [u8; 4 * panel_size]
 
 // The panel's ranks at one segment, and then at the next.
-type Lanes = [u8; 2 * panel_size]
+pub type Lanes = [u8; 2 * panel_size]
 
-// This many parents are compared with a panel at once, which keeps the sums in registers.
-const group_size = 8
-
-// Spare lanes have no bits set.
-pub fn pack(layout: Layout, parents: [read Ranks]) -> List<Words> {
-  require 1 <= parents.size <= panel_size
-
-  words_of(layout, ranks_by_segment(parents))
-}
-
-simd fn ranks_by_segment(parents: [read Ranks]) -> List<Lanes> {
+// Spare lanes hold rank 0, so they have no bits set.
+pub simd fn ranks_by_segment(parents: [read Ranks]) -> List<Lanes> {
   require 1 <= parents.size <= panel_size
 
   depth = parents[0].depth
@@ -66,14 +58,18 @@ inline fn shuffled(rows: [Block; panel_size]) -> [Block; panel_size] {
   mixed
 }
 
-simd fn words_of(layout: Layout, ranks: [Lanes]) -> List<Words> {
+pub inline fn ranks_at(ranks: [Lanes], segment: u32) -> [u8] {
+  ranks[segment / 2].chunk(segment % 2, panel_size)
+}
+
+pub simd fn words_of(layout: Layout, ranks: [Lanes]) -> List<Words> {
   var panel = List.filled(layout.steps.size, [u8(0); 4 * panel_size])
   for word, steps in layout.steps {
     var bytes = [[u8(0); panel_size]; 4]
     for byte in 0..4 {
       for bit in 0..8 {
         step = steps[byte][bit]
-        reached = ranks[step.segment / 2].chunk(step.segment % 2, panel_size)
+        reached = ranks_at(ranks, step.segment)
         for k in 0..panel_size {
           bytes[byte][k] |= if reached[k] >= step.rank { u8(1) << bit } else { 0 }
         }
@@ -87,29 +83,26 @@ simd fn words_of(layout: Layout, ranks: [Lanes]) -> List<Words> {
   panel
 }
 
-// Fills at least the first `row_count` rows of the tile.
-pub fn potentials(
+// The hot loop. It works on `n` of the tile's rows, which keeps their sums in registers. Each cell
+// gains twice the heights of the steps that either parent has. With a `base`, it starts from that.
+//
+// The sums are exact, since the heights add up to less than 2^32. They're kept in signed lanes
+// because the processor's dot product is signed.
+pub simd fn count_steps<n>(
   layout: Layout,
   rows: [Words],
+  which: [Lane32; n],
   row_count: Size,
   columns: [Words],
+  base: Int?,
   edit tile: Tile,
 ) {
-  for group in 0..row_count.ceil_div(group_size) {
-    fill_group(layout, rows, columns, group, edit tile)
-  }
-}
-
-// The hot loop. Its sums are exact, since a Layout's heights add up to less than 2^32. They're kept
-// in signed lanes because the processor's dot product is signed.
-simd fn fill_group(layout: Layout, rows: [Words], columns: [Words], group: Size, edit tile: Tile) {
-  require group < panel_size / group_size
   require rows.size == layout.weights.size, columns.size == layout.weights.size
 
-  var sums = [[[i32(0); 16]; 2]; group_size], start: Size = 0
+  var sums = [[[i32(0); 16]; 2]; n], start: Size = 0
   for end in layout.place_ends {
     if end > rows.size { panic("a place ends after the last word") }
-    for member in 0..group_size {
+    for member in 0..n {
       for half in 0..2 {
         for k in 0..16 { sums[member][half][k] = sums[member][half][k] <<% 8 }
       }
@@ -117,8 +110,8 @@ simd fn fill_group(layout: Layout, rows: [Words], columns: [Words], group: Size,
 
     for word in start..end {
       (others, weights) = (columns[word], layout.weights[word])
-      for member in 0..group_size {
-        own = rows[word].load_le32(4 * (group * group_size + member)).le_bytes()
+      for member in 0..n {
+        own = rows[word].load_le32(4 * which[member]).le_bytes()
         for half in 0..2 {
           var counts = [i8(0); 64]
           for k in 0..64 {
@@ -135,12 +128,14 @@ simd fn fill_group(layout: Layout, rows: [Words], columns: [Words], group: Size,
     start = end
   }
 
-  for member in 0..group_size {
-    edit row = tile[group * group_size + member]
-    for half in 0..2 {
-      for k in 0..16 {
-        row[16 * half + k] = 2 * (layout.floor_sum + u32.wrap(sums[member][half][k]))
-      }
+  // A mask clears the old cells or keeps them, since a branch would stop this being vectorized.
+  (kept, added) = if base is some(number) { (0, number) } else { (-1, 0) }
+  for member in 0..n {
+    if member < row_count {
+      var cells = tile[which[member]], gains = [u32(0); panel_size]
+      for k in 0..panel_size { gains[k] = u32.wrap(sums[member][k / 16][k % 16]) }
+      for k in 0..panel_size { cells[k] = (cells[k] & kept) +% added +% 2 * Int(gains[k]) }
+      tile[which[member]] = cells
     }
   }
 }

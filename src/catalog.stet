@@ -51,7 +51,11 @@ inline fn short_key(name: Str) -> u64? {
 // The values of a segment's versions, by rank.
 pub fn Catalog.values_at(self, s: Size) -> [i32] { @values[@starts[s]..@starts[s + 1]] }
 
-// The sum of each segment's highest value.
+// The sums of each segment's lowest value, and of its highest.
+pub fn Catalog.floor_sum(self) -> Int {
+  @starts[..@segments.size].sum(start => Int(@values[start]))
+}
+
 pub fn Catalog.ceiling_sum(self) -> Int { @starts[1..].sum(end => Int(@values[end - 1])) }
 
 // The values of those versions, by segment.

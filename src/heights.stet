@@ -6,8 +6,7 @@ import masks
 import ./catalog { Catalog }
 import ./lead { Advantage, Lead, named_count }
 import ./ranks { Ranks }
-import ./scores { Share }
-import ./steps { Sum }
+import ./scores { Share, Sum }
 
 // A byte for each of 64 segments. Spare lanes hold 0.
 pub type Bytes64 = [u8; 64]
@@ -32,10 +31,9 @@ pub fn Heights.of(catalog: Catalog) -> Heights? {
   if not (1 <= rank_count <= 16) { return none }
 
   var table = List.filled(catalog.segments.size.ceil_div(64) * rank_count, [[i16(0); 32]; 2])
-  var tallest = 1, floor_sum = 0
+  var tallest = 1
   for s in 0..catalog.segments.size {
     values = catalog.values_at(s)
-    floor_sum += values[0]
     for rank, value in values {
       height = Int(value) - values[0]
       if height > max_height { return none }
@@ -45,7 +43,7 @@ pub fn Heights.of(catalog: Catalog) -> Heights? {
   }
 
   run = min(i32.max_value() / (4 * tallest * tallest), max_run)
-  Heights { table, rank_count, run, floor_sum }
+  Heights { table, rank_count, run, floor_sum: catalog.floor_sum() }
 }
 
 // Returns the ranks of a parent's better versions, and its share.

@@ -18,8 +18,12 @@ type Form = panel(Panel) | shares(all: List<Share>, greatest: Share)
 // A pair's merit is roughly one parent's `strength` plus the other's `as_partner`.
 pub data Estimate { strength: Int, as_partner: Int }
 
-pub fn Scorer.new(genetics: Genetics, criterion: Criterion) -> Scorer {
-  Scorer { criterion, method: if criterion is :potential { Method.of(genetics) } else { none } }
+// `slack` is for `Counter.of`.
+pub fn Scorer.new(genetics: Genetics, criterion: Criterion, slack: F64) -> Scorer {
+  Scorer {
+    criterion,
+    method: if criterion is :potential { Method.of(genetics, slack) } else { none },
+  }
 }
 
 pub fn Scorer.group(self, genetics: Genetics, parents: [ParentIndex]) -> Group {
@@ -51,6 +55,26 @@ pub fn Scorer.fill(self, rows: Group, columns: Group, edit tile: Tile) {
   } else {
     panic("a group was made by another scorer")
   }
+}
+
+// Does the same, but may leave out rows in which no pair reaches both its row's floor and its
+// column's. Returns a bit for each row that it filled.
+pub fn Scorer.fill_promising(
+  self,
+  rows: Group,
+  columns: Group,
+  row_floors: [Int; panel_size],
+  column_floors: [Int; panel_size],
+  edit tile: Tile,
+) -> u32 {
+  if @method is some(:count_bits(counter))
+      and rows.form is :panel(:bits(a))
+      and columns.form is :panel(:bits(b)) {
+    return counter.fill_promising(a, b, row_floors, column_floors, edit tile)
+  }
+
+  @fill(rows, columns, edit tile)
+  u32((1 << rows.parents.size) - 1)
 }
 
 // Returns one for each member of each group. The `reference` parents should be typical of them.

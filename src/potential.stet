@@ -1,46 +1,40 @@
 // A pair's potential is the value of the best plant that its descendants could become: one with two
 // copies of the best of the four versions at every segment. Unlike the other scores, it rewards
 // parents for being strong in different places, so it takes a pass over the segments for each pair.
-import ./bit_panels { Tile, Words, panel_size }
+import ./bit_panels { Tile, panel_size }
+import ./counter { BitPanel, Counter }
 import ./genetics { Genetics }
-import ./ranks { Ranks }
 import ./scores { max_segments }
 import ./season { ParentIndex }
-import ./steps { Layout }
 
 // Counting bits is far faster, unless the versions are very many or their values very far apart.
-pub type Method = count_bits(Layout) | compare_values
+pub type Method = count_bits(Counter) | compare_values
 
 // Up to `panel_size` parents, in the form that a method needs.
-pub type Panel = bits(words: List<Words>, count: Size) | values(List<List<i32>>)
+pub type Panel = bits(BitPanel) | values(List<List<i32>>)
 
-pub fn Method.of(genetics: Genetics) -> Method {
+// `slack` only matters to the speed of `Counter.fill_promising`, as `Counter.of` explains.
+pub fn Method.of(genetics: Genetics, slack: F64 = 0.0) -> Method {
+  bits = Counter.of(genetics, slack) else return :compare_values
+
   // A word of bits takes the same memory as a segment's value, and somewhat less time.
-  if Layout.of(genetics.catalog) is some(layout)
-      and layout.weights.size <= 32 + genetics.catalog.segments.size {
-    return :count_bits(layout)
-  }
-
-  :compare_values
+  if bits.word_count() > 32 + genetics.catalog.segments.size { return :compare_values }
+  :count_bits(bits)
 }
 
 pub fn Method.panel(self, genetics: Genetics, parents: [ParentIndex]) -> Panel {
   require 1 <= parents.size <= panel_size
 
   match self {
-    :count_bits(layout) => {
-      var versions = List<read Ranks>()
-      for parent in parents { versions.push(genetics.genotypes[parent].better) }
-      :bits(bit_panels.pack(layout, versions), parents.size)
-    }
+    :count_bits(bits) => :bits(bits.panel(genetics, parents))
     :compare_values => :values(parents.map(parent => genetics.better_values(parent)))
   }
 }
 
 // Sets `tile[row][column]` to the potential of those two parents. The rest of it means nothing.
 pub fn Method.fill(self, rows: Panel, columns: Panel, edit tile: Tile) {
-  if self is :count_bits(layout) and rows is :bits(a, count) and columns is :bits(b, _) {
-    bit_panels.potentials(layout, a, count, b, edit tile)
+  if self is :count_bits(bits) and rows is :bits(a) and columns is :bits(b) {
+    bits.fill(a, b, edit tile)
   } else if rows is :values(a) and columns is :values(b) {
     for row, own in a {
       for column, other in b { tile[row][column] = of_pair(own, other) }

@@ -8,6 +8,9 @@
 // With 32-bit values, this keeps every score within 64 bits, even when it's counted in hundredths.
 pub const max_segments = 10_000_000
 
+// A sum with one value from each segment.
+pub type Sum = Int where -(max_segments << 31) <= it <= max_segments << 31
+
 pub type Points = Decimal(2)
 
 // The values of a parent's two versions of each segment.

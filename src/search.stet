@@ -25,12 +25,15 @@ pub fn find_crosses(
 ) -> List<Pair> {
   require 1 <= pairs_per_bloom <= 1000
 
-  scorer = Scorer.new(genetics, criterion)
   pair_count = ranking.pair_count(season.parents.size)
   var search = Search {
     blooms_left: season.parents.map(parent => parent.blooms),
     wanted: min(limit else pair_count, pair_count),
   }
+
+  // The fewer pairs are wanted, the looser a bound can be and still rule out most of the rest.
+  slack = if is_deep(season.parents.size, search.wanted) { 0.3 } else { 1.0 }
+  scorer = Scorer.new(genetics, criterion, slack)
 
   var parents = in_scoring_order(season, genetics, criterion), ceiling = Int.max_value(), scale = 1
   loop {
@@ -44,17 +47,18 @@ pub fn find_crosses(
   }
 }
 
+// Says whether the plan will go far down the ranking, and use many of the parents.
+fn is_deep(parent_count: Size, wanted: Size) -> Bool { wanted > parent_count / 5 }
+
 // `scale` doubles with each shortlist, so in the end one has every pair.
 fn effort_for(parent_count: Size, wanted: Size, pairs_per_bloom: Size, scale: Size) -> Effort {
   most_depth = scale * depth_per_cross * min(wanted, parent_count * parent_count)
-
-  // Good estimates only pay for themselves if the plan will go far down the ranking.
-  is_deep = most_depth > 100 * parent_count
   Effort {
     pairs_per_bloom: scale * pairs_per_bloom,
     least_depth: scale * parent_count,
     most_depth,
-    reference_size: if is_deep { 128 } else { 32 },
+    // Good estimates only pay for themselves in a deep plan.
+    reference_size: if is_deep(parent_count, wanted) { 128 } else { 32 },
   }
 }
 

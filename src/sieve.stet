@@ -70,9 +70,10 @@ fn Sieve.band(self, scorer: Scorer, bars: [Bar], own: Size, ceiling: Int) -> Lis
     (columns, column_dates) = (@groups[other], @dates[other])
     if not row_dates.whole.overlaps(column_dates.whole) { continue }
     if scorer.rules_out(rows, columns, max(bars[own].lowest, bars[other].lowest)) { continue }
-    scorer.fill(rows, columns, edit tile)
 
-    count = find_above(tile, bars[own].floors, bars[other].floors, edit cells)
+    (row_floors, column_floors) = (bars[own].floors, bars[other].floors)
+    filled = scorer.fill_promising(rows, columns, row_floors, column_floors, edit tile)
+    count = find_above(tile, filled, row_floors, column_floors, edit cells)
     for cell in cells[..count] {
       (row, column) = (cell / panel_size, cell % panel_size)
       if own == other and column <= row { continue }
@@ -88,21 +89,27 @@ fn Sieve.band(self, scorer: Scorer, bars: [Bar], own: Size, ceiling: Int) -> Lis
   pairs
 }
 
-// Lists the cells that reach both their floors, and returns how many there are.
+// Lists the cells of the `filled` rows that reach both their floors, and returns how many there
+// are.
 simd fn find_above(
   tile: Tile,
+  filled: u32,
   rows: [Int; panel_size],
   columns: [Int; panel_size],
   edit cells: [u16],
 ) -> Size {
-  var bits = [u32(0); panel_size]
-  for row in 0..panel_size {
+  var bits = [u32(0); panel_size], rest = u64(filled), rows_left: u64 = 0
+  while rest != 0 {
+    row = masks.first_set_bit(rest)
+    rest = masks.clear_first_set_bit(rest)
     (merits, floor) = (tile[row], rows[row])
-    bits[row] = masks.bitmask_x32(k => merits[k] >= max(floor, columns[k]))
+    found = masks.bitmask_x32(k => merits[k] >= max(floor, columns[k]))
+    bits[row] = found
+    rows_left |= u64(Int(found != 0)) << row
   }
 
   // Few cells do, so this loop visits only those, and has one branch that's hard to predict.
-  var count = 0, rows_left = u64(masks.bitmask_x32(row => bits[row] != 0))
+  var count = 0
   while rows_left != 0 {
     row = masks.first_set_bit(rows_left)
     cells[count] = u16(row * panel_size + masks.first_set_bit(bits[row]))

@@ -7,7 +7,6 @@
 // Steps of the same height share a byte, whose bits can then be counted and multiplied once. A
 // height is split into base-256 digits, and each place has its own bytes.
 import ./catalog { Catalog }
-import ./scores { max_segments }
 
 // A parent has this step if its better version of `segment` has at least this rank.
 pub data Step { segment: u32, rank: u8 }
@@ -15,44 +14,47 @@ pub data Step { segment: u32, rank: u8 }
 // A spare bit stands for this step, which no parent has.
 const unreachable = Step { segment: 0, rank: 255 }
 
-pub const place_count = 4
-
-// A sum with one value from each segment.
-pub type Sum = Int where -(max_segments << 31) <= it <= max_segments << 31
+// A step, and how much more its version is worth than the one below it.
+pub data Rise { step: Step, height: u32 }
 
 // A vector lane holds a word of four bytes.
 pub data Layout {
-  steps: List<[[Step; 8]; 4]>,      // By word, byte and bit.
-  weights: List<[u8; 4]>,           // What a bit is worth, by word and byte.
-  place_ends: [Size; place_count],  // Where each place's words end, from the highest place.
-  floor_sum: Sum,                   // The sum of each segment's lowest value.
+  steps: List<[[Step; 8]; 4]>,  // By word, byte and bit.
+  weights: List<[u8; 4]>,       // What a bit is worth, by word and byte.
+  place_ends: List<Size>,       // Where each place's words end, from the highest place.
 }
 
-// Returns none if a rank wouldn't fit in a byte, or a sum of heights in 32 bits.
-pub fn Layout.of(catalog: Catalog) -> Layout? {
+// Returns none if a rank wouldn't fit in a byte, or the sum of the heights in 32 bits.
+pub fn rises_of(catalog: Catalog) -> List<Rise>? {
   if catalog.most_versions > unreachable.rank { return none }
+  if catalog.ceiling_sum() - catalog.floor_sum() > u32.max_value() { return none }
 
-  var by_digit = List.filled(place_count * 256, List<Step>()), floor_sum = 0, height_sum = 0
+  var rises = List<Rise>()
   for s in 0..catalog.segments.size {
     values = catalog.values_at(s)
-    floor_sum += values[0]
     for rank in 1..values.size {
-      height = Int(values[rank]) - values[rank - 1]
-      height_sum += height
-      for place in 0..place_count {
-        digit = (height >> (8 * place)) & 255
-        if digit > 0 {
-          by_digit[256 * place + digit].push(Step { segment: u32(s), rank: u8(rank) })
-        }
+      height = u32(Int(values[rank]) - values[rank - 1])
+      if height > 0 {
+        rises.push(Rise { step: Step { segment: u32(s), rank: u8(rank) }, height })
       }
     }
   }
 
-  if height_sum > u32.max_value() { return none }
-  var layout = Layout { steps: [], weights: [], place_ends: [0; place_count], floor_sum }
-  for place in reverse 0..place_count {
-    layout.add_place(edit by_digit.chunk(place, 256))
-    layout.place_ends[place_count - 1 - place] = layout.weights.size
+  rises
+}
+
+pub fn Layout.of(rises: [Rise]) -> Layout {
+  tallest = rises.map(rise => rise.height).max() else 0
+  var layout = Layout { steps: [], weights: [], place_ends: [] }
+  for place in reverse 0..tallest.bit_width().ceil_div(8) {
+    var by_digit = List.filled(256, List<Step>())
+    for rise in rises {
+      digit = (rise.height >> (8 * place)) & 255
+      if digit > 0 { by_digit[digit].push(rise.step) }
+    }
+
+    layout.add_place(edit by_digit)
+    layout.place_ends.push(layout.weights.size)
   }
 
   layout

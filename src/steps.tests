@@ -4,7 +4,7 @@ test "the bits of each step are worth its height, all told" (seed: u64) {
   shape = samples.any_shape(seed, 10)
   catalog = Sample.of(seed, samples.Shape { ..shape, parents: 10, largest_value: 50_000 })
     .genetics().catalog
-  layout = Layout.of(catalog) else panic("the heights fit")
+  layout = Layout.of(rises_of(catalog) else panic("the heights fit"))
 
   var worth = Map<(Int, Int), Int>()
   for word, bytes in layout.steps {

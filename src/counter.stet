@@ -1,0 +1,188 @@
+// Finds a tile's potentials by counting bits, and skips much of that for pairs that are too weak.
+//
+// The steps are split into a head, which is counted for every pair, and a tail, which is first only
+// bounded. The bound goes by way of a typical parent. A step that either of a pair has is one that
+// the typical parent has, or else one that it lacks and that at least one of the two adds to it. So
+// the bound is only too high where both differ from the typical parent, and the tail is made of the
+// steps where that's rare or matters little.
+import arrays
+import masks { Lane32 }
+import ./bit_panels {
+  Lanes, Tile, Words, count_steps, panel_size, ranks_at, ranks_by_segment, words_of,
+}
+import ./genetics { Genetics }
+import ./ranks { Ranks }
+import ./season { ParentIndex }
+import ./steps { Layout, Rise }
+
+// How common a step is comes from this many panels of parents.
+const sample_panels = 4
+
+// With fewer steps than this, counting them all is as quick.
+const min_steps_to_split = 1000
+
+pub type Counter {
+  floor_sum: Int,
+  head: Layout,
+  tail: Layout,
+  typical: List<Words>,  // The typical parent's tail, in the first lane.
+  typical_sum: Int,      // The heights of those steps.
+}
+
+// A pair's tail adds at most its two parents' `allowances` to its potential.
+pub type BitPanel {
+  count: Size,
+  head: List<Words>,
+  tail: List<Words>,
+  allowances: [Int; panel_size],
+}
+
+// A bound is too high by about `slack` times the usual difference that a partner makes. More slack
+// gives a longer tail, and with 0 there's none.
+pub fn Counter.of(
+  genetics: Genetics,
+  slack: F64,
+  min_steps: Size = min_steps_to_split,
+) -> Counter? {
+  var rises = try steps.rises_of(genetics.catalog)
+  var tail = List<Rise>(), typical = List.filled(genetics.catalog.segments.size, u32(0))
+  if slack > 0.0 and rises.size >= min_steps and not genetics.genotypes.is_empty() {
+    shares = shares_with_step(genetics, rises)
+    for at, rise in rises {
+      if shares[at] > 0.5 { typical[rise.step.segment] = rise.step.rank }
+    }
+
+    (rises, tail) = split(rises, shares, slack)
+  }
+
+  layout = Layout.of(tail)
+  typical_ranks = Ranks.of(typical, genetics.catalog.depth())
+  Counter {
+    floor_sum: genetics.catalog.floor_sum(),
+    head: Layout.of(rises),
+    typical: words_of(layout, ranks_by_segment([typical_ranks])),
+    typical_sum: tail.sum(
+      rise => Int(rise.height) * Int(typical[rise.step.segment] >= rise.step.rank)
+    ),
+    tail: layout,
+  }
+}
+
+// Returns about what share of the parents has each step.
+fn shares_with_step(genetics: Genetics, rises: [Rise]) -> List<F64> {
+  total = genetics.genotypes.size
+  count = min(total, sample_panels * panel_size)
+  var having = List.filled(rises.size, 0)
+  for parents in List.filled_by(count, at => u32(at * total / count)).chunks(panel_size) {
+    add_counts(ranks_of(genetics, parents), rises, edit having)
+  }
+
+  having.map(number => F64(number) / F64(count))
+}
+
+simd fn add_counts(ranks: [Lanes], rises: [Rise], edit having: [Int]) {
+  for at, Rise { step, .. } in rises {
+    reached = ranks_at(ranks, step.segment)
+    having[at] += masks.bitmask_x32(k => reached[k] >= step.rank).count_ones()
+  }
+}
+
+// Returns the head and the tail.
+fn split(rises: [Rise], shares: [F64], slack: F64) -> (List<Rise>, List<Rise>) {
+  var variance = 0.0, by_excess = List<(F64, Rise)>()
+  for at, rise in rises {
+    atypical = min(shares[at], 1.0 - shares[at])
+    variance += (F64(rise.height) * atypical * (1.0 - atypical)).powi(2)
+    by_excess.push((F64(rise.height) * atypical * atypical, rise))
+  }
+
+  // The bits of floats that aren't negative are in the same order as the floats.
+  by_excess.sort_by_int(((excess, _)) => Int(excess.bits() >> 44))
+  var room = slack * variance.sqrt(), head = List<Rise>(), tail = List<Rise>()
+  for (excess, rise) in by_excess {
+    room -= excess
+    if room >= 0.0 { tail.push(rise) } else { head.push(rise) }
+  }
+
+  (head, tail)
+}
+
+fn ranks_of(genetics: Genetics, parents: [ParentIndex]) -> List<Lanes> {
+  var versions = List<read Ranks>()
+  for parent in parents { versions.push(genetics.genotypes[parent].better) }
+  ranks_by_segment(versions)
+}
+
+pub fn Counter.word_count(self) -> Size { @head.weights.size + @tail.weights.size }
+
+pub fn Counter.panel(self, genetics: Genetics, parents: [ParentIndex]) -> BitPanel {
+  ranks = ranks_of(genetics, parents)
+  tail = words_of(@tail, ranks)
+  var with_typical = [[0; panel_size]; panel_size]
+  count_steps(@tail, @typical, [Lane32(0); 4], 1, tail, -@typical_sum, edit with_typical)
+  BitPanel { count: parents.size, head: words_of(@head, ranks), tail, allowances: with_typical[0] }
+}
+
+// Sets `tile[row][column]` to the potential of those two parents.
+pub fn Counter.fill(self, rows: BitPanel, columns: BitPanel, edit tile: Tile) {
+  @count_heads(rows, columns, edit tile)
+  @add_tails(rows, columns, (u64(1) << rows.count) - 1, edit tile)
+}
+
+// Does the same, but only for the rows whose bits it returns. In the others, no pair's potential
+// reaches both its row's floor and its column's.
+pub fn Counter.fill_promising(
+  self,
+  rows: BitPanel,
+  columns: BitPanel,
+  row_floors: [Int; panel_size],
+  column_floors: [Int; panel_size],
+  edit tile: Tile,
+) -> u32 {
+  @count_heads(rows, columns, edit tile)
+  promising = promising_rows(tile, rows, columns, row_floors, column_floors)
+  @add_tails(rows, columns, promising, edit tile)
+  promising
+}
+
+fn Counter.count_heads(self, rows: BitPanel, columns: BitPanel, edit tile: Tile) {
+  for first in 0..rows.count by 8 {
+    which: [Lane32; 8] = arrays.filled_by(k => first + k)
+    count_steps(@head, rows.head, which, 8, columns.head, 2 * @floor_sum, edit tile)
+  }
+}
+
+// It takes a bit for each row.
+fn Counter.add_tails(self, rows: BitPanel, columns: BitPanel, chosen: u64, edit tile: Tile) {
+  if @tail.weights.is_empty() { return }
+  var rest = chosen
+  while rest != 0 {
+    var which = [Lane32(0); 4]
+    count = min(rest.count_ones(), 4)
+    for k in 0..count {
+      (which[k], rest) = (masks.first_set_bit(rest), masks.clear_first_set_bit(rest))
+    }
+
+    count_steps(@tail, rows.tail, which, count, columns.tail, none, edit tile)
+  }
+}
+
+// The tile has the heads' part of each potential. A sum of potentials is far from wrapping.
+simd fn promising_rows(
+  tile: Tile,
+  rows: BitPanel,
+  columns: BitPanel,
+  row_floors: [Int; panel_size],
+  column_floors: [Int; panel_size],
+) -> u32 {
+  var found: u32 = 0
+  allowances = columns.allowances
+  for row in 0..min(rows.count, panel_size) {
+    (heads, allowance, floor) = (tile[row], rows.allowances[row], row_floors[row])
+    reaching =
+      masks.bitmask_x32(k => heads[k] +% allowance +% allowances[k] >= max(floor, column_floors[k]))
+    found |= u32(Int(reaching != 0)) << row
+  }
+
+  found
+}
