@@ -88,6 +88,11 @@ pub simd fn Heights.summarize(self, left: [Bytes64], right: [Bytes64]) -> (Ranks
 pub simd fn Heights.leads(self, first: Ranks, second: Ranks) -> (Lead, Lead) {
   require first.blocks.size == second.blocks.size
 
+  for at in 0..first.blocks.size {
+    first.blocks.prefetch(at)
+    second.blocks.prefetch(at)
+  }
+
   var margins = List.filled(@table.size / @rank_count, [[i16(0); 32]; 2])
   var greatest = [[i16(0); 32]; 2], totals = [0, 0], counts = [0, 0]
   for start in 0..margins.size by @run {

@@ -3,7 +3,7 @@
 // Each parent has a floor, and only a pair that reaches both of its parents' floors is kept. No
 // pair is missed for as long as the merit is at or above the floor of every parent that still has
 // blooms. When that stops being so, the parent with the highest floor has its floor lowered.
-import parallel
+import ./backlog { Backlog }
 import ./floors { Effort, no_floor }
 import ./genetics { Genetics }
 import ./merits { Scorer }
@@ -19,12 +19,10 @@ const pairs_per_repaired_bloom = 32
 
 data Floor { parent: ParentIndex, merit: Int }
 
-// Each list has the highest merit last.
 pub type Shortlist {
   sieve: Sieve,
-  floors: List<Floor>,
-  pairs: List<Pair>,
-  late_pairs: List<Pair> = [],  // Those that came from lowering floors. Some may be here twice.
+  floors: List<Floor>,  // With the highest last.
+  backlog: Backlog,
   lowest_floor: Int,
   repairs_left: Size,
 }
@@ -52,16 +50,16 @@ pub fn Shortlist.of(
   )
   (guesses, lowest_floor) = floors.guess(needs, effort, ceiling)
 
-  var pairs = sieve.pairs_above(scorer, guesses, ceiling)
-  parallel.sort_by_int(edit pairs, pair => pair.merit)
+  backlog = Backlog.of(sieve.pairs_above(scorer, guesses, ceiling))
   var by_merit =
     List.filled_by(parents.size, at => Floor { parent: parents[at], merit: guesses[at] })
   by_merit.sort_by_int(floor => floor.merit)
   repairs_left = 1 + parents.size / parents_per_repair
-  Shortlist { sieve, floors: by_merit, pairs, lowest_floor, repairs_left }
+  Shortlist { sieve, floors: by_merit, backlog, lowest_floor, repairs_left }
 }
 
-// Sets `tied` to the pairs that have the next merit, and whose parents both still have blooms.
+// Sets `tied` to the pairs that have the next merit, and whose parents both still have blooms. A
+// pair may be there twice, if both its floors were lowered.
 pub fn Shortlist.next(
   edit self,
   season: Season,
@@ -77,11 +75,9 @@ pub fn Shortlist.next(
       continue
     }
 
-    merit = max(@pairs.last()?.merit else no_floor, @late_pairs.last()?.merit else no_floor)
-    if merit >= floor.merit and merit != no_floor {
+    if @backlog.next_merit(blooms) is some(merit) and merit >= floor.merit {
       tied.clear()
-      move_tied(edit @pairs, merit, blooms, edit tied)
-      move_tied(edit @late_pairs, merit, blooms, edit tied)
+      @backlog.move_tied(merit, blooms, edit tied)
       return :found
     }
 
@@ -89,17 +85,6 @@ pub fn Shortlist.next(
     if floor.merit <= @lowest_floor or @repairs_left == 0 { return :ended(floor.merit) }
     @lower_highest_floor(season, genetics, scorer, blooms)
   }
-}
-
-fn move_tied(edit pairs: List<Pair>, merit: Int, blooms: [Size], edit tied: List<Pair>) {
-  var end = pairs.size
-  while end > 0 and pairs[end - 1].merit == merit {
-    end -= 1
-    pair = pairs[end]
-    if min(blooms[pair.first], blooms[pair.second]) > 0 { tied.push(pair) }
-  }
-
-  pairs.truncate(end)
 }
 
 fn Shortlist.lower_highest_floor(
@@ -116,8 +101,7 @@ fn Shortlist.lower_highest_floor(
     pairs.size - pairs_per_repaired_bloom * min(blooms[parent], pairs.size + 1)
   )?.merit else no_floor
 
-  @late_pairs.extend(pairs[pairs.partition_point(pair => pair.merit < merit)..])
-  @late_pairs.sort_by_int(pair => pair.merit)
+  @backlog.add(pairs[pairs.partition_point(pair => pair.merit < merit)..])
   @floors.insert(@floors.partition_point(floor => floor.merit < merit), Floor { parent, merit })
   @repairs_left -= 1
 }

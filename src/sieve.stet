@@ -56,9 +56,14 @@ pub fn Sieve.estimates(
 
 // Returns the pairs whose dates agree, and whose merit is under `ceiling` and at or above both
 // parents' floors. The floors are in the order of the parents.
-pub fn Sieve.pairs_above(self, scorer: Scorer, parent_floors: [Int], ceiling: Int) -> List<Pair> {
+pub fn Sieve.pairs_above(
+  self,
+  scorer: Scorer,
+  parent_floors: [Int],
+  ceiling: Int,
+) -> List<List<Pair>> {
   bars = parent_floors.chunks(panel_size).map(group_floors => Bar.of(group_floors))
-  parallel.filled_by(@groups.size, at => @band(scorer, bars, at, ceiling)).flatten()
+  parallel.filled_by(@groups.size, at => @band(scorer, bars, at, ceiling))
 }
 
 // Returns one group's pairs, among themselves and with each later group.

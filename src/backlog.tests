@@ -1,0 +1,24 @@
+import random
+
+test "it hands out each pair that has blooms once, from the highest merit down" (seed: u64) {
+  var rng = random.new(seed)
+  blooms: List<Size> = [1, 1, 0, 1]
+  most = [1, 9, 1000][rng.below(3)]
+  lists = List.filled_by(1 + rng.below(6), _ => List.filled_by(rng.below(150), _ => {
+    Pair { first: 0, second: u32(1 + rng.below(3)), merit: rng.below(most) }
+  }))
+
+  // The first list is added late, once the highest merit has gone.
+  var backlog = Backlog.of(lists[1..], 1), found = List<Pair>(), late = List<Pair>()
+  if backlog.next_merit(blooms) is some(merit) {
+    backlog.move_tied(merit, blooms, edit found)
+    late = lists[0].filter(pair => pair.merit < merit)
+    backlog.add(late)
+  }
+
+  while backlog.next_merit(blooms) is some(merit) { backlog.move_tied(merit, blooms, edit found) }
+  wanted = (lists[1..].flatten() + late).filter(pair => pair.second != 2)
+  expect found.is_sorted_by(pair => -pair.merit)
+  expect found.map(pair => (pair.merit, pair.second)).sorted()
+    == wanted.map(pair => (pair.merit, pair.second)).sorted()
+}
