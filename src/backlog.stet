@@ -17,7 +17,7 @@ pub type Backlog {
 }
 
 // A stage has about `stage_samples` times `sample_spacing` pairs.
-pub fn Backlog.of(take waiting: List<List<Pair>>, stage_samples: Size = 256) -> Backlog {
+pub fn Backlog.of(take waiting: List<List<Pair>>, stage_samples: Size = 1024) -> Backlog {
   require stage_samples > 0
 
   var sample = List<Int>()
@@ -28,7 +28,7 @@ pub fn Backlog.of(take waiting: List<List<Pair>>, stage_samples: Size = 256) -> 
   sample.sort_by_int(merit => ~merit)
 
   // Each stage looks at every waiting pair, so there are never very many.
-  step = max(stage_samples, sample.size / 32)
+  step = max(stage_samples, sample.size / 16)
   var stage_ends = List<Int>()
   for at in step..sample.size by step { stage_ends.push(sample[at]) }
   stage_ends.push(no_floor)

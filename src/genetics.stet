@@ -39,11 +39,12 @@ pub fn Genetics.better_values(self, parent: ParentIndex) -> List<i32> {
 pub fn Genetics.advantages(self, parent: ParentIndex, partner: ParentIndex) -> List<Advantage> {
   own = @better_values(parent)
   other = @better_values(partner)
+  versions = @genotypes[parent].better
   var found = List<Advantage>()
   for s in 0..own.size {
     margin = Int(own[s]) - other[s]
     if margin > 0 {
-      found.push(Advantage { segment: u32(s), margin: u32(margin) })
+      found.push(Advantage { segment: u32(s), version: versions.get(s), margin: u32(margin) })
     }
   }
 
@@ -58,8 +59,4 @@ pub fn Genetics.leads(self, a: ParentIndex, b: ParentIndex) -> (Lead, Lead) {
   }
 
   (Lead.of(@advantages(a, b)), Lead.of(@advantages(b, a)))
-}
-
-pub fn Genetics.better_version(self, parent: ParentIndex, segment: Size) -> Str {
-  @catalog.segments[segment].versions.key_at(@genotypes[parent].better.get(segment))
 }

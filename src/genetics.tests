@@ -22,9 +22,11 @@ fn read_two(text: Str) -> Genetics {
 
 test "an advantage names the better version, and a tie is nobody's" {
   genetics = read_two("parent,c1,c2\nAda,B/C,B/C\nBo,B/B,A/A\n")
-  expect genetics.advantages(0, 1)
-    == [Advantage { segment: 1, margin: 7 }, Advantage { segment: 0, margin: 4 }]
-  expect genetics.better_version(0, 1) == "B" and genetics.better_version(0, 0) == "C"
+  expect genetics.advantages(0, 1) == [
+    Advantage { segment: 1, version: 2, margin: 7 },
+    Advantage { segment: 0, version: 2, margin: 4 },
+  ]
+  expect genetics.catalog.segments.map(segment => Text(segment.versions.key_at(2))) == ["C", "B"]
   expect genetics.advantages(1, 0).is_empty()
   expect read_two("parent,c1,c2\nAda,A/A,A/A\nBo,C/C,A/C\n").advantages(0, 1).is_empty()
 }

@@ -1,7 +1,6 @@
 // Works on 64 segments at a time in 16-bit lanes, for a catalog whose versions are few and close.
 //
 // A version's height is how far its value is above the lowest at its segment.
-import arrays
 import masks
 import ./catalog { Catalog }
 import ./lead { Advantage, Lead, named_count }
@@ -121,11 +120,22 @@ pub simd fn Heights.leads(self, first: Ranks, second: Ranks) -> (Lead, Lead) {
     }
   }
 
-  largest = largest_margins(margins, cutoff(greatest[0]), cutoff(greatest[1]))
-  (
-    Lead { total: totals[0], count: counts[0], largest: largest[0] },
-    Lead { total: totals[1], count: counts[1], largest: largest[1] },
-  )
+  keys = largest_margins(margins, cutoff(greatest[0]), cutoff(greatest[1]))
+  (lead_of(first, totals[0], counts[0], keys[0]), lead_of(second, totals[1], counts[1], keys[1]))
+}
+
+fn lead_of(versions: Ranks, total_margin: Int, count: Size, keys: [Int; named_count]) -> Lead {
+  var found = Lead { ..Lead.of([]), total: total_margin, count }
+  for index, key in keys.first_items(count) {
+    segment = ~u32.wrap(key)
+    found.largest[index] = Advantage {
+      segment,
+      version: versions.get(segment),
+      margin: u32(key >> 32),
+    }
+  }
+
+  found
 }
 
 // Returns a margin that the named segments all reach, and few others do, from each lane's greatest.
@@ -150,9 +160,9 @@ inline fn largest_margins(
   margins: [[Lanes; 2]],
   first_cutoff: i16,
   second_cutoff: i16,
-) -> [[Advantage; named_count]; 2] {
+) -> [[Int; named_count]; 2] {
   // A key has the margin above the segment's complement, so the greatest is the one to name first.
-  var keys = [[0xffff_ffff; named_count]; 2]
+  var keys = [[0; named_count]; 2]
   for at, lanes in margins {
     var found: u64 = 0
     for half in 0..2 {
@@ -174,9 +184,7 @@ inline fn largest_margins(
     }
   }
 
-  arrays.map(keys, side => {
-    arrays.map(side, key => Advantage { segment: ~u32.wrap(key), margin: u32(key >> 32) })
-  })
+  keys
 }
 
 inline fn unpacked(ranks: Ranks, at: Size) -> [Lanes; 2] {

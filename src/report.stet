@@ -56,10 +56,13 @@ fn write_each(count: Size, add: fn([u8]) fails io.Error, format: pure fn(Size, e
   var pieces = List.filled(pieces_per_batch, Text(""))
   for batch in 0..count by pieces_per_batch * crosses_per_piece {
     edit used = pieces.first_items((count - batch).ceil_div(crosses_per_piece))
-    used.parallel_each((piece, edit text) => {
+    used.parallel_each((piece, edit slot) => {
+      // Slots share cache lines, so a core that added to one in place would slow the others.
+      var text = replace(edit slot, "")
       text.clear()
       start = batch + piece * crosses_per_piece
       for at in start..min(start + crosses_per_piece, count) { format(at, edit text) }
+      slot = text
     })
 
     for text in used { add(text) }
@@ -159,8 +162,8 @@ fn add_lead(edit text: Text, season: Season, genetics: Genetics, parent: ParentI
   add_lead_heading(edit text, season.parents[parent].name, lead)
   for index, found in lead.named() {
     text.push(if index == 0 { ':' } else { ',' })
-    segment = genetics.catalog.segments[found.segment].name
-    text.add(" {segment} ({genetics.better_version(parent, found.segment)}) +{found.margin}")
+    segment = genetics.catalog.segments[found.segment]
+    text.add(" {segment.name} ({segment.versions.key_at(found.version)}) +{found.margin}")
   }
 
   if lead.count > lead.named().size { text.add(", and {lead.count - lead.named().size} more") }
@@ -222,8 +225,8 @@ fn all_advantages(
 
   var rows: List<List<Text>> = [["Segment", "Version", "Margin"]]
   for found in advantages {
-    segment = genetics.catalog.segments[found.segment].name
-    rows.push([segment, genetics.better_version(parent, found.segment), "+{found.margin}"])
+    segment = genetics.catalog.segments[found.segment]
+    rows.push([segment.name, segment.versions.key_at(found.version), "+{found.margin}"])
   }
 
   "{heading}\n{unicode.format_table(rows, [:left, :left, :right])}"
