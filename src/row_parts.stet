@@ -1,11 +1,11 @@
 // What the rows of the table of pairs are made from, worked out once for each parent.
 import csv
-import hint
 import ./digits { max_number }
 import ./genetics { Genetics }
+import ./marks { Marks }
 import ./ranking { Pair }
 import ./scores { Share }
-import ./season { Parent, ParentIndex, Season }
+import ./season { Parent, Season }
 
 // A pair has the last of these that applies.
 pub table Status | text: Str {
@@ -46,9 +46,8 @@ pub type Parts {
   pub readonly parent_count: u32,
   // All that follows the potential's digits, by status and then by whether it's in quotes.
   pub readonly endings: [Padded; 8],
-  // Each marked pair sets two bits in one word, so most pairs don't have to be looked up.
-  marks: List<u64>,
-} where marks.size.is_power_of_two()
+  marks: Marks,
+}
 
 pub fn Parts.of(season: Season, genetics: Genetics) -> Parts {
   count = season.parents.size
@@ -69,13 +68,7 @@ pub fn Parts.of(season: Season, genetics: Genetics) -> Parts {
     endings[2 * Int(status) + 1] = padded("\",\"{status.text}\"\n")
   }
 
-  var marks = List.filled(1 << (season.incompatible.size / 2).bit_width(), u64(0))
-  for (a, b) in season.incompatible {
-    (word, bits) = filter_bits(min(a, b), max(a, b), marks.size)
-    marks[word] |= bits
-  }
-
-  Parts { facts, names, parent_count: u32(count), endings, marks }
+  Parts { facts, names, parent_count: u32(count), endings, marks: Marks.of(season) }
 }
 
 // Two such shares give scores within `max_number`, and a variance that's exact as a float.
@@ -116,23 +109,12 @@ fn form_after(cell: Str, name: Str) -> (Text, Bool) {
   (row[start..row.bytes.find_last(',') else panic("it has four cells")], row.ends_with("\"\n"))
 }
 
-// Passes the position of each pair that's marked incompatible.
+// Returns the position of each pair that's marked incompatible.
 pub simd fn Parts.marked(self, season: Season, pairs: [Pair]) -> List<Size> {
-  marks = @marks[..]
   var found = List<Size>()
   for index, pair in pairs {
-    (word, bits) = filter_bits(pair.first, pair.second, marks.size)
-    if marks[word] & bits == bits {
-      hint.cold_path()
-      if season.arrange(pair.first, pair.second) is :incompatible { found.push(index) }
-    }
+    if @marks.has(season, pair) { found.push(index) }
   }
 
   found
-}
-
-inline fn filter_bits(first: ParentIndex, second: ParentIndex, word_count: Size) -> (Int, u64) {
-  hash = ((u64(second) << 32) | first) *% 0x9e37_79b9_7f4a_7c15
-  word = Int((hash ^ (hash >> 32)) >> 16) & (word_count - 1)
-  (word, (u64(1) << Int(hash >> 58)) | (u64(1) << Int((hash >> 52) & 63)))
 }

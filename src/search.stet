@@ -5,6 +5,7 @@
 import parallel
 import ./floors { Effort, no_floor }
 import ./genetics { Genetics }
+import ./marks { Marks }
 import ./merits { Scorer }
 import ./ranking { Criterion, Pair, merit_of_shares }
 import ./season { ParentIndex, Season }
@@ -13,7 +14,7 @@ import ./shortlist { Shortlist }
 // A plan with a limit seldom goes further down the ranking than this many pairs for each cross.
 const depth_per_cross = 500
 
-type Search { blooms_left: List<Size>, wanted: Size, taken: List<Pair> = [] }
+type Search { blooms_left: List<Size>, wanted: Size, marks: Marks, taken: List<Pair> = [] }
 
 // Returns the pairs with the best first. `pairs_per_bloom` sets the size of the first shortlist.
 pub fn find_crosses(
@@ -21,7 +22,7 @@ pub fn find_crosses(
   genetics: Genetics,
   criterion: Criterion,
   limit: Size?,
-  pairs_per_bloom: Size = 4,
+  pairs_per_bloom: Size = 5,
 ) -> List<Pair> {
   require 1 <= pairs_per_bloom <= 1000
 
@@ -29,6 +30,7 @@ pub fn find_crosses(
   var search = Search {
     blooms_left: season.parents.map(parent => parent.blooms),
     wanted: min(limit else pair_count, pair_count),
+    marks: Marks.of(season),
   }
 
   // The fewer pairs are wanted, the looser a bound can be and still rule out most of the rest.
@@ -101,9 +103,10 @@ fn Search.go_down(
   no_floor
 }
 
+// A shortlist only has pairs whose dates agree.
 fn Search.offer(edit self, season: Season, pair: Pair) {
   if @wanted == 0 or min(@blooms_left[pair.first], @blooms_left[pair.second]) == 0 { return }
-  if season.arrange(pair.first, pair.second) is not :possible(_) { return }
+  if @marks.has(season, pair) { return }
   @blooms_left[pair.first] -= 1
   @blooms_left[pair.second] -= 1
   @wanted -= 1
