@@ -3,6 +3,7 @@
 // A band is a panel's pairs with the parents after it. Each band sorts its pairs into buckets by
 // merit, while they're in the cache. A bucket is only gathered and sorted when its page is wanted.
 import parallel
+import sorted/numbers
 import ./bit_panels { panel_size }
 import ./genetics { Genetics }
 import ./potential { Method, Panel }
@@ -37,11 +38,14 @@ pub data Page { rank: Size, source: Source }
 // A bucket that's too large for a page is sorted in advance, and then cut up.
 pub type Source = buckets(start: Size, end: Size) | sorted(bucket: Size, start: Size, end: Size)
 
+// A bucket's pairs, with the best first. `top` is its first merit.
+type Sorted = keys(keys: List<u64>, top: Int) | pairs(List<Pair>)
+
 pub type Ranking {
   pub readonly pages: List<Page>,  // They have every pair, once, with the best first.
   format: Format,
   bands: List<Band>,
-  large_buckets: List<List<Pair>>,
+  large_buckets: List<Sorted>,
   keys: KeyLayout?,
 }
 
@@ -217,9 +221,7 @@ fn Ranking.cut_into_pages(edit self, genetics: Genetics, page_size: Size) {
         @pages.push(Page { rank: rank + at, source })
       }
 
-      var pairs = List<Pair>()
-      @add_bucket(genetics, start, edit pairs)
-      @large_buckets.push(pairs)
+      @large_buckets.push(@sorted_bucket(genetics, start))
       (rank, start) = (rank + sizes[start], start + 1)
       continue
     }
@@ -235,12 +237,25 @@ fn Ranking.cut_into_pages(edit self, genetics: Genetics, page_size: Size) {
 }
 
 pub fn Ranking.pairs_on(self, genetics: Genetics, page: Page) -> List<Pair> {
+  var pairs = List<Pair>()
   match page.source {
-    :sorted(bucket, start, end) => @large_buckets[bucket][start..end]
+    :sorted(bucket, start, end) => @add_part(@large_buckets[bucket], start, end, edit pairs)
     :buckets(start, end) => {
-      var pairs = List<Pair>()
-      for bucket in start..end { @add_bucket(genetics, bucket, edit pairs) }
-      pairs
+      for bucket in start..end {
+        @add_part(@sorted_bucket(genetics, bucket), 0, none, edit pairs)
+      }
+    }
+  }
+
+  pairs
+}
+
+fn Ranking.add_part(self, bucket: Sorted, start: Size, end: Size?, edit pairs: List<Pair>) {
+  match bucket {
+    :pairs(all) => pairs.extend(all[start..(end else all.size)])
+    :keys(keys, top) => {
+      layout = @keys else panic("there are only keys if there's a layout")
+      layout.unpack(keys[start..(end else keys.size)], top, edit pairs)
     }
   }
 }
@@ -259,39 +274,44 @@ fn Ranking.stored_potential(self, first: ParentIndex, second: ParentIndex) -> In
   @bands[first / panel_size].potentials[first % panel_size][second - first - 1]
 }
 
-// Adds the bucket's pairs, with the best first.
-fn Ranking.add_bucket(self, genetics: Genetics, bucket: Size, edit pairs: List<Pair>) {
+fn Ranking.sorted_bucket(self, genetics: Genetics, bucket: Size) -> Sorted {
   top = @format.highest - (bucket << @format.bucket_bits)
   by_band = @bands.map(band => band.entries_in(bucket))
   for entries in by_band {
     for at in 0..min(entries.size, 128) by 16 { entries.prefetch(at) }
   }
 
-  start = pairs.size
-  if @keys is some(layout) and @format.has_merit {
-    var keys = List.filled(by_band.sum(entries => entries.size), u64(0)), at = 0
-    for band, entries in by_band {
-      layout.pack_entries(band, entries, edit keys[at..at + entries.size])
-      at += entries.size
+  layout = @keys else return :pairs(@sorted_pairs(genetics, by_band, top))
+  var keys = List.filled(by_band.sum(entries => entries.size), u64(0)), start = 0
+  for band, entries in by_band {
+    edit part = keys[start..start + entries.size]
+    if @format.has_merit {
+      layout.pack_entries(band, entries, edit part)
+    } else {
+      for at, entry in entries {
+        part[at] = layout.pack(@pair_in(genetics, band, entry, top), top)
+      }
     }
 
-    layout.add_sorted(keys, top, edit pairs)
-    return
+    start += entries.size
   }
 
+  numbers.sort_u64s(edit keys)
+  :keys(keys, top)
+}
+
+// It's for values that are too far apart for keys.
+fn Ranking.sorted_pairs(self, genetics: Genetics, by_band: [[u32]], top: Int) -> List<Pair> {
+  var pairs = List<Pair>()
   for band, entries in by_band {
     for entry in entries { pairs.push(@pair_in(genetics, band, entry, top)) }
   }
 
-  if @keys is some(layout) {
-    keys = pairs[start..].map(pair => layout.pack(pair, top))
-    pairs.truncate(start)
-    layout.add_sorted(keys, top, edit pairs)
-  } else {
-    parallel.sort_with(edit pairs[start..], (a, b) => {
-      if a.merit != b.merit { a.merit > b.merit } else { ranking.wins_tie(genetics, a, b) }
-    })
-  }
+  parallel.sort_with(edit pairs, (a, b) => {
+    if a.merit != b.merit { a.merit > b.merit } else { ranking.wins_tie(genetics, a, b) }
+  })
+
+  pairs
 }
 
 // `top` is the first merit in the entry's bucket.

@@ -53,7 +53,10 @@ pub fn Backlog.next_merit(edit self, blooms: [Size]) -> Int? {
     })
 
     @ready = stage.flatten()
-    @ready.sort_by_int(pair => pair.merit)
+    stage.clear()
+
+    // A stage of nothing but ties can be huge, and sorting would copy it.
+    if not @ready.is_sorted_by(pair => pair.merit) { @ready.sort_by_int(pair => pair.merit) }
     @reached = end
   }
 
@@ -63,6 +66,12 @@ pub fn Backlog.next_merit(edit self, blooms: [Size]) -> Int? {
 // Removes the pairs that have that merit, and adds to `tied` those whose parents both have blooms.
 // It has to be the one that `next_merit` returned.
 pub fn Backlog.move_tied(edit self, merit: Int, blooms: [Size], edit tied: List<Pair>) {
+  // If they all tie, there may be too many to copy.
+  if tied.is_empty() and @ready.get(0)?.merit == merit {
+    tied = @ready.take()
+    tied.retain(pair => has_blooms(pair, blooms))
+  }
+
   while @ready.last() is some(pair) and pair.merit == merit {
     if has_blooms(pair, blooms) { tied.push(pair) }
     @ready.pop()
@@ -81,6 +90,7 @@ fn take_stage(edit pairs: List<Pair>, end: Int, blooms: [Size]) -> List<Pair> {
   }
 
   pairs.truncate(kept)
+  if kept == 0 { pairs = [] }
   stage
 }
 

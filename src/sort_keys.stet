@@ -2,7 +2,6 @@
 //
 // From its high bits down, a key has how far the merit is below the bucket's first, how far the
 // expected value is below the greatest possible, the first parent, and the second.
-import sorted/numbers
 import ./bit_panels { panel_size }
 import ./genetics { Genetics }
 import ./ranking { Pair }
@@ -57,13 +56,8 @@ pub simd fn KeyLayout.pack_entries(self, band: Size, entries: [u32], edit keys: 
   }
 }
 
-// Adds the pairs that have those keys, with the best first.
-pub fn KeyLayout.add_sorted(self, take keys: List<u64>, top: Int, edit pairs: List<Pair>) {
-  numbers.sort_u64s(edit keys)
-  @unpack(keys, top, edit pairs)
-}
-
-simd fn KeyLayout.unpack(self, keys: [u64], top: Int, edit pairs: List<Pair>) {
+// Adds the pairs that have those keys, in the same order.
+pub simd fn KeyLayout.unpack(self, keys: [u64], top: Int, edit pairs: List<Pair>) {
   (parent_bits, merit_shift) = (@parent_bits, @merit_shift)
   parent_mask = (u32(1) << parent_bits) - 1
   pairs.reserve(keys.size)
