@@ -6,6 +6,7 @@ The other tests run vector code a lane at a time, so only this one tries the rea
 import collections
 import csv
 import datetime
+import itertools
 import math
 import os
 import random
@@ -22,9 +23,12 @@ def write_csv(name, header, rows):
         csv.writer(file).writerows([header, *rows])
 
 
+def command(*arguments):
+    return [os.environ["PROGRAM"], *arguments, "."]
+
+
 def run(*arguments):
-    command = [os.environ["PROGRAM"], *arguments, "."]
-    return subprocess.run(command, check=True, stdout=subprocess.PIPE, text=True).stdout
+    return subprocess.run(command(*arguments), check=True, stdout=subprocess.PIPE, text=True).stdout
 
 
 class Season:
@@ -70,10 +74,28 @@ class Season:
         expected = [25 * total, spread_in_hundredths, best, potential]
         assert [int(score.replace(".", "")) for score in printed] == expected, (a, b, printed, expected)
 
+    def check_lead(self, parent, partner, printed):
+        found = []
+        for index, effects in enumerate(self.effects):
+            own, other = (max(self.parents[name].genotype[index].split("/"), key=effects.get)
+                          for name in (parent, partner))
+            if effects[own] > effects[other]:
+                found.append((effects[own] - effects[other], index, own))
+        found.sort(key=lambda advantage: -advantage[0])
+        named = ", ".join(f"s{index} ({version}) +{margin}" for margin, index, version in found[:5])
+        expected = (f"   {parent} is better by {sum(margin for margin, *_ in found)} "
+                    f"at {len(found)} segments: {named}, and {len(found) - 5} more")
+        assert printed == expected, (printed, expected)
+
+
+def crosses_in(plan):
+    return [line.split() for line in plan.split("\n\n")[1].splitlines()[1:]]
+
 
 def check_plan(season):
-    _, crossing_list, calendar, _ = run("plan").split("\n\n")
-    crosses = [line.split() for line in crossing_list.splitlines()[1:]]
+    plan = run("plan")
+    _, _, calendar, complements = plan.split("\n\n")
+    crosses = crosses_in(plan)
     pollen = {row[2]: row for row in map(str.split, calendar.splitlines()[1:])}
     used = collections.Counter()
     for number, seed, donor, pollinate, *_ in crosses:
@@ -87,8 +109,32 @@ def check_plan(season):
 
     assert all(used[name] <= parent.blooms for name, parent in season.parents.items())
     assert len({frozenset(cross[1:3]) for cross in crosses}) == len(crosses) > len(season.parents)
-    for cross in crosses[::50]:
-        season.check_scores(cross[1], cross[2], cross[4:])
+    leads = complements.splitlines()
+    for number, seed, donor, _, *scores in crosses[::50]:
+        season.check_scores(seed, donor, scores)
+        season.check_lead(seed, donor, leads[3 * int(number) - 1])
+        season.check_lead(donor, seed, leads[3 * int(number)])
+
+
+def going_down(season, rows):
+    """Yields the pairs that a plan should take from those rows of `pairs`."""
+    blooms = {name: parent.blooms for name, parent in season.parents.items()}
+    for _, a, b, *_, status in rows:
+        if status == "possible" and blooms[a] > 0 and blooms[b] > 0:
+            blooms[a] -= 1
+            blooms[b] -= 1
+            yield {a, b}
+
+
+def check_no_pair_is_missed(season, criterion, limit=None):
+    """`plan` looks at few pairs, and `pairs` ranks them all, by other code."""
+    with subprocess.Popen(command("pairs", "--rank-by", criterion), stdout=subprocess.PIPE, text=True) as pairs:
+        expected = list(itertools.islice(going_down(season, csv.reader(pairs.stdout)), limit))
+
+    # With a limit, the table's reader stops early.
+    assert pairs.returncode == (141 if limit else 0)
+    plan = run("plan", "--rank-by", criterion, *(["--crosses", str(limit)] if limit else []))
+    assert [set(cross[1:3]) for cross in crosses_in(plan)] == expected
 
 
 def check_pairs(season):
@@ -101,8 +147,16 @@ def check_pairs(season):
         season.check_scores(row[1], row[2], row[3:7])
 
 
-check_plan(Season(5000, 2000, 500))
+largest = Season(10_000, 2000, 500)
+check_plan(largest)
+for criterion in ("potential", "upside"):
+    check_no_pair_is_missed(largest, criterion, 300)
 
-# These give one long run in 16-bit lanes, short runs, and values that need wide lanes.
-for largest_effect in (100, 30_000, 2**31 - 1):
+middling = Season(1000, 400, 500)
+for criterion in ("potential", "best", "upside", "expected"):
+    check_no_pair_is_missed(middling, criterion)
+
+# In turn, a step between versions fits in a byte, a height only just fits in a 16-bit lane, a step
+# takes several bytes, and values are too far apart for counting bits.
+for largest_effect in (100, 8000, 30_000, 2**31 - 1):
     check_pairs(Season(70, 101, largest_effect))
