@@ -5,7 +5,6 @@
 // the typical parent has, or else one that it lacks and that at least one of the two adds to it. So
 // the bound is only too high where both differ from the typical parent, and the tail is made of the
 // steps where that's rare or matters little.
-import arrays
 import masks { Lane32 }
 import ./bit_panels {
   Lanes, Tile, Words, count_steps, panel_size, ranks_at, ranks_by_segment, words_of,
@@ -147,7 +146,8 @@ pub fn Counter.fill_promising(
 
 fn Counter.count_heads(self, rows: BitPanel, columns: BitPanel, edit tile: Tile) {
   for first in 0..rows.count by 8 {
-    which: [Lane32; 8] = arrays.filled_by(k => first + k)
+    var which = [Lane32(0); 8]
+    for k in 0..8 { which[k] = first + k }
     count_steps(@head, rows.head, which, 8, columns.head, 2 * @floor_sum, edit tile)
   }
 }

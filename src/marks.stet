@@ -1,5 +1,4 @@
 // Says whether a pair is marked incompatible, quickly enough to ask it of every pair.
-import hint
 import ./ranking { Pair }
 import ./season { ParentIndex, Season }
 
@@ -19,7 +18,6 @@ pub fn Marks.of(season: Season) -> Marks {
 pub inline fn Marks.has(self, season: Season, pair: Pair) -> Bool {
   (word, bits) = filter_bits(pair.first, pair.second, @filter.size)
   if @filter[word] & bits != bits { return false }
-  hint.cold_path()
   season.arrange(pair.first, pair.second) is :incompatible
 }
 

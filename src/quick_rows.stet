@@ -5,7 +5,6 @@
 //
 // csv.Writer quotes the first cell that isn't plain, and all the cells after it. That's an odd name
 // or a negative expected value, since no later score can be negative unless that one is.
-import hint
 import ./digits { Lanes, lane_count, max_number }
 import ./ranking { Pair }
 import ./row_parts { Facts, Parts, Status, has_no_blooms, is_unusual, max_name_size, starts_quotes }
@@ -79,7 +78,6 @@ pub fn Batch.add_rows(
 fn gather(facts: [Facts], pairs: [Pair], edit columns: Columns) -> Size {
   require pairs.size <= batch_size
 
-  hint.no_inline()
   for row, pair in pairs {
     (a, b) = (facts[pair.first], facts[pair.second])
     variance_and_flags = a.variance_and_flags +% b.variance_and_flags
@@ -217,6 +215,22 @@ simd fn assemble(
   spelling: Spelling,
   edit buffer: [u8; buffer_size],
 ) -> Size {
+  // Each call makes its own copy of the loop, and the usual one has no branch for long names.
+  if parts.has_long_names {
+    return assemble_rows(parts, rank, pairs, spelling, true, edit buffer)
+  }
+
+  assemble_rows(parts, rank, pairs, spelling, false, edit buffer)
+}
+
+inline fn assemble_rows(
+  parts: Parts,
+  rank: Size,
+  pairs: [Pair],
+  spelling: Spelling,
+  has_long_names: Bool,
+  edit buffer: [u8; buffer_size],
+) -> Size {
   require pairs.size <= batch_size
 
   hundreds = row_parts.padded("{rank / batch_size}")
@@ -228,15 +242,10 @@ simd fn assemble(
     out[..16].copy_from(hundreds.bytes[..16])
     out.store_le16(hundreds.size, units[row])
     var at = Int(hundreds.size) + 2
-    at += put_name(edit out, at, parts, facts, pair.first)
+    at += put_name(edit out, at, parts, facts, pair.first, has_long_names)
     is_quoted = facts[pair.first].variance_and_flags & starts_quotes != 0
-    at += put_name(
-      edit out,
-      at,
-      parts,
-      facts,
-      pair.second + if is_quoted { parent_count } else { 0 },
-    )
+    second_form = pair.second + if is_quoted { parent_count } else { 0 }
+    at += put_name(edit out, at, parts, facts, second_form, has_long_names)
 
     out.store_le32(at, spelling.opening[row])
     at += spelling.opening[row] >> 24
@@ -258,13 +267,17 @@ const last_digits: List<u16> =
   List.filled_by(batch_size, number => u16(digits.four_of(u32(number)) >> 16))
 
 // Returns the name's size.
-inline fn put_name(edit out: [u8], at: Size, parts: Parts, facts: [Facts], form: Size) -> u8 {
+inline fn put_name(
+  edit out: [u8],
+  at: Size,
+  parts: Parts,
+  facts: [Facts],
+  form: Size,
+  may_be_long: Bool,
+) -> u8 {
   name = facts[form].name
   out[at..at + 32].copy_from(name.bytes)
-  if name.size > 32 {
-    hint.cold_path()
-    out[at..at + name.size].copy_from(parts.names[form].bytes)
-  }
+  if may_be_long and name.size > 32 { out[at..at + name.size].copy_from(parts.names[form].bytes) }
 
   name.size
 }

@@ -42,7 +42,8 @@ pub data Facts {
 pub type Parts {
   // Each parent's, and then the same again with each name as it's written after a quoted cell.
   pub readonly facts: List<Facts>,
-  pub readonly names: List<Text>,  // In the same order, each with a comma before it.
+  pub readonly names: List<Text>,     // In the same order, each with a comma before it.
+  pub readonly has_long_names: Bool,  // Whether any is too long for `Padded`.
   pub readonly parent_count: u32,
   // All that follows the potential's digits, by status and then by whether it's in quotes.
   pub readonly endings: [Padded; 8],
@@ -68,7 +69,14 @@ pub fn Parts.of(season: Season, genetics: Genetics) -> Parts {
     endings[2 * Int(status) + 1] = padded("\",\"{status.text}\"\n")
   }
 
-  Parts { facts, names, parent_count: u32(count), endings, marks: Marks.of(season) }
+  Parts {
+    facts,
+    names,
+    has_long_names: names.any(name => name.size > 32),
+    parent_count: u32(count),
+    endings,
+    marks: Marks.of(season),
+  }
 }
 
 // Two such shares give scores within `max_number`, and a variance that's exact as a float.
