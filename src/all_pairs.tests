@@ -27,3 +27,14 @@ test "ties everywhere, merits too wide for an entry, and keys too wide for a num
     Sample.of(1, Shape { parents: 65, segments: 9, largest_value: each(0, 1 << 22, 0x7fff_ffff) })
   expect_plain_ranking(sample, each(Criterion.potential, :upside), each(1, 4096))
 }
+
+test "potentials that fit in an entry, with expected values too far apart for a key" {
+  sample = Sample.of(2, Shape { parents: 40 })
+  var ranked = Ranking.of(sample.genetics(), :potential)
+  expect ranked.format.has_merit
+
+  // A season that really has none would be too large for a test.
+  ranked.keys = none
+  pairs = ranked.pages.flat_map(page => ranked.pairs_on(sample.genetics(), page))
+  expect pairs == plain.ranking(sample, :potential)
+}

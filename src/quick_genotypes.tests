@@ -86,3 +86,17 @@ test "it leaves odd rows, and rows that are missing or repeated, to the plain re
   (quick, plain) = read_both_ways(sample, changed, 1)
   expect quick is none and (plain is not none) == is_sound
 }
+
+test "a segment may have very many versions" {
+  sample = Sample.of(1, Shape { parents: 4, segments: 20, most_versions: each(33, 65, 300) })
+  (quick, _) = read_both_ways(sample, sample.genotypes_csv(), 100)
+  expect quick?.map(genotype => genotype.share)
+    == List.filled_by(4, parent => sample.genome(parent).share())
+}
+
+test "the parent's column needn't be the first" {
+  sample = Sample.of(1, Shape { parents: 4, segments: 20 })
+  rows = sample.genotypes_csv().lines().map(line => line.split(',').list().reversed().join(","))
+  (quick, _) = read_both_ways(sample, rows.join("\n"), 100)
+  expect quick is not none and quick == read_both_ways(sample, sample.genotypes_csv(), 100).1
+}
