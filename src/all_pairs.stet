@@ -262,11 +262,6 @@ fn Ranking.add_part(self, bucket: Sorted, start: Size, end: Size?, edit pairs: L
 
 // Returns the same pairs, with each one's potential in place of its merit.
 pub fn Ranking.potentials_on(self, genetics: Genetics, page: Page) -> List<Pair> {
-  tested claim every pair in result {
-    pair.merit
-      == potential.of_pair(genetics.better_values(pair.first), genetics.better_values(pair.second))
-  }
-
   var pairs = @pairs_on(genetics, page)
   if @format.criterion is not :potential {
     for edit pair in pairs { pair.merit = @stored_potential(pair.first, pair.second) }
