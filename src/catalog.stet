@@ -1,6 +1,7 @@
 // The season's segments, and each one's versions in order of rank.
 import ./effects { Effects, Versions }
 import ./ranks { Depth, Ranks }
+import ./scores { max_segments }
 
 pub data Segment { name: Text, versions: Versions }
 
@@ -11,20 +12,61 @@ pub type Catalog {
   keys: List<u64>,  // The `short_key` of each value's name, or 0 if it has none.
   starts: List<Size>,  // Where each segment's values begin, and the last's end.
 }
+  claim @segments.size <= max_segments, @starts.size == @segments.size + 1
+  claim every s in 0..@segments.size {
+    @starts[s] <= @starts[s + 1] <= min(@values.size, @starts[s] + @most_versions)
+  }
+  // A higher rank is never worth less.
+  claim every s in 0..@segments.size {
+    every at in @starts[s] + 1..@starts[s + 1] { @values[at - 1] <= @values[at] }
+  }
+
+pub spec fn Catalog.version_count(self, s: Int) -> Int {
+  claim 0 <= result <= @most_versions
+
+  if 0 <= s < @segments.size { @starts[s + 1] - @starts[s] } else { 0 }
+}
+
+// The value of the segment's version that has that rank.
+pub spec fn Catalog.value(self, s: Int, rank: Int) -> i32 {
+  if 0 <= s < @segments.size { @values.get(@starts[s] + rank) else 0 } else { 0 }
+}
+
+pub proof fn values_rise(catalog: Catalog, s: Int, low: Int, high: Int) {
+  require 0 <= low <= high < catalog.version_count(s)
+  decreases high
+  claim catalog.value(s, low) <= catalog.value(s, high)
+
+  if low < high { values_rise(catalog, s, low, high - 1) }
+}
 
 pub fn Catalog.of(take effects: Effects) -> Catalog {
+  require effects.size <= max_segments
+
   var segments = List<Segment>(), values = List<i32>(), starts: List<Size> = [0], most_versions = 0
   var keys = List<u64>()
-  for (name, listed) in take effects.into_list() {
-    versions = Map.of_pairs(listed.into_list().sorted_by(((_, value)) => value))
-    for version, value in versions {
+  for done, (name, listed) in take effects.into_list() {
+    invariant segments.size == done, starts.size == done + 1, starts[done] == values.size
+    invariant every s in 0..done {
+      starts[s] <= starts[s + 1] <= min(values.size, starts[s] + most_versions)
+    }
+
+    invariant every s in 0..done {
+      every at in starts[s] + 1..starts[s + 1] { values[at - 1] <= values[at] }
+    }
+
+    ranked = listed.into_list().sorted_by(((_, value)) => value)
+    spec before = values
+    for rank, (version, value) in ranked {
+      invariant values == before + ranked[..rank].map(entry => entry.1)
+
       values.push(value)
       keys.push(short_key(version) else 0)
     }
 
     starts.push(values.size)
-    most_versions = max(most_versions, versions.size)
-    segments.push(Segment { name, versions })
+    most_versions = max(most_versions, ranked.size)
+    segments.push(Segment { name, versions: Map.of_pairs(ranked) })
   }
 
   Catalog { segments, most_versions, values, keys, starts }
@@ -49,16 +91,34 @@ inline fn short_key(name: Str) -> u64? {
 }
 
 // The values of a segment's versions, by rank.
-pub fn Catalog.values_at(self, s: Size) -> [i32] { @values[@starts[s]..@starts[s + 1]] }
+pub fn Catalog.values_at(self, s: Size) -> [i32] {
+  claim result.size == @version_count(s)
+  claim every rank, value in result { value == @value(s, rank) }
+
+  @values[@starts[s]..@starts[s + 1]]
+}
 
 // The sums of each segment's lowest value, and of its highest.
 pub fn Catalog.floor_sum(self) -> Int {
-  @starts[..@segments.size].sum(start => Int(@values[start]))
+  claim result == range_list(0, @segments.size).sum(s => @value(s, 0))
+
+  var sum = 0
+  for s in 0..@segments.size { sum += @values[@starts[s]] }
+  sum
 }
 
-pub fn Catalog.ceiling_sum(self) -> Int { @starts[1..].sum(end => Int(@values[end - 1])) }
+pub fn Catalog.ceiling_sum(self) -> Int {
+  claim result == range_list(0, @segments.size).sum(s => @value(s, @version_count(s) - 1))
+
+  var sum = 0
+  for s in 0..@segments.size { sum += @values[@starts[s + 1] - 1] }
+  sum
+}
 
 // The values of those versions, by segment.
 pub fn Catalog.values_of(self, versions: Ranks) -> List<i32> {
+  claim result.size == @segments.size
+  claim every s, value in result { value == @value(s, versions.at(s)) }
+
   List.filled_by(@segments.size, s => @values[@starts[s] + versions.get(s)])
 }

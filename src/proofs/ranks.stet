@@ -1,0 +1,66 @@
+part of ranks
+
+// The digits before that place of that segment are stored, and the rest are still 0.
+spec fn has_digits_up_to(stored: Ranks, ranks: [u32], end: Int, end_place: Int) -> Bool {
+  every s, rank in ranks {
+    every place in 0..stored.depth {
+      is_done = s < end or (s == end and place < end_place)
+      stored.digit(s, place) == if is_done { (rank >> (4 * place)) & 15 } else { 0 }
+    }
+  }
+}
+
+proof fn one_digit_is_set(before: Ranks, after: Ranks, s: Size, place: Size, digit: u8) {
+  index = s / block_size * before.depth + place
+
+  require place < before.depth, index < before.blocks.size, digit < 16, after.depth == before.depth
+  require before.digit(s, place) == 0
+  require after.blocks.size == before.blocks.size
+  require every i, block in after.blocks {
+    every k in 0..64 {
+      block[k]
+        == if i == index and k == s % 64 {
+          before.blocks[i][k] | (digit <<% (s / 64 % 2 * 4))
+        } else {
+          before.blocks[i][k]
+        }
+    }
+  }
+
+  claim every t: Size {
+    every at in 0..before.depth {
+      after.digit(t, at) == if t == s and at == place { digit } else { before.digit(t, at) }
+    }
+  } by {
+    blocks_differ(before.depth, s / block_size, place, t / block_size, at)
+    halves_are_apart(before.blocks[index][s % 64], digit)
+    cases t / block_size == s / block_size and at == place, t % 64 == s % 64
+    cases t / 64 % 2, s / 64 % 2
+  }
+}
+
+proof fn halves_are_apart(byte: u8, digit: u8) {
+  require digit < 16
+  claim if byte % 16 == 0 { byte | (digit <<% 0) == byte + digit }
+  claim if byte / 16 == 0 { byte | (digit <<% 4) == byte + 16 * digit }
+}
+
+proof fn blocks_differ(depth: Depth, a: Int, a_place: Int, b: Int, b_place: Int) {
+  require 0 <= a_place < depth, 0 <= b_place < depth
+  claim (a * depth + a_place == b * depth + b_place) == (a == b and a_place == b_place) by {
+    cases depth
+  }
+}
+
+proof fn digits_add_up(stored: Ranks, s: Int, rank: u32) {
+  require rank < 1 << (4 * stored.depth)
+  require every place in 0..stored.depth { stored.digit(s, place) == (rank >> (4 * place)) & 15 }
+  claim stored.at(s) == rank
+
+  prove every end in 0..stored.depth + 1 {
+    range_list(0, end).sum(place => stored.digit(s, place) << (4 * place))
+      == rank % (1 << (4 * end))
+  } by {
+    cases end
+  }
+}
