@@ -14,7 +14,7 @@ pub type Catalog {
 }
   claim @segments.size <= max_segments, @starts.size == @segments.size + 1
   claim every s in 0..@segments.size {
-    @starts[s] <= @starts[s + 1] <= min(@values.size, @starts[s] + @most_versions)
+    @starts[s] < @starts[s + 1] <= min(@values.size, @starts[s] + @most_versions)
   }
   // A higher rank is never worth less.
   claim every s in 0..@segments.size {
@@ -22,7 +22,7 @@ pub type Catalog {
   }
 
 pub spec fn Catalog.version_count(self, s: Int) -> Int {
-  claim 0 <= result <= @most_versions
+  claim 0 <= result <= @most_versions, (result > 0) == (0 <= s < @segments.size)
 
   if 0 <= s < @segments.size { @starts[s + 1] - @starts[s] } else { 0 }
 }
@@ -48,7 +48,7 @@ pub fn Catalog.of(take effects: Effects) -> Catalog {
   for done, (name, listed) in take effects.into_list() {
     invariant segments.size == done, starts.size == done + 1, starts[done] == values.size
     invariant every s in 0..done {
-      starts[s] <= starts[s + 1] <= min(values.size, starts[s] + most_versions)
+      starts[s] < starts[s + 1] <= min(values.size, starts[s] + most_versions)
     }
 
     invariant every s in 0..done {
@@ -56,6 +56,7 @@ pub fn Catalog.of(take effects: Effects) -> Catalog {
     }
 
     ranked = listed.into_list().sorted_by(((_, value)) => value)
+    if ranked.is_empty() { panic("a segment is only listed with a version") }
     spec before = values
     for rank, (version, value) in ranked {
       invariant values == before + ranked[..rank].map(entry => entry.1)
@@ -73,6 +74,14 @@ pub fn Catalog.of(take effects: Effects) -> Catalog {
 }
 
 pub fn Catalog.depth(self) -> Depth { ranks.depth_for(@most_versions) }
+
+// The versions have a place for each segment, and are all in the catalog.
+pub spec fn Catalog.has(self, versions: Ranks) -> Bool {
+  (versions.depth == 1) == (@most_versions <= 16)
+    and (versions.depth <= 2) == (@most_versions <= 256)
+    and versions.blocks.size == @segments.size.ceil_div(ranks.block_size) * versions.depth
+    and every s in 0..@segments.size { versions.at(s) < @version_count(s) }
+}
 
 // Comparing a few numbers is much faster than looking in the segment's Map.
 pub inline fn Catalog.rank_of(self, s: Size, name: Str) -> Size? {

@@ -20,8 +20,8 @@ fn in_lanes(ranks: [u32]) -> List<Bytes64> {
 
 fn expect_plain_summary(catalog: Catalog, left: [u32], right: [u32]) {
   heights = Heights.of(catalog) else panic("they fit")
-  (better, share) = heights.summarize(in_lanes(left), in_lanes(right))
-  expect Genotype { better, share } == Genotype.of(catalog, left, right)
+  plain = Genotype.of(catalog, left, right)
+  expect heights.sum_up(in_lanes(left), in_lanes(right)) == (plain.better, plain.share)
 }
 
 test "a parent is summed up as it is a segment at a time" (seed: u64, lowest: i16) {

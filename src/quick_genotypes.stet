@@ -22,6 +22,17 @@ data Row { parent: ParentIndex, genotype: Genotype }
 
 type GaveUp {}
 
+// All that it takes to read a row.
+type Reader {
+  roster: read Roster,
+  catalog: read Catalog,
+  heights: Heights?,
+  columns: Columns,
+  template: Template?,
+}
+  claim if @heights is some(narrow) { narrow.are_of(@catalog) }
+  claim if @template is some(usual) { usual.suits(@catalog) }
+
 // Returns the genotypes in the roster's order.
 pub fn read(
   path: Path,
@@ -31,19 +42,36 @@ pub fn read(
   part_size: Size = 1 << 20,
 ) -> List<Genotype>? {
   require 1 <= part_size <= 1 << 30
+  proved require if heights is some(narrow) { narrow.are_of(catalog) }
+  claim if result is some(genotypes) { genotypes.all(genotype => genotype.is_from(catalog)) }
 
   parts = read_parts(path, roster, catalog, heights, part_size) catch _ { return none }
   var rows: List<Genotype?> = List.filled(roster.size(), none)
   for part in take parts {
+    invariant are_from(catalog, rows)
+
     for Row { parent, genotype } in take part {
+      invariant are_from(catalog, rows)
+
       if rows[parent] is not none { return none }
       rows[parent] = genotype
     }
   }
 
   var genotypes = List<Genotype>()
-  for row in take rows { genotypes.push(try row) }
+  for row in take rows {
+    invariant genotypes.all(genotype => genotype.is_from(catalog))
+
+    genotypes.push(try row)
+  }
+
   genotypes
+}
+
+spec fn are_from(catalog: Catalog, rows: [Genotype?]) -> Bool {
+  every row in rows {
+    if row is some(genotype) { genotype.is_from(catalog) }
+  }
 }
 
 fn read_parts(
@@ -53,80 +81,88 @@ fn read_parts(
   heights: Heights?,
   part_size: Size,
 ) -> List<List<Row>> {
+  proved require if heights is some(narrow) { narrow.are_of(catalog) }
+  claim if succeeds {
+    every part in result {
+      every row in part { row.genotype.is_from(catalog) }
+    }
+  }
+
   // A pipe can only be read once, so it's left unopened.
   if not (io.stat(path) is some(stat) and stat.kind is :file) { fail GaveUp {} }
   file = io.open(path)
   file.fail_if_changed(() => {
     header = lines.first(file)
     columns = read_genotypes.columns_in(header.utf8() else fail GaveUp {}, catalog)
-    template = Template.of(catalog, columns)
+    reader = Reader { roster, catalog, heights, template: Template.of(catalog, columns), columns }
 
     // Each part reads the line before its own, so it shouldn't be much shorter than a line.
-    step = max(part_size, header.size)
-    size = file.size()
-    starts = List.filled_by(max(size - header.size, 0).ceil_div(step), k => header.size + k * step)
-    cores.map(starts, start => {
-      var rows = List<Row>(), reading = template?.reading(), cells = csv.line_reader(',')
-      cells.max_row_bytes = size
-      lines.each_starting_in(file, start, start + step, min(buffer_size, size), line => {
-        if template is some(usual)
-            and edit reading is some(found)
-            and usual_row(line, usual, edit found, roster) is some(parent) {
-          rows.push(Row { parent, genotype: summarize(found, catalog, heights) })
-        } else if any_row(line, edit cells, columns, roster, catalog) is some(row) {
-          rows.push(row)
-        }
-      })
-
-      rows
-    })
+    reader.parts_from(file, header.size, max(part_size, header.size))
   })
 }
 
-// Returns the parent if the row fits the template, and then `reading` has its versions.
-fn usual_row(
-  line: [u8],
-  template: Template,
-  edit reading: Reading,
-  roster: Roster,
-) -> ParentIndex? {
-  row = line.strip_suffix("\r\n") else line.strip_suffix("\n") else line
-  name_size = row.find_in_or_end(ends_of_name)
-  if not template.read(row[name_size..], edit reading) { return none }
-  roster.find((try row[..name_size].utf8()).trim())
-}
-
-fn summarize(reading: Reading, catalog: Catalog, heights: Heights?) -> Genotype {
-  if heights is some(narrow) {
-    (better, share) = narrow.summarize(reading.left, reading.right)
-    return Genotype { better, share }
+fn Reader.parts_from(self, file: io.File, first: Size, step: Size) -> List<List<Row>> {
+  claim if succeeds {
+    every part in result {
+      every row in part { row.genotype.is_from(@catalog) }
+    }
   }
 
-  count = catalog.segments.size
-  left = List.filled_by(count, s => u32(reading.left[s / 64][s % 64]))
-  right = List.filled_by(count, s => u32(reading.right[s / 64][s % 64]))
-  Genotype.of(catalog, left, right)
+  size = file.size()
+  starts = List.filled_by(max(size - first, 0).ceil_div(step), k => first + k * step)
+  cores.map(starts, start => @rows_in(file, start, start + step, size))
+}
+
+// Returns the rows that start at an offset from `start` up to `end`.
+fn Reader.rows_in(self, file: io.File, start: Size, end: Size, file_size: Size) -> List<Row> {
+  claim if succeeds {
+    every row in result { row.genotype.is_from(@catalog) }
+  }
+
+  var rows = List<Row>(), reading = @template?.reading(), cells = csv.line_reader(',')
+  cells.max_row_bytes = file_size
+  lines.each_starting_in(file, start, end, min(buffer_size, file_size), line => {
+    invariant every row in rows { row.genotype.is_from(@catalog) }
+
+    if edit reading is some(found) and @usual_row(line, edit found) is some(row) {
+      rows.push(row)
+    } else if @any_row(line, edit cells) is some(row) {
+      rows.push(row)
+    }
+  })
+
+  rows
+}
+
+// Returns none unless the row fits the template.
+fn Reader.usual_row(self, line: [u8], edit reading: Reading) -> Row? {
+  claim if result is some(row) { row.genotype.is_from(@catalog) }
+
+  template = try @template
+  text = line.strip_suffix("\r\n") else line.strip_suffix("\n") else line
+  name_size = text.find_in_or_end(ends_of_name)
+  if not template.read(text[name_size..], edit reading) { return none }
+  Row {
+    parent: try @roster.find((try text[..name_size].utf8()).trim()),
+    genotype: Genotype.of_lanes(@catalog, @heights, reading.left, reading.right),
+  }
 }
 
 // Returns none for a row with nothing in it.
-fn any_row(
-  line: [u8],
-  edit cells: csv.LineReader,
-  columns: Columns,
-  roster: Roster,
-  catalog: Catalog,
-) -> Row? {
+fn Reader.any_row(self, line: [u8], edit cells: csv.LineReader) -> Row? {
+  claim if succeeds and result is some(row) { row.genotype.is_from(@catalog) }
+
   // The reader would drop a byte-order mark from the first line that it's given.
   if line.starts_with("\u{feff}") { fail GaveUp {} }
   match cells.add_line(line) {
-    :row => if cells.row.size != columns.count { fail GaveUp {} }
+    :row => if cells.row.size != @columns.count { fail GaveUp {} }
     :need_input => if cells.is_mid_row() { fail GaveUp {} } else { return none }
     :invalid(_) => fail GaveUp {}
   }
 
   if cells.row.all(cell => cell.is_blank()) { return none }
   Row {
-    parent: roster.find(cells.row[columns.parent].trim()) else fail GaveUp {},
-    genotype: read_genotypes.genotype_in(cells.row, columns, catalog),
+    parent: @roster.find(cells.row[@columns.parent].trim()) else fail GaveUp {},
+    genotype: read_genotypes.genotype_in(cells.row, @columns, @catalog),
   }
 }

@@ -1,22 +1,27 @@
 import random
 import system { FakeDisk }
 import ./effects
+import ./ranks { Ranks }
 import ./samples { Sample, Shape }
+import ./scores { Share }
 
 with Fs, Disk, FileInfo, FileControl = FakeDisk.new()
 
+type Summaries = List<(Ranks, Share)>
+
+fn summaries(genotypes: [Genotype]) -> Summaries {
+  genotypes.map(genotype => (genotype.better, genotype.share))
+}
+
 // Returns what this reader makes of the file, and what the plain one does.
-fn read_both_ways(
-  sample: Sample,
-  file: [u8],
-  part_size: Size,
-) -> (List<Genotype>?, List<Genotype>?) {
+fn read_both_ways(sample: Sample, file: [u8], part_size: Size) -> (Summaries?, Summaries?) {
   catalog = Catalog.of(effects.read(sample.effects_csv(), Map()))
   roster = Roster.of(sample.season.parents)
   io.save("genotypes.csv", file)
   quick = read("genotypes.csv", roster, catalog, Heights.of(catalog), part_size)
+    .map(found => summaries(found))
   text = file.utf8() else return (quick, none)
-  (quick, read_genotypes.read(text, roster, catalog) catch _ { return (quick, none) })
+  (quick, summaries(read_genotypes.read(text, roster, catalog) catch _ { return (quick, none) }))
 }
 
 test "it reads a sound file as the plain reader does" (seed: u64, part_size: u8, style: u8) {
@@ -90,7 +95,7 @@ test "it leaves odd rows, and rows that are missing or repeated, to the plain re
 test "a segment may have very many versions" {
   sample = Sample.of(1, Shape { parents: 4, segments: 20, most_versions: each(33, 65, 300) })
   (quick, _) = read_both_ways(sample, sample.genotypes_csv(), 100)
-  expect quick?.map(genotype => genotype.share)
+  expect quick?.map(((_, share)) => share)
     == List.filled_by(4, parent => sample.genome(parent).share())
 }
 

@@ -14,6 +14,8 @@ pub type BadCell = not_two_versions(segment: Size) | unknown_version(segment: Si
 
 // Returns the genotypes in the roster's order.
 pub fn read(text: Str, roster: Roster, catalog: Catalog) -> List<Genotype> {
+  claim if succeeds { result.all(genotype => genotype.is_from(catalog)) }
+
   var sheet = Sheet.open(genotypes_file, text, ["parent"])
   columns = columns_of(sheet, catalog)
 
@@ -57,6 +59,8 @@ fn columns_of(sheet: Sheet, catalog: Catalog) -> Columns {
 }
 
 pub fn genotype_in(cells: [Text], columns: Columns, catalog: Catalog) -> Genotype {
+  claim if succeeds { result.is_from(catalog) }
+
   count = columns.segments.size
   var left = List.filled(count, u32(0)), right = List.filled(count, u32(0))
   for s, column in columns.segments {

@@ -6,7 +6,6 @@ import ./catalog { Catalog }
 import ./effects { Effects }
 import ./genetics { Genetics, Genotype }
 import ./heights { Heights }
-import ./ranks { Ranks }
 import ./scores { Genome }
 import ./season { Parent, Season }
 
@@ -127,14 +126,17 @@ pub fn genetics_of(genomes: [Genome]) -> Genetics {
 
   catalog = Catalog.of(effects)
   genotypes = genomes.map(genome => {
-    better = List.filled_by(genome.left.size, s => {
-      u32(catalog.values_at(s).find(max(genome.left[s], genome.right[s])) else panic("it's listed"))
-    })
-
-    Genotype { better: Ranks.of(better, catalog.depth()), share: genome.share() }
+    Genotype.of(catalog, ranks_of(catalog, genome.left), ranks_of(catalog, genome.right))
   })
 
   Genetics { heights: Heights.of(catalog), catalog, genotypes }
+}
+
+fn ranks_of(catalog: Catalog, values: [i32]) -> List<u32> {
+  List.filled_by(
+    values.size,
+    s => u32(catalog.values_at(s).find(values[s]) else panic("it's listed")),
+  )
 }
 
 pub fn Sample.parents_csv(self) -> Text {

@@ -20,12 +20,27 @@ pub data Genome { left: List<i32>, right: List<i32> }
 // A parent's share of its offspring's scores.
 pub data Share { twice_mean: Int, four_variances: i128, best: Int }
 
+pub spec fn Share.is_of(self, genome: Genome) -> Bool {
+  segments = range_list(0, genome.left.size)
+  @best == segments.sum(s => max(genome.left[s], genome.right[s]))
+    and @twice_mean == segments.sum(s => Int(genome.left[s]) + genome.right[s])
+    and @four_variances == segments.sum(s => squared(Int(genome.left[s]) - genome.right[s]))
+}
+
+pub spec fn squared(number: Int) -> Int {
+  claim result >= 0
+
+  number * number
+}
+
 pub simd fn Genome.share(self) -> Share {
-  claim result.best == range_list(0, @left.size).sum(s => max(@left[s], @right[s]))
-  claim result.twice_mean == range_list(0, @left.size).sum(s => Int(@left[s]) + @right[s])
+  claim result.is_of(self)
 
   var better_sum = 0, worse_sum = 0, squares_high = 0, squares_low = 0
   for s in 0..@left.size {
+    invariant squares_high * (1 << 32) + squares_low
+      == range_list(0, s).sum(done => squared(Int(@left[done]) - @right[done]))
+
     better = Int(max(@left[s], @right[s]))
     worse = Int(min(@left[s], @right[s]))
     better_sum += better
@@ -33,6 +48,7 @@ pub simd fn Genome.share(self) -> Share {
 
     // A square can fill 64 bits, and no vector has wider lanes, so its halves are added separately.
     gap = u64(u32(better - worse))
+    prove gap * gap == squared(Int(@left[s]) - @right[s])
     squares_high += Int((gap * gap) >> 32)
     squares_low += Int((gap * gap) & 0xffff_ffff)
   }

@@ -3,9 +3,12 @@
 // They do if each segment's versions differ only in their last letter or digit, as with A and B, or
 // h1 and h2. After its parent's name, a row is then `,h?/h?,h?/h?` and so on. One comparison checks
 // all the fixed bytes of a window, and one shuffle picks out the letters.
+part proofs/template
+
 import masks
 import ./catalog { Catalog }
-import ./heights { Bytes64 }
+import ./heights { Bytes64, are_ranks_in, lane }
+import ./ranks
 import ./read_genotypes { Columns }
 
 // It stands for any letter. No name has it, since it's a control character.
@@ -35,6 +38,14 @@ pub type Template {
   rank_count: Size,
 }
 
+// No letter leads to a rank that its segment doesn't have.
+pub spec fn Template.suits(self, catalog: Catalog) -> Bool {
+  @cell_count == catalog.segments.size
+    and @rank_count == catalog.most_versions
+    and @rank_count <= 64
+    and has_spare_letters(@letters, catalog)
+}
+
 // The ranks of a parent's two versions, by segment, and the space that finding them takes.
 pub type Reading {
   pub readonly left: List<Bytes64>,
@@ -46,6 +57,8 @@ pub type Reading {
 
 // Returns none unless the parent's column is the first, and the names suit it.
 pub fn Template.of(catalog: Catalog, columns: Columns) -> Template? {
+  claim if result is some(template) { template.suits(catalog) }
+
   cell_count = catalog.segments.size
   rank_count = catalog.most_versions
   if columns.parent != 0 or rank_count > 64 { return none }
@@ -53,13 +66,19 @@ pub fn Template.of(catalog: Catalog, columns: Columns) -> Template? {
   var stems = List.filled(cell_count, "".bytes)
   var letters = List.filled(cell_count.ceil_div(64) * rank_count, [blank; 64])
   for s, segment in catalog.segments {
+    invariant is_spelled_up_to(letters, catalog, s, 0)
+
     stem = try stem_of(segment.versions.key_at(0))
     stems[columns.segments[s] - 1] = stem
     for rank in 0..rank_count {
+      invariant is_spelled_up_to(letters, catalog, s, rank)
+
       // A rank that this segment doesn't have gets rank 0's letter, and loses to it.
-      name = segment.versions.key_at(if rank < segment.versions.size { rank } else { 0 })
+      name = segment.versions.key_at(if rank < catalog.values_at(s).size { rank } else { 0 })
       if stem_of(name) != stem { return none }
-      letters[s / 64 * rank_count + rank][s % 64] = name[stem.size]
+      spec before = letters
+      letters[s / 64 * rank_count + rank][s % 64] = name[name.size - 1]
+      proof one_letter_is_set(before, letters, rank_count, s, rank, name[name.size - 1])
     }
   }
 
@@ -125,6 +144,13 @@ pub fn Template.reading(self) -> Reading {
 // `row` is all that follows the parent's name. Returns false if it doesn't fit the template, or has
 // a letter that isn't one of its segment's.
 pub fn Template.read(self, row: [u8], edit reading: Reading) -> Bool {
+  require reading.left.size == @cell_count.ceil_div(64)
+  claim every catalog: Catalog {
+    if result and @suits(catalog) {
+      are_ranks_in(catalog, reading.left) and are_ranks_in(catalog, reading.right)
+    }
+  }
+
   if row.size != @size { return false }
   if not pick_letters(@windows, row, edit reading.left_letters, edit reading.right_letters) {
     return false
@@ -174,17 +200,34 @@ simd fn Template.find_ranks(
   edit left_ranks: [Bytes64],
   edit right_ranks: [Bytes64],
 ) -> Bool {
-  require left_ranks.size == right_ranks.size
+  require left_ranks.size == right_ranks.size, @rank_count <= 64
+  claim if result {
+    every s in 0..64 * left_ranks.size {
+      @is_first_with(s, lane(left_ranks, s), left[s], 0)
+        and @is_first_with(s, lane(right_ranks, s), right[s], 0)
+    }
+  }
 
   var highest = [u8(0); 64]
   for at in 0..left_ranks.size {
+    invariant 64 * at <= min(left.size, right.size)
+    invariant every s in 0..64 * at {
+      highest[s % 64] == unknown
+        or (@is_first_with(s, lane(left_ranks, s), left[s], 0)
+          and @is_first_with(s, lane(right_ranks, s), right[s], 0))
+    }
+
     (a, b) = (left.chunk(at, 64), right.chunk(at, 64))
     var a_ranks = [unknown; 64], b_ranks = [unknown; 64]
     for rank, letters in reverse @letters.chunk(at, @rank_count) {
-      for k in 0..64 {
-        a_ranks[k] = if a[k] == letters[k] { u8.wrap(rank) } else { a_ranks[k] }
-        b_ranks[k] = if b[k] == letters[k] { u8.wrap(rank) } else { b_ranks[k] }
+      invariant @has_tried(at, rank, a, a_ranks), @has_tried(at, rank, b, b_ranks)
+
+      prove every k in 0..64 {
+        letters[k] == letter(@letters, @rank_count, 64 * at + k, rank)
       }
+
+      mark_matches(a, letters, u8.wrap(rank), edit a_ranks)
+      mark_matches(b, letters, u8.wrap(rank), edit b_ranks)
     }
 
     for k in 0..64 { highest[k] = max(highest[k], max(a_ranks[k], b_ranks[k])) }
@@ -193,4 +236,15 @@ simd fn Template.find_ranks(
   }
 
   masks.bitmask_x64(k => highest[k] == unknown) == 0
+}
+
+inline fn mark_matches(found: [u8], letters: Bytes64, rank: u8, edit ranks: Bytes64) {
+  require found.size == 64
+  claim every k in 0..64 {
+    ranks[k] == if found[k] == letters[k] { rank } else { (old ranks)[k] }
+  }
+
+  for k in 0..64 {
+    ranks[k] = if found[k] == letters[k] { rank } else { ranks[k] }
+  }
 }

@@ -32,7 +32,7 @@ proof fn one_digit_is_set(before: Ranks, after: Ranks, s: Size, place: Size, dig
       after.digit(t, at) == if t == s and at == place { digit } else { before.digit(t, at) }
     }
   } by {
-    blocks_differ(before.depth, s / block_size, place, t / block_size, at)
+    places_differ(before.depth, s / block_size, place, t / block_size, at)
     halves_are_apart(before.blocks[index][s % 64], digit)
     cases t / block_size == s / block_size and at == place, t % 64 == s % 64
     cases t / 64 % 2, s / 64 % 2
@@ -45,11 +45,20 @@ proof fn halves_are_apart(byte: u8, digit: u8) {
   claim if byte / 16 == 0 { byte | (digit <<% 4) == byte + 16 * digit }
 }
 
-proof fn blocks_differ(depth: Depth, a: Int, a_place: Int, b: Int, b_place: Int) {
+// In a list that has `depth` items for each number, no two places have the same index.
+pub proof fn places_differ(depth: Int, a: Int, a_place: Int, b: Int, b_place: Int) {
   require 0 <= a_place < depth, 0 <= b_place < depth
-  claim (a * depth + a_place == b * depth + b_place) == (a == b and a_place == b_place) by {
-    cases depth
-  }
+  claim (a * depth + a_place == b * depth + b_place) == (a == b and a_place == b_place)
+
+  prove if a < b { a * depth + depth <= b * depth }
+  prove if b < a { b * depth + depth <= a * depth }
+}
+
+pub proof fn has_one_digit(stored: Ranks, s: Size) {
+  require stored.depth == 1, s / block_size < stored.blocks.size
+
+  byte = stored.blocks[s / block_size][s % 64]
+  claim stored.at(s) == if s / 64 % 2 == 0 { byte % 16 } else { byte / 16 }
 }
 
 proof fn digits_add_up(stored: Ranks, s: Int, rank: u32) {
