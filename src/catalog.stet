@@ -32,6 +32,11 @@ pub spec fn Catalog.value(self, s: Int, rank: Int) -> i32 {
   if 0 <= s < @segments.size { @values.get(@starts[s] + rank) else 0 } else { 0 }
 }
 
+// How much more one version is worth than another, if it is.
+pub spec fn Catalog.margin(self, s: Int, rank: Int, other: Int) -> Int {
+  max(Int(@value(s, rank)) - @value(s, other), 0)
+}
+
 pub proof fn values_rise(catalog: Catalog, s: Int, low: Int, high: Int) {
   require 0 <= low <= high < catalog.version_count(s)
   decreases high

@@ -13,11 +13,7 @@ fn read_two(text: Str) -> Genetics {
   })
 
   catalog = Catalog.of(effects.read(effects_text, Map()))
-  Genetics {
-    genotypes: read_genotypes.read(text, Roster.of(parents), catalog),
-    heights: none,
-    catalog,
-  }
+  Genetics.of(catalog, none, read_genotypes.read(text, Roster.of(parents), catalog))
 }
 
 test "an advantage names the better version, and a tie is nobody's" {

@@ -242,8 +242,17 @@ inline fn merge(edit block: Bytes64, bytes: Bytes64) {
 }
 
 // Returns where the first parent beats the second, and where the second beats the first.
-pub simd fn Heights.leads(self, first: Ranks, second: Ranks) -> (Lead, Lead) {
-  require first.blocks.size == second.blocks.size
+pub simd fn Heights.leads(
+  self,
+  first: Ranks,
+  second: Ranks,
+  catalog: ProofOnly<Catalog>,
+) -> (Lead, Lead) {
+  spec segments = range_list(0, catalog.segments.size)
+  require first.blocks.size == second.blocks.size, first.depth == 1, second.depth == 1
+  proved require @are_of(catalog), catalog.has(first), catalog.has(second)
+  claim result.0.total == segments.sum(s => catalog.margin(s, first.at(s), second.at(s)))
+  claim result.1.total == segments.sum(s => catalog.margin(s, second.at(s), first.at(s)))
 
   for at in 0..first.blocks.size {
     first.blocks.prefetch(at)
@@ -251,22 +260,43 @@ pub simd fn Heights.leads(self, first: Ranks, second: Ranks) -> (Lead, Lead) {
   }
 
   var margins = List.filled(@table.size / @rank_count, [[i16(0); 32]; 2])
-  var greatest = [[i16(0); 32]; 2], totals = [0, 0], counts = [0, 0]
-  for start in 0..margins.size by @run {
+  var greatest = [[i16(0); 32]; 2], totals = [0, 0], counts = [0, 0], start: Size = 0
+  while start < margins.size {
+    invariant start <= margins.size
+    invariant totals[0] == @margins(first, second, 64 * start)
+    invariant totals[1] == @margins(second, first, 64 * start)
+
+    end = min(start + @run, margins.size)
     var total_lanes = [[i32(0); 16]; 2], count_lanes = [[i16(0); 32]; 2]
-    for at in start..min(start + @run, margins.size) {
+    for at in start..end {
+      invariant every sums in total_lanes { @has_added(sums, 2 * (at - start)) }
+      invariant totals[0] + total_lanes[0].sum() == @margins(first, second, 64 * at)
+      invariant totals[1] + total_lanes[1].sum() == @margins(second, first, 64 * at)
+
       (a, b) = @look_up(at, unpacked(first, at), unpacked(second, at))
       for half in 0..2 {
-        var margin = [i16(0); 32], ahead = [[i16(0); 32]; 2]
-        for k in 0..32 { margin[k] = a[half][k] -% b[half][k] }
-        for k in 0..32 { ahead[0][k] = max(margin[k], 0) }
-        for k in 0..32 { ahead[1][k] = ahead[0][k] -% margin[k] }
+        spec s = 64 * at + 32 * half
+        spec added = 2 * (at - start) + half
+
+        invariant every sums in total_lanes { @has_added(sums, added) }
+        invariant totals[0] + total_lanes[0].sum() == @margins(first, second, s)
+        invariant totals[1] + total_lanes[1].sum() == @margins(second, first, s)
+
+        prove every k in 0..32 {
+          a[half][k] == @at(s + k, first.at(s + k)) and b[half][k] == @at(s + k, second.at(s + k))
+        }
+
+        (margin, ahead) = subtract(a[half], b[half])
         margins[at][half] = margin
         for side in 0..2 {
           for k in 0..32 { greatest[side][k] = max(greatest[side][k], ahead[side][k]) }
           for k in 0..32 { count_lanes[side][k] +%= min(ahead[side][k], 1) }
-          add_products(edit total_lanes[side], ahead[side], [1; 32])
         }
+
+        proof margins_are_summed(self, first, second, s, ahead[0])
+        proof margins_are_summed(self, second, first, s, ahead[1])
+        @add_heights(edit total_lanes[0], ahead[0], proof_only(added))
+        @add_heights(edit total_lanes[1], ahead[1], proof_only(added))
       }
     }
 
@@ -274,15 +304,36 @@ pub simd fn Heights.leads(self, first: Ranks, second: Ranks) -> (Lead, Lead) {
       var sums = [i32(0); 16]
       add_products(edit sums, count_lanes[side], [1; 32])
       counts[side] += total(sums)
-      totals[side] += total(total_lanes[side])
     }
+
+    totals = [totals[0] + total(total_lanes[0]), totals[1] + total(total_lanes[1])]
+    start = end
   }
 
+  prove margins.size == catalog.segments.size.ceil_div(64) by { unfold @are_of(catalog) }
+  proof margins_are_plain(self, catalog, first, second, 64 * margins.size)
+  proof margins_are_plain(self, catalog, second, first, 64 * margins.size)
   keys = largest_margins(margins, cutoff(greatest[0]), cutoff(greatest[1]))
   (lead_of(first, totals[0], counts[0], keys[0]), lead_of(second, totals[1], counts[1], keys[1]))
 }
 
+// Returns the differences, and how far each side is ahead.
+inline fn subtract(a: Lanes, b: Lanes) -> (Lanes, [Lanes; 2]) {
+  proved require every k in 0..32 { a[k] >= 0 and b[k] >= 0 }
+  claim every k in 0..32 {
+    result.1[0][k] == max(a[k] - b[k], 0) and result.1[1][k] == max(b[k] - a[k], 0)
+  }
+
+  var margin = [i16(0); 32], ahead = [[i16(0); 32]; 2]
+  for k in 0..32 { margin[k] = a[k] -% b[k] }
+  for k in 0..32 { ahead[0][k] = max(margin[k], 0) }
+  for k in 0..32 { ahead[1][k] = ahead[0][k] -% margin[k] }
+  (margin, ahead)
+}
+
 fn lead_of(versions: Ranks, total_margin: Int, count: Size, keys: [Int; named_count]) -> Lead {
+  claim result.total == total_margin
+
   var found = Lead { ..Lead.of([]), total: total_margin, count }
   for index, key in keys.first_items(count) {
     segment = ~u32.wrap(key)
@@ -346,6 +397,14 @@ inline fn largest_margins(
 }
 
 inline fn unpacked(ranks: Ranks, at: Size) -> [Lanes; 2] {
+  proved require ranks.depth == 1
+  claim every half in 0..2 {
+    every k in 0..32 { result[half][k] == ranks.at(64 * at + 32 * half + k) }
+  } by {
+    has_one_digit(ranks, 64 * at + 32 * half + k)
+    cases at % 2
+  }
+
   var lanes = widened(ranks.blocks[at / 2])
   for half in 0..2 {
     for k in 0..32 { lanes[half][k] = (lanes[half][k] >> (at % 2 * 4)) & 15 }

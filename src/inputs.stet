@@ -32,5 +32,5 @@ pub fn Inputs.read(folder: Path, weights: Weights) -> Inputs {
   path: Path = "{folder}/{genotypes_file}"
   genotypes = quick_genotypes.read(path, roster, catalog, heights)
     else read_genotypes.read(io.read_text(path), roster, catalog)
-  Inputs { season, genetics: Genetics { catalog, heights, genotypes } }
+  Inputs { season, genetics: Genetics.of(catalog, heights, genotypes) }
 }

@@ -13,6 +13,8 @@ pub data Lead { total: Int, count: Size, largest: [Advantage; named_count] }
 
 // The advantages have to be in that order already.
 pub fn Lead.of(advantages: [Advantage]) -> Lead {
+  claim result.total == advantages.sum(advantage => advantage.margin)
+
   var largest = [Advantage { segment: 0, version: 0, margin: 0 }; named_count]
   for index, advantage in advantages.first_items(named_count) { largest[index] = advantage }
   Lead {

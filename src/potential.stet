@@ -3,7 +3,7 @@
 // parents for being strong in different places, so it takes a pass over the segments for each pair.
 import ./bit_panels { Tile, panel_size }
 import ./counter { BitPanel, Counter }
-import ./genetics { Genetics }
+import ./genetics { Genetics, better_versions_give_potential }
 import ./scores { max_segments }
 import ./season { ParentIndex }
 
@@ -44,18 +44,20 @@ pub fn Method.fill(self, rows: Panel, columns: Panel, edit tile: Tile) {
   }
 }
 
+pub fn between(genetics: Genetics, a: ParentIndex, b: ParentIndex) -> Int {
+  claim result == genetics.potential(a, b)
+
+  (own, other) = (genetics.better_values(a), genetics.better_values(b))
+  proof better_versions_give_potential(genetics, a, b)
+  of_pair(own, other)
+}
+
 // It takes the value of each parent's better version of each segment.
 pub fn of_pair(a: [i32], b: [i32]) -> Int {
   require a.size == b.size, a.size <= max_segments
-  claim result == plain_potential(a, b)
+  claim result == 2 * range_list(0, a.size).sum(s => max(a[s], b[s]))
 
   2 * sum_of_maxima(a, b)
-}
-
-spec fn plain_potential(a: [i32], b: [i32]) -> Int {
-  require a.size == b.size
-
-  range_list(0, a.size).sum(s => 2 * Int(max(a[s], b[s])))
 }
 
 simd fn sum_of_maxima(a: [i32], b: [i32]) -> Int {

@@ -23,6 +23,26 @@ pub fn Scores.of(a: Share, b: Share, potential: Int) -> Scores {
   }
 }
 
+// The scores of two of the season's parents, given their potential.
+pub fn Scores.between(
+  genetics: Genetics,
+  a: ParentIndex,
+  b: ParentIndex,
+  potential: Int,
+) -> Scores {
+  proved require potential == genetics.potential(a, b)
+  claim result.are_of(genetics, a, b)
+
+  Scores.of(genetics.share(a), genetics.share(b), potential)
+}
+
+// All but the spread are just what they'd be by hand, segment by segment.
+pub spec fn Scores.are_of(self, genetics: Genetics, a: Int, b: Int) -> Bool {
+  @best == genetics.best(a, b)
+    and @expected.units == genetics.expected(a, b)
+    and @potential == genetics.potential(a, b)
+}
+
 pub fn pair_count(parent_count: Size) -> Size { parent_count * (parent_count - 1) / 2 }
 
 // Every criterion but potential follows from the two shares, and never falls as a share grows.

@@ -10,7 +10,7 @@ fn read_two(text: Str) -> Genetics {
   })
 
   catalog = Catalog.of(effects.read(effects_text, Map()))
-  Genetics { genotypes: read(text, Roster.of(parents), catalog), heights: none, catalog }
+  Genetics.of(catalog, none, read(text, Roster.of(parents), catalog))
 }
 
 fn mistake_in(text: Str) -> Text {

@@ -4,7 +4,7 @@ import parallel
 import time
 import unicode
 import ./columns { Column, date_width }
-import ./genetics { Genetics }
+import ./genetics { Genetics, margins_give_potential }
 import ./lead { Lead }
 import ./plan { Choice }
 import ./potential
@@ -44,11 +44,12 @@ pub fn write_plan(
 }
 
 fn Entry.of(genetics: Genetics, number: Size, cross: Cross) -> Entry {
-  (seed_lead, donor_lead) = genetics.leads(cross.seed, cross.donor)
-  (seed, donor) = (genetics.share(cross.seed), genetics.share(cross.donor))
+  claim result.cross == cross, result.scores.are_of(genetics, cross.seed, cross.donor)
 
-  // The best plant has the seed parent's better versions, apart from where the donor beats them.
-  scores = Scores.of(seed, donor, 2 * (seed.best + donor_lead.total))
+  (seed_lead, donor_lead) = genetics.leads(cross.seed, cross.donor)
+  most = 2 * (genetics.share(cross.seed).best + donor_lead.total)
+  proof margins_give_potential(genetics, cross.seed, cross.donor)
+  scores = Scores.between(genetics, cross.seed, cross.donor, most)
   Entry { number, cross, scores, seed_lead, donor_lead }
 }
 
@@ -188,8 +189,7 @@ inline fn add_count(edit text: Text, count: Size, noun: Str) {
 
 // Describes any one pair, with all of its complementary segments.
 pub fn explanation(season: Season, genetics: Genetics, a: ParentIndex, b: ParentIndex) -> Text {
-  most = potential.of_pair(genetics.better_values(a), genetics.better_values(b))
-  pair = Scores.of(genetics.share(a), genetics.share(b), most)
+  pair = Scores.between(genetics, a, b, potential.between(genetics, a, b))
   "Expected {pair.expected}, spread {pair.spread}, best {pair.best}, "
     + "potential {pair.potential}\n"
     + "{timing(season, a, b)}\n\n"

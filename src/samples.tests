@@ -129,7 +129,7 @@ pub fn genetics_of(genomes: [Genome]) -> Genetics {
     Genotype.of(catalog, ranks_of(catalog, genome.left), ranks_of(catalog, genome.right))
   })
 
-  Genetics { heights: Heights.of(catalog), catalog, genotypes }
+  Genetics.of(catalog, Heights.of(catalog), genotypes)
 }
 
 fn ranks_of(catalog: Catalog, values: [i32]) -> List<u32> {

@@ -96,10 +96,10 @@ pub fn spread(a: Share, b: Share) -> Points {
 pub fn best(a: Share, b: Share) -> Int { a.best + b.best }
 
 // The plain calculation: at each segment, try all four ways to inherit it, and keep the best.
-spec fn plain_best(a: Genome, b: Genome, segment_count: Int) -> Int {
-  require 0 <= segment_count <= a.left.size, a.left.size == b.left.size
+pub spec fn plain_best(a: Genome, b: Genome) -> Int {
+  require a.left.size == b.left.size
 
-  range_list(0, segment_count).sum(
+  range_list(0, a.left.size).sum(
     s => max(
       max(Int(a.left[s]) + b.left[s], Int(a.left[s]) + b.right[s]),
       max(Int(a.right[s]) + b.left[s], Int(a.right[s]) + b.right[s]),
@@ -107,7 +107,28 @@ spec fn plain_best(a: Genome, b: Genome, segment_count: Int) -> Int {
   )
 }
 
-pub proof fn best_matches_the_plain_calculation(a: Genome, b: Genome) {
+// The same for the mean, in hundredths. Each of the four ways has a chance of 25 in 100.
+pub spec fn plain_expected(a: Genome, b: Genome) -> Int {
   require a.left.size == b.left.size
-  claim best(a.share(), b.share()) == plain_best(a, b, a.left.size)
+
+  range_list(0, a.left.size).sum(
+    s => 25 * (Int(a.left[s]) + b.left[s])
+      + 25 * (Int(a.left[s]) + b.right[s])
+      + 25 * (Int(a.right[s]) + b.left[s])
+      + 25 * (Int(a.right[s]) + b.right[s])
+  )
+}
+
+// The same for the potential: two copies of the best of the four versions.
+pub spec fn plain_potential(a: Genome, b: Genome) -> Int {
+  require a.left.size == b.left.size
+
+  range_list(0, a.left.size)
+    .sum(s => 2 * Int(max(max(a.left[s], a.right[s]), max(b.left[s], b.right[s]))))
+}
+
+pub proof fn shares_add_up(a: Genome, b: Genome, own: Share, other: Share) {
+  require a.left.size == b.left.size, own.is_of(a), other.is_of(b)
+  claim own.best + other.best == plain_best(a, b)
+  claim 50 * (own.twice_mean + other.twice_mean) == plain_expected(a, b)
 }

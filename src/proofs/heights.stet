@@ -249,3 +249,44 @@ proof fn sign_is_lost(a: Int, b: Int) {
   require a == b or a == -b
   claim squared(a) == squared(b), squared(0) == 0
 }
+
+spec fn Heights.margin(self, own: Ranks, other: Ranks, s: Int) -> Int {
+  max(@at(s, own.at(s)) - @at(s, other.at(s)), 0)
+}
+
+spec fn Heights.margins(self, own: Ranks, other: Ranks, end: Int) -> Int {
+  range_list(0, end).sum(s => @margin(own, other, s))
+}
+
+proof fn margins_are_summed(heights: Heights, own: Ranks, other: Ranks, s: Size, ahead: Lanes) {
+  require every k in 0..32 { ahead[k] == heights.margin(own, other, s + k) }
+  claim heights.margins(own, other, s + 32)
+    == heights.margins(own, other, s) + range_list(0, 32).sum(k => ahead[k])
+
+  prove every end in 0..33 {
+    heights.margins(own, other, s + end)
+      == heights.margins(own, other, s) + range_list(0, end).sum(k => ahead[k])
+  }
+}
+
+proof fn margins_are_plain(
+  heights: Heights,
+  catalog: Catalog,
+  own: Ranks,
+  other: Ranks,
+  end: Size,
+) {
+  require heights.are_of(catalog), catalog.has(own), catalog.has(other)
+  decreases end
+  claim heights.margins(own, other, end) == range_list(0, min(end, catalog.segments.size))
+    .sum(s => catalog.margin(s, own.at(s), other.at(s)))
+
+  if end == 0 { return }
+  margins_are_plain(heights, catalog, own, other, end - 1)
+  if end <= catalog.segments.size {
+    heights_are_values(heights, catalog, end - 1, own.at(end - 1))
+    heights_are_values(heights, catalog, end - 1, other.at(end - 1))
+  } else {
+    prove heights.margin(own, other, end - 1) == 0 by { unfold heights.are_of(catalog) }
+  }
+}
