@@ -7,12 +7,12 @@
 // steps where that's rare or matters little.
 import masks { Lane32 }
 import ./bit_panels {
-  Lanes, Tile, Words, count_steps, panel_size, ranks_at, ranks_by_segment, words_of,
+  Lanes, Tile, Words, count_steps, has_ranks, panel_size, ranks_at, ranks_by_segment, words_of,
 }
-import ./genetics { Genetics }
+import ./genetics { Genetics, has_versions }
 import ./ranks { Ranks }
 import ./season { ParentIndex }
-import ./steps { Layout, Rise }
+import ./steps { Layout, Rise, unreachable }
 
 // How common a step is comes from this many panels of parents.
 const sample_panels = 4
@@ -107,8 +107,24 @@ fn split(rises: [Rise], shares: [F64], slack: F64) -> (List<Rise>, List<Rise>) {
 }
 
 fn ranks_of(genetics: Genetics, parents: [ParentIndex]) -> List<Lanes> {
+  require genetics.catalog.most_versions <= unreachable.rank
+  claim every lane, parent in parents {
+    genetics.has(parent) and has_ranks(result, lane, genetics.genotypes[parent].better)
+  }
+
   var versions = List<read Ranks>()
-  for parent in parents { versions.push(genetics.genotypes[parent].better) }
+  for lane, parent in parents {
+    invariant versions.size == lane
+    invariant every done, better in versions {
+      genetics.has(parents[done])
+        and better == genetics.genotypes[parents[done]].better
+        and genetics.catalog.has(better)
+    }
+
+    versions.push(genetics.genotypes[parent].better)
+    proof has_versions(genetics, parent)
+  }
+
   ranks_by_segment(versions)
 }
 
