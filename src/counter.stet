@@ -178,6 +178,7 @@ pub fn Counter.word_count(self) -> Size { @head.weights.size + @tail.weights.siz
 pub fn Counter.panel(self, genetics: Genetics, parents: [ParentIndex]) -> BitPanel {
   proved require @is_of(genetics)
   claim @made(result), result.parents == parents
+  claim every parent in parents { genetics.has(parent) }
 
   ranks = ranks_of(genetics, parents)
   tail = words_of(@tail, ranks)

@@ -136,6 +136,11 @@ pub spec fn Genetics.potential(self, a: Int, b: Int) -> Int {
   plain_potential(@genotypes[a].genome, @genotypes[b].genome)
 }
 
+pub spec fn Genetics.spread(self, a: Int, b: Int) -> Int {
+  if not (@has(a) and @has(b)) { return 0 }
+  scores.spread_for(@genotypes[a].share.four_variances + @genotypes[b].share.four_variances)
+}
+
 pub spec fn Genetics.has(self, parent: Int) -> Bool { 0 <= parent < @genotypes.size }
 
 // The rank of the parent's better version of a segment, and that version's value.

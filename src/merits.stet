@@ -1,14 +1,23 @@
 // Works out the merits of one group of parents against another, by any criterion.
+part proofs/merits
+
 import parallel
 import ./bit_panels { Tile, panel_size }
+import ./counter { first_rows }
 import ./genetics { Genetics }
 import ./potential { Method, Panel }
-import ./ranking { Criterion, merit_of_shares }
-import ./scores { Share }
+import ./ranking { Criterion, Pair, merit_of_shares }
+import ./scores { Share, max_ordered_variances }
 import ./season { ParentIndex }
 
 // Only potential needs a method, since the other criteria follow from the parents' shares.
-pub type Scorer { criterion: Criterion, method: Method? }
+pub type Scorer {
+  pub readonly criterion: Criterion,
+  pub readonly genetics: ProofOnly<Genetics>,
+  method: Method?,
+}
+  claim (@method is not none) == (@criterion is :potential)
+  claim if @method is some(method) { method.is_of(@genetics) }
 
 pub type Group { pub readonly parents: List<ParentIndex>, form: Form }
 
@@ -20,14 +29,19 @@ pub data Estimate { strength: Int, as_partner: Int }
 
 // `slack` is for `Counter.of`.
 pub fn Scorer.new(genetics: Genetics, criterion: Criterion, slack: F64) -> Scorer {
+  claim result.criterion == criterion, result.is_of(genetics)
+
   Scorer {
     criterion,
+    genetics: proof_only(genetics),
     method: if criterion is :potential { Method.of(genetics, slack) } else { none },
   }
 }
 
 pub fn Scorer.group(self, genetics: Genetics, parents: [ParentIndex]) -> Group {
   require 1 <= parents.size <= panel_size
+  proved require @is_of(genetics)
+  claim @made(result), result.parents == parents
 
   if @method is some(method) {
     return Group { parents, form: :panel(method.panel(genetics, parents)) }
@@ -39,18 +53,44 @@ pub fn Scorer.group(self, genetics: Genetics, parents: [ParentIndex]) -> Group {
 
 // Returns true if it can tell, without scoring them, that all the pairs' merits are under `floor`.
 pub fn Scorer.rules_out(self, rows: Group, columns: Group, floor: Int) -> Bool {
-  rows.form is :shares(_, a)
-    and columns.form is :shares(_, b)
-    and merit_of_shares(@criterion, a, b) < floor
+  proved require @made(rows), @made(columns)
+  claim if result {
+    every a in rows.parents {
+      every b in columns.parents { @merit(a, b) < floor }
+    }
+  }
+
+  :shares(_, a) = rows.form else return false
+  :shares(_, b) = columns.form else return false
+  if @criterion is :upside and max(a.four_variances, b.four_variances) > max_ordered_variances {
+    return false
+  }
+
+  proof greatest_shares_bound_merits(self, rows, columns)
+  merit_of_shares(@criterion, a, b) < floor
 }
 
 // Sets `tile[row][column]` to the merit of those two parents. The rest of it means nothing.
 pub fn Scorer.fill(self, rows: Group, columns: Group, edit tile: Tile) {
+  proved require @made(rows), @made(columns)
+  claim every row in 0..rows.parents.size { @has_merits(rows.parents[row], columns, tile[row]) }
+
+  proof forms_give_merits(self, rows, columns)
   if @method is some(method) and rows.form is :panel(a) and columns.form is :panel(b) {
     method.fill(a, b, edit tile)
   } else if rows.form is :shares(own, _) and columns.form is :shares(others, _) {
     for row, a in own {
-      for column, b in others { tile[row][column] = merit_of_shares(@criterion, a, b) }
+      invariant every done in 0..row { @has_merits(rows.parents[done], columns, tile[done]) }
+
+      spec before = tile
+      for column, b in others {
+        invariant every done in 0..row { tile[done] == before[done] }
+        invariant every done in 0..column {
+          tile[row][done] == @merit(rows.parents[row], columns.parents[done])
+        }
+
+        tile[row][column] = merit_of_shares(@criterion, a, b)
+      }
     }
   } else {
     panic("a group was made by another scorer")
@@ -67,6 +107,19 @@ pub fn Scorer.fill_promising(
   column_floors: [Int; panel_size],
   edit tile: Tile,
 ) -> u32 {
+  proved require @made(rows), @made(columns)
+  claim every row in 0..panel_size { row < rows.parents.size or not has_bit(result, row) }
+  claim every row, a in rows.parents {
+    if has_bit(result, row) {
+      @has_merits(a, columns, tile[row])
+    } else {
+      every column, b in columns.parents {
+        @merit(a, b) < max(row_floors[row], column_floors[column])
+      }
+    }
+  }
+
+  proof forms_give_merits(self, rows, columns)
   if @method is some(:count_bits(counter))
       and rows.form is :panel(:bits(a))
       and columns.form is :panel(:bits(b)) {
@@ -74,7 +127,7 @@ pub fn Scorer.fill_promising(
   }
 
   @fill(rows, columns, edit tile)
-  u32((1 << rows.parents.size) - 1)
+  first_rows(rows.parents.size)
 }
 
 // Returns one for each member of each group. The `reference` parents should be typical of them.
@@ -84,6 +137,8 @@ pub fn Scorer.estimates(
   groups: [Group],
   reference: [ParentIndex],
 ) -> List<Estimate> {
+  proved require @is_of(genetics), every group in groups { @made(group) }
+
   if @method is none {
     return groups.flat_map(group => group.parents.map(parent => {
       half = merit_of_shares(@criterion, genetics.share(parent), genetics.share(parent)) / 2
@@ -106,6 +161,8 @@ pub fn Scorer.estimates(
 data Trial { mean: Int, partner: Size, merit: Int }
 
 fn Scorer.try_out(self, group: Group, reference: [Group]) -> List<Trial> {
+  proved require @made(group), every others in reference { @made(others) }
+
   var tile = [[0; panel_size]; panel_size], totals = [0; panel_size], counts = [0; panel_size]
   for others in reverse reference {
     @fill(group, others, edit tile)

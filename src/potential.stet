@@ -68,6 +68,7 @@ pub fn Method.panel(self, genetics: Genetics, parents: [ParentIndex]) -> Panel {
   require 1 <= parents.size <= panel_size
   proved require @is_of(genetics)
   claim @made(result), result.parents() == parents
+  claim every parent in parents { genetics.has(parent) }
 
   match self {
     :count_bits(bits) => :bits(bits.panel(genetics, parents))

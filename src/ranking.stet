@@ -1,5 +1,5 @@
 // What puts one pair of parents above another.
-import ./genetics { Genetics }
+import ./genetics { Genetics, potential_is_mutual }
 import ./scores { Points, Share }
 import ./season { ParentIndex }
 
@@ -36,17 +36,58 @@ pub fn Scores.between(
   Scores.of(genetics.share(a), genetics.share(b), potential)
 }
 
-// All but the spread are just what they'd be by hand, segment by segment.
+// They're just what they'd be by hand, segment by segment.
 pub spec fn Scores.are_of(self, genetics: Genetics, a: Int, b: Int) -> Bool {
   @best == genetics.best(a, b)
     and @expected.units == genetics.expected(a, b)
+    and @spread.units == genetics.spread(a, b)
     and @potential == genetics.potential(a, b)
 }
 
 pub fn pair_count(parent_count: Size) -> Size { parent_count * (parent_count - 1) / 2 }
 
+// The score that a criterion goes by, from both parents' versions of each segment.
+pub spec fn Criterion.merit(self, genetics: Genetics, a: Int, b: Int) -> Int {
+  opaque
+
+  match self {
+    :potential => genetics.potential(a, b)
+    :best => genetics.best(a, b)
+    :upside => genetics.expected(a, b) + 2 * genetics.spread(a, b)
+    :expected => genetics.expected(a, b)
+  }
+}
+
+// The pair is of two of the season's parents, and has their merit.
+pub spec fn Criterion.rates(self, genetics: Genetics, pair: Pair) -> Bool {
+  genetics.has(pair.second) and pair.merit == @merit(genetics, pair.first, pair.second)
+}
+
+pub proof fn merit_is_mutual(criterion: Criterion, genetics: Genetics, a: Int, b: Int) {
+  require genetics.has(a), genetics.has(b)
+  claim criterion.merit(genetics, a, b) == criterion.merit(genetics, b, a)
+  claim criterion.merit(genetics, a, b).abs() < Int.max_value()
+
+  potential_is_mutual(genetics, a, b)
+  scores.share_is_bounded(genetics.genotypes[a].genome, genetics.genotypes[a].share)
+  scores.share_is_bounded(genetics.genotypes[b].genome, genetics.genotypes[b].share)
+  unfold criterion.merit(genetics, a, b)
+  unfold criterion.merit(genetics, b, a)
+}
+
+pub spec fn Criterion.merit_from(self, a: Share, b: Share) -> Int {
+  expected = 50 * (a.twice_mean + b.twice_mean)
+  match self {
+    :best => a.best + b.best
+    :upside => expected + 2 * scores.spread_for(a.four_variances + b.four_variances)
+    else => expected
+  }
+}
+
 // Every criterion but potential follows from the two shares, and never falls as a share grows.
 pub inline fn merit_of_shares(criterion: Criterion, a: Share, b: Share) -> Int {
+  claim criterion is not :potential, result == criterion.merit_from(a, b)
+
   match criterion {
     :best => scores.best(a, b)
     :upside => (scores.expected(a, b) + scores.spread(a, b) * 2).units

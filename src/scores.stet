@@ -4,6 +4,7 @@
 // one version of each segment from each parent, by a separate toss of a fair coin. So its mean,
 // variance and maximum are each the sum of one share from each parent, and a parent's segments only
 // have to be read once, however many pairs it's in.
+part proofs/scores
 
 // With 32-bit values, this keeps every score within 64 bits, even when it's counted in hundredths.
 pub const max_segments = 10_000_000
@@ -60,10 +61,18 @@ pub simd fn Genome.share(self) -> Share {
   }
 }
 
+pub spec fn Share.is_within(self, most: Share) -> Bool {
+  @twice_mean <= most.twice_mean and @four_variances <= most.four_variances and @best <= most.best
+}
+
 // Returns the greatest of each part, so that no score of these parents is above the result's.
 pub fn greatest(shares: [Share]) -> Share {
+  claim every share in shares { share.is_within(result) }
+
   var most = shares[0]
-  for share in shares {
+  for at, share in shares {
+    invariant every done in 0..at { shares[done].is_within(most) }
+
     most.twice_mean = max(most.twice_mean, share.twice_mean)
     most.four_variances = max(most.four_variances, share.four_variances)
     most.best = max(most.best, share.best)
@@ -88,9 +97,30 @@ pub fn expected(a: Share, b: Share) -> Points { Points.units(50 * (a.twice_mean 
 
 // The standard deviation of the pair's seedlings, to the nearest hundredth.
 pub fn spread(a: Share, b: Share) -> Points {
-  hundredths = 50.0 * F64(a.four_variances + b.four_variances).sqrt()
-  Points.units(hundredths.round().to_int() else panic("max_segments keeps a spread small"))
+  claim result.units == spread_for(a.four_variances + b.four_variances) by {
+    unfold spread_for(a.four_variances + b.four_variances)
+  }
+
+  hundredths = (50.0 * F64(a.four_variances + b.four_variances).sqrt()).round().to_int() else -1
+  if not (0 <= hundredths <= max_spread) { panic("max_segments keeps a spread small") }
+  Points.units(hundredths)
 }
+
+// In hundredths. It's far above any real one, and leaves room to add two to an expected value.
+const max_spread = 1_000_000_000_000_000_000
+
+pub spec fn spread_for(four_variances: Int) -> Int {
+  opaque
+
+  claim 0 <= result <= max_spread
+
+  total = i128.of(four_variances) else return 0
+  hundredths = (50.0 * F64(total).sqrt()).round().to_int() else return 0
+  if 0 <= hundredths <= max_spread { hundredths } else { 0 }
+}
+
+// The prover can't follow a number that's too wide for an Int into a float.
+pub const max_ordered_variances = 1 << 61
 
 // The value of the best seedling that the pair could have.
 pub fn best(a: Share, b: Share) -> Int { a.best + b.best }

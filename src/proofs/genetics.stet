@@ -49,3 +49,13 @@ pub proof fn margins_give_potential(genetics: Genetics, a: Int, b: Int) {
   prove genetics.genotypes[a].share.best
     == range_list(0, genetics.catalog.segments.size).sum(s => genetics.better_value(a, s))
 }
+
+// It doesn't matter which parent comes first.
+pub proof fn potential_is_mutual(genetics: Genetics, a: Int, b: Int) {
+  require genetics.has(a), genetics.has(b)
+  claim genetics.potential(a, b) == genetics.potential(b, a)
+  claim genetics.potential(a, b).abs() <= scores.max_segments << 32
+
+  better_versions_give_potential(genetics, a, b)
+  better_versions_give_potential(genetics, b, a)
+}
