@@ -14,6 +14,10 @@ pub fn Pair.of(a: ParentIndex, b: ParentIndex, merit: Int) -> Pair {
   Pair { first: min(a, b), second: max(a, b), merit }
 }
 
+pub spec fn Pair.is_of(self, a: Int, b: Int) -> Bool {
+  @first == min(a, b) and @second == max(a, b)
+}
+
 pub fn Scores.of(a: Share, b: Share, potential: Int) -> Scores {
   Scores {
     expected: scores.expected(a, b),

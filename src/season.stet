@@ -26,8 +26,24 @@ pub type Arrangement = possible(Cross) | incompatible | pollen_expires
 pub data Span { first: Int, last: Int }
 
 pub fn Season.span(self, parent: ParentIndex) -> Span {
+  claim result.is_of(self, parent)
+
   dates = @parents[parent]
   Span { first: dates.first_flower, last: dates.last_flower + dates.pollen_days }
+}
+
+pub spec fn Span.is_of(self, season: Season, parent: Int) -> Bool {
+  season.parents.get(parent) is some(dates)
+    and @first == dates.first_flower
+    and @last == dates.last_flower + dates.pollen_days
+}
+
+// Their spans overlap.
+pub spec fn Season.dates_agree(self, a: Int, b: Int) -> Bool {
+  own = @parents.get(a) else return false
+  other = @parents.get(b) else return false
+  own.first_flower <= other.last_flower + other.pollen_days
+    and other.first_flower <= own.last_flower + own.pollen_days
 }
 
 pub fn Span.overlaps(self, other: Span) -> Bool { (@first <= other.last) & (other.first <= @last) }

@@ -1,14 +1,21 @@
 // Scores the pairs of some parents a tile at a time, on all cores, and keeps only the best.
+part proofs/sieve
+
 import masks
 import parallel
 import ./bit_panels { Tile, panel_size }
-import ./floors
+import ./floors { no_floor }
 import ./genetics { Genetics }
 import ./merits { Estimate, Group, Scorer }
-import ./ranking { Pair }
+import ./ranking { Pair, merit_is_mutual }
 import ./season { ParentIndex, Season, Span }
 
-pub type Sieve { parents: List<ParentIndex>, groups: List<Group>, dates: List<Dates> }
+pub type Sieve {
+  pub readonly parents: List<ParentIndex>,
+  groups: List<Group>,
+  dates: List<Dates>,
+  pub readonly season: ProofOnly<Season>,
+}
 
 // A group's spans, and one that covers them all.
 data Dates { spans: List<Span>, whole: Span }
@@ -23,15 +30,25 @@ pub fn Sieve.of(
   scorer: Scorer,
   parents: [ParentIndex],
 ) -> Sieve {
-  groups =
-    parallel.map(parents.chunks(panel_size).list(), members => scorer.group(genetics, members))
-  Sieve { parents, dates: groups.map(group => Dates.of(season, group.parents)), groups }
+  proved require scorer.is_of(genetics)
+  claim result.is_of(season, scorer), result.parents == parents
+
+  groups = parallel.filled_by(parents.size.ceil_div(panel_size), at => {
+    scorer.group(genetics, parents.chunk_up_to(at, panel_size))
+  })
+
+  dates = groups.map(group => Dates.of(season, group.parents))
+  Sieve { parents, groups, dates, season: proof_only(season) }
 }
 
 fn Dates.of(season: Season, parents: [ParentIndex]) -> Dates {
+  claim result.are_of(season, parents)
+
   spans = parents.map(parent => season.span(parent))
   var whole = spans[0]
-  for span in spans {
+  for at, span in spans {
+    invariant every done in 0..at { covers(whole, spans[done]) }
+
     whole = Span { first: min(whole.first, span.first), last: max(whole.last, span.last) }
   }
 
@@ -39,6 +56,8 @@ fn Dates.of(season: Season, parents: [ParentIndex]) -> Dates {
 }
 
 fn Bar.of(floors: [Int]) -> Bar {
+  claim result.is_of(floors)
+
   var lanes = [Int.max_value(); panel_size]
   lanes[..floors.size].copy_from(floors)
   Bar { floors: lanes, lowest: floors.min() else panic("a group isn't empty") }
@@ -51,6 +70,8 @@ pub fn Sieve.estimates(
   scorer: Scorer,
   reference_size: Size,
 ) -> List<Estimate> {
+  proved require scorer.is_of(genetics), @suits(scorer)
+
   scorer.estimates(genetics, @groups, floors.evenly_spaced(@parents, reference_size))
 }
 
@@ -62,16 +83,42 @@ pub fn Sieve.pairs_above(
   parent_floors: [Int],
   ceiling: Int,
 ) -> List<List<Pair>> {
+  proved require @suits(scorer), parent_floors.size == @parents.size
+  claim every pairs in result { @are_under(scorer, ceiling, pairs) }
+  claim every j in 0..@parents.size {
+    every i in 0..j {
+      result.get(i / panel_size) is some(pairs)
+        and keeps(
+          @season,
+          scorer,
+          pairs,
+          @parents[i],
+          @parents[j],
+          max(parent_floors[i], parent_floors[j]),
+          ceiling,
+        )
+    }
+  }
+
   bars = parent_floors.chunks(panel_size).map(group_floors => Bar.of(group_floors))
-  parallel.filled_by(@groups.size, at => @band(scorer, bars, at, ceiling))
+  bands = parallel.filled_by(@groups.size, at => @band(scorer, bars, at, ceiling))
+  proof bands_keep_all(self, scorer, parent_floors, bars, ceiling, bands)
+  bands
 }
 
 // Returns one group's pairs, among themselves and with each later group.
 fn Sieve.band(self, scorer: Scorer, bars: [Bar], own: Size, ceiling: Int) -> List<Pair> {
+  proved require @suits(scorer), @fits(bars)
+  claim @are_under(scorer, ceiling, result)
+  claim every other in own..@groups.size { @keeps_tile(scorer, bars, ceiling, result, own, other) }
+
   (rows, row_dates) = (@groups[own], @dates[own])
   var pairs = List<Pair>(), tile = [[0; panel_size]; panel_size]
   var cells = [u16(0); panel_size * panel_size]
   for other in own..@groups.size {
+    invariant @are_under(scorer, ceiling, pairs)
+    invariant every done in own..other { @keeps_tile(scorer, bars, ceiling, pairs, own, done) }
+
     (columns, column_dates) = (@groups[other], @dates[other])
     if not row_dates.whole.overlaps(column_dates.whole) { continue }
     if scorer.rules_out(rows, columns, max(bars[own].lowest, bars[other].lowest)) { continue }
@@ -79,7 +126,13 @@ fn Sieve.band(self, scorer: Scorer, bars: [Bar], own: Size, ceiling: Int) -> Lis
     (row_floors, column_floors) = (bars[own].floors, bars[other].floors)
     filled = scorer.fill_promising(rows, columns, row_floors, column_floors, edit tile)
     count = find_above(tile, filled, row_floors, column_floors, edit cells)
-    for cell in cells[..count] {
+    spec before = pairs
+    for at, cell in cells[..count] {
+      invariant @are_under(scorer, ceiling, pairs), before.is_prefix_of(pairs)
+      invariant every done in cells[..at] {
+        @keeps_cell(scorer, bars, ceiling, pairs, own, other, done / panel_size, done % panel_size)
+      }
+
       (row, column) = (cell / panel_size, cell % panel_size)
       if own == other and column <= row { continue }
       merit = tile[row][column]
@@ -88,6 +141,12 @@ fn Sieve.band(self, scorer: Scorer, bars: [Bar], own: Size, ceiling: Int) -> Lis
       }
 
       pairs.push(Pair.of(rows.parents[row], columns.parents[column], merit))
+      proof merit_is_mutual(
+        scorer.criterion,
+        scorer.genetics,
+        rows.parents[row],
+        columns.parents[column],
+      )
     }
   }
 
@@ -103,8 +162,28 @@ simd fn find_above(
   columns: [Int; panel_size],
   edit cells: [u16],
 ) -> Size {
+  claim result <= cells.size, every cell in cells[..result] { has_bit(filled, cell / panel_size) }
+  claim every row in 0..panel_size {
+    every k in 0..panel_size {
+      if has_bit(filled, row) and tile[row][k] >= max(rows[row], columns[k]) {
+        any cell in cells[..result] { cell == row * panel_size + k }
+      }
+    }
+  }
+
   var bits = [u32(0); panel_size], rest = u64(filled), rows_left: u64 = 0
   while rest != 0 {
+    invariant are_rows_of(bits, rows_left, filled)
+    invariant every row in 0..64 { has_bit(filled, row) or not has_bit(rest, row) }
+    invariant every row in 0..panel_size { bits[row] == 0 or not has_bit(rest, row) }
+    invariant every row in 0..panel_size {
+      every k in 0..panel_size {
+        if has_bit(filled, row) and tile[row][k] >= max(rows[row], columns[k]) {
+          has_bit(rest, row) or has_bit(bits[row], k)
+        }
+      }
+    }
+
     row = masks.first_set_bit(rest)
     rest = masks.clear_first_set_bit(rest)
     (merits, floor) = (tile[row], rows[row])
@@ -116,6 +195,16 @@ simd fn find_above(
   // Few cells do, so this loop visits only those, and has one branch that's hard to predict.
   var count = 0
   while rows_left != 0 {
+    invariant are_rows_of(bits, rows_left, filled), 0 <= count <= cells.size
+    invariant every cell in cells[..count] { has_bit(filled, cell / panel_size) }
+    invariant every row in 0..panel_size {
+      every k in 0..panel_size {
+        if has_bit(filled, row) and tile[row][k] >= max(rows[row], columns[k]) {
+          has_bit(bits[row], k) or any cell in cells[..count] { cell == row * panel_size + k }
+        }
+      }
+    }
+
     row = masks.first_set_bit(rows_left)
     cells[count] = u16(row * panel_size + masks.first_set_bit(bits[row]))
     count += 1
@@ -137,21 +226,50 @@ pub fn Sieve.pairs_of(
   blooms: [Size],
   ceiling: Int,
 ) -> List<Pair> {
-  (alone, span) = (scorer.group(genetics, [parent]), season.span(parent))
-  parallel
-    .filled_by(@groups.size, at => {
-      var pairs = List<Pair>()
-      if not span.overlaps(@dates[at].whole) { return pairs }
-      var tile = [[0; panel_size]; panel_size]
-      scorer.fill(alone, @groups[at], edit tile)
-      for column, partner in @groups[at].parents {
-        merit = tile[0][column]
-        is_wanted =
-          (merit < ceiling) & (blooms[partner] > 0) & span.overlaps(@dates[at].spans[column])
-        if is_wanted and partner != parent { pairs.push(Pair.of(parent, partner, merit)) }
-      }
+  proved require scorer.is_of(genetics), @is_of(season, scorer)
+  claim @are_under(scorer, ceiling, result)
+  claim every partner in @parents {
+    if partner != parent and has_bloom(blooms, partner) {
+      keeps(season, scorer, result, parent, partner, no_floor, ceiling)
+    }
+  }
 
-      pairs
-    })
-    .flatten()
+  alone = scorer.group(genetics, [parent])
+  by_group =
+    parallel.filled_by(@groups.size, at => @pairs_in(season, scorer, alone, at, blooms, ceiling))
+  proof groups_keep_all(self, scorer, parent, blooms, ceiling, by_group)
+  by_group.flatten()
+}
+
+// Returns those of them that are with one group. `alone` has just the parent.
+inline fn Sieve.pairs_in(
+  self,
+  season: Season,
+  scorer: Scorer,
+  alone: Group,
+  at: Size,
+  blooms: [Size],
+  ceiling: Int,
+) -> List<Pair> {
+  proved require @is_of(season, scorer), scorer.made(alone)
+  claim @are_under(scorer, ceiling, result), at < @groups.size
+  claim @keeps_partners(scorer, result, alone.parents[0], @groups[at].parents, blooms, ceiling)
+
+  parent = alone.parents[0]
+  span = season.span(parent)
+  var pairs = List<Pair>()
+  if not span.overlaps(@dates[at].whole) { return pairs }
+  var tile = [[0; panel_size]; panel_size]
+  scorer.fill(alone, @groups[at], edit tile)
+  for column, partner in @groups[at].parents {
+    invariant @are_under(scorer, ceiling, pairs)
+    invariant @keeps_partners(scorer, pairs, parent, @groups[at].parents[..column], blooms, ceiling)
+
+    merit = tile[0][column]
+    is_wanted = (merit < ceiling) & (blooms[partner] > 0) & span.overlaps(@dates[at].spans[column])
+    if is_wanted and partner != parent { pairs.push(Pair.of(parent, partner, merit)) }
+    proof merit_is_mutual(scorer.criterion, scorer.genetics, parent, partner)
+  }
+
+  pairs
 }
