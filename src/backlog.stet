@@ -2,6 +2,8 @@
 //
 // They're sorted a stage at a time, when they're needed. By then most have a parent that has run
 // out of blooms, and those are dropped without ever being sorted.
+part proofs/backlog
+
 import parallel
 import ./floors { no_floor }
 import ./ranking { Pair }
@@ -15,10 +17,22 @@ pub type Backlog {
   reached: Int = Int.max_value(),  // Every waiting pair's merit is under this.
   ready: List<Pair> = [],          // The rest, with the highest merit last. Some may be here twice.
 }
+  claim every pairs in @waiting {
+    every pair in pairs { pair.merit < @reached }
+  }
+  claim every pair in @ready { pair.merit >= @reached }
+  claim is_rising(@ready)
+  // The last stage takes all that's left.
+  claim (@stage_ends.get(0) else @reached) == no_floor
 
 // A stage has about `stage_samples` times `sample_spacing` pairs.
 pub fn Backlog.of(take waiting: List<List<Pair>>, stage_samples: Size = 1024) -> Backlog {
   require stage_samples > 0
+  proved require every pairs in waiting {
+    every pair in pairs { pair.merit < Int.max_value() }
+  }
+
+  claim every pair: Pair { result.has(pair) == is_in(old waiting, pair) }
 
   var sample = List<Int>()
   for pairs in waiting {
@@ -37,6 +51,8 @@ pub fn Backlog.of(take waiting: List<List<Pair>>, stage_samples: Size = 1024) ->
 }
 
 pub fn Backlog.add(edit self, pairs: [Pair]) {
+  claim every pair: Pair { @has(pair) == ((old self).has(pair) or pairs.has(pair)) }
+
   @waiting.push(pairs.filter(pair => pair.merit < @reached))
   @ready.append(pairs.filter(pair => pair.merit >= @reached))
   @ready.sort_by_int(pair => pair.merit)
@@ -44,28 +60,40 @@ pub fn Backlog.add(edit self, pairs: [Pair]) {
 
 // Returns the highest merit that's left, if any.
 pub fn Backlog.next_merit(edit self, blooms: [Size]) -> Int? {
-  while @ready.is_empty() {
-    end = try @stage_ends.pop()
-    var stage = List.filled(@waiting.size, List<Pair>())
-    edit waiting = @waiting[..]
-    parallel.each_index(waiting.size, at => {
-      stage[at] = take_stage(edit waiting[at], end, blooms)
-    })
+  claim @is_left_of(old self, blooms)
+  claim if result is some(merit) {
+    @is_next(merit) and any pair: Pair { @has(pair) and pair.merit == merit }
+  }
 
-    @ready = stage.flatten()
-    stage.clear()
+  claim every pair: Pair {
+    if @has(pair) { result is some(merit) and pair.merit <= merit }
+  }
+
+  while @ready.is_empty() {
+    invariant @is_left_of(old self, blooms)
+
+    end = try @stage_ends.pop()
+    @ready = take_stages(edit @waiting, end, blooms)
 
     // A stage of nothing but ties can be huge, and sorting would copy it.
     if not @ready.is_sorted_by(pair => pair.merit) { @ready.sort_by_int(pair => pair.merit) }
     @reached = end
   }
 
+  prove @has(@ready[@ready.size - 1])
   @ready[@ready.size - 1].merit
 }
 
 // Removes the pairs that have that merit, and adds to `tied` those whose parents both have blooms.
-// It has to be the one that `next_merit` returned.
 pub fn Backlog.move_tied(edit self, merit: Int, blooms: [Size], edit tied: List<Pair>) {
+  proved require @is_next(merit)
+  claim every pair: Pair { @has(pair) == ((old self).has(pair) and pair.merit < merit) }
+  claim every pair: Pair {
+    tied.has(pair)
+      == ((old tied).has(pair)
+        or ((old self).has(pair) and pair.merit == merit and is_live(pair, blooms)))
+  }
+
   // If they all tie, there may be too many to copy.
   if tied.is_empty() and @ready.get(0)?.merit == merit {
     tied = @ready.take()
@@ -73,20 +101,59 @@ pub fn Backlog.move_tied(edit self, merit: Int, blooms: [Size], edit tied: List<
   }
 
   while @ready.last() is some(pair) and pair.merit == merit {
+    invariant @ready.is_prefix_of(old @ready)
+    invariant every gone in (old @ready)[@ready.size..] { gone.merit == merit }
+    invariant every one: Pair {
+      tied.has(one)
+        == ((old tied).has(one) or ((old @ready)[@ready.size..].has(one) and is_live(one, blooms)))
+    }
+
     if has_blooms(pair, blooms) { tied.push(pair) }
     @ready.pop()
   }
 }
 
 // Removes the pairs at or above `end`, and returns those whose parents both have blooms.
+fn take_stages(edit waiting: [List<Pair>], end: Int, blooms: [Size]) -> List<Pair> {
+  claim every pairs in waiting {
+    every pair in pairs { pair.merit < end }
+  }
+
+  claim every pair: Pair {
+    is_kept = is_in(old waiting, pair) and is_live(pair, blooms)
+    result.has(pair) == (is_kept and pair.merit >= end)
+      and is_in(waiting, pair) == (is_kept and pair.merit < end)
+  }
+
+  var stage = List.filled(waiting.size, List<Pair>())
+  parallel.each_index(waiting.size, at => {
+    invariant every done in 0..at {
+      is_split((old waiting)[done], stage[done], waiting[done], end, blooms)
+    }
+
+    invariant every later in at..waiting.size { waiting[later] == (old waiting)[later] }
+
+    stage[at] = take_stage(edit waiting[at], end, blooms)
+  })
+
+  stage.flatten()
+}
+
 fn take_stage(edit pairs: List<Pair>, end: Int, blooms: [Size]) -> List<Pair> {
+  claim is_split(old pairs, result, pairs, end, blooms)
+
   var stage = List<Pair>(), kept = 0
   for at in 0..pairs.size {
+    invariant 0 <= kept <= at, pairs.size == old pairs.size, pairs[at..] == (old pairs)[at..]
+    invariant stage == (old pairs)[..at].filter(one => is_live(one, blooms) and one.merit >= end)
+    invariant pairs[..kept]
+      == (old pairs)[..at].filter(one => is_live(one, blooms) and one.merit < end)
+
     pair = pairs[at]
-    is_live = has_blooms(pair, blooms)
-    if is_live & (pair.merit >= end) { stage.push(pair) }
+    is_kept = has_blooms(pair, blooms)
+    if is_kept & (pair.merit >= end) { stage.push(pair) }
     pairs[kept] = pair
-    kept += Int(is_live & (pair.merit < end))
+    kept += Int(is_kept & (pair.merit < end))
   }
 
   pairs.truncate(kept)
@@ -95,5 +162,7 @@ fn take_stage(edit pairs: List<Pair>, end: Int, blooms: [Size]) -> List<Pair> {
 }
 
 inline fn has_blooms(pair: Pair, blooms: [Size]) -> Bool {
+  claim result == is_live(pair, blooms)
+
   min(blooms[pair.first], blooms[pair.second]) > 0
 }

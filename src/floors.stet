@@ -34,6 +34,8 @@ pub fn needs(
   blooms: [Size],
   effort: Effort,
 ) -> List<Need> {
+  claim result.size == parents.size
+
   spans = evenly_spaced(parents, 32).map(parent => season.span(parent))
   parallel.filled_by(parents.size, at => {
     span = season.span(parents[at])
@@ -51,6 +53,8 @@ pub fn evenly_spaced(parents: [ParentIndex], most: Size) -> List<ParentIndex> {
 // Returns each parent's floor, and the lowest that one could have. Pairs at or above `ceiling`
 // don't count, and each floor is below it.
 pub fn guess(needs: [Need], effort: Effort, ceiling: Int) -> (List<Int>, Int) {
+  claim result.0.size == needs.size, every floor in result.0 { floor <= ceiling }
+
   sample = sampled_merits(needs, ceiling)
   pairs_per_draw = max(1, needs.size / 2)
   highest = sample.get(effort.least_depth / pairs_per_draw) else no_floor
@@ -63,6 +67,8 @@ pub fn guess(needs: [Need], effort: Effort, ceiling: Int) -> (List<Int>, Int) {
   // It has the greatest `as_partner` of the parents so far, in rising order.
   var weaker = List<Int>(), floors = List.filled(needs.size, lowest)
   for at in order {
+    invariant floors.size == needs.size, every floor in floors { floor <= highest }
+
     Need { estimate, partners } = needs[at]
     if weaker.get(weaker.size - partners) is some(partner) {
       floors[at] = Int(min(max(i128(estimate.strength) + partner, lowest), highest))
@@ -83,6 +89,8 @@ pub fn guess(needs: [Need], effort: Effort, ceiling: Int) -> (List<Int>, Int) {
 
 // Returns a guess at the merit of one pair for each parent, with the highest first.
 fn sampled_merits(needs: [Need], ceiling: Int) -> List<Int> {
+  claim every merit in result { merit < ceiling }
+
   var rng = random.new(0), merits = List<Int>()
   for need in needs {
     partner = needs[rng.below(needs.size)]

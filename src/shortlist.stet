@@ -3,13 +3,15 @@
 // Each parent has a floor, and only a pair that reaches both of its parents' floors is kept. No
 // pair is missed for as long as the merit is at or above the floor of every parent that still has
 // blooms. When that stops being so, the parent with the highest floor has its floor lowered.
-import ./backlog { Backlog }
+part proofs/shortlist
+
+import ./backlog { Backlog, has_bloom, is_in, is_live }
 import ./floors { Effort, no_floor }
 import ./genetics { Genetics }
 import ./merits { Scorer }
-import ./ranking { Pair }
+import ./ranking { Pair, merit_is_mutual }
 import ./season { ParentIndex, Season }
-import ./sieve { Sieve }
+import ./sieve { Sieve, keeps }
 
 // If more than one parent in this many needs its floor lowered, it's quicker to start again.
 const parents_per_repair = 64
@@ -25,6 +27,7 @@ pub type Shortlist {
   backlog: Backlog,
   lowest_floor: Int,
   repairs_left: Size,
+  pub readonly ceiling: ProofOnly<Int>,  // The merits that are still to come are under this.
 }
 
 // With `ended`, it has handed out just the pairs at or above that merit.
@@ -40,6 +43,9 @@ pub fn Shortlist.of(
   ceiling: Int,
   effort: Effort,
 ) -> Shortlist {
+  proved require scorer.is_of(genetics), lists_all(parents, blooms)
+  claim result.is_whole(season, scorer, blooms), result.ceiling == ceiling
+
   sieve = Sieve.of(season, genetics, scorer, parents)
   needs = floors.needs(
     season,
@@ -50,12 +56,25 @@ pub fn Shortlist.of(
   )
   (guesses, lowest_floor) = floors.guess(needs, effort, ceiling)
 
-  backlog = Backlog.of(sieve.pairs_above(scorer, guesses, ceiling))
+  bands = sieve.pairs_above(scorer, guesses, ceiling)
+  spec kept = bands
+  backlog = Backlog.of(bands)
   var by_merit =
     List.filled_by(parents.size, at => Floor { parent: parents[at], merit: guesses[at] })
+  spec listed = by_merit
   by_merit.sort_by_int(floor => floor.merit)
   repairs_left = 1 + parents.size / parents_per_repair
-  Shortlist { sieve, floors: by_merit, backlog, lowest_floor, repairs_left }
+  shortlist = Shortlist {
+    sieve,
+    floors: by_merit,
+    backlog,
+    lowest_floor,
+    repairs_left,
+    ceiling: proof_only(ceiling),
+  }
+
+  proof sieved_pairs_are_whole(shortlist, season, scorer, blooms, listed, kept)
+  shortlist
 }
 
 // Sets `tied` to the pairs that have the next merit, and whose parents both still have blooms. A
@@ -68,16 +87,49 @@ pub fn Shortlist.next(
   blooms: [Size],
   edit tied: List<Pair>,
 ) -> Outcome {
+  proved require scorer.is_of(genetics), @is_whole(season, scorer, blooms)
+  claim if result is :found {
+    @is_whole(season, scorer, blooms) and @ceiling < old @ceiling
+  }
+
+  // No pair that could be crossed is passed over on the way down.
+  claim if result is :found {
+    every pair: Pair {
+      tied.has(pair)
+        == (is_open(season, scorer, blooms, pair) and @ceiling <= pair.merit < old @ceiling)
+    }
+  }
+
+  claim if result is :found {
+    every pair in tied { pair.merit == @ceiling }
+  }
+
+  claim if result is :ended(lowest) {
+    lowest <= old @ceiling and every pair: Pair {
+      not (is_open(season, scorer, blooms, pair) and lowest <= pair.merit < old @ceiling)
+    }
+  }
+
   loop {
+    invariant @is_whole(season, scorer, blooms), @ceiling == old @ceiling
+
+    spec before = self
+    proof what_is_left(self, season, scorer, blooms)
     floor = @floors.last() else return :ended(no_floor)
     if blooms[floor.parent] == 0 {
       @floors.pop()
+      proof spent_floor_is_dropped(before, self, season, scorer, blooms)
       continue
     }
 
-    if @backlog.next_merit(blooms) is some(merit) and merit >= floor.merit {
+    highest = @backlog.next_merit(blooms)
+    proof backlog_is_thinned(before, self, season, scorer, blooms, @ceiling)
+    if highest is some(merit) and merit >= floor.merit {
+      spec thinned = self
       tied.clear()
       @backlog.move_tied(merit, blooms, edit tied)
+      @ceiling = proof_only(merit)
+      proof backlog_is_thinned(thinned, self, season, scorer, blooms, merit)
       return :found
     }
 
@@ -94,14 +146,40 @@ fn Shortlist.lower_highest_floor(
   scorer: Scorer,
   blooms: [Size],
 ) {
+  proved require scorer.is_of(genetics), @is_whole(season, scorer, blooms)
+  claim @is_whole(season, scorer, blooms), @ceiling == old @ceiling
+
+  prove @sieve.is_of(season, scorer) and is_rising(@floors) by {
+    unfold @is_whole(season, scorer, blooms)
+  }
+
   Floor { parent, merit: old_floor } = @floors.pop() else panic("a parent is at its floor")
   var pairs = @sieve.pairs_of(season, genetics, scorer, parent, blooms, old_floor)
+  spec under = pairs
   pairs.sort_by_int(pair => pair.merit)
   merit = pairs.get(
     pairs.size - pairs_per_repaired_bloom * min(blooms[parent], pairs.size + 1)
   )?.merit else no_floor
 
-  @backlog.add(pairs[pairs.partition_point(pair => pair.merit < merit)..])
-  @floors.insert(@floors.partition_point(floor => floor.merit < merit), Floor { parent, merit })
+  @backlog.add(at_or_above(pairs, merit))
+  insert_floor(edit @floors, Floor { parent, merit })
   @repairs_left -= 1
+  proof floor_is_lowered(old self, self, season, scorer, blooms, under, Floor { parent, merit })
+}
+
+fn at_or_above(pairs: [Pair], merit: Int) -> [Pair] {
+  proved require pairs.sorted((a, b) => a.merit < b.merit)
+  claim every pair: Pair {
+    result.has(pair) == (pairs.has(pair) and pair.merit >= merit)
+  }
+
+  pairs[pairs.partition_point(pair => pair.merit < merit)..]
+}
+
+fn insert_floor(edit floors: List<Floor>, floor: Floor) {
+  proved require is_rising(floors)
+  claim is_rising(floors),
+    every one: Floor { floors.has(one) == (one == floor or (old floors).has(one)) }
+
+  floors.insert(floors.partition_point(other => other.merit < floor.merit), floor)
 }

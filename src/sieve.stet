@@ -3,6 +3,7 @@ part proofs/sieve
 
 import masks
 import parallel
+import ./backlog { has_bloom }
 import ./bit_panels { Tile, panel_size }
 import ./floors { no_floor }
 import ./genetics { Genetics }

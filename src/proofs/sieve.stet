@@ -1,7 +1,5 @@
 part of sieve
 
-pub spec fn has_bloom(blooms: [Size], parent: Int) -> Bool { (blooms.get(parent) else 0) > 0 }
-
 // The list has those two parents' pair, if their dates agree and their merit is in that range.
 pub spec fn keeps(
   season: Season,

@@ -1,0 +1,39 @@
+part of backlog
+
+pub spec fn Backlog.has(self, pair: Pair) -> Bool { @ready.has(pair) or is_in(@waiting, pair) }
+
+pub spec fn is_in(lists: [List<Pair>], pair: Pair) -> Bool {
+  any pairs in lists { pairs.has(pair) }
+}
+
+spec fn is_rising(pairs: [Pair]) -> Bool {
+  every j in 0..pairs.size {
+    every i in 0..j { pairs[i].merit <= pairs[j].merit }
+  }
+}
+
+// It's what `next_merit` has just returned.
+pub spec fn Backlog.is_next(self, merit: Int) -> Bool {
+  @ready.last() is some(pair) and pair.merit == merit
+}
+
+pub spec fn has_bloom(blooms: [Size], parent: Int) -> Bool { (blooms.get(parent) else 0) > 0 }
+
+pub spec fn is_live(pair: Pair, blooms: [Size]) -> Bool {
+  has_bloom(blooms, pair.first) and has_bloom(blooms, pair.second)
+}
+
+// It has gained no pair, and only lost some that have a parent with no blooms.
+pub spec fn Backlog.is_left_of(self, before: Backlog, blooms: [Size]) -> Bool {
+  every pair: Pair {
+    if @has(pair) { before.has(pair) } else { not (before.has(pair) and is_live(pair, blooms)) }
+  }
+}
+
+spec fn is_split(all: [Pair], high: [Pair], low: [Pair], end: Int, blooms: [Size]) -> Bool {
+  every pair: Pair {
+    is_kept = all.has(pair) and is_live(pair, blooms)
+    high.has(pair) == (is_kept and pair.merit >= end)
+      and low.has(pair) == (is_kept and pair.merit < end)
+  }
+}
