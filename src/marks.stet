@@ -5,10 +5,27 @@ import ./season { ParentIndex, Season }
 // Each marked pair sets two bits in one word, so few others have to be looked up in the season.
 pub type Marks { filter: List<u64> } where filter.size.is_power_of_two()
 
+pub spec fn Marks.are_of(self, season: Season) -> Bool {
+  every pair in season.incompatible { passes(@filter, min(pair.0, pair.1), max(pair.0, pair.1)) }
+}
+
+spec fn passes(filter: [u64], first: ParentIndex, second: ParentIndex) -> Bool {
+  if not (0 < filter.size <= 1 << 48) { return false }
+  (word, bits) = filter_bits(first, second, filter.size)
+  filter.get(word) is some(set) and set & bits == bits
+}
+
 pub fn Marks.of(season: Season) -> Marks {
+  claim result.are_of(season)
+
   var filter = List.filled(1 << (season.incompatible.size / 2).bit_width(), u64(0))
   for (a, b) in season.incompatible {
+    invariant every pair in season.incompatible {
+      _rest.has(pair) or passes(filter, min(pair.0, pair.1), max(pair.0, pair.1))
+    }
+
     (word, bits) = filter_bits(min(a, b), max(a, b), filter.size)
+    proof bits_stay_set(filter[word], bits)
     filter[word] |= bits
   }
 
@@ -16,6 +33,8 @@ pub fn Marks.of(season: Season) -> Marks {
 }
 
 pub inline fn Marks.has(self, season: Season, pair: Pair) -> Bool {
+  claim if @are_of(season) { result == season.is_marked(pair.first, pair.second) }
+
   (word, bits) = filter_bits(pair.first, pair.second, @filter.size)
   if @filter[word] & bits != bits { return false }
   season.arrange(pair.first, pair.second) is :incompatible
@@ -25,4 +44,11 @@ inline fn filter_bits(first: ParentIndex, second: ParentIndex, word_count: Size)
   hash = ((u64(second) << 32) | first) *% 0x9e37_79b9_7f4a_7c15
   word = Int((hash ^ (hash >> 32)) >> 16) & (word_count - 1)
   (word, (u64(1) << Int(hash >> 58)) | (u64(1) << Int((hash >> 52) & 63)))
+}
+
+proof fn bits_stay_set(word: u64, added: u64) {
+  claim (word | added) & added == added
+  claim every bits: u64 {
+    if word & bits == bits { (word | added) & bits == bits }
+  }
 }

@@ -100,8 +100,36 @@ pub inline fn merit_of_shares(criterion: Criterion, a: Share, b: Share) -> Int {
   }
 }
 
+// All that decides a pair's place in the ranking.
+pub spec data Standing { merit: Int, expected: Int, first: Int, second: Int }
+
+pub spec fn Standing.of(genetics: Genetics, merit: Int, a: Int, b: Int) -> Standing {
+  (first, second) = (min(a, b), max(a, b))
+  Standing { merit, expected: genetics.expected(first, second), first, second }
+}
+
 // A tie goes to the higher expected value, and then to the parents that are listed first.
+pub spec fn Standing.is_above(self, other: Standing) -> Bool {
+  if @merit != other.merit { return @merit > other.merit }
+  if @expected != other.expected { return @expected > other.expected }
+  @first < other.first or (@first == other.first and @second < other.second)
+}
+
+pub spec fn outranks(genetics: Genetics, a: Pair, b: Pair) -> Bool {
+  Standing.of(genetics, a.merit, a.first, a.second)
+    .is_above(Standing.of(genetics, b.merit, b.first, b.second))
+}
+
+// So none is there twice.
+pub spec fn is_ranked(genetics: Genetics, pairs: [Pair]) -> Bool {
+  every j in 0..pairs.size {
+    every i in 0..j { outranks(genetics, pairs[i], pairs[j]) }
+  }
+}
+
 pub fn wins_tie(genetics: Genetics, a: Pair, b: Pair) -> Bool {
+  claim if a.merit == b.merit { result == outranks(genetics, a, b) }
+
   own = scores.expected(genetics.share(a.first), genetics.share(a.second))
   other = scores.expected(genetics.share(b.first), genetics.share(b.second))
   if own != other { own > other } else { (a.first, a.second) < (b.first, b.second) }

@@ -2,19 +2,31 @@
 //
 // It goes down a shortlist. If that ends too soon, it makes a longer one for the parents that still
 // have blooms.
+part proofs/search
+
 import parallel
+import ./backlog { has_bloom, is_live }
 import ./floors { Effort, no_floor }
 import ./genetics { Genetics }
 import ./marks { Marks }
 import ./merits { Scorer }
-import ./ranking { Criterion, Pair, merit_of_shares }
+import ./ranking { Criterion, Pair, is_ranked, merit_is_mutual, merit_of_shares, outranks }
 import ./season { ParentIndex, Season }
-import ./shortlist { Shortlist }
+import ./shortlist { Shortlist, fewer_blooms_keep_it_whole, is_open, lists_all }
 
 // A plan with a limit seldom goes further down the ranking than this many pairs for each cross.
 const depth_per_cross = 500
 
-type Search { blooms_left: List<Size>, wanted: Size, marks: Marks, taken: List<Pair> = [] }
+// No plan has this many crosses.
+const unlimited = 1 << 56
+
+type Search {
+  blooms_left: List<Size>,
+  wanted: Size,
+  marks: Marks,
+  taken: List<Pair> = [],
+  limit: ProofOnly<Int>,
+}
 
 // Returns the pairs with the best first. `pairs_per_bloom` sets the size of the first shortlist.
 pub fn find_crosses(
@@ -25,12 +37,19 @@ pub fn find_crosses(
   pairs_per_bloom: Size = 5,
 ) -> List<Pair> {
   require 1 <= pairs_per_bloom <= 1000
+  claim is_feasible(season, result, limit), is_ranked(genetics, result)
+  claim every pair in result { criterion.rates(genetics, pair) }
+  claim every pair: Pair {
+    if criterion.rates(genetics, pair) {
+      is_settled(season, genetics, result, limit else unlimited, pair)
+    }
+  }
 
-  pair_count = ranking.pair_count(season.parents.size)
   var search = Search {
     blooms_left: season.parents.map(parent => parent.blooms),
-    wanted: min(limit else pair_count, pair_count),
+    wanted: limit else unlimited,
     marks: Marks.of(season),
+    limit: proof_only(limit else unlimited),
   }
 
   // The fewer pairs are wanted, the looser a bound can be and still rule out most of the rest.
@@ -38,9 +57,17 @@ pub fn find_crosses(
   scorer = Scorer.new(genetics, criterion, slack)
 
   var parents = in_scoring_order(season, genetics, criterion), ceiling = Int.max_value(), scale = 1
+  proof nothing_is_taken(search, season, scorer)
   loop {
+    invariant search.is_down_to(season, scorer, ceiling), search.limit == (limit else unlimited)
+    invariant lists_all(parents, search.blooms_left)
+
     parents.retain(parent => search.blooms_left[parent] > 0)
-    if parents.size < 2 or search.wanted == 0 or ceiling == no_floor { return search.taken }
+    if parents.size < 2 or search.wanted == 0 or ceiling == no_floor {
+      proof nothing_is_left(search, season, scorer, parents, ceiling)
+      return search.taken
+    }
+
     effort = effort_for(parents.size, search.wanted, pairs_per_bloom, scale)
     var shortlist =
       Shortlist.of(season, genetics, scorer, parents, search.blooms_left, ceiling, effort)
@@ -66,7 +93,15 @@ fn effort_for(parent_count: Size, wanted: Size, pairs_per_bloom: Size, scale: Si
 
 // Potential has no cheap bound, so only dates can rule out a tile. For the rest, strength can.
 fn in_scoring_order(season: Season, genetics: Genetics, criterion: Criterion) -> List<ParentIndex> {
+  claim every parent: ParentIndex {
+    if parent < season.parents.size { result.has(parent) }
+  }
+
   var parents = List.filled_by(season.parents.size, parent => u32(parent))
+  prove every parent: ParentIndex {
+    if parent < season.parents.size { parents[parent] == parent }
+  }
+
   if criterion is :potential {
     parents.sort_by_int(parent => season.span(parent).last)
     parents.sort_by_int(parent => season.span(parent).first)
@@ -86,25 +121,57 @@ fn Search.go_down(
   scorer: Scorer,
   edit shortlist: Shortlist,
 ) -> Int {
+  proved require scorer.is_of(genetics), shortlist.is_whole(season, scorer, @blooms_left)
+  proved require @is_down_to(season, scorer, shortlist.ceiling)
+  claim @is_down_to(season, scorer, result), @follows(old self)
+
   var tied = List<Pair>()
   while @wanted > 0 {
+    invariant shortlist.is_whole(season, scorer, @blooms_left)
+    invariant @is_down_to(season, scorer, shortlist.ceiling), @follows(old self)
+
+    spec (before, above) = (self, shortlist.ceiling)
     if shortlist.next(season, genetics, scorer, @blooms_left, edit tied) is :ended(ceiling) {
+      proof only_closed_pairs_are_passed(self, season, scorer, above, ceiling, [])
       return ceiling
     }
 
-    if tied.size > 1 {
-      parallel.sort_with(edit tied, (a, b) => ranking.wins_tie(genetics, a, b))
-      tied.dedup()
+    if tied.size > 1 { break_ties(genetics, edit tied) }
+    proof only_closed_pairs_are_passed(self, season, scorer, above, shortlist.ceiling, tied)
+    for at, pair in tied {
+      invariant @is_before(season, scorer, shortlist.ceiling, tied[at..]), @follows(before)
+
+      spec earlier = self
+      @offer(season, pair)
+      proof one_pair_is_offered(earlier, self, season, scorer, shortlist.ceiling, tied[at..])
     }
 
-    for pair in tied { @offer(season, pair) }
+    proof fewer_blooms_keep_it_whole(shortlist, season, scorer, before.blooms_left, @blooms_left)
   }
 
+  proof only_closed_pairs_are_passed(self, season, scorer, shortlist.ceiling, no_floor, [])
   no_floor
+}
+
+// It leaves just one of each pair.
+fn break_ties(genetics: Genetics, edit tied: List<Pair>) {
+  proved require every pair in tied { genetics.has(pair.second) and pair.merit == tied[0].merit }
+  claim is_ranked(genetics, tied), every pair: Pair { tied.has(pair) == (old tied).has(pair) }
+
+  parallel.sort_with(edit tied, (a, b) => ranking.wins_tie(genetics, a, b))
+  prove every j in 0..tied.size {
+    every i in 0..j { not outranks(genetics, tied[j], tied[i]) }
+  }
+
+  proof repeats_are_dropped(genetics, tied)
+  tied.dedup()
 }
 
 // A shortlist only has pairs whose dates agree.
 fn Search.offer(edit self, season: Season, pair: Pair) {
+  proved require @marks.are_of(season)
+  claim @follows(old self), @is_offered(old self, season, pair)
+
   if @wanted == 0 or min(@blooms_left[pair.first], @blooms_left[pair.second]) == 0 { return }
   if @marks.has(season, pair) { return }
   @blooms_left[pair.first] -= 1

@@ -46,6 +46,10 @@ pub spec fn Season.dates_agree(self, a: Int, b: Int) -> Bool {
     and other.first_flower <= own.last_flower + own.pollen_days
 }
 
+pub spec fn Season.is_marked(self, a: ParentIndex, b: ParentIndex) -> Bool {
+  @incompatible.has((a, b)) or @incompatible.has((b, a))
+}
+
 pub fn Span.overlaps(self, other: Span) -> Bool { (@first <= other.last) & (other.first <= @last) }
 
 // So a search can pass over a pair whose spans don't overlap.
