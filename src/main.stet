@@ -10,7 +10,6 @@ import ./plan
 import ./ranking { Criterion }
 import ./read_season { Roster, parents_file }
 import ./report
-import ./search
 import ./season { ParentIndex }
 import ./sheet { Mistake }
 
@@ -44,11 +43,8 @@ data UsageError { message: Text }
 
 fn print_plan(folder: Path, weights: Weights, options: PlanOptions) {
   Inputs { season, genetics } = Inputs.read(folder, weights)
-
-  // The search only proposes pairs. What goes in the plan is up to `choose`, which is proved.
-  proposals = search.find_crosses(season, genetics, options.rank_by, options.crosses)
-  choices = plan.choose(season, proposals, options.crosses)
-  io.with_stdout(add => report.write_plan(season, genetics, choices, options.rank_by, add))
+  crosses = plan.make(season, genetics, options.rank_by, options.crosses)
+  io.with_stdout(add => report.write_plan(season, genetics, crosses, options.rank_by, add))
 }
 
 fn print_pairs(folder: Path, weights: Weights, options: PairsOptions) {

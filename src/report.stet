@@ -6,7 +6,6 @@ import unicode
 import ./columns { Column, date_width }
 import ./genetics { Genetics, margins_give_potential }
 import ./lead { Lead }
-import ./plan { Choice }
 import ./potential
 import ./ranking { Criterion, Scores }
 import ./scores { Points }
@@ -22,16 +21,16 @@ data Entry { number: Size, cross: Cross, scores: Scores, seed_lead: Lead, donor_
 pub fn write_plan(
   season: Season,
   genetics: Genetics,
-  choices: [Choice],
+  crosses: [Cross],
   criterion: Criterion,
   add: fn([u8]) fails io.Error,
 ) {
-  crosses = choices.size.with_noun("cross", "crosses")
+  count = crosses.size.with_noun("cross", "crosses")
   pairs = ranking.pair_count(season.parents.size).with_noun("pair", "pairs")
-  add("{crosses} from {pairs}, ranked by {criterion.name}\n")
-  if choices.is_empty() { return }
+  add("{count} from {pairs}, ranked by {criterion.name}\n")
+  if crosses.is_empty() { return }
 
-  entries = parallel.filled_by(choices.size, at => Entry.of(genetics, at + 1, choices[at].cross))
+  entries = parallel.filled_by(crosses.size, at => Entry.of(genetics, at + 1, crosses[at]))
   name_widths = season.parents.map(parent => unicode.display_width(parent.name))
   write_crossing_list(season, entries, name_widths, add)
   write_pollen_calendar(season, entries, name_widths, add)

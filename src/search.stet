@@ -18,7 +18,7 @@ import ./shortlist { Shortlist, fewer_blooms_keep_it_whole, is_open, lists_all }
 const depth_per_cross = 500
 
 // No plan has this many crosses.
-const unlimited = 1 << 56
+pub const unlimited = 1 << 56
 
 type Search {
   blooms_left: List<Size>,
