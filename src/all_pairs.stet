@@ -2,6 +2,8 @@
 //
 // A band is a panel's pairs with the parents after it. Each band sorts its pairs into buckets by
 // merit, while they're in the cache. A bucket is only gathered and sorted when its page is wanted.
+part proofs/all_pairs
+
 import parallel
 import sorted/numbers
 import ./bit_panels { panel_size }
@@ -54,17 +56,10 @@ pub fn Ranking.of(genetics: Genetics, criterion: Criterion, page_size: Size = 40
   require 1 <= page_size <= 1 << 20
 
   method = Method.of(genetics)
-  parents = List.filled_by(genetics.genotypes.size, parent => u32(parent))
-  panels =
-    parallel.map(parents.chunks(panel_size).list(), members => method.panel(genetics, members))
+  panels = panels_of(genetics, method)
   format = Format.of(genetics, criterion, method, panels, page_size)
   bands = parallel.filled_by(panels.size, at => {
-    Band.of(
-      genetics,
-      format,
-      at * panel_size,
-      potentials_of_band(method, panels[at..], parents.size - at * panel_size),
-    )
+    Band.of(genetics, format, at * panel_size, potentials_of_band(genetics, method, panels, at))
   })
 
   keys = KeyLayout.of(genetics, format.bucket_bits, format.parent_bits)
@@ -73,20 +68,56 @@ pub fn Ranking.of(genetics: Genetics, criterion: Criterion, page_size: Size = 40
   ranking
 }
 
-// Returns a row for each parent in the first panel, with its potential with each later parent.
-fn potentials_of_band(method: Method, panels: [Panel], parent_count: Size) -> List<List<Int>> {
-  var rows = List.filled(min(panel_size, parent_count), List<Int>())
-  for edit row in rows { row.reserve_exact(parent_count) }
+fn panels_of(genetics: Genetics, method: Method) -> List<Panel> {
+  proved require method.is_of(genetics)
+  claim are_panels_of(genetics, method, result)
+
+  parents = List.filled_by(genetics.genotypes.size, parent => u32(parent))
+  parallel.filled_by(parents.size.ceil_div(panel_size), at => {
+    method.panel(genetics, parents.chunk_up_to(at, panel_size))
+  })
+}
+
+// Returns a row for each parent in that panel, with its potential with each later parent.
+fn potentials_of_band(
+  genetics: Genetics,
+  method: Method,
+  panels: [Panel],
+  own: Size,
+) -> List<List<Int>> {
+  require own < panels.size
+  proved require are_panels_of(genetics, method, panels)
+  claim are_merits(genetics, :potential, own * panel_size, result)
+
+  (count, first) = (genetics.genotypes.size, own * panel_size)
+  var rows = List.filled_by(min(panel_size, count - first), _ => with_room(count - first))
   var tile = [[0; panel_size]; panel_size]
-  for at, panel in panels {
-    method.fill(panels[0], panel, edit tile)
-    end = min(panel_size, parent_count - at * panel_size)
+  for other in own..panels.size {
+    invariant rows.size == min(panel_size, count - first)
+    invariant every index, row in rows {
+      has_potentials(genetics, first + index, other * panel_size, row)
+    }
+
+    method.fill(panels[own], panels[other], edit tile)
+    end = min(panel_size, count - other * panel_size)
     for index, edit row in rows {
-      row.extend(tile[index][(if at == 0 { index + 1 } else { 0 })..end])
+      invariant rows.size == min(panel_size, count - first)
+      invariant every at, one in rows {
+        has_potentials(genetics, first + at, (other + Int(at < index)) * panel_size, one)
+      }
+
+      row.extend(tile[index][(if other == own { index + 1 } else { 0 })..end])
     }
   }
 
+  proof potentials_are_merits(genetics, first, rows)
   rows
+}
+
+fn with_room(size: Size) -> List<Int> {
+  var row = List<Int>()
+  row.reserve_exact(size)
+  row
 }
 
 fn Format.of(
@@ -96,6 +127,8 @@ fn Format.of(
   panels: [Panel],
   page_size: Size,
 ) -> Format {
+  proved require are_panels_of(genetics, method, panels)
+
   count = genetics.genotypes.size
   parent_bits = max(count - 1, 0).bit_width()
   if count == 0 {
@@ -128,6 +161,8 @@ fn bounds(genetics: Genetics, criterion: Criterion) -> (Int, Int) {
 
 // Returns the range of the potentials in a few tiles, or 0 if there's no full one.
 fn sampled_range(method: Method, panels: [Panel], parent_count: Size) -> Size {
+  proved require every panel in panels { method.made(panel) }
+
   var sample = List<Int>(), tile = [[0; panel_size]; panel_size]
   for at in 1..min(parent_count / panel_size, 32) by 2 {
     method.fill(panels[at - 1], panels[at], edit tile)
@@ -144,19 +179,30 @@ fn Band.of(
   first: Size,
   take potentials: List<List<Int>>,
 ) -> Band {
+  proved require are_merits(genetics, :potential, first, potentials)
+
   if format.criterion is :potential {
     band = Band.sorting(format, first, potentials)
     return if format.has_merit { band } else { Band { ..band, potentials } }
   }
 
-  merits = List.filled_by(potentials.size, row => {
-    own = genetics.share(u32(first + row))
-    genetics.genotypes[first + row + 1..].map(
-      other => merit_of_shares(format.criterion, own, other.share)
-    )
-  })
-
+  merits =
+    List.filled_by(potentials.size, row => merits_after(genetics, format.criterion, first + row))
   Band { ..Band.sorting(format, first, merits), potentials }
+}
+
+// Returns the parent's merit with each later one.
+fn merits_after(genetics: Genetics, criterion: Criterion, parent: Size) -> List<Int> {
+  claim is_row_of(genetics, criterion, parent, result)
+
+  own = genetics.share(u32(parent))
+  merits =
+    genetics.genotypes[parent + 1..].map(other => merit_of_shares(criterion, own, other.share))
+  prove every k, merit in merits { merit == criterion.merit(genetics, parent, parent + 1 + k) } by {
+    unfold criterion.merit(genetics, parent, parent + 1 + k)
+  }
+
+  merits
 }
 
 // A counting sort.
