@@ -3,6 +3,7 @@
 // A band is a panel's pairs with the parents after it. Each band sorts its pairs into buckets by
 // merit, while they're in the cache. A bucket is only gathered and sorted when its page is wanted.
 part proofs/all_pairs
+part proofs/bands
 
 import parallel
 import sorted/numbers
@@ -11,7 +12,9 @@ import ./genetics { Genetics }
 import ./potential { Method, Panel }
 import ./ranking { Criterion, Pair, merit_of_shares }
 import ./season { ParentIndex }
-import ./sort_keys { KeyLayout, row_bits }
+import ./sort_keys {
+  KeyLayout, joined, joined_splits, low_bits_are_masked, row_bits, shifts_add_up,
+}
 import ./scores
 
 // A band's table of buckets stays small, however wrong the sample of merits is.
@@ -25,13 +28,16 @@ type Format {
   bucket_bits: Int,  // A bucket has 2^bucket_bits merits.
   parent_bits: Int,
   has_merit: Bool,
+  genetics: ProofOnly<Genetics>,
 } where 0 <= bucket_bits <= 63, 0 <= parent_bits <= 32 - row_bits
+  claim @genetics.genotypes.size <= 1 << @parent_bits, not @has_merit or @criterion is :potential
 
 type Band {
   entries: List<u32>,
   first_bucket: Size,
-  starts: List<u32>,            // Where each bucket's entries begin, and where the last's end.
+  starts: List<u32>,  // Where each bucket's entries begin, and where the last's end.
   potentials: List<List<Int>>,  // By row, unless the entries have them.
+  pairs: ProofOnly<List<List<Pair>>>,  // What the entries stand for, by bucket.
 }
 
 // Some pairs in a row, of which the first has that rank, counting from 0.
@@ -128,11 +134,19 @@ fn Format.of(
   page_size: Size,
 ) -> Format {
   proved require are_panels_of(genetics, method, panels)
+  claim result.criterion == criterion, identical(result.genetics, genetics)
 
   count = genetics.genotypes.size
   parent_bits = max(count - 1, 0).bit_width()
   if count == 0 {
-    return Format { criterion, highest: 0, bucket_bits: 0, parent_bits, has_merit: false }
+    return Format {
+      criterion,
+      highest: 0,
+      bucket_bits: 0,
+      parent_bits,
+      has_merit: false,
+      genetics: proof_only(genetics),
+    }
   }
 
   (lowest, highest) = bounds(genetics, criterion)
@@ -148,7 +162,7 @@ fn Format.of(
     (highest - lowest).bit_width() - min(max_bucket_bits, count.bit_width() + 4),
   )
   has_merit = criterion is :potential and bucket_bits + row_bits + parent_bits <= 32
-  Format { criterion, highest, bucket_bits, parent_bits, has_merit }
+  Format { criterion, highest, bucket_bits, parent_bits, has_merit, genetics: proof_only(genetics) }
 }
 
 // Every merit is within these. For potential, they're often several times too far apart.
@@ -179,7 +193,9 @@ fn Band.of(
   first: Size,
   take potentials: List<List<Int>>,
 ) -> Band {
+  proved require identical(format.genetics, genetics), first % panel_size == 0
   proved require are_merits(genetics, :potential, first, potentials)
+  claim result.is_of(format, first)
 
   if format.criterion is :potential {
     band = Band.sorting(format, first, potentials)
@@ -207,44 +223,143 @@ fn merits_after(genetics: Genetics, criterion: Criterion, parent: Size) -> List<
 
 // A counting sort.
 fn Band.sorting(format: Format, first: Size, merits: [List<Int>]) -> Band {
+  proved require first % panel_size == 0,
+    are_merits(format.genetics, format.criterion, first, merits)
+  claim result.sorts(format, first)
+
   var least = Int.max_value(), greatest = Int.min_value()
-  for row in merits { widen(edit least, edit greatest, row) }
-  if least > greatest {
-    return Band { entries: [], first_bucket: 0, starts: [0], potentials: [] }
+  for index, row in merits {
+    invariant are_between(least, greatest, merits[..index])
+
+    widen(edit least, edit greatest, row)
   }
 
-  first_bucket = (format.highest - greatest) >> format.bucket_bits
-  top = format.highest - (first_bucket << format.bucket_bits)
-  var starts = List.filled(((top - least) >> format.bucket_bits) + 2, u32(0))
-  for row in merits {
-    for merit in row { starts[(top - merit) >> format.bucket_bits] += 1 }
+  if least > greatest {
+    empty = Band {
+      entries: [],
+      first_bucket: 0,
+      starts: [0],
+      potentials: [],
+      pairs: proof_only([[]]),
+    }
+
+    proof empty_band_is_sorted(empty, format, first, merits)
+    return empty
   }
+
+  first_bucket: Size = (format.highest - greatest) >> format.bucket_bits
+  top = format.top_of(first_bucket)
+  var starts = bucket_ends(format, first_bucket, ((top - least) >> format.bucket_bits) + 2, merits)
+  var entries = List.filled(starts[starts.size - 1], u32(0))
+  spec ends = starts
+  spec var lists = no_pairs(starts.size)
+  proof nothing_is_placed(format, first, first_bucket, entries, ends, lists)
 
   // Each bucket is filled from its end, which leaves `starts` at its beginning.
-  for bucket in 1..starts.size { starts[bucket] += starts[bucket - 1] }
-  var entries = List.filled(starts[starts.size - 1], u32(0))
   merit_mask = if format.has_merit { (1 << format.bucket_bits) - 1 } else { 0 }
   for index, row in merits {
+    invariant are_stored(format, entries, starts, ends, lists)
+    invariant are_listed(format, first, first_bucket, lists, first + index, 0)
+    invariant are_counted(format, first_bucket, lists, merits[..index], [])
+
+    proof row_begins(format, first, first_bucket, lists, first + index)
     var place = (index << format.parent_bits) + first + index
-    for merit in row {
+    for k, merit in row {
+      invariant place == (index << format.parent_bits) + first + index + k
+      invariant are_stored(format, entries, starts, ends, lists)
+      invariant are_listed(format, first, first_bucket, lists, first + index, first + index + 1 + k)
+      invariant are_counted(format, first_bucket, lists, merits[..index], row[..k])
+
+      spec (pair, before) =
+        (format.pair_at(first + index, first + index + 1 + k), (entries, starts, lists))
       place += 1
-      edit start = starts[(top - merit) >> format.bucket_bits]
+      at = (top - merit) >> format.bucket_bits
+      edit start = starts[at]
       start -= 1
-      entries[start] =
-        u32((((top - merit) & merit_mask) << (row_bits + format.parent_bits)) | place)
+      entry = u32((((top - merit) & merit_mask) << (row_bits + format.parent_bits)) + place)
+      entries[start] = entry
+      spec lists[at] = [pair] + lists[at]
+      proof {
+        entry_is_made(format, first_bucket, pair, merit_mask, entry)
+        bucket_has_room(format, merits, index, k)
+        one_entry_is_stored(format, before.0, before.1, ends, before.2, at, pair)
+        one_pair_is_listed(format, first, first_bucket, before.2, at, pair)
+      }
+    }
+
+    proof row_ends(format, first, first_bucket, lists, first + index)
+  }
+
+  band = Band { entries, first_bucket, starts, potentials: [], pairs: proof_only(lists) }
+  proof last_bucket_is_empty(format, least, greatest, merits)
+  proof full_band_is_sorted(band, format, first, ends, merits)
+  band
+}
+
+// Returns the bucket's first merit.
+inline fn Format.top_of(self, bucket: Size) -> Int {
+  claim result == @highest - (bucket << @bucket_bits)
+  claim every merit: Int {
+    (result - merit) >> @bucket_bits == @bucket_of(merit) - bucket
+  } by {
+    unfold @bucket_of(merit)
+  }
+
+  @highest - (bucket << @bucket_bits)
+}
+
+// Returns where each of that many buckets will end.
+fn bucket_ends(format: Format, first_bucket: Size, size: Size, merits: [List<Int>]) -> List<u32> {
+  claim result.size == size, are_rising(result)
+  claim every at in 0..size {
+    room_in(result, at) == format.count_in(merits, first_bucket + at)
+  }
+
+  top = format.top_of(first_bucket)
+  var ends = List.filled(size, u32(0))
+  for index, row in merits {
+    invariant ends.size == size
+    invariant every at, count in ends {
+      count == format.count_in(merits[..index], first_bucket + at)
+    }
+
+    for k, merit in row {
+      invariant ends.size == size
+      invariant every at, count in ends {
+        count
+          == format.count_in(merits[..index], first_bucket + at)
+            + format.count_of(row[..k], first_bucket + at)
+      }
+
+      ends[(top - merit) >> format.bucket_bits] += 1
     }
   }
 
-  Band { entries, first_bucket, starts, potentials: [] }
+  spec counts = ends
+  for at in 1..size {
+    invariant ends.size == size, are_rising(ends.first_items(at))
+    invariant every other, count in counts {
+      count == if other < at { room_in(ends, other) } else { ends[other] }
+    }
+
+    ends[at] += ends[at - 1]
+  }
+
+  ends
 }
 
 simd fn widen(edit least: Int, edit greatest: Int, numbers: [Int]) {
+  claim least <= old least, greatest >= old greatest
+  claim every number in numbers { least <= number <= greatest }
+
   var low = least, high = greatest
   for number in numbers { (low, high) = (min(low, number), max(high, number)) }
   (least, greatest) = (low, high)
 }
 
 inline fn Band.entries_in(self, bucket: Size) -> [u32] {
+  claim result == @entries_of(bucket)
+
   at = bucket - @first_bucket
   if at < 0 or at + 1 >= @starts.size { return [] }
   @entries[@starts[at]..@starts[at + 1]]
