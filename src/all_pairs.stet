@@ -4,16 +4,18 @@
 // merit, while they're in the cache. A bucket is only gathered and sorted when its page is wanted.
 part proofs/all_pairs
 part proofs/bands
+part proofs/pages
 
 import parallel
 import sorted/numbers
 import ./bit_panels { panel_size }
 import ./genetics { Genetics }
 import ./potential { Method, Panel }
-import ./ranking { Criterion, Pair, merit_of_shares }
+import ./ranking { Criterion, Pair, is_in_order, is_ranked, merit_of_shares, outranks }
 import ./season { ParentIndex }
 import ./sort_keys {
-  KeyLayout, joined, joined_splits, low_bits_are_masked, row_bits, shifts_add_up,
+  KeyLayout, is_in_bucket, joined, key_holds_pair, keys_are_in_rank_order, joined_splits,
+  low_bits_are_masked, row_bits, shifts_add_up,
 }
 import ./scores
 
@@ -41,10 +43,10 @@ type Band {
 }
 
 // Some pairs in a row, of which the first has that rank, counting from 0.
-pub data Page { rank: Size, source: Source }
+pub type Page { pub readonly rank: Size, source: Source, pub readonly pairs: ProofOnly<List<Pair>> }
 
 // A bucket that's too large for a page is sorted in advance, and then cut up.
-pub type Source = buckets(start: Size, end: Size) | sorted(bucket: Size, start: Size, end: Size)
+type Source = buckets(start: Size, end: Size) | sorted(bucket: Size, start: Size, end: Size)
 
 // A bucket's pairs, with the best first. `top` is its first merit.
 type Sorted = keys(keys: List<u64>, top: Int) | pairs(List<Pair>)
@@ -56,10 +58,20 @@ pub type Ranking {
   large_buckets: List<Sorted>,
   keys: KeyLayout?,
 }
+  claim are_bands_of(@format, @bands), suits(@keys, @format)
+  claim every page in @pages { gives(@format, @bands, @large_buckets, @keys, page) }
 
 // Buckets and pages have about `page_size` pairs.
 pub fn Ranking.of(genetics: Genetics, criterion: Criterion, page_size: Size = 4096) -> Ranking {
   require 1 <= page_size <= 1 << 20
+  claim result.is_of(genetics), are_numbered(result.pages)
+
+  // The pages have every pair of parents, with its merit, once and in order.
+  claim every pair: Pair {
+    pairs_in(result.pages).has(pair) == criterion.rates(genetics, pair)
+  }
+
+  claim is_ranked(genetics, pairs_in(result.pages))
 
   method = Method.of(genetics)
   panels = panels_of(genetics, method)
@@ -365,44 +377,131 @@ inline fn Band.entries_in(self, bucket: Size) -> [u32] {
   @entries[@starts[at]..@starts[at + 1]]
 }
 
-fn Ranking.cut_into_pages(edit self, genetics: Genetics, page_size: Size) {
+fn bucket_sizes(bands: [Band]) -> List<Int> {
+  claim every bucket: Size { (result.get(bucket) else 0) == entry_count(bands, bucket) }
+  claim every band in bands { band.first_bucket + band.starts.size - 1 <= result.size }
+
   var sizes = List<Int>()
-  for band in @bands {
-    sizes.grow_to(band.first_bucket + band.starts.size - 1, 0)
-    for at in 1..band.starts.size {
-      sizes[band.first_bucket + at - 1] += band.starts[at] - band.starts[at - 1]
+  for index, band in bands {
+    invariant every bucket: Size {
+      (sizes.get(bucket) else 0) == entry_count(bands[..index], bucket)
+    }
+
+    invariant every done in bands[..index] {
+      done.first_bucket + done.starts.size - 1 <= sizes.size
+    }
+
+    end = band.first_bucket + band.starts.size - 1
+    sizes.grow_to(end, 0)
+    spec size = sizes.size
+    for bucket in band.first_bucket..end {
+      invariant sizes.size == size
+      invariant every other: Size {
+        (sizes.get(other) else 0)
+          == entry_count(bands[..index], other)
+            + if other < bucket { band.entries_of(other).size } else { 0 }
+      }
+
+      sizes[bucket] += band.entries_in(bucket).size
     }
   }
 
+  sizes
+}
+
+fn Ranking.cut_into_pages(edit self, genetics: Genetics, page_size: Size) {
+  proved require @is_of(genetics), @pages.is_empty(), page_size > 0
+  claim identical(@format, old @format), are_numbered(@pages), is_ranked(genetics, pairs_in(@pages))
+  claim every pair: Pair { pairs_in(@pages).has(pair) == @format.rates(pair) }
+
+  sizes = bucket_sizes(@bands)
   var rank = 0, start = 0
   while start < sizes.size {
-    if sizes[start] > 8 * page_size {
-      for at in 0..sizes[start] by page_size {
-        source = Source.sorted(@large_buckets.size, at, min(at + page_size, sizes[start]))
-        @pages.push(Page { rank: rank + at, source })
-      }
+    invariant identical(@format, old @format),
+      identical(@bands, old @bands),
+      0 <= start <= sizes.size
+    invariant pairs_in(@pages) == pairs_from(@format, @bands, 0, start)
+    invariant are_numbered(@pages), rank == pairs_in(@pages).size
 
-      @large_buckets.push(@sorted_bucket(genetics, start))
+    proof one_more_bucket(@format, @bands, start, start)
+    if sizes[start] > 8 * page_size {
+      @add_large_bucket(genetics, start, rank, page_size)
+      proof buckets_join(@format, @bands, start, start + 1)
       (rank, start) = (rank + sizes[start], start + 1)
       continue
     }
 
     var size = sizes[start], end = start + 1
     while end < sizes.size and size + sizes[end] <= page_size {
+      invariant start < end <= sizes.size, size == pairs_from(@format, @bands, start, end).size
+
+      proof one_more_bucket(@format, @bands, start, end)
       (size, end) = (size + sizes[end], end + 1)
     }
 
-    if size > 0 { @pages.push(Page { rank, source: :buckets(start, end) }) }
+    proof buckets_join(@format, @bands, start, end)
+    spec pairs = pairs_from(@format, @bands, start, end)
+    if size > 0 {
+      @pages.push(Page { rank, source: :buckets(start, end), pairs: proof_only(pairs) })
+    }
+
     (rank, start) = (rank + size, end)
+  }
+
+  proof all_buckets_are_the_ranking(@format, @bands, sizes.size)
+}
+
+fn Ranking.add_large_bucket(
+  edit self,
+  genetics: Genetics,
+  bucket: Size,
+  rank: Size,
+  page_size: Size,
+) {
+  proved require @is_of(genetics),
+    are_numbered(@pages),
+    rank == pairs_in(@pages).size,
+    page_size > 0
+  claim identical(@format, old @format), identical(@bands, old @bands), are_numbered(@pages)
+  claim pairs_in(@pages) == pairs_in(old @pages) + bucket_pairs(@format, @bands, bucket)
+
+  spec all = bucket_pairs(@format, @bands, bucket)
+  sorted = @sorted_bucket(genetics, bucket)
+  (size, index) = (sorted.size(), @large_buckets.size)
+  @large_buckets.push(sorted)
+  var start: Size = 0
+  while start < size {
+    invariant start <= size,
+      are_numbered(@pages),
+      pairs_in(@pages) == pairs_in(old @pages) + all[..start]
+    invariant every page in @pages { gives(@format, @bands, @large_buckets, @keys, page) }
+
+    end = min(start + page_size, size)
+    source = Source.sorted(index, start, end)
+    @pages.push(Page { rank: rank + start, source, pairs: proof_only(all[start..end]) })
+    start = end
+  }
+}
+
+fn Sorted.size(self) -> Size {
+  match self {
+    :keys(keys, _) => keys.size
+    :pairs(pairs) => pairs.size
   }
 }
 
 pub fn Ranking.pairs_on(self, genetics: Genetics, page: Page) -> List<Pair> {
+  proved require @is_of(genetics), @has(page)
+  claim result == page.pairs
+
   var pairs = List<Pair>()
   match page.source {
     :sorted(bucket, start, end) => @add_part(@large_buckets[bucket], start, end, edit pairs)
     :buckets(start, end) => {
       for bucket in start..end {
+        invariant pairs == pairs_from(@format, @bands, start, bucket)
+
+        proof one_more_bucket(@format, @bands, start, bucket)
         @add_part(@sorted_bucket(genetics, bucket), 0, none, edit pairs)
       }
     }
@@ -412,6 +511,9 @@ pub fn Ranking.pairs_on(self, genetics: Genetics, page: Page) -> List<Pair> {
 }
 
 fn Ranking.add_part(self, bucket: Sorted, start: Size, end: Size?, edit pairs: List<Pair>) {
+  claim start <= (end else bucket.size()) <= bucket.size()
+  claim pairs == old pairs + bucket.pairs_by(@keys)[start..(end else bucket.size())]
+
   match bucket {
     :pairs(all) => pairs.extend(all[start..(end else all.size)])
     :keys(keys, top) => {
@@ -423,61 +525,135 @@ fn Ranking.add_part(self, bucket: Sorted, start: Size, end: Size?, edit pairs: L
 
 // Returns the same pairs, with each one's potential in place of its merit.
 pub fn Ranking.potentials_on(self, genetics: Genetics, page: Page) -> List<Pair> {
+  proved require @is_of(genetics), @has(page)
+  claim result.size == page.pairs.size
+  claim every at, pair in result { has_potential_of(genetics, pair, page.pairs[at]) }
+
   var pairs = @pairs_on(genetics, page)
   if @format.criterion is not :potential {
-    for edit pair in pairs { pair.merit = @stored_potential(pair.first, pair.second) }
+    for at, edit pair in pairs {
+      invariant pairs.size == page.pairs.size
+      invariant every other, one in pairs {
+        if other < at {
+          has_potential_of(genetics, one, page.pairs[other])
+        } else {
+          one == page.pairs[other]
+        }
+      }
+
+      pair.merit = @stored_potential(pair.first, pair.second)
+    }
+  } else {
+    prove every pair in pairs { pair.merit == genetics.potential(pair.first, pair.second) } by {
+      unfold @format.criterion.merit(genetics, pair.first, pair.second)
+    }
   }
 
   pairs
 }
 
 fn Ranking.stored_potential(self, first: ParentIndex, second: ParentIndex) -> Int {
+  claim @format.has_merit or result == @format.genetics.potential(first, second)
+
+  proof band_has_potential(@format, @bands, first, second)
   @bands[first / panel_size].potentials[first % panel_size][second - first - 1]
 }
 
 fn Ranking.sorted_bucket(self, genetics: Genetics, bucket: Size) -> Sorted {
-  top = @format.highest - (bucket << @format.bucket_bits)
+  proved require @is_of(genetics)
+  claim result.pairs_by(@keys) == bucket_pairs(@format, @bands, bucket)
+  claim result.size() == result.pairs_by(@keys).size
+
+  top = @format.top_of(bucket)
   by_band = @bands.map(band => band.entries_in(bucket))
   for entries in by_band {
     for at in 0..min(entries.size, 128) by 16 { entries.prefetch(at) }
   }
 
-  layout = @keys else return :pairs(@sorted_pairs(genetics, by_band, top))
+  layout = @keys else return :pairs(@sorted_pairs(genetics, by_band, top, proof_only(bucket)))
   var keys = List.filled(by_band.sum(entries => entries.size), u64(0)), start = 0
   for band, entries in by_band {
+    invariant 0 <= start <= keys.size, start == by_band[..band].sum(done => done.size)
+    invariant keys.size == by_band.sum(all => all.size)
+    invariant are_keys_of(layout, top, keys[..start], listed(@bands[..band], bucket))
+
+    spec (pairs, before) = (@bands[band].pairs_in(bucket), keys[..start])
+    proof entries_stand_for_pairs(@format, @bands, band, bucket)
     edit part = keys[start..start + entries.size]
     if @format.has_merit {
       layout.pack_entries(band, entries, edit part)
+      prove every at, key in part { key == key_of(layout, top, pairs[at]) } by {
+        packed_entry_is_key(@format, layout, band, bucket, entries[at], pairs[at], key)
+      }
     } else {
       for at, entry in entries {
-        part[at] = layout.pack(@pair_in(genetics, band, entry, top), top)
+        invariant every done in 0..at { part[done] == key_of(layout, top, pairs[done]) }
+
+        part[at] = layout.pack(@pair_in(genetics, band, entry, top, proof_only(pairs[at])), top)
       }
     }
 
+    prove are_keys_of(layout, top, part, pairs)
     start += entries.size
+    prove keys[..start] == before + keys[start - entries.size..start]
   }
 
+  spec unsorted = keys
   numbers.sort_u64s(edit keys)
+  proof sorted_keys_are_the_bucket(@format, @bands, layout, bucket, top, unsorted, keys)
   :keys(keys, top)
 }
 
 // It's for values that are too far apart for keys.
-fn Ranking.sorted_pairs(self, genetics: Genetics, by_band: [[u32]], top: Int) -> List<Pair> {
+fn Ranking.sorted_pairs(
+  self,
+  genetics: Genetics,
+  by_band: [[u32]],
+  top: Int,
+  bucket: ProofOnly<Size>,
+) -> List<Pair> {
+  proved require @is_of(genetics), top == @format.highest - (bucket << @format.bucket_bits)
+  proved require by_band.size == @bands.size
+  proved require every band, entries in by_band { entries == @bands[band].entries_of(bucket) }
+  claim result == bucket_pairs(@format, @bands, bucket)
+
   var pairs = List<Pair>()
   for band, entries in by_band {
-    for entry in entries { pairs.push(@pair_in(genetics, band, entry, top)) }
+    invariant pairs == listed(@bands[..band], bucket)
+
+    spec wanted = @bands[band].pairs_in(bucket)
+    proof entries_stand_for_pairs(@format, @bands, band, bucket)
+    for at, entry in entries {
+      invariant pairs == listed(@bands[..band], bucket) + wanted[..at]
+
+      pairs.push(@pair_in(genetics, band, entry, top, proof_only(wanted[at])))
+    }
   }
 
-  parallel.sort_with(edit pairs, (a, b) => {
-    if a.merit != b.merit { a.merit > b.merit } else { ranking.wins_tie(genetics, a, b) }
-  })
-
+  proof bands_list_the_bucket(@format, @bands, bucket, @bands.size)
+  ranking.sort(genetics, edit pairs)
+  proof sorted_pairs_are_the_bucket(@format, @bands, bucket, pairs)
   pairs
 }
 
 // `top` is the first merit in the entry's bucket.
-fn Ranking.pair_in(self, genetics: Genetics, band: Size, entry: u32, top: Int) -> Pair {
+fn Ranking.pair_in(
+  self,
+  genetics: Genetics,
+  band: Size,
+  entry: u32,
+  top: Int,
+  pair: ProofOnly<Pair>,
+) -> Pair {
+  proved require @is_of(genetics), @format.stands_for(band, top, entry, pair)
+  claim result == pair
+
   Format { criterion, parent_bits, has_merit, .. } = @format
+  proof {
+    entry_splits(@format, band, top, entry, pair)
+    unfold criterion.merit(genetics, pair.first, pair.second)
+  }
+
   first = u32(band * panel_size) + (entry >> parent_bits) % panel_size
   second = entry & ((1 << parent_bits) - 1)
   merit = if has_merit {

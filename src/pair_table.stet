@@ -16,6 +16,8 @@ const usual_row_size = 96
 // Writes to standard output. Pages are sorted and formatted on all cores while earlier ones are
 // written, so the whole table is never in memory.
 pub fn write(season: Season, genetics: Genetics, ranked: Ranking) {
+  proved require ranked.is_of(genetics)
+
   io.write_stdout(header)
   parts = Parts.of(season, genetics)
   _ = cores.fold(

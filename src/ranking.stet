@@ -1,4 +1,5 @@
 // What puts one pair of parents above another.
+import parallel
 import ./genetics { Genetics, potential_is_mutual }
 import ./scores { Points, Share }
 import ./season { ParentIndex }
@@ -120,7 +121,13 @@ pub spec fn outranks(genetics: Genetics, a: Pair, b: Pair) -> Bool {
     .is_above(Standing.of(genetics, b.merit, b.first, b.second))
 }
 
-// So none is there twice.
+pub spec fn is_in_order(genetics: Genetics, pairs: [Pair]) -> Bool {
+  every j in 0..pairs.size {
+    every i in 0..j { not outranks(genetics, pairs[j], pairs[i]) }
+  }
+}
+
+// It's in order, and no pair is there twice.
 pub spec fn is_ranked(genetics: Genetics, pairs: [Pair]) -> Bool {
   every j in 0..pairs.size {
     every i in 0..j { outranks(genetics, pairs[i], pairs[j]) }
@@ -133,4 +140,14 @@ pub fn wins_tie(genetics: Genetics, a: Pair, b: Pair) -> Bool {
   own = scores.expected(genetics.share(a.first), genetics.share(a.second))
   other = scores.expected(genetics.share(b.first), genetics.share(b.second))
   if own != other { own > other } else { (a.first, a.second) < (b.first, b.second) }
+}
+
+// Puts the best first.
+pub fn sort(genetics: Genetics, edit pairs: [Pair]) {
+  proved require every pair in pairs { genetics.has(pair.second) }
+  claim is_permutation(pairs, old pairs), is_in_order(genetics, pairs)
+
+  parallel.sort_with(edit pairs, (a, b) => {
+    if a.merit != b.merit { a.merit > b.merit } else { wins_tie(genetics, a, b) }
+  })
 }
