@@ -3,7 +3,7 @@ import io
 import parallel
 import time
 import unicode
-import ./columns { Column, date_width }
+import ./columns { Column, date_width, gap, points_text }
 import ./genetics { Genetics, margins_give_potential }
 import ./lead { Lead }
 import ./potential
@@ -16,7 +16,27 @@ const pieces_per_batch = 32
 const crosses_per_piece = 64
 
 // What a plan says about one cross. Its `number` counts from 1.
-data Entry { number: Size, cross: Cross, scores: Scores, seed_lead: Lead, donor_lead: Lead }
+type Entry {
+  number: Size,
+  cross: Cross,
+  scores: Scores,
+  seed_lead: Lead,
+  donor_lead: Lead,
+  genetics: ProofOnly<Genetics>,
+}
+  claim @scores.are_of(@genetics, @cross.seed, @cross.donor)
+
+// The columns of the crossing list.
+type Table {
+  number: Column,
+  seed: Column,
+  donor: Column,
+  day: Column,
+  expected: Column,
+  spread: Column,
+  best: Column,
+  most: Column,
+}
 
 pub fn write_plan(
   season: Season,
@@ -43,13 +63,13 @@ pub fn write_plan(
 }
 
 fn Entry.of(genetics: Genetics, number: Size, cross: Cross) -> Entry {
-  claim result.cross == cross, result.scores.are_of(genetics, cross.seed, cross.donor)
+  claim result.cross == cross, identical(result.genetics, genetics)
 
   (seed_lead, donor_lead) = genetics.leads(cross.seed, cross.donor)
   most = 2 * (genetics.share(cross.seed).best + donor_lead.total)
   proof margins_give_potential(genetics, cross.seed, cross.donor)
   scores = Scores.between(genetics, cross.seed, cross.donor, most)
-  Entry { number, cross, scores, seed_lead, donor_lead }
+  Entry { number, cross, scores, seed_lead, donor_lead, genetics: proof_only(genetics) }
 }
 
 fn write_each(count: Size, add: fn([u8]) fails io.Error, format: pure fn(Size, edit Text)) {
@@ -85,18 +105,57 @@ fn write_crossing_list(
   most = Column.right("Potential", number_width(entries, entry => entry.scores.potential))
 
   add("\n{columns.header([number, seed, donor, day, expected, spread, best, most])}")
-  write_each(entries.size, add, (at, edit text) => {
-    Entry { cross, scores: pair, .. } = entries[at]
-    number.add_number(edit text, at + 1)
-    seed.add_text(edit text, season.parents[cross.seed].name, name_widths[cross.seed])
-    donor.add_text(edit text, season.parents[cross.donor].name, name_widths[cross.donor])
-    day.add_date(edit text, cross.pollinate_on)
-    expected.add_points(edit text, pair.expected)
-    spread.add_points(edit text, pair.spread)
-    best.add_number(edit text, pair.best)
-    most.add_number(edit text, pair.potential)
-    columns.end_row(edit text)
-  })
+  table = Table { number, seed, donor, day, expected, spread, best, most }
+  write_each(
+    entries.size,
+    add,
+    (at, edit text) => table.add_row(edit text, season, name_widths, entries[at]),
+  )
+}
+
+fn Table.add_row(self, edit text: Text, season: Season, name_widths: [Int], entry: Entry) {
+  // The row has two parents' names, then a date, and then those same parents' scores.
+  spec start = @names(season, name_widths, entry.number, entry.cross)
+  spec end = @scores(entry.genetics, entry.cross.seed, entry.cross.donor)
+  claim text.size == old text.size + start.size + @day.width + gap.size + end.size
+  claim text.bytes[..old text.size + start.size] == (old text).bytes + start
+  claim text.bytes[text.size - end.size..] == end
+
+  Entry { cross, scores: pair, .. } = entry
+  @number.add_number(edit text, entry.number)
+  @seed.add_text(edit text, season.parents[cross.seed].name, name_widths[cross.seed])
+  @donor.add_text(edit text, season.parents[cross.donor].name, name_widths[cross.donor])
+  @day.add_date(edit text, cross.pollinate_on)
+  @expected.add_points(edit text, pair.expected)
+  @spread.add_points(edit text, pair.spread)
+  @best.add_number(edit text, pair.best)
+  @most.add_number(edit text, pair.potential)
+  columns.end_row(edit text)
+}
+
+spec fn Table.names(self, season: Season, widths: [Int], number: Int, cross: Cross) -> [u8] {
+  @number.number_cell(signed_decimal(number))
+    + gap.bytes
+    + name_cell(@seed, season, widths, cross.seed)
+    + gap.bytes
+    + name_cell(@donor, season, widths, cross.donor)
+    + gap.bytes
+}
+
+spec fn name_cell(column: Column, season: Season, widths: [Int], index: ParentIndex) -> [u8] {
+  parent = season.parents.get(index) else return []
+  column.cell(parent.name.bytes, widths.get(index) else 0)
+}
+
+spec fn Table.scores(self, genetics: Genetics, a: Int, b: Int) -> [u8] {
+  @expected.number_cell(points_text(genetics.expected(a, b)))
+    + gap.bytes
+    + @spread.number_cell(points_text(genetics.spread(a, b)))
+    + gap.bytes
+    + @best.number_cell(signed_decimal(genetics.best(a, b)))
+    + gap.bytes
+    + @most.number_cell(signed_decimal(genetics.potential(a, b)))
+    + "\n".bytes
 }
 
 // Lists the pollen in the order that it has to be collected.
