@@ -526,7 +526,7 @@ fn Ranking.add_part(self, bucket: Sorted, start: Size, end: Size?, edit pairs: L
 // Returns the same pairs, with each one's potential in place of its merit.
 pub fn Ranking.potentials_on(self, genetics: Genetics, page: Page) -> List<Pair> {
   proved require @is_of(genetics), @has(page)
-  claim result.size == page.pairs.size
+  claim result.size == page.pairs.size, every pair in result { genetics.has(pair.second) }
   claim every at, pair in result { has_potential_of(genetics, pair, page.pairs[at]) }
 
   var pairs = @pairs_on(genetics, page)

@@ -4,7 +4,7 @@ import csv
 import io
 import ./all_pairs { Ranking }
 import ./genetics { Genetics }
-import ./quick_rows { Batch }
+import ./quick_rows { Batch, have_potentials }
 import ./ranking { Pair, Scores }
 import ./row_parts { Parts, Status }
 import ./season { Season }
@@ -35,7 +35,6 @@ pub fn write(season: Season, genetics: Genetics, ranked: Ranking) {
   )
 }
 
-// Each pair's `merit` has to be its potential.
 fn format_rows(
   season: Season,
   genetics: Genetics,
@@ -43,6 +42,8 @@ fn format_rows(
   first_rank: Size,
   pairs: [Pair],
 ) -> List<u8> {
+  proved require identical(parts.genetics, genetics), have_potentials(genetics, pairs)
+
   var out = List<u8>(), batch = Batch.new(), done = 0
   out.reserve(pairs.size * usual_row_size)
   while done < pairs.size {

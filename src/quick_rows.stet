@@ -5,7 +5,11 @@
 //
 // csv.Writer quotes the first cell that isn't plain, and all the cells after it. That's an odd name
 // or a negative expected value, since no later score can be negative unless that one is.
-import ./digits { Lanes, lane_count, max_number }
+part proofs/quick_rows
+
+import ./columns { points_text }
+import ./digits { Lanes, bytes_of, lane_count, max_number }
+import ./genetics { Genetics, scores_are_in_order }
 import ./ranking { Pair }
 import ./row_parts { Facts, Parts, Status, has_no_blooms, is_unusual, max_name_size, starts_quotes }
 import ./season { Season }
@@ -50,7 +54,7 @@ pub type Batch {
 pub fn Batch.new() -> Batch { Batch {} }
 
 // Adds the rows for the first few pairs, and returns how many. That's 0 if the first isn't usual.
-// `rank` is the first one's, from 1, and each pair's `merit` has to be its potential.
+// `rank` is the first one's, from 1.
 pub fn Batch.add_rows(
   edit self,
   season: Season,
@@ -59,8 +63,10 @@ pub fn Batch.add_rows(
   pairs: [Pair],
   edit out: List<u8>,
 ) -> Size {
+  proved require have_potentials(parts.genetics, pairs)
+
   if rank < batch_size { return 0 }
-  count = gather(parts.facts, pairs.first_items(batch_size - rank % batch_size), edit @columns)
+  count = gather(parts, pairs.first_items(batch_size - rank % batch_size), edit @columns)
   if count == 0 { return 0 }
 
   spell_out(@columns, count, edit @spelling)
@@ -75,10 +81,17 @@ pub fn Batch.add_rows(
 }
 
 // It stops at the first pair that isn't usual, and returns how many came before it.
-fn gather(facts: [Facts], pairs: [Pair], edit columns: Columns) -> Size {
+fn gather(parts: Parts, pairs: [Pair], edit columns: Columns) -> Size {
   require pairs.size <= batch_size
+  proved require have_potentials(parts.genetics, pairs)
+  claim result <= pairs.size
+  claim every row in 0..result { columns.numbers(row).are_of(parts.genetics, pairs[row]) }
 
+  facts = parts.facts[..]
   for row, pair in pairs {
+    invariant every done in 0..row { columns.numbers(done).are_of(parts.genetics, pairs[done]) }
+
+    proof scores_are_in_order(parts.genetics, pair.first, pair.second)
     (a, b) = (facts[pair.first], facts[pair.second])
     variance_and_flags = a.variance_and_flags +% b.variance_and_flags
     if variance_and_flags & (3 * is_unusual) != 0 or not (-max_number <= pair.merit <= max_number) {
@@ -97,62 +110,90 @@ fn gather(facts: [Facts], pairs: [Pair], edit columns: Columns) -> Size {
 
 simd fn spell_out(columns: Columns, count: Size, edit spelling: Spelling) {
   require count <= batch_size
+  claim every row in 0..count { spelling.spells(row, columns.numbers(row)) }
 
   for group in 0..(count + lane_count - 1) / lane_count {
-    at = group * lane_count
-    var twice_mean = [i32(0); lane_count]
-    var best = [i32(0); lane_count]
-    var potential = [i32(0); lane_count]
-    var flags = [u32(0); lane_count], spread = [u32(0); lane_count], cents = [u32(0); lane_count]
-    var gap = [i32(0); lane_count]
-    for k in 0..lane_count {
-      twice_mean[k] = i32.wrap(columns.mean_and_best[at + k]) -% 2 * row_parts.bias
+    invariant every row in 0..group * lane_count { spelling.spells(row, columns.numbers(row)) }
+
+    spell_group(columns, group * lane_count, edit spelling)
+  }
+}
+
+inline fn spell_group(columns: Columns, at: Size, edit spelling: Spelling) {
+  require at + lane_count <= lanes_per_batch
+  claim every row in 0..at { spelling.row(row) == (old spelling).row(row) }
+  claim every row in at..at + lane_count { spelling.spells(row, columns.numbers(row)) }
+
+  var twice_mean = [i32(0); lane_count]
+  var best = [i32(0); lane_count]
+  var potential = [i32(0); lane_count]
+  var flags = [u32(0); lane_count], spread = [u32(0); lane_count], cents = [u32(0); lane_count]
+  var gap = [i32(0); lane_count]
+  for k in 0..lane_count {
+    twice_mean[k] = i32.wrap(columns.mean_and_best[at + k]) -% 2 * row_parts.bias
+  }
+
+  for k in 0..lane_count {
+    best[k] = i32.wrap(columns.mean_and_best[at + k] >> 32) -% 2 * row_parts.bias
+  }
+
+  for k in 0..lane_count { flags[k] = u32.wrap(columns.variance_and_flags[at + k]) }
+  for k in 0..lane_count { potential[k] = columns.potential[at + k] }
+  for k in 0..lane_count {
+    (a, b) = (columns.first_span[at + k], columns.second_span[at + k])
+    gap[k] = max(i32.wrap(a) -% i32.wrap(b >> 32), i32.wrap(b) -% i32.wrap(a >> 32))
+  }
+
+  for k in 0..lane_count {
+    hundredths = (50.0 * F64(Int(columns.variance_and_flags[at + k] >> 8)).sqrt()).round()
+    whole = ((hundredths + 0.5) * 0.01).floor()
+    (spread[k], cents[k]) = (whole_number(whole), whole_number(hundredths - 100.0 * whole))
+  }
+
+  var is_quoted = [u32(0); lane_count]
+  var ending = [u32(0); lane_count]
+  var expected = [u32(0); lane_count]
+  var halves = [u32(0); lane_count], opening = [u32(0); lane_count]
+  for k in 0..lane_count {
+    invariant every done in 0..k {
+      is_quoted[done] <= 1
+        and (is_quoted[done] == 1 or twice_mean[done] >= 0)
+        and expected[done] == Int(twice_mean[done]).abs() / 2
+        and halves[done] == half_text(twice_mean[done])
+        and cents[done] < 1 << 24
+        and opening[done] == 0x2d_222c + ((1 + is_quoted[done] + Int(twice_mean[done] < 0)) << 24)
     }
 
-    for k in 0..lane_count {
-      best[k] = i32.wrap(columns.mean_and_best[at + k] >> 32) -% 2 * row_parts.bias
+    is_quoted[k] = if (flags[k] & (3 * starts_quotes) != 0) | (twice_mean[k] < 0) { 1 } else { 0 }
+    status: u32 = if gap[k] > 0 { 4 } else if flags[k] & (3 * has_no_blooms) != 0 { 2 } else { 0 }
+    ending[k] = status | is_quoted[k]
+    expected[k] = magnitude(twice_mean[k]) >> 1
+    halves[k] = if twice_mean[k] & 1 == 1 { 0x30_352e } else { 0x30_302e }  // .50 or .00
+    cents[k] = ((digits.four_of(cents[k]) >> 8) & 0xff_ff00) | '.'
+
+    // It's a comma, and then perhaps a quote and a minus sign. A name closes its own quotes.
+    opening[k] = 0x2d_222c | ((1 +% is_quoted[k] +% sign_size(twice_mean[k])) <<% 24)
+  }
+
+  spelling.set_ends(at, opening, ending)
+  nothing = [u32(0); lane_count]
+  spelling.set(0, at, expected, after_fraction(halves, is_quoted, [0; lane_count]))
+  spelling.set(1, at, spread, after_fraction(cents, is_quoted, best))
+  spelling.set(2, at, magnitudes(best), comma(is_quoted, potential))
+  spelling.set(3, at, magnitudes(potential), Joint { first: nothing, last: nothing, size: nothing })
+  prove every row in at..at + lane_count { spelling.spells(row, columns.numbers(row)) } by {
+    (k, numbers) = (row - at, columns.numbers(row))
+    if numbers.are_usual() {
+      prove twice_mean[k] == numbers.twice_mean and best[k] == numbers.best
+      prove spelling.cell(0, row)
+        .has(expected[k], bytes_of(halves[k])[..3] + comma_text(is_quoted[k] == 1))
+      prove spelling.cell(1, row).joint
+        == bytes_of(cents[k])[..3] + comma_before(is_quoted[k] == 1, best[k])
+      prove spelling.cell(2, row)
+        .has(numbers.best.abs(), comma_before(is_quoted[k] == 1, potential[k]))
+      prove spelling.cell(3, row).has(numbers.potential.abs(), [])
+      cells_spell_scores(spelling.row(row), numbers, is_quoted[k] == 1)
     }
-
-    for k in 0..lane_count { flags[k] = u32.wrap(columns.variance_and_flags[at + k]) }
-    for k in 0..lane_count { potential[k] = columns.potential[at + k] }
-    for k in 0..lane_count {
-      (a, b) = (columns.first_span[at + k], columns.second_span[at + k])
-      gap[k] = max(i32.wrap(a) -% i32.wrap(b >> 32), i32.wrap(b) -% i32.wrap(a >> 32))
-    }
-
-    for k in 0..lane_count {
-      hundredths = (50.0 * F64(Int(columns.variance_and_flags[at + k] >> 8)).sqrt()).round()
-      whole = ((hundredths + 0.5) * 0.01).floor()
-      (spread[k], cents[k]) = (whole_number(whole), whole_number(hundredths - 100.0 * whole))
-    }
-
-    var is_quoted = [u32(0); lane_count]
-    var ending = [u32(0); lane_count]
-    var expected = [u32(0); lane_count]
-    var halves = [u32(0); lane_count], opening = [u32(0); lane_count]
-    for k in 0..lane_count {
-      is_quoted[k] = if (flags[k] & (3 * starts_quotes) != 0) | (twice_mean[k] < 0) { 1 } else { 0 }
-      status: u32 = if gap[k] > 0 { 4 } else if flags[k] & (3 * has_no_blooms) != 0 { 2 } else { 0 }
-      ending[k] = status | is_quoted[k]
-      expected[k] = magnitude(twice_mean[k]) >> 1
-      halves[k] = if twice_mean[k] & 1 == 1 { 0x30_352e } else { 0x30_302e }  // .50 or .00
-      cents[k] = ((digits.four_of(cents[k]) >> 8) & 0xff_ff00) | '.'
-
-      // It's a comma, and then perhaps a quote and a minus sign. A name closes its own quotes.
-      opening[k] = 0x2d_222c | ((1 +% is_quoted[k] +% sign_size(twice_mean[k])) <<% 24)
-    }
-
-    for k in 0..lane_count { spelling.ending[at + k] = u8.wrap(ending[k]) }
-    for k in 0..lane_count { spelling.opening[at + k] = opening[k] }
-    nothing = [u32(0); lane_count]
-    spelling.set(0, at, expected, after_fraction(halves, is_quoted, [0; lane_count]))
-    spelling.set(1, at, spread, after_fraction(cents, is_quoted, best))
-    spelling.set(2, at, magnitudes(best), comma(is_quoted, potential))
-    spelling.set(3, at, magnitudes(potential), Joint {
-      first: nothing,
-      last: nothing,
-      size: nothing,
-    })
   }
 }
 
@@ -161,6 +202,8 @@ inline fn sign_size(number: i32) -> u32 { u32.wrap(number) >> 31 }
 inline fn magnitude(number: i32) -> u32 { u32.wrap(max(number, 0 -% number)) }
 
 inline fn magnitudes(numbers: [i32; lane_count]) -> Lanes {
+  claim every k in 0..lane_count { result[k] == Int(numbers[k]).abs() }
+
   var found = [u32(0); lane_count]
   for k in 0..lane_count { found[k] = magnitude(numbers[k]) }
   found
@@ -171,6 +214,12 @@ inline fn whole_number(number: F64) -> u32 { u32.wrap((number + 4_503_599_627_37
 
 // A comma with any quotes, and the next number's sign. The size leaves out an unwanted sign.
 inline fn comma(is_quoted: Lanes, next: [i32; lane_count]) -> Joint {
+  claim every k in 0..lane_count {
+    if can_be_signed(is_quoted[k], next[k]) {
+      result.size[k] <= 4 and result.text(k) == comma_before(is_quoted[k] == 1, next[k])
+    }
+  }
+
   var first = [u32(0); lane_count], size = [u32(0); lane_count]
   for k in 0..lane_count {
     first[k] = if is_quoted[k] != 0 { 0x2d22_2c22 } else { ',' }
@@ -182,6 +231,13 @@ inline fn comma(is_quoted: Lanes, next: [i32; lane_count]) -> Joint {
 
 // The same, after a point and two digits.
 inline fn after_fraction(fraction: Lanes, is_quoted: Lanes, next: [i32; lane_count]) -> Joint {
+  claim every k in 0..lane_count {
+    if can_be_signed(is_quoted[k], next[k]) and fraction[k] < 1 << 24 {
+      result.size[k] <= 8
+        and result.text(k) == bytes_of(fraction[k])[..3] + comma_before(is_quoted[k] == 1, next[k])
+    }
+  }
+
   rest = comma(is_quoted, next)
   var first = [u32(0); lane_count], last = [u32(0); lane_count], size = [u32(0); lane_count]
   for k in 0..lane_count {
@@ -193,17 +249,63 @@ inline fn after_fraction(fraction: Lanes, is_quoted: Lanes, next: [i32; lane_cou
   Joint { first, last, size }
 }
 
+inline fn Spelling.set_ends(edit self, at: Size, opening: Lanes, ending: Lanes) {
+  require at + lane_count <= lanes_per_batch
+  claim @has_cells_of(old self)
+  claim every row, word in @opening {
+    word == if at <= row < at + lane_count { opening[row - at] } else { (old @opening)[row] }
+  }
+
+  for k in 0..lane_count { @ending[at + k] = u8.wrap(ending[k]) }
+  for k in 0..lane_count { @opening[at + k] = opening[k] }
+  proof cells_are_kept(old self, self)
+}
+
 inline fn Spelling.set(edit self, score: Size, at: Size, numbers: Lanes, joint: Joint) {
   require score < 4, at + lane_count <= lanes_per_batch
+  claim @opening == old @opening
+  claim every other in 0..4 {
+    every row in 0..lanes_per_batch {
+      if other == score and at <= row < at + lane_count {
+        joint.size[row - at] > 8 or @cell(score, row).has(numbers[row - at], joint.text(row - at))
+      } else {
+        @cell(other, row) == (old self).cell(other, row)
+      }
+    }
+  } by {
+    unfold @cell(other, row)
+    unfold (old self).cell(other, row)
+  }
 
   found = digits.of(numbers)
   quarters = [found.first, found.last, joint.first, joint.last]
   var text = [u32(0); 4 * lane_count]
   for k in 0..4 * lane_count { text[k] = quarters[k % 4][k / 4] }
-  for k in 0..4 * lane_count { @text[score].store_le32(16 * at + 4 * k, text[k]) }
+  store_words(edit @text[score][16 * at..16 * (at + lane_count)], text)
   for k in 0..lane_count { @padding[score][at + k] = u8.wrap(found.padding[k]) }
   for k in 0..lane_count {
     @size[score][at + k] = u8.wrap(8 -% found.padding[k] +% joint.size[k])
+  }
+
+  prove every k in 0..lane_count {
+    joint.size[k] > 8 or @cell(score, at + k).has(numbers[k], joint.text(k))
+  } by {
+    bytes = @text[score][16 * (at + k)..][..16]
+    prove every quarter in 0..4 { bytes[4 * quarter..][..4] == bytes_of(text[4 * k + quarter]) }
+    prove bytes[..8] == bytes_of(found.first[k]) + bytes_of(found.last[k])
+    prove bytes[8..] == bytes_of(joint.first[k]) + bytes_of(joint.last[k])
+    unfold @cell(score, at + k)
+  }
+}
+
+inline fn store_words(edit bytes: [u8], words: [u32; 4 * lane_count]) {
+  require bytes.size == 16 * lane_count
+  claim every at, byte in bytes { byte == bytes_of(words[at / 4])[at % 4] }
+
+  for k in 0..4 * lane_count {
+    invariant every at in 0..4 * k { bytes[at] == bytes_of(words[at / 4])[at % 4] }
+
+    bytes.store_le32(4 * k, words[k])
   }
 }
 

@@ -48,12 +48,38 @@ pub type Parts {
   // All that follows the potential's digits, by status and then by whether it's in quotes.
   pub readonly endings: [Padded; 8],
   marks: Marks,
+  pub readonly genetics: ProofOnly<Genetics>,
+}
+  claim @parent_count == @genetics.genotypes.size, @facts.size == 2 * @parent_count
+  claim every index, genotype in @genetics.genotypes { @facts[index].are_of(genotype.share) }
+  claim @names.size == @facts.size,
+    every form, name in @names { @facts[form].name.is_of(name.bytes) }
+  claim @has_long_names or every name in @names { name.size <= 32 }
+  claim every ending in @endings { ending.size <= 32 }
+
+pub spec fn Padded.is_of(self, text: [u8]) -> Bool {
+  @size == text.size and every at in 0..min(text.size, 32) { @bytes[at] == text[at] }
+}
+
+// They have the share's mean and best, unless they're flagged as unusual.
+pub spec fn Facts.are_of(self, share: Share) -> Bool {
+  @variance_and_flags % 4 == is_unusual
+    or (@variance_and_flags % 4 == 0
+      and is_small(share)
+      and @mean_and_best == share.twice_mean + bias + ((share.best + bias) << 32))
 }
 
 pub fn Parts.of(season: Season, genetics: Genetics) -> Parts {
+  require season.parents.size == genetics.genotypes.size
+  claim identical(result.genetics, genetics)
+
   count = season.parents.size
   var facts = List.filled(2 * count, Facts {}), names = List.filled(2 * count, Text(""))
   for index, parent in season.parents {
+    invariant facts.size == 2 * count, names.size == 2 * count
+    invariant every other, genotype in genetics.genotypes { facts[other].are_of(genotype.share) }
+    invariant every form, name in names { facts[form].name.is_of(name.bytes) }
+
     (first_form, is_odd) = form_after("0", parent.name)
     (quoted_form, _) = form_after("-1", parent.name)
     share = genetics.share(u32(index))
@@ -65,6 +91,8 @@ pub fn Parts.of(season: Season, genetics: Genetics) -> Parts {
 
   var endings = [padded(""); 8]
   for status in Status.all {
+    invariant every ending in endings { ending.size <= 32 }
+
     endings[2 * Int(status)] = padded(",{status.text}\n")
     endings[2 * Int(status) + 1] = padded("\",\"{status.text}\"\n")
   }
@@ -76,32 +104,38 @@ pub fn Parts.of(season: Season, genetics: Genetics) -> Parts {
     parent_count: u32(count),
     endings,
     marks: Marks.of(season),
+    genetics: proof_only(genetics),
   }
 }
 
 // Two such shares give scores within `max_number`, and a variance that's exact as a float.
 fn is_small(share: Share) -> Bool {
-  share.twice_mean.abs() <= max_number
-    and share.best.abs() <= max_number / 2
+  -max_number <= share.twice_mean <= max_number
+    and -max_number / 2 <= share.best <= max_number / 2
     and share.four_variances < 1 << 52
 }
 
 fn Facts.of(parent: Parent, share: Share, name: Str, is_odd: Bool) -> Facts {
+  claim if is_small(share) { result.are_of(share) }
+  claim result.name.is_of(name.bytes)
+
   flags = Int(is_odd) * starts_quotes + Int(parent.blooms == 0) * has_no_blooms
 
   // Pollen that keeps until after the calendar's last day is as good as any that keeps longer.
   last_day = min(parent.last_flower + parent.pollen_days, bias)
   Facts {
     mean_and_best: both(share.twice_mean, share.best),
-    variance_and_flags: (u64(share.four_variances) << 8) | u64(flags),
+    variance_and_flags: (u64(share.four_variances) << 8) + u64(flags),
     span: both(parent.first_flower, last_day),
     name: padded(name),
   }
 }
 
-fn both(low: Int, high: Int) -> u64 { u64(low + bias) | (u64(high + bias) << 32) }
+fn both(low: Int, high: Int) -> u64 { u64(low + bias) + (u64(high + bias) << 32) }
 
 pub fn padded(text: Str) -> Padded {
+  claim result.is_of(text.bytes)
+
   var found = Padded { bytes: [0; 32], size: u8(text.size) }
   found.bytes.first_items(text.size).copy_from(text.bytes.first_items(32))
   found

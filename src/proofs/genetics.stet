@@ -59,3 +59,16 @@ pub proof fn potential_is_mutual(genetics: Genetics, a: Int, b: Int) {
   better_versions_give_potential(genetics, a, b)
   better_versions_give_potential(genetics, b, a)
 }
+
+// The mean seedling is no better than the best, and that's no better than later ones could be.
+pub proof fn scores_are_in_order(genetics: Genetics, a: Int, b: Int) {
+  require genetics.has(a), genetics.has(b)
+  claim genetics.expected(a, b) <= 100 * genetics.best(a, b)
+  claim genetics.best(a, b) <= genetics.potential(a, b)
+
+  has_versions(genetics, a)
+  has_versions(genetics, b)
+  unfold genetics.expected(a, b)
+  unfold genetics.best(a, b)
+  unfold genetics.potential(a, b)
+}
