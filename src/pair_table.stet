@@ -59,18 +59,31 @@ fn format_rows(
 }
 
 fn plain_row(season: Season, genetics: Genetics, rank: Size, pair: Pair) -> Text {
-  scores = Scores.of(genetics.share(pair.first), genetics.share(pair.second), pair.merit)
+  proved require pair.merit == genetics.potential(pair.first, pair.second)
+
   var writer = csv.Writer.for_people(',', line_ending: :lf)
-  writer.write_cell("{rank}")
-  writer.write_cell(season.parents[pair.first].name)
-  writer.write_cell(season.parents[pair.second].name)
-  writer.write_cell("{scores.expected}")
-  writer.write_cell("{scores.spread}")
-  writer.write_cell("{scores.best}")
-  writer.write_cell("{scores.potential}")
-  writer.write_cell(status(season, pair).text)
+  for cell in cells_of(season, genetics, rank, pair) { writer.write_cell(cell) }
   writer.end_row()
   writer.take_text()
+}
+
+fn cells_of(season: Season, genetics: Genetics, rank: Size, pair: Pair) -> [Text; 8] {
+  proved require pair.merit == genetics.potential(pair.first, pair.second)
+  claim result[1] == season.parents[pair.first].name, result[2] == season.parents[pair.second].name
+  claim result[5].bytes == signed_decimal(genetics.best(pair.first, pair.second))
+  claim result[6].bytes == signed_decimal(genetics.potential(pair.first, pair.second))
+
+  scores = Scores.between(genetics, pair.first, pair.second, pair.merit)
+  [
+    "{rank}",
+    season.parents[pair.first].name,
+    season.parents[pair.second].name,
+    "{scores.expected}",
+    "{scores.spread}",
+    "{scores.best}",
+    "{scores.potential}",
+    status(season, pair).text,
+  ]
 }
 
 fn status(season: Season, pair: Pair) -> Status {

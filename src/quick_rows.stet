@@ -11,7 +11,9 @@ import ./columns { points_text }
 import ./digits { Lanes, bytes_of, lane_count, max_number }
 import ./genetics { Genetics, scores_are_in_order }
 import ./ranking { Pair }
-import ./row_parts { Facts, Parts, Status, has_no_blooms, is_unusual, max_name_size, starts_quotes }
+import ./row_parts {
+  Facts, Padded, Parts, Status, has_no_blooms, is_unusual, max_name_size, starts_quotes,
+}
 import ./season { Season }
 
 // Rows are written in batches whose ranks differ only in their last two digits.
@@ -64,20 +66,28 @@ pub fn Batch.add_rows(
   edit out: List<u8>,
 ) -> Size {
   proved require have_potentials(parts.genetics, pairs)
+  claim result <= pairs.size, out == old out + @rows_for(parts, rank, pairs[..result])
 
   if rank < batch_size { return 0 }
   count = gather(parts, pairs.first_items(batch_size - rank % batch_size), edit @columns)
   if count == 0 { return 0 }
 
   spell_out(@columns, count, edit @spelling)
-  for row in parts.marked(season, pairs[..count]) {
-    // The last status has all of the others' bits.
-    @spelling.ending[row] |= u8(2 * Int(Status.incompatible))
+  spec spelled = @spelling
+  mark_incompatible(edit @spelling.ending, parts.marked(season, pairs[..count]))
+  proof cells_are_kept(spelled, @spelling)
+  prove every row in 0..count { @spelling.row(row).is_for(parts.genetics, pairs[row]) } by {
+    unfold spelled.row(row).spells(@columns.numbers(row))
   }
 
   size = assemble(parts, rank, pairs[..count], @spelling, edit @buffer)
   out.extend(@buffer[..size])
   count
+}
+
+// The last status has all of the others' bits.
+inline fn mark_incompatible(edit endings: [u8], rows: [Size]) {
+  for row in rows { endings[row] |= u8(2 * Int(Status.incompatible)) }
 }
 
 // It stops at the first pair that isn't usual, and returns how many came before it.
@@ -317,6 +327,10 @@ simd fn assemble(
   spelling: Spelling,
   edit buffer: [u8; buffer_size],
 ) -> Size {
+  proved require can_assemble(parts, rank, pairs, spelling)
+  claim result <= buffer_size,
+    buffer[..result] == rows_text(parts, rank, pairs, spelling, pairs.size)
+
   // Each call makes its own copy of the loop, and the usual one has no branch for long names.
   if parts.has_long_names {
     return assemble_rows(parts, rank, pairs, spelling, true, edit buffer)
@@ -334,32 +348,33 @@ inline fn assemble_rows(
   edit buffer: [u8; buffer_size],
 ) -> Size {
   require pairs.size <= batch_size
+  proved require can_assemble(parts, rank, pairs, spelling), has_long_names == parts.has_long_names
+  claim result <= buffer_size,
+    buffer[..result] == rows_text(parts, rank, pairs, spelling, pairs.size)
 
   hundreds = row_parts.padded("{rank / batch_size}")
   units = last_digits[rank % batch_size..][..pairs.size]
   (facts, parent_count) = (parts.facts[..], parts.parent_count)
   var size: Size = 0
   for row, pair in pairs {
+    invariant size <= buffer_size, buffer[..size] == rows_text(parts, rank, pairs, spelling, row)
+
+    spec above = buffer[..size]
     edit out = buffer[size..size + row_room]
-    out[..16].copy_from(hundreds.bytes[..16])
-    out.store_le16(hundreds.size, units[row])
-    var at = Int(hundreds.size) + 2
+    proof rank_is_split(rank, row)
+    var at = put_rank(edit out, hundreds, units[row], proof_only(rank + row))
     at += put_name(edit out, at, parts, facts, pair.first, has_long_names)
     is_quoted = facts[pair.first].variance_and_flags & starts_quotes != 0
     second_form = pair.second + if is_quoted { parent_count } else { 0 }
     at += put_name(edit out, at, parts, facts, second_form, has_long_names)
-
-    out.store_le32(at, spelling.opening[row])
-    at += spelling.opening[row] >> 24
-    for score in 0..4 {
-      start = 16 * row + (spelling.padding[score][row] & 7)
-      out[at..at + 16].copy_from(spelling.text[score][start..start + 16])
-      at += spelling.size[score][row]
+    at = put_scores(edit out, at, spelling, row)
+    at += put_ending(edit out, at, parts.endings[spelling.ending[row]])
+    prove out[..at] == row_text(parts, rank + row, pair, spelling, row) by {
+      unfold row_text(parts, rank + row, pair, spelling, row)
     }
 
-    ending = parts.endings[spelling.ending[row]]
-    out[at..at + 32].copy_from(ending.bytes)
-    size += at + ending.size
+    prove buffer[..size + at] == above + row_text(parts, rank + row, pair, spelling, row)
+    size += at
   }
 
   size
@@ -368,7 +383,18 @@ inline fn assemble_rows(
 const last_digits: List<u16> =
   List.filled_by(batch_size, number => u16(digits.four_of(u32(number)) >> 16))
 
-// Returns the name's size.
+// Each of these returns the size of what it puts, or where that ends.
+inline fn put_rank(edit out: [u8], hundreds: Padded, units: u16, rank: ProofOnly<Int>) -> Size {
+  proved require rank >= batch_size, hundreds.is_of(decimal(rank / batch_size)), hundreds.size <= 16
+  proved require units == two_digits_of(rank % batch_size)
+  claim result <= out.size, out[..result] == decimal(rank)
+
+  out[..16].copy_from(hundreds.bytes[..16])
+  out.store_le16(hundreds.size, units)
+  proof unfold decimal(rank) 2
+  hundreds.size + 2
+}
+
 inline fn put_name(
   edit out: [u8],
   at: Size,
@@ -377,9 +403,42 @@ inline fn put_name(
   form: Size,
   may_be_long: Bool,
 ) -> u8 {
+  proved require facts == parts.facts, may_be_long == parts.has_long_names
+  claim at + result <= out.size, out[..at + result] == (old out)[..at] + name_text(parts, form)
+
   name = facts[form].name
   out[at..at + 32].copy_from(name.bytes)
   if may_be_long and name.size > 32 { out[at..at + name.size].copy_from(parts.names[form].bytes) }
 
   name.size
+}
+
+inline fn put_scores(edit out: [u8], start: Size, spelling: Spelling, row: Size) -> Size {
+  proved require spelling.row(row).fits()
+  claim result <= out.size, out[..result] == (old out)[..start] + spelling.row(row).text()
+
+  out.store_le32(start, spelling.opening[row])
+  var at = start + Int(spelling.opening[row] >> 24)
+  for score in 0..4 {
+    invariant start <= at <= out.size,
+      out[..at] == (old out)[..start] + spelling.row(row).text_before(score)
+
+    spec before = out[..at]
+    first = 16 * row + (spelling.padding[score][row] & 7)
+    out[at..at + 16].copy_from(spelling.text[score][first..first + 16])
+    at += spelling.size[score][row]
+    prove at <= out.size and out[..at] == before + spelling.cell(score, row).text() by {
+      unfold spelling.cell(score, row)
+    }
+  }
+
+  at
+}
+
+inline fn put_ending(edit out: [u8], at: Size, ending: Padded) -> u8 {
+  proved require ending.size <= 32
+  claim at + result <= out.size, out[..at + result] == (old out)[..at] + ending.bytes[..ending.size]
+
+  out[at..at + 32].copy_from(ending.bytes)
+  ending.size
 }

@@ -61,9 +61,11 @@ pub spec fn Padded.is_of(self, text: [u8]) -> Bool {
   @size == text.size and every at in 0..min(text.size, 32) { @bytes[at] == text[at] }
 }
 
+pub spec fn Facts.are_unusual(self) -> Bool { @variance_and_flags % 4 == is_unusual }
+
 // They have the share's mean and best, unless they're flagged as unusual.
 pub spec fn Facts.are_of(self, share: Share) -> Bool {
-  @variance_and_flags % 4 == is_unusual
+  @are_unusual()
     or (@variance_and_flags % 4 == 0
       and is_small(share)
       and @mean_and_best == share.twice_mean + bias + ((share.best + bias) << 32))
@@ -72,11 +74,22 @@ pub spec fn Facts.are_of(self, share: Share) -> Bool {
 pub fn Parts.of(season: Season, genetics: Genetics) -> Parts {
   require season.parents.size == genetics.genotypes.size
   claim identical(result.genetics, genetics)
+  claim every index, parent in season.parents {
+    result.facts[index].are_unusual()
+      or (result.names[index] == form_after("0", parent.name).0
+        and result.names[season.parents.size + index] == form_after("-1", parent.name).0)
+  }
 
   count = season.parents.size
   var facts = List.filled(2 * count, Facts {}), names = List.filled(2 * count, Text(""))
   for index, parent in season.parents {
     invariant facts.size == 2 * count, names.size == 2 * count
+    invariant every other, one in season.parents {
+      facts[other].are_unusual()
+        or (names[other] == form_after("0", one.name).0
+          and names[count + other] == form_after("-1", one.name).0)
+    }
+
     invariant every other, genotype in genetics.genotypes { facts[other].are_of(genotype.share) }
     invariant every form, name in names { facts[form].name.is_of(name.bytes) }
 

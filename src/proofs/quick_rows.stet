@@ -110,12 +110,14 @@ spec fn Row.fits(self) -> Bool {
 }
 
 // All that's between the second name and the row's ending.
-spec fn Row.text(self) -> [u8] {
+spec fn Row.text(self) -> [u8] { @text_before(4) }
+
+spec fn Row.text_before(self, score: Int) -> [u8] {
   bytes_of(@opening)[..min(@opening >> 24, 4)]
-    + @expected.text()
-    + @spread.text()
-    + @best.text()
-    + @potential.text()
+    + (if score > 0 { @expected.text() } else { [] })
+    + (if score > 1 { @spread.text() } else { [] })
+    + (if score > 2 { @best.text() } else { [] })
+    + (if score > 3 { @potential.text() } else { [] })
 }
 
 // What it should be. Whether it's in quotes, and the spread's digits, are left to the tests.
@@ -162,4 +164,58 @@ proof fn cells_spell_scores(row: Row, numbers: Numbers, is_quoted: Bool) {
   prove points_text(50 * twice_mean)
     == sign_of(twice_mean) + decimal(twice_mean.abs() / 2) + bytes_of(half_text(twice_mean))[..3]
   unfold row.spells(numbers)
+}
+
+spec fn Row.text_of(self, genetics: Genetics, pair: Pair) -> [u8] {
+  (a, b) = (pair.first, pair.second)
+  @text_for(genetics.expected(a, b), genetics.best(a, b), genetics.potential(a, b))
+}
+
+spec fn Row.is_for(self, genetics: Genetics, pair: Pair) -> Bool {
+  @fits() and @text() == @text_of(genetics, pair)
+}
+
+spec fn name_text(parts: Parts, form: Int) -> [u8] {
+  name = parts.names.get(form) else return []
+  name.bytes
+}
+
+// A row has its rank, its two parents' names, those same parents' scores, and an ending.
+spec fn row_text(parts: Parts, rank: Int, pair: Pair, spelling: Spelling, row: Int) -> [u8] {
+  opaque
+
+  first = parts.facts.get(pair.first) else return []
+  ending = parts.endings.get(spelling.ending.get(row) else 0) else return []
+  is_quoted = first.variance_and_flags & starts_quotes != 0
+  signed_decimal(rank)
+    + name_text(parts, pair.first)
+    + name_text(parts, pair.second + if is_quoted { parts.parent_count } else { 0 })
+    + spelling.row(row).text_of(parts.genetics, pair)
+    + ending.bytes[..ending.size]
+}
+
+spec fn rows_text(parts: Parts, rank: Int, pairs: [Pair], spelling: Spelling, count: Int) -> [u8] {
+  decreases count
+
+  pair = pairs.get(count - 1) else return []
+  rows_text(parts, rank, pairs, spelling, count - 1)
+    + row_text(parts, rank + count - 1, pair, spelling, count - 1)
+}
+
+pub spec fn Batch.rows_for(self, parts: Parts, rank: Int, pairs: [Pair]) -> [u8] {
+  rows_text(parts, rank, pairs, @spelling, pairs.size)
+}
+
+spec fn can_assemble(parts: Parts, rank: Int, pairs: [Pair], spelling: Spelling) -> Bool {
+  rank >= batch_size and every row, pair in pairs { spelling.row(row).is_for(parts.genetics, pair) }
+}
+
+spec fn two_digits_of(number: Int) -> Int { 0x3030 + number / 10 + number % 10 * 0x100 }
+
+proof fn rank_is_split(rank: Size, row: Size) {
+  require rank % batch_size + row < batch_size
+  claim (rank + row) / batch_size == rank / batch_size,
+    (rank + row) % batch_size == rank % batch_size + row
+  claim decimal(rank / batch_size).size <= 16 by { unfold decimal(rank / batch_size) 16 }
+  claim last_digits[rank % batch_size + row] == two_digits_of(rank % batch_size + row)
 }
