@@ -247,12 +247,22 @@ inline fn add_count(edit text: Text, count: Size, noun: Str) {
 
 // Describes any one pair, with all of its complementary segments.
 pub fn explanation(season: Season, genetics: Genetics, a: ParentIndex, b: ParentIndex) -> Text {
-  pair = Scores.between(genetics, a, b, potential.between(genetics, a, b))
-  "Expected {pair.expected}, spread {pair.spread}, best {pair.best}, "
-    + "potential {pair.potential}\n"
+  scores_line(genetics, a, b)
     + "{timing(season, a, b)}\n\n"
     + "{all_advantages(season, genetics, a, b)}\n"
     + all_advantages(season, genetics, b, a)
+}
+
+fn scores_line(genetics: Genetics, a: ParentIndex, b: ParentIndex) -> Text {
+  spec ending = ", best ".bytes
+    + signed_decimal(genetics.best(a, b))
+    + ", potential ".bytes
+    + signed_decimal(genetics.potential(a, b))
+    + "\n".bytes
+  claim result.size >= ending.size, result.bytes[result.size - ending.size..] == ending
+
+  pair = Scores.between(genetics, a, b, potential.between(genetics, a, b))
+  "Expected {pair.expected}, spread {pair.spread}, best {pair.best}, potential {pair.potential}\n"
 }
 
 fn timing(season: Season, a: ParentIndex, b: ParentIndex) -> Text {
