@@ -175,6 +175,8 @@ fn ranks_of(genetics: Genetics, parents: [ParentIndex]) -> List<Lanes> {
 
 pub fn Counter.word_count(self) -> Size { @head.weights.size + @tail.weights.size }
 
+pub fn Counter.has_tail(self) -> Bool { not @tail.weights.is_empty() }
+
 pub fn Counter.panel(self, genetics: Genetics, parents: [ParentIndex]) -> BitPanel {
   proved require @is_of(genetics)
   claim @made(result), result.parents == parents
@@ -260,7 +262,7 @@ fn Counter.add_tails(self, rows: BitPanel, columns: BitPanel, chosen: u32, edit 
     if has_bit(chosen, row) { @has_totals(rows, columns, row, tile[row]) }
   }
 
-  if @tail.weights.is_empty() { return }
+  if not @has_tail() { return }
   var rest = u64(chosen)
   while rest != 0 {
     invariant every row in 0..rows.count {

@@ -169,6 +169,13 @@ test "explain says why a pair can't be crossed" with scenarios {
   })
 }
 
+test "explain says so if a parent is better nowhere" with scenarios {
+  with_example(() => {
+    expect run_command(`explain . "Ivory Bell" "Late Gold" -w color=0 -w virus_resistance=0`).stdout
+      .ends_with("\n\nIvory Bell is better at no segment\n\nLate Gold is better at no segment\n")
+  })
+}
+
 test "explain needs two of the season's parents" with scenarios {
   with_example(() => {
     expect run_command(`explain . "Late Gold" Nobody`)

@@ -1,3 +1,5 @@
+import ./samples
+import ./scores { Genome }
 import ./season { Day, Parent }
 
 fn parent(blooms: Size, first_flower: Day = 0) -> Parent {
@@ -31,4 +33,23 @@ test "the limit counts crosses, and not pairs that were passed over" {
   parents = [parent(9), parent(9), parent(9)]
   expect ranks(parents, incompatible: [(0, 1)], limit: 1) == [1]
   expect ranks(parents, limit: 0).is_empty()
+}
+
+fn pairs_made(parents: [Parent], criterion: Criterion, limit: Size?) -> List<(u32, u32)> {
+  genetics = samples.genetics_of(parents.map(_ => Genome { left: [1], right: [2] }))
+  season = Season { parents, incompatible: Set() }
+  make(season, genetics, criterion, limit).map(cross => (cross.seed, cross.donor))
+}
+
+test "if every pair ties and blooms are to spare, each is crossed once, in the parents' order" {
+  limit = each(none, Size(3), Size(1 << 56))
+  expect pairs_made([parent(9), parent(9), parent(9)], each(Criterion.all), limit)
+    == [(0, 1), (0, 2), (1, 2)]
+}
+
+test "a plan is empty with fewer than two parents that have blooms, or a limit of 0" {
+  criterion = each(Criterion.all)
+  expect pairs_made([], criterion, none).is_empty()
+  expect pairs_made([parent(9), parent(0)], criterion, none).is_empty()
+  expect pairs_made([parent(9), parent(9)], criterion, 0).is_empty()
 }

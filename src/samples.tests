@@ -93,6 +93,18 @@ pub fn Sample.of(seed: u64, shape: Shape) -> Sample {
   Sample { season, segments, picks }
 }
 
+// Makes each parent a near copy of one of the first few, as a breeder's lines are. Then most pairs
+// of one family are weak, and a parent's strength with some partners says little about the rest.
+pub fn Sample.relate(edit self, seed: u64, families: Size) {
+  var rng = random.new(seed)
+  for parent in families..@picks.size {
+    founder = rng.below(families)
+    for s in 0..@segments.size {
+      if rng.chance(0.9) { @picks[parent][s] = @picks[founder][s] }
+    }
+  }
+}
+
 fn version_name(naming: Naming, segment: Int, version: Int) -> Text {
   match naming {
     :letters => "{Char(u8(65 + version % 26))}".repeat(1 + version / 26)

@@ -1,3 +1,5 @@
+import random
+import ./counter { Counter }
 import ./plain
 import ./plan
 import ./samples { Sample, Shape }
@@ -17,6 +19,40 @@ test "it takes the pairs that a plan takes from the whole ranking" (
 ) {
   sample = Sample.of(seed, Shape { ..samples.any_shape(seed, 100), segments: 1 + Int(seed % 7) })
   expect_plain_plan(sample, criterion, limit.map(most => Size(most)), 1 + extra % 4)
+}
+
+// A large season takes half a second, so there are only a few.
+type Draw = u8 where it < 40
+
+// With this many segments, pairs are passed over by the bound on their tails.
+test "it does so in a season that's large enough for bounds and guesses" (draw: Draw) {
+  set_time_limit(120s)
+  seed = u64(draw)
+  var rng = random.new(seed)
+  var sample =
+    Sample.of(seed, Shape { parents: rng.between(260, 400), segments: 450, most_versions: 7 })
+  if rng.chance(0.7) { sample.relate(seed, rng.between(2, 12)) }
+  most_blooms = [1, 4, 30][rng.below(3)]
+  for edit parent in sample.season.parents { parent.blooms = rng.between(0, most_blooms) }
+  genetics = sample.genetics()
+  expect Counter.of(genetics, 0.3) is some(counter) and counter.has_tail()
+
+  for criterion in [Criterion.potential, Criterion.all[1 + rng.below(3)]] {
+    ranked = plain.ranking(sample, criterion)
+    for limit in [none, some(Size(1 + rng.below(40))), some(Size(150))] {
+      wanted = plan.choose(sample.season, ranked, limit).map(choice => ranked[choice.rank])
+      for pairs_per_bloom in [1, 5] {
+        expect find_crosses(sample.season, genetics, criterion, limit, pairs_per_bloom) == wanted
+      }
+    }
+  }
+}
+
+test "it does so with more pairs than one stage of the backlog holds" {
+  set_time_limit(120s)
+  var sample = Sample.of(4, Shape { parents: 700, segments: 7, largest_value: 10_000 })
+  for edit parent in sample.season.parents { parent.blooms *= 40 }
+  expect_plain_plan(sample, each(Criterion.potential, :upside), none, 5)
 }
 
 test "many groups, with ties everywhere or hardly anywhere" {

@@ -34,7 +34,7 @@ def run(*arguments):
 class Season:
     """A random season, which is written to the working folder."""
 
-    def __init__(self, parent_count, segment_count, largest_effect):
+    def __init__(self, parent_count, segment_count, largest_effect, families=0):
         rng = random.Random(parent_count + largest_effect)
         cells = [f"{left}/{right}" for left in VERSIONS for right in VERSIONS]
         self.effects = [
@@ -46,6 +46,9 @@ class Season:
             first = SPRING + datetime.timedelta(rng.randrange(50))
             last = first + datetime.timedelta(rng.randrange(14))
             genotype = rng.choices(cells, k=segment_count)
+            if index >= families > 0:
+                founder = self.parents[f"P{rng.randrange(families)}"].genotype
+                genotype = [own if rng.random() < 0.1 else cell for own, cell in zip(genotype, founder)]
             self.parents[f"P{index}"] = Parent(first, last, rng.randrange(6), rng.randrange(21), genotype)
         names = list(self.parents)
         self.marks = {tuple(rng.sample(names, 2)) for _ in range(20 * parent_count)}
@@ -155,6 +158,11 @@ for criterion in ("potential", "upside"):
 middling = Season(1000, 400, 500)
 for criterion in ("potential", "best", "upside", "expected"):
     check_no_pair_is_missed(middling, criterion)
+
+# In a few families, the search's guesses at each parent's partners are often wrong.
+related = Season(2500, 1000, 500, families=7)
+check_no_pair_is_missed(related, "potential")
+check_no_pair_is_missed(related, "potential", 200)
 
 # In turn, a step between versions fits in a byte, a height only just fits in a 16-bit lane, a step
 # takes several bytes, and values are too far apart for counting bits.
