@@ -14,8 +14,8 @@ import ./potential { Method, Panel }
 import ./ranking { Criterion, Pair, is_in_order, is_ranked, merit_of_shares, outranks }
 import ./season { ParentIndex }
 import ./sort_keys {
-  KeyLayout, is_in_bucket, joined, key_holds_pair, keys_are_in_rank_order, joined_splits,
-  low_bits_are_masked, row_bits, shifts_add_up,
+  KeyLayout, is_in_bucket, joined, key_holds_pair, keys_are_in_rank_order, joined_splits, row_bits,
+  shifts_add_up,
 }
 import ./scores
 
@@ -111,7 +111,6 @@ fn potentials_of_band(
   var rows = List.filled_by(min(panel_size, count - first), _ => with_room(count - first))
   var tile = [[0; panel_size]; panel_size]
   for other in own..panels.size {
-    invariant rows.size == min(panel_size, count - first)
     invariant every index, row in rows {
       has_potentials(genetics, first + index, other * panel_size, row)
     }
@@ -119,16 +118,10 @@ fn potentials_of_band(
     method.fill(panels[own], panels[other], edit tile)
     end = min(panel_size, count - other * panel_size)
     for index, edit row in rows {
-      invariant rows.size == min(panel_size, count - first)
-      invariant every at, one in rows {
-        has_potentials(genetics, first + at, (other + Int(at < index)) * panel_size, one)
-      }
-
       row.extend(tile[index][(if other == own { index + 1 } else { 0 })..end])
     }
   }
 
-  proof potentials_are_merits(genetics, first, rows)
   rows
 }
 
@@ -224,13 +217,7 @@ fn merits_after(genetics: Genetics, criterion: Criterion, parent: Size) -> List<
   claim is_row_of(genetics, criterion, parent, result)
 
   own = genetics.share(u32(parent))
-  merits =
-    genetics.genotypes[parent + 1..].map(other => merit_of_shares(criterion, own, other.share))
-  prove every k, merit in merits { merit == criterion.merit(genetics, parent, parent + 1 + k) } by {
-    unfold criterion.merit(genetics, parent, parent + 1 + k)
-  }
-
-  merits
+  genetics.genotypes[parent + 1..].map(other => merit_of_shares(criterion, own, other.share))
 }
 
 // A counting sort.
@@ -313,8 +300,6 @@ inline fn Format.top_of(self, bucket: Size) -> Int {
   claim result == @highest - (bucket << @bucket_bits)
   claim every merit: Int {
     (result - merit) >> @bucket_bits == @bucket_of(merit) - bucket
-  } by {
-    unfold @bucket_of(merit)
   }
 
   @highest - (bucket << @bucket_bits)
@@ -330,13 +315,7 @@ fn bucket_ends(format: Format, first_bucket: Size, size: Size, merits: [List<Int
   top = format.top_of(first_bucket)
   var ends = List.filled(size, u32(0))
   for index, row in merits {
-    invariant ends.size == size
-    invariant every at, count in ends {
-      count == format.count_in(merits[..index], first_bucket + at)
-    }
-
     for k, merit in row {
-      invariant ends.size == size
       invariant every at, count in ends {
         count
           == format.count_in(merits[..index], first_bucket + at)
@@ -382,28 +361,10 @@ fn bucket_sizes(bands: [Band]) -> List<Int> {
   claim every band in bands { band.first_bucket + band.starts.size - 1 <= result.size }
 
   var sizes = List<Int>()
-  for index, band in bands {
-    invariant every bucket: Size {
-      (sizes.get(bucket) else 0) == entry_count(bands[..index], bucket)
-    }
-
-    invariant every done in bands[..index] {
-      done.first_bucket + done.starts.size - 1 <= sizes.size
-    }
-
+  for band in bands {
     end = band.first_bucket + band.starts.size - 1
     sizes.grow_to(end, 0)
-    spec size = sizes.size
-    for bucket in band.first_bucket..end {
-      invariant sizes.size == size
-      invariant every other: Size {
-        (sizes.get(other) else 0)
-          == entry_count(bands[..index], other)
-            + if other < bucket { band.entries_of(other).size } else { 0 }
-      }
-
-      sizes[bucket] += band.entries_in(bucket).size
-    }
+    for bucket in band.first_bucket..end { sizes[bucket] += band.entries_in(bucket).size }
   }
 
   sizes
@@ -474,7 +435,6 @@ fn Ranking.add_large_bucket(
     invariant start <= size,
       are_numbered(@pages),
       pairs_in(@pages) == pairs_in(old @pages) + all[..start]
-    invariant every page in @pages { gives(@format, @bands, @large_buckets, @keys, page) }
 
     end = min(start + page_size, size)
     source = Source.sorted(index, start, end)
@@ -501,7 +461,6 @@ pub fn Ranking.pairs_on(self, genetics: Genetics, page: Page) -> List<Pair> {
       for bucket in start..end {
         invariant pairs == pairs_from(@format, @bands, start, bucket)
 
-        proof one_more_bucket(@format, @bands, start, bucket)
         @add_part(@sorted_bucket(genetics, bucket), 0, none, edit pairs)
       }
     }
@@ -531,18 +490,7 @@ pub fn Ranking.potentials_on(self, genetics: Genetics, page: Page) -> List<Pair>
 
   var pairs = @pairs_on(genetics, page)
   if @format.criterion is not :potential {
-    for at, edit pair in pairs {
-      invariant pairs.size == page.pairs.size
-      invariant every other, one in pairs {
-        if other < at {
-          has_potential_of(genetics, one, page.pairs[other])
-        } else {
-          one == page.pairs[other]
-        }
-      }
-
-      pair.merit = @stored_potential(pair.first, pair.second)
-    }
+    for edit pair in pairs { pair.merit = @stored_potential(pair.first, pair.second) }
   } else {
     prove every pair in pairs { pair.merit == genetics.potential(pair.first, pair.second) } by {
       unfold @format.criterion.merit(genetics, pair.first, pair.second)
@@ -619,8 +567,6 @@ fn Ranking.sorted_pairs(
 
   var pairs = List<Pair>()
   for band, entries in by_band {
-    invariant pairs == listed(@bands[..band], bucket)
-
     spec wanted = @bands[band].pairs_in(bucket)
     proof entries_stand_for_pairs(@format, @bands, band, bucket)
     for at, entry in entries {
@@ -630,7 +576,6 @@ fn Ranking.sorted_pairs(
     }
   }
 
-  proof bands_list_the_bucket(@format, @bands, bucket, @bands.size)
   ranking.sort(genetics, edit pairs)
   proof sorted_pairs_are_the_bucket(@format, @bands, bucket, pairs)
   pairs

@@ -70,8 +70,6 @@ pub fn Backlog.next_merit(edit self, blooms: [Size]) -> Int? {
   }
 
   while @ready.is_empty() {
-    invariant @is_left_of(old self, blooms)
-
     end = try @stage_ends.pop()
     @ready = take_stages(edit @waiting, end, blooms)
 
@@ -80,7 +78,6 @@ pub fn Backlog.next_merit(edit self, blooms: [Size]) -> Int? {
     @reached = end
   }
 
-  prove @has(@ready[@ready.size - 1])
   @ready[@ready.size - 1].merit
 }
 
@@ -102,7 +99,6 @@ pub fn Backlog.move_tied(edit self, merit: Int, blooms: [Size], edit tied: List<
 
   while @ready.last() is some(pair) and pair.merit == merit {
     invariant @ready.is_prefix_of(old @ready)
-    invariant every gone in (old @ready)[@ready.size..] { gone.merit == merit }
     invariant every one: Pair {
       tied.has(one)
         == ((old tied).has(one) or ((old @ready)[@ready.size..].has(one) and is_live(one, blooms)))
@@ -126,15 +122,7 @@ fn take_stages(edit waiting: [List<Pair>], end: Int, blooms: [Size]) -> List<Pai
   }
 
   var stage = List.filled(waiting.size, List<Pair>())
-  parallel.each_index(waiting.size, at => {
-    invariant every done in 0..at {
-      is_split((old waiting)[done], stage[done], waiting[done], end, blooms)
-    }
-
-    invariant every later in at..waiting.size { waiting[later] == (old waiting)[later] }
-
-    stage[at] = take_stage(edit waiting[at], end, blooms)
-  })
+  parallel.each_index(waiting.size, at => { stage[at] = take_stage(edit waiting[at], end, blooms) })
 
   stage.flatten()
 }

@@ -48,11 +48,7 @@ pub simd fn ranks_by_segment(parents: [read Ranks]) -> List<Lanes> {
     invariant every lane, parent in parents { has_digits_up_to(ranks, lane, parent, index) }
 
     var blocks = [[u8(0); 64]; panel_size]
-    for lane, parent in parents {
-      invariant every done in 0..lane { parents[done].blocks.get(index) == blocks[done] }
-
-      blocks[lane] = parent.blocks[index]
-    }
+    for lane, parent in parents { blocks[lane] = parent.blocks[index] }
 
     spec before = ranks
     columns = transposed(blocks)
@@ -77,6 +73,7 @@ inline fn transposed(blocks: [Block; panel_size]) -> [Block; panel_size] {
 
   var mixed = blocks
   for round in 0..5 {
+    // `source_of` says where each byte has come from so far.
     invariant is_shuffled(blocks, mixed, round)
 
     spec before = mixed
@@ -282,10 +279,6 @@ pub simd fn count_steps<n>(
         }
 
         own = rows[word].load_le32(4 * which[member]).le_bytes()
-        prove every byte in 0..4 { own[byte] == rows[word][4 * which[member] + byte] } by {
-          cases byte
-        }
-
         spec before = sums[member]
         add_word(edit sums[member], own, others, weights)
         proof one_word_is_counted(

@@ -52,13 +52,6 @@ pub fn Catalog.of(take effects: Effects) -> Catalog {
   var keys = List<u64>()
   for done, (name, listed) in take effects.into_list() {
     invariant segments.size == done, starts.size == done + 1, starts[done] == values.size
-    invariant every s in 0..done {
-      starts[s] < starts[s + 1] <= min(values.size, starts[s] + most_versions)
-    }
-
-    invariant every s in 0..done {
-      every at in starts[s] + 1..starts[s + 1] { values[at - 1] <= values[at] }
-    }
 
     ranked = listed.into_list().sorted_by(((_, value)) => value)
     if ranked.is_empty() { panic("a segment is only listed with a version") }

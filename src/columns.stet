@@ -115,12 +115,7 @@ inline fn add_spaces(edit text: Text, count: Size) {
 
   end = text.size + count
   text.add(spaces)
-  while text.size < end {
-    invariant (old text).bytes.is_prefix_of(text.bytes)
-    invariant every at in old text.size..text.size { text.bytes[at] == ' ' }
-
-    text.add(spaces)
-  }
+  while text.size < end { text.add(spaces) }
 
   text.truncate(end)
 }
@@ -137,11 +132,7 @@ fn digit_count(number: Int) -> Size {
   claim number < 0 or result == decimal(number).size
 
   var count = 1, rest = number
-  while rest >= 10 {
-    invariant number < 0 or (rest >= 0 and decimal(number).size == count - 1 + decimal(rest).size)
-
-    (count, rest) = (count + 1, rest / 10)
-  }
+  while rest >= 10 { (count, rest) = (count + 1, rest / 10) }
 
   count
 }

@@ -54,15 +54,11 @@ pub fn Counter.of(
 
   var rises = try steps.rises_of(genetics.catalog)
   spec all = rises
-  prove rises.all(rise => rise.step.rank < genetics.catalog.version_count(rise.step.segment)) by {
-    unfold are_steps_of(genetics.catalog, rises, genetics.catalog.segments.size, 1)
-  }
 
   var tail = List<Rise>(), typical = List.filled(genetics.catalog.segments.size, u32(0))
   if slack > 0.0 and rises.size >= min_steps and not genetics.genotypes.is_empty() {
     shares = shares_with_step(genetics, rises)
     for at, rise in rises {
-      invariant typical.size == genetics.catalog.segments.size
       invariant every s, rank in typical { rank < genetics.catalog.version_count(s) }
 
       if shares[at] > 0.5 { typical[rise.step.segment] = rise.step.rank }
@@ -73,7 +69,6 @@ pub fn Counter.of(
 
   layout = Layout.of(tail)
   typical_ranks = Ranks.of(typical, genetics.catalog.depth())
-  prove genetics.catalog.has(typical_ranks)
   counter = Counter {
     floor_sum: genetics.catalog.floor_sum(),
     head: Layout.of(rises),
@@ -92,9 +87,7 @@ fn height_reached(rises: [Rise], versions: Ranks) -> Int {
   claim result == Couple { a: versions, b: versions }.gain(rises)
 
   var sum = 0
-  for at, Rise { step, height } in rises {
-    invariant sum == Couple { a: versions, b: versions }.gain(rises[..at])
-
+  for Rise { step, height } in rises {
     sum += Int(height) * Int(versions.get(step.segment) >= step.rank)
   }
 
@@ -137,7 +130,6 @@ fn split(rises: [Rise], shares: [F64], slack: F64) -> (List<Rise>, List<Rise>) {
 
   // The bits of floats that aren't negative are in the same order as the floats.
   by_excess.sort_by_int(((excess, _)) => Int(excess.bits() >> 44))
-  prove every couple: Couple { gain_of(couple, by_excess) == couple.gain(rises) }
   var room = slack * variance.sqrt(), head = List<Rise>(), tail = List<Rise>()
   for at, (excess, rise) in by_excess {
     invariant every couple: Couple {
@@ -167,7 +159,6 @@ fn ranks_of(genetics: Genetics, parents: [ParentIndex]) -> List<Lanes> {
     }
 
     versions.push(genetics.genotypes[parent].better)
-    proof has_versions(genetics, parent)
   }
 
   ranks_by_segment(versions)
@@ -284,8 +275,6 @@ inline fn next_rows(edit rest: u64) -> ([Lane32; 4], Size) {
 
   var which = [Lane32(0); 4], count: Size = 0
   while count < 4 and rest != 0 {
-    invariant count <= 4, are_moved(old rest, rest, which[..count])
-
     (which[count], rest) = (masks.first_set_bit(rest), masks.clear_first_set_bit(rest))
     count += 1
   }

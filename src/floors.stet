@@ -67,8 +67,6 @@ pub fn guess(needs: [Need], effort: Effort, ceiling: Int) -> (List<Int>, Int) {
   // It has the greatest `as_partner` of the parents so far, in rising order.
   var weaker = List<Int>(), floors = List.filled(needs.size, lowest)
   for at in order {
-    invariant floors.size == needs.size, every floor in floors { floor <= highest }
-
     Need { estimate, partners } = needs[at]
     if weaker.get(weaker.size - partners) is some(partner) {
       floors[at] = Int(min(max(i128(estimate.strength) + partner, lowest), highest))

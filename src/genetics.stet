@@ -180,9 +180,6 @@ pub fn Genetics.advantages(self, parent: ParentIndex, partner: ParentIndex) -> L
   versions = @genotypes[parent].better
   var found = List<Advantage>()
   for s in 0..own.size {
-    invariant found.sum(advantage => advantage.margin) == range_list(0, s)
-      .sum(done => max(Int(@better_value(parent, done)) - @better_value(partner, done), 0))
-
     margin = Int(own[s]) - other[s]
     if margin > 0 {
       found.push(Advantage { segment: u32(s), version: versions.get(s), margin: u32(margin) })

@@ -85,7 +85,6 @@ pub fn Heights.of(catalog: Catalog) -> Heights? {
 
     values = catalog.values_at(s)
     for rank, value in values {
-      invariant 1 <= tallest <= max_height, are_up_to(table, tallest)
       invariant is_filled_up_to(table, catalog, s, rank)
 
       proof values_rise(catalog, s, 0, rank)
@@ -116,14 +115,10 @@ pub fn Heights.summarize(
     catalog.value(s, result.0.at(s)) == max(genome.left[s], genome.right[s])
   }
 
-  proof unfold @are_of(catalog)
   (better, share) = @sum_up(left, right)
   prove every s in 0..64 * left.size {
     @at(s, lane(left, s)) == catalog.value(s, lane(left, s)) - catalog.value(s, 0)
       and @at(s, lane(right, s)) == catalog.value(s, lane(right, s)) - catalog.value(s, 0)
-  } by {
-    heights_are_values(self, catalog, s, lane(left, s))
-    heights_are_values(self, catalog, s, lane(right, s))
   }
 
   proof sums_are_plain(self, catalog, left, right, genome, 64 * left.size)
@@ -147,16 +142,13 @@ simd fn Heights.sum_up(self, left: [Bytes64], right: [Bytes64]) -> (Ranks, Share
   var best = @floor_sum, gaps = 0, squares = 0
   var start: Size = 0
   while start < left.size {
-    invariant start <= left.size, has_better_up_to(blocks, self, left, right, start)
     invariant best == @floor_sum + @tops(left, right, 64 * start)
     invariant gaps == @gaps(left, right, 64 * start), squares == @squares(left, right, 64 * start)
 
     end = min(start + @run, left.size)
     var best_lanes = [i32(0); 16], gap_lanes = [i32(0); 16], square_lanes = [i32(0); 16]
     for at in start..end {
-      invariant has_better_up_to(blocks, self, left, right, at)
       invariant @has_added(best_lanes, 2 * (at - start)), @has_added(gap_lanes, 2 * (at - start))
-      invariant @has_added(square_lanes, 2 * (at - start))
       invariant best + best_lanes.sum() == @floor_sum + @tops(left, right, 64 * at)
       invariant gaps + gap_lanes.sum() == @gaps(left, right, 64 * at)
       invariant squares + square_lanes.sum() == @squares(left, right, 64 * at)
@@ -262,14 +254,12 @@ pub simd fn Heights.leads(
   var margins = List.filled(@table.size / @rank_count, [[i16(0); 32]; 2])
   var greatest = [[i16(0); 32]; 2], totals = [0, 0], counts = [0, 0], start: Size = 0
   while start < margins.size {
-    invariant start <= margins.size
     invariant totals[0] == @margins(first, second, 64 * start)
     invariant totals[1] == @margins(second, first, 64 * start)
 
     end = min(start + @run, margins.size)
     var total_lanes = [[i32(0); 16]; 2], count_lanes = [[i16(0); 32]; 2]
     for at in start..end {
-      invariant every sums in total_lanes { @has_added(sums, 2 * (at - start)) }
       invariant totals[0] + total_lanes[0].sum() == @margins(first, second, 64 * at)
       invariant totals[1] + total_lanes[1].sum() == @margins(second, first, 64 * at)
 
@@ -310,9 +300,8 @@ pub simd fn Heights.leads(
     start = end
   }
 
-  prove margins.size == catalog.segments.size.ceil_div(64) by { unfold @are_of(catalog) }
+  prove margins.size == catalog.segments.size.ceil_div(64)
   proof margins_are_plain(self, catalog, first, second, 64 * margins.size)
-  proof margins_are_plain(self, catalog, second, first, 64 * margins.size)
   keys = largest_margins(margins, cutoff(greatest[0]), cutoff(greatest[1]))
   (lead_of(first, totals[0], counts[0], keys[0]), lead_of(second, totals[1], counts[1], keys[1]))
 }
@@ -400,9 +389,6 @@ inline fn unpacked(ranks: Ranks, at: Size) -> [Lanes; 2] {
   proved require ranks.depth == 1
   claim every half in 0..2 {
     every k in 0..32 { result[half][k] == ranks.at(64 * at + 32 * half + k) }
-  } by {
-    has_one_digit(ranks, 64 * at + 32 * half + k)
-    cases at % 2
   }
 
   var lanes = widened(ranks.blocks[at / 2])
@@ -441,9 +427,6 @@ inline fn Heights.look_up(
     invariant @has_found(a, at, a_ranks, rank), @has_found(b, at, b_ranks, rank)
 
     heights = by_rank[rank]
-    prove every half in 0..2 {
-      every k in 0..32 { heights[half][k] == @at(64 * at + 32 * half + k, rank) }
-    }
 
     a = selected(a_ranks, i16.wrap(rank), heights, a)
     b = selected(b_ranks, i16.wrap(rank), heights, b)
@@ -497,8 +480,6 @@ inline fn Heights.accumulate(
   claim @has_added(sums, added + 1)
   claim sums.sum() == (old sums).sum() + range_list(0, 32).sum(k => Int(a[k]) * b[k])
 
-  prove every k in 0..32 { 0 <= Int(a[k]) * b[k] <= squared(@tallest) }
-  prove (added + 1) * (2 * squared(@tallest)) <= @run * (4 * squared(@tallest))
   add_products(edit sums, a, b)
   proof pairs_add_up(old sums, sums, a, b)
 }

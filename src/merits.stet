@@ -80,11 +80,7 @@ pub fn Scorer.fill(self, rows: Group, columns: Group, edit tile: Tile) {
     method.fill(a, b, edit tile)
   } else if rows.form is :shares(own, _) and columns.form is :shares(others, _) {
     for row, a in own {
-      invariant every done in 0..row { @has_merits(rows.parents[done], columns, tile[done]) }
-
-      spec before = tile
       for column, b in others {
-        invariant every done in 0..row { tile[done] == before[done] }
         invariant every done in 0..column {
           tile[row][done] == @merit(rows.parents[row], columns.parents[done])
         }

@@ -51,19 +51,13 @@ pub fn read(
     invariant are_from(catalog, rows)
 
     for Row { parent, genotype } in take part {
-      invariant are_from(catalog, rows)
-
       if rows[parent] is not none { return none }
       rows[parent] = genotype
     }
   }
 
   var genotypes = List<Genotype>()
-  for row in take rows {
-    invariant genotypes.all(genotype => genotype.is_from(catalog))
-
-    genotypes.push(try row)
-  }
+  for row in take rows { genotypes.push(try row) }
 
   genotypes
 }

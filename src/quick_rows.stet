@@ -73,12 +73,8 @@ pub fn Batch.add_rows(
   if count == 0 { return 0 }
 
   spell_out(@columns, count, edit @spelling)
-  spec spelled = @spelling
   mark_incompatible(edit @spelling.ending, parts.marked(season, pairs[..count]))
-  proof cells_are_kept(spelled, @spelling)
-  prove every row in 0..count { @spelling.row(row).is_for(parts.genetics, pairs[row]) } by {
-    unfold spelled.row(row).spells(@columns.numbers(row))
-  }
+  prove every row in 0..count { @spelling.row(row).is_for(parts.genetics, pairs[row]) }
 
   size = assemble(parts, rank, pairs[..count], @spelling, edit @buffer)
   out.extend(@buffer[..size])
@@ -99,8 +95,6 @@ fn gather(parts: Parts, pairs: [Pair], edit columns: Columns) -> Size {
 
   facts = parts.facts[..]
   for row, pair in pairs {
-    invariant every done in 0..row { columns.numbers(done).are_of(parts.genetics, pairs[done]) }
-
     proof scores_are_in_order(parts.genetics, pair.first, pair.second)
     (a, b) = (facts[pair.first], facts[pair.second])
     variance_and_flags = a.variance_and_flags +% b.variance_and_flags
@@ -268,7 +262,6 @@ inline fn Spelling.set_ends(edit self, at: Size, opening: Lanes, ending: Lanes) 
 
   for k in 0..lane_count { @ending[at + k] = u8.wrap(ending[k]) }
   for k in 0..lane_count { @opening[at + k] = opening[k] }
-  proof cells_are_kept(old self, self)
 }
 
 inline fn Spelling.set(edit self, score: Size, at: Size, numbers: Lanes, joint: Joint) {
@@ -312,11 +305,7 @@ inline fn store_words(edit bytes: [u8], words: [u32; 4 * lane_count]) {
   require bytes.size == 16 * lane_count
   claim every at, byte in bytes { byte == bytes_of(words[at / 4])[at % 4] }
 
-  for k in 0..4 * lane_count {
-    invariant every at in 0..4 * k { bytes[at] == bytes_of(words[at / 4])[at % 4] }
-
-    bytes.store_le32(4 * k, words[k])
-  }
+  for k in 0..4 * lane_count { bytes.store_le32(4 * k, words[k]) }
 }
 
 // Returns the size of the rows.
@@ -359,7 +348,6 @@ inline fn assemble_rows(
   for row, pair in pairs {
     invariant size <= buffer_size, buffer[..size] == rows_text(parts, rank, pairs, spelling, row)
 
-    spec above = buffer[..size]
     edit out = buffer[size..size + row_room]
     proof rank_is_split(rank, row)
     var at = put_rank(edit out, hundreds, units[row], proof_only(rank + row))
@@ -369,11 +357,8 @@ inline fn assemble_rows(
     at += put_name(edit out, at, parts, facts, second_form, has_long_names)
     at = put_scores(edit out, at, spelling, row)
     at += put_ending(edit out, at, parts.endings[spelling.ending[row]])
-    prove out[..at] == row_text(parts, rank + row, pair, spelling, row) by {
-      unfold row_text(parts, rank + row, pair, spelling, row)
-    }
+    prove out[..at] == row_text(parts, rank + row, pair, spelling, row)
 
-    prove buffer[..size + at] == above + row_text(parts, rank + row, pair, spelling, row)
     size += at
   }
 
@@ -391,7 +376,6 @@ inline fn put_rank(edit out: [u8], hundreds: Padded, units: u16, rank: ProofOnly
 
   out[..16].copy_from(hundreds.bytes[..16])
   out.store_le16(hundreds.size, units)
-  proof unfold decimal(rank) 2
   hundreds.size + 2
 }
 
@@ -423,13 +407,9 @@ inline fn put_scores(edit out: [u8], start: Size, spelling: Spelling, row: Size)
     invariant start <= at <= out.size,
       out[..at] == (old out)[..start] + spelling.row(row).text_before(score)
 
-    spec before = out[..at]
     first = 16 * row + (spelling.padding[score][row] & 7)
     out[at..at + 16].copy_from(spelling.text[score][first..first + 16])
     at += spelling.size[score][row]
-    prove at <= out.size and out[..at] == before + spelling.cell(score, row).text() by {
-      unfold spelling.cell(score, row)
-    }
   }
 
   at

@@ -1,6 +1,6 @@
 // What puts one pair of parents above another.
 import parallel
-import ./genetics { Genetics, potential_is_mutual }
+import ./genetics { Genetics }
 import ./scores { Points, Share }
 import ./season { ParentIndex }
 
@@ -72,12 +72,6 @@ pub proof fn merit_is_mutual(criterion: Criterion, genetics: Genetics, a: Int, b
   require genetics.has(a), genetics.has(b)
   claim criterion.merit(genetics, a, b) == criterion.merit(genetics, b, a)
   claim criterion.merit(genetics, a, b).abs() < Int.max_value()
-
-  potential_is_mutual(genetics, a, b)
-  scores.share_is_bounded(genetics.genotypes[a].genome, genetics.genotypes[a].share)
-  scores.share_is_bounded(genetics.genotypes[b].genome, genetics.genotypes[b].share)
-  unfold criterion.merit(genetics, a, b)
-  unfold criterion.merit(genetics, b, a)
 }
 
 pub spec fn Criterion.merit_from(self, a: Share, b: Share) -> Int {

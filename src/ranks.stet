@@ -74,9 +74,7 @@ pub fn Ranks.get(self, s: Size) -> u32 {
 
     digit = (@blocks[s / block_size * @depth + place][s % 64] >> shift_of(s)) & 15
     prove digit == @digit(s, place)
-    prove rank | (u32(digit) << (4 * place)) == rank + (Int(digit) << (4 * place)) by {
-      cases place
-    }
+    prove rank | (u32(digit) << (4 * place)) == rank + (Int(digit) << (4 * place))
 
     rank |= u32(digit) << (4 * place)
   }

@@ -83,16 +83,6 @@ pub fn Parts.of(season: Season, genetics: Genetics) -> Parts {
   count = season.parents.size
   var facts = List.filled(2 * count, Facts {}), names = List.filled(2 * count, Text(""))
   for index, parent in season.parents {
-    invariant facts.size == 2 * count, names.size == 2 * count
-    invariant every other, one in season.parents {
-      facts[other].are_unusual()
-        or (names[other] == form_after("0", one.name).0
-          and names[count + other] == form_after("-1", one.name).0)
-    }
-
-    invariant every other, genotype in genetics.genotypes { facts[other].are_of(genotype.share) }
-    invariant every form, name in names { facts[form].name.is_of(name.bytes) }
-
     (first_form, is_odd) = form_after("0", parent.name)
     (quoted_form, _) = form_after("-1", parent.name)
     share = genetics.share(u32(index))
@@ -104,8 +94,6 @@ pub fn Parts.of(season: Season, genetics: Genetics) -> Parts {
 
   var endings = [padded(""); 8]
   for status in Status.all {
-    invariant every ending in endings { ending.size <= 32 }
-
     endings[2 * Int(status)] = padded(",{status.text}\n")
     endings[2 * Int(status) + 1] = padded("\",\"{status.text}\"\n")
   }

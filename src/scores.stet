@@ -70,9 +70,7 @@ pub fn greatest(shares: [Share]) -> Share {
   claim every share in shares { share.is_within(result) }
 
   var most = shares[0]
-  for at, share in shares {
-    invariant every done in 0..at { shares[done].is_within(most) }
-
+  for share in shares {
     most.twice_mean = max(most.twice_mean, share.twice_mean)
     most.four_variances = max(most.four_variances, share.four_variances)
     most.best = max(most.best, share.best)
@@ -97,9 +95,7 @@ pub fn expected(a: Share, b: Share) -> Points { Points.units(50 * (a.twice_mean 
 
 // The standard deviation of the pair's seedlings, to the nearest hundredth.
 pub fn spread(a: Share, b: Share) -> Points {
-  claim result.units == spread_for(a.four_variances + b.four_variances) by {
-    unfold spread_for(a.four_variances + b.four_variances)
-  }
+  claim result.units == spread_for(a.four_variances + b.four_variances)
 
   hundredths = (50.0 * F64(a.four_variances + b.four_variances).sqrt()).round().to_int() else -1
   if not (0 <= hundredths <= max_spread) { panic("max_segments keeps a spread small") }

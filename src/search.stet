@@ -10,9 +10,9 @@ import ./floors { Effort, no_floor }
 import ./genetics { Genetics }
 import ./marks { Marks }
 import ./merits { Scorer }
-import ./ranking { Criterion, Pair, is_ranked, merit_is_mutual, merit_of_shares, outranks }
+import ./ranking { Criterion, Pair, is_ranked, merit_of_shares, outranks }
 import ./season { ParentIndex, Season }
-import ./shortlist { Shortlist, fewer_blooms_keep_it_whole, is_open, lists_all }
+import ./shortlist { Shortlist, is_open, lists_all }
 
 // A plan with a limit seldom goes further down the ranking than this many pairs for each cross.
 const depth_per_cross = 500
@@ -59,8 +59,8 @@ pub fn find_crosses(
   var parents = in_scoring_order(season, genetics, criterion), ceiling = Int.max_value(), scale = 1
   proof nothing_is_taken(search, season, scorer)
   loop {
-    invariant search.is_down_to(season, scorer, ceiling), search.limit == (limit else unlimited)
-    invariant lists_all(parents, search.blooms_left)
+    // Every pair at or above the ceiling is settled, and no parent that has blooms was dropped.
+    invariant search.is_down_to(season, scorer, ceiling), lists_all(parents, search.blooms_left)
 
     parents.retain(parent => search.blooms_left[parent] > 0)
     if parents.size < 2 or search.wanted == 0 or ceiling == no_floor {
@@ -98,9 +98,6 @@ fn in_scoring_order(season: Season, genetics: Genetics, criterion: Criterion) ->
   }
 
   var parents = List.filled_by(season.parents.size, parent => u32(parent))
-  prove every parent: ParentIndex {
-    if parent < season.parents.size { parents[parent] == parent }
-  }
 
   if criterion is :potential {
     parents.sort_by_int(parent => season.span(parent).last)
@@ -127,6 +124,7 @@ fn Search.go_down(
 
   var tied = List<Pair>()
   while @wanted > 0 {
+    // Each pair is either settled or still to come from the shortlist.
     invariant shortlist.is_whole(season, scorer, @blooms_left)
     invariant @is_down_to(season, scorer, shortlist.ceiling), @follows(old self)
 
@@ -145,11 +143,8 @@ fn Search.go_down(
       @offer(season, pair)
       proof one_pair_is_offered(earlier, self, season, scorer, shortlist.ceiling, tied[at..])
     }
-
-    proof fewer_blooms_keep_it_whole(shortlist, season, scorer, before.blooms_left, @blooms_left)
   }
 
-  proof only_closed_pairs_are_passed(self, season, scorer, shortlist.ceiling, no_floor, [])
   no_floor
 }
 
@@ -163,7 +158,6 @@ fn break_ties(genetics: Genetics, edit tied: List<Pair>) {
     every i in 0..j { not outranks(genetics, tied[j], tied[i]) }
   }
 
-  proof repeats_are_dropped(genetics, tied)
   tied.dedup()
 }
 

@@ -113,23 +113,17 @@ pub fn Shortlist.next(
   loop {
     invariant @is_whole(season, scorer, blooms), @ceiling == old @ceiling
 
-    spec before = self
-    proof what_is_left(self, season, scorer, blooms)
     floor = @floors.last() else return :ended(no_floor)
     if blooms[floor.parent] == 0 {
       @floors.pop()
-      proof spent_floor_is_dropped(before, self, season, scorer, blooms)
       continue
     }
 
     highest = @backlog.next_merit(blooms)
-    proof backlog_is_thinned(before, self, season, scorer, blooms, @ceiling)
     if highest is some(merit) and merit >= floor.merit {
-      spec thinned = self
       tied.clear()
       @backlog.move_tied(merit, blooms, edit tied)
       @ceiling = proof_only(merit)
-      proof backlog_is_thinned(thinned, self, season, scorer, blooms, merit)
       return :found
     }
 
@@ -148,10 +142,6 @@ fn Shortlist.lower_highest_floor(
 ) {
   proved require scorer.is_of(genetics), @is_whole(season, scorer, blooms)
   claim @is_whole(season, scorer, blooms), @ceiling == old @ceiling
-
-  prove @sieve.is_of(season, scorer) and is_rising(@floors) by {
-    unfold @is_whole(season, scorer, blooms)
-  }
 
   Floor { parent, merit: old_floor } = @floors.pop() else panic("a parent is at its floor")
   var pairs = @sieve.pairs_of(season, genetics, scorer, parent, blooms, old_floor)

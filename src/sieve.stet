@@ -197,7 +197,6 @@ simd fn find_above(
   var count = 0
   while rows_left != 0 {
     invariant are_rows_of(bits, rows_left, filled), 0 <= count <= cells.size
-    invariant every cell in cells[..count] { has_bit(filled, cell / panel_size) }
     invariant every row in 0..panel_size {
       every k in 0..panel_size {
         if has_bit(filled, row) and tile[row][k] >= max(rows[row], columns[k]) {
@@ -263,7 +262,6 @@ inline fn Sieve.pairs_in(
   var tile = [[0; panel_size]; panel_size]
   scorer.fill(alone, @groups[at], edit tile)
   for column, partner in @groups[at].parents {
-    invariant @are_under(scorer, ceiling, pairs)
     invariant @keeps_partners(scorer, pairs, parent, @groups[at].parents[..column], blooms, ceiling)
 
     merit = tile[0][column]

@@ -60,13 +60,10 @@ pub simd fn KeyLayout.pack_entries(self, band: Size, entries: [u32], edit keys: 
   (parent_bits, merit_shift) = (@parent_bits, @merit_shift)
   parent_mask = (u32(1) << parent_bits) - 1
   for at, entry in entries {
-    invariant every done in 0..at { @is_key_of(band, entries[done], keys[done]) }
-
     above = entry >> parent_bits
     keys[at] = (u64(above >> row_bits) <<% merit_shift)
       +% rows[above % panel_size]
       +% seconds[entry & parent_mask]
-    proof entry_is_packed(self, band, entry, keys[at])
   }
 }
 
@@ -77,9 +74,7 @@ pub simd fn KeyLayout.unpack(self, keys: [u64], top: Int, edit pairs: List<Pair>
   (parent_bits, merit_shift) = (@parent_bits, @merit_shift)
   parent_mask = (u32(1) << parent_bits) - 1
   pairs.reserve(keys.size)
-  for at, key in keys {
-    invariant pairs == old pairs + @pairs_for(keys[..at], top)
-
+  for key in keys {
     proof {
       low_bits_are_masked(key, parent_bits)
       low_bits_are_masked(key >> parent_bits, parent_bits)

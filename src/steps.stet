@@ -61,14 +61,12 @@ pub fn rises_of(catalog: Catalog) -> List<Rise>? {
 
   var rises = List<Rise>()
   for s in 0..catalog.segments.size {
-    invariant are_steps_of(catalog, rises, s, 1)
     invariant rises.sum(rise => rise.height) == range_list(0, s)
       .sum(done => catalog.value(done, catalog.version_count(done) - 1) - catalog.value(done, 0))
 
     spec earlier = rises.sum(rise => rise.height)
     values = catalog.values_at(s)
     for rank in 1..values.size {
-      invariant are_steps_of(catalog, rises, s, rank)
       invariant rises.sum(rise => rise.height) == earlier + values[rank - 1] - values[0]
 
       spec before = rises
@@ -126,7 +124,7 @@ fn by_digit(rises: [Rise], place: Size) -> List<List<Step>> {
     }
 
     digit = (rise.height >> (8 * place)) & 255
-    prove digit == digits_from(rise.height, place) % 256 by { cases place }
+    prove digit == digits_from(rise.height, place) % 256
     if digit > 0 { add_step(edit lists, digit, rise.step, proof_only(256)) }
   }
 
@@ -180,7 +178,6 @@ fn add_bytes(edit bytes: List<Byte>, steps: [Step], weight: u8) {
 
   var start: Size = 0
   while start < steps.size {
-    invariant start <= steps.size
     invariant every couple: Couple {
       if not couple.has(unreachable) {
         couple.worth_of(bytes) == couple.worth_of(old bytes) + weight * couple.count(steps[..start])
@@ -212,6 +209,7 @@ fn move_leftovers_down(edit lists: [List<Step>], digit: Size) {
   }
 
   while digit > 1 and 1 <= lists[digit].size % 8 <= 4 {
+    // Splitting a step changes no couple's total.
     invariant every couple: Couple {
       couple.worth(lists, digit + 1) == couple.worth(old lists, digit + 1)
     }
@@ -252,8 +250,6 @@ fn Layout.add_place(edit self, take bytes: List<Byte>) {
   }
 
   for word in 0..bytes.size / 4 {
-    invariant @place_ends == old @place_ends, has_words_for(old self, self, bytes[..4 * word])
-
     four = bytes.chunk(word, 4)
     spec before = self
     @steps.push([four[0].steps, four[1].steps, four[2].steps, four[3].steps])

@@ -210,7 +210,6 @@ simd fn Template.find_ranks(
 
   var highest = [u8(0); 64]
   for at in 0..left_ranks.size {
-    invariant 64 * at <= min(left.size, right.size)
     invariant every s in 0..64 * at {
       highest[s % 64] == unknown
         or (@is_first_with(s, lane(left_ranks, s), left[s], 0)
@@ -221,10 +220,6 @@ simd fn Template.find_ranks(
     var a_ranks = [unknown; 64], b_ranks = [unknown; 64]
     for rank, letters in reverse @letters.chunk(at, @rank_count) {
       invariant @has_tried(at, rank, a, a_ranks), @has_tried(at, rank, b, b_ranks)
-
-      prove every k in 0..64 {
-        letters[k] == letter(@letters, @rank_count, 64 * at + k, rank)
-      }
 
       mark_matches(a, letters, u8.wrap(rank), edit a_ranks)
       mark_matches(b, letters, u8.wrap(rank), edit b_ranks)

@@ -33,20 +33,3 @@ spec fn are_merits(
   rows.size == min(panel_size, genetics.genotypes.size - first)
     and every index, row in rows { is_row_of(genetics, criterion, first + index, row) }
 }
-
-proof fn potentials_are_merits(genetics: Genetics, first: Size, rows: [List<Int>]) {
-  count = genetics.genotypes.size
-
-  require rows.size == min(panel_size, count - first)
-  require every index, row in rows { has_potentials(genetics, first + index, count, row) }
-
-  claim are_merits(genetics, :potential, first, rows)
-
-  prove every index, row in rows {
-    every k, merit in row {
-      merit == Criterion.potential.merit(genetics, first + index, first + index + 1 + k)
-    }
-  } by {
-    unfold Criterion.potential.merit(genetics, first + index, first + index + 1 + k)
-  }
-}

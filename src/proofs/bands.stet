@@ -152,14 +152,6 @@ proof fn empty_band_is_sorted(band: Band, format: Format, first: Size, merits: [
     every row in merits { row.size == 0 }
   require band.starts.size == 1, every pairs in band.pairs { pairs.size == 0 }
   claim band.sorts(format, first)
-
-  prove every pair: Pair {
-    not (format.rates(pair) and first <= pair.first < first + panel_size)
-  } by {
-    if format.rates(pair) and first <= pair.first < first + panel_size {
-      prove merits[pair.first - first].size > 0
-    }
-  }
 }
 
 proof fn nothing_is_placed(
@@ -174,17 +166,11 @@ proof fn nothing_is_placed(
   require lists.size == ends.size, every pairs in lists { pairs.size == 0 }
   claim are_stored(format, entries, ends, ends, lists),
     are_listed(format, first, first_bucket, lists, first, 0)
-
-  unfold are_stored(format, entries, ends, ends, lists)
-  unfold are_listed(format, first, first_bucket, lists, first, 0)
 }
 
 proof fn row_begins(format: Format, first: Size, first_bucket: Size, lists: [List<Pair>], a: Int) {
   require are_listed(format, first, first_bucket, lists, a, 0)
   claim are_listed(format, first, first_bucket, lists, a, a + 1)
-
-  unfold are_listed(format, first, first_bucket, lists, a, 0)
-  unfold are_listed(format, first, first_bucket, lists, a, a + 1)
 }
 
 proof fn row_ends(format: Format, first: Size, first_bucket: Size, lists: [List<Pair>], a: Int) {
@@ -193,9 +179,6 @@ proof fn row_ends(format: Format, first: Size, first_bucket: Size, lists: [List<
   require are_listed(format, first, first_bucket, lists, a, count)
 
   claim are_listed(format, first, first_bucket, lists, a + 1, 0)
-
-  unfold are_listed(format, first, first_bucket, lists, a, count)
-  unfold are_listed(format, first, first_bucket, lists, a + 1, 0)
 }
 
 proof fn entry_is_made(format: Format, first_bucket: Size, pair: Pair, mask: Int, entry: u32) {
@@ -212,12 +195,11 @@ proof fn entry_is_made(format: Format, first_bucket: Size, pair: Pair, mask: Int
 
   offset_is_masked(below, first_bucket, format.bucket_bits)
   shifts_add_up(below & mask, row_bits, format.parent_bits)
-  unfold format.entry_for(pair)
 }
 
 proof fn offset_is_masked(below: Int, bucket: Size, bits: Int) {
   require 0 <= below <= Int.max_value(), 0 <= bits <= 63
-  claim below & ((1 << bits) - 1) == (below + (bucket << bits)) % (1 << bits) by { cases bits }
+  claim below & ((1 << bits) - 1) == (below + (bucket << bits)) % (1 << bits)
 }
 
 proof fn bucket_has_room(format: Format, merits: [List<Int>], index: Size, k: Size) {
@@ -226,11 +208,6 @@ proof fn bucket_has_room(format: Format, merits: [List<Int>], index: Size, k: Si
   bucket = format.bucket_of(merits[index][k])
   claim format.count_in(merits[..index], bucket) + format.count_of(merits[index][..k], bucket)
     < format.count_in(merits, bucket)
-
-  prove format.count_of(merits[index][..k], bucket) < format.count_of(merits[index], bucket)
-  prove every end in index + 1..merits.size + 1 {
-    format.count_in(merits[..index + 1], bucket) <= format.count_in(merits[..end], bucket)
-  }
 }
 
 proof fn one_entry_is_stored(
@@ -251,13 +228,6 @@ proof fn one_entry_is_stored(
   (moved, longer) =
     (starts.with_item_at(at, u32(starts[at] - 1)), lists.with_item_at(at, [pair] + lists[at]))
   claim are_stored(format, stored, moved, ends, longer)
-
-  unfold are_stored(format, entries, starts, ends, lists)
-  prove every other in 0..lists.size {
-    other == at or ends[other] < starts[at] or ends[at] <= starts[other]
-  }
-
-  unfold are_stored(format, stored, moved, ends, longer)
 }
 
 proof fn one_pair_is_listed(
@@ -276,30 +246,15 @@ proof fn one_pair_is_listed(
 
   longer = lists.with_item_at(at, [pair] + lists[at])
   claim are_listed(format, first, first_bucket, longer, pair.first, pair.second + 1)
-
-  unfold are_listed(format, first, first_bucket, lists, pair.first, pair.second)
-  prove not lists[at].has(pair)
-  unfold are_listed(format, first, first_bucket, longer, pair.first, pair.second + 1)
 }
 
 proof fn buckets_rise(format: Format, high: Int, low: Int) {
   claim if low <= high { format.bucket_of(high) <= format.bucket_of(low) }
-
-  unfold format.bucket_of(high)
-  unfold format.bucket_of(low)
 }
 
 proof fn last_bucket_is_empty(format: Format, least: Int, greatest: Int, merits: [List<Int>]) {
   require are_between(least, greatest, merits)
   claim format.count_in(merits, format.bucket_of(least) + 1) == 0
-
-  prove every row in merits {
-    every merit in row { format.bucket_of(merit) <= format.bucket_of(least) }
-  } by {
-    buckets_rise(format, merit, least)
-  }
-
-  prove every row in merits { format.count_of(row, format.bucket_of(least) + 1) == 0 }
 }
 
 proof fn full_band_is_sorted(
@@ -318,17 +273,4 @@ proof fn full_band_is_sorted(
   require lists.last() is some(pairs) and pairs.size == 0
 
   claim band.sorts(format, first)
-
-  prove every bucket: Size {
-    format.encodes(band.entries_of(bucket), band.pairs_in(bucket))
-  } by {
-    unfold are_stored(format, band.entries, band.starts, ends, lists)
-    at = bucket - band.first_bucket
-    if 0 <= at < lists.size - 1 { prove band.starts[at + 1] == ends[at] }
-  }
-
-  unfold are_listed(format, first, band.first_bucket, lists, end, 0)
-  prove every bucket: Size {
-    format.lists(band.pairs_in(bucket), bucket, first, first + panel_size)
-  }
 }

@@ -53,8 +53,6 @@ proof fn one_more_shuffle(
     every k in 0..64 {
       source_of(row, k, rounds + 1) == source_of(k % 2 * 16 + row / 2, row % 2 * 32 + k / 2, rounds)
     }
-  } by {
-    cases rounds, k
   }
 }
 
@@ -111,12 +109,8 @@ proof fn one_block_is_added(
   } by {
     k = s % 2 * panel_size + lane
     place = index % versions.depth
-    cases versions.depth, place
-    prove rank_in(before, s, lane) == digits_up_to(versions, s, index)
     if s / block_size == index / versions.depth {
       added = digit_in(columns, s / 2 % 64, k, place == 1)
-      prove columns[s / 2 % 32][k] == versions.blocks[index][s % 64]
-      prove added == if place == 1 { 16 * versions.digit(s, 1) } else { versions.digit(s, 0) }
       digits_are_apart(before[s / 2][k], added)
     }
   }
@@ -130,10 +124,6 @@ proof fn all_blocks_are_added(ranks: [Lanes], lane: Lane32, versions: Ranks, end
   require versions.depth <= 2, ranks.size == end / versions.depth * block_size / 2
   require has_digits_up_to(ranks, lane, versions, end)
   claim has_ranks(ranks, lane, versions)
-
-  prove every s in 0..2 * ranks.size { digits_up_to(versions, s, end) == versions.at(s) } by {
-    cases versions.depth
-  }
 }
 
 // A bit for each of the first `count` steps.
@@ -171,7 +161,7 @@ proof fn one_bit_is_set(
       | if rank_in(ranks, steps[bit].segment, lane) >= steps[bit].rank { u8(1) << bit } else { 0 }
   claim is_byte_for(steps, ranks, lane, after, bit + 1)
 
-  prove if before < 1 << bit { before | (u8(1) << bit) == before + (1 << bit) } by { cases bit }
+  prove if before < 1 << bit { before | (u8(1) << bit) == before + (1 << bit) }
 }
 
 spec fn weighted_count(own: [u8], other: [u8], weights: [u8; 4]) -> Int {
@@ -263,8 +253,6 @@ proof fn one_word_is_counted(
 
   prove every k in 0..panel_size {
     wraps_to(before[k / 16][k % 16] + word_count(layout, rows, row, columns, k, word), after, k)
-  } by {
-    unfold word_count(layout, rows, row, columns, k, word)
   }
 }
 
@@ -289,8 +277,6 @@ proof fn bits_count_steps(couple: Couple, steps: [Step; 8], a: u8, b: u8) {
   require a == bits_of(steps, couple.a, 8), b == bits_of(steps, couple.b, 8)
   claim (a | b).count_ones() == couple.count(steps)
 
-  bits_are_steps(steps, couple.a, 8)
-  bits_are_steps(steps, couple.b, 8)
   prove every bit in 0..8 { has_bit_at(a | b, bit) == couple.has(steps[bit]) } by {
     either_has_bit(a, b, bit)
   }
@@ -305,42 +291,11 @@ spec fn has_bit_at(number: Int, bit: Int) -> Bool { 0 <= bit < 8 and (number >> 
 
 proof fn either_has_bit(a: u8, b: u8, bit: Int) {
   require 0 <= bit < 8
-  claim has_bit_at(a | b, bit) == (has_bit_at(a, bit) or has_bit_at(b, bit)) by { cases bit }
+  claim has_bit_at(a | b, bit) == (has_bit_at(a, bit) or has_bit_at(b, bit))
 }
 
 proof fn ones_are_bits(byte: u8) {
   claim byte.count_ones() == range_list(0, 8).count(bit => has_bit_at(byte, bit))
-
-  prove byte.count_ones()
-    == Int(byte & 1)
-      + ((byte >> 1) & 1)
-      + ((byte >> 2) & 1)
-      + ((byte >> 3) & 1)
-      + ((byte >> 4) & 1)
-      + ((byte >> 5) & 1)
-      + ((byte >> 6) & 1)
-      + (byte >> 7) by bits
-}
-
-proof fn bits_are_steps(steps: [Step; 8], versions: Ranks, count: Int) {
-  require 0 <= count <= 8
-  decreases count
-  claim every bit in 0..count {
-    has_bit_at(bits_of(steps, versions, count), bit)
-      == (versions.at(steps[bit].segment) >= steps[bit].rank)
-  }
-
-  if count == 0 { return }
-  bits_are_steps(steps, versions, count - 1)
-  one_bit_is_added(bits_of(steps, versions, count - 1), count - 1)
-}
-
-proof fn one_bit_is_added(low: Int, top: Int) {
-  require 0 <= top < 8, 0 <= low < 1 << top
-  claim not has_bit_at(low, top), has_bit_at(low + (1 << top), top) by { cases top }
-  claim every bit in 0..top { has_bit_at(low + (1 << top), bit) == has_bit_at(low, bit) } by {
-    cases top, bit
-  }
 }
 
 // Counting two parents' bits gives what the layout says that their steps are worth.
@@ -356,12 +311,9 @@ pub proof fn counted_is_worth(
   claim counted(layout, rows, row, columns, column, layout.place_ends.size)
     == layout.worth(couple, layout.place_ends.size)
 
-  unfold has_bits(layout, rows, row, couple.a)
-  unfold has_bits(layout, columns, column, couple.b)
   prove every word: Size {
     word_count(layout, rows, row, columns, column, word) == layout.word_worth(couple, word)
   } by {
-    unfold word_count(layout, rows, row, columns, column, word)
     if word < rows.size {
       prove every byte in 0..4 {
         (rows[word][4 * row + byte] | columns[word][4 * column + byte]).count_ones()

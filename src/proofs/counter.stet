@@ -57,8 +57,6 @@ proof fn parts_make_a_counter(counter: Counter, all: [Rise], head: [Rise], tail:
 
   prove every couple: Couple { fits(couple.gain(head)) and fits(couple.gain(tail)) } by {
     gain_is_bounded(couple, all)
-    gain_is_bounded(couple, head)
-    gain_is_bounded(couple, tail)
   }
 
   prove every a, own in genetics.genotypes {
@@ -74,15 +72,11 @@ proof fn parts_make_a_counter(counter: Counter, all: [Rise], head: [Rise], tail:
     }
   } by {
     couple = Couple { a: own.better, b: other.better }
-    has_versions(genetics, a)
-    has_versions(genetics, b)
     worth_is_gain(catalog, counter.head, head, couple)
     worth_is_gain(catalog, counter.tail, tail, couple)
     steps_give_potential(genetics, all, a, b)
     typical_bounds_gain(typical, own.better, other.better, tail)
   }
-
-  unfold counter.is_sound()
 }
 
 proof fn gain_is_bounded(couple: Couple, rises: [Rise]) {
@@ -171,15 +165,12 @@ proof fn words_make_a_panel(counter: Counter, panel: BitPanel) {
 
   claim counter.made(panel)
 
-  unfold counter.is_sound()
   prove every lane, parent in panel.parents {
     panel.allowances[lane] == counter.allowance(counter.genetics.genotypes[parent].better)
   } by {
     couple = Couple { a: counter.typical_ranks, b: counter.genetics.genotypes[parent].better }
     counted_is_worth(counter.tail, counter.typical, 0, panel.tail, lane, couple)
   }
-
-  unfold counter.made(panel)
 }
 
 spec fn Counter.head_sum(
@@ -252,11 +243,6 @@ proof fn panels_give_potentials(counter: Counter, rows: BitPanel, columns: BitPa
     }
   }
 
-  prove counter.floor_sum.abs() <= 1 << 56 by {
-    unfold counter.made(rows)
-    unfold counter.is_sound()
-  }
-
   prove every row, a in rows.parents {
     every column, b in columns.parents {
       counter.is_counted(rows, columns, row, column, counter.genetics.potential(a, b))
@@ -300,8 +286,6 @@ proof fn lanes_give_potential(
     counter.genetics.potential(rows.parents[row], columns.parents[column]),
   )
 
-  unfold counter.made(rows)
-  unfold counter.made(columns)
   genotypes = counter.genetics.genotypes
   couple = Couple {
     a: genotypes[rows.parents[row]].better,
@@ -313,8 +297,6 @@ proof fn lanes_give_potential(
   if counter.tail.weights.size == 0 {
     no_words_are_worthless(counter.tail, couple, counter.tail.place_ends.size)
   }
-
-  unfold counter.is_sound()
 }
 
 proof fn no_words_are_worthless(layout: Layout, couple: Couple, places: Int) {

@@ -35,14 +35,6 @@ proof fn quotients_are_exact(number: u32) {
 
   (high, low) = (number / 100, number % 100)
   claim (u32(103 * (high + (low << 16))) >> 10) & 0x000f_000f == high / 10 + ((low / 10) << 16)
-
-  tens_are_exact(u8(high), u8(low))
-}
-
-proof fn tens_are_exact(high: u8, low: u8) {
-  require high < 100, low < 100
-  claim (u32(103 * (high + (u32(low) << 16))) >> 10) & 0x000f_000f
-    == high / 10 + (u32(low / 10) << 16)
 }
 
 proof fn eight_digits_are_decimal(number: u32, first: u32, last: u32, padding: u32) {

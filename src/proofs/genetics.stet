@@ -9,8 +9,6 @@ pub proof fn has_versions(genetics: Genetics, parent: Int) {
   claim every s in 0..genetics.catalog.segments.size {
     genetics.better_value(parent, s) == max(genotype.genome.left[s], genotype.genome.right[s])
   }
-
-  unfold genotype.is_from(genetics.catalog)
 }
 
 proof fn shares_give_scores(genetics: Genetics, a: Int, b: Int) {
@@ -21,10 +19,6 @@ proof fn shares_give_scores(genetics: Genetics, a: Int, b: Int) {
   claim own.share.best + other.share.best == plain_best(own.genome, other.genome)
   claim 50 * (own.share.twice_mean + other.share.twice_mean)
     == plain_expected(own.genome, other.genome)
-
-  has_versions(genetics, a)
-  has_versions(genetics, b)
-  scores.shares_add_up(own.genome, other.genome, own.share, other.share)
 }
 
 // A potential only takes each parent's better versions.
@@ -36,7 +30,6 @@ pub proof fn better_versions_give_potential(genetics: Genetics, a: Int, b: Int) 
 
   has_versions(genetics, a)
   has_versions(genetics, b)
-  unfold genetics.potential(a, b)
 }
 
 // The best plant has one parent's better versions, apart from where the other beats them.
@@ -50,16 +43,6 @@ pub proof fn margins_give_potential(genetics: Genetics, a: Int, b: Int) {
     == range_list(0, genetics.catalog.segments.size).sum(s => genetics.better_value(a, s))
 }
 
-// It doesn't matter which parent comes first.
-pub proof fn potential_is_mutual(genetics: Genetics, a: Int, b: Int) {
-  require genetics.has(a), genetics.has(b)
-  claim genetics.potential(a, b) == genetics.potential(b, a)
-  claim genetics.potential(a, b).abs() <= scores.max_segments << 32
-
-  better_versions_give_potential(genetics, a, b)
-  better_versions_give_potential(genetics, b, a)
-}
-
 // The mean seedling is no better than the best, and that's no better than later ones could be.
 pub proof fn scores_are_in_order(genetics: Genetics, a: Int, b: Int) {
   require genetics.has(a), genetics.has(b)
@@ -67,8 +50,4 @@ pub proof fn scores_are_in_order(genetics: Genetics, a: Int, b: Int) {
   claim genetics.best(a, b) <= genetics.potential(a, b)
 
   has_versions(genetics, a)
-  has_versions(genetics, b)
-  unfold genetics.expected(a, b)
-  unfold genetics.best(a, b)
-  unfold genetics.potential(a, b)
 }

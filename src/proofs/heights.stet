@@ -49,8 +49,6 @@ proof fn one_height_is_set(
       table_item(after, rank_count, t, other)
         == if t == s and other == rank { height } else { table_item(before, rank_count, t, other) }
     }
-  } by {
-    ranks.places_differ(rank_count, s / 64, rank, t / 64, other)
   }
 }
 
@@ -182,7 +180,6 @@ proof fn one_chunk_is_set(
   claim has_better_up_to(after, heights, left, right, at + 1)
 
   prove every k in 0..64 { after[at / 2][k] == before[at / 2][k] + bytes[k] } by {
-    cases at % 2
     prove before[at / 2][k] == 0 or (before[at / 2][k] < 16 and bytes[k] % 16 == 0)
   }
 }
@@ -190,8 +187,6 @@ proof fn one_chunk_is_set(
 proof fn heights_are_values(heights: Heights, catalog: Catalog, s: Size, rank: Size) {
   require heights.are_of(catalog), rank < max(catalog.version_count(s), 1)
   claim heights.at(s, rank) == catalog.value(s, rank) - catalog.value(s, 0)
-
-  unfold heights.are_of(catalog)
 }
 
 // The heights are the values, less each segment's lowest, and the spare lanes have none.
@@ -262,11 +257,6 @@ proof fn margins_are_summed(heights: Heights, own: Ranks, other: Ranks, s: Size,
   require every k in 0..32 { ahead[k] == heights.margin(own, other, s + k) }
   claim heights.margins(own, other, s + 32)
     == heights.margins(own, other, s) + range_list(0, 32).sum(k => ahead[k])
-
-  prove every end in 0..33 {
-    heights.margins(own, other, s + end)
-      == heights.margins(own, other, s) + range_list(0, end).sum(k => ahead[k])
-  }
 }
 
 proof fn margins_are_plain(
@@ -286,7 +276,5 @@ proof fn margins_are_plain(
   if end <= catalog.segments.size {
     heights_are_values(heights, catalog, end - 1, own.at(end - 1))
     heights_are_values(heights, catalog, end - 1, other.at(end - 1))
-  } else {
-    prove heights.margin(own, other, end - 1) == 0 by { unfold heights.are_of(catalog) }
   }
 }

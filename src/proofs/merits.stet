@@ -44,12 +44,7 @@ proof fn forms_give_merits(scorer: Scorer, rows: Group, columns: Group) {
   claim scorer.has_form(rows), scorer.has_form(columns)
   claim every a in rows.parents {
     every b in columns.parents { is_merit(scorer, a, b) }
-  } by {
-    unfold scorer.criterion.merit(scorer.genetics, a, b)
   }
-
-  unfold scorer.made(rows)
-  unfold scorer.made(columns)
 }
 
 spec fn is_merit(scorer: Scorer, a: Int, b: Int) -> Bool {
@@ -88,8 +83,6 @@ proof fn greatest_shares_bound_merits(scorer: Scorer, rows: Group, columns: Grou
     }
   } by {
     (first, second) = (scorer.genetics.genotypes[a], scorer.genetics.genotypes[b])
-    scores.share_is_bounded(first.genome, first.share)
-    scores.share_is_bounded(second.genome, second.share)
     scores.spreads_rise(
       first.share.four_variances + second.share.four_variances,
       own.four_variances + other.four_variances,

@@ -156,7 +156,6 @@ proof fn all_buckets_are_the_ranking(format: Format, bands: [Band], end: Size) {
   claim every pair: Pair {
     if format.rates(pair) { 0 <= format.bucket_of(pair.merit) < end }
   } by {
-    unfold are_bands_of(format, bands)
     band = bands[pair.first / panel_size]
     prove band.sorts(format, pair.first / panel_size * panel_size)
   }
@@ -176,7 +175,6 @@ proof fn band_has_potential(
     potential == format.genetics.potential(first, second)
   }
 
-  unfold are_bands_of(format, bands)
   unfold Criterion.potential.merit(format.genetics, first, second)
 }
 
@@ -199,9 +197,6 @@ proof fn entries_stand_for_pairs(format: Format, bands: [Band], band: Size, buck
   }
 
   claim listed(bands[..band + 1], bucket) == listed(bands[..band], bucket) + pairs
-
-  unfold are_bands_of(format, bands)
-  prove every pair in pairs { pairs.has(pair) }
 }
 
 proof fn offset_is_in_bucket(format: Format, merit: Int) {
@@ -211,8 +206,6 @@ proof fn offset_is_in_bucket(format: Format, merit: Int) {
 
   claim offset == (format.highest - merit) % (1 << format.bucket_bits),
     0 <= offset < 1 << format.bucket_bits
-
-  unfold format.bucket_of(merit)
 }
 
 proof fn entry_splits(format: Format, band: Size, top: Int, entry: u32, pair: Pair) {
@@ -227,10 +220,7 @@ proof fn entry_splits(format: Format, band: Size, top: Int, entry: u32, pair: Pa
 
   offset = if format.has_merit { top - pair.merit } else { 0 }
   offset_is_in_bucket(format, pair.merit)
-  unfold format.entry_for(pair)
   joined_splits(joined(offset, pair.first % panel_size, row_bits), pair.second, bits)
-  shifts_add_up(entry, bits, row_bits)
-  low_bits_are_masked(entry, bits)
 }
 
 spec fn key_of(layout: KeyLayout, top: Int, pair: Pair) -> Int {
@@ -261,7 +251,6 @@ proof fn packed_entry_is_key(
   claim key == key_of(layout, top, pair)
 
   entry_splits(format, band, top, entry, pair)
-  offset_is_in_bucket(format, pair.merit)
   key_holds_pair(layout, format.genetics, format.bucket_bits, format.parent_bits, top, pair)
 }
 
@@ -288,7 +277,6 @@ proof fn sorted_keys_are_the_bucket(
       and layout.pair_for(unsorted[at], top) == pair
   } by {
     prove all.has(pair)
-    offset_is_in_bucket(format, pair.merit)
     key_holds_pair(layout, genetics, format.bucket_bits, format.parent_bits, top, pair)
   }
 
@@ -324,8 +312,6 @@ proof fn sorted_pairs_are_the_bucket(format: Format, bands: [Band], bucket: Size
   claim pairs == bucket_pairs(format, bands, bucket)
 
   bands_list_the_bucket(format, bands, bucket, bands.size)
-  permutation_distinct(pairs, listed(bands, bucket), pair => pair)
-  prove are_distinct(pairs)
   there_is_one_ranking(format.genetics, pairs, bucket_pairs(format, bands, bucket))
 }
 
@@ -336,12 +322,7 @@ proof fn there_is_one_ranking(genetics: Genetics, a: [Pair], b: [Pair]) {
   decreases a.size
   claim a == b
 
-  if a.size == 0 {
-    if b.size > 0 { prove b.has(b[0]) }
-    return
-  }
+  if a.size == 0 { return }
 
-  prove b.has(a[0]) and a.has(b[0])
-  prove a[0] == b[0]
   there_is_one_ranking(genetics, a[1..], b[1..])
 }

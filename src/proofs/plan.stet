@@ -31,14 +31,6 @@ proof fn crosses_follow_pairs(
 
   claim every at, cross in crosses {
     criterion.merit(genetics, cross.seed, cross.donor) == pairs[at].merit
-  } by {
-    merit_is_mutual(criterion, genetics, cross.seed, cross.donor)
-  }
-
-  prove every parent: ParentIndex {
-    every end in 0..pairs.size + 1 {
-      blooms_used_by(crosses[..end], parent) == blooms_taken(pairs[..end], parent)
-    }
   }
 }
 

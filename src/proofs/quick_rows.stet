@@ -75,18 +75,6 @@ spec fn Spelling.has_cells_of(self, before: Spelling) -> Bool {
   }
 }
 
-proof fn cells_are_kept(before: Spelling, after: Spelling) {
-  require after.text == before.text, after.padding == before.padding, after.size == before.size
-  claim after.has_cells_of(before)
-
-  prove every score in 0..4 {
-    every row in 0..lanes_per_batch { after.cell(score, row) == before.cell(score, row) }
-  } by {
-    unfold after.cell(score, row)
-    unfold before.cell(score, row)
-  }
-}
-
 spec fn Cell.has(self, number: Int, joint: [u8]) -> Bool {
   @fits and @joint == joint and (not (0 <= number <= max_number) or @digits == decimal(number))
 }
@@ -216,6 +204,6 @@ proof fn rank_is_split(rank: Size, row: Size) {
   require rank % batch_size + row < batch_size
   claim (rank + row) / batch_size == rank / batch_size,
     (rank + row) % batch_size == rank % batch_size + row
-  claim decimal(rank / batch_size).size <= 16 by { unfold decimal(rank / batch_size) 16 }
+  claim decimal(rank / batch_size).size <= 16
   claim last_digits[rank % batch_size + row] == two_digits_of(rank % batch_size + row)
 }

@@ -32,10 +32,7 @@ proof fn one_digit_is_set(before: Ranks, after: Ranks, s: Size, place: Size, dig
       after.digit(t, at) == if t == s and at == place { digit } else { before.digit(t, at) }
     }
   } by {
-    places_differ(before.depth, s / block_size, place, t / block_size, at)
     halves_are_apart(before.blocks[index][s % 64], digit)
-    cases t / block_size == s / block_size and at == place, t % 64 == s % 64
-    cases t / 64 % 2, s / 64 % 2
   }
 }
 
@@ -43,15 +40,6 @@ proof fn halves_are_apart(byte: u8, digit: u8) {
   require digit < 16
   claim if byte % 16 == 0 { byte | (digit <<% 0) == byte + digit }
   claim if byte / 16 == 0 { byte | (digit <<% 4) == byte + 16 * digit }
-}
-
-// In a list that has `depth` items for each number, no two places have the same index.
-pub proof fn places_differ(depth: Int, a: Int, a_place: Int, b: Int, b_place: Int) {
-  require 0 <= a_place < depth, 0 <= b_place < depth
-  claim (a * depth + a_place == b * depth + b_place) == (a == b and a_place == b_place)
-
-  prove if a < b { a * depth + depth <= b * depth }
-  prove if b < a { b * depth + depth <= a * depth }
 }
 
 pub proof fn has_one_digit(stored: Ranks, s: Size) {

@@ -115,11 +115,7 @@ proof fn nothing_is_taken(search: Search, season: Season, scorer: Scorer) {
 
   prove every pair: Pair {
     if scorer.rates(pair) { pair.merit < Int.max_value() }
-  } by {
-    merit_is_mutual(scorer.criterion, scorer.genetics, pair.first, pair.second)
   }
-
-  unfold search.is_before(season, scorer, Int.max_value(), [])
 }
 
 // A pair that isn't open can't be crossed, or else its blooms went to higher merits.
@@ -143,17 +139,6 @@ proof fn only_closed_pairs_are_passed(
   }
 
   claim search.is_before(season, scorer, level, tied)
-
-  unfold search.is_before(season, scorer, above, [])
-  prove every pair: Pair {
-    if scorer.rates(pair) and level <= pair.merit < above {
-      tied.has(pair) or is_settled(season, scorer.genetics, search.taken, search.limit, pair)
-    }
-  } by {
-    prove every other in search.taken { outranks(scorer.genetics, other, pair) }
-  }
-
-  unfold search.is_before(season, scorer, level, tied)
 }
 
 proof fn one_pair_is_offered(
@@ -169,16 +154,7 @@ proof fn one_pair_is_offered(
   claim after.is_before(season, scorer, level, waiting[1..])
 
   genetics = scorer.genetics
-  unfold before.is_before(season, scorer, level, waiting)
-  prove after.adds_up(season, scorer)
   prove is_settled(season, genetics, after.taken, after.limit, waiting[0])
-  prove every pair: Pair {
-    if is_settled(season, genetics, before.taken, before.limit, pair) {
-      is_settled(season, genetics, after.taken, after.limit, pair)
-    }
-  }
-
-  unfold after.is_before(season, scorer, level, waiting[1..])
 }
 
 proof fn nothing_is_left(
@@ -197,20 +173,4 @@ proof fn nothing_is_left(
       is_settled(season, scorer.genetics, search.taken, search.limit, pair)
     }
   }
-
-  only_closed_pairs_are_passed(search, season, scorer, level, no_floor, [])
-  unfold search.is_before(season, scorer, no_floor, [])
-}
-
-proof fn repeats_are_dropped(genetics: Genetics, pairs: [Pair]) {
-  require every j in 0..pairs.size {
-    every i in 0..j { not outranks(genetics, pairs[j], pairs[i]) }
-  }
-
-  decreases pairs.size
-  claim is_ranked(genetics, pairs.deduped())
-  claim every pair: Pair { pairs.deduped().has(pair) == pairs.has(pair) }
-  claim pairs.deduped().last() == pairs.last()
-
-  if pairs.size > 0 { repeats_are_dropped(genetics, pairs[..pairs.size - 1]) }
 }

@@ -48,24 +48,6 @@ pub spec fn Shortlist.is_whole(self, season: Season, scorer: Scorer, blooms: [Si
     }
 }
 
-pub proof fn fewer_blooms_keep_it_whole(
-  shortlist: Shortlist,
-  season: Season,
-  scorer: Scorer,
-  before: [Size],
-  after: [Size],
-) {
-  require shortlist.is_whole(season, scorer, before)
-  require every parent: ParentIndex {
-    if has_bloom(after, parent) { has_bloom(before, parent) }
-  }
-
-  claim shortlist.is_whole(season, scorer, after)
-
-  unfold shortlist.is_whole(season, scorer, before)
-  unfold shortlist.is_whole(season, scorer, after)
-}
-
 proof fn sieved_pairs_are_whole(
   shortlist: Shortlist,
   season: Season,
@@ -106,7 +88,6 @@ proof fn sieved_pairs_are_whole(
   } by {
     first = parents.find(pair.first) else 0
     second = parents.find(pair.second) else 0
-    prove parents[first] == pair.first and parents[second] == pair.second
     prove shortlist.floors.has(listed[first]) and shortlist.floors.has(listed[second])
     merit_is_mutual(scorer.criterion, scorer.genetics, pair.first, pair.second)
     (i, j) = (min(first, second), max(first, second))
@@ -120,72 +101,6 @@ proof fn sieved_pairs_are_whole(
       ceiling,
     )
   }
-
-  prove every floor in listed { shortlist.floors.has(floor) }
-  unfold shortlist.is_whole(season, scorer, blooms)
-}
-
-// Nothing that's at or above the highest floor is missing from the backlog.
-proof fn what_is_left(shortlist: Shortlist, season: Season, scorer: Scorer, blooms: [Size]) {
-  require shortlist.is_whole(season, scorer, blooms)
-  claim every floor in shortlist.floors { floor.merit <= shortlist.ceiling }
-  claim every pair: Pair {
-    if shortlist.backlog.has(pair) {
-      is_true(season, scorer, pair) and pair.merit < shortlist.ceiling
-    } else if is_open(season, scorer, blooms, pair) and pair.merit < shortlist.ceiling {
-      shortlist.floors.last() is some(floor) and pair.merit < floor.merit
-    }
-  }
-
-  claim if shortlist.floors.is_empty() {
-    every pair: Pair { not is_live(pair, blooms) }
-  }
-
-  unfold shortlist.is_whole(season, scorer, blooms)
-}
-
-proof fn spent_floor_is_dropped(
-  before: Shortlist,
-  after: Shortlist,
-  season: Season,
-  scorer: Scorer,
-  blooms: [Size],
-) {
-  require before.is_whole(season, scorer, blooms)
-  require before.floors.last() is some(floor) and not has_bloom(blooms, floor.parent)
-  require after.floors == before.floors[..before.floors.size - 1], after.ceiling == before.ceiling
-  require identical(after.sieve, before.sieve), identical(after.backlog, before.backlog)
-  claim after.is_whole(season, scorer, blooms)
-
-  unfold before.is_whole(season, scorer, blooms)
-  unfold after.is_whole(season, scorer, blooms)
-}
-
-// The backlog may lose pairs that have no blooms, and has to lose those that a new ceiling passes.
-proof fn backlog_is_thinned(
-  before: Shortlist,
-  after: Shortlist,
-  season: Season,
-  scorer: Scorer,
-  blooms: [Size],
-  ceiling: Int,
-) {
-  require before.is_whole(season, scorer, blooms)
-  require identical(after.sieve, before.sieve), after.floors == before.floors
-  require after.ceiling == ceiling, ceiling <= before.ceiling
-  require if after.floors.last() is some(floor) { floor.merit <= ceiling }
-  require every pair: Pair {
-    if after.backlog.has(pair) {
-      before.backlog.has(pair) and pair.merit < ceiling
-    } else {
-      not (before.backlog.has(pair) and is_live(pair, blooms) and pair.merit < ceiling)
-    }
-  }
-
-  claim after.is_whole(season, scorer, blooms)
-
-  unfold before.is_whole(season, scorer, blooms)
-  unfold after.is_whole(season, scorer, blooms)
 }
 
 // `under` has the parent's pairs that were under its old floor.
@@ -222,16 +137,11 @@ proof fn floor_is_lowered(
 
   claim after.is_whole(season, scorer, blooms)
 
-  unfold before.is_whole(season, scorer, blooms)
   prove every pair: Pair {
     if is_open(season, scorer, blooms, pair) and top.hides(pair) { under.has(pair) }
   } by {
-    partner = if pair.first == top.parent { pair.second } else { pair.first }
     merit_is_mutual(scorer.criterion, scorer.genetics, pair.first, pair.second)
-    prove keeps(season, scorer, under, top.parent, partner, no_floor, top.merit)
   }
 
-  prove after.floors.has(lowered)
   prove every floor in others { after.floors.has(floor) }
-  unfold after.is_whole(season, scorer, blooms)
 }

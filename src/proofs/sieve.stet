@@ -125,7 +125,6 @@ proof fn bands_keep_all(
     prove sieve.groups[own].parents[row] == parents[i] and bars[own].floors[row] == floors[i]
     prove sieve.groups[other].parents[column] == parents[j]
       and bars[other].floors[column] == floors[j]
-    prove sieve.keeps_cell(scorer, bars, ceiling, bands[own], own, other, row, column)
   }
 }
 
@@ -181,6 +180,5 @@ proof fn groups_keep_all(
     }
   } by {
     prove sieve.groups[i / panel_size].parents[i % panel_size] == partner
-    prove keeps(sieve.season, scorer, by_group[i / panel_size], parent, partner, no_floor, ceiling)
   }
 }

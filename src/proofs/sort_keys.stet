@@ -20,8 +20,6 @@ proof fn joined_is_ordered(high: Int, low: Int, other_high: Int, other_low: Int,
 proof fn joined_fits(high: Int, low: Int, high_bits: Int, bits: Int) {
   require bits >= 0, high_bits >= 0, 0 <= high < 1 << high_bits, 0 <= low < 1 << bits
   claim 0 <= joined(high, low, bits) < 1 << (high_bits + bits)
-
-  shift_of_sum(high_bits, bits)
 }
 
 pub proof fn shifts_add_up(number: Int, a: Int, b: Int) {
@@ -33,7 +31,7 @@ pub proof fn shifts_add_up(number: Int, a: Int, b: Int) {
 
 pub proof fn low_bits_are_masked(number: u64, bits: Int) {
   require 0 <= bits < 32
-  claim u32.wrap(number) & ((u32(1) << bits) - 1) == number % (1 << bits) by { cases bits }
+  claim u32.wrap(number) & ((u32(1) << bits) - 1) == number % (1 << bits)
 }
 
 // How far twice the parent's mean is below the greatest.
@@ -70,30 +68,6 @@ pub spec fn KeyLayout.is_key_of(self, band: Int, entry: u32, key: u64) -> Bool {
     entry % (1 << @parent_bits),
   )
   exact > u64.max_value() or key == exact
-}
-
-proof fn entry_is_packed(layout: KeyLayout, band: Size, entry: u32, key: u64) {
-  above = entry >> layout.parent_bits
-  second = entry & ((u32(1) << layout.parent_bits) - 1)
-
-  require band * panel_size + above % panel_size < layout.as_first.size,
-    second < layout.as_second.size
-  require key
-    == (u64(above >> row_bits) <<% layout.merit_shift)
-      +% layout.as_first[band * panel_size + above % panel_size]
-      +% layout.as_second[second]
-
-  claim layout.is_key_of(band, entry, key)
-
-  low_bits_are_masked(entry, layout.parent_bits)
-  shift_wraps_only_if_wide(above >> row_bits, layout.merit_shift)
-}
-
-proof fn shift_wraps_only_if_wide(number: u64, bits: Int) {
-  require 0 <= bits <= 63
-  claim Int(number) << bits > u64.max_value() or number <<% bits == Int(number) << bits by {
-    cases bits
-  }
 }
 
 // A key that no pair has gives one that means nothing.
@@ -209,7 +183,6 @@ pub proof fn keys_are_in_rank_order(
   joined_is_ordered(own.offset, own.shortfall, other.offset, other.shortfall, mean_bits)
   joined_is_ordered(other.offset, other.shortfall, own.offset, own.shortfall, mean_bits)
   (high, other_high) = (own.scores(mean_bits), other.scores(mean_bits))
-  joined_is_ordered(high, own.first, other_high, other.first, bits)
   joined_is_ordered(other_high, other.first, high, own.first, bits)
   joined_is_ordered(
     joined(high, own.first, bits),

@@ -28,13 +28,6 @@ proof fn one_step_is_added(catalog: Catalog, before: [Rise], after: [Rise], rise
   require after == if rise.height > 0 { before + [rise] } else { before }
 
   claim are_steps_of(catalog, after, segment, rank + 1)
-
-  unfold are_steps_of(catalog, before, segment, rank)
-  prove every couple: Couple {
-    couple.gain(after) == couple.gain(before) + if couple.has(rise.step) { rise.height } else { 0 }
-  }
-
-  unfold are_steps_of(catalog, after, segment, rank + 1)
 }
 
 proof fn one_segment_is_done(catalog: Catalog, rises: [Rise], s: Size) {
@@ -42,7 +35,6 @@ proof fn one_segment_is_done(catalog: Catalog, rises: [Rise], s: Size) {
   claim are_steps_of(catalog, rises, s + 1, 1)
 
   unfold are_steps_of(catalog, rises, s, catalog.version_count(s))
-  unfold are_steps_of(catalog, rises, s + 1, 1)
 }
 
 pub spec fn Couple.count(self, steps: [Step]) -> Int { steps.count(step => @has(step)) }
@@ -100,12 +92,7 @@ proof fn places_add_up(couple: Couple, rises: [Rise], place: Int) {
   claim couple.gain_from(rises, place)
     == 256 * couple.gain_from(rises, place + 1) + couple.gain_at(rises, place)
 
-  if rises.last() is some(rise) {
-    places_add_up(couple, rises[..rises.size - 1], place)
-    prove digits_from(rise.height, place + 1) == digits_from(rise.height, place) / 256 by {
-      cases place
-    }
-  }
+  if rises.last() is some(rise) { places_add_up(couple, rises[..rises.size - 1], place) }
 }
 
 // What the steps in the lists before `end` are worth, if each is worth its list's index.
@@ -223,9 +210,4 @@ proof fn one_place_is_added(
   }
 
   prove every place in 0..places + 1 { after.worth(couple, place) == first.worth(couple, place) }
-  sum_same(
-    range_list(first.weights.size, after.weights.size),
-    word => after.word_worth(couple, word),
-    word => filled.word_worth(couple, word),
-  )
 }

@@ -57,8 +57,6 @@ proof fn one_letter_is_set(
       letter(after, rank_count, t, other)
         == if t == s and other == rank { byte } else { letter(before, rank_count, t, other) }
     }
-  } by {
-    ranks.places_differ(rank_count, s / 64, rank, t / 64, other)
   }
 }
 
