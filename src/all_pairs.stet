@@ -76,10 +76,7 @@ pub fn Ranking.of(genetics: Genetics, criterion: Criterion, page_size: Size = 40
   method = Method.of(genetics)
   panels = panels_of(genetics, method)
   format = Format.of(genetics, criterion, method, panels, page_size)
-  bands = parallel.filled_by(panels.size, at => {
-    Band.of(genetics, format, at * panel_size, potentials_of_band(genetics, method, panels, at))
-  })
-
+  bands = bands_of(genetics, format, method, panels)
   keys = KeyLayout.of(genetics, format.bucket_bits, format.parent_bits)
   var ranking = Ranking { pages: [], format, bands, large_buckets: [], keys }
   ranking.cut_into_pages(genetics, page_size)
@@ -93,6 +90,15 @@ fn panels_of(genetics: Genetics, method: Method) -> List<Panel> {
   parents = List.filled_by(genetics.genotypes.size, parent => u32(parent))
   parallel.filled_by(parents.size.ceil_div(panel_size), at => {
     method.panel(genetics, parents.chunk_up_to(at, panel_size))
+  })
+}
+
+fn bands_of(genetics: Genetics, format: Format, method: Method, panels: [Panel]) -> List<Band> {
+  proved require identical(format.genetics, genetics), are_panels_of(genetics, method, panels)
+  claim result.size == panels.size, every at, band in result { band.is_of(format, at * panel_size) }
+
+  parallel.filled_by(panels.size, at => {
+    Band.of(genetics, format, at * panel_size, potentials_of_band(genetics, method, panels, at))
   })
 }
 

@@ -81,7 +81,7 @@ fn is_deep(parent_count: Size, wanted: Size) -> Bool { wanted > parent_count / 5
 
 // `scale` doubles with each shortlist, so in the end one has every pair.
 fn effort_for(parent_count: Size, wanted: Size, pairs_per_bloom: Size, scale: Size) -> Effort {
-  most_depth = scale * depth_per_cross * min(wanted, parent_count * parent_count)
+  most_depth = scale * depth_per_cross * min(wanted, ranking.pair_count(parent_count))
   Effort {
     pairs_per_bloom: scale * pairs_per_bloom,
     least_depth: scale * parent_count,
@@ -98,7 +98,6 @@ fn in_scoring_order(season: Season, genetics: Genetics, criterion: Criterion) ->
   }
 
   var parents = List.filled_by(season.parents.size, parent => u32(parent))
-
   if criterion is :potential {
     parents.sort_by_int(parent => season.span(parent).last)
     parents.sort_by_int(parent => season.span(parent).first)

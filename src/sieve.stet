@@ -101,7 +101,7 @@ pub fn Sieve.pairs_above(
     }
   }
 
-  bars = parent_floors.chunks(panel_size).map(group_floors => Bar.of(group_floors))
+  bars = List.filled_by(@groups.size, at => Bar.of(parent_floors.chunk_up_to(at, panel_size)))
   bands = parallel.filled_by(@groups.size, at => @band(scorer, bars, at, ceiling))
   proof bands_keep_all(self, scorer, parent_floors, bars, ceiling, bands)
   bands
@@ -228,11 +228,7 @@ pub fn Sieve.pairs_of(
 ) -> List<Pair> {
   proved require scorer.is_of(genetics), @is_of(season, scorer)
   claim @are_under(scorer, ceiling, result)
-  claim every partner in @parents {
-    if partner != parent and has_bloom(blooms, partner) {
-      keeps(season, scorer, result, parent, partner, no_floor, ceiling)
-    }
-  }
+  claim @keeps_partners(scorer, result, parent, @parents, blooms, ceiling)
 
   alone = scorer.group(genetics, [parent])
   by_group =
@@ -242,7 +238,7 @@ pub fn Sieve.pairs_of(
 }
 
 // Returns those of them that are with one group. `alone` has just the parent.
-inline fn Sieve.pairs_in(
+fn Sieve.pairs_in(
   self,
   season: Season,
   scorer: Scorer,

@@ -63,6 +63,8 @@ spec fn Band.sorts(self, format: Format, first: Int) -> Bool {
 }
 
 spec fn Band.is_of(self, format: Format, first: Int) -> Bool {
+  opaque
+
   @sorts(format, first)
     and (format.has_merit or are_merits(format.genetics, :potential, first, @potentials))
 }

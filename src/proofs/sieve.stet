@@ -50,6 +50,13 @@ spec fn Bar.is_of(self, floors: [Int]) -> Bool {
   every lane, floor in floors { @floors.get(lane) == floor and @lowest <= floor }
 }
 
+// It has the floors that begin at `start`.
+spec fn Bar.is_at(self, floors: [Int], start: Int) -> Bool {
+  every lane in 0..panel_size {
+    if floors.get(start + lane) is some(floor) { @floors[lane] == floor }
+  }
+}
+
 spec fn Sieve.fits(self, bars: [Bar]) -> Bool {
   bars.size == @groups.size and every at, bar in bars {
     every lane in 0..min(@groups[at].parents.size, panel_size) { bar.lowest <= bar.floors[lane] }
@@ -84,6 +91,8 @@ spec fn Sieve.keeps_tile(
   own: Int,
   other: Int,
 ) -> Bool {
+  opaque
+
   every row in 0..panel_size {
     every column in 0..panel_size {
       @keeps_cell(scorer, bars, ceiling, pairs, own, other, row, column)
@@ -103,7 +112,7 @@ proof fn bands_keep_all(
 
   require sieve.suits(scorer), floors.size == parents.size
   require bars.size == sieve.groups.size, bands.size == bars.size
-  require every at, bar in bars { bar.is_of(floors.chunk_up_to(at, panel_size)) }
+  require every at, bar in bars { bar.is_at(floors, at * panel_size) }
   require every own, pairs in bands {
     every other in own..bands.size { sieve.keeps_tile(scorer, bars, ceiling, pairs, own, other) }
   }
@@ -125,6 +134,11 @@ proof fn bands_keep_all(
     prove sieve.groups[own].parents[row] == parents[i] and bars[own].floors[row] == floors[i]
     prove sieve.groups[other].parents[column] == parents[j]
       and bars[other].floors[column] == floors[j]
+
+    // The pair is in the tile of its two groups.
+    prove sieve.keeps_cell(scorer, bars, ceiling, bands[own], own, other, row, column) by {
+      unfold sieve.keeps_tile(scorer, bars, ceiling, bands[own], own, other)
+    }
   }
 }
 
@@ -135,7 +149,8 @@ spec fn are_rows_of(bits: [u32; panel_size], rows: u64, filled: u32) -> Bool {
   }
 }
 
-spec fn Sieve.keeps_partners(
+// The list has the parent's pair with each partner that has blooms, if that's under the ceiling.
+pub spec fn Sieve.keeps_partners(
   self,
   scorer: Scorer,
   pairs: [Pair],
@@ -144,6 +159,8 @@ spec fn Sieve.keeps_partners(
   blooms: [Size],
   ceiling: Int,
 ) -> Bool {
+  opaque
+
   every partner in partners {
     if partner != parent and has_bloom(blooms, partner) {
       keeps(@season, scorer, pairs, parent, partner, no_floor, ceiling)
@@ -160,10 +177,12 @@ proof fn groups_keep_all(
   by_group: [List<Pair>],
 ) {
   require sieve.suits(scorer), by_group.size == sieve.groups.size
+  require every pairs in by_group { sieve.are_under(scorer, ceiling, pairs) }
   require every at, pairs in by_group {
     sieve.keeps_partners(scorer, pairs, parent, sieve.groups[at].parents, blooms, ceiling)
   }
 
+  claim sieve.are_under(scorer, ceiling, by_group.flat_map(pairs => pairs))
   claim sieve.keeps_partners(
     scorer,
     by_group.flat_map(pairs => pairs),
@@ -180,5 +199,8 @@ proof fn groups_keep_all(
     }
   } by {
     prove sieve.groups[i / panel_size].parents[i % panel_size] == partner
+
+    // The pair is among those that were found for the partner's group.
+    prove keeps(sieve.season, scorer, by_group[i / panel_size], parent, partner, no_floor, ceiling)
   }
 }
