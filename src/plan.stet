@@ -14,7 +14,7 @@ pub fn make(season: Season, genetics: Genetics, criterion: Criterion, limit: Siz
   require genetics.genotypes.size == season.parents.size
 
   claim every index, parent in season.parents { blooms_used_by(result, index) <= parent.blooms }
-  claim every cross in result { is_allowed(season, cross) }
+  claim every cross in result { is_allowed(season, cross) and is_freshest(season, cross) }
   claim if limit is some(most) { result.size <= most }
 
   // The crosses are in the order of their scores, and no pair is crossed twice.
@@ -91,6 +91,7 @@ spec fn is_used_up_above(
 pub fn choose(season: Season, ranked: [Pair], limit: Size?) -> List<Choice> {
   claim every index, parent in season.parents { blooms_used(result, index) <= parent.blooms }
   claim every choice in result { is_allowed(season, choice.cross) }
+  claim every choice in result { is_freshest(season, choice.cross) }
   claim every choice in result {
     ranked.get(choice.rank) is some(pair) and joins(choice.cross, pair.first, pair.second)
   }
@@ -148,6 +149,15 @@ spec fn is_allowed(season: Season, cross: Cross) -> Bool {
     and not season.incompatible.has((cross.seed, cross.donor))
     and not season.incompatible.has((cross.donor, cross.seed))
     and is_on_time(season.parents, cross)
+}
+
+// No other dates for those two parents would store the pollen for less time.
+spec fn is_freshest(season: Season, chosen: Cross) -> Bool {
+  every cross: Cross {
+    if joins(cross, chosen.seed, chosen.donor) and is_on_time(season.parents, cross) {
+      chosen.pollinate_on - chosen.collect_on <= cross.pollinate_on - cross.collect_on
+    }
+  }
 }
 
 spec fn is_accounted_for(
