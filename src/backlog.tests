@@ -22,3 +22,17 @@ test "it hands out each pair that has blooms once, from the highest merit down" 
   expect found.map(pair => (pair.merit, pair.second)).sorted()
     == wanted.map(pair => (pair.merit, pair.second)).sorted()
 }
+
+// If each addition went through the tied pairs, this would take minutes.
+test "pairs are added quickly while very many others tie" {
+  blooms: List<Size> = [1, 1]
+  pair = Pair { first: 0, second: 1, merit: 7 }
+  var backlog = Backlog.of([List.filled(500_000, pair)]), found = List<Pair>()
+  for _ in 0..100_000 {
+    expect backlog.next_merit(blooms) == 7
+    backlog.add([pair])
+  }
+
+  backlog.move_tied(7, blooms, edit found)
+  expect found.size == 600_000
+}
