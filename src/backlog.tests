@@ -36,3 +36,27 @@ test "pairs are added quickly while very many others tie" {
   backlog.move_tied(7, blooms, edit found)
   expect found.size == 600_000
 }
+
+// Each takes a second or so, so there are only a few.
+type Draw = u8 where it < 12
+
+// The work of an addition mustn't grow with the backlog, or this would run out of steps.
+test "it keeps its order through very many additions, however the merits tie" (draw: Draw) {
+  var rng = random.new(u64(draw))
+  blooms: List<Size> = [1, 1]
+  most = [1, 2, 9, 1_000_000][draw % 4]
+  pairs = List.filled_by(400_000, _ => Pair { first: 0, second: 1, merit: rng.below(most) })
+
+  // The stages are as small as can be, or the usual size, or there's only one.
+  var backlog = Backlog.of([pairs[..300_000].list()], [1, 1024, 1 << 20][draw / 4])
+  var highest = pairs[..300_000].map(pair => pair.merit).max() else panic("there are pairs")
+  for pair in pairs[300_000..] {
+    backlog.add([pair])
+    highest = max(highest, pair.merit)
+    expect backlog.next_merit(blooms) == highest
+  }
+
+  var found = List<Pair>()
+  while backlog.next_merit(blooms) is some(merit) { backlog.move_tied(merit, blooms, edit found) }
+  expect found == pairs.sorted_by(pair => -pair.merit)
+}
