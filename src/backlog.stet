@@ -15,13 +15,14 @@ pub type Backlog {
   waiting: List<List<Pair>>,
   stage_ends: List<Int>,           // The least merit of each stage to come, with the next one last.
   reached: Int = Int.max_value(),  // Every waiting pair's merit is under this.
-  ready: List<Pair> = [],          // The rest, with the highest merit last. Some may be here twice.
+  ready: List<Pair> = [],          // With the highest merit last. Some may be here twice.
+  late: Heap<Pair> = Heap(),       // Those that were added, until they're next.
 }
   claim every pairs in @waiting {
     every pair in pairs { pair.merit < @reached }
   }
   claim every pair in @ready { pair.merit >= @reached }
-  claim is_rising(@ready)
+  claim is_rising(@ready), is_heap(@late.items(), (a, b) => a.merit > b.merit)
   // The last stage takes all that's left.
   claim (@stage_ends.get(0) else @reached) == no_floor
 
@@ -50,12 +51,11 @@ pub fn Backlog.of(take waiting: List<List<Pair>>, stage_samples: Size = 1024) ->
   Backlog { waiting, stage_ends }
 }
 
+// It leaves `ready` alone, since with many ties that can hold most of the season's pairs.
 pub fn Backlog.add(edit self, pairs: [Pair]) {
   claim every pair: Pair { @has(pair) == ((old self).has(pair) or pairs.has(pair)) }
 
-  @waiting.push(pairs.filter(pair => pair.merit < @reached))
-  @ready.append(pairs.filter(pair => pair.merit >= @reached))
-  @ready.sort_by_int(pair => pair.merit)
+  for pair in pairs { @late.push(pair, (a, b) => a.merit > b.merit) }
 }
 
 // Returns the highest merit that's left, if any.
@@ -70,7 +70,7 @@ pub fn Backlog.next_merit(edit self, blooms: [Size]) -> Int? {
   }
 
   while @ready.is_empty() {
-    end = try @stage_ends.pop()
+    end = @stage_ends.pop() else break
     @ready = take_stages(edit @waiting, end, blooms)
 
     // A stage of nothing but ties can be huge, and sorting would copy it.
@@ -78,7 +78,12 @@ pub fn Backlog.next_merit(edit self, blooms: [Size]) -> Int? {
     @reached = end
   }
 
-  @ready[@ready.size - 1].merit
+  while @late.peek() is some(first) and first.merit >= (@ready.last()?.merit else no_floor) {
+    @ready.push(first)
+    @late.pop((a, b) => a.merit > b.merit)
+  }
+
+  @ready.last()?.merit
 }
 
 // Removes the pairs that have that merit, and adds to `tied` those whose parents both have blooms.

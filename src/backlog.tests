@@ -29,15 +29,15 @@ test "pairs are added quickly while very many others tie" {
   pair = Pair { first: 0, second: 1, merit: 7 }
   var backlog = Backlog.of([List.filled(500_000, pair)]), found = List<Pair>()
   for _ in 0..100_000 {
-    expect backlog.next_merit(blooms) == 7
     backlog.add([pair])
+    expect backlog.next_merit(blooms) == 7
   }
 
   backlog.move_tied(7, blooms, edit found)
   expect found.size == 600_000
 }
 
-// Each takes a second or so, so there are only a few.
+// A backlog is large, so there are only a few.
 type Draw = u8 where it < 12
 
 // The work of an addition mustn't grow with the backlog, or this would run out of steps.

@@ -164,6 +164,9 @@ related = Season(2500, 1000, 500, families=7)
 check_no_pair_is_missed(related, "potential")
 check_no_pair_is_missed(related, "potential", 200)
 
+# With a few segments most pairs tie, and many floors are lowered while those wait.
+check_no_pair_is_missed(Season(2000, 2, 500), "potential")
+
 # In turn, a step between versions fits in a byte, a height only just fits in a 16-bit lane, a step
 # takes several bytes, and values are too far apart for counting bits.
 for largest_effect in (100, 8000, 30_000, 2**31 - 1):

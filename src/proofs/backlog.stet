@@ -1,6 +1,8 @@
 part of backlog
 
-pub spec fn Backlog.has(self, pair: Pair) -> Bool { @ready.has(pair) or is_in(@waiting, pair) }
+pub spec fn Backlog.has(self, pair: Pair) -> Bool {
+  @ready.has(pair) or is_in(@waiting, pair) or @late.items().has(pair)
+}
 
 pub spec fn is_in(lists: [List<Pair>], pair: Pair) -> Bool {
   any pairs in lists { pairs.has(pair) }
@@ -14,7 +16,7 @@ spec fn is_rising(pairs: [Pair]) -> Bool {
 
 // It's what `next_merit` has just returned.
 pub spec fn Backlog.is_next(self, merit: Int) -> Bool {
-  @ready.last() is some(pair) and pair.merit == merit
+  @ready.last()?.merit == merit and every pair in @late.items() { pair.merit < merit }
 }
 
 pub spec fn has_bloom(blooms: [Size], parent: Int) -> Bool { (blooms.get(parent) else 0) > 0 }
