@@ -79,3 +79,9 @@ test "marks are read the same in parts as they are whole" (picks: [u8], part_siz
 
   expect read_incompatible(text, roster, 1 + part_size % 20) == whole
 }
+
+test "an empty row is passed over, above the header too, and however many cells it has" {
+  empty = each("  \n", ",\n", ",,,,\n", ",,,,,,,\r\n")
+  parents = each(empty + two_parents, two_parents + empty)
+  expect read(parents, no_marks).0 == read(two_parents, no_marks).0
+}
