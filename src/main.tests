@@ -235,6 +235,25 @@ test "pairs prints what the plain version does" (seed: u64, criterion: Criterion
   })
 }
 
+test "empty rows change nothing, in any file or place" (seed: u64) with scenarios {
+  var rng = random.new(seed)
+  sample = Sample.of(seed, samples.any_shape(seed, 6))
+  with_sample(sample, () => {
+    for (name, _) in example {
+      var lines = (read_file(name) else panic("it was written")).lines().map(line => Text(line))
+      for _ in 0..rng.below(3) {
+        cells = List.filled_by(1 + rng.below(6), _ => ["", " ", "\t", `""`][rng.below(4)])
+        lines.insert(rng.below(lines.size + 1), cells.join(","))
+      }
+
+      write_file(name, lines.join("\n"))
+    }
+
+    expect run_command("pairs .")
+      == CommandResult { stdout: plain.pairs_output(sample, :potential) }
+  })
+}
+
 // The rest is a slow model of the whole plan, which calls none of the program's code.
 
 // Its days are in April, and it has two segments. A version is named after its value.
