@@ -149,12 +149,13 @@ fn Reader.any_row(self, line: [u8], edit cells: csv.LineReader) -> Row? {
   // The reader would drop a byte-order mark from the first line that it's given.
   if line.starts_with("\u{feff}") { fail GaveUp {} }
   match cells.add_line(line) {
-    :row => if cells.row.size != @columns.count { fail GaveUp {} }
+    :row => {}
     :need_input => if cells.is_mid_row() { fail GaveUp {} } else { return none }
     :invalid(_) => fail GaveUp {}
   }
 
   if cells.row.all(cell => cell.is_blank()) { return none }
+  if cells.row.size != @columns.count { fail GaveUp {} }
   Row {
     parent: @roster.find(cells.row[@columns.parent].trim()) else fail GaveUp {},
     genotype: read_genotypes.genotype_in(cells.row, @columns, @catalog),

@@ -85,3 +85,11 @@ test "an empty row is passed over, above the header too, and however many cells 
   parents = each(empty + two_parents, two_parents + empty)
   expect read(parents, no_marks).0 == read(two_parents, no_marks).0
 }
+
+test "two columns can't have the same name, and a row can't be longer than the header" {
+  expect mistake_in(two_parents, "\n,\nparent,partner, parent\n")
+    == "incompatible.csv, line 3: two columns have the same name"
+  expect mistake_in(two_parents, "parent,partner,,\nAda,Bo,,\n") == "none"
+  expect mistake_in(two_parents, "parent,partner\nAda,Bo,Ada\n")
+    == "incompatible.csv, line 2: a row has a different number of cells than the header"
+}

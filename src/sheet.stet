@@ -9,23 +9,27 @@ pub fn Mistake.describe(self) -> Text {
   if @line is some(line) { "{@file}, line {line}: {@message}" } else { "{@file}: {@message}" }
 }
 
-pub type Sheet { file: Text, reader: csv.Reader }
+// csv.named_reader would take an empty row for the header, or refuse one for its length.
+pub type Sheet { file: Text, reader: csv.Reader, names: List<Text> = [] }
 
 // The header has to have the `required` columns, in any order, and may have others.
 pub fn Sheet.open(file: Str, text: Str, required: [Str]) -> Sheet {
-  var reader = csv.named_reader(text, ',') catch e { fail malformed(file, e) }
-  reader.rename_columns(name => name.trim()) catch e { fail malformed(file, e) }
-  if required.first_where(column => not reader.names.has(column)) is some(missing) {
+  var sheet = Sheet { file, reader: csv.reader(text, ',') }
+  if sheet.next_filled_row() { sheet.names = sheet.cells().map(name => Text(name.trim())) }
+
+  named = sheet.names.filter(name => not name.is_empty())
+  if Set.of(named).size < named.size { fail sheet.mistake("two columns have the same name") }
+  if required.first_where(column => not sheet.names.has(column)) is some(missing) {
     fail Mistake { file, line: none, message: "the header has no column \"{missing}\"" }
   }
 
-  Sheet { file, reader }
+  sheet
 }
 
 // Returns the position and name of each column that isn't one of `known`.
 pub fn Sheet.other_columns(self, known: [Str]) -> List<(Size, Text)> {
   var columns = List<(Size, Text)>()
-  for position, name in @reader.names {
+  for position, name in @names {
     if name.is_empty() { fail @mistake("column {position + 1} has no name") }
     if not known.has(name) { columns.push((position, name)) }
   }
@@ -33,8 +37,18 @@ pub fn Sheet.other_columns(self, known: [Str]) -> List<(Size, Text)> {
   columns
 }
 
-// Moves to the next row. It passes over rows of empty cells, which spreadsheets often leave.
+// Moves to the next row, which has a cell for each column.
 pub fn Sheet.next(edit self) -> Bool {
+  if not @next_filled_row() { return false }
+  if @reader.row.size != @names.size {
+    fail @mistake("a row has a different number of cells than the header")
+  }
+
+  true
+}
+
+// It passes over rows of empty cells, which spreadsheets often leave.
+fn Sheet.next_filled_row(edit self) -> Bool {
   loop {
     has_row = @reader.next() catch e { fail malformed(@file, e) }
     if not has_row { return false }
@@ -42,10 +56,10 @@ pub fn Sheet.next(edit self) -> Bool {
   }
 }
 
-pub fn Sheet.column_count(self) -> Size { @reader.names.size }
+pub fn Sheet.column_count(self) -> Size { @names.size }
 
 pub fn Sheet.position(self, column: Str) -> Size {
-  @reader.names.find(column) else panic("the column was found in the header")
+  @names.find(column) else panic("the column was found in the header")
 }
 
 // The current row, with any spaces around its cells.
