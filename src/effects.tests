@@ -36,3 +36,12 @@ test "there has to be something to score, and a weight has to name a trait" {
   expect mistake_in(two_traits, [("colour", 2)])
     == `effects.csv: --weight names "colour", which isn't a trait`
 }
+
+// If each cell's column were searched for by its name, this would run out of steps.
+test "very many traits are read quickly" {
+  count = 100_000
+  traits = List.filled_by(count, at => "trait {at}")
+  rows = List.filled_by(10, version => "c1,{version}{",{version}".repeat(count)}\n")
+  expect values("segment,version,{traits.join(",")}\n{rows.join("")}", [("trait 7", 2)])
+    == [List.filled_by(10, version => i32(version * (count + 1)))]
+}
