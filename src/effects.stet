@@ -15,13 +15,17 @@ pub type Effects = Map<Text, Versions>
 // How much a trait counts, by its name. One that isn't listed has a weight of 1.
 pub type Weights = Map<Text, i32>
 
+data Trait { name: Text, position: Size, weight: i32 }
+
 // A version's value is the sum of its effects on the traits, each times that trait's weight.
 pub fn read(text: Str, weights: Weights) -> Effects {
   var sheet = Sheet.open(effects_file, text, ["segment", "version"])
-  traits = sheet.other_columns(["segment", "version"]).map(((_, name)) => name)
+  traits = sheet.other_columns(["segment", "version"])
+    .map(((position, name)) => { Trait { name, position, weight: weights.get(name) else 1 } })
+
   if traits.is_empty() { fail in_file("the header has no column for a trait") }
   for name, _ in weights {
-    if not traits.has(name) {
+    if not traits.any(column => column.name == name) {
       fail in_file("--weight names \"{name}\", which isn't a trait")
     }
   }
@@ -37,7 +41,7 @@ pub fn read(text: Str, weights: Weights) -> Effects {
       fail sheet.mistake("version {version} of {segment} is listed twice")
     }
 
-    versions[version] = read_value(sheet, traits, weights)
+    versions[version] = read_value(sheet, traits)
     if effects.size > max_segments { fail sheet.mistake("there are over {max_segments} segments") }
   }
 
@@ -45,11 +49,11 @@ pub fn read(text: Str, weights: Weights) -> Effects {
   effects
 }
 
-fn read_value(sheet: Sheet, traits: [Text], weights: Weights) -> i32 {
+fn read_value(sheet: Sheet, traits: [Trait]) -> i32 {
   var total: i128 = 0
-  for name in traits {
-    effect = parse_i32(sheet.cell(name)) else fail sheet.wrong_cell(name, whole_number)
-    total += i128(effect) * (weights.get(name) else 1)
+  for Trait { name, position, weight } in traits {
+    effect = parse_i32(sheet.cell_at(position)) else fail sheet.wrong_cell(name, whole_number)
+    total += i128(effect) * weight
   }
 
   i32.of(total) else fail sheet.mistake("the effects come to {total}, which isn't {whole_number}")

@@ -65,7 +65,10 @@ pub fn Sheet.position(self, column: Str) -> Size {
 // The current row, with any spaces around its cells.
 pub fn Sheet.cells(self) -> [Text] { @reader.row }
 
-pub fn Sheet.cell(self, column: Str) -> Str { @reader.row[@position(column)].trim() }
+// It searches the header, so it's only for a few columns of each row.
+pub fn Sheet.cell(self, column: Str) -> Str { @cell_at(@position(column)) }
+
+pub fn Sheet.cell_at(self, position: Size) -> Str { @reader.row[position].trim() }
 
 pub fn Sheet.name(self, column: Str) -> Str {
   name = @cell(column)
