@@ -185,6 +185,22 @@ test "explain needs two of the season's parents" with scenarios {
   })
 }
 
+test "spaces around a name on the command line make no difference" with scenarios {
+  command = each(
+    `explain . "<Ivory Bell>" "Late Gold"`,
+    `explain . "Ivory Bell" "<Late Gold>"`,
+    `explain . "<Late Gold>" "Late Gold"`,
+    `pairs . -w "<color>=2"`,
+    `pairs . -w "<color>=2" -w color=3`,
+  )
+
+  (before, after) = each((" ", ""), ("", "  "))
+  with_example(() => {
+    expect run_command(command.replace("<", before).replace(">", after))
+      == run_command(command.replace("<", "").replace(">", ""))
+  })
+}
+
 test "a damaged file is either read or refused with one line" (
   file: u8,
   position: u16,
