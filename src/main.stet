@@ -18,7 +18,7 @@ import ./sheet { Mistake }
 data Options {
   weights: List<(Text, i32)>,  // count a trait N times, and not once
   command: Command,
-} where Map.of_pairs(weights).size == weights.size, "--weight names a trait twice"
+} where by_trait(weights).size == weights.size, "--weight names a trait twice"
 
 type Command =
   | plan(folder: cli.File, PlanOptions)    // choose the crosses, and the days to collect pollen
@@ -40,6 +40,10 @@ PlanOptions is cli.Cli { crosses as "-n --crosses N", rank_by as "--rank-by" }
 PairsOptions is cli.Cli { rank_by as "--rank-by" }
 
 data UsageError { message: Text }
+
+fn by_trait(weights: [(Text, i32)]) -> Weights {
+  Map.of(weights, ((name, weight)) => (Text(name.trim()), weight))
+}
 
 fn print_plan(folder: Path, weights: Weights, options: PlanOptions) {
   Inputs { season, genetics } = Inputs.read(folder, weights)
@@ -65,11 +69,13 @@ fn named(roster: Roster, name: Str) -> ParentIndex {
 }
 
 fn run(options: Options) {
-  weights = Map.of_pairs(options.weights)
+  weights = by_trait(options.weights)
   match options.command {
     :plan(folder, plan_options) => print_plan(folder.path(), weights, plan_options)
     :pairs(folder, pairs_options) => print_pairs(folder.path(), weights, pairs_options)
-    :explain(folder, parent, partner) => print_explanation(folder.path(), weights, parent, partner)
+    :explain(folder, parent, partner) => {
+      print_explanation(folder.path(), weights, parent.trim(), partner.trim())
+    }
   }
 }
 
