@@ -93,3 +93,10 @@ test "two columns can't have the same name, and a row can't be longer than the h
   expect mistake_in(two_parents, "parent,partner\nAda,Bo,Ada\n")
     == "incompatible.csv, line 2: a row has a different number of cells than the header"
 }
+
+const three_parents = two_parents + "Cy,1970-01-04,1970-01-04,1,0\n"
+
+test "ditto marks in a column of notes can't hide a pair" {
+  expect mistake_in(three_parents, "parent,partner,why\nAda,Bo,\"\nAda,Cy,\"\n")
+    == "incompatible.csv, line 2: a quote runs over the next line, and hides parents' names"
+}
