@@ -1,3 +1,5 @@
+import random
+
 const header = "parent,first_flower,last_flower,blooms,pollen_days\n"
 const two_parents = header + "Ada,1970-01-02,1970-01-05,3,7\nBo,1970-01-04,1970-01-04,0,0\n"
 const no_marks = "parent,partner\n"
@@ -99,4 +101,35 @@ const three_parents = two_parents + "Cy,1970-01-04,1970-01-04,1,0\n"
 test "ditto marks in a column of notes can't hide a pair" {
   expect mistake_in(three_parents, "parent,partner,why\nAda,Bo,\"\nAda,Cy,\"\n")
     == "incompatible.csv, line 2: a quote runs over the next line, and hides parents' names"
+}
+
+// The first four are sound CSV, and the rest have a quote that was typed by hand.
+const notes = ["", "weak", `"no seed, twice"`, "\"see Ada,\nin 2025\"", `"`, `"so-so`, `6"`]
+
+test "whatever their notes say, the marks are read as typed or else refused" (seed: u64) {
+  var rng = random.new(seed)
+  (_, roster) = read_parents(three_parents)
+  (place, note_count) = (rng.below(3), [4, notes.size][rng.below(2)])
+  typed = List.filled_by(rng.below(5), _ => {
+    parent = rng.below(3)
+    (u32(parent), u32((parent + 1 + rng.below(2)) % 3))
+  })
+
+  var text = row_with("parent", "partner", "why", place)
+  for (a, b) in typed {
+    text += row_with(roster.name(a), roster.name(b), notes[rng.below(note_count)], place)
+  }
+
+  marks = read_incompatible(text, roster, 1 + rng.below(60)) catch _ {
+    expect note_count > 4
+    return
+  }
+
+  expect marks == Set.of(typed)
+}
+
+fn row_with(parent: Str, partner: Str, note: Str, place: Size) -> Text {
+  var cells: List<Str> = [parent, partner]
+  cells.insert(place, note)
+  "{cells.join(",")}\n"
 }
