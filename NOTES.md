@@ -36,7 +36,9 @@
 - Names are matched exactly, apart from spaces around them. They can't have control characters, and
   a version's can't have a slash.
 - Columns and rows may be in any order, and empty rows are passed over. Extra columns are ignored in
-  parents.csv and incompatible.csv.
+  parents.csv and incompatible.csv, but no two columns can have the same name.
+- In incompatible.csv, a quoted cell of several lines is refused if two of its parts, between commas
+  or line breaks, are parents' names. A stray quote has probably swallowed a row.
 - The files have to agree: every parent has one genotype row, every segment has one column, and no
   version is missing or unknown. To rest a parent for a season, give it 0 blooms.
 - Marking a parent incompatible with itself is refused, as a likely slip for another pair.

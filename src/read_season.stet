@@ -88,6 +88,10 @@ fn read_marks(text: Str, roster: Roster) -> List<(ParentIndex, ParentIndex)> {
   var sheet = Sheet.open(incompatible_file, text, ["parent", "partner"])
   var pairs = List<(ParentIndex, ParentIndex)>()
   while sheet.next() {
+    if sheet.cells().any(cell => hides_pair(cell, roster)) {
+      fail sheet.mistake("a quote runs over the next line, and hides parents' names")
+    }
+
     parent = roster.read(sheet, "parent")
     partner = roster.read(sheet, "partner")
 
@@ -100,4 +104,13 @@ fn read_marks(text: Str, roster: Roster) -> List<(ParentIndex, ParentIndex)> {
   }
 
   pairs
+}
+
+const ends_of_cell = ascii_set(",\n")
+
+// Two stray quotes in the notes, such as ditto marks, make one cell of the rows between them.
+// That's sound CSV, and no other file would show that a row was lost.
+fn hides_pair(cell: Str, roster: Roster) -> Bool {
+  cell.has('\n')
+    and cell.split_in(ends_of_cell).filter(part => roster.find(part.trim()) is not none).size >= 2
 }
