@@ -11,6 +11,16 @@
 - **Can a pair be incompatible in just one direction?** We assume not: a mark rules out both.
 - **What makes a plan good?** We take the best pair that can still be made, again and again, since a
   breeder is after one outstanding seedling. Another plan may have more crosses or a higher total.
+- **Is a spread that's a hundredth off good enough?** We assume so. It only happens to spreads in the
+  hundreds of thousands or more, where it could swap two pairs that all but tie on upside.
+- **Will there be over 10,000 parents with only a few segments?** We assume not. Most pairs then tie,
+  and memory grows with the square of the parents, even for a short plan (see README.md).
+- **Is every other column of effects.csv a trait?** We assume so. A column of positions or standard
+  errors would be added to the values without a warning, unless it's given a weight of 0.
+- **May a season's file be a link to one outside its folder?** We assume not, and refuse it. So
+  seasons can't share one genotypes.csv by a symbolic link.
+- **Should `pairs` suit Excel more than other programs?** We assume not. It has no byte-order mark, and
+  leaves a name such as 007 or 3-4 as it is, so Excel may change those names and garble accents.
 
 ## Rules that must always hold
 1. The plan never uses more of a parent's blooms than I have.
@@ -41,6 +51,7 @@
   or line breaks, are parents' names. A stray quote has probably swallowed a row.
 - The files have to agree: every parent has one genotype row, every segment has one column, and no
   version is missing or unknown. To rest a parent for a season, give it 0 blooms.
+- A `--weight` for a trait that effects.csv lacks counts as a mistake in that file, and exits with 1.
 - Marking a parent incompatible with itself is refused, as a likely slip for another pair.
 - An effect, a weight and a version's value each have to fit in 32 bits, and there can be up to
   10,000,000 segments. That keeps the scores within 64 bits.
