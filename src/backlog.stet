@@ -1,12 +1,13 @@
 // Pairs that are waiting to be handed out, from the highest merit down.
 //
 // They're sorted a stage at a time, when they're needed. By then most have a parent that has run
-// out of blooms, and those are dropped without ever being sorted.
+// out of what they need, and those are dropped without ever being sorted.
 part proofs/backlog
 
 import parallel
 import ./floors { no_floor }
 import ./ranking { Pair }
+import ./stock { Stock, is_live }
 
 // One pair in this many is looked at, to choose where the stages end.
 const sample_spacing = 64
@@ -59,8 +60,8 @@ pub fn Backlog.add(edit self, pairs: [Pair]) {
 }
 
 // Returns the highest merit that's left, if any.
-pub fn Backlog.next_merit(edit self, blooms: [Size]) -> Int? {
-  claim @is_left_of(old self, blooms)
+pub fn Backlog.next_merit(edit self, stocks: [Stock]) -> Int? {
+  claim @is_left_of(old self, stocks)
   claim if result is some(merit) {
     @is_next(merit) and any pair: Pair { @has(pair) and pair.merit == merit }
   }
@@ -71,7 +72,7 @@ pub fn Backlog.next_merit(edit self, blooms: [Size]) -> Int? {
 
   while @ready.is_empty() {
     end = @stage_ends.pop() else break
-    @ready = take_stages(edit @waiting, end, blooms)
+    @ready = take_stages(edit @waiting, end, stocks)
 
     // A stage of nothing but ties can be huge, and sorting would copy it.
     if not @ready.is_sorted_by(pair => pair.merit) { @ready.sort_by_int(pair => pair.merit) }
@@ -86,64 +87,64 @@ pub fn Backlog.next_merit(edit self, blooms: [Size]) -> Int? {
   @ready.last()?.merit
 }
 
-// Removes the pairs that have that merit, and adds to `tied` those whose parents both have blooms.
-pub fn Backlog.move_tied(edit self, merit: Int, blooms: [Size], edit tied: List<Pair>) {
+// Removes the pairs that have that merit, and adds to `tied` those whose parents still meet.
+pub fn Backlog.move_tied(edit self, merit: Int, stocks: [Stock], edit tied: List<Pair>) {
   proved require @is_next(merit)
   claim every pair: Pair { @has(pair) == ((old self).has(pair) and pair.merit < merit) }
   claim every pair: Pair {
     tied.has(pair)
       == ((old tied).has(pair)
-        or ((old self).has(pair) and pair.merit == merit and is_live(pair, blooms)))
+        or ((old self).has(pair) and pair.merit == merit and is_live(pair, stocks)))
   }
 
   // If they all tie, there may be too many to copy.
   if tied.is_empty() and @ready.get(0)?.merit == merit {
     tied = @ready.take()
-    tied.retain(pair => has_blooms(pair, blooms))
+    tied.retain(pair => has_stocks(pair, stocks))
   }
 
   while @ready.last() is some(pair) and pair.merit == merit {
     invariant @ready.is_prefix_of(old @ready)
     invariant every one: Pair {
       tied.has(one)
-        == ((old tied).has(one) or ((old @ready)[@ready.size..].has(one) and is_live(one, blooms)))
+        == ((old tied).has(one) or ((old @ready)[@ready.size..].has(one) and is_live(one, stocks)))
     }
 
-    if has_blooms(pair, blooms) { tied.push(pair) }
+    if has_stocks(pair, stocks) { tied.push(pair) }
     @ready.pop()
   }
 }
 
-// Removes the pairs at or above `end`, and returns those whose parents both have blooms.
-fn take_stages(edit waiting: [List<Pair>], end: Int, blooms: [Size]) -> List<Pair> {
+// Removes the pairs at or above `end`, and returns those whose parents still meet.
+fn take_stages(edit waiting: [List<Pair>], end: Int, stocks: [Stock]) -> List<Pair> {
   claim every pairs in waiting {
     every pair in pairs { pair.merit < end }
   }
 
   claim every pair: Pair {
-    is_kept = is_in(old waiting, pair) and is_live(pair, blooms)
+    is_kept = is_in(old waiting, pair) and is_live(pair, stocks)
     result.has(pair) == (is_kept and pair.merit >= end)
       and is_in(waiting, pair) == (is_kept and pair.merit < end)
   }
 
   var stage = List.filled(waiting.size, List<Pair>())
-  parallel.each_index(waiting.size, at => { stage[at] = take_stage(edit waiting[at], end, blooms) })
+  parallel.each_index(waiting.size, at => { stage[at] = take_stage(edit waiting[at], end, stocks) })
 
   stage.flatten()
 }
 
-fn take_stage(edit pairs: List<Pair>, end: Int, blooms: [Size]) -> List<Pair> {
-  claim is_split(old pairs, result, pairs, end, blooms)
+fn take_stage(edit pairs: List<Pair>, end: Int, stocks: [Stock]) -> List<Pair> {
+  claim is_split(old pairs, result, pairs, end, stocks)
 
   var stage = List<Pair>(), kept = 0
   for at in 0..pairs.size {
     invariant 0 <= kept <= at, pairs.size == old pairs.size, pairs[at..] == (old pairs)[at..]
-    invariant stage == (old pairs)[..at].filter(one => is_live(one, blooms) and one.merit >= end)
+    invariant stage == (old pairs)[..at].filter(one => is_live(one, stocks) and one.merit >= end)
     invariant pairs[..kept]
-      == (old pairs)[..at].filter(one => is_live(one, blooms) and one.merit < end)
+      == (old pairs)[..at].filter(one => is_live(one, stocks) and one.merit < end)
 
     pair = pairs[at]
-    is_kept = has_blooms(pair, blooms)
+    is_kept = has_stocks(pair, stocks)
     if is_kept & (pair.merit >= end) { stage.push(pair) }
     pairs[kept] = pair
     kept += Int(is_kept & (pair.merit < end))
@@ -154,8 +155,8 @@ fn take_stage(edit pairs: List<Pair>, end: Int, blooms: [Size]) -> List<Pair> {
   stage
 }
 
-inline fn has_blooms(pair: Pair, blooms: [Size]) -> Bool {
-  claim result == is_live(pair, blooms)
+inline fn has_stocks(pair: Pair, stocks: [Stock]) -> Bool {
+  claim result == is_live(pair, stocks)
 
-  min(blooms[pair.first], blooms[pair.second]) > 0
+  stocks[pair.first].meets(stocks[pair.second])
 }

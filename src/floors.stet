@@ -6,7 +6,8 @@
 import parallel
 import random
 import ./merits { Estimate }
-import ./season { ParentIndex, Season }
+import ./season { ParentIndex }
+import ./stock { Stock }
 
 // A floor that every pair is above.
 pub const no_floor = Int.min_value()
@@ -28,20 +29,19 @@ const spare_blooms = 4
 
 // `estimates` is in the order of `parents`.
 pub fn needs(
-  season: Season,
   parents: [ParentIndex],
   estimates: [Estimate],
-  blooms: [Size],
+  stocks: [Stock],
   effort: Effort,
 ) -> List<Need> {
   claim result.size == parents.size
 
-  spans = evenly_spaced(parents, 32).map(parent => season.span(parent))
+  others = evenly_spaced(parents, 32).map(parent => stocks[parent])
   parallel.filled_by(parents.size, at => {
-    span = season.span(parents[at])
-    in_season = max(1, spans.count(other => span.overlaps(other)))
-    wanted = effort.pairs_per_bloom * (min(blooms[parents[at]], parents.size) + spare_blooms)
-    Need { estimate: estimates[at], partners: min(wanted * spans.size / in_season, parents.size) }
+    own = stocks[parents[at]]
+    in_season = max(1, others.count(other => own.meets(other)))
+    wanted = effort.pairs_per_bloom * (min(own.crosses, parents.size) + spare_blooms)
+    Need { estimate: estimates[at], partners: min(wanted * others.size / in_season, parents.size) }
   })
 }
 

@@ -1,11 +1,10 @@
 // Finds the pairs that a plan would take from the whole ranking, without storing or sorting it.
 //
 // It goes down a shortlist. If that ends too soon, it makes a longer one for the parents that still
-// have blooms.
+// have stock.
 part proofs/search
 
 import parallel
-import ./backlog { has_bloom, is_live }
 import ./floors { Effort, no_floor }
 import ./genetics { Genetics }
 import ./marks { Marks }
@@ -13,6 +12,7 @@ import ./merits { Scorer }
 import ./ranking { Criterion, Pair, is_ranked, merit_of_shares, outranks }
 import ./season { ParentIndex, Season }
 import ./shortlist { Shortlist, is_open, lists_all }
+import ./stock { Stock, are_left_of, is_live }
 
 // A plan with a limit seldom goes further down the ranking than this many pairs for each cross.
 const depth_per_cross = 500
@@ -21,7 +21,7 @@ const depth_per_cross = 500
 pub const unlimited = 1 << 56
 
 type Search {
-  blooms_left: List<Size>,
+  stocks: List<Stock>,
   wanted: Size,
   marks: Marks,
   taken: List<Pair> = [],
@@ -46,7 +46,7 @@ pub fn find_crosses(
   }
 
   var search = Search {
-    blooms_left: season.parents.map(parent => parent.blooms),
+    stocks: season.parents.map(parent => Stock.of(parent)),
     wanted: limit else unlimited,
     marks: Marks.of(season),
     limit: proof_only(limit else unlimited),
@@ -59,18 +59,17 @@ pub fn find_crosses(
   var parents = in_scoring_order(season, genetics, criterion), ceiling = Int.max_value(), scale = 1
   proof nothing_is_taken(search, season, scorer)
   loop {
-    // Every pair at or above the ceiling is settled, and no parent that has blooms was dropped.
-    invariant search.is_down_to(season, scorer, ceiling), lists_all(parents, search.blooms_left)
+    // Every pair at or above the ceiling is settled, and no parent that has stock was dropped.
+    invariant search.is_down_to(season, scorer, ceiling), lists_all(parents, search.stocks)
 
-    parents.retain(parent => search.blooms_left[parent] > 0)
+    parents.retain(parent => not search.stocks[parent].is_spent())
     if parents.size < 2 or search.wanted == 0 or ceiling == no_floor {
       proof nothing_is_left(search, season, scorer, parents, ceiling)
       return search.taken
     }
 
     effort = effort_for(parents.size, search.wanted, pairs_per_bloom, scale)
-    var shortlist =
-      Shortlist.of(season, genetics, scorer, parents, search.blooms_left, ceiling, effort)
+    var shortlist = Shortlist.of(genetics, scorer, parents, search.stocks, ceiling, effort)
     ceiling = search.go_down(season, genetics, scorer, edit shortlist)
     scale *= 2
   }
@@ -99,8 +98,8 @@ fn in_scoring_order(season: Season, genetics: Genetics, criterion: Criterion) ->
 
   var parents = List.filled_by(season.parents.size, parent => u32(parent))
   if criterion is :potential {
-    parents.sort_by_int(parent => season.span(parent).last)
-    parents.sort_by_int(parent => season.span(parent).first)
+    parents.sort_by_int(parent => season.parents[parent].span().last)
+    parents.sort_by_int(parent => season.parents[parent].span().first)
   } else {
     merits = genetics.genotypes.map(one => merit_of_shares(criterion, one.share, one.share))
     parents.sort_by_int(parent => -merits[parent])
@@ -117,18 +116,18 @@ fn Search.go_down(
   scorer: Scorer,
   edit shortlist: Shortlist,
 ) -> Int {
-  proved require scorer.is_of(genetics), shortlist.is_whole(season, scorer, @blooms_left)
+  proved require scorer.is_of(genetics), shortlist.is_whole(scorer, @stocks)
   proved require @is_down_to(season, scorer, shortlist.ceiling)
   claim @is_down_to(season, scorer, result), @follows(old self)
 
   var tied = List<Pair>()
   while @wanted > 0 {
     // Each pair is either settled or still to come from the shortlist.
-    invariant shortlist.is_whole(season, scorer, @blooms_left)
+    invariant shortlist.is_whole(scorer, @stocks)
     invariant @is_down_to(season, scorer, shortlist.ceiling), @follows(old self)
 
     spec (before, above) = (self, shortlist.ceiling)
-    if shortlist.next(season, genetics, scorer, @blooms_left, edit tied) is :ended(ceiling) {
+    if shortlist.next(genetics, scorer, @stocks, edit tied) is :ended(ceiling) {
       proof only_closed_pairs_are_passed(self, season, scorer, above, ceiling, [])
       return ceiling
     }
@@ -160,15 +159,14 @@ fn break_ties(genetics: Genetics, edit tied: List<Pair>) {
   tied.dedup()
 }
 
-// A shortlist only has pairs whose dates agree.
 fn Search.offer(edit self, season: Season, pair: Pair) {
   proved require @marks.are_of(season)
   claim @follows(old self), @is_offered(old self, season, pair)
 
-  if @wanted == 0 or min(@blooms_left[pair.first], @blooms_left[pair.second]) == 0 { return }
+  if @wanted == 0 or not @stocks[pair.first].meets(@stocks[pair.second]) { return }
   if @marks.has(season, pair) { return }
-  @blooms_left[pair.first] -= 1
-  @blooms_left[pair.second] -= 1
+  @stocks[pair.first].crosses -= 1
+  @stocks[pair.second].crosses -= 1
   @wanted -= 1
   @taken.push(pair)
 }

@@ -23,19 +23,18 @@ pub data Cross { seed: ParentIndex, donor: ParentIndex, collect_on: Day, pollina
 pub type Arrangement = possible(Cross) | incompatible | pollen_expires
 
 // The days from a parent's first flower until its last pollen expires.
-pub data Span { first: Int, last: Int }
+pub data Span { first: Int, last_flower: Int, last: Int }
 
-pub fn Season.span(self, parent: ParentIndex) -> Span {
-  claim result.is_of(self, parent)
+pub fn Parent.span(self) -> Span {
+  claim result.is_of(self)
 
-  dates = @parents[parent]
-  Span { first: dates.first_flower, last: dates.last_flower + dates.pollen_days }
+  Span { first: @first_flower, last_flower: @last_flower, last: @last_flower + @pollen_days }
 }
 
-pub spec fn Span.is_of(self, season: Season, parent: Int) -> Bool {
-  season.parents.get(parent) is some(dates)
-    and @first == dates.first_flower
-    and @last == dates.last_flower + dates.pollen_days
+pub spec fn Span.is_of(self, parent: Parent) -> Bool {
+  @first == parent.first_flower
+    and @last_flower == parent.last_flower
+    and @last == parent.last_flower + parent.pollen_days
 }
 
 // Their spans overlap.
@@ -50,9 +49,12 @@ pub spec fn Season.is_marked(self, a: ParentIndex, b: ParentIndex) -> Bool {
   @incompatible.has((a, b)) or @incompatible.has((b, a))
 }
 
-pub fn Span.overlaps(self, other: Span) -> Bool { (@first <= other.last) & (other.first <= @last) }
+// It's in flower on a day when the donor has pollen.
+pub inline fn Span.takes_pollen_from(self, donor: Span) -> Bool {
+  (@first <= donor.last) & (donor.first <= @last_flower)
+}
 
-// So a search can pass over a pair whose spans don't overlap.
+// So a search can pass over a pair if neither takes pollen from the other.
 pub proof fn pollen_expires_just_if_spans_are_apart(
   season: Season,
   a: ParentIndex,
@@ -60,7 +62,10 @@ pub proof fn pollen_expires_just_if_spans_are_apart(
 ) {
   require a < season.parents.size, b < season.parents.size
   require season.arrange(a, b) is not :incompatible
-  claim (season.arrange(a, b) is :possible(_)) == season.span(a).overlaps(season.span(b))
+
+  (own, other) = (season.parents[a].span(), season.parents[b].span())
+  claim (season.arrange(a, b) is :possible(_))
+    == (own.takes_pollen_from(other) or other.takes_pollen_from(own))
 }
 
 // Chooses which parent bears the seed, and the earliest dates that store the pollen least.

@@ -2,16 +2,17 @@
 //
 // Each parent has a floor, and only a pair that reaches both of its parents' floors is kept. No
 // pair is missed for as long as the merit is at or above the floor of every parent that still has
-// blooms. When that stops being so, the parent with the highest floor has its floor lowered.
+// stock. When that stops being so, the parent with the highest floor has its floor lowered.
 part proofs/shortlist
 
-import ./backlog { Backlog, has_bloom, is_in, is_live }
+import ./backlog { Backlog, is_in }
 import ./floors { Effort, no_floor }
 import ./genetics { Genetics }
 import ./merits { Scorer }
 import ./ranking { Pair, merit_is_mutual }
-import ./season { ParentIndex, Season }
+import ./season { ParentIndex }
 import ./sieve { Sieve, keeps }
+import ./stock { Stock, are_left_of, can_meet, has_stock, is_live }
 
 // If more than one parent in this many needs its floor lowered, it's quicker to start again.
 const parents_per_repair = 64
@@ -33,27 +34,21 @@ pub type Shortlist {
 // With `ended`, it has handed out just the pairs at or above that merit.
 pub type Outcome = found | ended(ceiling: Int)
 
-// It leaves out the pairs whose dates don't agree, and those at or above `ceiling`.
+// It leaves out the pairs whose stocks don't meet, and those at or above `ceiling`.
 pub fn Shortlist.of(
-  season: Season,
   genetics: Genetics,
   scorer: Scorer,
   parents: [ParentIndex],
-  blooms: [Size],
+  stocks: [Stock],
   ceiling: Int,
   effort: Effort,
 ) -> Shortlist {
-  proved require scorer.is_of(genetics), lists_all(parents, blooms)
-  claim result.is_whole(season, scorer, blooms), result.ceiling == ceiling
+  proved require scorer.is_of(genetics), lists_all(parents, stocks)
+  claim result.is_whole(scorer, stocks), result.ceiling == ceiling
 
-  sieve = Sieve.of(season, genetics, scorer, parents)
-  needs = floors.needs(
-    season,
-    parents,
-    sieve.estimates(genetics, scorer, effort.reference_size),
-    blooms,
-    effort,
-  )
+  sieve = Sieve.of(stocks, genetics, scorer, parents)
+  needs =
+    floors.needs(parents, sieve.estimates(genetics, scorer, effort.reference_size), stocks, effort)
   (guesses, lowest_floor) = floors.guess(needs, effort, ceiling)
 
   bands = sieve.pairs_above(scorer, guesses, ceiling)
@@ -73,30 +68,26 @@ pub fn Shortlist.of(
     ceiling: proof_only(ceiling),
   }
 
-  proof sieved_pairs_are_whole(shortlist, season, scorer, blooms, listed, kept)
+  proof sieved_pairs_are_whole(shortlist, scorer, stocks, listed, kept)
   shortlist
 }
 
-// Sets `tied` to the pairs that have the next merit, and whose parents both still have blooms. A
+// Sets `tied` to the pairs that have the next merit, and whose stocks still meet. A
 // pair may be there twice, if both its floors were lowered.
 pub fn Shortlist.next(
   edit self,
-  season: Season,
   genetics: Genetics,
   scorer: Scorer,
-  blooms: [Size],
+  stocks: [Stock],
   edit tied: List<Pair>,
 ) -> Outcome {
-  proved require scorer.is_of(genetics), @is_whole(season, scorer, blooms)
-  claim if result is :found {
-    @is_whole(season, scorer, blooms) and @ceiling < old @ceiling
-  }
+  proved require scorer.is_of(genetics), @is_whole(scorer, stocks)
+  claim if result is :found { @is_whole(scorer, stocks) and @ceiling < old @ceiling }
 
   // No pair that could be crossed is passed over on the way down.
   claim if result is :found {
     every pair: Pair {
-      tied.has(pair)
-        == (is_open(season, scorer, blooms, pair) and @ceiling <= pair.merit < old @ceiling)
+      tied.has(pair) == (is_open(scorer, stocks, pair) and @ceiling <= pair.merit < old @ceiling)
     }
   }
 
@@ -106,55 +97,49 @@ pub fn Shortlist.next(
 
   claim if result is :ended(lowest) {
     lowest <= old @ceiling and every pair: Pair {
-      not (is_open(season, scorer, blooms, pair) and lowest <= pair.merit < old @ceiling)
+      not (is_open(scorer, stocks, pair) and lowest <= pair.merit < old @ceiling)
     }
   }
 
   loop {
-    invariant @is_whole(season, scorer, blooms), @ceiling == old @ceiling
+    invariant @is_whole(scorer, stocks), @ceiling == old @ceiling
 
     floor = @floors.last() else return :ended(no_floor)
-    if blooms[floor.parent] == 0 {
+    if stocks[floor.parent].is_spent() {
       @floors.pop()
       continue
     }
 
-    highest = @backlog.next_merit(blooms)
+    highest = @backlog.next_merit(stocks)
     if highest is some(merit) and merit >= floor.merit {
       tied.clear()
-      @backlog.move_tied(merit, blooms, edit tied)
+      @backlog.move_tied(merit, stocks, edit tied)
       @ceiling = proof_only(merit)
       return :found
     }
 
     // Many parents share the lowest floor, so there's no use in lowering it for one.
     if floor.merit <= @lowest_floor or @repairs_left == 0 { return :ended(floor.merit) }
-    @lower_highest_floor(season, genetics, scorer, blooms)
+    @lower_highest_floor(genetics, scorer, stocks)
   }
 }
 
-fn Shortlist.lower_highest_floor(
-  edit self,
-  season: Season,
-  genetics: Genetics,
-  scorer: Scorer,
-  blooms: [Size],
-) {
-  proved require scorer.is_of(genetics), @is_whole(season, scorer, blooms)
-  claim @is_whole(season, scorer, blooms), @ceiling == old @ceiling
+fn Shortlist.lower_highest_floor(edit self, genetics: Genetics, scorer: Scorer, stocks: [Stock]) {
+  proved require scorer.is_of(genetics), @is_whole(scorer, stocks)
+  claim @is_whole(scorer, stocks), @ceiling == old @ceiling
 
   Floor { parent, merit: old_floor } = @floors.pop() else panic("a parent is at its floor")
-  var pairs = @sieve.pairs_of(season, genetics, scorer, parent, blooms, old_floor)
+  var pairs = @sieve.pairs_of(genetics, scorer, parent, stocks, old_floor)
   spec under = pairs
   pairs.sort_by_int(pair => pair.merit)
   merit = pairs.get(
-    pairs.size - pairs_per_repaired_bloom * min(blooms[parent], pairs.size + 1)
+    pairs.size - pairs_per_repaired_bloom * min(stocks[parent].crosses, pairs.size + 1)
   )?.merit else no_floor
 
   @backlog.add(at_or_above(pairs, merit))
   insert_floor(edit @floors, Floor { parent, merit })
   @repairs_left -= 1
-  proof floor_is_lowered(old self, self, season, scorer, blooms, under, Floor { parent, merit })
+  proof floor_is_lowered(old self, self, scorer, stocks, under, Floor { parent, merit })
 }
 
 fn at_or_above(pairs: [Pair], merit: Int) -> [Pair] {

@@ -3,57 +3,40 @@ part proofs/sieve
 
 import masks
 import parallel
-import ./backlog { has_bloom }
 import ./bit_panels { Tile, panel_size }
 import ./floors { no_floor }
 import ./genetics { Genetics }
 import ./merits { Estimate, Group, Scorer }
 import ./ranking { Pair, merit_is_mutual }
-import ./season { ParentIndex, Season, Span }
+import ./season { ParentIndex }
+import ./stock { Stock, can_meet }
 
 pub type Sieve {
   pub readonly parents: List<ParentIndex>,
   groups: List<Group>,
-  dates: List<Dates>,
-  pub readonly season: ProofOnly<Season>,
+  pub readonly stocks: List<Stock>,  // Every parent's, as they were when the sieve was made.
+  wholes: List<Stock>,               // For each group, one that covers its parents'.
 }
-
-// A group's spans, and one that covers them all.
-data Dates { spans: List<Span>, whole: Span }
 
 // A group's floors, and the lowest of them. No pair reaches a spare lane's.
 data Bar { floors: [Int; panel_size], lowest: Int }
 
 // Whole tiles are passed over if the order of `parents` keeps similar ones together.
 pub fn Sieve.of(
-  season: Season,
+  stocks: [Stock],
   genetics: Genetics,
   scorer: Scorer,
   parents: [ParentIndex],
 ) -> Sieve {
   proved require scorer.is_of(genetics)
-  claim result.is_of(season, scorer), result.parents == parents
+  claim result.suits(scorer), result.parents == parents, result.stocks == stocks
 
   groups = parallel.filled_by(parents.size.ceil_div(panel_size), at => {
     scorer.group(genetics, parents.chunk_up_to(at, panel_size))
   })
 
-  dates = groups.map(group => Dates.of(season, group.parents))
-  Sieve { parents, groups, dates, season: proof_only(season) }
-}
-
-fn Dates.of(season: Season, parents: [ParentIndex]) -> Dates {
-  claim result.are_of(season, parents)
-
-  spans = parents.map(parent => season.span(parent))
-  var whole = spans[0]
-  for at, span in spans {
-    invariant every done in 0..at { covers(whole, spans[done]) }
-
-    whole = Span { first: min(whole.first, span.first), last: max(whole.last, span.last) }
-  }
-
-  Dates { spans, whole }
+  wholes = groups.map(group => stock.covering(group.parents.map(parent => stocks[parent])))
+  Sieve { parents, groups, stocks, wholes }
 }
 
 fn Bar.of(floors: [Int]) -> Bar {
@@ -76,7 +59,7 @@ pub fn Sieve.estimates(
   scorer.estimates(genetics, @groups, floors.evenly_spaced(@parents, reference_size))
 }
 
-// Returns the pairs whose dates agree, and whose merit is under `ceiling` and at or above both
+// Returns the pairs whose stocks meet, and whose merit is under `ceiling` and at or above both
 // parents' floors. The floors are in the order of the parents.
 pub fn Sieve.pairs_above(
   self,
@@ -90,7 +73,7 @@ pub fn Sieve.pairs_above(
     every i in 0..j {
       result.get(i / panel_size) is some(pairs)
         and keeps(
-          @season,
+          @stocks,
           scorer,
           pairs,
           @parents[i],
@@ -113,15 +96,15 @@ fn Sieve.band(self, scorer: Scorer, bars: [Bar], own: Size, ceiling: Int) -> Lis
   claim @are_under(scorer, ceiling, result)
   claim every other in own..@groups.size { @keeps_tile(scorer, bars, ceiling, result, own, other) }
 
-  (rows, row_dates) = (@groups[own], @dates[own])
+  rows = @groups[own]
   var pairs = List<Pair>(), tile = [[0; panel_size]; panel_size]
   var cells = [u16(0); panel_size * panel_size]
   for other in own..@groups.size {
     invariant @are_under(scorer, ceiling, pairs)
     invariant every done in own..other { @keeps_tile(scorer, bars, ceiling, pairs, own, done) }
 
-    (columns, column_dates) = (@groups[other], @dates[other])
-    if not row_dates.whole.overlaps(column_dates.whole) { continue }
+    columns = @groups[other]
+    if not @wholes[own].meets(@wholes[other]) { continue }
     if scorer.rules_out(rows, columns, max(bars[own].lowest, bars[other].lowest)) { continue }
 
     (row_floors, column_floors) = (bars[own].floors, bars[other].floors)
@@ -137,17 +120,10 @@ fn Sieve.band(self, scorer: Scorer, bars: [Bar], own: Size, ceiling: Int) -> Lis
       (row, column) = (cell / panel_size, cell % panel_size)
       if own == other and column <= row { continue }
       merit = tile[row][column]
-      if merit >= ceiling or not row_dates.spans[row].overlaps(column_dates.spans[column]) {
-        continue
-      }
-
-      pairs.push(Pair.of(rows.parents[row], columns.parents[column], merit))
-      proof merit_is_mutual(
-        scorer.criterion,
-        scorer.genetics,
-        rows.parents[row],
-        columns.parents[column],
-      )
+      (a, b) = (rows.parents[row], columns.parents[column])
+      if merit >= ceiling or not @stocks[a].meets(@stocks[b]) { continue }
+      pairs.push(Pair.of(a, b, merit))
+      proof merit_is_mutual(scorer.criterion, scorer.genetics, a, b)
     }
   }
 
@@ -215,53 +191,48 @@ simd fn find_above(
   count
 }
 
-// Returns the parent's pairs whose dates agree, whose merit is under `ceiling`, and whose other
-// parent has blooms.
+// Returns the parent's pairs whose merit is under `ceiling`, and whose `stocks` still meet.
 pub fn Sieve.pairs_of(
   self,
-  season: Season,
   genetics: Genetics,
   scorer: Scorer,
   parent: ParentIndex,
-  blooms: [Size],
+  stocks: [Stock],
   ceiling: Int,
 ) -> List<Pair> {
-  proved require scorer.is_of(genetics), @is_of(season, scorer)
+  proved require scorer.is_of(genetics), @suits(scorer)
   claim @are_under(scorer, ceiling, result)
-  claim @keeps_partners(scorer, result, parent, @parents, blooms, ceiling)
+  claim @keeps_partners(scorer, result, parent, @parents, stocks, ceiling)
 
   alone = scorer.group(genetics, [parent])
-  by_group =
-    parallel.filled_by(@groups.size, at => @pairs_in(season, scorer, alone, at, blooms, ceiling))
-  proof groups_keep_all(self, scorer, parent, blooms, ceiling, by_group)
+  by_group = parallel.filled_by(@groups.size, at => @pairs_in(scorer, alone, at, stocks, ceiling))
+  proof groups_keep_all(self, scorer, parent, stocks, ceiling, by_group)
   by_group.flatten()
 }
 
 // Returns those of them that are with one group. `alone` has just the parent.
 fn Sieve.pairs_in(
   self,
-  season: Season,
   scorer: Scorer,
   alone: Group,
   at: Size,
-  blooms: [Size],
+  stocks: [Stock],
   ceiling: Int,
 ) -> List<Pair> {
-  proved require @is_of(season, scorer), scorer.made(alone)
+  proved require @suits(scorer), scorer.made(alone)
   claim @are_under(scorer, ceiling, result), at < @groups.size
-  claim @keeps_partners(scorer, result, alone.parents[0], @groups[at].parents, blooms, ceiling)
+  claim @keeps_partners(scorer, result, alone.parents[0], @groups[at].parents, stocks, ceiling)
 
   parent = alone.parents[0]
-  span = season.span(parent)
   var pairs = List<Pair>()
-  if not span.overlaps(@dates[at].whole) { return pairs }
+  if not @stocks[parent].meets(@wholes[at]) { return pairs }
   var tile = [[0; panel_size]; panel_size]
   scorer.fill(alone, @groups[at], edit tile)
   for column, partner in @groups[at].parents {
-    invariant @keeps_partners(scorer, pairs, parent, @groups[at].parents[..column], blooms, ceiling)
+    invariant @keeps_partners(scorer, pairs, parent, @groups[at].parents[..column], stocks, ceiling)
 
     merit = tile[0][column]
-    is_wanted = (merit < ceiling) & (blooms[partner] > 0) & span.overlaps(@dates[at].spans[column])
+    is_wanted = (merit < ceiling) & stocks[parent].meets(stocks[partner])
     if is_wanted and partner != parent { pairs.push(Pair.of(parent, partner, merit)) }
     proof merit_is_mutual(scorer.criterion, scorer.genetics, parent, partner)
   }

@@ -19,22 +19,16 @@ pub spec fn Backlog.is_next(self, merit: Int) -> Bool {
   @ready.last()?.merit == merit and every pair in @late.items() { pair.merit < merit }
 }
 
-pub spec fn has_bloom(blooms: [Size], parent: Int) -> Bool { (blooms.get(parent) else 0) > 0 }
-
-pub spec fn is_live(pair: Pair, blooms: [Size]) -> Bool {
-  has_bloom(blooms, pair.first) and has_bloom(blooms, pair.second)
-}
-
-// It has gained no pair, and only lost some that have a parent with no blooms.
-pub spec fn Backlog.is_left_of(self, before: Backlog, blooms: [Size]) -> Bool {
+// It has gained no pair, and only lost some whose parents no longer meet.
+pub spec fn Backlog.is_left_of(self, before: Backlog, stocks: [Stock]) -> Bool {
   every pair: Pair {
-    if @has(pair) { before.has(pair) } else { not (before.has(pair) and is_live(pair, blooms)) }
+    if @has(pair) { before.has(pair) } else { not (before.has(pair) and is_live(pair, stocks)) }
   }
 }
 
-spec fn is_split(all: [Pair], high: [Pair], low: [Pair], end: Int, blooms: [Size]) -> Bool {
+spec fn is_split(all: [Pair], high: [Pair], low: [Pair], end: Int, stocks: [Stock]) -> Bool {
   every pair: Pair {
-    is_kept = all.has(pair) and is_live(pair, blooms)
+    is_kept = all.has(pair) and is_live(pair, stocks)
     high.has(pair) == (is_kept and pair.merit >= end)
       and low.has(pair) == (is_kept and pair.merit < end)
   }

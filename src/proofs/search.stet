@@ -48,9 +48,11 @@ spec fn Search.adds_up(self, season: Season, scorer: Scorer) -> Bool {
     and @wanted + @taken.size == @limit
     and is_ranked(scorer.genetics, @taken)
     and (every pair in @taken { scorer.rates(pair) and can_cross(season, pair) })
-    and @blooms_left.size == season.parents.size
+    and @stocks.size == season.parents.size
     and every index, parent in season.parents {
-      @blooms_left[index] == parent.blooms - blooms_taken(@taken, index)
+      @stocks[index].crosses == parent.blooms - blooms_taken(@taken, index)
+        and min(@stocks[index].pods, @stocks[index].pollen) == parent.blooms
+        and @stocks[index].span.is_of(parent)
     }
 }
 
@@ -87,14 +89,12 @@ spec fn Search.is_down_to(self, season: Season, scorer: Scorer, level: Int) -> B
 
 // No parent has got its blooms back.
 spec fn Search.follows(self, before: Search) -> Bool {
-  @limit == before.limit and every parent: ParentIndex {
-    if has_bloom(@blooms_left, parent) { has_bloom(before.blooms_left, parent) }
-  }
+  @limit == before.limit and are_left_of(@stocks, before.stocks)
 }
 
 spec fn Search.is_offered(self, before: Search, season: Season, pair: Pair) -> Bool {
   if before.wanted == 0
-      or not is_live(pair, before.blooms_left)
+      or not is_live(pair, before.stocks)
       or season.is_marked(pair.first, pair.second) {
     return identical(self, before)
   }
@@ -103,9 +103,10 @@ spec fn Search.is_offered(self, before: Search, season: Season, pair: Pair) -> B
     and @limit == before.limit
     and @wanted == before.wanted - 1
     and @taken == before.taken + [pair]
-    and @blooms_left.size == before.blooms_left.size
-    and every parent, left in @blooms_left {
-      left == before.blooms_left[parent] - Int(parent == pair.first or parent == pair.second)
+    and @stocks.size == before.stocks.size
+    and every parent, left in @stocks {
+      left.crosses
+        == before.stocks[parent].crosses - Int(parent == pair.first or parent == pair.second)
     }
 }
 
@@ -129,13 +130,11 @@ proof fn only_closed_pairs_are_passed(
 ) {
   require search.is_down_to(season, scorer, above), level <= above, is_ranked(scorer.genetics, tied)
   require every pair in tied {
-    is_open(season, scorer, search.blooms_left, pair) and pair.merit == level and level < above
+    is_open(scorer, search.stocks, pair) and pair.merit == level and level < above
   }
 
   require search.wanted == 0 or every pair: Pair {
-    if is_open(season, scorer, search.blooms_left, pair) and level <= pair.merit < above {
-      tied.has(pair)
-    }
+    if is_open(scorer, search.stocks, pair) and level <= pair.merit < above { tied.has(pair) }
   }
 
   claim search.is_before(season, scorer, level, tied)
@@ -164,7 +163,7 @@ proof fn nothing_is_left(
   parents: [ParentIndex],
   level: Int,
 ) {
-  require search.is_down_to(season, scorer, level), lists_all(parents, search.blooms_left)
+  require search.is_down_to(season, scorer, level), lists_all(parents, search.stocks)
   require parents.size < 2 or search.wanted == 0 or level == no_floor
   require level >= no_floor
   claim search.adds_up(season, scorer)

@@ -1,18 +1,14 @@
 part of shortlist
 
-// The pair has its true merit, its dates agree, and both its parents have blooms.
-pub spec fn is_open(season: Season, scorer: Scorer, blooms: [Size], pair: Pair) -> Bool {
-  is_true(season, scorer, pair) and is_live(pair, blooms)
+// The pair has its true merit, and its parents' stocks meet.
+pub spec fn is_open(scorer: Scorer, stocks: [Stock], pair: Pair) -> Bool {
+  scorer.rates(pair) and is_live(pair, stocks)
 }
 
-spec fn is_true(season: Season, scorer: Scorer, pair: Pair) -> Bool {
-  scorer.rates(pair) and season.dates_agree(pair.first, pair.second)
-}
-
-// Every parent that has blooms is there.
-pub spec fn lists_all(parents: [ParentIndex], blooms: [Size]) -> Bool {
+// Every parent that has stock is there.
+pub spec fn lists_all(parents: [ParentIndex], stocks: [Stock]) -> Bool {
   every parent: ParentIndex {
-    if has_bloom(blooms, parent) { parents.has(parent) }
+    if has_stock(stocks, parent) { parents.has(parent) }
   }
 }
 
@@ -27,22 +23,23 @@ spec fn Floor.hides(self, pair: Pair) -> Bool {
 }
 
 // Each pair that's still to come is in the backlog, or else under a floor of one of its parents.
-pub spec fn Shortlist.is_whole(self, season: Season, scorer: Scorer, blooms: [Size]) -> Bool {
+pub spec fn Shortlist.is_whole(self, scorer: Scorer, stocks: [Stock]) -> Bool {
   opaque
 
-  @sieve.is_of(season, scorer)
-    and lists_all(@sieve.parents, blooms)
+  @sieve.suits(scorer)
+    and are_left_of(stocks, @sieve.stocks)
+    and lists_all(@sieve.parents, stocks)
     and is_rising(@floors)
     and (every floor in @floors { floor.merit <= @ceiling })
     and (every parent: ParentIndex {
-      if has_bloom(blooms, parent) {
+      if has_stock(stocks, parent) {
         any floor in @floors { floor.parent == parent }
       }
     })
     and every pair: Pair {
       if @backlog.has(pair) {
-        is_true(season, scorer, pair) and pair.merit < @ceiling
-      } else if is_open(season, scorer, blooms, pair) and pair.merit < @ceiling {
+        scorer.rates(pair) and pair.merit < @ceiling
+      } else if is_open(scorer, stocks, pair) and pair.merit < @ceiling {
         any floor in @floors { floor.hides(pair) }
       }
     }
@@ -50,15 +47,16 @@ pub spec fn Shortlist.is_whole(self, season: Season, scorer: Scorer, blooms: [Si
 
 proof fn sieved_pairs_are_whole(
   shortlist: Shortlist,
-  season: Season,
   scorer: Scorer,
-  blooms: [Size],
+  stocks: [Stock],
   listed: [Floor],
   bands: [List<Pair>],
 ) {
   (parents, ceiling) = (shortlist.sieve.parents, shortlist.ceiling)
 
-  require shortlist.sieve.is_of(season, scorer), lists_all(parents, blooms)
+  require shortlist.sieve.suits(scorer),
+    shortlist.sieve.stocks == stocks,
+    lists_all(parents, stocks)
   require is_rising(shortlist.floors), listed.size == parents.size
   require every floor: Floor { shortlist.floors.has(floor) == listed.has(floor) }
   require every at, floor in listed { floor.parent == parents[at] and floor.merit <= ceiling }
@@ -68,7 +66,7 @@ proof fn sieved_pairs_are_whole(
     every i in 0..j {
       bands.get(i / 32) is some(pairs)
         and keeps(
-          season,
+          stocks,
           scorer,
           pairs,
           parents[i],
@@ -79,10 +77,10 @@ proof fn sieved_pairs_are_whole(
     }
   }
 
-  claim shortlist.is_whole(season, scorer, blooms)
+  claim shortlist.is_whole(scorer, stocks)
 
   prove every pair: Pair {
-    if is_open(season, scorer, blooms, pair) and pair.merit < ceiling {
+    if is_open(scorer, stocks, pair) and pair.merit < ceiling {
       is_in(bands, pair) or any floor in shortlist.floors { floor.hides(pair) }
     }
   } by {
@@ -92,7 +90,7 @@ proof fn sieved_pairs_are_whole(
     merit_is_mutual(scorer.criterion, scorer.genetics, pair.first, pair.second)
     (i, j) = (min(first, second), max(first, second))
     prove keeps(
-      season,
+      stocks,
       scorer,
       bands[i / 32],
       parents[i],
@@ -107,13 +105,12 @@ proof fn sieved_pairs_are_whole(
 proof fn floor_is_lowered(
   before: Shortlist,
   after: Shortlist,
-  season: Season,
   scorer: Scorer,
-  blooms: [Size],
+  stocks: [Stock],
   under: [Pair],
   lowered: Floor,
 ) {
-  require before.is_whole(season, scorer, blooms), not before.floors.is_empty()
+  require before.is_whole(scorer, stocks), not before.floors.is_empty()
 
   (others, top) = (before.floors[..before.floors.size - 1], before.floors[before.floors.size - 1])
 
@@ -125,8 +122,8 @@ proof fn floor_is_lowered(
 
   require before.sieve.are_under(scorer, top.merit, under)
   require every partner in before.sieve.parents {
-    if partner != top.parent and has_bloom(blooms, partner) {
-      keeps(season, scorer, under, top.parent, partner, no_floor, top.merit)
+    if partner != top.parent and can_meet(stocks, top.parent, partner) {
+      keeps(before.sieve.stocks, scorer, under, top.parent, partner, no_floor, top.merit)
     }
   }
 
@@ -135,10 +132,10 @@ proof fn floor_is_lowered(
       == (before.backlog.has(pair) or (under.has(pair) and pair.merit >= lowered.merit))
   }
 
-  claim after.is_whole(season, scorer, blooms)
+  claim after.is_whole(scorer, stocks)
 
   prove every pair: Pair {
-    if is_open(season, scorer, blooms, pair) and top.hides(pair) { under.has(pair) }
+    if is_open(scorer, stocks, pair) and top.hides(pair) { under.has(pair) }
   } by {
     merit_is_mutual(scorer.criterion, scorer.genetics, pair.first, pair.second)
   }

@@ -1,8 +1,8 @@
 part of sieve
 
-// The list has those two parents' pair, if their dates agree and their merit is in that range.
+// The list has those two parents' pair, if their stocks meet and their merit is in that range.
 pub spec fn keeps(
-  season: Season,
+  stocks: [Stock],
   scorer: Scorer,
   pairs: [Pair],
   a: Int,
@@ -10,40 +10,27 @@ pub spec fn keeps(
   floor: Int,
   ceiling: Int,
 ) -> Bool {
-  if season.dates_agree(a, b) and floor <= scorer.merit(a, b) < ceiling {
+  if can_meet(stocks, a, b) and floor <= scorer.merit(a, b) < ceiling {
     any pair in pairs { pair.is_of(a, b) }
   }
 }
 
-// Each pair has its true merit, which is under the ceiling, and its dates agree.
+// Each pair has its true merit, which is under the ceiling.
 pub spec fn Sieve.are_under(self, scorer: Scorer, ceiling: Int, pairs: [Pair]) -> Bool {
-  every pair in pairs {
-    scorer.rates(pair) and pair.merit < ceiling and @season.dates_agree(pair.first, pair.second)
-  }
-}
-
-pub spec fn Sieve.is_of(self, season: Season, scorer: Scorer) -> Bool {
-  identical(@season, season) and @suits(scorer)
+  every pair in pairs { scorer.rates(pair) and pair.merit < ceiling }
 }
 
 // The scorer made its groups, which have all its parents in order.
 pub spec fn Sieve.suits(self, scorer: Scorer) -> Bool {
   @groups.size == @parents.size.ceil_div(panel_size)
-    and @dates.size == @groups.size
+    and @wholes.size == @groups.size
     and every at, group in @groups {
       scorer.made(group)
         and group.parents == @parents.chunk_up_to(at, panel_size)
-        and @dates[at].are_of(@season, group.parents)
+        and every parent in group.parents {
+          @stocks.get(parent) is some(own) and @wholes[at].covers(own)
+        }
     }
-}
-
-spec fn covers(whole: Span, span: Span) -> Bool {
-  whole.first <= span.first and span.last <= whole.last
-}
-
-spec fn Dates.are_of(self, season: Season, parents: [ParentIndex]) -> Bool {
-  @spans.size == parents.size
-    and every lane, span in @spans { span.is_of(season, parents[lane]) and covers(@whole, span) }
 }
 
 spec fn Bar.is_of(self, floors: [Int]) -> Bool {
@@ -79,7 +66,7 @@ spec fn Sieve.keeps_cell(
   a = @groups[own].parents.get(row) else return true
   b = @groups[other].parents.get(column) else return true
   floor = max(bars[own].floors[row], bars[other].floors[column])
-  (own == other and column <= row) or keeps(@season, scorer, pairs, a, b, floor, ceiling)
+  (own == other and column <= row) or keeps(@stocks, scorer, pairs, a, b, floor, ceiling)
 }
 
 spec fn Sieve.keeps_tile(
@@ -120,7 +107,7 @@ proof fn bands_keep_all(
   claim every j in 0..parents.size {
     every i in 0..j {
       keeps(
-        sieve.season,
+        sieve.stocks,
         scorer,
         bands[i / panel_size],
         parents[i],
@@ -149,21 +136,22 @@ spec fn are_rows_of(bits: [u32; panel_size], rows: u64, filled: u32) -> Bool {
   }
 }
 
-// The list has the parent's pair with each partner that has blooms, if that's under the ceiling.
+// The list has the parent's pair with each partner that it still meets, if that's under the
+// ceiling.
 pub spec fn Sieve.keeps_partners(
   self,
   scorer: Scorer,
   pairs: [Pair],
   parent: Int,
   partners: [ParentIndex],
-  blooms: [Size],
+  stocks: [Stock],
   ceiling: Int,
 ) -> Bool {
   opaque
 
   every partner in partners {
-    if partner != parent and has_bloom(blooms, partner) {
-      keeps(@season, scorer, pairs, parent, partner, no_floor, ceiling)
+    if partner != parent and can_meet(stocks, parent, partner) {
+      keeps(@stocks, scorer, pairs, parent, partner, no_floor, ceiling)
     }
   }
 }
@@ -172,14 +160,14 @@ proof fn groups_keep_all(
   sieve: Sieve,
   scorer: Scorer,
   parent: ParentIndex,
-  blooms: [Size],
+  stocks: [Stock],
   ceiling: Int,
   by_group: [List<Pair>],
 ) {
   require sieve.suits(scorer), by_group.size == sieve.groups.size
   require every pairs in by_group { sieve.are_under(scorer, ceiling, pairs) }
   require every at, pairs in by_group {
-    sieve.keeps_partners(scorer, pairs, parent, sieve.groups[at].parents, blooms, ceiling)
+    sieve.keeps_partners(scorer, pairs, parent, sieve.groups[at].parents, stocks, ceiling)
   }
 
   claim sieve.are_under(scorer, ceiling, by_group.flat_map(pairs => pairs))
@@ -188,19 +176,19 @@ proof fn groups_keep_all(
     by_group.flat_map(pairs => pairs),
     parent,
     sieve.parents,
-    blooms,
+    stocks,
     ceiling,
   )
 
   all = by_group.flat_map(pairs => pairs)
   prove every i, partner in sieve.parents {
-    if partner != parent and has_bloom(blooms, partner) {
-      keeps(sieve.season, scorer, all, parent, partner, no_floor, ceiling)
+    if partner != parent and can_meet(stocks, parent, partner) {
+      keeps(sieve.stocks, scorer, all, parent, partner, no_floor, ceiling)
     }
   } by {
     prove sieve.groups[i / panel_size].parents[i % panel_size] == partner
 
     // The pair is among those that were found for the partner's group.
-    prove keeps(sieve.season, scorer, by_group[i / panel_size], parent, partner, no_floor, ceiling)
+    prove keeps(sieve.stocks, scorer, by_group[i / panel_size], parent, partner, no_floor, ceiling)
   }
 }
