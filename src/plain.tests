@@ -3,10 +3,10 @@
 import csv
 import time
 import unicode
-import ./plan { Choice }
 import ./ranking { Criterion, Pair, Scores }
 import ./samples { Sample }
 import ./scores { Genome }
+import ./season { Cross, Season }
 
 pub fn potential(a: Genome, b: Genome) -> Int {
   var total = 0
@@ -74,20 +74,35 @@ pub fn pairs_output(sample: Sample, criterion: Criterion) -> Text {
   "rank,parent,partner,expected,spread,best,potential,status\n{writer.take_text()}"
 }
 
-pub fn plan_output(sample: Sample, criterion: Criterion, limit: Size?) -> Text {
-  ranked = ranking(sample, criterion)
-  choices = plan.choose(sample.season, ranked, limit)
-  headline = "{choices.size.with_noun("cross", "crosses")} from "
-    + "{ranked.size.with_noun("pair", "pairs")}, ranked by {criterion.name}\n"
-  if choices.is_empty() { return headline }
-  "{headline}\n{crossing_list(sample, choices)}\n{pollen_calendar(sample, choices)}\n"
-    + complements(sample, choices)
+// Goes down the ranking, and takes each pair that can still be crossed, until it has `limit`.
+pub fn choose(season: Season, ranked: [Pair], limit: Size?) -> List<Cross> {
+  var chosen = List<Cross>(), blooms_left = season.parents.map(parent => parent.blooms)
+  for pair in ranked {
+    if chosen.size == limit { break }
+    if blooms_left[pair.first] == 0 or blooms_left[pair.second] == 0 { continue }
+    :possible(cross) = season.arrange(pair.first, pair.second) else continue
+    blooms_left[pair.first] -= 1
+    blooms_left[pair.second] -= 1
+    chosen.push(cross)
+  }
+
+  chosen
 }
 
-fn crossing_list(sample: Sample, choices: [Choice]) -> Text {
+pub fn plan_output(sample: Sample, criterion: Criterion, limit: Size?) -> Text {
+  ranked = ranking(sample, criterion)
+  crosses = choose(sample.season, ranked, limit)
+  headline = "{crosses.size.with_noun("cross", "crosses")} from "
+    + "{ranked.size.with_noun("pair", "pairs")}, ranked by {criterion.name}\n"
+  if crosses.is_empty() { return headline }
+  "{headline}\n{crossing_list(sample, crosses)}\n{pollen_calendar(sample, crosses)}\n"
+    + complements(sample, crosses)
+}
+
+fn crossing_list(sample: Sample, crosses: [Cross]) -> Text {
   heading = "Cross,Seed parent,Pollen parent,Pollinate,Expected,Spread,Best,Potential"
   var rows: List<List<Text>> = [heading.split(',').map(cell => Text(cell))]
-  for index, Choice { cross, .. } in choices {
+  for index, cross in crosses {
     pair = scores_of(sample, cross.seed, cross.donor)
     rows.push([
       "{index + 1}",
@@ -104,10 +119,10 @@ fn crossing_list(sample: Sample, choices: [Choice]) -> Text {
   unicode.format_table(rows, [:right, :left, :left, :left, :right, :right, :right, :right])
 }
 
-fn pollen_calendar(sample: Sample, choices: [Choice]) -> Text {
+fn pollen_calendar(sample: Sample, crosses: [Cross]) -> Text {
   var rows: List<List<Text>> = [["Collect", "Pollen parent", "Cross", "Use", "Storage"]]
-  for (_, index) in List.filled_by(choices.size, i => (choices[i].cross.collect_on, i)).sorted() {
-    cross = choices[index].cross
+  for (_, index) in List.filled_by(crosses.size, i => (crosses[i].collect_on, i)).sorted() {
+    cross = crosses[index]
     donor = sample.season.parents[cross.donor]
     days = cross.pollinate_on - cross.collect_on
     rows.push([
@@ -122,9 +137,9 @@ fn pollen_calendar(sample: Sample, choices: [Choice]) -> Text {
   unicode.format_table(rows, [:left, :left, :right])
 }
 
-fn complements(sample: Sample, choices: [Choice]) -> Text {
+fn complements(sample: Sample, crosses: [Cross]) -> Text {
   var text = "Complementary segments\n"
-  for index, Choice { cross, .. } in choices {
+  for index, cross in crosses {
     parents = sample.season.parents
     text += "{index + 1}. {parents[cross.seed].name} x {parents[cross.donor].name}\n"
     text += "   {advantages(sample, cross.seed, cross.donor)}\n"

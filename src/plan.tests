@@ -1,20 +1,21 @@
 import ./samples
 import ./scores { Genome }
-import ./season { Day, Parent }
+import ./season { Day }
 
 fn parent(blooms: Size, first_flower: Day = 0) -> Parent {
   Parent { name: "", first_flower, last_flower: first_flower + 5, blooms, pollen_days: 3 }
 }
 
-const ranked: List<Pair> = [
-  Pair { first: 0, second: 1, merit: 9 },
-  Pair { first: 0, second: 2, merit: 8 },
-  Pair { first: 1, second: 2, merit: 7 },
-]
+// Every pair ties, so they rank in the parents' order.
+fn tied_plan(season: Season, criterion: Criterion, limit: Size?) -> List<(u32, u32)> {
+  genetics = samples.genetics_of(season.parents.map(_ => Genome { left: [1], right: [2] }))
+  make(season, genetics, criterion, limit).map(cross => (cross.seed, cross.donor))
+}
 
-fn ranks(parents: [Parent], incompatible: [(u32, u32)] = [], limit: Size? = none) -> List<Size> {
+// Of three parents, (0, 1) has rank 0, (0, 2) has rank 1, and (1, 2) has rank 2.
+fn ranks(parents: [Parent], incompatible: [(u32, u32)] = [], limit: Size? = none) -> List<Int> {
   season = Season { parents, incompatible: Set.of(incompatible) }
-  choose(season, ranked, limit).map(choice => choice.rank)
+  tied_plan(season, :potential, limit).map(((seed, donor)) => Int(seed) + donor - 1)
 }
 
 test "a cross takes a bloom from each parent, and the best pairs get them first" {
@@ -36,9 +37,7 @@ test "the limit counts crosses, and not pairs that were passed over" {
 }
 
 fn pairs_made(parents: [Parent], criterion: Criterion, limit: Size?) -> List<(u32, u32)> {
-  genetics = samples.genetics_of(parents.map(_ => Genome { left: [1], right: [2] }))
-  season = Season { parents, incompatible: Set() }
-  make(season, genetics, criterion, limit).map(cross => (cross.seed, cross.donor))
+  tied_plan(Season { parents, incompatible: Set() }, criterion, limit)
 }
 
 test "if every pair ties and blooms are to spare, each is crossed once, in the parents' order" {

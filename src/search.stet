@@ -1,76 +1,60 @@
-// Finds the pairs that a plan would take from the whole ranking, without storing or sorting it.
+// Finds the crosses that a plan would take from the whole ranking, without storing or sorting it.
 //
 // It goes down a shortlist. If that ends too soon, it makes a longer one for the parents that still
 // have stock.
 part proofs/search
 
 import parallel
+import ./draft { Draft }
 import ./floors { Effort, no_floor }
 import ./genetics { Genetics }
-import ./marks { Marks }
 import ./merits { Scorer }
-import ./ranking { Criterion, Pair, is_ranked, merit_of_shares, outranks }
-import ./season { ParentIndex, Season }
+import ./plan { is_allowed, is_made_or_outranked, ranks_above, standing }
+import ./ranking { Standing, Criterion, Pair, is_ranked, merit_of_shares, outranks }
+import ./season { Cross, ParentIndex, Season, joins }
 import ./shortlist { Shortlist, is_open, lists_all }
-import ./stock { Stock, are_left_of, is_live }
 
 // A plan with a limit seldom goes further down the ranking than this many pairs for each cross.
 const depth_per_cross = 500
 
-// No plan has this many crosses.
-pub const unlimited = 1 << 56
-
-type Search {
-  stocks: List<Stock>,
-  wanted: Size,
-  marks: Marks,
-  taken: List<Pair> = [],
-  limit: ProofOnly<Int>,
-}
-
-// Returns the pairs with the best first. `pairs_per_bloom` sets the size of the first shortlist.
+// Returns the crosses with the best first. `pairs_per_bloom` sets the size of the first shortlist.
 pub fn find_crosses(
   season: Season,
   genetics: Genetics,
   criterion: Criterion,
   limit: Size?,
   pairs_per_bloom: Size = 5,
-) -> List<Pair> {
-  require 1 <= pairs_per_bloom <= 1000
-  claim is_feasible(season, result, limit), is_ranked(genetics, result)
-  claim every pair in result { criterion.rates(genetics, pair) }
-  claim every pair: Pair {
-    if criterion.rates(genetics, pair) {
-      is_settled(season, genetics, result, limit else unlimited, pair)
+) -> List<Cross> {
+  require 1 <= pairs_per_bloom <= 1000, genetics.genotypes.size == season.parents.size
+  claim plan.is_sound(season, limit, result), are_in_order(genetics, criterion, result)
+  claim every cross: Cross {
+    if is_allowed(season, cross) {
+      is_made_or_outranked(season, genetics, criterion, limit, result, cross)
     }
   }
 
-  var search = Search {
-    stocks: season.parents.map(parent => Stock.of(parent)),
-    wanted: limit else unlimited,
-    marks: Marks.of(season),
-    limit: proof_only(limit else unlimited),
-  }
+  var draft = Draft.new(season, limit)
 
   // The fewer pairs are wanted, the looser a bound can be and still rule out most of the rest.
-  slack = if is_deep(season.parents.size, search.wanted) { 0.3 } else { 1.0 }
+  slack = if is_deep(season.parents.size, draft.wanted) { 0.3 } else { 1.0 }
   scorer = Scorer.new(genetics, criterion, slack)
 
   var parents = in_scoring_order(season, genetics, criterion), ceiling = Int.max_value(), scale = 1
-  proof nothing_is_taken(search, season, scorer)
+  proof nothing_is_taken(draft, season, scorer)
   loop {
     // Every pair at or above the ceiling is settled, and no parent that has stock was dropped.
-    invariant search.is_down_to(season, scorer, ceiling), lists_all(parents, search.stocks)
+    invariant is_down_to(draft, season, scorer, ceiling), lists_all(parents, draft.stocks)
+    invariant draft.limit == limit
 
-    parents.retain(parent => not search.stocks[parent].is_spent())
-    if parents.size < 2 or search.wanted == 0 or ceiling == no_floor {
-      proof nothing_is_left(search, season, scorer, parents, ceiling)
-      return search.taken
+    parents.retain(parent => not draft.stocks[parent].is_spent())
+    if parents.size < 2 or draft.wanted == 0 or ceiling == no_floor {
+      proof nothing_is_left(draft, season, scorer, parents, ceiling)
+      return draft.crosses
     }
 
-    effort = effort_for(parents.size, search.wanted, pairs_per_bloom, scale)
-    var shortlist = Shortlist.of(genetics, scorer, parents, search.stocks, ceiling, effort)
-    ceiling = search.go_down(season, genetics, scorer, edit shortlist)
+    effort = effort_for(parents.size, draft.wanted, pairs_per_bloom, scale)
+    var shortlist = Shortlist.of(genetics, scorer, parents, draft.stocks, ceiling, effort)
+    ceiling = go_down(edit draft, season, genetics, scorer, edit shortlist)
     scale *= 2
   }
 }
@@ -109,37 +93,38 @@ fn in_scoring_order(season: Season, genetics: Genetics, criterion: Criterion) ->
 }
 
 // Returns the next ceiling. Every pair at or above it has been taken, or never can be.
-fn Search.go_down(
-  edit self,
+fn go_down(
+  edit draft: Draft,
   season: Season,
   genetics: Genetics,
   scorer: Scorer,
   edit shortlist: Shortlist,
 ) -> Int {
-  proved require scorer.is_of(genetics), shortlist.is_whole(scorer, @stocks)
-  proved require @is_down_to(season, scorer, shortlist.ceiling)
-  claim @is_down_to(season, scorer, result), @follows(old self)
+  proved require scorer.is_of(genetics), shortlist.is_whole(scorer, draft.stocks)
+  proved require is_down_to(draft, season, scorer, shortlist.ceiling)
+  claim is_down_to(draft, season, scorer, result), draft.follows(old draft)
 
   var tied = List<Pair>()
-  while @wanted > 0 {
+  while draft.wanted > 0 {
     // Each pair is either settled or still to come from the shortlist.
-    invariant shortlist.is_whole(scorer, @stocks)
-    invariant @is_down_to(season, scorer, shortlist.ceiling), @follows(old self)
+    invariant shortlist.is_whole(scorer, draft.stocks)
+    invariant is_down_to(draft, season, scorer, shortlist.ceiling), draft.follows(old draft)
 
-    spec (before, above) = (self, shortlist.ceiling)
-    if shortlist.next(genetics, scorer, @stocks, edit tied) is :ended(ceiling) {
-      proof only_closed_pairs_are_passed(self, season, scorer, above, ceiling, [])
+    spec (before, above) = (draft, shortlist.ceiling)
+    if shortlist.next(genetics, scorer, draft.stocks, edit tied) is :ended(ceiling) {
+      proof only_closed_pairs_are_passed(draft, season, scorer, above, ceiling, [])
       return ceiling
     }
 
     if tied.size > 1 { break_ties(genetics, edit tied) }
-    proof only_closed_pairs_are_passed(self, season, scorer, above, shortlist.ceiling, tied)
+    proof only_closed_pairs_are_passed(draft, season, scorer, above, shortlist.ceiling, tied)
     for at, pair in tied {
-      invariant @is_before(season, scorer, shortlist.ceiling, tied[at..]), @follows(before)
+      invariant is_before(draft, season, scorer, shortlist.ceiling, tied[at..]),
+        draft.follows(before)
 
-      spec earlier = self
-      @offer(season, pair)
-      proof one_pair_is_offered(earlier, self, season, scorer, shortlist.ceiling, tied[at..])
+      spec earlier = draft
+      draft.offer(season, pair)
+      proof one_pair_is_offered(earlier, draft, season, scorer, shortlist.ceiling, tied[at..])
     }
   }
 
@@ -157,16 +142,4 @@ fn break_ties(genetics: Genetics, edit tied: List<Pair>) {
   }
 
   tied.dedup()
-}
-
-fn Search.offer(edit self, season: Season, pair: Pair) {
-  proved require @marks.are_of(season)
-  claim @follows(old self), @is_offered(old self, season, pair)
-
-  if @wanted == 0 or not @stocks[pair.first].meets(@stocks[pair.second]) { return }
-  if @marks.has(season, pair) { return }
-  @stocks[pair.first].crosses -= 1
-  @stocks[pair.second].crosses -= 1
-  @wanted -= 1
-  @taken.push(pair)
 }

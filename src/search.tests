@@ -1,14 +1,13 @@
 import random
 import ./counter { Counter }
 import ./plain
-import ./plan
 import ./samples { Sample, Shape }
 
 // A small first shortlist makes the search take several rounds.
 fn expect_plain_plan(sample: Sample, criterion: Criterion, limit: Size?, pairs_per_bloom: Size) {
   ranked = plain.ranking(sample, criterion)
   expect find_crosses(sample.season, sample.genetics(), criterion, limit, pairs_per_bloom)
-    == plan.choose(sample.season, ranked, limit).map(choice => ranked[choice.rank])
+    == plain.choose(sample.season, ranked, limit)
 }
 
 test "it takes the pairs that a plan takes from the whole ranking" (
@@ -40,7 +39,7 @@ test "it does so in a season that's large enough for bounds and guesses" (draw: 
   for criterion in [Criterion.potential, Criterion.all[1 + rng.below(3)]] {
     ranked = plain.ranking(sample, criterion)
     for limit in [none, some(Size(1 + rng.below(40))), some(Size(150))] {
-      wanted = plan.choose(sample.season, ranked, limit).map(choice => ranked[choice.rank])
+      wanted = plain.choose(sample.season, ranked, limit)
       for pairs_per_bloom in [1, 5] {
         expect find_crosses(sample.season, genetics, criterion, limit, pairs_per_bloom) == wanted
       }

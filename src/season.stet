@@ -37,14 +37,6 @@ pub spec fn Span.is_of(self, parent: Parent) -> Bool {
     and @last == parent.last_flower + parent.pollen_days
 }
 
-// Their spans overlap.
-pub spec fn Season.dates_agree(self, a: Int, b: Int) -> Bool {
-  own = @parents.get(a) else return false
-  other = @parents.get(b) else return false
-  own.first_flower <= other.last_flower + other.pollen_days
-    and other.first_flower <= own.last_flower + own.pollen_days
-}
-
 pub spec fn Season.is_marked(self, a: ParentIndex, b: ParentIndex) -> Bool {
   @incompatible.has((a, b)) or @incompatible.has((b, a))
 }

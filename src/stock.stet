@@ -25,6 +25,16 @@ pub inline fn Stock.meets(self, other: Stock) -> Bool {
   @takes_pollen_from(other) | other.takes_pollen_from(self)
 }
 
+pub fn Stock.bear(edit self) {
+  @pods -= 1
+  @crosses -= 1
+}
+
+pub fn Stock.give(edit self) {
+  @pollen -= 1
+  @crosses -= 1
+}
+
 // Returns one that meets every partner that any of them does.
 pub fn covering(stocks: [Stock]) -> Stock {
   claim every one in stocks { result.covers(one) }

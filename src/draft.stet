@@ -1,0 +1,41 @@
+// A plan while it's being made: the crosses so far, and what they leave for each parent.
+part proofs/draft
+
+import ./plan { borne_by, is_allowed, leave_room, sired_by }
+import ./ranking { Pair }
+import ./season { Cross, Parent, Season, joins }
+import ./stock { Stock, are_left_of }
+
+// No plan has this many crosses.
+pub const unlimited = 1 << 56
+
+pub type Draft {
+  pub readonly crosses: List<Cross>,
+  pub readonly stocks: List<Stock>,
+  pub readonly wanted: Size,  // How many more crosses it may have.
+  pub readonly limit: ProofOnly<Size?>,
+}
+
+pub fn Draft.new(season: Season, limit: Size?) -> Draft {
+  claim result.adds_up(season), result.crosses.is_empty(), result.limit == limit
+
+  Draft {
+    crosses: [],
+    stocks: season.parents.map(parent => Stock.of(parent)),
+    wanted: limit else unlimited,
+    limit: proof_only(limit),
+  }
+}
+
+// Adds the pair's cross, if it can still be made.
+pub fn Draft.offer(edit self, season: Season, pair: Pair) {
+  proved require @adds_up(season)
+  claim @adds_up(season), @follows(old self), @is_offered(old self, season, pair)
+
+  if @wanted == 0 or not @stocks[pair.first].meets(@stocks[pair.second]) { return }
+  :possible(cross) = season.arrange(pair.first, pair.second) else return
+  @stocks[cross.seed].bear()
+  @stocks[cross.donor].give()
+  @wanted -= 1
+  @crosses.push(cross)
+}
