@@ -3,7 +3,7 @@ part proofs/draft
 
 import ./plan { borne_by, is_allowed, leave_room, sired_by }
 import ./ranking { Pair }
-import ./season { Cross, Parent, Season, joins }
+import ./season { Cross, Parent, ParentIndex, Season, joins }
 import ./stock { Stock, are_left_of }
 
 // No plan has this many crosses.
@@ -27,15 +27,24 @@ pub fn Draft.new(season: Season, limit: Size?) -> Draft {
   }
 }
 
-// Adds the pair's cross, if it can still be made.
+// Adds the pair's cross, in the first direction that can still be made.
 pub fn Draft.offer(edit self, season: Season, pair: Pair) {
   proved require @adds_up(season)
   claim @adds_up(season), @follows(old self), @is_offered(old self, season, pair)
 
   if @wanted == 0 or not @stocks[pair.first].meets(@stocks[pair.second]) { return }
-  :possible(cross) = season.arrange(pair.first, pair.second) else return
+  (seed, donor) = season.usual_way(pair.first, pair.second)
+  cross = (@afford(season, seed, donor) else @afford(season, donor, seed)) else return
   @stocks[cross.seed].bear()
   @stocks[cross.donor].give()
   @wanted -= 1
   @crosses.push(cross)
+}
+
+fn Draft.afford(self, season: Season, seed: ParentIndex, donor: ParentIndex) -> Cross? {
+  if @stocks[seed].can_bear() and @stocks[donor].can_give() {
+    season.cross(seed, donor)
+  } else {
+    none
+  }
 }

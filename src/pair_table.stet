@@ -82,15 +82,6 @@ fn cells_of(season: Season, genetics: Genetics, rank: Size, pair: Pair) -> [Text
     "{scores.spread}",
     "{scores.best}",
     "{scores.potential}",
-    status(season, pair).text,
+    Status.of(season, pair).text,
   ]
-}
-
-fn status(season: Season, pair: Pair) -> Status {
-  has_blooms = season.parents[pair.first].blooms > 0 and season.parents[pair.second].blooms > 0
-  match season.arrange(pair.first, pair.second) {
-    :incompatible => :incompatible
-    :pollen_expires => :pollen_expires
-    :possible(_) => if has_blooms { :possible } else { :no_blooms }
-  }
 }

@@ -6,7 +6,7 @@ import unicode
 import ./ranking { Criterion, Pair, Scores }
 import ./samples { Sample }
 import ./scores { Genome }
-import ./season { Cross, Season }
+import ./season { Cross, Parent, Season }
 
 pub fn potential(a: Genome, b: Genome) -> Int {
   var total = 0
@@ -46,17 +46,57 @@ pub fn ranking(sample: Sample, criterion: Criterion) -> List<Pair> {
   keys.sorted().map(key => Pair { first: u32(key.2), second: u32(key.3), merit: -key.0 })
 }
 
+fn is_marked(season: Season, seed: u32, donor: u32) -> Bool {
+  season.incompatible.has((seed, donor)) or season.incompatible.has((donor, seed))
+}
+
+// The directions that a pair's dates allow, with the usual one first.
+fn timely_ways(season: Season, pair: Pair) -> List<Cross> {
+  (late, early) = if season.parents[pair.second].first_flower
+      > season.parents[pair.first].first_flower {
+    (pair.second, pair.first)
+  } else {
+    (pair.first, pair.second)
+  }
+
+  day = season.parents[late].first_flower
+  Parent { last_flower, pollen_days, .. } = season.parents[early]
+  var ways = List<Cross>()
+  if day - last_flower <= pollen_days {
+    ways.push(Cross {
+      seed: late,
+      donor: early,
+      collect_on: min(day, last_flower),
+      pollinate_on: day,
+    })
+  }
+
+  if day <= last_flower {
+    ways.push(Cross { seed: early, donor: late, collect_on: day, pollinate_on: day })
+  }
+
+  ways
+}
+
+fn working_ways(season: Season, pair: Pair) -> List<Cross> {
+  timely_ways(season, pair).filter(way => {
+    season.parents[way.seed].sets_seed and not is_marked(season, way.seed, way.donor)
+  })
+}
+
+fn status(season: Season, pair: Pair) -> Text {
+  (a, b) = (pair.first, pair.second)
+  if is_marked(season, a, b) and is_marked(season, b, a) { return "incompatible" }
+  if timely_ways(season, pair).is_empty() { return "pollen expires" }
+  if season.parents[a].blooms == 0 or season.parents[b].blooms == 0 { return "no blooms" }
+  if working_ways(season, pair).is_empty() { "neither way" } else { "possible" }
+}
+
 pub fn pairs_output(sample: Sample, criterion: Criterion) -> Text {
   var writer = csv.Writer.for_people(',', line_ending: :lf)
   for rank, pair in ranking(sample, criterion) {
     (a, b) = (sample.season.parents[pair.first], sample.season.parents[pair.second])
     Scores { expected, spread, best, potential: most } = scores_of(sample, pair.first, pair.second)
-    status = match sample.season.arrange(pair.first, pair.second) {
-      :incompatible => "incompatible"
-      :pollen_expires => "pollen expires"
-      :possible(_) => if a.blooms > 0 and b.blooms > 0 { "possible" } else { "no blooms" }
-    }
-
     cells: List<Text> = [
       "{rank + 1}",
       a.name,
@@ -65,7 +105,7 @@ pub fn pairs_output(sample: Sample, criterion: Criterion) -> Text {
       "{spread}",
       "{best}",
       "{most}",
-      status,
+      status(sample.season, pair),
     ]
     for cell in cells { writer.write_cell(cell) }
     writer.end_row()
@@ -80,7 +120,7 @@ pub fn choose(season: Season, ranked: [Pair], limit: Size?) -> List<Cross> {
   for pair in ranked {
     if chosen.size == limit { break }
     if blooms_left[pair.first] == 0 or blooms_left[pair.second] == 0 { continue }
-    :possible(cross) = season.arrange(pair.first, pair.second) else continue
+    cross = working_ways(season, pair).first() else continue
     blooms_left[pair.first] -= 1
     blooms_left[pair.second] -= 1
     chosen.push(cross)

@@ -2,7 +2,7 @@
 import ./genetics { Genetics }
 import ./ranking { Criterion, Standing }
 import ./search
-import ./season { Cross, Parent, Season, is_on_time, joins }
+import ./season { Cross, Parent, Season, has_best_dates, joins }
 
 // Returns the plan that going down the ranking of all the pairs would give.
 pub fn make(season: Season, genetics: Genetics, criterion: Criterion, limit: Size?) -> List<Cross> {
@@ -12,7 +12,11 @@ pub fn make(season: Season, genetics: Genetics, criterion: Criterion, limit: Siz
     can_make(parent, borne_by(result, index), sired_by(result, index))
   }
 
-  claim every cross in result { is_allowed(season, cross) and is_freshest(season, cross) }
+  claim every cross in result {
+    is_allowed(season, cross) and has_best_dates(season.parents, cross)
+  }
+
+  claim every at, cross in result { is_first_way(season, limit, result[..at], cross) }
   claim if limit is some(most) { result.size <= most }
 
   // The crosses are in the order of their scores, and no pair is crossed twice.
@@ -36,7 +40,10 @@ pub fn make(season: Season, genetics: Genetics, criterion: Criterion, limit: Siz
 // The claims of `make` that aren't about the ranking.
 pub spec fn is_sound(season: Season, limit: Size?, crosses: [Cross]) -> Bool {
   (limit is none or (limit is some(most) and crosses.size <= most))
-    and (every cross in crosses { is_allowed(season, cross) and is_freshest(season, cross) })
+    and (every cross in crosses {
+      is_allowed(season, cross) and has_best_dates(season.parents, cross)
+    })
+    and (every at, cross in crosses { is_first_way(season, limit, crosses[..at], cross) })
     and every index, parent in season.parents {
       can_make(parent, borne_by(crosses, index), sired_by(crosses, index))
     }
@@ -87,17 +94,22 @@ pub spec fn leave_room(season: Season, limit: Size?, crosses: [Cross], cross: Cr
 }
 
 pub spec fn is_allowed(season: Season, cross: Cross) -> Bool {
-  cross.seed != cross.donor
-    and not season.incompatible.has((cross.seed, cross.donor))
-    and not season.incompatible.has((cross.donor, cross.seed))
-    and is_on_time(season.parents, cross)
+  cross.seed != cross.donor and season.allows(cross)
 }
 
-// No other dates for those two parents would store the pollen for less time.
-pub spec fn is_freshest(season: Season, chosen: Cross) -> Bool {
-  every cross: Cross {
-    if joins(cross, chosen.seed, chosen.donor) and is_on_time(season.parents, cross) {
-      chosen.pollinate_on - chosen.collect_on <= cross.pollinate_on - cross.collect_on
+// Its seed parent opens later, or else on the same day and is listed first.
+spec fn is_usual_way(season: Season, cross: Cross) -> Bool {
+  seed = season.parents.get(cross.seed) else return false
+  donor = season.parents.get(cross.donor) else return false
+  seed.first_flower > donor.first_flower
+    or (seed.first_flower == donor.first_flower and cross.seed < cross.donor)
+}
+
+// A cross is only reversed if the usual way is ruled out, or the `earlier` ones left it no room.
+pub spec fn is_first_way(season: Season, limit: Size?, earlier: [Cross], made: Cross) -> Bool {
+  is_usual_way(season, made) or every cross: Cross {
+    if cross.seed == made.donor and cross.donor == made.seed and is_allowed(season, cross) {
+      not leave_room(season, limit, earlier, cross)
     }
   }
 }

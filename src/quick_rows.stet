@@ -73,7 +73,8 @@ pub fn Batch.add_rows(
   if count == 0 { return 0 }
 
   spell_out(@columns, count, edit @spelling)
-  mark_incompatible(edit @spelling.ending, parts.marked(season, pairs[..count]))
+  restricted = parts.restricted(season, pairs[..count], @columns.variance_and_flags)
+  set_statuses(edit @spelling.ending, season, pairs, restricted)
   prove every row in 0..count { @spelling.row(row).is_for(parts.genetics, pairs[row]) }
 
   size = assemble(parts, rank, pairs[..count], @spelling, edit @buffer)
@@ -81,9 +82,11 @@ pub fn Batch.add_rows(
   count
 }
 
-// The last status has all of the others' bits.
-inline fn mark_incompatible(edit endings: [u8], rows: [Size]) {
-  for row in rows { endings[row] |= u8(2 * Int(Status.incompatible)) }
+// The lanes only go by dates and blooms, which isn't enough for these rows.
+fn set_statuses(edit endings: [u8], season: Season, pairs: [Pair], rows: [Size]) {
+  for row in rows {
+    endings[row] = u8(2 * Int(Status.of(season, pairs[row]))) | (endings[row] & 1)
+  }
 }
 
 // It stops at the first pair that isn't usual, and returns how many came before it.
@@ -169,7 +172,7 @@ inline fn spell_group(columns: Columns, at: Size, edit spelling: Spelling) {
     }
 
     is_quoted[k] = if (flags[k] & (3 * starts_quotes) != 0) | (twice_mean[k] < 0) { 1 } else { 0 }
-    status: u32 = if gap[k] > 0 { 4 } else if flags[k] & (3 * has_no_blooms) != 0 { 2 } else { 0 }
+    status: u32 = if gap[k] > 0 { 6 } else if flags[k] & (3 * has_no_blooms) != 0 { 4 } else { 0 }
     ending[k] = status | is_quoted[k]
     expected[k] = magnitude(twice_mean[k]) >> 1
     halves[k] = if twice_mean[k] & 1 == 1 { 0x30_352e } else { 0x30_302e }  // .50 or .00

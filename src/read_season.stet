@@ -48,7 +48,8 @@ fn read_parents(text: Str) -> (List<Parent>, Roster) {
     if last_flower < first_flower { fail sheet.mistake("last_flower is before first_flower") }
     blooms = sheet.count("blooms")
     pollen_days = sheet.count("pollen_days")
-    parents.push(Parent { name, first_flower, last_flower, blooms, pollen_days })
+    sets_seed = sheet.yes_or_no("sets_seed") else true
+    parents.push(Parent { name, first_flower, last_flower, blooms, pollen_days, sets_seed })
   }
 
   (parents, Roster { indexes })

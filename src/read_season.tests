@@ -133,3 +133,19 @@ fn row_with(parent: Str, partner: Str, note: Str, place: Size) -> Text {
   cells.insert(place, note)
   "{cells.join(",")}\n"
 }
+
+fn parent_with(column: Str, cell: Str) -> Text {
+  "{header.trim()},{column}\nAda,1970-01-02,1970-01-05,3,7,{cell}\n"
+}
+
+test "sets_seed is yes or no, in any letter case, and an empty cell is yes" {
+  (cell, sets_seed) =
+    each(("yes", true), ("YES", true), (" ", true), ("no", false), (" nO ", false))
+  expect read(parent_with("sets_seed", cell), no_marks).0.parents[0].sets_seed == sets_seed
+}
+
+test "any other sets_seed is a mistake" {
+  cell = each("n", "0", "false", "no seed")
+  expect mistake_in(parent_with("sets_seed", cell))
+    == "parents.csv, line 2: sets_seed is \"{cell}\", but should be yes or no"
+}

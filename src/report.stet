@@ -269,11 +269,11 @@ fn timing(season: Season, a: ParentIndex, b: ParentIndex) -> Text {
   match season.arrange(min(a, b), max(a, b)) {
     :incompatible => "They're marked incompatible."
     :pollen_expires => "The earlier one's pollen would expire before the other flowers."
+    _ if [a, b].first_where(parent => season.parents[parent].blooms == 0) is some(bare) => {
+      "{season.parents[bare].name} has no blooms."
+    }
+    :neither_way => "Neither can bear seed from the other's pollen."
     :possible(cross) => {
-      if [a, b].first_where(parent => season.parents[parent].blooms == 0) is some(bare) {
-        return "{season.parents[bare].name} has no blooms."
-      }
-
       "Collect pollen from {season.parents[cross.donor].name} on {date(cross.collect_on)}, "
         + "and pollinate {season.parents[cross.seed].name} on {date(cross.pollinate_on)}."
     }

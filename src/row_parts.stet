@@ -10,9 +10,21 @@ import ./season { Parent, Season }
 // A pair has the last of these that applies.
 pub table Status | text: Str {
   possible       | "possible"
+  neither_way    | "neither way"
   no_blooms      | "no blooms"
   pollen_expires | "pollen expires"
   incompatible   | "incompatible"
+}
+
+pub fn Status.of(season: Season, pair: Pair) -> Status {
+  has_blooms = season.parents[pair.first].blooms > 0 and season.parents[pair.second].blooms > 0
+  match season.arrange(pair.first, pair.second) {
+    :incompatible => :incompatible
+    :pollen_expires => :pollen_expires
+    _ if not has_blooms => :no_blooms
+    :neither_way => :neither_way
+    :possible(_) => :possible
+  }
 }
 
 // With its comma and any quotes.
@@ -25,6 +37,7 @@ pub data Padded { bytes: [u8; 32], size: u8 }
 pub const is_unusual = 1
 pub const starts_quotes = 4
 pub const has_no_blooms = 16
+pub const lacks_a_role = 64
 
 // It's added to a number to keep it from being negative.
 pub const bias = 1 << 28
@@ -46,7 +59,7 @@ pub type Parts {
   pub readonly has_long_names: Bool,  // Whether any is too long for `Padded`.
   pub readonly parent_count: u32,
   // All that follows the potential's digits, by status and then by whether it's in quotes.
-  pub readonly endings: [Padded; 8],
+  pub readonly endings: [Padded; 10],
   marks: Marks,
   pub readonly genetics: ProofOnly<Genetics>,
 }
@@ -92,7 +105,7 @@ pub fn Parts.of(season: Season, genetics: Genetics) -> Parts {
     (names[index], names[count + index]) = (first_form, quoted_form)
   }
 
-  var endings = [padded(""); 8]
+  var endings = [padded(""); 10]
   for status in Status.all {
     endings[2 * Int(status)] = padded(",{status.text}\n")
     endings[2 * Int(status) + 1] = padded("\",\"{status.text}\"\n")
@@ -120,7 +133,9 @@ fn Facts.of(parent: Parent, share: Share, name: Str, is_odd: Bool) -> Facts {
   claim if is_small(share) { result.are_of(share) }
   claim result.name.is_of(name.bytes)
 
-  flags = Int(is_odd) * starts_quotes + Int(parent.blooms == 0) * has_no_blooms
+  flags = Int(is_odd) * starts_quotes
+    + Int(parent.blooms == 0) * has_no_blooms
+    + Int(not parent.sets_seed) * lacks_a_role
 
   // Pollen that keeps until after the calendar's last day is as good as any that keeps longer.
   last_day = min(parent.last_flower + parent.pollen_days, bias)
@@ -152,11 +167,11 @@ fn form_after(cell: Str, name: Str) -> (Text, Bool) {
   (row[start..row.bytes.find_last(',') else panic("it has four cells")], row.ends_with("\"\n"))
 }
 
-// Returns the position of each pair that's marked incompatible.
-pub simd fn Parts.marked(self, season: Season, pairs: [Pair]) -> List<Size> {
+// Returns the position of each pair that may have a direction ruled out. `flags` has each one's.
+pub simd fn Parts.restricted(self, season: Season, pairs: [Pair], flags: [u64]) -> List<Size> {
   var found = List<Size>()
   for index, pair in pairs {
-    if @marks.has(season, pair) { found.push(index) }
+    if flags[index] & (3 * lacks_a_role) != 0 or @marks.has(season, pair) { found.push(index) }
   }
 
   found

@@ -24,6 +24,7 @@ pub data Shape {
   largest_value: Int = 100,
   naming: Naming = :numbered,
   has_odd_names: Bool = false,
+  has_roles: Bool = false,  // Whether it uses the optional columns.
 }
 
 const odd_names = [
@@ -54,6 +55,7 @@ pub fn any_shape(seed: u64, most_parents: Size) -> Shape {
     largest_value: [1, 3, 100, 100, 1000, 20_000, 0x7fff_ffff][rng.below(7)],
     naming: Naming.all[rng.below(Naming.all.size)],
     has_odd_names: rng.chance(0.3),
+    has_roles: rng.chance(0.5),
   }
 }
 
@@ -90,7 +92,17 @@ pub fn Sample.of(seed: u64, shape: Shape) -> Sample {
   })
 
   season = Season { parents, incompatible: Set.of(marks.filter(((a, b)) => a != b)) }
-  Sample { season, segments, picks }
+  var sample = Sample { season, segments, picks }
+  if shape.has_roles { sample.give_roles(rng.below(1 << 32)) }
+  sample
+}
+
+// Each optional column is used for none, a few, half or nearly all of the rows.
+pub fn Sample.give_roles(edit self, seed: Int) {
+  var rng = random.new(u64(seed))
+  shares = [0.0, 0.1, 0.5, 0.9]
+  seedless = shares[rng.below(4)]
+  for edit parent in @season.parents { parent.sets_seed = not rng.chance(seedless) }
 }
 
 // Makes each parent a near copy of one of the first few, as a breeder's lines are. Then most pairs
@@ -151,14 +163,28 @@ fn ranks_of(catalog: Catalog, values: [i32]) -> List<u32> {
   )
 }
 
+// An optional column is left out if no row needs it.
 pub fn Sample.parents_csv(self) -> Text {
+  has_roles = @season.parents.any(parent => not parent.sets_seed)
   rows = @season.parents.map(parent => {
     first = time.Date.from_day_number(parent.first_flower)
     last = time.Date.from_day_number(parent.last_flower)
-    row([parent.name, "{first}", "{last}", "{parent.blooms}", "{parent.pollen_days}"])
+    var cells: List<Text> = [
+      parent.name,
+      "{first}",
+      "{last}",
+      "{parent.blooms}",
+      "{parent.pollen_days}",
+    ]
+    if has_roles {
+      cells.push(if parent.sets_seed { "" } else { "no" })
+    }
+
+    row(cells)
   })
 
-  "parent,first_flower,last_flower,blooms,pollen_days\n{rows.join("")}"
+  roles = if has_roles { ",sets_seed" } else { "" }
+  "parent,first_flower,last_flower,blooms,pollen_days{roles}\n{rows.join("")}"
 }
 
 pub fn Sample.incompatible_csv(self) -> Text {

@@ -47,6 +47,12 @@ test "it does so in a season that's large enough for bounds and guesses" (draw: 
   }
 }
 
+test "it does so with roles, in a season that takes several shortlists" (draw: Draw) {
+  set_time_limit(120s)
+  sample = Sample.of(u64(draw), Shape { parents: 200, segments: 20, has_roles: true })
+  expect_plain_plan(sample, Criterion.all[draw % 4], none, 1)
+}
+
 test "it does so with more pairs than one stage of the backlog holds" {
   set_time_limit(120s)
   var sample = Sample.of(4, Shape { parents: 700, segments: 7, largest_value: 10_000 })

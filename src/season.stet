@@ -12,6 +12,7 @@ pub data Parent {
   last_flower: Day,
   blooms: Size,
   pollen_days: Size,  // How long its pollen keeps. With 0, it can only be used on the same day.
+  sets_seed: Bool = true,
 } where first_flower <= last_flower
 
 // A pair may be marked incompatible in either order.
@@ -20,7 +21,7 @@ pub data Season { parents: List<Parent>, incompatible: Set<(ParentIndex, ParentI
 // Pollen is collected from the donor, and put on a bloom of the seed parent.
 pub data Cross { seed: ParentIndex, donor: ParentIndex, collect_on: Day, pollinate_on: Day }
 
-pub type Arrangement = possible(Cross) | incompatible | pollen_expires
+pub type Arrangement = possible(Cross) | incompatible | pollen_expires | neither_way
 
 // The days from a parent's first flower until its last pollen expires.
 pub data Span { first: Int, last_flower: Int, last: Int }
@@ -46,48 +47,97 @@ pub inline fn Span.takes_pollen_from(self, donor: Span) -> Bool {
   (@first <= donor.last) & (donor.first <= @last_flower)
 }
 
-// So a search can pass over a pair if neither takes pollen from the other.
-pub proof fn pollen_expires_just_if_spans_are_apart(
-  season: Season,
-  a: ParentIndex,
-  b: ParentIndex,
-) {
-  require a < season.parents.size, b < season.parents.size
-  require season.arrange(a, b) is not :incompatible
-
-  (own, other) = (season.parents[a].span(), season.parents[b].span())
-  claim (season.arrange(a, b) is :possible(_))
-    == (own.takes_pollen_from(other) or other.takes_pollen_from(own))
+// So a search can pass over a direction if one span doesn't take pollen from the other.
+pub proof fn spans_show_whether_dates_agree(season: Season, seed: ParentIndex, donor: ParentIndex) {
+  require seed < season.parents.size, donor < season.parents.size
+  claim season.parents[seed].span().takes_pollen_from(season.parents[donor].span())
+    == season.dates_agree(seed, donor)
 }
 
-// Chooses which parent bears the seed, and the earliest dates that store the pollen least.
+// Judges a pair on its own, and gives the first direction that works.
 pub fn Season.arrange(self, a: ParentIndex, b: ParentIndex) -> Arrangement {
   require a < @parents.size, b < @parents.size
-  claim (result is :incompatible) == (@incompatible.has((a, b)) or @incompatible.has((b, a)))
-  claim if result is :possible(cross) { joins(cross, a, b) and is_on_time(@parents, cross) }
+  claim (result is :incompatible) == (@is_marked(a, b) and @is_marked(b, a))
+  claim if result is :possible(cross) {
+    joins(cross, a, b) and @allows(cross) and has_best_dates(@parents, cross)
+  }
 
-  // A pair is only refused for its dates if none would do, in either direction.
+  // A pair is only refused if it can't be crossed on any dates, in either direction.
+  claim if result is not :possible(_) {
+    every cross: Cross { not (joins(cross, a, b) and @allows(cross)) }
+  }
+
   claim if result is :pollen_expires {
     every cross: Cross { not (joins(cross, a, b) and is_on_time(@parents, cross)) }
   }
 
-  // No other dates would give fresher pollen.
-  claim if result is :possible(chosen) {
+  claim if result is :neither_way { @dates_agree(a, b) or @dates_agree(b, a) }
+
+  (seed, donor) = @usual_way(a, b)
+  if (@cross(seed, donor) else @cross(donor, seed)) is some(cross) { return :possible(cross) }
+  if @rules_out(a, b) and @rules_out(b, a) { return :incompatible }
+  if @parents[seed].span().takes_pollen_from(@parents[donor].span()) {
+    :neither_way
+  } else {
+    :pollen_expires
+  }
+}
+
+// Returns the seed parent and the donor to try first. Pollen can wait for a flower, but a flower
+// can't wait for pollen, so the one that opens later bears the seed.
+pub fn Season.usual_way(self, a: ParentIndex, b: ParentIndex) -> (ParentIndex, ParentIndex) {
+  if @parents[a].first_flower >= @parents[b].first_flower { (a, b) } else { (b, a) }
+}
+
+// Returns the cross in just that direction, on the earliest dates that store the pollen least.
+pub fn Season.cross(self, seed: ParentIndex, donor: ParentIndex) -> Cross? {
+  require seed < @parents.size, donor < @parents.size
+  claim if result is some(cross) {
+    cross.seed == seed
+      and cross.donor == donor
+      and @allows(cross)
+      and has_best_dates(@parents, cross)
+  }
+
+  claim if result is none {
     every cross: Cross {
-      if joins(cross, a, b) and is_on_time(@parents, cross) {
-        chosen.pollinate_on - chosen.collect_on <= cross.pollinate_on - cross.collect_on
-      }
+      not (cross.seed == seed and cross.donor == donor and @allows(cross))
     }
   }
 
-  if @incompatible.has((a, b)) or @incompatible.has((b, a)) { return :incompatible }
+  (bearer, giver) = (@parents[seed], @parents[donor])
+  if not bearer.sets_seed or @rules_out(seed, donor) { return none }
+  if not bearer.span().takes_pollen_from(giver.span()) { return none }
+  pollinate_on = max(bearer.first_flower, giver.first_flower)
+  Cross { seed, donor, collect_on: min(pollinate_on, giver.last_flower), pollinate_on }
+}
 
-  // Pollen can wait for a flower, but a flower can't wait for pollen.
-  (seed, donor) = if @parents[a].first_flower >= @parents[b].first_flower { (a, b) } else { (b, a) }
-  pollinate_on = @parents[seed].first_flower
-  collect_on = min(pollinate_on, @parents[donor].last_flower)
-  if pollinate_on - collect_on > @parents[donor].pollen_days { return :pollen_expires }
-  :possible(Cross { seed, donor, collect_on, pollinate_on })
+fn Season.rules_out(self, seed: ParentIndex, donor: ParentIndex) -> Bool {
+  @incompatible.has((seed, donor)) or @incompatible.has((donor, seed))
+}
+
+// Nothing that the breeder wrote rules out its direction or its dates.
+pub spec fn Season.allows(self, cross: Cross) -> Bool {
+  seed = @parents.get(cross.seed) else return false
+  seed.sets_seed and not @is_marked(cross.seed, cross.donor) and is_on_time(@parents, cross)
+}
+
+// No other dates would give those two parents fresher pollen, or an earlier day to use it.
+pub spec fn has_best_dates(parents: [Parent], chosen: Cross) -> Bool {
+  every cross: Cross {
+    if joins(cross, chosen.seed, chosen.donor) and is_on_time(parents, cross) {
+      chosen.pollinate_on - chosen.collect_on <= cross.pollinate_on - cross.collect_on
+        and chosen.pollinate_on <= cross.pollinate_on
+    }
+  }
+}
+
+// The seed parent is in flower on a day when the donor has pollen.
+pub spec fn Season.dates_agree(self, seed: Int, donor: Int) -> Bool {
+  bearer = @parents.get(seed) else return false
+  giver = @parents.get(donor) else return false
+  bearer.first_flower <= giver.last_flower + giver.pollen_days
+    and giver.first_flower <= bearer.last_flower
 }
 
 pub spec fn joins(cross: Cross, a: ParentIndex, b: ParentIndex) -> Bool {

@@ -31,3 +31,18 @@ test "dates at the ends of the calendar" {
   season = season_of(flowering(-719_528, -719_528, 1 << 56), flowering(2_932_896, 2_932_896, 0))
   expect season.arrange(0, 1) is :possible(Cross { seed: 1, .. })
 }
+
+test "if the later one sets no seed, the earlier one bears it, while it's still in flower" {
+  late = Parent { ..flowering(20, 30, 9), sets_seed: false }
+  expect season_of(late, flowering(10, 20, 9)).arrange(0, 1)
+    == :possible(Cross { seed: 1, donor: 0, collect_on: 20, pollinate_on: 20 })
+  expect season_of(late, flowering(10, 19, 9)).arrange(0, 1) == :neither_way
+  expect season_of(late, flowering(10, 19, 0)).arrange(0, 1) == :pollen_expires
+}
+
+test "parents that open on the same day swap roles, unless neither sets seed" {
+  seedless = Parent { ..flowering(10, 10, 0), sets_seed: false }
+  expect season_of(seedless, flowering(10, 10, 0)).arrange(0, 1)
+    == :possible(Cross { seed: 1, donor: 0, collect_on: 10, pollinate_on: 10 })
+  expect season_of(seedless, seedless).arrange(0, 1) == :neither_way
+}

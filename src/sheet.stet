@@ -84,6 +84,21 @@ pub fn Sheet.count(self, column: Str) -> Size {
   fail @wrong_cell(column, "a count, of 0 or more")
 }
 
+// An empty cell means the same as a missing column.
+pub fn Sheet.is_given(self, column: Str) -> Bool {
+  @names.find(column) is some(position) and not @cell_at(position).is_empty()
+}
+
+// Returns none if it isn't given.
+pub fn Sheet.yes_or_no(self, column: Str) -> Bool? {
+  if not @is_given(column) { return none }
+  match @cell(column).lower_ascii() {
+    "yes" => true
+    "no" => false
+    else => fail @wrong_cell(column, "yes or no")
+  }
+}
+
 pub fn Sheet.day(self, column: Str) -> time.DayNumber {
   date = time.Date.parse(@cell(column)) else fail @wrong_cell(column, "a date, like 2027-04-15")
   date.day_number()

@@ -7,7 +7,8 @@ import ./season { Parent, Span }
 pub data Stock { pods: Size, pollen: Size, crosses: Size, span: Span }
 
 pub fn Stock.of(parent: Parent) -> Stock {
-  Stock { pods: parent.blooms, pollen: parent.blooms, crosses: parent.blooms, span: parent.span() }
+  pods = if parent.sets_seed { parent.blooms } else { 0 }
+  Stock { pods, pollen: parent.blooms, crosses: parent.blooms, span: parent.span() }
 }
 
 pub inline fn Stock.can_bear(self) -> Bool { min(@pods, @crosses) > 0 }

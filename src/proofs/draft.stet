@@ -12,7 +12,7 @@ pub spec fn Draft.adds_up(self, season: Season) -> Bool {
 
 spec fn is_left(stock: Stock, parent: Parent, borne: Int, sired: Int) -> Bool {
   stock.span.is_of(parent)
-    and stock.pods == parent.blooms - borne
+    and stock.pods == (if parent.sets_seed { parent.blooms } else { 0 }) - borne
     and stock.pollen == parent.blooms - sired
     and stock.crosses == parent.blooms - borne - sired
 }
