@@ -1,4 +1,4 @@
-// Says whether a pair is marked incompatible, quickly enough to ask it of every pair.
+// Says whether a pair is marked in either direction, quickly enough to ask it of every pair.
 import ./ranking { Pair }
 import ./season { ParentIndex, Season }
 
@@ -6,7 +6,11 @@ import ./season { ParentIndex, Season }
 pub type Marks { filter: List<u64> } where filter.size.is_power_of_two()
 
 pub spec fn Marks.are_of(self, season: Season) -> Bool {
-  every pair in season.incompatible { passes(@filter, min(pair.0, pair.1), max(pair.0, pair.1)) }
+  all_pass(@filter, season.incompatible) and all_pass(@filter, season.one_way)
+}
+
+spec fn all_pass(filter: [u64], marked: Set<(ParentIndex, ParentIndex)>) -> Bool {
+  every pair in marked { passes(filter, min(pair.0, pair.1), max(pair.0, pair.1)) }
 }
 
 spec fn passes(filter: [u64], first: ParentIndex, second: ParentIndex) -> Bool {
@@ -18,9 +22,19 @@ spec fn passes(filter: [u64], first: ParentIndex, second: ParentIndex) -> Bool {
 pub fn Marks.of(season: Season) -> Marks {
   claim result.are_of(season)
 
-  var filter = List.filled(1 << (season.incompatible.size / 2).bit_width(), u64(0))
-  for (a, b) in season.incompatible {
-    invariant every pair in season.incompatible {
+  count = season.incompatible.size + season.one_way.size
+  var filter = List.filled(1 << (count / 2).bit_width(), u64(0))
+  set_bits(edit filter, season.incompatible)
+  set_bits(edit filter, season.one_way)
+  Marks { filter }
+}
+
+fn set_bits(edit filter: [u64], marked: Set<(ParentIndex, ParentIndex)>) {
+  claim all_pass(filter, marked), keeps_bits(filter, old filter)
+
+  for (a, b) in marked {
+    invariant keeps_bits(filter, old filter)
+    invariant every pair in marked {
       _rest.has(pair) or passes(filter, min(pair.0, pair.1), max(pair.0, pair.1))
     }
 
@@ -28,16 +42,25 @@ pub fn Marks.of(season: Season) -> Marks {
     proof bits_stay_set(filter[word], bits)
     filter[word] |= bits
   }
+}
 
-  Marks { filter }
+spec fn keeps_bits(filter: [u64], before: [u64]) -> Bool {
+  filter.size == before.size and every at, word in before {
+    every bits: u64 {
+      if word & bits == bits { filter[at] & bits == bits }
+    }
+  }
 }
 
 pub inline fn Marks.has(self, season: Season, pair: Pair) -> Bool {
-  claim if @are_of(season) { result == season.is_marked(pair.first, pair.second) }
+  claim if @are_of(season) {
+    result
+      == (season.is_marked(pair.first, pair.second) or season.is_marked(pair.second, pair.first))
+  }
 
   (word, bits) = filter_bits(pair.first, pair.second, @filter.size)
   if @filter[word] & bits != bits { return false }
-  season.arrange(pair.first, pair.second) is :incompatible
+  season.rules_out(pair.first, pair.second) or season.rules_out(pair.second, pair.first)
 }
 
 inline fn filter_bits(first: ParentIndex, second: ParentIndex, word_count: Size) -> (Int, u64) {

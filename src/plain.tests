@@ -47,7 +47,9 @@ pub fn ranking(sample: Sample, criterion: Criterion) -> List<Pair> {
 }
 
 fn is_marked(season: Season, seed: u32, donor: u32) -> Bool {
-  season.incompatible.has((seed, donor)) or season.incompatible.has((donor, seed))
+  season.incompatible.has((seed, donor))
+    or season.incompatible.has((donor, seed))
+    or season.one_way.has((seed, donor))
 }
 
 // The directions that a pair's dates allow, with the usual one first.

@@ -7,6 +7,9 @@ import ./sheet { Sheet }
 pub const parents_file = "parents.csv"
 pub const incompatible_file = "incompatible.csv"
 
+// A row of incompatible.csv, with its parent and then its partner.
+data Mark { pair: (ParentIndex, ParentIndex), is_one_way: Bool }
+
 // Finds a parent by its name.
 pub type Roster { indexes: Map<Text, ParentIndex> }
 
@@ -30,7 +33,14 @@ pub fn Roster.read(self, sheet: Sheet, column: Str) -> ParentIndex {
 
 pub fn read(parents_text: Str, incompatible_text: Str) -> (Season, Roster) {
   (parents, roster) = read_parents(parents_text)
-  (Season { parents, incompatible: read_incompatible(incompatible_text, roster) }, roster)
+  marks = read_incompatible(incompatible_text, roster)
+  var season = Season { parents, incompatible: Set() }
+  season.incompatible.reserve(marks.count(mark => not mark.is_one_way))
+  for Mark { pair, is_one_way } in marks {
+    if is_one_way { season.one_way.add(pair) } else { season.incompatible.add(pair) }
+  }
+
+  (season, roster)
 }
 
 fn read_parents(text: Str) -> (List<Parent>, Roster) {
@@ -56,17 +66,13 @@ fn read_parents(text: Str) -> (List<Parent>, Roster) {
 }
 
 // A long file is read in parts on all cores, each with a copy of the header.
-fn read_incompatible(
-  text: Str,
-  roster: Roster,
-  part_size: Size = 32 * 1024,
-) -> Set<(ParentIndex, ParentIndex)> {
+fn read_incompatible(text: Str, roster: Roster, part_size: Size = 32 * 1024) -> List<Mark> {
   require part_size > 0
 
   header = text[..min(text.bytes.find_or_end('\n') + 1, text.size)]
   rows = text[header.size..]
   is_whole_header = header.contains("partner") and not header.has('"')
-  if rows.size <= part_size or not is_whole_header { return Set.of(read_marks(text, roster)) }
+  if rows.size <= part_size or not is_whole_header { return read_marks(text, roster) }
 
   var bounds: List<Size> = [0]
   bounds.append(split.split_offsets(rows.bytes, part_size))
@@ -76,19 +82,17 @@ fn read_incompatible(
     at => read_marks(header + rows[bounds[at]..bounds[at + 1]], roster),
   ) catch _ {
     // Only the whole file gives a mistake its right line.
-    return Set.of(read_marks(text, roster))
+    return read_marks(text, roster)
   }
 
-  var marks = Set<(ParentIndex, ParentIndex)>()
-  marks.reserve(parts.sum(part => part.size))
-  for part in parts { marks.extend(part) }
-  marks
+  parts.flatten()
 }
 
-fn read_marks(text: Str, roster: Roster) -> List<(ParentIndex, ParentIndex)> {
+fn read_marks(text: Str, roster: Roster) -> List<Mark> {
   var sheet = Sheet.open(incompatible_file, text, ["parent", "partner"])
-  var pairs = List<(ParentIndex, ParentIndex)>()
+  var marks = List<Mark>()
   while sheet.next() {
+    is_one_way = sheet.yes_or_no("one_way") else false
     if sheet.cells().any(cell => hides_pair(cell, roster)) {
       fail sheet.mistake("a quote runs over the next line, and hides parents' names")
     }
@@ -101,10 +105,10 @@ fn read_marks(text: Str, roster: Roster) -> List<(ParentIndex, ParentIndex)> {
       fail sheet.mistake("the parent and its partner are the same")
     }
 
-    pairs.push((parent, partner))
+    marks.push(Mark { pair: (parent, partner), is_one_way })
   }
 
-  pairs
+  marks
 }
 
 const ends_of_cell = ascii_set(",\n")

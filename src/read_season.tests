@@ -70,7 +70,7 @@ test "marks are read the same in parts as they are whole" (picks: [u8], part_siz
   (_, roster) = read_parents(two_parents)
   rows = picks.map(pick => odd_rows[if pick < 200 { pick % 5 } else { pick % odd_rows.size }])
   text = ["", "\u{feff}", "\n"][start % 3] + no_marks + rows.join("\n")
-  whole = (Set.of(read_marks(text, roster))) catch mistake {
+  whole = read_marks(text, roster) catch mistake {
     _ = read_incompatible(text, roster, 1 + part_size % 20) catch again {
       expect again == mistake
       return
@@ -125,7 +125,7 @@ test "whatever their notes say, the marks are read as typed or else refused" (se
     return
   }
 
-  expect marks == Set.of(typed)
+  expect marks == typed.map(pair => Mark { pair, is_one_way: false })
 }
 
 fn row_with(parent: Str, partner: Str, note: Str, place: Size) -> Text {
@@ -148,4 +148,25 @@ test "any other sets_seed is a mistake" {
   cell = each("n", "0", "false", "no seed")
   expect mistake_in(parent_with("sets_seed", cell))
     == "parents.csv, line 2: sets_seed is \"{cell}\", but should be yes or no"
+}
+
+test "one_way rules out just the parent's bearing seed, and no row weakens another" {
+  (rows, ruled_out) = each(
+    ("Ada,Bo,Yes\n", (true, false)),
+    ("Bo,Ada,yes\nBo,Ada,yes\n", (false, true)),
+    ("Ada,Bo,yes\nBo,Ada,yes\n", (true, true)),
+    ("Ada,Bo,NO\nAda,Bo,yes\n", (true, true)),
+    ("Ada,Bo,yes\nAda,Bo,\n", (true, true)),
+  )
+
+  (season, _) = read(two_parents, "parent,partner,one_way\n{rows}")
+  expect (season.rules_out(0, 1), season.rules_out(1, 0)) == ruled_out
+}
+
+test "one_way is read in a long file too, and a mistake in it has its line" {
+  text = "one_way,parent,partner\n" + "yes,Ada,Bo\n".repeat(9000)
+  (season, _) = read(two_parents, text)
+  expect season.one_way.keys() == [(0, 1)] and season.incompatible.is_empty()
+  expect mistake_in(two_parents, text + "maybe,Bo,Ada\n")
+    == `incompatible.csv, line 9002: one_way is "maybe", but should be yes or no`
 }

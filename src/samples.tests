@@ -103,6 +103,15 @@ pub fn Sample.give_roles(edit self, seed: Int) {
   shares = [0.0, 0.1, 0.5, 0.9]
   seedless = shares[rng.below(4)]
   for edit parent in @season.parents { parent.sets_seed = not rng.chance(seedless) }
+
+  // A one-way mark may be instead of the pair's other mark, or as well, or have an opposite one.
+  directed = shares[rng.below(4)]
+  for (a, b) in @season.incompatible.keys() {
+    if not rng.chance(directed) { continue }
+    @season.one_way.add((a, b))
+    if rng.chance(0.2) { @season.one_way.add((b, a)) }
+    if rng.chance(0.8) { @season.incompatible.swap_remove((a, b)) }
+  }
 }
 
 // Makes each parent a near copy of one of the first few, as a breeder's lines are. Then most pairs
@@ -189,8 +198,14 @@ pub fn Sample.parents_csv(self) -> Text {
 
 pub fn Sample.incompatible_csv(self) -> Text {
   parents = @season.parents
-  rows = @season.incompatible.map(((a, b)) => row([parents[a].name, parents[b].name]))
-  "parent,partner\n{rows.join("")}"
+  if @season.one_way.is_empty() {
+    rows = @season.incompatible.map(((a, b)) => row([parents[a].name, parents[b].name]))
+    return "parent,partner\n{rows.join("")}"
+  }
+
+  mutual = @season.incompatible.map(((a, b)) => row([parents[a].name, parents[b].name, ""]))
+  one_way = @season.one_way.map(((a, b)) => row([parents[a].name, parents[b].name, "yes"]))
+  "parent,partner,one_way\n{(mutual + one_way).join("")}"
 }
 
 pub fn Sample.effects_csv(self) -> Text {

@@ -15,8 +15,13 @@ pub data Parent {
   sets_seed: Bool = true,
 } where first_flower <= last_flower
 
-// A pair may be marked incompatible in either order.
-pub data Season { parents: List<Parent>, incompatible: Set<(ParentIndex, ParentIndex)> }
+// A pair may be marked `incompatible` in either order. A mark in `one_way` only stops its first
+// parent from bearing seed from the second's pollen.
+pub data Season {
+  parents: List<Parent>,
+  incompatible: Set<(ParentIndex, ParentIndex)>,
+  one_way: Set<(ParentIndex, ParentIndex)> = Set(),
+}
 
 // Pollen is collected from the donor, and put on a bloom of the seed parent.
 pub data Cross { seed: ParentIndex, donor: ParentIndex, collect_on: Day, pollinate_on: Day }
@@ -38,8 +43,10 @@ pub spec fn Span.is_of(self, parent: Parent) -> Bool {
     and @last == parent.last_flower + parent.pollen_days
 }
 
-pub spec fn Season.is_marked(self, a: ParentIndex, b: ParentIndex) -> Bool {
-  @incompatible.has((a, b)) or @incompatible.has((b, a))
+pub spec fn Season.is_marked(self, seed: ParentIndex, donor: ParentIndex) -> Bool {
+  @incompatible.has((seed, donor))
+    or @incompatible.has((donor, seed))
+    or @one_way.has((seed, donor))
 }
 
 // It's in flower on a day when the donor has pollen.
@@ -112,8 +119,10 @@ pub fn Season.cross(self, seed: ParentIndex, donor: ParentIndex) -> Cross? {
   Cross { seed, donor, collect_on: min(pollinate_on, giver.last_flower), pollinate_on }
 }
 
-fn Season.rules_out(self, seed: ParentIndex, donor: ParentIndex) -> Bool {
-  @incompatible.has((seed, donor)) or @incompatible.has((donor, seed))
+pub fn Season.rules_out(self, seed: ParentIndex, donor: ParentIndex) -> Bool {
+  @incompatible.has((seed, donor))
+    or @incompatible.has((donor, seed))
+    or @one_way.has((seed, donor))
 }
 
 // Nothing that the breeder wrote rules out its direction or its dates.

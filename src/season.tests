@@ -46,3 +46,12 @@ test "parents that open on the same day swap roles, unless neither sets seed" {
     == :possible(Cross { seed: 1, donor: 0, collect_on: 10, pollinate_on: 10 })
   expect season_of(seedless, seedless).arrange(0, 1) == :neither_way
 }
+
+test "a one-way mark turns a cross round, and two opposite ones rule the pair out" {
+  var season = season_of(flowering(15, 20, 0), flowering(10, 20, 0))
+  season.one_way.add((0, 1))
+  expect season.arrange(0, 1)
+    == :possible(Cross { seed: 1, donor: 0, collect_on: 15, pollinate_on: 15 })
+  season.one_way.add((1, 0))
+  expect season.arrange(0, 1) == :incompatible
+}
