@@ -4,10 +4,7 @@ part proofs/draft
 import ./plan { borne_by, is_allowed, leave_room, sired_by }
 import ./ranking { Pair }
 import ./season { Cross, Parent, ParentIndex, Season, joins }
-import ./stock { Stock, are_left_of }
-
-// No plan has this many crosses.
-pub const unlimited = 1 << 56
+import ./stock { Stock, are_left_of, unlimited }
 
 pub type Draft {
   pub readonly crosses: List<Cross>,

@@ -40,7 +40,7 @@ pub fn needs(
   parallel.filled_by(parents.size, at => {
     own = stocks[parents[at]]
     in_season = max(1, others.count(other => own.meets(other)))
-    wanted = effort.pairs_per_bloom * (min(own.crosses, parents.size) + spare_blooms)
+    wanted = effort.pairs_per_bloom * (min(own.room(), parents.size) + spare_blooms)
     Need { estimate: estimates[at], partners: min(wanted * others.size / in_season, parents.size) }
   })
 }

@@ -82,7 +82,9 @@ fn timely_ways(season: Season, pair: Pair) -> List<Cross> {
 
 fn working_ways(season: Season, pair: Pair) -> List<Cross> {
   timely_ways(season, pair).filter(way => {
-    season.parents[way.seed].sets_seed and not is_marked(season, way.seed, way.donor)
+    season.parents[way.seed].sets_seed
+      and season.parents[way.donor].pollen_per_bloom != 0
+      and not is_marked(season, way.seed, way.donor)
   })
 }
 
@@ -118,17 +120,27 @@ pub fn pairs_output(sample: Sample, criterion: Criterion) -> Text {
 
 // Goes down the ranking, and takes each pair that can still be crossed, until it has `limit`.
 pub fn choose(season: Season, ranked: [Pair], limit: Size?) -> List<Cross> {
-  var chosen = List<Cross>(), blooms_left = season.parents.map(parent => parent.blooms)
+  var chosen = List<Cross>()
+  var borne = List.filled(season.parents.size, 0)
+  var sired = List.filled(season.parents.size, 0)
   for pair in ranked {
     if chosen.size == limit { break }
-    if blooms_left[pair.first] == 0 or blooms_left[pair.second] == 0 { continue }
-    cross = working_ways(season, pair).first() else continue
-    blooms_left[pair.first] -= 1
-    blooms_left[pair.second] -= 1
+    cross = working_ways(season, pair).first_where(way => {
+      has_enough(season.parents[way.seed], borne[way.seed] + 1, sired[way.seed])
+        and has_enough(season.parents[way.donor], borne[way.donor], sired[way.donor] + 1)
+    }) else continue
+
+    borne[cross.seed] += 1
+    sired[cross.donor] += 1
     chosen.push(cross)
   }
 
   chosen
+}
+
+fn has_enough(parent: Parent, borne: Int, sired: Int) -> Bool {
+  each_bloom = parent.pollen_per_bloom else return borne + sired <= parent.blooms
+  borne <= parent.blooms and sired <= i128(parent.blooms) * each_bloom
 }
 
 pub fn plan_output(sample: Sample, criterion: Criterion, limit: Size?) -> Text {

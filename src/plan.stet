@@ -81,7 +81,10 @@ pub spec fn sired_by(crosses: [Cross], parent: Int) -> Int {
 
 // The parent has enough to bear that many crosses, and to give pollen for that many.
 pub spec fn can_make(parent: Parent, borne: Int, sired: Int) -> Bool {
-  borne + sired <= parent.blooms
+  match parent.pollen_per_bloom {
+    some(each_bloom) => borne <= parent.blooms and sired <= parent.blooms * each_bloom
+    none => borne + sired <= parent.blooms
+  }
 }
 
 // After those crosses, the plan and both parents have enough left for this one.

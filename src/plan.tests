@@ -52,3 +52,25 @@ test "a plan is empty with fewer than two parents that have blooms, or a limit o
   expect pairs_made([parent(9), parent(0)], criterion, none).is_empty()
   expect pairs_made([parent(9), parent(9)], criterion, 0).is_empty()
 }
+
+fn sharing(blooms: Size, pollen_per_bloom: Size, first_flower: Day = 0) -> Parent {
+  Parent { ..parent(blooms, first_flower), pollen_per_bloom }
+}
+
+test "2 blooms with 6 each bear 2 crosses, and give pollen for 12" {
+  parents = [sharing(2, 6)].list() + List.filled(20, parent(1))
+  made = pairs_made(parents, :potential, none).filter(((seed, donor)) => seed == 0 or donor == 0)
+  expect made.map(((seed, _)) => seed == 0) == List.filled(2, true) + List.filled(12, false)
+}
+
+test "a cross that's been chosen isn't turned round to make room for a later one" {
+  seedless = Parent { ..parent(1), sets_seed: false }
+  expect pairs_made([sharing(1, 1), sharing(1, 0), seedless], :potential, none) == [(1, 0), (0, 2)]
+  expect pairs_made([sharing(1, 1), parent(1), seedless], :potential, none) == [(0, 1)]
+}
+
+test "pollen needs a bloom, and the largest counts don't overflow" {
+  expect pairs_made([sharing(0, 6), sharing(1, 6)], :potential, none).is_empty()
+  most = sharing(1 << 56, 1 << 56)
+  expect pairs_made([most, most, most], :potential, none) == [(0, 1), (0, 2), (1, 2)]
+}

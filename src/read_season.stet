@@ -58,8 +58,17 @@ fn read_parents(text: Str) -> (List<Parent>, Roster) {
     if last_flower < first_flower { fail sheet.mistake("last_flower is before first_flower") }
     blooms = sheet.count("blooms")
     pollen_days = sheet.count("pollen_days")
-    sets_seed = sheet.yes_or_no("sets_seed") else true
-    parents.push(Parent { name, first_flower, last_flower, blooms, pollen_days, sets_seed })
+    pollen_per_bloom = sheet.count_if_given("pollen_per_bloom")
+    sets_seed = sheet.yes_or_no_if_given("sets_seed") else true
+    parents.push(Parent {
+      name,
+      first_flower,
+      last_flower,
+      blooms,
+      pollen_days,
+      pollen_per_bloom,
+      sets_seed,
+    })
   }
 
   (parents, Roster { indexes })
@@ -92,7 +101,7 @@ fn read_marks(text: Str, roster: Roster) -> List<Mark> {
   var sheet = Sheet.open(incompatible_file, text, ["parent", "partner"])
   var marks = List<Mark>()
   while sheet.next() {
-    is_one_way = sheet.yes_or_no("one_way") else false
+    is_one_way = sheet.yes_or_no_if_given("one_way") else false
     if sheet.cells().any(cell => hides_pair(cell, roster)) {
       fail sheet.mistake("a quote runs over the next line, and hides parents' names")
     }

@@ -170,3 +170,15 @@ test "one_way is read in a long file too, and a mistake in it has its line" {
   expect mistake_in(two_parents, text + "maybe,Bo,Ada\n")
     == `incompatible.csv, line 9002: one_way is "maybe", but should be yes or no`
 }
+
+test "pollen_per_bloom is a count, and an empty cell isn't 0" {
+  (cell, count) = each(("6", some(Size(6))), ("0", some(Size(0))), (" ", none))
+  expect read(parent_with("pollen_per_bloom", cell), no_marks).0.parents[0].pollen_per_bloom
+    == count
+}
+
+test "any other pollen_per_bloom is a mistake" {
+  cell = each("-1", "1.5", "no", "99999999999999999999")
+  expect mistake_in(parent_with("pollen_per_bloom", cell))
+    == "parents.csv, line 2: pollen_per_bloom is \"{cell}\", but should be a count, of 0 or more"
+}

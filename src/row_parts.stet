@@ -135,7 +135,7 @@ fn Facts.of(parent: Parent, share: Share, name: Str, is_odd: Bool) -> Facts {
 
   flags = Int(is_odd) * starts_quotes
     + Int(parent.blooms == 0) * has_no_blooms
-    + Int(not parent.sets_seed) * lacks_a_role
+    + Int(not parent.sets_seed or parent.pollen_per_bloom == 0) * lacks_a_role
 
   // Pollen that keeps until after the calendar's last day is as good as any that keeps longer.
   last_day = min(parent.last_flower + parent.pollen_days, bias)

@@ -101,8 +101,13 @@ pub fn Sample.of(seed: u64, shape: Shape) -> Sample {
 pub fn Sample.give_roles(edit self, seed: Int) {
   var rng = random.new(u64(seed))
   shares = [0.0, 0.1, 0.5, 0.9]
-  seedless = shares[rng.below(4)]
-  for edit parent in @season.parents { parent.sets_seed = not rng.chance(seedless) }
+  (seedless, sharing) = (shares[rng.below(4)], shares[rng.below(4)])
+  for edit parent in @season.parents {
+    parent.sets_seed = not rng.chance(seedless)
+    if rng.chance(sharing) {
+      parent.pollen_per_bloom = [0, 1, 2, 6, 1 << 56][rng.below(5)]
+    }
+  }
 
   // A one-way mark may be instead of the pair's other mark, or as well, or have an opposite one.
   directed = shares[rng.below(4)]
@@ -174,7 +179,8 @@ fn ranks_of(catalog: Catalog, values: [i32]) -> List<u32> {
 
 // An optional column is left out if no row needs it.
 pub fn Sample.parents_csv(self) -> Text {
-  has_roles = @season.parents.any(parent => not parent.sets_seed)
+  has_roles =
+    @season.parents.any(parent => not parent.sets_seed or parent.pollen_per_bloom is not none)
   rows = @season.parents.map(parent => {
     first = time.Date.from_day_number(parent.first_flower)
     last = time.Date.from_day_number(parent.last_flower)
@@ -187,12 +193,13 @@ pub fn Sample.parents_csv(self) -> Text {
     ]
     if has_roles {
       cells.push(if parent.sets_seed { "" } else { "no" })
+      cells.push(if parent.pollen_per_bloom is some(count) { "{count}" } else { "" })
     }
 
     row(cells)
   })
 
-  roles = if has_roles { ",sets_seed" } else { "" }
+  roles = if has_roles { ",sets_seed,pollen_per_bloom" } else { "" }
   "parent,first_flower,last_flower,blooms,pollen_days{roles}\n{rows.join("")}"
 }
 

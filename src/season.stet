@@ -12,6 +12,9 @@ pub data Parent {
   last_flower: Day,
   blooms: Size,
   pollen_days: Size,  // How long its pollen keeps. With 0, it can only be used on the same day.
+  // How many crosses each bloom gives pollen for, besides bearing one. With none, a cross takes a
+  // whole bloom in either role.
+  pollen_per_bloom: Size? = none,
   sets_seed: Bool = true,
 } where first_flower <= last_flower
 
@@ -113,7 +116,7 @@ pub fn Season.cross(self, seed: ParentIndex, donor: ParentIndex) -> Cross? {
   }
 
   (bearer, giver) = (@parents[seed], @parents[donor])
-  if not bearer.sets_seed or @rules_out(seed, donor) { return none }
+  if not bearer.sets_seed or giver.pollen_per_bloom == 0 or @rules_out(seed, donor) { return none }
   if not bearer.span().takes_pollen_from(giver.span()) { return none }
   pollinate_on = max(bearer.first_flower, giver.first_flower)
   Cross { seed, donor, collect_on: min(pollinate_on, giver.last_flower), pollinate_on }
@@ -128,7 +131,11 @@ pub fn Season.rules_out(self, seed: ParentIndex, donor: ParentIndex) -> Bool {
 // Nothing that the breeder wrote rules out its direction or its dates.
 pub spec fn Season.allows(self, cross: Cross) -> Bool {
   seed = @parents.get(cross.seed) else return false
-  seed.sets_seed and not @is_marked(cross.seed, cross.donor) and is_on_time(@parents, cross)
+  donor = @parents.get(cross.donor) else return false
+  seed.sets_seed
+    and donor.pollen_per_bloom != 0
+    and not @is_marked(cross.seed, cross.donor)
+    and is_on_time(@parents, cross)
 }
 
 // No other dates would give those two parents fresher pollen, or an earlier day to use it.

@@ -85,12 +85,15 @@ pub fn Sheet.count(self, column: Str) -> Size {
 }
 
 // An empty cell means the same as a missing column.
-pub fn Sheet.is_given(self, column: Str) -> Bool {
+fn Sheet.is_given(self, column: Str) -> Bool {
   @names.find(column) is some(position) and not @cell_at(position).is_empty()
 }
 
-// Returns none if it isn't given.
-pub fn Sheet.yes_or_no(self, column: Str) -> Bool? {
+pub fn Sheet.count_if_given(self, column: Str) -> Size? {
+  if @is_given(column) { @count(column) } else { none }
+}
+
+pub fn Sheet.yes_or_no_if_given(self, column: Str) -> Bool? {
   if not @is_given(column) { return none }
   match @cell(column).lower_ascii() {
     "yes" => true

@@ -133,7 +133,7 @@ fn Shortlist.lower_highest_floor(edit self, genetics: Genetics, scorer: Scorer, 
   spec under = pairs
   pairs.sort_by_int(pair => pair.merit)
   merit = pairs.get(
-    pairs.size - pairs_per_repaired_bloom * min(stocks[parent].crosses, pairs.size + 1)
+    pairs.size - pairs_per_repaired_bloom * min(stocks[parent].room(), pairs.size + 1)
   )?.merit else no_floor
 
   @backlog.add(at_or_above(pairs, merit))

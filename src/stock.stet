@@ -2,14 +2,25 @@
 import ./ranking { Pair }
 import ./season { Parent, Span }
 
+// No plan has this many crosses.
+pub const unlimited = 1 << 56
+
 // It can be the seed parent of `pods` more crosses, and the pollen parent of `pollen` more, but of
 // no more than `crosses` in all.
 pub data Stock { pods: Size, pollen: Size, crosses: Size, span: Span }
 
 pub fn Stock.of(parent: Parent) -> Stock {
   pods = if parent.sets_seed { parent.blooms } else { 0 }
-  Stock { pods, pollen: parent.blooms, crosses: parent.blooms, span: parent.span() }
+  (pollen, crosses) = match parent.pollen_per_bloom {
+    some(each_bloom) => (Int(min(i128(parent.blooms) * each_bloom, unlimited)), unlimited)
+    none => (parent.blooms, parent.blooms)
+  }
+
+  Stock { pods, pollen, crosses, span: parent.span() }
 }
+
+// The most crosses that it can still be in.
+pub fn Stock.room(self) -> Size { min(@crosses, @pods + @pollen) }
 
 pub inline fn Stock.can_bear(self) -> Bool { min(@pods, @crosses) > 0 }
 

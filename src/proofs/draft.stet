@@ -11,10 +11,11 @@ pub spec fn Draft.adds_up(self, season: Season) -> Bool {
 }
 
 spec fn is_left(stock: Stock, parent: Parent, borne: Int, sired: Int) -> Bool {
+  start = Stock.of(parent)
   stock.span.is_of(parent)
-    and stock.pods == (if parent.sets_seed { parent.blooms } else { 0 }) - borne
-    and stock.pollen == parent.blooms - sired
-    and stock.crosses == parent.blooms - borne - sired
+    and stock.pods == start.pods - borne
+    and stock.pollen == start.pollen - sired
+    and stock.crosses == start.crosses - borne - sired
 }
 
 // No parent has got anything back.
