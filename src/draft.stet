@@ -1,7 +1,7 @@
 // A plan while it's being made: the crosses so far, and what they leave for each parent.
 part proofs/draft
 
-import ./plan { borne_by, is_allowed, leave_room, sired_by }
+import ./plan { Limits, borne_by, is_allowed, leave_room, sired_by }
 import ./ranking { Pair }
 import ./season { Cross, Parent, ParentIndex, Season, joins }
 import ./stock { Stock, are_left_of, unlimited }
@@ -10,17 +10,17 @@ pub type Draft {
   pub readonly crosses: List<Cross>,
   pub readonly stocks: List<Stock>,
   pub readonly wanted: Size,  // How many more crosses it may have.
-  pub readonly limit: ProofOnly<Size?>,
+  pub readonly limits: ProofOnly<Limits>,
 }
 
-pub fn Draft.new(season: Season, limit: Size?) -> Draft {
-  claim result.adds_up(season), result.crosses.is_empty(), result.limit == limit
+pub fn Draft.new(season: Season, limits: Limits) -> Draft {
+  claim result.adds_up(season), result.crosses.is_empty(), result.limits == limits
 
   Draft {
     crosses: [],
-    stocks: season.parents.map(parent => Stock.of(parent)),
-    wanted: limit else unlimited,
-    limit: proof_only(limit),
+    stocks: season.parents.map(parent => Stock.of(parent, limits.per_parent)),
+    wanted: limits.crosses else unlimited,
+    limits: proof_only(limits),
   }
 }
 

@@ -6,7 +6,7 @@ import ./all_pairs { Ranking }
 import ./effects { Weights }
 import ./inputs { Inputs }
 import ./pair_table
-import ./plan
+import ./plan { Limits }
 import ./ranking { Criterion }
 import ./read_season { Roster, parents_file }
 import ./report
@@ -27,7 +27,8 @@ type Command =
   | explain(folder: cli.File, parent: Text, partner: Text)
 
 data PlanOptions {
-  crosses: Size?,                   // stop at this many, even if there are blooms left
+  crosses: Size?,  // stop at this many, even if there are blooms left
+  per_parent: Size?,  // put no parent in more crosses than this, in both roles together
   rank_by: Criterion = :potential,  // the score that orders the pairs
 }
 
@@ -36,7 +37,11 @@ data PairsOptions {
 }
 
 Options is cli.Cli { weights as "-w --weight TRAIT=N", command as "COMMAND" }
-PlanOptions is cli.Cli { crosses as "-n --crosses N", rank_by as "--rank-by" }
+
+PlanOptions is cli.Cli {
+  crosses as "-n --crosses N", per_parent as "--per-parent N", rank_by as "--rank-by"
+}
+
 PairsOptions is cli.Cli { rank_by as "--rank-by" }
 
 data UsageError { message: Text }
@@ -47,7 +52,8 @@ fn by_trait(weights: [(Text, i32)]) -> Weights {
 
 fn print_plan(folder: Path, weights: Weights, options: PlanOptions) {
   Inputs { season, genetics } = Inputs.read(folder, weights)
-  crosses = plan.make(season, genetics, options.rank_by, options.crosses)
+  limits = Limits { crosses: options.crosses, per_parent: options.per_parent }
+  crosses = plan.make(season, genetics, options.rank_by, limits)
   io.with_stdout(add => report.write_plan(season, genetics, crosses, options.rank_by, add))
 }
 

@@ -105,6 +105,16 @@ test "plan follows the limit and the criterion" with scenarios {
   })
 }
 
+test "--per-parent takes and refuses the same values as --crosses" with scenarios {
+  value = each("0", "+1", "72057594037927936", "72057594037927937", "-1", "1.5", "many", `""`, "")
+  with_example(() => {
+    (capped, limited) =
+      (run_command("plan . --per-parent {value}"), run_command("plan . --crosses {value}"))
+    expect capped.exit_code == limited.exit_code
+    expect capped.stderr == limited.stderr.replace("--crosses", "--per-parent")
+  })
+}
+
 test "a season with no parents has an empty plan" with scenarios {
   with_example(() => {
     for name in ["parents.csv", "genotypes.csv", "incompatible.csv"] {
@@ -233,13 +243,20 @@ fn with_sample(sample: Sample, scene: fn()) {
   })
 }
 
-test "plan prints what the plain version does" (seed: u64, criterion: Criterion, limit: u8?)
-    with scenarios {
+test "plan prints what the plain version does" (
+  seed: u64,
+  criterion: Criterion,
+  limit: u8?,
+  cap: u8?,
+) with scenarios {
   sample = Sample.of(seed, samples.any_shape(seed, 40))
-  option = if limit is some(most) { "--crosses {most}" } else { "" }
+  limits = Limits { crosses: limit.map(n => Size(n)), per_parent: cap.map(n => Size(n % 8)) }
+  var options = "--rank-by {criterion.name}"
+  if limits.crosses is some(most) { options += " --crosses {most}" }
+  if limits.per_parent is some(most) { options += " --per-parent {most}" }
   with_sample(sample, () => {
-    expect run_command("plan . --rank-by {criterion.name} {option}")
-      == CommandResult { stdout: plain.plan_output(sample, criterion, limit.map(n => Size(n))) }
+    expect run_command("plan . {options}")
+      == CommandResult { stdout: plain.plan_output(sample, criterion, limits) }
   })
 }
 

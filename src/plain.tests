@@ -3,6 +3,7 @@
 import csv
 import time
 import unicode
+import ./plan { Limits }
 import ./ranking { Criterion, Pair, Scores }
 import ./samples { Sample }
 import ./scores { Genome }
@@ -118,13 +119,17 @@ pub fn pairs_output(sample: Sample, criterion: Criterion) -> Text {
   "rank,parent,partner,expected,spread,best,potential,status\n{writer.take_text()}"
 }
 
-// Goes down the ranking, and takes each pair that can still be crossed, until it has `limit`.
-pub fn choose(season: Season, ranked: [Pair], limit: Size?) -> List<Cross> {
+// Goes down the ranking, and takes each pair that can still be crossed, within the limits.
+pub fn choose(season: Season, ranked: [Pair], limits: Limits) -> List<Cross> {
   var chosen = List<Cross>()
   var borne = List.filled(season.parents.size, 0)
   var sired = List.filled(season.parents.size, 0)
   for pair in ranked {
-    if chosen.size == limit { break }
+    if chosen.size == limits.crosses { break }
+    if [pair.first, pair.second].any(one => borne[one] + sired[one] == limits.per_parent) {
+      continue
+    }
+
     cross = working_ways(season, pair).first_where(way => {
       has_enough(season.parents[way.seed], borne[way.seed] + 1, sired[way.seed])
         and has_enough(season.parents[way.donor], borne[way.donor], sired[way.donor] + 1)
@@ -143,9 +148,9 @@ fn has_enough(parent: Parent, borne: Int, sired: Int) -> Bool {
   borne <= parent.blooms and sired <= i128(parent.blooms) * each_bloom
 }
 
-pub fn plan_output(sample: Sample, criterion: Criterion, limit: Size?) -> Text {
+pub fn plan_output(sample: Sample, criterion: Criterion, limits: Limits) -> Text {
   ranked = ranking(sample, criterion)
-  crosses = choose(sample.season, ranked, limit)
+  crosses = choose(sample.season, ranked, limits)
   headline = "{crosses.size.with_noun("cross", "crosses")} from "
     + "{ranked.size.with_noun("pair", "pairs")}, ranked by {criterion.name}\n"
   if crosses.is_empty() { return headline }

@@ -4,20 +4,28 @@ import ./ranking { Criterion, Standing }
 import ./search
 import ./season { Cross, Parent, Season, has_best_dates, joins }
 
+// The most crosses that the plan may have, and the most that any one parent may be in.
+pub data Limits { crosses: Size? = none, per_parent: Size? = none }
+
 // Returns the plan that going down the ranking of all the pairs would give.
-pub fn make(season: Season, genetics: Genetics, criterion: Criterion, limit: Size?) -> List<Cross> {
+pub fn make(
+  season: Season,
+  genetics: Genetics,
+  criterion: Criterion,
+  limits: Limits,
+) -> List<Cross> {
   require genetics.genotypes.size == season.parents.size
 
   claim every index, parent in season.parents {
-    can_make(parent, borne_by(result, index), sired_by(result, index))
+    can_make(parent, limits, borne_by(result, index), sired_by(result, index))
   }
 
   claim every cross in result {
     is_allowed(season, cross) and has_best_dates(season.parents, cross)
   }
 
-  claim every at, cross in result { is_first_way(season, limit, result[..at], cross) }
-  claim if limit is some(most) { result.size <= most }
+  claim every at, cross in result { is_first_way(season, limits, result[..at], cross) }
+  claim if limits.crosses is some(most) { result.size <= most }
 
   // The crosses are in the order of their scores, and no pair is crossed twice.
   claim every j, later in result {
@@ -30,22 +38,22 @@ pub fn make(season: Season, genetics: Genetics, criterion: Criterion, limit: Siz
   // A cross that could be made is only left out in favor of pairs that rank above it.
   claim every cross: Cross {
     if is_allowed(season, cross) {
-      is_made_or_outranked(season, genetics, criterion, limit, result, cross)
+      is_made_or_outranked(season, genetics, criterion, limits, result, cross)
     }
   }
 
-  search.find_crosses(season, genetics, criterion, limit)
+  search.find_crosses(season, genetics, criterion, limits)
 }
 
 // The claims of `make` that aren't about the ranking.
-pub spec fn is_sound(season: Season, limit: Size?, crosses: [Cross]) -> Bool {
-  (limit is none or (limit is some(most) and crosses.size <= most))
+pub spec fn is_sound(season: Season, limits: Limits, crosses: [Cross]) -> Bool {
+  not (limits.crosses is some(most) and crosses.size > most)
     and (every cross in crosses {
       is_allowed(season, cross) and has_best_dates(season.parents, cross)
     })
-    and (every at, cross in crosses { is_first_way(season, limit, crosses[..at], cross) })
+    and (every at, cross in crosses { is_first_way(season, limits, crosses[..at], cross) })
     and every index, parent in season.parents {
-      can_make(parent, borne_by(crosses, index), sired_by(crosses, index))
+      can_make(parent, limits, borne_by(crosses, index), sired_by(crosses, index))
     }
 }
 
@@ -62,13 +70,13 @@ pub spec fn is_made_or_outranked(
   season: Season,
   genetics: Genetics,
   criterion: Criterion,
-  limit: Size?,
+  limits: Limits,
   crosses: [Cross],
   cross: Cross,
 ) -> Bool {
   above = crosses.filter(made => ranks_above(genetics, criterion, made, cross))
   crosses.any(made => joins(made, cross.seed, cross.donor))
-    or not leave_room(season, limit, above, cross)
+    or not leave_room(season, limits, above, cross)
 }
 
 pub spec fn borne_by(crosses: [Cross], parent: Int) -> Int {
@@ -79,8 +87,10 @@ pub spec fn sired_by(crosses: [Cross], parent: Int) -> Int {
   crosses.count(cross => cross.donor == parent)
 }
 
-// The parent has enough to bear that many crosses, and to give pollen for that many.
-pub spec fn can_make(parent: Parent, borne: Int, sired: Int) -> Bool {
+// The parent has enough to bear that many crosses, and to give pollen for that many, within
+// the cap.
+pub spec fn can_make(parent: Parent, limits: Limits, borne: Int, sired: Int) -> Bool {
+  if limits.per_parent is some(cap) and borne + sired > cap { return false }
   match parent.pollen_per_bloom {
     some(each_bloom) => borne <= parent.blooms and sired <= parent.blooms * each_bloom
     none => borne + sired <= parent.blooms
@@ -88,12 +98,12 @@ pub spec fn can_make(parent: Parent, borne: Int, sired: Int) -> Bool {
 }
 
 // After those crosses, the plan and both parents have enough left for this one.
-pub spec fn leave_room(season: Season, limit: Size?, crosses: [Cross], cross: Cross) -> Bool {
+pub spec fn leave_room(season: Season, limits: Limits, crosses: [Cross], cross: Cross) -> Bool {
   seed = season.parents.get(cross.seed) else return false
   donor = season.parents.get(cross.donor) else return false
-  limit != crosses.size
-    and can_make(seed, borne_by(crosses, cross.seed) + 1, sired_by(crosses, cross.seed))
-    and can_make(donor, borne_by(crosses, cross.donor), sired_by(crosses, cross.donor) + 1)
+  limits.crosses != crosses.size
+    and can_make(seed, limits, borne_by(crosses, cross.seed) + 1, sired_by(crosses, cross.seed))
+    and can_make(donor, limits, borne_by(crosses, cross.donor), sired_by(crosses, cross.donor) + 1)
 }
 
 pub spec fn is_allowed(season: Season, cross: Cross) -> Bool {
@@ -109,10 +119,10 @@ spec fn is_usual_way(season: Season, cross: Cross) -> Bool {
 }
 
 // A cross is only reversed if the usual way is ruled out, or the `earlier` ones left it no room.
-pub spec fn is_first_way(season: Season, limit: Size?, earlier: [Cross], made: Cross) -> Bool {
+pub spec fn is_first_way(season: Season, limits: Limits, earlier: [Cross], made: Cross) -> Bool {
   is_usual_way(season, made) or every cross: Cross {
     if cross.seed == made.donor and cross.donor == made.seed and is_allowed(season, cross) {
-      not leave_room(season, limit, earlier, cross)
+      not leave_room(season, limits, earlier, cross)
     }
   }
 }

@@ -7,15 +7,16 @@ fn parent(blooms: Size, first_flower: Day = 0) -> Parent {
 }
 
 // Every pair ties, so they rank in the parents' order.
-fn tied_plan(season: Season, criterion: Criterion, limit: Size?) -> List<(u32, u32)> {
+fn tied_plan(season: Season, criterion: Criterion, limits: Limits) -> List<(u32, u32)> {
   genetics = samples.genetics_of(season.parents.map(_ => Genome { left: [1], right: [2] }))
-  make(season, genetics, criterion, limit).map(cross => (cross.seed, cross.donor))
+  make(season, genetics, criterion, limits).map(cross => (cross.seed, cross.donor))
 }
 
 // Of three parents, (0, 1) has rank 0, (0, 2) has rank 1, and (1, 2) has rank 2.
 fn ranks(parents: [Parent], incompatible: [(u32, u32)] = [], limit: Size? = none) -> List<Int> {
   season = Season { parents, incompatible: Set.of(incompatible) }
-  tied_plan(season, :potential, limit).map(((seed, donor)) => Int(seed) + donor - 1)
+  tied_plan(season, :potential, Limits { crosses: limit })
+    .map(((seed, donor)) => Int(seed) + donor - 1)
 }
 
 test "a cross takes a bloom from each parent, and the best pairs get them first" {
@@ -37,7 +38,7 @@ test "the limit counts crosses, and not pairs that were passed over" {
 }
 
 fn pairs_made(parents: [Parent], criterion: Criterion, limit: Size?) -> List<(u32, u32)> {
-  tied_plan(Season { parents, incompatible: Set() }, criterion, limit)
+  tied_plan(Season { parents, incompatible: Set() }, criterion, Limits { crosses: limit })
 }
 
 test "if every pair ties and blooms are to spare, each is crossed once, in the parents' order" {
@@ -73,4 +74,13 @@ test "pollen needs a bloom, and the largest counts don't overflow" {
   expect pairs_made([sharing(0, 6), sharing(1, 6)], :potential, none).is_empty()
   most = sharing(1 << 56, 1 << 56)
   expect pairs_made([most, most, most], :potential, none) == [(0, 1), (0, 2), (1, 2)]
+}
+
+test "the cap counts both roles, and works together with the limit" {
+  season = Season { parents: List.filled(4, sharing(1, 6)), incompatible: Set() }
+  expect tied_plan(season, :potential, Limits {}) == [(0, 1), (2, 0), (3, 0), (1, 2)]
+  expect tied_plan(season, :potential, Limits { per_parent: 2 }) == [(0, 1), (2, 0), (1, 2)]
+  expect tied_plan(season, :potential, Limits { per_parent: 1 }) == [(0, 1), (2, 3)]
+  expect tied_plan(season, :potential, Limits { per_parent: 1, crosses: 1 }) == [(0, 1)]
+  expect tied_plan(season, :potential, Limits { per_parent: 0 }).is_empty()
 }

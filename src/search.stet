@@ -9,7 +9,7 @@ import ./draft { Draft }
 import ./floors { Effort, no_floor }
 import ./genetics { Genetics }
 import ./merits { Scorer }
-import ./plan { is_allowed, is_made_or_outranked, ranks_above, standing }
+import ./plan { Limits, is_allowed, is_made_or_outranked, ranks_above, standing }
 import ./ranking { Standing, Criterion, Pair, is_ranked, merit_of_shares, outranks }
 import ./season { Cross, ParentIndex, Season, joins }
 import ./shortlist { Shortlist, is_open, lists_all }
@@ -22,18 +22,18 @@ pub fn find_crosses(
   season: Season,
   genetics: Genetics,
   criterion: Criterion,
-  limit: Size?,
+  limits: Limits,
   pairs_per_bloom: Size = 5,
 ) -> List<Cross> {
   require 1 <= pairs_per_bloom <= 1000, genetics.genotypes.size == season.parents.size
-  claim plan.is_sound(season, limit, result), are_in_order(genetics, criterion, result)
+  claim plan.is_sound(season, limits, result), are_in_order(genetics, criterion, result)
   claim every cross: Cross {
     if is_allowed(season, cross) {
-      is_made_or_outranked(season, genetics, criterion, limit, result, cross)
+      is_made_or_outranked(season, genetics, criterion, limits, result, cross)
     }
   }
 
-  var draft = Draft.new(season, limit)
+  var draft = Draft.new(season, limits)
 
   // The fewer pairs are wanted, the looser a bound can be and still rule out most of the rest.
   slack = if is_deep(season.parents.size, draft.wanted) { 0.3 } else { 1.0 }
@@ -44,7 +44,7 @@ pub fn find_crosses(
   loop {
     // Every pair at or above the ceiling is settled, and no parent that has stock was dropped.
     invariant is_down_to(draft, season, scorer, ceiling), lists_all(parents, draft.stocks)
-    invariant draft.limit == limit
+    invariant draft.limits == limits
 
     parents.retain(parent => not draft.stocks[parent].is_spent())
     if parents.size < 2 or draft.wanted == 0 or ceiling == no_floor {

@@ -4,10 +4,17 @@ import ./plain
 import ./samples { Sample, Shape }
 
 // A small first shortlist makes the search take several rounds.
-fn expect_plain_plan(sample: Sample, criterion: Criterion, limit: Size?, pairs_per_bloom: Size) {
+fn expect_plain_plan(
+  sample: Sample,
+  criterion: Criterion,
+  limit: Size?,
+  pairs_per_bloom: Size,
+  per_parent: Size? = none,
+) {
+  limits = Limits { crosses: limit, per_parent }
   ranked = plain.ranking(sample, criterion)
-  expect find_crosses(sample.season, sample.genetics(), criterion, limit, pairs_per_bloom)
-    == plain.choose(sample.season, ranked, limit)
+  expect find_crosses(sample.season, sample.genetics(), criterion, limits, pairs_per_bloom)
+    == plain.choose(sample.season, ranked, limits)
 }
 
 test "it takes the pairs that a plan takes from the whole ranking" (
@@ -15,9 +22,16 @@ test "it takes the pairs that a plan takes from the whole ranking" (
   criterion: Criterion,
   limit: u8?,
   extra: u8,
+  cap: u8?,
 ) {
   sample = Sample.of(seed, Shape { ..samples.any_shape(seed, 100), segments: 1 + Int(seed % 7) })
-  expect_plain_plan(sample, criterion, limit.map(most => Size(most)), 1 + extra % 4)
+  expect_plain_plan(
+    sample,
+    criterion,
+    limit.map(most => Size(most)),
+    1 + extra % 4,
+    cap.map(most => Size(most % 8)),
+  )
 }
 
 // A large season takes half a second, so there are only a few.
@@ -39,9 +53,10 @@ test "it does so in a season that's large enough for bounds and guesses" (draw: 
   for criterion in [Criterion.potential, Criterion.all[1 + rng.below(3)]] {
     ranked = plain.ranking(sample, criterion)
     for limit in [none, some(Size(1 + rng.below(40))), some(Size(150))] {
-      wanted = plain.choose(sample.season, ranked, limit)
+      limits = Limits { crosses: limit }
+      wanted = plain.choose(sample.season, ranked, limits)
       for pairs_per_bloom in [1, 5] {
-        expect find_crosses(sample.season, genetics, criterion, limit, pairs_per_bloom) == wanted
+        expect find_crosses(sample.season, genetics, criterion, limits, pairs_per_bloom) == wanted
       }
     }
   }
@@ -50,7 +65,7 @@ test "it does so in a season that's large enough for bounds and guesses" (draw: 
 test "it does so with roles, in a season that takes several shortlists" (draw: Draw) {
   set_time_limit(120s)
   sample = Sample.of(u64(draw), Shape { parents: 200, segments: 20, has_roles: true })
-  expect_plain_plan(sample, Criterion.all[draw % 4], none, 1)
+  expect_plain_plan(sample, Criterion.all[draw % 4], none, 1, if draw % 3 == 0 { 5 } else { none })
 }
 
 test "it does so with more pairs than one stage of the backlog holds" {

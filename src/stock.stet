@@ -9,14 +9,14 @@ pub const unlimited = 1 << 56
 // no more than `crosses` in all.
 pub data Stock { pods: Size, pollen: Size, crosses: Size, span: Span }
 
-pub fn Stock.of(parent: Parent) -> Stock {
+pub fn Stock.of(parent: Parent, cap: Size? = none) -> Stock {
   pods = if parent.sets_seed { parent.blooms } else { 0 }
   (pollen, crosses) = match parent.pollen_per_bloom {
     some(each_bloom) => (Int(min(i128(parent.blooms) * each_bloom, unlimited)), unlimited)
     none => (parent.blooms, parent.blooms)
   }
 
-  Stock { pods, pollen, crosses, span: parent.span() }
+  Stock { pods, pollen, crosses: min(crosses, cap else unlimited), span: parent.span() }
 }
 
 // The most crosses that it can still be in.

@@ -2,16 +2,22 @@ part of draft
 
 // Its crosses keep the rules, and its counts agree with them.
 pub spec fn Draft.adds_up(self, season: Season) -> Bool {
-  plan.is_sound(season, @limit, @crosses)
-    and @wanted + @crosses.size == (@limit else unlimited)
+  plan.is_sound(season, @limits, @crosses)
+    and @wanted + @crosses.size == (@limits.crosses else unlimited)
     and @stocks.size == season.parents.size
     and every index, parent in season.parents {
-      is_left(@stocks[index], parent, borne_by(@crosses, index), sired_by(@crosses, index))
+      is_left(
+        @stocks[index],
+        parent,
+        @limits.per_parent,
+        borne_by(@crosses, index),
+        sired_by(@crosses, index),
+      )
     }
 }
 
-spec fn is_left(stock: Stock, parent: Parent, borne: Int, sired: Int) -> Bool {
-  start = Stock.of(parent)
+spec fn is_left(stock: Stock, parent: Parent, cap: Size?, borne: Int, sired: Int) -> Bool {
+  start = Stock.of(parent, cap)
   stock.span.is_of(parent)
     and stock.pods == start.pods - borne
     and stock.pollen == start.pollen - sired
@@ -20,7 +26,7 @@ spec fn is_left(stock: Stock, parent: Parent, borne: Int, sired: Int) -> Bool {
 
 // No parent has got anything back.
 pub spec fn Draft.follows(self, before: Draft) -> Bool {
-  @limit == before.limit and are_left_of(@stocks, before.stocks)
+  @limits == before.limits and are_left_of(@stocks, before.stocks)
 }
 
 // It has gained the pair's cross, or else there was no room for one in either direction.
@@ -30,7 +36,7 @@ pub spec fn Draft.is_offered(self, before: Draft, season: Season, pair: Pair) ->
       and joins(made, pair.first, pair.second))
     or (@crosses == before.crosses and every cross: Cross {
       if joins(cross, pair.first, pair.second) and is_allowed(season, cross) {
-        not leave_room(season, @limit, @crosses, cross)
+        not leave_room(season, @limits, @crosses, cross)
       }
     })
 }

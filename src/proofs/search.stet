@@ -7,7 +7,9 @@ pub spec fn are_in_order(genetics: Genetics, criterion: Criterion, crosses: [Cro
 }
 
 spec fn is_settled(draft: Draft, season: Season, scorer: Scorer, cross: Cross) -> Bool {
-  is_made_or_outranked(season, scorer.genetics, scorer.criterion, draft.limit, draft.crosses, cross)
+  is_made_or_outranked(
+    season, scorer.genetics, scorer.criterion, draft.limits, draft.crosses, cross,
+  )
 }
 
 // The draft has dealt with each pair at or above `level`, apart from those that are `waiting`.
