@@ -576,20 +576,39 @@ test "a lack of blooms comes before neither way" with scenarios {
 // The rest is a slow model of the whole plan, which calls none of the program's code.
 
 // Its days are in April, and it has two segments. A version is named after its value.
-data Tulip { name: Text, opens: Int, closes: Int, blooms: Int, keeps: Int, versions: [Int; 4] }
+data Tulip {
+  name: Text,
+  opens: Int,
+  closes: Int,
+  blooms: Int,
+  keeps: Int,
+  dabs: Int?,  // Its pollen_per_bloom.
+  sets_seed: Bool,
+  versions: [Int; 4],
+}
+
+data Mark { parent: Int, partner: Int, is_one_way: Bool }
 
 fn april(day: Int) -> Text { "2027-04-{day.zero_pad(2)}" }
 
-fn write_season(tulips: [Tulip], marks: [(Int, Int)]) {
-  var parents = "parent,first_flower,last_flower,blooms,pollen_days\n", genotypes = "parent,x,y\n"
+fn yes_or_no(answer: Bool) -> Str {
+  if answer { "yes" } else { "no" }
+}
+
+fn write_season(tulips: [Tulip], marks: [Mark]) {
+  var parents = "parent,first_flower,last_flower,blooms,pollen_days,pollen_per_bloom,sets_seed\n"
+  var genotypes = "parent,x,y\n"
   for t in tulips {
-    parents += "{t.name},{april(t.opens)},{april(t.closes)},{t.blooms},{t.keeps}\n"
+    parents += "{t.name},{april(t.opens)},{april(t.closes)},{t.blooms},{t.keeps},"
+    parents += "{t.dabs.map(count => "{count}") else ""},{yes_or_no(t.sets_seed)}\n"
     genotypes += "{t.name},{t.versions[0]}/{t.versions[1]},{t.versions[2]}/{t.versions[3]}\n"
   }
 
-  var effects_text = "segment,version,color\n", incompatible = "parent,partner\n"
+  var effects_text = "segment,version,color\n", incompatible = "parent,partner,one_way\n"
   for value in -3..=3 { effects_text += "x,{value},{value}\ny,{value},{value}\n" }
-  for (a, b) in marks { incompatible += "{tulips[a].name},{tulips[b].name}\n" }
+  for Mark { parent, partner, is_one_way } in marks {
+    incompatible += "{tulips[parent].name},{tulips[partner].name},{yes_or_no(is_one_way)}\n"
+  }
 
   write_file("parents.csv", parents)
   write_file("genotypes.csv", genotypes)
@@ -597,15 +616,16 @@ fn write_season(tulips: [Tulip], marks: [(Int, Int)]) {
   write_file("incompatible.csv", incompatible)
 }
 
-// Tries every pair of days in both directions. It prefers the freshest pollen, then the earliest
-// day, then the seed parent that opens later, and then the one that's listed first.
-fn model_dates(a: Tulip, b: Tulip) -> (Text, Text, Int, Int)? {
-  var ways = List<(Int, Int, Int, Text, Text)>()
-  for (seed, donor) in [(a, b), (b, a)] {
-    for collect in donor.opens..=donor.closes {
-      for use in seed.opens..=seed.closes {
-        if collect <= use and use - collect <= donor.keeps {
-          ways.push((use - collect, use, -seed.opens, seed.name, donor.name))
+// Tries every pair of days in each of those directions, and returns the seed parent, the donor and
+// their days. It prefers the freshest pollen, then the earliest day, then the seed parent that
+// opens later, and then the one that's listed first.
+fn model_dates(tulips: [Tulip], directions: [(Int, Int)]) -> (Int, Int, Int, Int)? {
+  var ways = List<(Int, Int, Int, Int, Int)>()
+  for (seed, donor) in directions {
+    for collect in tulips[donor].opens..=tulips[donor].closes {
+      for use in tulips[seed].opens..=tulips[seed].closes {
+        if collect <= use and use - collect <= tulips[donor].keeps {
+          ways.push((use - collect, use, -tulips[seed].opens, seed, donor))
         }
       }
     }
@@ -615,8 +635,33 @@ fn model_dates(a: Tulip, b: Tulip) -> (Text, Text, Int, Int)? {
   (seed, donor, use - stored, use)
 }
 
+// Each cross is a seed parent and a donor.
+fn model_allows(tulips: [Tulip], marks: [Mark], cap: Int?, made: [(Int, Int)]) -> Bool {
+  for mark in marks {
+    if made.has((mark.parent, mark.partner)) { return false }
+    if made.has((mark.partner, mark.parent)) and not mark.is_one_way { return false }
+  }
+
+  for index, t in tulips {
+    pods = made.count(((seed, _)) => seed == index)
+    dabs = made.count(((_, donor)) => donor == index)
+    if pods > 0 and not t.sets_seed { return false }
+    if cap is some(most) and pods + dabs > most { return false }
+    needed = match t.dabs {
+      none => pods + dabs
+      some(0) if dabs > 0 => return false
+      some(0) => pods
+      some(each_bloom) => max(pods, dabs.ceil_div(each_bloom))
+    }
+
+    if needed > t.blooms { return false }
+  }
+
+  true
+}
+
 // Returns each cross as "seed donor collect use best", and ranks by the best of all 16 seedlings.
-fn model_plan(tulips: [Tulip], marks: [(Int, Int)]) -> List<Text> {
+fn model_plan(tulips: [Tulip], marks: [Mark], cap: Int?) -> List<Text> {
   var pairs = List<(Int, Int, Int, Int)>()
   for second, b in tulips {
     for first, a in tulips[..second] {
@@ -629,13 +674,12 @@ fn model_plan(tulips: [Tulip], marks: [(Int, Int)]) -> List<Text> {
     }
   }
 
-  var crosses = List<Text>(), used = List<Int>()
+  var crosses = List<Text>(), made = List<(Int, Int)>()
   for (minus_best, _, a, b) in pairs.sorted() {
-    if marks.has((a, b)) or marks.has((b, a)) { continue }
-    if [a, b].any(t => used.count(other => other == t) >= tulips[t].blooms) { continue }
-    (seed, donor, collect, use) = model_dates(tulips[a], tulips[b]) else continue
-    used.extend([a, b])
-    crosses.push("{seed} {donor} {april(collect)} {april(use)} {-minus_best}")
+    directions = [(a, b), (b, a)].filter(way => model_allows(tulips, marks, cap, made + [way]))
+    (seed, donor, collect, use) = model_dates(tulips, directions) else continue
+    made.push((seed, donor))
+    crosses.push("T{seed} T{donor} {april(collect)} {april(use)} {-minus_best}")
   }
 
   crosses
@@ -655,7 +699,7 @@ fn printed_plan(output: Str) -> List<Text> {
   })
 }
 
-test "the printed plan matches the model" (seed: u64) with scenarios {
+test "the printed plan matches the model" (seed: u64, has_roles: Bool) with scenarios {
   var rng = random.new(seed)
   tulips = List.filled_by(2 + rng.below(7), index => {
     opens = 1 + rng.below(12)
@@ -665,6 +709,8 @@ test "the printed plan matches the model" (seed: u64) with scenarios {
       closes: opens + rng.below(4),
       blooms: rng.below(4),
       keeps: rng.below(6),
+      dabs: if has_roles and rng.chance(0.6) { rng.below(4) } else { none },
+      sets_seed: not (has_roles and rng.chance(0.25)),
       versions: [rng.below(7) - 3, rng.below(7) - 3, rng.below(7) - 3, rng.below(7) - 3],
     }
   })
@@ -672,10 +718,13 @@ test "the printed plan matches the model" (seed: u64) with scenarios {
   marks = List
     .filled_by(rng.below(6), _ => (rng.below(tulips.size), rng.below(tulips.size)))
     .filter(((a, b)) => a != b)
+    .map(((parent, partner)) => Mark { parent, partner, is_one_way: has_roles and rng.chance(0.7) })
+  cap = if has_roles and rng.chance(0.4) { some(rng.below(4)) } else { none }
+  option = cap.map(most => "--per-parent {most}") else ""
   with_example(() => {
     write_season(tulips, marks)
-    outcome = run_command("plan . --rank-by best")
+    outcome = run_command("plan . --rank-by best {option}")
     expect outcome.exit_code == 0
-    expect printed_plan(outcome.stdout) == model_plan(tulips, marks)
+    expect printed_plan(outcome.stdout) == model_plan(tulips, marks, cap)
   })
 }
