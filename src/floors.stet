@@ -27,6 +27,9 @@ pub data Effort {
 // A parent is given pairs as if it had this many more blooms, since luck matters most with few.
 const spare_blooms = 4
 
+// Few parents get to use more pollen than this. Counting all that they have could keep every pair.
+const most_pollen_counted = 64
+
 // `estimates` is in the order of `parents`.
 pub fn needs(
   parents: [ParentIndex],
@@ -40,7 +43,8 @@ pub fn needs(
   parallel.filled_by(parents.size, at => {
     own = stocks[parents[at]]
     in_season = max(1, others.count(other => own.meets(other)))
-    wanted = effort.pairs_per_bloom * (min(own.room(), parents.size) + spare_blooms)
+    crosses = min(own.room(), own.pods + most_pollen_counted)
+    wanted = effort.pairs_per_bloom * (min(crosses, parents.size) + spare_blooms)
     Need { estimate: estimates[at], partners: min(wanted * others.size / in_season, parents.size) }
   })
 }

@@ -52,6 +52,9 @@ pub fn find_crosses(
       return draft.crosses
     }
 
+    // A tile isn't scored if all its parents have only pollen left, or only pods.
+    parents.sort_by_int(parent => draft.stocks[parent].leaning())
+
     effort = effort_for(parents.size, draft.wanted, pairs_per_bloom, scale)
     var shortlist = Shortlist.of(genetics, scorer, parents, draft.stocks, ceiling, effort)
     ceiling = go_down(edit draft, season, genetics, scorer, edit shortlist)

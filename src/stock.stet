@@ -28,6 +28,9 @@ pub inline fn Stock.can_give(self) -> Bool { min(@pollen, @crosses) > 0 }
 
 pub inline fn Stock.is_spent(self) -> Bool { not (@can_bear() | @can_give()) }
 
+// It's 1 if the parent can only bear seed, -1 if it can only give pollen, and otherwise 0.
+pub fn Stock.leaning(self) -> Int { Int(@can_bear()) - Int(@can_give()) }
+
 pub inline fn Stock.takes_pollen_from(self, donor: Stock) -> Bool {
   @can_bear() & donor.can_give() & @span.takes_pollen_from(donor.span)
 }
