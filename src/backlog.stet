@@ -87,7 +87,7 @@ pub fn Backlog.next_merit(edit self, stocks: [Stock]) -> Int? {
   @ready.last()?.merit
 }
 
-// Removes the pairs that have that merit, and adds to `tied` those whose parents still meet.
+// Removes the pairs that have that merit, and adds to `tied` those whose stocks suit each other.
 pub fn Backlog.move_tied(edit self, merit: Int, stocks: [Stock], edit tied: List<Pair>) {
   proved require @is_next(merit)
   claim every pair: Pair { @has(pair) == ((old self).has(pair) and pair.merit < merit) }
@@ -115,7 +115,7 @@ pub fn Backlog.move_tied(edit self, merit: Int, stocks: [Stock], edit tied: List
   }
 }
 
-// Removes the pairs at or above `end`, and returns those whose parents still meet.
+// Removes the pairs at or above `end`, and returns those whose stocks suit each other.
 fn take_stages(edit waiting: [List<Pair>], end: Int, stocks: [Stock]) -> List<Pair> {
   claim every pairs in waiting {
     every pair in pairs { pair.merit < end }
@@ -158,5 +158,5 @@ fn take_stage(edit pairs: List<Pair>, end: Int, stocks: [Stock]) -> List<Pair> {
 inline fn has_stocks(pair: Pair, stocks: [Stock]) -> Bool {
   claim result == is_live(pair, stocks)
 
-  stocks[pair.first].meets(stocks[pair.second])
+  stocks[pair.first].suits(stocks[pair.second])
 }

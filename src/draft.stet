@@ -1,9 +1,10 @@
 // A plan while it's being made: the crosses so far, and what they leave for each parent.
 part proofs/draft
 
+import ./openings { Openings }
 import ./plan { Limits, borne_by, is_allowed, leave_room, sired_by }
 import ./ranking { Pair }
-import ./season { Cross, Parent, ParentIndex, Season, joins }
+import ./season { Cross, ParentIndex, Season, joins }
 import ./stock { Stock, are_left_of, unlimited }
 
 pub type Draft {
@@ -24,12 +25,19 @@ pub fn Draft.new(season: Season, limits: Limits) -> Draft {
   }
 }
 
+// Returns each parent's.
+pub fn Draft.openings(self, season: Season) -> List<Openings> {
+  claim @is_within(season, result)
+
+  List.filled_by(@stocks.size, parent => Openings.of(season.parents[parent], @stocks[parent]))
+}
+
 // Adds the pair's cross, in the first direction that can still be made.
 pub fn Draft.offer(edit self, season: Season, pair: Pair) {
   proved require @adds_up(season)
   claim @adds_up(season), @follows(old self), @is_offered(old self, season, pair)
 
-  if @wanted == 0 or not @stocks[pair.first].meets(@stocks[pair.second]) { return }
+  if @wanted == 0 or not @stocks[pair.first].suits(@stocks[pair.second]) { return }
   (seed, donor) = season.usual_way(pair.first, pair.second)
   cross = (@afford(season, seed, donor) else @afford(season, donor, seed)) else return
   @stocks[cross.seed].bear()
@@ -39,7 +47,7 @@ pub fn Draft.offer(edit self, season: Season, pair: Pair) {
 }
 
 fn Draft.afford(self, season: Season, seed: ParentIndex, donor: ParentIndex) -> Cross? {
-  if @stocks[seed].can_bear() and @stocks[donor].can_give() {
+  if @stocks[seed].pods > 0 and @stocks[donor].pollen > 0 {
     season.cross(seed, donor)
   } else {
     none

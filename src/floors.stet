@@ -6,6 +6,7 @@
 import parallel
 import random
 import ./merits { Estimate }
+import ./openings { Openings }
 import ./season { ParentIndex }
 import ./stock { Stock }
 
@@ -32,6 +33,7 @@ const most_pollen_counted = 64
 
 // `estimates` is in the order of `parents`.
 pub fn needs(
+  openings: [Openings],
   parents: [ParentIndex],
   estimates: [Estimate],
   stocks: [Stock],
@@ -39,11 +41,11 @@ pub fn needs(
 ) -> List<Need> {
   claim result.size == parents.size
 
-  others = evenly_spaced(parents, 32).map(parent => stocks[parent])
+  others = evenly_spaced(parents, 32).map(parent => openings[parent])
   parallel.filled_by(parents.size, at => {
-    own = stocks[parents[at]]
-    in_season = max(1, others.count(other => own.meets(other)))
-    crosses = min(own.room(), own.pods + most_pollen_counted)
+    (own, stock) = (openings[parents[at]], stocks[parents[at]])
+    in_season = max(1, others.count(other => own.meet(other)))
+    crosses = min(stock.room(), stock.pods + most_pollen_counted)
     wanted = effort.pairs_per_bloom * (min(crosses, parents.size) + spare_blooms)
     Need { estimate: estimates[at], partners: min(wanted * others.size / in_season, parents.size) }
   })

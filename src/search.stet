@@ -9,6 +9,7 @@ import ./draft { Draft }
 import ./floors { Effort, no_floor }
 import ./genetics { Genetics }
 import ./merits { Scorer }
+import ./openings { Openings }
 import ./plan { Limits, is_allowed, is_made_or_outranked, ranks_above, standing }
 import ./ranking { Standing, Criterion, Pair, is_ranked, merit_of_shares, outranks }
 import ./season { Cross, ParentIndex, Season, joins }
@@ -56,8 +57,9 @@ pub fn find_crosses(
     parents.sort_by_int(parent => draft.stocks[parent].leaning())
 
     effort = effort_for(parents.size, draft.wanted, pairs_per_bloom, scale)
-    var shortlist = Shortlist.of(genetics, scorer, parents, draft.stocks, ceiling, effort)
-    ceiling = go_down(edit draft, season, genetics, scorer, edit shortlist)
+    openings = draft.openings(season)
+    var shortlist = Shortlist.of(openings, genetics, scorer, parents, draft.stocks, ceiling, effort)
+    ceiling = go_down(edit draft, season, openings, genetics, scorer, edit shortlist)
     scale *= 2
   }
 }
@@ -99,28 +101,32 @@ fn in_scoring_order(season: Season, genetics: Genetics, criterion: Criterion) ->
 fn go_down(
   edit draft: Draft,
   season: Season,
+  openings: [Openings],
   genetics: Genetics,
   scorer: Scorer,
   edit shortlist: Shortlist,
 ) -> Int {
-  proved require scorer.is_of(genetics), shortlist.is_whole(scorer, draft.stocks)
-  proved require is_down_to(draft, season, scorer, shortlist.ceiling)
+  proved require scorer.is_of(genetics), shortlist.is_whole(openings, scorer, draft.stocks)
+  proved require is_down_to(draft, season, scorer, shortlist.ceiling),
+    draft.is_within(season, openings)
   claim is_down_to(draft, season, scorer, result), draft.follows(old draft)
 
   var tied = List<Pair>()
   while draft.wanted > 0 {
     // Each pair is either settled or still to come from the shortlist.
-    invariant shortlist.is_whole(scorer, draft.stocks)
+    invariant shortlist.is_whole(openings, scorer, draft.stocks)
     invariant is_down_to(draft, season, scorer, shortlist.ceiling), draft.follows(old draft)
 
     spec (before, above) = (draft, shortlist.ceiling)
-    if shortlist.next(genetics, scorer, draft.stocks, edit tied) is :ended(ceiling) {
-      proof only_closed_pairs_are_passed(draft, season, scorer, above, ceiling, [])
+    if shortlist.next(openings, genetics, scorer, draft.stocks, edit tied) is :ended(ceiling) {
+      proof only_closed_pairs_are_passed(draft, season, openings, scorer, above, ceiling, [])
       return ceiling
     }
 
     if tied.size > 1 { break_ties(genetics, edit tied) }
-    proof only_closed_pairs_are_passed(draft, season, scorer, above, shortlist.ceiling, tied)
+    proof only_closed_pairs_are_passed(
+      draft, season, openings, scorer, above, shortlist.ceiling, tied,
+    )
     for at, pair in tied {
       invariant is_before(draft, season, scorer, shortlist.ceiling, tied[at..]),
         draft.follows(before)

@@ -31,19 +31,16 @@ pub data Cross { seed: ParentIndex, donor: ParentIndex, collect_on: Day, pollina
 
 pub type Arrangement = possible(Cross) | incompatible | pollen_expires | neither_way
 
-// The days from a parent's first flower until its last pollen expires.
-pub data Span { first: Int, last_flower: Int, last: Int }
+// Some days in a row, including the first and the last.
+pub data Span { first: Int, last: Int }
 
+pub fn Parent.flowering(self) -> Span { Span { first: @first_flower, last: @last_flower } }
+
+// The days from its first flower until its last pollen expires.
 pub fn Parent.span(self) -> Span {
-  claim result.is_of(self)
+  claim result.first == @first_flower, result.last == @last_flower + @pollen_days
 
-  Span { first: @first_flower, last_flower: @last_flower, last: @last_flower + @pollen_days }
-}
-
-pub spec fn Span.is_of(self, parent: Parent) -> Bool {
-  @first == parent.first_flower
-    and @last_flower == parent.last_flower
-    and @last == parent.last_flower + parent.pollen_days
+  Span { first: @first_flower, last: @last_flower + @pollen_days }
 }
 
 pub spec fn Season.is_marked(self, seed: ParentIndex, donor: ParentIndex) -> Bool {
@@ -52,15 +49,12 @@ pub spec fn Season.is_marked(self, seed: ParentIndex, donor: ParentIndex) -> Boo
     or @one_way.has((seed, donor))
 }
 
-// It's in flower on a day when the donor has pollen.
-pub inline fn Span.takes_pollen_from(self, donor: Span) -> Bool {
-  (@first <= donor.last) & (donor.first <= @last_flower)
-}
+pub fn Span.overlaps(self, other: Span) -> Bool { (@first <= other.last) & (other.first <= @last) }
 
-// So a search can pass over a direction if one span doesn't take pollen from the other.
+// So a search can pass over a direction whose spans don't overlap.
 pub proof fn spans_show_whether_dates_agree(season: Season, seed: ParentIndex, donor: ParentIndex) {
   require seed < season.parents.size, donor < season.parents.size
-  claim season.parents[seed].span().takes_pollen_from(season.parents[donor].span())
+  claim season.parents[seed].flowering().overlaps(season.parents[donor].span())
     == season.dates_agree(seed, donor)
 }
 
@@ -86,7 +80,7 @@ pub fn Season.arrange(self, a: ParentIndex, b: ParentIndex) -> Arrangement {
   (seed, donor) = @usual_way(a, b)
   if (@cross(seed, donor) else @cross(donor, seed)) is some(cross) { return :possible(cross) }
   if @rules_out(a, b) and @rules_out(b, a) { return :incompatible }
-  if @parents[seed].span().takes_pollen_from(@parents[donor].span()) {
+  if @parents[seed].flowering().overlaps(@parents[donor].span()) {
     :neither_way
   } else {
     :pollen_expires
@@ -117,7 +111,7 @@ pub fn Season.cross(self, seed: ParentIndex, donor: ParentIndex) -> Cross? {
 
   (bearer, giver) = (@parents[seed], @parents[donor])
   if not bearer.sets_seed or giver.pollen_per_bloom == 0 or @rules_out(seed, donor) { return none }
-  if not bearer.span().takes_pollen_from(giver.span()) { return none }
+  if not bearer.flowering().overlaps(giver.span()) { return none }
   pollinate_on = max(bearer.first_flower, giver.first_flower)
   Cross { seed, donor, collect_on: min(pollinate_on, giver.last_flower), pollinate_on }
 }

@@ -9,10 +9,11 @@ import ./backlog { Backlog, is_in }
 import ./floors { Effort, no_floor }
 import ./genetics { Genetics }
 import ./merits { Scorer }
+import ./openings { Openings, can_meet }
 import ./ranking { Pair, merit_is_mutual }
 import ./season { ParentIndex }
 import ./sieve { Sieve, keeps }
-import ./stock { Stock, are_left_of, can_meet, has_stock, is_live }
+import ./stock { Stock, can_pair, has_stock, is_live }
 
 // If more than one parent in this many needs its floor lowered, it's quicker to start again.
 const parents_per_repair = 64
@@ -34,8 +35,9 @@ pub type Shortlist {
 // With `ended`, it has handed out just the pairs at or above that merit.
 pub type Outcome = found | ended(ceiling: Int)
 
-// It leaves out the pairs whose stocks don't meet, and those at or above `ceiling`.
+// It leaves out the pairs whose openings don't meet, and those at or above `ceiling`.
 pub fn Shortlist.of(
+  openings: [Openings],
   genetics: Genetics,
   scorer: Scorer,
   parents: [ParentIndex],
@@ -44,11 +46,16 @@ pub fn Shortlist.of(
   effort: Effort,
 ) -> Shortlist {
   proved require scorer.is_of(genetics), lists_all(parents, stocks)
-  claim result.is_whole(scorer, stocks), result.ceiling == ceiling
+  claim result.is_whole(openings, scorer, stocks), result.ceiling == ceiling
 
-  sieve = Sieve.of(stocks, genetics, scorer, parents)
-  needs =
-    floors.needs(parents, sieve.estimates(genetics, scorer, effort.reference_size), stocks, effort)
+  sieve = Sieve.of(openings, genetics, scorer, parents)
+  needs = floors.needs(
+    openings,
+    parents,
+    sieve.estimates(genetics, scorer, effort.reference_size),
+    stocks,
+    effort,
+  )
   (guesses, lowest_floor) = floors.guess(needs, effort, ceiling)
 
   bands = sieve.pairs_above(scorer, guesses, ceiling)
@@ -68,26 +75,30 @@ pub fn Shortlist.of(
     ceiling: proof_only(ceiling),
   }
 
-  proof sieved_pairs_are_whole(shortlist, scorer, stocks, listed, kept)
+  proof sieved_pairs_are_whole(shortlist, openings, scorer, stocks, listed, kept)
   shortlist
 }
 
-// Sets `tied` to the pairs that have the next merit, and whose stocks still meet. A
+// Sets `tied` to the pairs that have the next merit, and whose stocks still suit each other. A
 // pair may be there twice, if both its floors were lowered.
 pub fn Shortlist.next(
   edit self,
+  openings: [Openings],
   genetics: Genetics,
   scorer: Scorer,
   stocks: [Stock],
   edit tied: List<Pair>,
 ) -> Outcome {
-  proved require scorer.is_of(genetics), @is_whole(scorer, stocks)
-  claim if result is :found { @is_whole(scorer, stocks) and @ceiling < old @ceiling }
+  proved require scorer.is_of(genetics), @is_whole(openings, scorer, stocks)
+  claim if result is :found {
+    @is_whole(openings, scorer, stocks) and @ceiling < old @ceiling
+  }
 
   // No pair that could be crossed is passed over on the way down.
   claim if result is :found {
     every pair: Pair {
-      tied.has(pair) == (is_open(scorer, stocks, pair) and @ceiling <= pair.merit < old @ceiling)
+      tied.has(pair)
+        == (is_open(openings, scorer, stocks, pair) and @ceiling <= pair.merit < old @ceiling)
     }
   }
 
@@ -97,12 +108,12 @@ pub fn Shortlist.next(
 
   claim if result is :ended(lowest) {
     lowest <= old @ceiling and every pair: Pair {
-      not (is_open(scorer, stocks, pair) and lowest <= pair.merit < old @ceiling)
+      not (is_open(openings, scorer, stocks, pair) and lowest <= pair.merit < old @ceiling)
     }
   }
 
   loop {
-    invariant @is_whole(scorer, stocks), @ceiling == old @ceiling
+    invariant @is_whole(openings, scorer, stocks), @ceiling == old @ceiling
 
     floor = @floors.last() else return :ended(no_floor)
     if stocks[floor.parent].is_spent() {
@@ -120,16 +131,22 @@ pub fn Shortlist.next(
 
     // Many parents share the lowest floor, so there's no use in lowering it for one.
     if floor.merit <= @lowest_floor or @repairs_left == 0 { return :ended(floor.merit) }
-    @lower_highest_floor(genetics, scorer, stocks)
+    @lower_highest_floor(openings, genetics, scorer, stocks)
   }
 }
 
-fn Shortlist.lower_highest_floor(edit self, genetics: Genetics, scorer: Scorer, stocks: [Stock]) {
-  proved require scorer.is_of(genetics), @is_whole(scorer, stocks)
-  claim @is_whole(scorer, stocks), @ceiling == old @ceiling
+fn Shortlist.lower_highest_floor(
+  edit self,
+  openings: [Openings],
+  genetics: Genetics,
+  scorer: Scorer,
+  stocks: [Stock],
+) {
+  proved require scorer.is_of(genetics), @is_whole(openings, scorer, stocks)
+  claim @is_whole(openings, scorer, stocks), @ceiling == old @ceiling
 
   Floor { parent, merit: old_floor } = @floors.pop() else panic("a parent is at its floor")
-  var pairs = @sieve.pairs_of(genetics, scorer, parent, stocks, old_floor)
+  var pairs = @sieve.pairs_of(openings, genetics, scorer, parent, stocks, old_floor)
   spec under = pairs
   pairs.sort_by_int(pair => pair.merit)
   merit = pairs.get(
@@ -139,7 +156,7 @@ fn Shortlist.lower_highest_floor(edit self, genetics: Genetics, scorer: Scorer, 
   @backlog.add(at_or_above(pairs, merit))
   insert_floor(edit @floors, Floor { parent, merit })
   @repairs_left -= 1
-  proof floor_is_lowered(old self, self, scorer, stocks, under, Floor { parent, merit })
+  proof floor_is_lowered(old self, self, openings, scorer, stocks, under, Floor { parent, merit })
 }
 
 fn at_or_above(pairs: [Pair], merit: Int) -> [Pair] {

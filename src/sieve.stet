@@ -7,36 +7,54 @@ import ./bit_panels { Tile, panel_size }
 import ./floors { no_floor }
 import ./genetics { Genetics }
 import ./merits { Estimate, Group, Scorer }
+import ./openings { Openings, can_meet }
 import ./ranking { Pair, merit_is_mutual }
 import ./season { ParentIndex }
-import ./stock { Stock, can_meet }
+import ./stock { Stock, can_pair }
 
 pub type Sieve {
   pub readonly parents: List<ParentIndex>,
   groups: List<Group>,
-  pub readonly stocks: List<Stock>,  // Every parent's, as they were when the sieve was made.
-  wholes: List<Stock>,               // For each group, one that covers its parents'.
+  dates: List<Dates>,
+  pub readonly openings: ProofOnly<List<Openings>>,
 }
+
+// A group's openings, and some that cover them all.
+data Dates { lanes: List<Openings>, whole: Openings }
 
 // A group's floors, and the lowest of them. No pair reaches a spare lane's.
 data Bar { floors: [Int; panel_size], lowest: Int }
 
 // Whole tiles are passed over if the order of `parents` keeps similar ones together.
 pub fn Sieve.of(
-  stocks: [Stock],
+  openings: [Openings],
   genetics: Genetics,
   scorer: Scorer,
   parents: [ParentIndex],
 ) -> Sieve {
   proved require scorer.is_of(genetics)
-  claim result.suits(scorer), result.parents == parents, result.stocks == stocks
+  claim result.is_of(openings, scorer), result.parents == parents
 
   groups = parallel.filled_by(parents.size.ceil_div(panel_size), at => {
     scorer.group(genetics, parents.chunk_up_to(at, panel_size))
   })
 
-  wholes = groups.map(group => stock.covering(group.parents.map(parent => stocks[parent])))
-  Sieve { parents, groups, stocks, wholes }
+  dates = groups.map(group => Dates.of(openings, group.parents))
+  Sieve { parents, groups, dates, openings: proof_only(openings) }
+}
+
+fn Dates.of(openings: [Openings], parents: [ParentIndex]) -> Dates {
+  claim result.are_of(openings, parents)
+
+  lanes = parents.map(parent => openings[parent])
+  var whole = lanes[0]
+  for at, own in lanes {
+    invariant every done in 0..at { whole.cover(lanes[done]) }
+
+    whole = whole.joined(own)
+  }
+
+  Dates { lanes, whole }
 }
 
 fn Bar.of(floors: [Int]) -> Bar {
@@ -59,7 +77,7 @@ pub fn Sieve.estimates(
   scorer.estimates(genetics, @groups, floors.evenly_spaced(@parents, reference_size))
 }
 
-// Returns the pairs whose stocks meet, and whose merit is under `ceiling` and at or above both
+// Returns the pairs whose openings meet, and whose merit is under `ceiling` and at or above both
 // parents' floors. The floors are in the order of the parents.
 pub fn Sieve.pairs_above(
   self,
@@ -73,7 +91,7 @@ pub fn Sieve.pairs_above(
     every i in 0..j {
       result.get(i / panel_size) is some(pairs)
         and keeps(
-          @stocks,
+          @openings,
           scorer,
           pairs,
           @parents[i],
@@ -96,15 +114,15 @@ fn Sieve.band(self, scorer: Scorer, bars: [Bar], own: Size, ceiling: Int) -> Lis
   claim @are_under(scorer, ceiling, result)
   claim every other in own..@groups.size { @keeps_tile(scorer, bars, ceiling, result, own, other) }
 
-  rows = @groups[own]
+  (rows, row_dates) = (@groups[own], @dates[own])
   var pairs = List<Pair>(), tile = [[0; panel_size]; panel_size]
   var cells = [u16(0); panel_size * panel_size]
   for other in own..@groups.size {
     invariant @are_under(scorer, ceiling, pairs)
     invariant every done in own..other { @keeps_tile(scorer, bars, ceiling, pairs, own, done) }
 
-    columns = @groups[other]
-    if not @wholes[own].meets(@wholes[other]) { continue }
+    (columns, column_dates) = (@groups[other], @dates[other])
+    if not row_dates.whole.meet(column_dates.whole) { continue }
     if scorer.rules_out(rows, columns, max(bars[own].lowest, bars[other].lowest)) { continue }
 
     (row_floors, column_floors) = (bars[own].floors, bars[other].floors)
@@ -120,10 +138,15 @@ fn Sieve.band(self, scorer: Scorer, bars: [Bar], own: Size, ceiling: Int) -> Lis
       (row, column) = (cell / panel_size, cell % panel_size)
       if own == other and column <= row { continue }
       merit = tile[row][column]
-      (a, b) = (rows.parents[row], columns.parents[column])
-      if merit >= ceiling or not @stocks[a].meets(@stocks[b]) { continue }
-      pairs.push(Pair.of(a, b, merit))
-      proof merit_is_mutual(scorer.criterion, scorer.genetics, a, b)
+      if merit >= ceiling or not row_dates.lanes[row].meet(column_dates.lanes[column]) { continue }
+
+      pairs.push(Pair.of(rows.parents[row], columns.parents[column], merit))
+      proof merit_is_mutual(
+        scorer.criterion,
+        scorer.genetics,
+        rows.parents[row],
+        columns.parents[column],
+      )
     }
   }
 
@@ -191,21 +214,24 @@ simd fn find_above(
   count
 }
 
-// Returns the parent's pairs whose merit is under `ceiling`, and whose `stocks` still meet.
+// Returns the parent's pairs whose openings meet, whose merit is under `ceiling`, and whose stocks
+// suit each other.
 pub fn Sieve.pairs_of(
   self,
+  openings: [Openings],
   genetics: Genetics,
   scorer: Scorer,
   parent: ParentIndex,
   stocks: [Stock],
   ceiling: Int,
 ) -> List<Pair> {
-  proved require scorer.is_of(genetics), @suits(scorer)
+  proved require scorer.is_of(genetics), @is_of(openings, scorer)
   claim @are_under(scorer, ceiling, result)
   claim @keeps_partners(scorer, result, parent, @parents, stocks, ceiling)
 
   alone = scorer.group(genetics, [parent])
-  by_group = parallel.filled_by(@groups.size, at => @pairs_in(scorer, alone, at, stocks, ceiling))
+  by_group =
+    parallel.filled_by(@groups.size, at => @pairs_in(openings, scorer, alone, at, stocks, ceiling))
   proof groups_keep_all(self, scorer, parent, stocks, ceiling, by_group)
   by_group.flatten()
 }
@@ -213,26 +239,29 @@ pub fn Sieve.pairs_of(
 // Returns those of them that are with one group. `alone` has just the parent.
 fn Sieve.pairs_in(
   self,
+  openings: [Openings],
   scorer: Scorer,
   alone: Group,
   at: Size,
   stocks: [Stock],
   ceiling: Int,
 ) -> List<Pair> {
-  proved require @suits(scorer), scorer.made(alone)
+  proved require @is_of(openings, scorer), scorer.made(alone)
   claim @are_under(scorer, ceiling, result), at < @groups.size
   claim @keeps_partners(scorer, result, alone.parents[0], @groups[at].parents, stocks, ceiling)
 
   parent = alone.parents[0]
+  own = openings[parent]
   var pairs = List<Pair>()
-  if not @stocks[parent].meets(@wholes[at]) { return pairs }
+  if not own.meet(@dates[at].whole) { return pairs }
   var tile = [[0; panel_size]; panel_size]
   scorer.fill(alone, @groups[at], edit tile)
   for column, partner in @groups[at].parents {
     invariant @keeps_partners(scorer, pairs, parent, @groups[at].parents[..column], stocks, ceiling)
 
     merit = tile[0][column]
-    is_wanted = (merit < ceiling) & stocks[parent].meets(stocks[partner])
+    is_wanted =
+      (merit < ceiling) & stocks[parent].suits(stocks[partner]) & own.meet(@dates[at].lanes[column])
     if is_wanted and partner != parent { pairs.push(Pair.of(parent, partner, merit)) }
     proof merit_is_mutual(scorer.criterion, scorer.genetics, parent, partner)
   }

@@ -19,7 +19,7 @@ pub spec fn Backlog.is_next(self, merit: Int) -> Bool {
   @ready.last()?.merit == merit and every pair in @late.items() { pair.merit < merit }
 }
 
-// It has gained no pair, and only lost some whose parents no longer meet.
+// It has gained no pair, and only lost some whose stocks no longer suit each other.
 pub spec fn Backlog.is_left_of(self, before: Backlog, stocks: [Stock]) -> Bool {
   every pair: Pair {
     if @has(pair) { before.has(pair) } else { not (before.has(pair) and is_live(pair, stocks)) }

@@ -6,8 +6,7 @@ pub spec fn Draft.adds_up(self, season: Season) -> Bool {
     and @wanted + @crosses.size == (@limits.crosses else unlimited)
     and @stocks.size == season.parents.size
     and every index, parent in season.parents {
-      is_left(
-        @stocks[index],
+      @stocks[index].is_left(
         parent,
         @limits.per_parent,
         borne_by(@crosses, index),
@@ -16,12 +15,13 @@ pub spec fn Draft.adds_up(self, season: Season) -> Bool {
     }
 }
 
-spec fn is_left(stock: Stock, parent: Parent, cap: Size?, borne: Int, sired: Int) -> Bool {
-  start = Stock.of(parent, cap)
-  stock.span.is_of(parent)
-    and stock.pods == start.pods - borne
-    and stock.pollen == start.pollen - sired
-    and stock.crosses == start.crosses - borne - sired
+// The openings have all the days when each parent could take a role that it has stock for.
+pub spec fn Draft.is_within(self, season: Season, openings: [Openings]) -> Bool {
+  openings.size == @stocks.size and every index, own in @stocks {
+    season.parents.get(index) is some(parent)
+      and (own.pods == 0 or openings[index].seed == parent.flowering())
+      and (own.pollen == 0 or openings[index].pollen == parent.span())
+  }
 }
 
 // No parent has got anything back.

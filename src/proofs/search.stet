@@ -58,18 +58,22 @@ proof fn nothing_is_taken(draft: Draft, season: Season, scorer: Scorer) {
 proof fn only_closed_pairs_are_passed(
   draft: Draft,
   season: Season,
+  openings: [Openings],
   scorer: Scorer,
   above: Int,
   level: Int,
   tied: [Pair],
 ) {
   require is_down_to(draft, season, scorer, above), level <= above, is_ranked(scorer.genetics, tied)
+  require draft.is_within(season, openings)
   require every pair in tied {
-    is_open(scorer, draft.stocks, pair) and pair.merit == level and level < above
+    is_open(openings, scorer, draft.stocks, pair) and pair.merit == level and level < above
   }
 
   require draft.wanted == 0 or every pair: Pair {
-    if is_open(scorer, draft.stocks, pair) and level <= pair.merit < above { tied.has(pair) }
+    if is_open(openings, scorer, draft.stocks, pair) and level <= pair.merit < above {
+      tied.has(pair)
+    }
   }
 
   claim is_before(draft, season, scorer, level, tied)

@@ -1,8 +1,12 @@
 part of shortlist
 
-// The pair has its true merit, and its parents' stocks meet.
-pub spec fn is_open(scorer: Scorer, stocks: [Stock], pair: Pair) -> Bool {
-  scorer.rates(pair) and is_live(pair, stocks)
+// The pair has its true merit, its openings meet, and its stocks suit each other.
+pub spec fn is_open(openings: [Openings], scorer: Scorer, stocks: [Stock], pair: Pair) -> Bool {
+  is_true(openings, scorer, pair) and is_live(pair, stocks)
+}
+
+spec fn is_true(openings: [Openings], scorer: Scorer, pair: Pair) -> Bool {
+  scorer.rates(pair) and can_meet(openings, pair.first, pair.second)
 }
 
 // Every parent that has stock is there.
@@ -23,11 +27,15 @@ spec fn Floor.hides(self, pair: Pair) -> Bool {
 }
 
 // Each pair that's still to come is in the backlog, or else under a floor of one of its parents.
-pub spec fn Shortlist.is_whole(self, scorer: Scorer, stocks: [Stock]) -> Bool {
+pub spec fn Shortlist.is_whole(
+  self,
+  openings: [Openings],
+  scorer: Scorer,
+  stocks: [Stock],
+) -> Bool {
   opaque
 
-  @sieve.suits(scorer)
-    and are_left_of(stocks, @sieve.stocks)
+  @sieve.is_of(openings, scorer)
     and lists_all(@sieve.parents, stocks)
     and is_rising(@floors)
     and (every floor in @floors { floor.merit <= @ceiling })
@@ -38,8 +46,8 @@ pub spec fn Shortlist.is_whole(self, scorer: Scorer, stocks: [Stock]) -> Bool {
     })
     and every pair: Pair {
       if @backlog.has(pair) {
-        scorer.rates(pair) and pair.merit < @ceiling
-      } else if is_open(scorer, stocks, pair) and pair.merit < @ceiling {
+        is_true(openings, scorer, pair) and pair.merit < @ceiling
+      } else if is_open(openings, scorer, stocks, pair) and pair.merit < @ceiling {
         any floor in @floors { floor.hides(pair) }
       }
     }
@@ -47,6 +55,7 @@ pub spec fn Shortlist.is_whole(self, scorer: Scorer, stocks: [Stock]) -> Bool {
 
 proof fn sieved_pairs_are_whole(
   shortlist: Shortlist,
+  openings: [Openings],
   scorer: Scorer,
   stocks: [Stock],
   listed: [Floor],
@@ -54,9 +63,7 @@ proof fn sieved_pairs_are_whole(
 ) {
   (parents, ceiling) = (shortlist.sieve.parents, shortlist.ceiling)
 
-  require shortlist.sieve.suits(scorer),
-    shortlist.sieve.stocks == stocks,
-    lists_all(parents, stocks)
+  require shortlist.sieve.is_of(openings, scorer), lists_all(parents, stocks)
   require is_rising(shortlist.floors), listed.size == parents.size
   require every floor: Floor { shortlist.floors.has(floor) == listed.has(floor) }
   require every at, floor in listed { floor.parent == parents[at] and floor.merit <= ceiling }
@@ -66,7 +73,7 @@ proof fn sieved_pairs_are_whole(
     every i in 0..j {
       bands.get(i / 32) is some(pairs)
         and keeps(
-          stocks,
+          openings,
           scorer,
           pairs,
           parents[i],
@@ -77,10 +84,10 @@ proof fn sieved_pairs_are_whole(
     }
   }
 
-  claim shortlist.is_whole(scorer, stocks)
+  claim shortlist.is_whole(openings, scorer, stocks)
 
   prove every pair: Pair {
-    if is_open(scorer, stocks, pair) and pair.merit < ceiling {
+    if is_open(openings, scorer, stocks, pair) and pair.merit < ceiling {
       is_in(bands, pair) or any floor in shortlist.floors { floor.hides(pair) }
     }
   } by {
@@ -90,7 +97,7 @@ proof fn sieved_pairs_are_whole(
     merit_is_mutual(scorer.criterion, scorer.genetics, pair.first, pair.second)
     (i, j) = (min(first, second), max(first, second))
     prove keeps(
-      stocks,
+      openings,
       scorer,
       bands[i / 32],
       parents[i],
@@ -105,12 +112,13 @@ proof fn sieved_pairs_are_whole(
 proof fn floor_is_lowered(
   before: Shortlist,
   after: Shortlist,
+  openings: [Openings],
   scorer: Scorer,
   stocks: [Stock],
   under: [Pair],
   lowered: Floor,
 ) {
-  require before.is_whole(scorer, stocks), not before.floors.is_empty()
+  require before.is_whole(openings, scorer, stocks), not before.floors.is_empty()
 
   (others, top) = (before.floors[..before.floors.size - 1], before.floors[before.floors.size - 1])
 
@@ -122,8 +130,8 @@ proof fn floor_is_lowered(
 
   require before.sieve.are_under(scorer, top.merit, under)
   require every partner in before.sieve.parents {
-    if partner != top.parent and can_meet(stocks, top.parent, partner) {
-      keeps(before.sieve.stocks, scorer, under, top.parent, partner, no_floor, top.merit)
+    if partner != top.parent and can_pair(stocks, top.parent, partner) {
+      keeps(openings, scorer, under, top.parent, partner, no_floor, top.merit)
     }
   }
 
@@ -132,10 +140,10 @@ proof fn floor_is_lowered(
       == (before.backlog.has(pair) or (under.has(pair) and pair.merit >= lowered.merit))
   }
 
-  claim after.is_whole(scorer, stocks)
+  claim after.is_whole(openings, scorer, stocks)
 
   prove every pair: Pair {
-    if is_open(scorer, stocks, pair) and top.hides(pair) { under.has(pair) }
+    if is_open(openings, scorer, stocks, pair) and top.hides(pair) { under.has(pair) }
   } by {
     merit_is_mutual(scorer.criterion, scorer.genetics, pair.first, pair.second)
   }

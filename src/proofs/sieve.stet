@@ -1,8 +1,8 @@
 part of sieve
 
-// The list has those two parents' pair, if their stocks meet and their merit is in that range.
+// The list has those two parents' pair, if their openings meet and their merit is in that range.
 pub spec fn keeps(
-  stocks: [Stock],
+  openings: [Openings],
   scorer: Scorer,
   pairs: [Pair],
   a: Int,
@@ -10,27 +10,36 @@ pub spec fn keeps(
   floor: Int,
   ceiling: Int,
 ) -> Bool {
-  if can_meet(stocks, a, b) and floor <= scorer.merit(a, b) < ceiling {
+  if can_meet(openings, a, b) and floor <= scorer.merit(a, b) < ceiling {
     any pair in pairs { pair.is_of(a, b) }
   }
 }
 
-// Each pair has its true merit, which is under the ceiling.
+// Each pair has its true merit, which is under the ceiling, and its openings meet.
 pub spec fn Sieve.are_under(self, scorer: Scorer, ceiling: Int, pairs: [Pair]) -> Bool {
-  every pair in pairs { scorer.rates(pair) and pair.merit < ceiling }
+  every pair in pairs {
+    scorer.rates(pair) and pair.merit < ceiling and can_meet(@openings, pair.first, pair.second)
+  }
+}
+
+pub spec fn Sieve.is_of(self, openings: [Openings], scorer: Scorer) -> Bool {
+  @openings == openings and @suits(scorer)
 }
 
 // The scorer made its groups, which have all its parents in order.
 pub spec fn Sieve.suits(self, scorer: Scorer) -> Bool {
   @groups.size == @parents.size.ceil_div(panel_size)
-    and @wholes.size == @groups.size
+    and @dates.size == @groups.size
     and every at, group in @groups {
       scorer.made(group)
         and group.parents == @parents.chunk_up_to(at, panel_size)
-        and every parent in group.parents {
-          @stocks.get(parent) is some(own) and @wholes[at].covers(own)
-        }
+        and @dates[at].are_of(@openings, group.parents)
     }
+}
+
+spec fn Dates.are_of(self, openings: [Openings], parents: [ParentIndex]) -> Bool {
+  @lanes.size == parents.size
+    and every lane, own in @lanes { openings.get(parents[lane]) == own and @whole.cover(own) }
 }
 
 spec fn Bar.is_of(self, floors: [Int]) -> Bool {
@@ -66,7 +75,7 @@ spec fn Sieve.keeps_cell(
   a = @groups[own].parents.get(row) else return true
   b = @groups[other].parents.get(column) else return true
   floor = max(bars[own].floors[row], bars[other].floors[column])
-  (own == other and column <= row) or keeps(@stocks, scorer, pairs, a, b, floor, ceiling)
+  (own == other and column <= row) or keeps(@openings, scorer, pairs, a, b, floor, ceiling)
 }
 
 spec fn Sieve.keeps_tile(
@@ -107,7 +116,7 @@ proof fn bands_keep_all(
   claim every j in 0..parents.size {
     every i in 0..j {
       keeps(
-        sieve.stocks,
+        sieve.openings,
         scorer,
         bands[i / panel_size],
         parents[i],
@@ -136,7 +145,7 @@ spec fn are_rows_of(bits: [u32; panel_size], rows: u64, filled: u32) -> Bool {
   }
 }
 
-// The list has the parent's pair with each partner that it still meets, if that's under the
+// The list has the parent's pair with each partner whose stock suits it, if that's under the
 // ceiling.
 pub spec fn Sieve.keeps_partners(
   self,
@@ -150,8 +159,8 @@ pub spec fn Sieve.keeps_partners(
   opaque
 
   every partner in partners {
-    if partner != parent and can_meet(stocks, parent, partner) {
-      keeps(@stocks, scorer, pairs, parent, partner, no_floor, ceiling)
+    if partner != parent and can_pair(stocks, parent, partner) {
+      keeps(@openings, scorer, pairs, parent, partner, no_floor, ceiling)
     }
   }
 }
@@ -182,13 +191,21 @@ proof fn groups_keep_all(
 
   all = by_group.flat_map(pairs => pairs)
   prove every i, partner in sieve.parents {
-    if partner != parent and can_meet(stocks, parent, partner) {
-      keeps(sieve.stocks, scorer, all, parent, partner, no_floor, ceiling)
+    if partner != parent and can_pair(stocks, parent, partner) {
+      keeps(sieve.openings, scorer, all, parent, partner, no_floor, ceiling)
     }
   } by {
     prove sieve.groups[i / panel_size].parents[i % panel_size] == partner
 
     // The pair is among those that were found for the partner's group.
-    prove keeps(sieve.stocks, scorer, by_group[i / panel_size], parent, partner, no_floor, ceiling)
+    prove keeps(
+      sieve.openings,
+      scorer,
+      by_group[i / panel_size],
+      parent,
+      partner,
+      no_floor,
+      ceiling,
+    )
   }
 }

@@ -1,0 +1,22 @@
+import ./season { Day }
+
+fn left(pods: Size, pollen: Size, first_flower: Day = 10) -> Openings {
+  parent = Parent {
+    name: "",
+    first_flower,
+    last_flower: first_flower + 2,
+    blooms: 1,
+    pollen_days: 7,
+  }
+
+  Openings.of(parent, Stock { pods, pollen, crosses: 1 })
+}
+
+test "parents don't meet if they have only the same role left" {
+  expect not left(1, 0).meet(left(1, 0)) and not left(0, 1).meet(left(0, 1))
+}
+
+test "pollen can wait for a flower, but a flower can't wait for pollen" {
+  expect left(0, 1).meet(left(1, 0, 19)) and not left(0, 1).meet(left(1, 0, 20))
+  expect left(1, 0).meet(left(0, 1, 12)) and not left(1, 0).meet(left(0, 1, 13))
+}
