@@ -13,11 +13,15 @@ import time
 SEGMENTS = [f"c{index // 167 + 1}_{index % 167 + 1}" for index in range(2000)]
 SPRING = datetime.date(2027, 3, 25)
 
+# Each has a count of parents, and says whether the season uses the optional columns.
 LOADS = [
-    (10_000, "plan --crosses 300"),
-    (10_000, "plan --crosses 300 --rank-by upside"),
-    (10_000, "plan"),
-    (5_000, "pairs"),
+    (10_000, False, "plan --crosses 300"),
+    (10_000, False, "plan --crosses 300 --rank-by upside"),
+    (10_000, False, "plan"),
+    (5_000, False, "pairs"),
+    (10_000, True, "plan"),
+    (10_000, True, "plan --per-parent 20"),
+    (10_000, True, "plan --rank-by upside"),
 ]
 
 
@@ -47,6 +51,19 @@ def write_season(folder, parent_count):
               (rng.sample(names, 2) for _ in range(parent_count ** 2 // 2500)))
 
 
+def add_column(path, name, cells):
+    rng = random.Random(name)
+    with open(path) as file:
+        header, *rows = file.read().splitlines()
+    write_csv(path, [header, name], ([row, rng.choice(cells)] for row in rows))
+
+
+def add_roles(folder):
+    add_column(f"{folder}/parents.csv", "pollen_per_bloom", ["", 0, 2, 6, 6, 12])
+    add_column(f"{folder}/parents.csv", "sets_seed", ["yes"] * 6 + ["no"])
+    add_column(f"{folder}/incompatible.csv", "one_way", ["yes", "no"])
+
+
 def seconds(command):
     start = time.perf_counter()
     subprocess.run(command, check=True, stdout=subprocess.DEVNULL)
@@ -60,12 +77,14 @@ def peak_megabytes(command):
     return int(report.stderr) / 1024
 
 
-for parent_count, arguments in LOADS:
-    folder = f"tmp/season-{parent_count}"
+for parent_count, has_roles, arguments in LOADS:
+    folder = f"tmp/season-{parent_count}{'-roles' * has_roles}"
     if not os.path.exists(folder):
         write_season(folder, parent_count)
+        if has_roles:
+            add_roles(folder)
     command = [sys.argv[1], *arguments.split(), folder]
     times = [seconds(command) for _ in range(3)]
     while sum(times) < 1:
         times.append(seconds(command))
-    print(f"{arguments:36}{1000 * statistics.median(times):7.1f} ms{peak_megabytes(command):6.0f} MB")
+    print(f"{arguments + ', with roles' * has_roles:36}{1000 * statistics.median(times):7.1f} ms{peak_megabytes(command):6.0f} MB")

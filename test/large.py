@@ -11,9 +11,11 @@ import math
 import os
 import random
 import subprocess
+import time
 
 VERSIONS = "ABCDEFGH"
 SPRING = datetime.date(2027, 3, 20)
+PARENT_COLUMNS = ["parent", "first_flower", "last_flower", "blooms", "pollen_days"]
 
 Parent = collections.namedtuple("Parent", "first last blooms pollen_days genotype")
 
@@ -52,9 +54,10 @@ class Season:
             self.parents[f"P{index}"] = Parent(first, last, rng.randrange(6), rng.randrange(21), genotype)
         names = list(self.parents)
         self.marks = {tuple(rng.sample(names, 2)) for _ in range(20 * parent_count)}
+        self.pollen_per_bloom, self.seedless, self.one_way = {}, set(), set()
 
         segments = [f"s{index}" for index in range(segment_count)]
-        write_csv("parents.csv", ["parent", "first_flower", "last_flower", "blooms", "pollen_days"],
+        write_csv("parents.csv", PARENT_COLUMNS,
                   ([name, *parent[:4]] for name, parent in self.parents.items()))
         write_csv("genotypes.csv", ["parent", *segments],
                   ([name, *parent.genotype] for name, parent in self.parents.items()))
@@ -62,6 +65,47 @@ class Season:
                   ([segment, *effect] for segment, effects in zip(segments, self.effects)
                    for effect in effects.items()))
         write_csv("incompatible.csv", ["parent", "partner"], sorted(self.marks))
+
+    def give_roles(self, pollen_choices, seedless_share):
+        """Adds the optional columns. Half of the marks become one-way."""
+        rng = random.Random(len(self.parents))
+        self.pollen_per_bloom = {name: rng.choice(pollen_choices) for name in self.parents}
+        self.seedless = {name for name in self.parents if rng.random() < seedless_share}
+        self.one_way = {mark for mark in sorted(self.marks) if rng.random() < 0.5}
+        write_csv("parents.csv", [*PARENT_COLUMNS, "pollen_per_bloom", "sets_seed"],
+                  ([name, *parent[:4], self.pollen_per_bloom[name], "no" if name in self.seedless else ""]
+                   for name, parent in self.parents.items()))
+        write_csv("incompatible.csv", ["parent", "partner", "one_way"],
+                  ([*mark, "yes" if mark in self.one_way else "no"] for mark in sorted(self.marks)))
+
+    def is_marked(self, seed, donor):
+        return (seed, donor) in self.marks or ((donor, seed) in self.marks and (donor, seed) not in self.one_way)
+
+    def allows(self, seed, donor):
+        return seed not in self.seedless and self.pollen_per_bloom.get(donor) != 0 and not self.is_marked(seed, donor)
+
+    def has_enough(self, name, borne, sired):
+        blooms, each = self.parents[name].blooms, self.pollen_per_bloom.get(name)
+        return borne + sired <= blooms if each is None else borne <= blooms and sired <= blooms * each
+
+    def timely_ways(self, a, b):
+        """Yields each seed parent and donor that the dates allow, with the usual way first."""
+        late, early = (b, a) if self.parents[b].first > self.parents[a].first else (a, b)
+        wait = (self.parents[late].first - self.parents[early].last).days
+        if wait <= self.parents[early].pollen_days:
+            yield late, early
+        if wait <= 0:
+            yield early, late
+
+    def status(self, a, b):
+        ways = list(self.timely_ways(a, b))
+        if self.is_marked(a, b) and self.is_marked(b, a):
+            return "incompatible"
+        if not ways:
+            return "pollen expires"
+        if self.parents[a].blooms == 0 or self.parents[b].blooms == 0:
+            return "no blooms"
+        return "possible" if any(self.allows(*way) for way in ways) else "neither way"
 
     def check_scores(self, a, b, printed):
         total = best = potential = variance_times_64 = 0
@@ -95,22 +139,32 @@ def crosses_in(plan):
     return [line.split() for line in plan.split("\n\n")[1].splitlines()[1:]]
 
 
-def check_plan(season):
-    plan = run("plan")
+def cap_options(cap):
+    return [] if cap is None else ["--per-parent", str(cap)]
+
+
+def check_plan(season, cap=None):
+    start = time.monotonic()
+    plan = run("plan", *cap_options(cap))
+
+    # It takes a second or two. This leaves room for a slow, busy machine.
+    assert time.monotonic() - start < 20
     _, _, calendar, complements = plan.split("\n\n")
     crosses = crosses_in(plan)
     pollen = {row[2]: row for row in map(str.split, calendar.splitlines()[1:])}
-    used = collections.Counter()
+    borne, sired = collections.Counter(), collections.Counter()
     for number, seed, donor, pollinate, *_ in crosses:
         collect_on, use_on = (datetime.date.fromisoformat(day) for day in (pollen[number][0], pollinate))
         assert (pollen[number][1], pollen[number][3]) == (donor, pollinate)
-        assert (seed, donor) not in season.marks and (donor, seed) not in season.marks
+        assert season.allows(seed, donor)
         assert season.parents[donor].first <= collect_on <= season.parents[donor].last
         assert season.parents[seed].first <= use_on <= season.parents[seed].last
         assert 0 <= (use_on - collect_on).days <= season.parents[donor].pollen_days
-        used.update([seed, donor])
+        borne[seed] += 1
+        sired[donor] += 1
 
-    assert all(used[name] <= parent.blooms for name, parent in season.parents.items())
+    assert all(season.has_enough(name, borne[name], sired[name]) for name in season.parents)
+    assert cap is None or max((borne + sired).values()) == cap
     assert len({frozenset(cross[1:3]) for cross in crosses}) == len(crosses) > len(season.parents)
     leads = complements.splitlines()
     for number, seed, donor, _, *scores in crosses[::50]:
@@ -119,25 +173,34 @@ def check_plan(season):
         season.check_lead(donor, seed, leads[3 * int(number)])
 
 
-def going_down(season, rows):
-    """Yields the pairs that a plan should take from those rows of `pairs`."""
-    blooms = {name: parent.blooms for name, parent in season.parents.items()}
+def going_down(season, rows, cap):
+    """Yields the seed parent and donor of each cross that a plan should take from those rows of `pairs`."""
+    borne, sired = (dict.fromkeys(season.parents, 0) for _ in range(2))
+    spent = set()
     for _, a, b, *_, status in rows:
-        if status == "possible" and blooms[a] > 0 and blooms[b] > 0:
-            blooms[a] -= 1
-            blooms[b] -= 1
-            yield {a, b}
+        if status != "possible" or a in spent or b in spent:
+            continue
+        for seed, donor in season.timely_ways(a, b):
+            if (season.has_enough(seed, borne[seed] + 1, sired[seed])
+                    and season.has_enough(donor, borne[donor], sired[donor] + 1) and season.allows(seed, donor)):
+                borne[seed] += 1
+                sired[donor] += 1
+                spent.update(name for name in (a, b) if borne[name] + sired[name] == cap
+                             or not (season.has_enough(name, borne[name] + 1, sired[name])
+                                     or season.has_enough(name, borne[name], sired[name] + 1)))
+                yield seed, donor
+                break
 
 
-def check_no_pair_is_missed(season, criterion, limit=None):
+def check_no_pair_is_missed(season, criterion, limit=None, cap=None):
     """`plan` looks at few pairs, and `pairs` ranks them all, by other code."""
     with subprocess.Popen(command("pairs", "--rank-by", criterion), stdout=subprocess.PIPE, text=True) as pairs:
-        expected = list(itertools.islice(going_down(season, csv.reader(pairs.stdout)), limit))
+        expected = list(itertools.islice(going_down(season, csv.reader(pairs.stdout), cap), limit))
 
     # With a limit, the table's reader stops early.
     assert pairs.returncode == (141 if limit else 0)
-    plan = run("plan", "--rank-by", criterion, *(["--crosses", str(limit)] if limit else []))
-    assert [set(cross[1:3]) for cross in crosses_in(plan)] == expected
+    plan = run("plan", "--rank-by", criterion, *(["--crosses", str(limit)] if limit else []), *cap_options(cap))
+    assert [tuple(cross[1:3]) for cross in crosses_in(plan)] == expected
 
 
 def check_pairs(season):
@@ -148,6 +211,7 @@ def check_pairs(season):
     assert potentials == sorted(potentials, reverse=True)
     for row in rows:
         season.check_scores(row[1], row[2], row[3:7])
+        assert row[7] == season.status(row[1], row[2]), row
 
 
 largest = Season(10_000, 2000, 500)
@@ -155,9 +219,19 @@ check_plan(largest)
 for criterion in ("potential", "upside"):
     check_no_pair_is_missed(largest, criterion, 300)
 
+# Most parents are left with pollen that nobody needs.
+largest.give_roles([None, 0, 2, 6, 6, 1000], 0.15)
+check_plan(largest)
+check_plan(largest, cap=20)
+check_no_pair_is_missed(largest, "potential", 300, cap=20)
+
 middling = Season(1000, 400, 500)
 for criterion in ("potential", "best", "upside", "expected"):
     check_no_pair_is_missed(middling, criterion)
+
+middling.give_roles([None, 0, 2, 6, 6, 1000], 0.15)
+for criterion, cap in (("potential", None), ("upside", None), ("best", 7)):
+    check_no_pair_is_missed(middling, criterion, cap=cap)
 
 # In a few families, the search's guesses at each parent's partners are often wrong.
 related = Season(2500, 1000, 500, families=7)
@@ -171,3 +245,7 @@ check_no_pair_is_missed(Season(2000, 2, 500), "potential")
 # takes several bytes, and values are too far apart for counting bits.
 for largest_effect in (100, 8000, 30_000, 2**31 - 1):
     check_pairs(Season(70, 101, largest_effect))
+
+small = Season(70, 101, 500)
+small.give_roles([None, 0, 6], 0.3)
+check_pairs(small)
