@@ -30,6 +30,7 @@ pub fn Marks.of(season: Season) -> Marks {
 }
 
 fn set_bits(edit filter: [u64], marked: Set<(ParentIndex, ParentIndex)>) {
+  require filter.size.is_power_of_two()
   claim all_pass(filter, marked), keeps_bits(filter, old filter)
 
   for (a, b) in marked {

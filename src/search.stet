@@ -11,9 +11,12 @@ import ./genetics { Genetics }
 import ./merits { Scorer }
 import ./openings { Openings }
 import ./plan { Limits, is_allowed, is_made_or_outranked, ranks_above, standing }
-import ./ranking { Standing, Criterion, Pair, is_ranked, merit_of_shares, outranks }
+import ./ranking {
+  Standing, Criterion, Pair, is_ranked, merit_is_mutual, merit_of_shares, outranks,
+}
 import ./season { Cross, ParentIndex, Season, joins }
 import ./shortlist { Shortlist, is_open, lists_all }
+import ./stock { unlimited }
 
 // A plan with a limit seldom goes further down the ranking than this many pairs for each cross.
 const depth_per_cross = 500
@@ -137,6 +140,15 @@ fn go_down(
     }
   }
 
+  proof only_closed_pairs_are_passed(
+    draft,
+    season,
+    openings,
+    scorer,
+    shortlist.ceiling,
+    no_floor,
+    [],
+  )
   no_floor
 }
 

@@ -54,6 +54,33 @@ proof fn nothing_is_taken(draft: Draft, season: Season, scorer: Scorer) {
   claim is_down_to(draft, season, scorer, Int.max_value())
 }
 
+spec fn has_nothing_for(draft: Draft, cross: Cross) -> Bool {
+  draft.wanted == 0
+    or draft.stocks.get(cross.seed)?.pods == 0
+    or draft.stocks.get(cross.donor)?.pollen == 0
+}
+
+// All the crosses so far rank above it, so it's they that took what it needed.
+proof fn cross_is_crowded_out(
+  draft: Draft,
+  season: Season,
+  scorer: Scorer,
+  level: Int,
+  cross: Cross,
+) {
+  (genetics, criterion) = (scorer.genetics, scorer.criterion)
+
+  require is_down_to(draft, season, scorer, level),
+    standing(genetics, criterion, cross).merit < level
+  require is_allowed(season, cross), has_nothing_for(draft, cross), draft.crosses.size < unlimited
+
+  claim is_settled(draft, season, scorer, cross)
+
+  prove every made in draft.crosses { ranks_above(genetics, criterion, made, cross) }
+  prove draft.crosses.filter(made => ranks_above(genetics, criterion, made, cross)) == draft.crosses
+  prove not plan.leave_room(season, draft.limits, draft.crosses, cross)
+}
+
 // A pair that isn't open can't be crossed, or else what it needed went to higher merits.
 proof fn only_closed_pairs_are_passed(
   draft: Draft,
@@ -77,6 +104,30 @@ proof fn only_closed_pairs_are_passed(
   }
 
   claim is_before(draft, season, scorer, level, tied)
+
+  prove every cross: Cross {
+    if is_allowed(season, cross)
+        and level <= standing(scorer.genetics, scorer.criterion, cross).merit < above {
+      tied.any(pair => joins(cross, pair.first, pair.second))
+        or is_settled(draft, season, scorer, cross)
+    }
+  } by {
+    merit = standing(scorer.genetics, scorer.criterion, cross).merit
+    if is_allowed(season, cross) and level <= merit < above {
+      if has_nothing_for(draft, cross) {
+        cross_is_crowded_out(draft, season, scorer, above, cross)
+      } else {
+        pair = Pair {
+          first: min(cross.seed, cross.donor),
+          second: max(cross.seed, cross.donor),
+          merit,
+        }
+
+        prove is_open(openings, scorer, draft.stocks, pair)
+        prove tied.has(pair)
+      }
+    }
+  }
 }
 
 proof fn one_pair_is_offered(
@@ -105,5 +156,17 @@ proof fn nothing_is_left(
   claim draft.adds_up(season), are_in_order(scorer.genetics, scorer.criterion, draft.crosses)
   claim every cross: Cross {
     if is_allowed(season, cross) { is_settled(draft, season, scorer, cross) }
+  } by {
+    if is_allowed(season, cross)
+        and standing(scorer.genetics, scorer.criterion, cross).merit < level {
+      merit_is_mutual(
+        scorer.criterion,
+        scorer.genetics,
+        min(cross.seed, cross.donor),
+        max(cross.seed, cross.donor),
+      )
+      prove has_nothing_for(draft, cross)
+      cross_is_crowded_out(draft, season, scorer, level, cross)
+    }
   }
 }
