@@ -291,8 +291,6 @@ fn Band.sorting(format: Format, first: Size, merits: [List<Int>]) -> Band {
         one_pair_is_listed(format, first, first_bucket, before.2, at, pair)
       }
     }
-
-    proof row_ends(format, first, first_bucket, lists, first + index)
   }
 
   band = Band { entries, first_bucket, starts, potentials: [], pairs: proof_only(lists) }

@@ -81,7 +81,6 @@ pub fn Heights.of(catalog: Catalog) -> Heights? {
   var tallest = 1
   for s in 0..catalog.segments.size {
     invariant 1 <= tallest <= max_height, are_up_to(table, tallest)
-    invariant is_filled_up_to(table, catalog, s, 0)
 
     values = catalog.values_at(s)
     for rank, value in values {
@@ -161,7 +160,6 @@ simd fn Heights.sum_up(self, left: [Bytes64], right: [Bytes64]) -> (Ranks, Share
         spec added = 2 * (at - start) + half
 
         invariant @has_added(best_lanes, added), @has_added(gap_lanes, added)
-        invariant @has_added(square_lanes, added)
         invariant best + best_lanes.sum() == @floor_sum + @tops(left, right, s)
         invariant gaps + gap_lanes.sum() == @gaps(left, right, s)
         invariant squares + square_lanes.sum() == @squares(left, right, s)

@@ -75,7 +75,6 @@ pub fn Scorer.fill(self, rows: Group, columns: Group, edit tile: Tile) {
   proved require @made(rows), @made(columns)
   claim every row in 0..rows.parents.size { @has_merits(rows.parents[row], columns, tile[row]) }
 
-  proof forms_give_merits(self, rows, columns)
   if @method is some(method) and rows.form is :panel(a) and columns.form is :panel(b) {
     method.fill(a, b, edit tile)
   } else if rows.form is :shares(own, _) and columns.form is :shares(others, _) {

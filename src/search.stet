@@ -48,7 +48,6 @@ pub fn find_crosses(
   loop {
     // Every pair at or above the ceiling is settled, and no parent that has stock was dropped.
     invariant is_down_to(draft, season, scorer, ceiling), lists_all(parents, draft.stocks)
-    invariant draft.limits == limits
 
     parents.retain(parent => not draft.stocks[parent].is_spent())
     if parents.size < 2 or draft.wanted == 0 or ceiling == no_floor {
@@ -140,15 +139,6 @@ fn go_down(
     }
   }
 
-  proof only_closed_pairs_are_passed(
-    draft,
-    season,
-    openings,
-    scorer,
-    shortlist.ceiling,
-    no_floor,
-    [],
-  )
   no_floor
 }
 

@@ -257,8 +257,6 @@ fn Sieve.pairs_in(
   var tile = [[0; panel_size]; panel_size]
   scorer.fill(alone, @groups[at], edit tile)
   for column, partner in @groups[at].parents {
-    invariant @keeps_partners(scorer, pairs, parent, @groups[at].parents[..column], stocks, ceiling)
-
     merit = tile[0][column]
     is_wanted =
       (merit < ceiling) & stocks[parent].suits(stocks[partner]) & own.meet(@dates[at].lanes[column])

@@ -175,14 +175,6 @@ proof fn row_begins(format: Format, first: Size, first_bucket: Size, lists: [Lis
   claim are_listed(format, first, first_bucket, lists, a, a + 1)
 }
 
-proof fn row_ends(format: Format, first: Size, first_bucket: Size, lists: [List<Pair>], a: Int) {
-  count = format.genetics.genotypes.size
-
-  require are_listed(format, first, first_bucket, lists, a, count)
-
-  claim are_listed(format, first, first_bucket, lists, a + 1, 0)
-}
-
 proof fn entry_is_made(format: Format, first_bucket: Size, pair: Pair, mask: Int, entry: u32) {
   below = format.highest - (first_bucket << format.bucket_bits) - pair.merit
 

@@ -277,9 +277,7 @@ proof fn bits_count_steps(couple: Couple, steps: [Step; 8], a: u8, b: u8) {
   require a == bits_of(steps, couple.a, 8), b == bits_of(steps, couple.b, 8)
   claim (a | b).count_ones() == couple.count(steps)
 
-  prove every bit in 0..8 { has_bit_at(a | b, bit) == couple.has(steps[bit]) } by {
-    either_has_bit(a, b, bit)
-  }
+  prove every bit in 0..8 { has_bit_at(a | b, bit) == couple.has(steps[bit]) }
 
   ones_are_bits(a | b)
   prove every end in 0..9 {
@@ -288,11 +286,6 @@ proof fn bits_count_steps(couple: Couple, steps: [Step; 8], a: u8, b: u8) {
 }
 
 spec fn has_bit_at(number: Int, bit: Int) -> Bool { 0 <= bit < 8 and (number >> bit) % 2 == 1 }
-
-proof fn either_has_bit(a: u8, b: u8, bit: Int) {
-  require 0 <= bit < 8
-  claim has_bit_at(a | b, bit) == (has_bit_at(a, bit) or has_bit_at(b, bit))
-}
 
 proof fn ones_are_bits(byte: u8) {
   claim byte.count_ones() == range_list(0, 8).count(bit => has_bit_at(byte, bit))

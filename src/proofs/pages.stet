@@ -174,8 +174,6 @@ proof fn band_has_potential(
       and row.get(second - first - 1) is some(potential) {
     potential == format.genetics.potential(first, second)
   }
-
-  unfold Criterion.potential.merit(format.genetics, first, second)
 }
 
 // The entry is that pair's, in that band and in the bucket that starts at `top`.

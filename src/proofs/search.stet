@@ -78,7 +78,6 @@ proof fn cross_is_crowded_out(
 
   prove every made in draft.crosses { ranks_above(genetics, criterion, made, cross) }
   prove draft.crosses.filter(made => ranks_above(genetics, criterion, made, cross)) == draft.crosses
-  prove not plan.leave_room(season, draft.limits, draft.crosses, cross)
 }
 
 // A pair that isn't open can't be crossed, or else what it needed went to higher merits.
@@ -124,7 +123,6 @@ proof fn only_closed_pairs_are_passed(
         }
 
         prove is_open(openings, scorer, draft.stocks, pair)
-        prove tied.has(pair)
       }
     }
   }
@@ -165,6 +163,8 @@ proof fn nothing_is_left(
         min(cross.seed, cross.donor),
         max(cross.seed, cross.donor),
       )
+
+      // The search only stops early if the plan is full, or at most one parent has any stock.
       prove has_nothing_for(draft, cross)
       cross_is_crowded_out(draft, season, scorer, level, cross)
     }

@@ -128,13 +128,9 @@ proof fn bands_keep_all(
   } by {
     (own, row, other, column) = (i / panel_size, i % panel_size, j / panel_size, j % panel_size)
     prove sieve.groups[own].parents[row] == parents[i] and bars[own].floors[row] == floors[i]
-    prove sieve.groups[other].parents[column] == parents[j]
-      and bars[other].floors[column] == floors[j]
 
     // The pair is in the tile of its two groups.
-    prove sieve.keeps_cell(scorer, bars, ceiling, bands[own], own, other, row, column) by {
-      unfold sieve.keeps_tile(scorer, bars, ceiling, bands[own], own, other)
-    }
+    prove sieve.keeps_cell(scorer, bars, ceiling, bands[own], own, other, row, column)
   }
 }
 
@@ -195,8 +191,6 @@ proof fn groups_keep_all(
       keeps(sieve.openings, scorer, all, parent, partner, no_floor, ceiling)
     }
   } by {
-    prove sieve.groups[i / panel_size].parents[i % panel_size] == partner
-
     // The pair is among those that were found for the partner's group.
     prove keeps(
       sieve.openings,

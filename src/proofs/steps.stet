@@ -208,6 +208,4 @@ proof fn one_place_is_added(
   prove every word in 0..first.weights.size {
     after.word_worth(couple, word) == first.word_worth(couple, word)
   }
-
-  prove every place in 0..places + 1 { after.worth(couple, place) == first.worth(couple, place) }
 }
