@@ -100,7 +100,7 @@ pub fn Backlog.move_tied(edit self, merit: Int, stocks: [Stock], edit tied: List
   // If they all tie, there may be too many to copy.
   if tied.is_empty() and @ready.get(0)?.merit == merit {
     tied = @ready.take()
-    tied.retain(pair => has_stocks(pair, stocks))
+    tied.retain(pair => stocks_suit(pair, stocks))
   }
 
   while @ready.last() is some(pair) and pair.merit == merit {
@@ -110,7 +110,7 @@ pub fn Backlog.move_tied(edit self, merit: Int, stocks: [Stock], edit tied: List
         == ((old tied).has(one) or ((old @ready)[@ready.size..].has(one) and is_live(one, stocks)))
     }
 
-    if has_stocks(pair, stocks) { tied.push(pair) }
+    if stocks_suit(pair, stocks) { tied.push(pair) }
     @ready.pop()
   }
 }
@@ -144,7 +144,7 @@ fn take_stage(edit pairs: List<Pair>, end: Int, stocks: [Stock]) -> List<Pair> {
       == (old pairs)[..at].filter(one => is_live(one, stocks) and one.merit < end)
 
     pair = pairs[at]
-    is_kept = has_stocks(pair, stocks)
+    is_kept = stocks_suit(pair, stocks)
     if is_kept & (pair.merit >= end) { stage.push(pair) }
     pairs[kept] = pair
     kept += Int(is_kept & (pair.merit < end))
@@ -155,7 +155,7 @@ fn take_stage(edit pairs: List<Pair>, end: Int, stocks: [Stock]) -> List<Pair> {
   stage
 }
 
-inline fn has_stocks(pair: Pair, stocks: [Stock]) -> Bool {
+inline fn stocks_suit(pair: Pair, stocks: [Stock]) -> Bool {
   claim result == is_live(pair, stocks)
 
   stocks[pair.first].suits(stocks[pair.second])

@@ -1,10 +1,7 @@
 import random
-import ./season { Parent }
 
 fn stocks_of(blooms: [Size]) -> List<Stock> {
-  blooms.map(count => {
-    Stock.of(Parent { name: "", first_flower: 0, last_flower: 0, blooms: count, pollen_days: 0 })
-  })
+  blooms.map(count => Stock { pods: count, pollen: count, crosses: count })
 }
 
 test "it hands out each pair that has blooms once, from the highest merit down" (seed: u64) {

@@ -25,7 +25,7 @@ pub fn Draft.new(season: Season, limits: Limits) -> Draft {
   }
 }
 
-// Returns each parent's.
+// Returns each parent's openings, as its stock is now.
 pub fn Draft.openings(self, season: Season) -> List<Openings> {
   claim @is_within(season, result)
 

@@ -9,7 +9,7 @@ pub const unlimited = 1 << 56
 // be in `crosses` more in all.
 pub data Stock { pods: Size, pollen: Size, crosses: Size }
 
-pub fn Stock.of(parent: Parent, cap: Size? = none) -> Stock {
+pub fn Stock.of(parent: Parent, cap: Size?) -> Stock {
   claim result.is_left(parent, cap, 0, 0)
 
   pods = if parent.sets_seed { parent.blooms } else { 0 }
