@@ -1,7 +1,8 @@
 # Notes
 
 ## Open questions about the spec
-None.
+- **Should a misspelled optional column be refused?** We assume not, since extra columns have always
+  been ignored. So a column headed `Sets_Seed` or `sets seed` has no effect, and gets no warning.
 
 ## Rules that must always hold
 1. No parent bears more crosses, or gives more pollen, than its blooms allow, or is in more crosses
