@@ -1,8 +1,9 @@
 # Notes
 
 ## Open questions about the spec
-- **Should a misspelled optional column be refused?** We assume not, since extra columns have always
-  been ignored. So a column headed `Sets_Seed` or `sets seed` has no effect, and gets no warning.
+- **Should a plan say which pairs my days off cost me?** We assume not, since its layout isn't to
+  change. If moving a cross's dates would break rule 3, the pair is left out with no message, though
+  `pairs` and `explain` still call it possible.
 
 ## Rules that must always hold
 1. No parent bears more crosses, or gives more pollen, than its blooms allow, or is in more crosses
@@ -16,7 +17,11 @@
    what it needed.
 6. An entry in my files that can't be understood is reported, and never skipped or guessed at.
 7. A season without `pollen_per_bloom`, `sets_seed` and `one_way`, planned without `--per-parent`,
-   gets the same answers as it did before I had those, and as fast.
+   gets the same answers as it did before I had those, and as fast, apart from what rules 8
+   and 9 change.
+8. The plan never has me collect pollen or pollinate on a day off.
+9. Without `--day-off`, every answer is as it was before I had that option, and as fast, except that
+   a misspelled optional column is refused.
 
 ## Other rules
 - Pairs that tie are ordered by expected value, and then by their parents' order in parents.csv.
@@ -27,16 +32,23 @@
 - If that's ruled out, or either parent has nothing left for its role, the other parent bears the
   seed. It gets fresh pollen on the day that the later one opens, if it's still in flower then. A
   cross that's been chosen is never turned round to make room for a later one.
+- A pollination that would fall on a `--day-off` moves to the next working day, in either direction,
+  and its pollen is collected on the latest working day that it can be. Which parent opens later
+  still goes by parents.csv, and pollen ages on days off too.
+- If a parent would then be out of flower, or the pollen too old, that cross can't be made, and its
+  blooms go to other pairs. With all seven weekdays off, the plan is empty.
+- A day off is a date, or a weekday's full English name in any letter case, with no spaces around
+  it. Repeats, and dates outside the season, do no harm.
 - The plan takes the best pair that can still be made, again and again. Another plan may have more
   crosses or a higher total.
 - Both flowering dates are inclusive. Pollen with a life of 7 days can be used on the 7th day after
   it's collected, and with 0, only on the same day, with the collecting done first.
 - A plan names each parent's five largest complementary segments, and counts the rest.
 - A season with no possible cross has an empty plan, which isn't an error.
-- `pairs` and `explain` judge a pair on its own, with nothing used yet. Its status is the first that
-  applies of `incompatible` (marks rule out both directions), `pollen expires`, `no blooms`,
-  `neither way` (each direction fails on a mark, `sets_seed`, a `pollen_per_bloom` of 0 or its
-  dates) and `possible`. For a possible pair, `explain` gives the first direction that works.
+- `pairs` and `explain` judge a pair on its own, with nothing used yet and no days off. Its status
+  is the first that applies of `incompatible` (marks rule out both directions), `pollen expires`,
+  `no blooms`, `neither way` (each direction fails on a mark, `sets_seed`, a `pollen_per_bloom` of 0
+  or its dates) and `possible`. For a possible pair, `explain` gives the first direction that works.
 - In `pairs`, a name that a spreadsheet would run as a formula gets a ' before it. There's no
   byte-order mark, and a name such as 007 is left as it is, though Excel may change it.
 - Names are matched exactly, apart from spaces around them. They can't have control characters, and
@@ -44,7 +56,10 @@
 - Columns and rows may be in any order, and empty rows are passed over. Extra columns are ignored in
   parents.csv and incompatible.csv, but no two columns can have the same name.
 - An empty cell of `pollen_per_bloom`, `sets_seed` or `one_way` means the same as a missing column.
-  `yes` and `no` may be in any letter case, but a column's name is matched exactly.
+  `yes` and `no` may be in any letter case.
+- A header that differs from one of its own file's optional columns only in letter case, spaces,
+  hyphens and underscores is a mistake, even if the file has no rows, or has the right one too. A
+  tab, a line break or a no-break space counts as a space.
 - Rows of incompatible.csv add up. Two opposite one-way rows rule a pair out altogether, and no row
   weakens another.
 - A season's file can't be a link to one outside its folder.
