@@ -573,6 +573,34 @@ test "a lack of blooms comes before neither way" with scenarios {
   })
 }
 
+const star_and_dawn = """
+  parent,first_flower,last_flower,blooms,pollen_days
+  Star,2027-04-13,2027-04-20,1,10
+  Dawn,2027-04-06,2027-04-16,1,7
+
+  """
+
+test "a misspelled column of parents.csv is a mistake" with scenarios {
+  parents = """
+    parent,first_flower,last_flower,blooms,pollen_days,Sets Seed
+    Star,2027-04-13,2027-04-20,1,10,no
+    Dawn,2027-04-06,2027-04-16,1,7,yes
+
+    """
+  with_trial(parents, no_marks, () => {
+    expect run_command("plan .")
+      == failure(1, `parents.csv, line 1: the column "Sets Seed" should be spelled "sets_seed"`)
+  })
+}
+
+test "so is one of incompatible.csv, whatever the command" with scenarios {
+  command = each("pairs .", "plan .", "explain . Star Dawn")
+  with_trial(star_and_dawn, "parent,partner,one-way\nStar,Dawn,yes\n", () => {
+    expect run_command(command)
+      == failure(1, `incompatible.csv, line 1: the column "one-way" should be spelled "one_way"`)
+  })
+}
+
 // The rest is a slow model of the whole plan, which calls none of the program's code.
 
 // Its days are in April, and it has two segments. A version is named after its value.

@@ -45,7 +45,7 @@ pub fn read(parents_text: Str, incompatible_text: Str) -> (Season, Roster) {
 
 fn read_parents(text: Str) -> (List<Parent>, Roster) {
   columns = ["parent", "first_flower", "last_flower", "blooms", "pollen_days"]
-  var sheet = Sheet.open(parents_file, text, columns)
+  var sheet = Sheet.open(parents_file, text, columns, optional: ["pollen_per_bloom", "sets_seed"])
   var parents = List<Parent>(), indexes = Map<Text, ParentIndex>()
   while sheet.next() {
     name = sheet.name("parent")
@@ -98,7 +98,7 @@ fn read_incompatible(text: Str, roster: Roster, part_size: Size = 32 * 1024) -> 
 }
 
 fn read_marks(text: Str, roster: Roster) -> List<Mark> {
-  var sheet = Sheet.open(incompatible_file, text, ["parent", "partner"])
+  var sheet = Sheet.open(incompatible_file, text, ["parent", "partner"], optional: ["one_way"])
   var marks = List<Mark>()
   while sheet.next() {
     is_one_way = sheet.yes_or_no_if_given("one_way") else false

@@ -182,3 +182,38 @@ test "any other pollen_per_bloom is a mistake" {
   expect mistake_in(parent_with("pollen_per_bloom", cell))
     == "parents.csv, line 2: pollen_per_bloom is \"{cell}\", but should be a count, of 0 or more"
 }
+
+test "a misspelled optional column is refused, with its right spelling" {
+  (name, column) = each(
+    ("Sets_Seed", "sets_seed"),
+    ("setsseed", "sets_seed"),
+    ("_sets - seed_", "sets_seed"),
+    ("sets\tseed", "sets_seed"),
+    ("sets_seed\u{a0}", "sets_seed"),
+    ("POLLEN PER-BLOOM", "pollen_per_bloom"),
+  )
+
+  expect mistake_in(parent_with(" {name} ", ""))
+    == "parents.csv, line 1: the column \"{name}\" should be spelled \"{column}\""
+}
+
+test "it's refused with no rows or very many, and beside the right spelling" {
+  text = each(
+    "parent,partner,one way\n",
+    "\u{feff}one way,parent,partner\n" + "yes,Ada,Bo\n".repeat(9000),
+    "parent,partner,one_way,one way\nAda,Bo,yes,yes\n",
+  )
+
+  expect mistake_in(two_parents, text)
+    == `incompatible.csv, line 1: the column "one way" should be spelled "one_way"`
+}
+
+test "spaces around an optional column's name are fine" {
+  expect not read(parent_with(" sets_seed\t", "no"), no_marks).0.parents[0].sets_seed
+}
+
+test "other extra columns are ignored, even if they're nearly the other file's" {
+  column = each("seed set", "sets_seeds", "sets.seed", "One Way", "Blooms", "-")
+  expect read(parent_with(column, "no"), no_marks).0 == read(parent_with("note", ""), no_marks).0
+  expect mistake_in(two_parents, "parent,partner,Sets Seed\nAda,Bo,no\n") == "none"
+}

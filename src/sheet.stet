@@ -1,6 +1,7 @@
 // Reads one of the breeder's CSV files, and says where each mistake is.
 import csv
 import time
+import unicode
 
 // `line` is none if the mistake is in the file as a whole.
 pub data Mistake { file: Text, line: Size?, message: Text }
@@ -12,8 +13,9 @@ pub fn Mistake.describe(self) -> Text {
 // csv.named_reader would take an empty row for the header, or refuse one for its length.
 pub type Sheet { file: Text, reader: csv.Reader, names: List<Text> = [] }
 
-// The header has to have the `required` columns, in any order, and may have others.
-pub fn Sheet.open(file: Str, text: Str, required: [Str]) -> Sheet {
+// The header has to have the `required` columns, in any order, and may have others. One that's
+// nearly an `optional` column is refused, since its cells would be ignored.
+pub fn Sheet.open(file: Str, text: Str, required: [Str], optional: [Str] = []) -> Sheet {
   var sheet = Sheet { file, reader: csv.reader(text, ',') }
   if sheet.next_filled_row() { sheet.names = sheet.cells().map(name => Text(name.trim())) }
 
@@ -23,7 +25,22 @@ pub fn Sheet.open(file: Str, text: Str, required: [Str]) -> Sheet {
     fail Mistake { file, line: none, message: "the header has no column \"{missing}\"" }
   }
 
+  for column in optional {
+    if named.first_where(name => is_misspelling(name, column)) is some(name) {
+      fail sheet.mistake("the column \"{name}\" should be spelled \"{column}\"")
+    }
+  }
+
   sheet
+}
+
+fn is_misspelling(name: Str, column: Str) -> Bool {
+  name != column and loose_spelling(name) == loose_spelling(column)
+}
+
+// Leaves out letter case, spaces, hyphens and underscores.
+fn loose_spelling(name: Str) -> Text {
+  unicode.words(name).join("").replace("-", "").replace("_", "").lower_ascii()
 }
 
 // Returns the position and name of each column that isn't one of `known`.
