@@ -3,6 +3,7 @@ import cli
 import io
 import system
 import ./all_pairs { Ranking }
+import ./days_off { DayOff, DaysOff }
 import ./effects { Weights }
 import ./inputs { Inputs }
 import ./pair_table
@@ -10,7 +11,7 @@ import ./plan { Limits }
 import ./ranking { Criterion }
 import ./read_season { Roster, parents_file }
 import ./report
-import ./season { ParentIndex }
+import ./season { ParentIndex, Season }
 import ./sheet { Mistake }
 
 // Compares every pair of tulip parents, and chooses a season's crosses. FOLDER holds parents.csv,
@@ -29,6 +30,7 @@ type Command =
 data PlanOptions {
   crosses: Size?,  // stop at this many, even if there are blooms left
   per_parent: Size?,  // put no parent in more crosses than this, in both roles together
+  days_off: List<DayOff>,  // plan no work on this date, or on this weekday, such as sunday
   rank_by: Criterion = :potential,  // the score that orders the pairs
 }
 
@@ -39,7 +41,10 @@ data PairsOptions {
 Options is cli.Cli { weights as "-w --weight TRAIT=N", command as "COMMAND" }
 
 PlanOptions is cli.Cli {
-  crosses as "-n --crosses N", per_parent as "--per-parent N", rank_by as "--rank-by"
+  crosses as "-n --crosses N",
+  per_parent as "--per-parent N",
+  days_off as "--day-off DAY",
+  rank_by as "--rank-by"
 }
 
 PairsOptions is cli.Cli { rank_by as "--rank-by" }
@@ -51,7 +56,8 @@ fn by_trait(weights: [(Text, i32)]) -> Weights {
 }
 
 fn print_plan(folder: Path, weights: Weights, options: PlanOptions) {
-  Inputs { season, genetics } = Inputs.read(folder, weights)
+  Inputs { season: listed, genetics } = Inputs.read(folder, weights)
+  season = Season { ..listed, days_off: DaysOff.of(options.days_off) }
   limits = Limits { crosses: options.crosses, per_parent: options.per_parent }
   crosses = plan.make(season, genetics, options.rank_by, limits)
   io.with_stdout(add => report.write_plan(season, genetics, crosses, options.rank_by, add))

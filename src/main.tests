@@ -601,6 +601,45 @@ test "so is one of incompatible.csv, whatever the command" with scenarios {
   })
 }
 
+test "--day-off takes only a date or a weekday" with scenarios {
+  value = each("2027-02-30", "sun", `""`)
+  with_trial(star_and_dawn, no_marks, () => {
+    expect run_command("plan . --day-off {value}") == failure(
+      2,
+      "--day-off must be a date, like 2027-04-27, or a weekday, like sunday (see --help)",
+    )
+  })
+}
+
+test "pairs and explain don't take --day-off" with scenarios {
+  command = each("pairs .", "explain . Star Dawn")
+  with_trial(star_and_dawn, no_marks, () => {
+    expect run_command("{command} --day-off sunday")
+      == failure(2, "unknown option --day-off (see --help)")
+  })
+}
+
+test "fresh pollen moves along with its pollination" with scenarios {
+  expected = """
+    1 cross from 1 pair, ranked by potential
+
+    Cross  Seed parent  Pollen parent  Pollinate   Expected  Spread  Best  Potential
+        1  Star         Dawn           2027-04-14     14.00   10.77    28         56
+
+    Collect     Pollen parent  Cross  Use         Storage
+    2027-04-14  Dawn               1  2027-04-14  fresh
+
+    Complementary segments
+    1. Star x Dawn
+       Star is better by 20 at 1 segment: 1a (B) +20
+       Dawn is better by 8 at 1 segment: 2a (B) +8
+
+    """
+  with_trial(star_and_dawn, no_marks, () => {
+    expect run_command("plan . --day-off 2027-04-13") == CommandResult { stdout: expected }
+  })
+}
+
 // The rest is a slow model of the whole plan, which calls none of the program's code.
 
 // Its days are in April, and it has two segments. A version is named after its value.

@@ -2,7 +2,7 @@
 import ./genetics { Genetics }
 import ./ranking { Criterion, Standing }
 import ./search
-import ./season { Cross, Parent, Season, has_best_dates, joins }
+import ./season { Cross, Parent, Season, joins }
 
 // The most crosses that the plan may have, and the most that any one parent may be in.
 pub data Limits { crosses: Size? = none, per_parent: Size? = none }
@@ -20,8 +20,11 @@ pub fn make(
     can_make(parent, limits, borne_by(result, index), sired_by(result, index))
   }
 
+  claim every cross in result { is_allowed(season, cross) and season.has_best_dates(cross) }
+
+  // Nobody has to come in on a day off.
   claim every cross in result {
-    is_allowed(season, cross) and has_best_dates(season.parents, cross)
+    not season.days_off.has(cross.collect_on) and not season.days_off.has(cross.pollinate_on)
   }
 
   claim every at, cross in result { is_first_way(season, limits, result[..at], cross) }
@@ -48,9 +51,7 @@ pub fn make(
 // The claims of `make` that aren't about the ranking.
 pub spec fn is_sound(season: Season, limits: Limits, crosses: [Cross]) -> Bool {
   not (limits.crosses is some(most) and crosses.size > most)
-    and (every cross in crosses {
-      is_allowed(season, cross) and has_best_dates(season.parents, cross)
-    })
+    and (every cross in crosses { is_allowed(season, cross) and season.has_best_dates(cross) })
     and (every at, cross in crosses { is_first_way(season, limits, crosses[..at], cross) })
     and every index, parent in season.parents {
       can_make(parent, limits, borne_by(crosses, index), sired_by(crosses, index))

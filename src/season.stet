@@ -1,5 +1,6 @@
 // What the breeder has to work with this year, and which crosses that allows.
 import time
+import ./days_off { DaysOff }
 
 pub type Day = time.DayNumber
 
@@ -24,6 +25,7 @@ pub data Season {
   parents: List<Parent>,
   incompatible: Set<(ParentIndex, ParentIndex)>,
   one_way: Set<(ParentIndex, ParentIndex)> = Set(),
+  days_off: DaysOff = DaysOff {},
 }
 
 // Pollen is collected from the donor, and put on a bloom of the seed parent.
@@ -63,7 +65,7 @@ pub fn Season.arrange(self, a: ParentIndex, b: ParentIndex) -> Arrangement {
   require a < @parents.size, b < @parents.size
   claim (result is :incompatible) == (@is_marked(a, b) and @is_marked(b, a))
   claim if result is :possible(cross) {
-    joins(cross, a, b) and @allows(cross) and has_best_dates(@parents, cross)
+    joins(cross, a, b) and @allows(cross) and @has_best_dates(cross)
   }
 
   // A pair is only refused if it can't be crossed on any dates, in either direction.
@@ -88,19 +90,17 @@ pub fn Season.arrange(self, a: ParentIndex, b: ParentIndex) -> Arrangement {
 }
 
 // Returns the seed parent and the donor to try first. Pollen can wait for a flower, but a flower
-// can't wait for pollen, so the one that opens later bears the seed.
+// can't wait for pollen, so the one that opens later bears the seed, whatever days are off.
 pub fn Season.usual_way(self, a: ParentIndex, b: ParentIndex) -> (ParentIndex, ParentIndex) {
   if @parents[a].first_flower >= @parents[b].first_flower { (a, b) } else { (b, a) }
 }
 
-// Returns the cross in just that direction, on the earliest dates that store the pollen least.
+// Returns the cross in just that direction, on the earliest working days that store the pollen
+// least.
 pub fn Season.cross(self, seed: ParentIndex, donor: ParentIndex) -> Cross? {
   require seed < @parents.size, donor < @parents.size
   claim if result is some(cross) {
-    cross.seed == seed
-      and cross.donor == donor
-      and @allows(cross)
-      and has_best_dates(@parents, cross)
+    cross.seed == seed and cross.donor == donor and @allows(cross) and @has_best_dates(cross)
   }
 
   claim if result is none {
@@ -111,9 +111,12 @@ pub fn Season.cross(self, seed: ParentIndex, donor: ParentIndex) -> Cross? {
 
   (bearer, giver) = (@parents[seed], @parents[donor])
   if not bearer.sets_seed or giver.pollen_per_bloom == 0 or @rules_out(seed, donor) { return none }
-  if not bearer.flowering().overlaps(giver.span()) { return none }
-  pollinate_on = max(bearer.first_flower, giver.first_flower)
-  Cross { seed, donor, collect_on: min(pollinate_on, giver.last_flower), pollinate_on }
+  (bears_from, bears_until) = try @days_off.trim(bearer.first_flower, bearer.last_flower)
+  (gives_from, gives_until) = try @days_off.trim(giver.first_flower, giver.last_flower)
+  pollinate_on = max(bears_from, gives_from)
+  collect_on = min(pollinate_on, gives_until)
+  if pollinate_on > bears_until or pollinate_on - collect_on > giver.pollen_days { return none }
+  Cross { seed, donor, collect_on, pollinate_on }
 }
 
 pub fn Season.rules_out(self, seed: ParentIndex, donor: ParentIndex) -> Bool {
@@ -130,12 +133,19 @@ pub spec fn Season.allows(self, cross: Cross) -> Bool {
     and donor.pollen_per_bloom != 0
     and not @is_marked(cross.seed, cross.donor)
     and is_on_time(@parents, cross)
+    and @is_on_working_days(cross)
 }
 
-// No other dates would give those two parents fresher pollen, or an earlier day to use it.
-pub spec fn has_best_dates(parents: [Parent], chosen: Cross) -> Bool {
+pub spec fn Season.is_on_working_days(self, cross: Cross) -> Bool {
+  not @days_off.has(cross.collect_on) and not @days_off.has(cross.pollinate_on)
+}
+
+// No other working days would give those two parents fresher pollen, or an earlier day to use it.
+pub spec fn Season.has_best_dates(self, chosen: Cross) -> Bool {
   every cross: Cross {
-    if joins(cross, chosen.seed, chosen.donor) and is_on_time(parents, cross) {
+    if joins(cross, chosen.seed, chosen.donor)
+        and is_on_time(@parents, cross)
+        and @is_on_working_days(cross) {
       chosen.pollinate_on - chosen.collect_on <= cross.pollinate_on - cross.collect_on
         and chosen.pollinate_on <= cross.pollinate_on
     }

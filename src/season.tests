@@ -55,3 +55,29 @@ test "a one-way mark turns a cross round, and two opposite ones rule the pair ou
   season.one_way.add((1, 0))
   expect season.arrange(0, 1) == :incompatible
 }
+
+fn cross_with(dates_off: [Day], seed: Parent, donor: Parent) -> (Day, Day)? {
+  season = Season { ..season_of(seed, donor), days_off: DaysOff { dates: Set.of(dates_off) } }
+  season.cross(0, 1).map(cross => (cross.collect_on, cross.pollinate_on))
+}
+
+test "a pollination moves on, but not past the seed parent's last flower" {
+  expect cross_with([15, 16], flowering(15, 17, 0), flowering(10, 20, 0)) == (17, 17)
+  expect cross_with([15, 16], flowering(15, 16, 0), flowering(10, 20, 0)) is none
+}
+
+test "a collection moves back, but not before the donor's first flower" {
+  expect cross_with([11, 12], flowering(15, 20, 0), flowering(10, 12, 9)) == (10, 15)
+  expect cross_with([11, 12], flowering(15, 20, 0), flowering(11, 12, 9)) is none
+}
+
+test "pollen that would have been fresh is stored over the days off, if it keeps that long" {
+  expect cross_with([15, 16], flowering(15, 20, 0), flowering(10, 16, 3)) == (14, 17)
+  expect cross_with([15, 16], flowering(15, 20, 0), flowering(10, 16, 2)) is none
+}
+
+test "a reversed cross moves too, while both parents are still in flower" {
+  expect cross_with([15], flowering(10, 16, 9), flowering(15, 16, 9)) == (16, 16)
+  expect cross_with([15], flowering(10, 15, 9), flowering(15, 16, 9)) is none
+  expect cross_with([15], flowering(10, 16, 9), flowering(15, 15, 9)) is none
+}
