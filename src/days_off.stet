@@ -2,7 +2,7 @@
 import time
 import ./season { Day }
 
-type Weekday = monday | tuesday | wednesday | thursday | friday | saturday | sunday
+pub type Weekday = monday | tuesday | wednesday | thursday | friday | saturday | sunday
 
 // One use of `--day-off`.
 pub type DayOff = on(time.Date) | weekly(Weekday)

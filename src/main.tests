@@ -248,12 +248,16 @@ test "plan prints what the plain version does" (
   criterion: Criterion,
   limit: u8?,
   cap: u8?,
+  has_days_off: Bool,
 ) with scenarios {
-  sample = Sample.of(seed, samples.any_shape(seed, 40))
+  var sample = Sample.of(seed, samples.any_shape(seed, 40))
+  given = if has_days_off { samples.any_days_off(seed) } else { [] }
+  sample.season.days_off = DaysOff.of(given)
   limits = Limits { crosses: limit.map(n => Size(n)), per_parent: cap.map(n => Size(n % 8)) }
   var options = "--rank-by {criterion.name}"
   if limits.crosses is some(most) { options += " --crosses {most}" }
   if limits.per_parent is some(most) { options += " --per-parent {most}" }
+  for day in given { options += " --day-off {day}" }
   with_sample(sample, () => {
     expect run_command("plan . {options}")
       == CommandResult { stdout: plain.plan_output(sample, criterion, limits) }
@@ -842,14 +846,23 @@ fn write_season(tulips: [Tulip], marks: [Mark]) {
   write_file("incompatible.csv", incompatible)
 }
 
-// Tries every pair of days in each of those directions, and returns the seed parent, the donor and
-// their days. It prefers the freshest pollen, then the earliest day, then the seed parent that
-// opens later, and then the one that's listed first.
-fn model_dates(tulips: [Tulip], directions: [(Int, Int)]) -> (Int, Int, Int, Int)? {
+// The week from April 1.
+const april_week = ["thursday", "friday", "saturday", "sunday", "monday", "tuesday", "wednesday"]
+
+// `off` has the values of --day-off.
+fn model_works_on(off: [Text], day: Int) -> Bool {
+  not off.has(april(day)) and not off.has(april_week[(day - 1) % 7])
+}
+
+// Tries every pair of working days in each of those directions, and returns the seed parent, the
+// donor and their days. It prefers the freshest pollen, then the earliest day, then the seed parent
+// that opens later, and then the one that's listed first.
+fn model_dates(tulips: [Tulip], off: [Text], directions: [(Int, Int)]) -> (Int, Int, Int, Int)? {
   var ways = List<(Int, Int, Int, Int, Int)>()
   for (seed, donor) in directions {
     for collect in tulips[donor].opens..=tulips[donor].closes {
       for use in tulips[seed].opens..=tulips[seed].closes {
+        if not model_works_on(off, collect) or not model_works_on(off, use) { continue }
         if collect <= use and use - collect <= tulips[donor].keeps {
           ways.push((use - collect, use, -tulips[seed].opens, seed, donor))
         }
@@ -887,7 +900,7 @@ fn model_allows(tulips: [Tulip], marks: [Mark], cap: Int?, made: [(Int, Int)]) -
 }
 
 // Returns each cross as "seed donor collect use best", and ranks by the best of all 16 seedlings.
-fn model_plan(tulips: [Tulip], marks: [Mark], cap: Int?) -> List<Text> {
+fn model_plan(tulips: [Tulip], marks: [Mark], cap: Int?, off: [Text]) -> List<Text> {
   var pairs = List<(Int, Int, Int, Int)>()
   for second, b in tulips {
     for first, a in tulips[..second] {
@@ -903,7 +916,7 @@ fn model_plan(tulips: [Tulip], marks: [Mark], cap: Int?) -> List<Text> {
   var crosses = List<Text>(), made = List<(Int, Int)>()
   for (minus_best, _, a, b) in pairs.sorted() {
     directions = [(a, b), (b, a)].filter(way => model_allows(tulips, marks, cap, made + [way]))
-    (seed, donor, collect, use) = model_dates(tulips, directions) else continue
+    (seed, donor, collect, use) = model_dates(tulips, off, directions) else continue
     made.push((seed, donor))
     crosses.push("T{seed} T{donor} {april(collect)} {april(use)} {-minus_best}")
   }
@@ -925,7 +938,8 @@ fn printed_plan(output: Str) -> List<Text> {
   })
 }
 
-test "the printed plan matches the model" (seed: u64, has_roles: Bool) with scenarios {
+test "the printed plan matches the model" (seed: u64, has_roles: Bool, has_days_off: Bool)
+    with scenarios {
   var rng = random.new(seed)
   tulips = List.filled_by(2 + rng.below(7), index => {
     opens = 1 + rng.below(12)
@@ -946,11 +960,16 @@ test "the printed plan matches the model" (seed: u64, has_roles: Bool) with scen
     .filter(((a, b)) => a != b)
     .map(((parent, partner)) => Mark { parent, partner, is_one_way: has_roles and rng.chance(0.7) })
   cap = if has_roles and rng.chance(0.4) { some(rng.below(4)) } else { none }
-  option = cap.map(most => "--per-parent {most}") else ""
+  off = List.filled_by(if has_days_off { 1 + rng.below(6) } else { 0 }, _ => {
+    if rng.chance(0.4) { Text(april_week[rng.below(7)]) } else { april(1 + rng.below(16)) }
+  })
+
+  var options = cap.map(most => "--per-parent {most}") else ""
+  for day in off { options += " --day-off {day}" }
   with_example(() => {
     write_season(tulips, marks)
-    outcome = run_command("plan . --rank-by best {option}")
+    outcome = run_command("plan . --rank-by best {options}")
     expect outcome.exit_code == 0
-    expect printed_plan(outcome.stdout) == model_plan(tulips, marks, cap)
+    expect printed_plan(outcome.stdout) == model_plan(tulips, marks, cap, off)
   })
 }

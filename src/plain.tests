@@ -7,7 +7,7 @@ import ./plan { Limits }
 import ./ranking { Criterion, Pair, Scores }
 import ./samples { Sample }
 import ./scores { Genome }
-import ./season { Cross, Parent, Season }
+import ./season { Cross, Day, Parent, Season }
 
 pub fn potential(a: Genome, b: Genome) -> Int {
   var total = 0
@@ -81,8 +81,27 @@ fn timely_ways(season: Season, pair: Pair) -> List<Cross> {
   ways
 }
 
+fn is_off(season: Season, day: Day) -> Bool {
+  season.days_off.dates.has(day)
+    or season.days_off.weekdays[time.Date.from_day_number(day).weekday() - 1]
+}
+
+// The pollination moves to the next working day, and the pollen is collected as late as it can be.
+fn moved(season: Season, way: Cross) -> Cross? {
+  (seed, donor) = (season.parents[way.seed], season.parents[way.donor])
+  for pollinate_on in way.pollinate_on..=seed.last_flower {
+    if is_off(season, pollinate_on) { continue }
+    oldest = max(donor.first_flower, pollinate_on - donor.pollen_days)
+    for collect_on in reverse oldest..=min(pollinate_on, donor.last_flower) {
+      if not is_off(season, collect_on) { return Cross { ..way, collect_on, pollinate_on } }
+    }
+  }
+
+  none
+}
+
 fn working_ways(season: Season, pair: Pair) -> List<Cross> {
-  timely_ways(season, pair).filter(way => {
+  timely_ways(season, pair).filter_map(way => moved(season, way)).filter(way => {
     season.parents[way.seed].sets_seed
       and season.parents[way.donor].pollen_per_bloom != 0
       and not is_marked(season, way.seed, way.donor)

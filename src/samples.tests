@@ -3,6 +3,7 @@ import csv
 import random
 import time
 import ./catalog { Catalog }
+import ./days_off { DayOff }
 import ./effects { Effects }
 import ./genetics { Genetics, Genotype }
 import ./heights { Heights }
@@ -117,6 +118,15 @@ pub fn Sample.give_roles(edit self, seed: Int) {
     if rng.chance(0.2) { @season.one_way.add((b, a)) }
     if rng.chance(0.8) { @season.incompatible.swap_remove((a, b)) }
   }
+}
+
+// Some weekdays, and some dates in and around a sample's season. They may repeat.
+pub fn any_days_off(seed: u64) -> List<DayOff> {
+  var rng = random.new(~seed)
+  weekdays = List.filled_by(rng.below(5), _ => DayOff.weekly(days_off.Weekday.all[rng.below(7)]))
+  weekdays + List.filled_by(rng.below(10), _ => {
+    DayOff.on(time.Date.from_day_number(20_897 + rng.below(30)))
+  })
 }
 
 // Makes each parent a near copy of one of the first few, as a breeder's lines are. Then most pairs

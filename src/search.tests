@@ -1,5 +1,6 @@
 import random
 import ./counter { Counter }
+import ./days_off { DaysOff }
 import ./plain
 import ./samples { Sample, Shape }
 
@@ -66,6 +67,13 @@ test "it does so with roles, in a season that takes several shortlists" (draw: D
   set_time_limit(120s)
   sample = Sample.of(u64(draw), Shape { parents: 200, segments: 20, has_roles: true })
   expect_plain_plan(sample, Criterion.all[draw % 4], none, 1, if draw % 3 == 0 { 5 } else { none })
+}
+
+test "it does so with days off, when some parents flower on no other days" (draw: Draw) {
+  set_time_limit(120s)
+  var sample = Sample.of(u64(draw), Shape { parents: 200, segments: 20, has_roles: draw % 3 == 0 })
+  sample.season.days_off = DaysOff.of(samples.any_days_off(u64(draw)))
+  expect_plain_plan(sample, Criterion.all[draw % 4], if draw % 5 == 0 { 30 } else { none }, 1)
 }
 
 test "it does so with more pairs than one stage of the backlog holds" {
