@@ -4,7 +4,7 @@ part proofs/draft
 import ./openings { Openings }
 import ./plan { Limits, borne_by, is_allowed, leave_room, sired_by }
 import ./ranking { Pair }
-import ./season { Cross, ParentIndex, Season, joins }
+import ./season { Cross, Parent, ParentIndex, Season, joins }
 import ./stock { Stock, are_left_of, unlimited }
 
 pub type Draft {
@@ -19,9 +19,18 @@ pub fn Draft.new(season: Season, limits: Limits) -> Draft {
 
   Draft {
     crosses: [],
-    stocks: season.parents.map(parent => Stock.of(parent, limits.per_parent)),
+    stocks: season.parents.map(parent => first_stock(season, parent, limits.per_parent)),
     wanted: limits.crosses else unlimited,
     limits: proof_only(limits),
+  }
+}
+
+// One that flowers only on days off has nothing, or the search would keep looking for its partners.
+fn first_stock(season: Season, parent: Parent, cap: Size?) -> Stock {
+  if season.days_off.trim(parent.first_flower, parent.last_flower) is none {
+    Stock { pods: 0, pollen: 0, crosses: 0 }
+  } else {
+    Stock.of(parent, cap)
   }
 }
 
@@ -29,7 +38,10 @@ pub fn Draft.new(season: Season, limits: Limits) -> Draft {
 pub fn Draft.openings(self, season: Season) -> List<Openings> {
   claim @is_within(season, result)
 
-  List.filled_by(@stocks.size, parent => Openings.of(season.parents[parent], @stocks[parent]))
+  List.filled_by(
+    @stocks.size,
+    parent => Openings.of(season.parents[parent], @stocks[parent], season.days_off),
+  )
 }
 
 // Adds the pair's cross, in the first direction that can still be made.

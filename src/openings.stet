@@ -1,4 +1,5 @@
 // When a parent could still take each role, so that a search can pass over pairs with no direction.
+import ./days_off { DaysOff }
 import ./season { Parent, Span }
 import ./stock { Stock }
 
@@ -8,10 +9,12 @@ pub data Openings { seed: Span, pollen: Span }
 // It overlaps no parent's days.
 const closed = Span { first: Int.max_value(), last: Int.min_value() }
 
-pub fn Openings.of(parent: Parent, stock: Stock) -> Openings {
+pub fn Openings.of(parent: Parent, stock: Stock, days_off: DaysOff) -> Openings {
+  (first, last) = days_off.trim(parent.first_flower, parent.last_flower)
+    else return Openings { seed: closed, pollen: closed }
   Openings {
-    seed: if stock.pods > 0 { parent.flowering() } else { closed },
-    pollen: if stock.pollen > 0 { parent.span() } else { closed },
+    seed: if stock.pods > 0 { Span { first, last } } else { closed },
+    pollen: if stock.pollen > 0 { Span { first, last: last + parent.pollen_days } } else { closed },
   }
 }
 
