@@ -39,6 +39,8 @@ pub fn DaysOff.of(given: [DayOff]) -> DaysOff {
   days_off
 }
 
+pub inline fn DaysOff.is_empty(self) -> Bool { @weekdays == [false; 7] and @dates.is_empty() }
+
 // Day 0 was a Thursday.
 pub fn DaysOff.has(self, day: Day) -> Bool {
   @weekdays[(day + Int(Weekday.thursday)).floor_mod(7)] or @dates.has(day)

@@ -27,7 +27,7 @@ pub fn Draft.new(season: Season, limits: Limits) -> Draft {
 
 // One that flowers only on days off has nothing, or the search would keep looking for its partners.
 fn first_stock(season: Season, parent: Parent, cap: Size?) -> Stock {
-  if season.days_off.trim(parent.first_flower, parent.last_flower) is none {
+  if season.working_days(parent) is none {
     Stock { pods: 0, pollen: 0, crosses: 0 }
   } else {
     Stock.of(parent, cap)
@@ -38,10 +38,7 @@ fn first_stock(season: Season, parent: Parent, cap: Size?) -> Stock {
 pub fn Draft.openings(self, season: Season) -> List<Openings> {
   claim @is_within(season, result)
 
-  List.filled_by(
-    @stocks.size,
-    parent => Openings.of(season.parents[parent], @stocks[parent], season.days_off),
-  )
+  List.filled_by(@stocks.size, at => Openings.of(season, season.parents[at], @stocks[at]))
 }
 
 // Adds the pair's cross, in the first direction that can still be made.

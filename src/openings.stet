@@ -1,6 +1,5 @@
 // When a parent could still take each role, so that a search can pass over pairs with no direction.
-import ./days_off { DaysOff }
-import ./season { Parent, Span }
+import ./season { Parent, Season, Span }
 import ./stock { Stock }
 
 // The days when it can bear seed, and those when its pollen can be used.
@@ -9,9 +8,8 @@ pub data Openings { seed: Span, pollen: Span }
 // It overlaps no parent's days.
 const closed = Span { first: Int.max_value(), last: Int.min_value() }
 
-pub fn Openings.of(parent: Parent, stock: Stock, days_off: DaysOff) -> Openings {
-  (first, last) = days_off.trim(parent.first_flower, parent.last_flower)
-    else return Openings { seed: closed, pollen: closed }
+pub fn Openings.of(season: Season, parent: Parent, stock: Stock) -> Openings {
+  (first, last) = season.working_days(parent) else return Openings { seed: closed, pollen: closed }
   Openings {
     seed: if stock.pods > 0 { Span { first, last } } else { closed },
     pollen: if stock.pollen > 0 { Span { first, last: last + parent.pollen_days } } else { closed },

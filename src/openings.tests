@@ -1,3 +1,4 @@
+import ./days_off { DaysOff }
 import ./season { Day }
 
 fn left(pods: Size, pollen: Size, first_flower: Day = 10, dates_off: [Day] = []) -> Openings {
@@ -9,7 +10,9 @@ fn left(pods: Size, pollen: Size, first_flower: Day = 10, dates_off: [Day] = [])
     pollen_days: 7,
   }
 
-  Openings.of(parent, Stock { pods, pollen, crosses: 1 }, DaysOff { dates: Set.of(dates_off) })
+  days_off = DaysOff { dates: Set.of(dates_off) }
+  season = Season { parents: [parent], incompatible: Set(), days_off }
+  Openings.of(season, parent, Stock { pods, pollen, crosses: 1 })
 }
 
 test "parents don't meet if they have only the same role left" {

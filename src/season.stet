@@ -60,6 +60,13 @@ pub proof fn spans_show_whether_dates_agree(season: Season, seed: ParentIndex, d
     == season.dates_agree(seed, donor)
 }
 
+// Returns the first and the last working day that it's in flower, if there are any.
+pub inline fn Season.working_days(self, parent: Parent) -> (Day, Day)? {
+  // `pairs` has no days off, and may ask this of most pairs.
+  if @days_off.is_empty() { return (parent.first_flower, parent.last_flower) }
+  @days_off.trim(parent.first_flower, parent.last_flower)
+}
+
 // Judges a pair on its own, and gives the first direction that works.
 pub fn Season.arrange(self, a: ParentIndex, b: ParentIndex) -> Arrangement {
   require a < @parents.size, b < @parents.size
@@ -111,8 +118,8 @@ pub fn Season.cross(self, seed: ParentIndex, donor: ParentIndex) -> Cross? {
 
   (bearer, giver) = (@parents[seed], @parents[donor])
   if not bearer.sets_seed or giver.pollen_per_bloom == 0 or @rules_out(seed, donor) { return none }
-  (bears_from, bears_until) = try @days_off.trim(bearer.first_flower, bearer.last_flower)
-  (gives_from, gives_until) = try @days_off.trim(giver.first_flower, giver.last_flower)
+  (bears_from, bears_until) = try @working_days(bearer)
+  (gives_from, gives_until) = try @working_days(giver)
   pollinate_on = max(bears_from, gives_from)
   collect_on = min(pollinate_on, gives_until)
   if pollinate_on > bears_until or pollinate_on - collect_on > giver.pollen_days { return none }
