@@ -18,6 +18,7 @@ LOADS = [
     (10_000, False, "plan --crosses 300"),
     (10_000, False, "plan --crosses 300 --rank-by upside"),
     (10_000, False, "plan"),
+    (10_000, False, "plan --day-off saturday --day-off sunday"),
     (5_000, False, "pairs"),
     (10_000, True, "plan"),
     (10_000, True, "plan --per-parent 20"),
@@ -87,4 +88,4 @@ for parent_count, has_roles, arguments in LOADS:
     times = [seconds(command) for _ in range(3)]
     while sum(times) < 1:
         times.append(seconds(command))
-    print(f"{arguments + ', with roles' * has_roles:36}{1000 * statistics.median(times):7.1f} ms{peak_megabytes(command):6.0f} MB")
+    print(f"{arguments + ', with roles' * has_roles:42}{1000 * statistics.median(times):7.1f} ms{peak_megabytes(command):6.0f} MB")

@@ -15,6 +15,8 @@ import time
 
 VERSIONS = "ABCDEFGH"
 SPRING = datetime.date(2027, 3, 20)
+WEEK = ["monday", "tuesday", "wednesday", "thursday", "friday", "saturday", "sunday"]
+WEEKENDS_AND_EASTER = ["saturday", "sunday", "2027-03-26", "2027-03-29"]
 PARENT_COLUMNS = ["parent", "first_flower", "last_flower", "blooms", "pollen_days"]
 
 Parent = collections.namedtuple("Parent", "first last blooms pollen_days genotype")
@@ -55,6 +57,7 @@ class Season:
         names = list(self.parents)
         self.marks = {tuple(rng.sample(names, 2)) for _ in range(20 * parent_count)}
         self.pollen_per_bloom, self.seedless, self.one_way = {}, set(), set()
+        self.days_off = []
 
         segments = [f"s{index}" for index in range(segment_count)]
         write_csv("parents.csv", PARENT_COLUMNS,
@@ -96,6 +99,17 @@ class Season:
             yield late, early
         if wait <= 0:
             yield early, late
+
+    def working_days(self, name):
+        first, last, *_ = self.parents[name]
+        days = (first + datetime.timedelta(n) for n in range((last - first).days + 1))
+        return [day for day in days if str(day) not in self.days_off and WEEK[day.weekday()] not in self.days_off]
+
+    def dates(self, seed, donor):
+        """Returns the days to collect and to pollinate, or None if no working days will do."""
+        life, latest_first = self.parents[donor].pollen_days, self.working_days(donor)[::-1]
+        return next(((collect, use) for use in self.working_days(seed) for collect in latest_first
+                     if 0 <= (use - collect).days <= life), None)
 
     def status(self, a, b):
         ways = list(self.timely_ways(a, b))
@@ -139,13 +153,13 @@ def crosses_in(plan):
     return [line.split() for line in plan.split("\n\n")[1].splitlines()[1:]]
 
 
-def cap_options(cap):
-    return [] if cap is None else ["--per-parent", str(cap)]
+def plan_options(season, cap):
+    return [f"--day-off={day}" for day in season.days_off] + ([] if cap is None else ["--per-parent", str(cap)])
 
 
 def check_plan(season, cap=None):
     start = time.monotonic()
-    plan = run("plan", *cap_options(cap))
+    plan = run("plan", *plan_options(season, cap))
 
     # It takes a second or two. This leaves room for a slow, busy machine.
     assert time.monotonic() - start < 20
@@ -160,6 +174,7 @@ def check_plan(season, cap=None):
         assert season.parents[donor].first <= collect_on <= season.parents[donor].last
         assert season.parents[seed].first <= use_on <= season.parents[seed].last
         assert 0 <= (use_on - collect_on).days <= season.parents[donor].pollen_days
+        assert (collect_on, use_on) == season.dates(seed, donor)
         borne[seed] += 1
         sired[donor] += 1
 
@@ -182,7 +197,8 @@ def going_down(season, rows, cap):
             continue
         for seed, donor in season.timely_ways(a, b):
             if (season.has_enough(seed, borne[seed] + 1, sired[seed])
-                    and season.has_enough(donor, borne[donor], sired[donor] + 1) and season.allows(seed, donor)):
+                    and season.has_enough(donor, borne[donor], sired[donor] + 1) and season.allows(seed, donor)
+                    and season.dates(seed, donor)):
                 borne[seed] += 1
                 sired[donor] += 1
                 spent.update(name for name in (a, b) if borne[name] + sired[name] == cap
@@ -199,7 +215,8 @@ def check_no_pair_is_missed(season, criterion, limit=None, cap=None):
 
     # With a limit, the table's reader stops early.
     assert pairs.returncode == (141 if limit else 0)
-    plan = run("plan", "--rank-by", criterion, *(["--crosses", str(limit)] if limit else []), *cap_options(cap))
+    plan = run("plan", "--rank-by", criterion, *(["--crosses", str(limit)] if limit else []),
+               *plan_options(season, cap))
     assert [tuple(cross[1:3]) for cross in crosses_in(plan)] == expected
 
 
@@ -225,6 +242,10 @@ check_plan(largest)
 check_plan(largest, cap=20)
 check_no_pair_is_missed(largest, "potential", 300, cap=20)
 
+largest.days_off = WEEKENDS_AND_EASTER
+check_plan(largest)
+check_no_pair_is_missed(largest, "potential", 300)
+
 middling = Season(1000, 400, 500)
 for criterion in ("potential", "best", "upside", "expected"):
     check_no_pair_is_missed(middling, criterion)
@@ -232,6 +253,10 @@ for criterion in ("potential", "best", "upside", "expected"):
 middling.give_roles([None, 0, 2, 6, 6, 1000], 0.15)
 for criterion, cap in (("potential", None), ("upside", None), ("best", 7)):
     check_no_pair_is_missed(middling, criterion, cap=cap)
+
+middling.days_off = WEEKENDS_AND_EASTER
+for criterion in ("potential", "upside"):
+    check_no_pair_is_missed(middling, criterion)
 
 # In a few families, the search's guesses at each parent's partners are often wrong.
 related = Season(2500, 1000, 500, families=7)
