@@ -25,9 +25,18 @@ pub DayOff is FromText {
   }
 }
 
+spec fn DayOff.covers(self, day: Day) -> Bool {
+  match self {
+    :on(date) => date.day_number() == day
+    :weekly(weekday) => time.Date.from_day_number(day).weekday() == Int(weekday) + 1
+  }
+}
+
 pub data DaysOff { weekdays: [Bool; 7] = [false; 7], dates: Set<Day> = Set() }
 
 pub fn DaysOff.of(given: [DayOff]) -> DaysOff {
+  claim every day: Day { result.has(day) == given.any(one => one.covers(day)) }
+
   var days_off = DaysOff {}
   for one in given {
     match one {

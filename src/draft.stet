@@ -4,7 +4,7 @@ part proofs/draft
 import ./openings { Openings }
 import ./plan { Limits, borne_by, is_allowed, leave_room, sired_by }
 import ./ranking { Pair }
-import ./season { Cross, Parent, ParentIndex, Season, joins }
+import ./season { Cross, Day, Parent, ParentIndex, Season, joins }
 import ./stock { Stock, are_left_of, unlimited }
 
 pub type Draft {

@@ -1,5 +1,5 @@
 // When a parent could still take each role, so that a search can pass over pairs with no direction.
-import ./season { Parent, Season, Span }
+import ./season { Day, Parent, Season, Span }
 import ./stock { Stock }
 
 // The days when it can bear seed, and those when its pollen can be used.
@@ -9,6 +9,8 @@ pub data Openings { seed: Span, pollen: Span }
 const closed = Span { first: Int.max_value(), last: Int.min_value() }
 
 pub fn Openings.of(season: Season, parent: Parent, stock: Stock) -> Openings {
+  claim result.are_of(season, parent, stock)
+
   (first, last) = season.working_days(parent) else return Openings { seed: closed, pollen: closed }
   Openings {
     seed: if stock.pods > 0 { Span { first, last } } else { closed },
@@ -40,4 +42,14 @@ spec fn covers(whole: Span, span: Span) -> Bool {
 
 pub spec fn can_meet(openings: [Openings], a: Int, b: Int) -> Bool {
   openings.get(a) is some(own) and openings.get(b) is some(other) and own.meet(other)
+}
+
+// They have each day when it could bear seed, or its pollen be used, if it has the stock for that.
+pub spec fn Openings.are_of(self, season: Season, parent: Parent, stock: Stock) -> Bool {
+  every day: Day {
+    if season.can_work_on(parent, day) {
+      (stock.pods == 0 or @seed.first <= day <= @seed.last)
+        and (stock.pollen == 0 or @pollen.first <= day <= @pollen.last - parent.pollen_days)
+    }
+  }
 }

@@ -53,7 +53,7 @@ pub spec fn Season.is_marked(self, seed: ParentIndex, donor: ParentIndex) -> Boo
 
 pub fn Span.overlaps(self, other: Span) -> Bool { (@first <= other.last) & (other.first <= @last) }
 
-// So a search can pass over a direction whose spans don't overlap.
+// So a direction whose spans don't overlap fails on its dates, whatever days are off.
 pub proof fn spans_show_whether_dates_agree(season: Season, seed: ParentIndex, donor: ParentIndex) {
   require seed < season.parents.size, donor < season.parents.size
   claim season.parents[seed].flowering().overlaps(season.parents[donor].span())
@@ -141,6 +141,11 @@ pub spec fn Season.allows(self, cross: Cross) -> Bool {
     and not @is_marked(cross.seed, cross.donor)
     and is_on_time(@parents, cross)
     and @is_on_working_days(cross)
+}
+
+// It's in flower that day, and somebody is there.
+pub spec fn Season.can_work_on(self, parent: Parent, day: Day) -> Bool {
+  parent.first_flower <= day <= parent.last_flower and not @days_off.has(day)
 }
 
 pub spec fn Season.is_on_working_days(self, cross: Cross) -> Bool {

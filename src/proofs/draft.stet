@@ -6,21 +6,16 @@ pub spec fn Draft.adds_up(self, season: Season) -> Bool {
     and @wanted + @crosses.size == (@limits.crosses else unlimited)
     and @stocks.size == season.parents.size
     and every index, parent in season.parents {
-      @stocks[index].is_left(
-        parent,
-        @limits.per_parent,
-        borne_by(@crosses, index),
-        sired_by(@crosses, index),
-      )
+      (borne, sired) = (borne_by(@crosses, index), sired_by(@crosses, index))
+      @stocks[index].is_left(parent, @limits.per_parent, borne, sired)
+        or (@stocks[index].is_spent() and every day: Day { not season.can_work_on(parent, day) })
     }
 }
 
 // The openings have all the days when each parent could take a role that it has stock for.
 pub spec fn Draft.is_within(self, season: Season, openings: [Openings]) -> Bool {
   openings.size == @stocks.size and every index, own in @stocks {
-    season.parents.get(index) is some(parent)
-      and (own.pods == 0 or openings[index].seed == parent.flowering())
-      and (own.pollen == 0 or openings[index].pollen == parent.span())
+    season.parents.get(index) is some(parent) and openings[index].are_of(season, parent, own)
   }
 }
 
