@@ -267,7 +267,6 @@ fn Band.sorting(format: Format, first: Size, merits: [List<Int>]) -> Band {
     invariant are_listed(format, first, first_bucket, lists, first + index, 0)
     invariant are_counted(format, first_bucket, lists, merits[..index], [])
 
-    proof row_begins(format, first, first_bucket, lists, first + index)
     var place = (index << format.parent_bits) + first + index
     for k, merit in row {
       invariant place == (index << format.parent_bits) + first + index + k

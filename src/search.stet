@@ -115,8 +115,10 @@ fn go_down(
 
   var tied = List<Pair>()
   while draft.wanted > 0 {
-    // Each pair is either settled or still to come from the shortlist.
+    // Each pair under the ceiling is still to come from the shortlist.
     invariant shortlist.is_whole(openings, scorer, draft.stocks)
+
+    // The rest are settled.
     invariant is_down_to(draft, season, scorer, shortlist.ceiling), draft.follows(old draft)
 
     spec (before, above) = (draft, shortlist.ceiling)

@@ -170,11 +170,6 @@ proof fn nothing_is_placed(
     are_listed(format, first, first_bucket, lists, first, 0)
 }
 
-proof fn row_begins(format: Format, first: Size, first_bucket: Size, lists: [List<Pair>], a: Int) {
-  require are_listed(format, first, first_bucket, lists, a, 0)
-  claim are_listed(format, first, first_bucket, lists, a, a + 1)
-}
-
 proof fn entry_is_made(format: Format, first_bucket: Size, pair: Pair, mask: Int, entry: u32) {
   below = format.highest - (first_bucket << format.bucket_bits) - pair.merit
 
