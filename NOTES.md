@@ -32,9 +32,9 @@
 - If that's ruled out, or either parent has nothing left for its role, the other parent bears the
   seed. It gets fresh pollen on the day that the later one opens, if it's still in flower then. A
   cross that's been chosen is never turned round to make room for a later one.
-- A pollination that would fall on a `--day-off` moves to the next working day, in either direction,
-  and its pollen is collected on the latest working day that it can be. Which parent opens later
-  still goes by parents.csv, and pollen ages on days off too.
+- A pollination that would fall on a `--day-off` moves to the next working day, in a reversed cross
+  too, and its pollen is collected on the latest working day that it can be. Which parent opens
+  later still goes by parents.csv, and pollen ages on days off as well.
 - If a parent would then be out of flower, or the pollen too old, that cross can't be made, and its
   blooms go to other pairs. With all seven weekdays off, the plan is empty.
 - A day off is a date, or a weekday's full English name in any letter case, with no spaces around
