@@ -117,12 +117,15 @@ pub fn Season.cross(self, seed: ParentIndex, donor: ParentIndex) -> Cross? {
   }
 
   (bearer, giver) = (@parents[seed], @parents[donor])
-  if not bearer.sets_seed or giver.pollen_per_bloom == 0 or @rules_out(seed, donor) { return none }
+  if not bearer.sets_seed or giver.pollen_per_bloom == 0 { return none }
   (bears_from, bears_until) = try @working_days(bearer)
   (gives_from, gives_until) = try @working_days(giver)
   pollinate_on = max(bears_from, gives_from)
   collect_on = min(pollinate_on, gives_until)
   if pollinate_on > bears_until or pollinate_on - collect_on > giver.pollen_days { return none }
+
+  // Marks take longest to look up, so they come last.
+  if @rules_out(seed, donor) { return none }
   Cross { seed, donor, collect_on, pollinate_on }
 }
 
