@@ -10,7 +10,8 @@ Two bugs, both on unusual text. No wrong score or date, and no panic, was seen.
   effects and counts, years 1 to 9999, odd names, and CSV in many layouts. Only bug 2 showed.
 - About 1,100 seasons of 200 to 10,000 parents, for panics and time, with families, rare versions,
   few seed or pollen parents, and dense marks. The slowest took about 10 s. On 240 large ones,
-  weekends off never took much over twice as long. 200,000 segments are quick too.
+  weekends off took about as long, except in a season with one segment, at 0.2 s against 0.1 s.
+  200,000 segments are quick too.
 - Wrong `--day-off` values, misspelled headers, stray quotes, links, a pipe, a full disk, and files
   that were empty, cut short, doubled or in UTF-16.
 
