@@ -291,6 +291,27 @@ test "empty rows change nothing, in any file or place" (seed: u64) with scenario
   })
 }
 
+fn expect_every_command_to_refuse(message: Str) {
+  for command in ["plan .", "pairs .", `explain . "Late Gold" "Night Velvet"`] {
+    expect run_command(command) == failure(1, message)
+  }
+}
+
+test "a stray quote in incompatible.csv is a mistake, in a heading or a note" with scenarios {
+  (marks, line) = each(
+    ("parent,partner,\"why\nLate Gold,Night Velvet,\"\nRed Lantern,Ivory Bell,\n", 1),
+    ("parent,partner,why\nRed Lantern,Ivory Bell,\"\rLate Gold,Night Velvet,\"\n", 2),
+    ("parent,partner,why\nRed Lantern,Ivory Bell,\"\nLate Gold,Night velvet,\"\n", 2),
+  )
+
+  with_example(() => {
+    write_file("incompatible.csv", marks)
+    expect_every_command_to_refuse(
+      "incompatible.csv, line {line}: a cell has a line break, so check for a stray quote"
+    )
+  })
+}
+
 // Whole seasons that plan seed and pollen separately, with the answers that the breeder gave.
 
 // Each parent has the better version of one segment, which is worth less further down the list.
