@@ -106,32 +106,41 @@ test "ditto marks in a column of notes can't hide a pair" {
 // The first four are sound CSV, and the rest have a quote that was typed by hand.
 const notes = ["", "weak", `"no seed, twice"`, "\"see Ada,\nin 2025\"", `"`, `"so-so`, `6"`]
 
-test "whatever their notes say, the marks are read as typed or else refused" (seed: u64) {
+test "however a file is typed, every mark is read or else it's refused" (seed: u64) {
   var rng = random.new(seed)
   (_, roster) = read_parents(three_parents)
-  (place, note_count) = (rng.below(3), [4, notes.size][rng.below(2)])
-  typed = List.filled_by(rng.below(5), _ => {
-    parent = rng.below(3)
-    (u32(parent), u32((parent + 1 + rng.below(2)) % 3))
-  })
+  for _ in 0..50 {
+    (place, has_slips) = (rng.below(3), rng.chance(0.8))
+    some_notes = if has_slips { notes[..] } else { notes[..4] }
+    endings = ["\n", "\r\n", "\r"][..if has_slips { 3 } else { 2 }]
+    heading = if has_slips and rng.chance(0.3) { `"why` } else { "why" }
+    var text = row_with("parent", "partner", heading, place)
+    var typed = List<(Text, Text)>()
+    for _ in 0..rng.below(5) {
+      first = rng.below(3)
+      (parent, partner) =
+        (roster.name(u32(first)), roster.name(u32((first + 1 + rng.below(2)) % 3)))
+      spelled = if has_slips and rng.chance(0.2) { partner.lower_ascii() } else { partner }
+      typed.push((parent, spelled))
+      text += endings[rng.below(endings.size)]
+      text += row_with(parent, spelled, some_notes[rng.below(some_notes.size)], place)
+    }
 
-  var text = row_with("parent", "partner", "why", place)
-  for (a, b) in typed {
-    text += row_with(roster.name(a), roster.name(b), notes[rng.below(note_count)], place)
+    marks = read_incompatible(text + "\n", roster, 1 + rng.below(60)) catch _ {
+      expect has_slips
+      continue
+    }
+
+    expect marks.all(mark => not mark.is_one_way)
+    expect marks.map(mark => (Text(roster.name(mark.pair.0)), Text(roster.name(mark.pair.1))))
+      == typed
   }
-
-  marks = read_incompatible(text, roster, 1 + rng.below(60)) catch _ {
-    expect note_count > 4
-    return
-  }
-
-  expect marks == typed.map(pair => Mark { pair, is_one_way: false })
 }
 
 fn row_with(parent: Str, partner: Str, note: Str, place: Size) -> Text {
   var cells: List<Str> = [parent, partner]
   cells.insert(place, note)
-  "{cells.join(",")}\n"
+  cells.join(",")
 }
 
 fn parent_with(column: Str, cell: Str) -> Text {
