@@ -22,6 +22,7 @@
 8. The plan never has me collect pollen or pollinate on a day off.
 9. Without `--day-off`, every answer is as it was before I had that option, and as fast, except that
    a misspelled optional column is refused.
+10. Every row of incompatible.csv is obeyed, or the file is refused. No quote can hide a mark.
 
 ## Other rules
 - Pairs that tie are ordered by expected value, and then by their parents' order in parents.csv.
@@ -63,8 +64,8 @@
 - Rows of incompatible.csv add up. Two opposite one-way rows rule a pair out altogether, and no row
   weakens another.
 - A season's file can't be a link to one outside its folder.
-- In incompatible.csv, a quoted cell of several lines is refused if two of its parts, between commas
-  or line breaks, are parents' names. A stray quote has probably swallowed a row.
+- A line break in a cell of incompatible.csv is reported on the line where its row begins, ahead of
+  anything else that's wrong with that row. A row of blank cells is passed over even if it has one.
 - The files have to agree: every parent has one genotype row, every segment has one column, and no
   version is missing or unknown. To rest a parent for a season, give it 0 blooms.
 - A `--weight` for a trait that effects.csv lacks counts as a mistake in that file, and exits with

@@ -98,14 +98,19 @@ fn read_incompatible(text: Str, roster: Roster, part_size: Size = 32 * 1024) -> 
 }
 
 fn read_marks(text: Str, roster: Roster) -> List<Mark> {
-  var sheet = Sheet.open(incompatible_file, text, ["parent", "partner"], optional: ["one_way"])
+  // Two stray quotes, such as ditto marks, make one cell of the rows between them. That's sound
+  // CSV, and no other file would show that a row was lost, so a cell has to keep to one line.
+  var sheet = Sheet.open(
+    incompatible_file,
+    text,
+    ["parent", "partner"],
+    optional: ["one_way"],
+    allows_line_breaks: false,
+  )
+
   var marks = List<Mark>()
   while sheet.next() {
     is_one_way = sheet.yes_or_no_if_given("one_way") else false
-    if sheet.cells().any(cell => hides_pair(cell, roster)) {
-      fail sheet.mistake("a quote runs over the next line, and hides parents' names")
-    }
-
     parent = roster.read(sheet, "parent")
     partner = roster.read(sheet, "partner")
 
@@ -118,13 +123,4 @@ fn read_marks(text: Str, roster: Roster) -> List<Mark> {
   }
 
   marks
-}
-
-const ends_of_cell = ascii_set(",\n")
-
-// Two stray quotes in the notes, such as ditto marks, make one cell of the rows between them.
-// That's sound CSV, and no other file would show that a row was lost.
-fn hides_pair(cell: Str, roster: Roster) -> Bool {
-  cell.has('\n')
-    and cell.split_in(ends_of_cell).filter(part => roster.find(part.trim()) is not none).size >= 2
 }

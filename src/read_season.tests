@@ -59,6 +59,7 @@ const odd_rows = [
   "Bo,Ada\r",
   "",
   ",",
+  `"Ada",Bo`,
   "\"Ada\n\",Bo",
   "Ada,Ada",
   "\u{feff}Ada,Bo",
@@ -98,12 +99,40 @@ test "two columns can't have the same name, and a row can't be longer than the h
 
 const three_parents = two_parents + "Cy,1970-01-04,1970-01-04,1,0\n"
 
-test "ditto marks in a column of notes can't hide a pair" {
-  expect mistake_in(three_parents, "parent,partner,why\nAda,Bo,\"\nAda,Cy,\"\n")
-    == "incompatible.csv, line 2: a quote runs over the next line, and hides parents' names"
+const broken_cell = "a cell has a line break, so check for a stray quote"
+
+test "a line break in any cell of a mark is a mistake, on the line where its row begins" {
+  row = each(
+    "Ada,Bo,\"|Ada,Cy,\"",
+    "Ada,Bo,\"see Ada,|in 2025\"",
+    "Ada,Bo,\"|\"",
+    "\"|Ada\",Bo,",
+    "Ada,\"Bo|\",",
+    "Ada,\"Bo|Ada,Cy\"",
+  )
+
+  (line_break, rows_above) = (each("\n", "\r", "\r\n"), each(0, 9000))
+  text = "parent,partner,why\n\n{"Bo,Cy,\n".repeat(rows_above)}{row.replace("|", line_break)}\n"
+  expect mistake_in(three_parents, text) == "incompatible.csv, line {3 + rows_above}: {broken_cell}"
 }
 
-// The first four are sound CSV, and the rest have a quote that was typed by hand.
+test "so is one in a heading, or in a row that goes on to break CSV's rules" {
+  text = each(
+    "\nparent,\"partner\nAda,Bo\"\n",
+    "\n\"parent\r\",partner\n",
+    "\nparent,partner,\"\n\"\n",
+    "parent,partner,why\nAda,Bo,\"so-so\nAda,Cy,\"weak\"\n",
+  )
+
+  expect mistake_in(three_parents, text) == "incompatible.csv, line 2: {broken_cell}"
+}
+
+test "a blank row, or a note in parents.csv, may still have a line break" {
+  expect mistake_in(two_parents, "parent,partner\n\"\n\",\nAda,Bo\n") == "none"
+  expect mistake_in(parent_with("\"my\nnote\"", "\"good,\r\npoor\"")) == "none"
+}
+
+// The first three are sound, and the rest have a line break or a quote that was typed by hand.
 const notes = ["", "weak", `"no seed, twice"`, "\"see Ada,\nin 2025\"", `"`, `"so-so`, `6"`]
 
 test "however a file is typed, every mark is read or else it's refused" (seed: u64) {
@@ -111,7 +140,7 @@ test "however a file is typed, every mark is read or else it's refused" (seed: u
   (_, roster) = read_parents(three_parents)
   for _ in 0..50 {
     (place, has_slips) = (rng.below(3), rng.chance(0.8))
-    some_notes = if has_slips { notes[..] } else { notes[..4] }
+    some_notes = if has_slips { notes[..] } else { notes[..3] }
     endings = ["\n", "\r\n", "\r"][..if has_slips { 3 } else { 2 }]
     heading = if has_slips and rng.chance(0.3) { `"why` } else { "why" }
     var text = row_with("parent", "partner", heading, place)

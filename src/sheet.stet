@@ -11,12 +11,20 @@ pub fn Mistake.describe(self) -> Text {
 }
 
 // csv.named_reader would take an empty row for the header, or refuse one for its length.
-pub type Sheet { file: Text, reader: csv.Reader, names: List<Text> = [] }
+pub type Sheet { file: Text, reader: csv.Reader, allows_line_breaks: Bool, names: List<Text> = [] }
+
+const line_breaks = ascii_set("\r\n")
 
 // The header has to have the `required` columns, in any order, and may have others. One that's
 // nearly an `optional` column is refused, since its cells would be ignored.
-pub fn Sheet.open(file: Str, text: Str, required: [Str], optional: [Str] = []) -> Sheet {
-  var sheet = Sheet { file, reader: csv.reader(text, ',') }
+pub fn Sheet.open(
+  file: Str,
+  text: Str,
+  required: [Str],
+  optional: [Str] = [],
+  allows_line_breaks: Bool = true,
+) -> Sheet {
+  var sheet = Sheet { file, reader: csv.reader(text, ','), allows_line_breaks }
   if sheet.next_filled_row() { sheet.names = sheet.cells().map(name => Text(name.trim())) }
 
   named = sheet.names.filter(name => not name.is_empty())
@@ -67,10 +75,16 @@ pub fn Sheet.next(edit self) -> Bool {
 // It passes over rows of empty cells, which spreadsheets often leave.
 fn Sheet.next_filled_row(edit self) -> Bool {
   loop {
-    has_row = @reader.next() catch e { fail malformed(@file, e) }
+    has_row = @reader.next() catch e { fail @malformed(e) }
     if not has_row { return false }
-    if @reader.row.any(cell => not cell.is_blank()) { return true }
+    if @reader.row.any(cell => not cell.is_blank()) { break }
   }
+
+  if not @allows_line_breaks and @reader.row.any(cell => cell.find_in(line_breaks) is not none) {
+    fail @broken_cell()
+  }
+
+  true
 }
 
 pub fn Sheet.column_count(self) -> Size { @names.size }
@@ -133,6 +147,12 @@ pub fn Sheet.mistake(self, message: Str) -> Mistake {
   Mistake { file: @file, line: @reader.line, message }
 }
 
-fn malformed(file: Str, error: csv.ParseError) -> Mistake {
-  Mistake { file, line: error.line, message: "{error.kind.message()}" }
+fn Sheet.broken_cell(self) -> Mistake {
+  @mistake("a cell has a line break, so check for a stray quote")
+}
+
+fn Sheet.malformed(self, error: csv.ParseError) -> Mistake {
+  // A row only gets past its first line inside a cell.
+  if not @allows_line_breaks and error.line > @reader.line { return @broken_cell() }
+  Mistake { file: @file, line: error.line, message: "{error.kind.message()}" }
 }
