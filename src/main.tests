@@ -312,6 +312,15 @@ test "a stray quote in incompatible.csv is a mistake, in a heading or a note" wi
   })
 }
 
+test "a second partner under an empty heading is a mistake" with scenarios {
+  with_example(() => {
+    write_file("incompatible.csv", "parent,partner,\nLate Gold,Red Lantern,Night Velvet\n")
+    expect_every_command_to_refuse(
+      `incompatible.csv, line 2: column 3 has "Night Velvet", but no heading`
+    )
+  })
+}
+
 // Whole seasons that plan seed and pollen separately, with the answers that the breeder gave.
 
 // Each parent has the better version of one segment, which is worth less further down the list.
