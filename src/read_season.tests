@@ -172,6 +172,37 @@ fn row_with(parent: Str, partner: Str, note: Str, place: Size) -> Text {
   cells.join(",")
 }
 
+// The first four look empty.
+const extra_cells = ["", " ", "\t", "\u{a0}", "Cy", "no", "0", "-"]
+
+test "in either file, the first filled cell with no heading is reported" (seed: u64) {
+  var rng = random.new(seed)
+  is_marks = rng.chance(0.5)
+  original = if is_marks { no_marks + "Ada,Bo\nBo,Cy\n" } else { three_parents }
+  var rows = original.lines().map(line => line.split(',').map(cell => Text(cell)))
+  for extra in 0..1 + rng.below(3) {
+    at = rng.below(rows[0].size + 1)
+    rows[0].insert(at, if rng.chance(0.3) { "note {extra}" } else { extra_cells[rng.below(4)] })
+    for edit row in rows[1..] {
+      row.insert(at, extra_cells[rng.below(if rng.chance(0.7) { 4 } else { extra_cells.size })])
+    }
+  }
+
+  var unheaded = List<Text>()
+  for line, row in rows {
+    for column, cell in row {
+      if extra_cells[..4].has(rows[0][column]) and not extra_cells[..4].has(cell) {
+        unheaded.push("line {line + 1}: column {column + 1} has \"{cell}\", but no heading")
+      }
+    }
+  }
+
+  text = rows.map(row => row.join(",")).join("\n")
+  found = if is_marks { mistake_in(three_parents, text) } else { mistake_in(text) }
+  file = if is_marks { incompatible_file } else { parents_file }
+  expect found == (unheaded.first().map(message => "{file}, {message}") else "none")
+}
+
 fn parent_with(column: Str, cell: Str) -> Text {
   "{header.trim()},{column}\nAda,1970-01-02,1970-01-05,3,7,{cell}\n"
 }
