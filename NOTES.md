@@ -22,7 +22,8 @@
 8. The plan never has me collect pollen or pollinate on a day off.
 9. Without `--day-off`, every answer is as it was before I had that option, and as fast, except that
    a misspelled optional column is refused.
-10. Every row of incompatible.csv is obeyed, or the file is refused. No quote can hide a mark.
+10. Every row of incompatible.csv is obeyed, or the file is refused. No quote or missing heading can
+    hide a mark.
 
 ## Other rules
 - Pairs that tie are ordered by expected value, and then by their parents' order in parents.csv.
@@ -54,8 +55,10 @@
   byte-order mark, and a name such as 007 is left as it is, though Excel may change it.
 - Names are matched exactly, apart from spaces around them. They can't have control characters, and
   a version's can't have a slash.
-- Columns and rows may be in any order, and empty rows are passed over. Extra columns are ignored in
-  parents.csv and incompatible.csv, but no two columns can have the same name.
+- Columns and rows may be in any order, and empty rows are passed over. No two columns can have the
+  same name.
+- In parents.csv and incompatible.csv, a heading or a cell of spaces alone counts as empty, with
+  tabs, no-break and zero-width spaces too. Columns are numbered from 1.
 - An empty cell of `pollen_per_bloom`, `sets_seed` or `one_way` means the same as a missing column.
   `yes` and `no` may be in any letter case.
 - A header that differs from one of its own file's optional columns only in letter case, spaces,

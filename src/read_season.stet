@@ -45,7 +45,8 @@ pub fn read(parents_text: Str, incompatible_text: Str) -> (Season, Roster) {
 
 fn read_parents(text: Str) -> (List<Parent>, Roster) {
   columns = ["parent", "first_flower", "last_flower", "blooms", "pollen_days"]
-  var sheet = Sheet.open(parents_file, text, columns, optional: ["pollen_per_bloom", "sets_seed"])
+  optional = ["pollen_per_bloom", "sets_seed"]
+  var sheet = Sheet.open(parents_file, text, columns, optional, has_notes: true)
   var parents = List<Parent>(), indexes = Map<Text, ParentIndex>()
   while sheet.next() {
     name = sheet.name("parent")
@@ -105,6 +106,7 @@ fn read_marks(text: Str, roster: Roster) -> List<Mark> {
     text,
     ["parent", "partner"],
     optional: ["one_way"],
+    has_notes: true,
     allows_line_breaks: false,
   )
 

@@ -16,16 +16,21 @@ pub type Sheet { file: Text, reader: csv.Reader, allows_line_breaks: Bool, names
 const line_breaks = ascii_set("\r\n")
 
 // The header has to have the `required` columns, in any order, and may have others. One that's
-// nearly an `optional` column is refused, since its cells would be ignored.
+// nearly an `optional` column is refused, since its cells would be ignored. In a file that
+// `has_notes`, a heading of any kind of spaces counts as empty.
 pub fn Sheet.open(
   file: Str,
   text: Str,
   required: [Str],
   optional: [Str] = [],
+  has_notes: Bool = false,
   allows_line_breaks: Bool = true,
 ) -> Sheet {
   var sheet = Sheet { file, reader: csv.reader(text, ','), allows_line_breaks }
-  if sheet.next_filled_row() { sheet.names = sheet.cells().map(name => Text(name.trim())) }
+  if sheet.next_filled_row() {
+    sheet.names =
+      sheet.cells().map(name => Text(if has_notes and name.is_blank() { "" } else { name.trim() }))
+  }
 
   named = sheet.names.filter(name => not name.is_empty())
   if Set.of(named).size < named.size { fail sheet.mistake("two columns have the same name") }
@@ -62,11 +67,17 @@ pub fn Sheet.other_columns(self, known: [Str]) -> List<(Size, Text)> {
   columns
 }
 
-// Moves to the next row, which has a cell for each column.
+// Moves to the next row, which has a cell for each column, and a heading for each filled cell.
 pub fn Sheet.next(edit self) -> Bool {
   if not @next_filled_row() { return false }
   if @reader.row.size != @names.size {
     fail @mistake("a row has a different number of cells than the header")
+  }
+
+  for position, name in @names {
+    if name.is_empty() and not @cell_at(position).is_blank() {
+      fail @mistake("column {position + 1} has \"{@cell_at(position)}\", but no heading")
+    }
   }
 
   true
