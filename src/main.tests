@@ -321,6 +321,16 @@ test "a second partner under an empty heading is a mistake" with scenarios {
   })
 }
 
+test "a last_flower in the wrong year is a mistake" with scenarios {
+  last_flower = each("2028-04-08", "2028-03-27")
+  with_example(() => {
+    replace_in_file("parents.csv", "2027-04-08", last_flower)
+    expect_every_command_to_refuse(
+      "parents.csv, line 2: last_flower is 365 days or more after first_flower, so check the year"
+    )
+  })
+}
+
 // Whole seasons that plan seed and pollen separately, with the answers that the breeder gave.
 
 // Each parent has the better version of one segment, which is worth less further down the list.
