@@ -44,6 +44,11 @@ pub fn read(parents_text: Str, incompatible_text: Str) -> (Season, Roster) {
 }
 
 fn read_parents(text: Str) -> (List<Parent>, Roster) {
+  // No parent is taken to be in flower on the same date of two years.
+  claim if succeeds {
+    every parent in result.0 { parent.last_flower < parent.first_flower + 365 }
+  }
+
   columns = ["parent", "first_flower", "last_flower", "blooms", "pollen_days"]
   optional = ["pollen_per_bloom", "sets_seed"]
   var sheet = Sheet.open(parents_file, text, columns, optional, has_notes: true)

@@ -1,4 +1,5 @@
 import random
+import time
 
 const header = "parent,first_flower,last_flower,blooms,pollen_days\n"
 const two_parents = header + "Ada,1970-01-02,1970-01-05,3,7\nBo,1970-01-04,1970-01-04,0,0\n"
@@ -43,6 +44,34 @@ test "a mistake in a parent is reported with its line" {
   )
 
   expect mistake_in(two_parents + row) == "parents.csv, line 4: {message}"
+}
+
+fn flowering(first: time.Date, last: time.Date, blooms: Int) -> Text {
+  "{header}Ada,{first},{last},{blooms},7\n"
+}
+
+// Returns none for February 29, if the other year doesn't have one.
+fn years_after(date: time.Date, years: Int) -> time.Date? {
+  time.Date.parse("{date.year + years}{"{date}"[4..]}")
+}
+
+test "any flowering of up to 364 days is read, and refused if one date has another year" (
+  seed: u64,
+) {
+  var rng = random.new(seed)
+  (opens, blooms) = (20_000 + rng.below(1500), rng.below(2))
+  first = time.Date.from_day_number(opens)
+  last = time.Date.from_day_number(opens + [0, 364, rng.below(365)][rng.below(3)])
+  expect mistake_in(flowering(first, last, blooms)) == "none"
+  for years in [-10, -1, 1, 10] {
+    if years_after(first, years) is some(typed) {
+      expect mistake_in(flowering(typed, last, blooms)).starts_with("parents.csv, line 2: last_")
+    }
+
+    if years_after(last, years) is some(typed) {
+      expect mistake_in(flowering(first, typed, blooms)).starts_with("parents.csv, line 2: last_")
+    }
+  }
 }
 
 test "a mark that can't be understood is never dropped" {
