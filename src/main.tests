@@ -322,7 +322,7 @@ test "a second partner under an empty heading is a mistake" with scenarios {
 }
 
 test "a last_flower in the wrong year is a mistake" with scenarios {
-  last_flower = each("2028-04-08", "2028-03-27")
+  last_flower = each("2028-04-08", "2028-03-27", "9999-12-31")
   with_example(() => {
     replace_in_file("parents.csv", "2027-04-08", last_flower)
     expect_every_command_to_refuse(
@@ -837,7 +837,7 @@ test "a cross that days off rule out leaves its blooms for the next pair" with s
 
 test "with every weekday off, the plan is empty" with scenarios {
   week = ["monday", "tuesday", "wednesday", "thursday", "friday", "saturday", "sunday"]
-  with_trial(star_and_dawn.replace("2027-04-20", "9999-12-31"), no_marks, () => {
+  with_trial(star_and_dawn.replace("2027-04-20", "2028-04-11"), no_marks, () => {
     expect run_command("plan . --day-off {week.join(" --day-off ")}")
       == CommandResult { stdout: "0 crosses from 1 pair, ranked by potential\n" }
   })

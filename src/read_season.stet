@@ -62,6 +62,10 @@ fn read_parents(text: Str) -> (List<Parent>, Roster) {
     first_flower = sheet.day("first_flower")
     last_flower = sheet.day("last_flower")
     if last_flower < first_flower { fail sheet.mistake("last_flower is before first_flower") }
+    if last_flower - first_flower >= 365 {
+      fail sheet.mistake("last_flower is 365 days or more after first_flower, so check the year")
+    }
+
     blooms = sheet.count("blooms")
     pollen_days = sheet.count("pollen_days")
     pollen_per_bloom = sheet.count_if_given("pollen_per_bloom")
