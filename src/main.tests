@@ -331,6 +331,19 @@ test "a last_flower in the wrong year is a mistake" with scenarios {
   })
 }
 
+test "a pasted heading with another kind of hyphen is a mistake" with scenarios {
+  (file, column) = each(("parents.csv", "sets_seed"), ("incompatible.csv", "one_way"))
+  pasted = column.replace("_", each("\u{2011}", "\u{2010}"))
+  with_example(() => {
+    text = read_file(file) else panic("the example has that file")
+    lines = text.lines()
+    write_file(file, "{lines[0]},{pasted}\n{lines[1..].map(row => "{row},no\n").join("")}")
+    expect_every_command_to_refuse(
+      "{file}, line 1: the column \"{pasted}\" should be spelled \"{column}\""
+    )
+  })
+}
+
 // Whole seasons that plan seed and pollen separately, with the answers that the breeder gave.
 
 // Each parent has the better version of one segment, which is worth less further down the list.
