@@ -1,5 +1,6 @@
 import random
 import time
+import unicode
 
 const header = "parent,first_flower,last_flower,blooms,pollen_days\n"
 const two_parents = header + "Ada,1970-01-02,1970-01-05,3,7\nBo,1970-01-04,1970-01-04,0,0\n"
@@ -293,6 +294,43 @@ test "a misspelled optional column is refused, with its right spelling" {
 
   expect mistake_in(parent_with(" {name} ", ""))
     == "parents.csv, line 1: the column \"{name}\" should be spelled \"{column}\""
+}
+
+// Unicode's general categories. The first six are the letters and the digits.
+const categories =
+  "Lu Ll Lt Lm Lo Nd Mn Mc Me Nl No Pc Pd Ps Pe Pi Pf Po Sm Sc Sk So Zs Zl Zp Cf Co"
+
+fn any_char_in(category: Str, edit rng: random.Rng) -> Char {
+  bounds = unicode.category_ranges(category) else panic("it's a category")
+  Char.of(u32(bounds[2 * rng.below(bounds.size / 2)])) else panic("it isn't a surrogate")
+}
+
+test "only a letter or a digit, of any script, sets a heading apart from an optional column" (
+  seed: u64,
+) {
+  var rng = random.new(seed)
+  column = ["sets_seed", "pollen_per_bloom", "one_way"][rng.below(3)]
+  for index, category in categories.words().list() {
+    var chars = column.replace("_", "")
+      .char_list()
+      .map(char => if rng.chance(0.3) { unicode.upper_char(char) } else { char })
+    for _ in 0..1 + rng.below(3) {
+      chars.insert(rng.below(chars.size + 1), any_char_in(category, edit rng))
+    }
+
+    heading = "\"{Text.from_chars(chars).replace("\"", "\"\"")}\""
+    found = if column == "one_way" {
+      mistake_in(two_parents, "parent,partner,{heading}\n")
+    } else {
+      mistake_in(parent_with(heading, ""))
+    }
+
+    if index < 6 {
+      expect found == "none"
+    } else {
+      expect found.ends_with("should be spelled \"{column}\"")
+    }
+  }
 }
 
 test "it's refused with no rows or very many, and beside the right spelling" {
