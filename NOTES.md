@@ -61,9 +61,9 @@
   tabs, no-break and zero-width spaces too. Columns are numbered from 1.
 - An empty cell of `pollen_per_bloom`, `sets_seed` or `one_way` means the same as a missing column.
   `yes` and `no` may be in any letter case.
-- A header that differs from one of its own file's optional columns only in letter case, spaces,
-  hyphens and underscores is a mistake, even if the file has no rows, or has the right one too. A
-  tab, a line break or a no-break space counts as a space.
+- A heading that differs from one of its own file's optional columns only in letter case, and in
+  what isn't a letter or digit of any script, is a mistake, even if the file has no rows, or has the
+  right one too. A digit is a decimal one, so ² isn't.
 - Rows of incompatible.csv add up. Two opposite one-way rows rule a pair out altogether, and no row
   weakens another.
 - A season's file can't be a link to one outside its folder.

@@ -289,6 +289,8 @@ test "a misspelled optional column is refused, with its right spelling" {
     ("_sets - seed_", "sets_seed"),
     ("sets\tseed", "sets_seed"),
     ("sets_seed\u{a0}", "sets_seed"),
+    ("sets.seed", "sets_seed"),
+    ("sets_seed?", "sets_seed"),
     ("POLLEN PER-BLOOM", "pollen_per_bloom"),
   )
 
@@ -349,7 +351,7 @@ test "spaces around an optional column's name are fine" {
 }
 
 test "other extra columns are ignored, even if they're nearly the other file's" {
-  column = each("seed set", "sets_seeds", "sets.seed", "One Way", "Blooms", "-")
+  column = each("seed set", "set_seed", "sets_seeds", "One Way", "Blooms", "-")
   expect read(parent_with(column, "no"), no_marks).0 == read(parent_with("note", ""), no_marks).0
   expect mistake_in(two_parents, "parent,partner,Sets Seed\nAda,Bo,no\n") == "none"
 }

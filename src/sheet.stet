@@ -51,9 +51,10 @@ fn is_misspelling(name: Str, column: Str) -> Bool {
   name != column and loose_spelling(name) == loose_spelling(column)
 }
 
-// Leaves out letter case, spaces, hyphens and underscores.
+// Leaves out letter case, and all but the letters and digits.
 fn loose_spelling(name: Str) -> Text {
-  unicode.words(name).join("").replace("-", "").replace("_", "").lower_ascii()
+  kept = name.char_list().filter(char => unicode.is_letter(char) or unicode.is_digit(char))
+  unicode.fold_simple(Text.from_chars(kept))
 }
 
 // Returns the position and name of each column that isn't one of `known`.
