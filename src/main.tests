@@ -351,7 +351,8 @@ fn with_trial(parents: Str, incompatible: Str, scene: fn()) {
   var genotypes = "parent,1a,2a,3a,4a,5a\n", effects_text = "segment,version,color\n"
   for own, line in parents.lines()[1..] {
     cells = List.filled_by(5, segment => Text(if segment == own { "A/B" } else { "A/A" }))
-    genotypes += "{line.cut(',').0},{cells.join(",")}\n"
+    name = line.cut_text(",2027-").0
+    genotypes += "{name},{cells.join(",")}\n"
   }
 
   for at, value in [20, 8, 4, 2, 1] { effects_text += "{at + 1}a,A,0\n{at + 1}a,B,{value}\n" }
@@ -627,6 +628,26 @@ test "a lack of blooms comes before neither way" with scenarios {
   with_trial(one_sided.replace("04-09,3", "04-09,0"), one_way_marks, () => {
     expect run_command("explain . Star Mist").stdout.lines()[1] == "Mist has no blooms."
     expect run_command("pairs .").stdout.lines()[3] == "3,Star,Mist,11.00,10.05,22,44,no blooms"
+  })
+}
+
+test "pairs puts no second ' before a cultivar's name" with scenarios {
+  parents = """
+    parent,first_flower,last_flower,blooms,pollen_days
+    'Seedling 14',2027-04-10,2027-04-18,1,7
+    't Zand 2,2027-04-06,2027-04-16,1,7
+    "Gold,@1",2027-04-12,2027-04-20,1,7
+
+    """
+  expected = """
+    rank,parent,partner,expected,spread,best,potential,status
+    1,"'Seedling 14'","'t Zand 2","14.00","10.77","28","56","possible"
+    2,"'Seedling 14'","Gold,'@1","12.00","10.20","24","48","possible"
+    3,"'t Zand 2","Gold,'@1","6.00","4.47","12","24","possible"
+
+    """
+  with_trial(parents, no_marks, () => {
+    expect run_command("pairs .") == CommandResult { stdout: expected }
   })
 }
 
