@@ -1,4 +1,5 @@
 // These tests run the real main on a simulated machine.
+import csv
 import random
 import server/scenarios { CommandResult, read_file, run_command, write_file }
 import ./plain
@@ -269,6 +270,49 @@ test "pairs prints what the plain version does" (seed: u64, criterion: Criterion
   with_sample(sample, () => {
     expect run_command("pairs . --rank-by {criterion.name}")
       == CommandResult { stdout: plain.pairs_output(sample, criterion) }
+  })
+}
+
+const name_pieces = [
+  "'",
+  "'",
+  "'",
+  `"`,
+  ",",
+  ";",
+  "=",
+  "@",
+  "+",
+  "-",
+  "＝",
+  " ",
+  "14",
+  "true",
+  "Gold",
+  "é",
+]
+
+// With 17 parents, some rows come after the first 99, and so are written by other code.
+test "a name reads back from pairs, with a ' added only where a formula could run" (seed: u64)
+    with scenarios {
+  var rng = random.new(seed), names = Set<Text>()
+  while names.size < 17 {
+    pieces = List.filled_by(1 + rng.below(5), _ => name_pieces[rng.below(name_pieces.size)])
+    name = pieces.join("").repeat(if rng.chance(0.1) { 20 } else { 1 })
+    if not name.is_blank() { names.add(name.trim()) }
+  }
+
+  var sample = Sample.of(seed, samples.Shape { parents: names.size })
+  for index, name in names.keys() { sample.season.parents[index].name = name }
+  expected = names.map(name => plain.guarded(name))
+  with_sample(sample, () => {
+    printed = run_command("pairs .").stdout
+    rows = csv.rows(printed, ',')
+    for rank, pair in plain.ranking(sample, :potential) {
+      expect rows[rank + 1][1..3] == [expected[pair.first], expected[pair.second]]
+    }
+
+    expect printed == plain.pairs_output(sample, :potential)
   })
 }
 

@@ -116,8 +116,49 @@ fn status(season: Season, pair: Pair) -> Text {
   if working_ways(season, pair).is_empty() { "neither way" } else { "possible" }
 }
 
-pub fn pairs_output(sample: Sample, criterion: Criterion) -> Text {
+fn library_row(cells: [Text]) -> Text {
   var writer = csv.Writer.for_people(',', line_ending: :lf)
+  for cell in cells { writer.write_cell(cell) }
+  writer.end_row()
+  writer.take_text()
+}
+
+// The library says which text after a + or a - is only a number.
+fn is_formula(text: Str) -> Bool {
+  ["=", "@", "＝", "＠", "＋", "－"].any(sign => text.starts_with(sign))
+    or (["+", "-"].any(sign => text.starts_with(sign)) and library_row([text]).starts_with("\"'"))
+}
+
+// Adds a ' just where a formula could run. A spreadsheet may start a cell after a comma or a
+// semicolon too, and may skip double quotes there.
+pub fn guarded(name: Str) -> Text {
+  var text = "", may_start_cell = true
+  for (at, char) in unicode.char_indices(name) {
+    if may_start_cell and is_formula(name[at..]) { text += "'" }
+    text.push_char(char)
+    may_start_cell = char is ',' | ';' or (may_start_cell and char == '"')
+  }
+
+  text
+}
+
+fn in_quotes(cell: Str) -> Text { "\"{cell.replace("\"", "\"\"")}\"" }
+
+// The library only chooses which cells have double quotes.
+fn spreadsheet_row(cells: [Text]) -> Text {
+  written = library_row(cells)
+  var forms = List<Text>(), at = 0
+  for column, found in (csv.rows(written, ',') catch _ { panic("it's sound CSV") })[0] {
+    is_quoted = written[at] == '"'
+    forms.push(if is_quoted { in_quotes(guarded(cells[column])) } else { guarded(cells[column]) })
+    at += 1 + if is_quoted { in_quotes(found).size } else { found.size }
+  }
+
+  "{forms.join(",")}\n"
+}
+
+pub fn pairs_output(sample: Sample, criterion: Criterion) -> Text {
+  var text = "rank,parent,partner,expected,spread,best,potential,status\n"
   for rank, pair in ranking(sample, criterion) {
     (a, b) = (sample.season.parents[pair.first], sample.season.parents[pair.second])
     Scores { expected, spread, best, potential: most } = scores_of(sample, pair.first, pair.second)
@@ -131,11 +172,10 @@ pub fn pairs_output(sample: Sample, criterion: Criterion) -> Text {
       "{most}",
       status(sample.season, pair),
     ]
-    for cell in cells { writer.write_cell(cell) }
-    writer.end_row()
+    text += spreadsheet_row(cells)
   }
 
-  "rank,parent,partner,expected,spread,best,potential,status\n{writer.take_text()}"
+  text
 }
 
 // Goes down the ranking, and takes each pair that can still be crossed, within the limits.
