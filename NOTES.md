@@ -24,6 +24,8 @@
    a misspelled optional column is refused.
 10. Every row of incompatible.csv is obeyed, or the file is refused. No quote or missing heading can
     hide a mark.
+11. A name in `pairs` reads back exactly as in parents.csv, unless a spreadsheet could run it, or
+    part of it, as a formula.
 
 ## Other rules
 - Pairs that tie are ordered by expected value, and then by their parents' order in parents.csv.
@@ -51,8 +53,11 @@
   is the first that applies of `incompatible` (marks rule out both directions), `pollen expires`,
   `no blooms`, `neither way` (each direction fails on a mark, `sets_seed`, a `pollen_per_bloom` of 0
   or its dates) and `possible`. For a possible pair, `explain` gives the first direction that works.
-- In `pairs`, a name that a spreadsheet would run as a formula gets a ' before it. There's no
-  byte-order mark, and a name such as 007 is left as it is, though Excel may change it.
+- In `pairs`, a name that a spreadsheet would run as a formula gets a ' before it. So does such a
+  part of a name, after a comma or a semicolon, as in `Gold,'@1`. A ' that's already there never gets
+  another, so `=1` and `'=1` are printed alike.
+- `pairs` has no byte-order mark, and a name such as 007 is left as it is, though Excel may change
+  it.
 - Names are matched exactly, apart from spaces around them. They can't have control characters, and
   a version's can't have a slash.
 - Columns and rows may be in any order, and empty rows are passed over. No two columns can have the

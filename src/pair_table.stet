@@ -1,6 +1,5 @@
 // Writes every pair's scores as CSV, for a spreadsheet.
 import cores
-import csv
 import io
 import ./all_pairs { Ranking }
 import ./genetics { Genetics }
@@ -8,6 +7,7 @@ import ./quick_rows { Batch, have_potentials }
 import ./ranking { Pair, Scores }
 import ./row_parts { Parts, Status }
 import ./season { Season }
+import ./spreadsheet
 
 const header = "rank,parent,partner,expected,spread,best,potential,status\n"
 
@@ -61,10 +61,7 @@ fn format_rows(
 fn plain_row(season: Season, genetics: Genetics, rank: Size, pair: Pair) -> Text {
   proved require pair.merit == genetics.potential(pair.first, pair.second)
 
-  var writer = csv.Writer.for_people(',', line_ending: :lf)
-  for cell in cells_of(season, genetics, rank, pair) { writer.write_cell(cell) }
-  writer.end_row()
-  writer.take_text()
+  spreadsheet.row(cells_of(season, genetics, rank, pair))
 }
 
 fn cells_of(season: Season, genetics: Genetics, rank: Size, pair: Pair) -> [Text; 8] {

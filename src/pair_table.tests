@@ -19,7 +19,7 @@ fn expect_plain_rows(season: Season, genetics: Genetics, first_rank: Size, pairs
     == rows.join("")
 }
 
-test "quick rows are what csv.Writer writes" (seed: u64, first_rank: u32) {
+test "quick rows are what spreadsheet.row writes" (seed: u64, first_rank: u32) {
   sample = Sample.of(seed, Shape { ..samples.any_shape(seed, 18), segments: 3 })
   expect_plain_rows(
     sample.season,
@@ -54,7 +54,7 @@ fn expect_plain_rows_for(names: [Text], versions: [(i32, i32)]) {
   expect_plain_rows(Season { parents, incompatible: Set() }, genetics, 99_999_999_995, pairs)
 }
 
-test "any name is written as csv.Writer writes it" (name: Text) {
+test "any name is written as spreadsheet.row writes it" (name: Text) {
   printable = Text.from_chars(name.char_list().filter(char => not char.is_unsafe_to_print()))
   if printable.trim().is_empty() { return }
   expect_plain_rows_for(

@@ -1,4 +1,5 @@
-// Writes the usual rows of the table of pairs, byte for byte as csv.Writer would, but far faster.
+// Writes the usual rows of the table of pairs, byte for byte as spreadsheet.row would, but far
+// faster.
 //
 // A row is usual unless it has a very long name or a very large number. Its numbers become text in
 // vector lanes, and each piece takes one store of a fixed size, whose excess the next overwrites.

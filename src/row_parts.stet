@@ -1,11 +1,11 @@
 // What the rows of the table of pairs are made from, worked out once for each parent.
-import csv
 import ./digits { max_number }
 import ./genetics { Genetics }
 import ./marks { Marks }
 import ./ranking { Pair }
 import ./scores { Share }
 import ./season { Parent, Season }
+import ./spreadsheet
 
 // A pair has the last of these that applies.
 pub table Status | text: Str {
@@ -157,12 +157,9 @@ pub fn padded(text: Str) -> Padded {
   found
 }
 
-// Asks csv.Writer what it adds for a name after that cell, and whether it then quotes the next.
+// Returns what a row has for a name after that cell, and whether it then quotes the next.
 fn form_after(cell: Str, name: Str) -> (Text, Bool) {
-  var writer = csv.Writer.for_people(',', line_ending: :lf)
-  for written in ["0", cell, name, "0"] { writer.write_cell(written) }
-  writer.end_row()
-  row = writer.take_text()
+  row = spreadsheet.row(["0", cell, name, "0"])
   start = 2 + row[2..].bytes.find_or_end(',')
   (row[start..row.bytes.find_last(',') else panic("it has four cells")], row.ends_with("\"\n"))
 }
