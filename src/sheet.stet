@@ -11,7 +11,12 @@ pub fn Mistake.describe(self) -> Text {
 }
 
 // csv.named_reader would take an empty row for the header, or refuse one for its length.
-pub type Sheet { file: Text, reader: csv.Reader, allows_line_breaks: Bool, names: List<Text> = [] }
+pub type Sheet {
+  file: Text,
+  reader: csv.Reader,
+  looks_for_line_breaks: Bool,
+  names: List<Text> = [],
+}
 
 const line_breaks = ascii_set("\r\n")
 
@@ -26,7 +31,9 @@ pub fn Sheet.open(
   has_notes: Bool = false,
   allows_line_breaks: Bool = true,
 ) -> Sheet {
-  var sheet = Sheet { file, reader: csv.reader(text, ','), allows_line_breaks }
+  // Only a quoted cell can have a line break, and most long files have no quotes.
+  looks_for_line_breaks = not allows_line_breaks and text.has('"')
+  var sheet = Sheet { file, reader: csv.reader(text, ','), looks_for_line_breaks }
   if sheet.next_filled_row() {
     sheet.names =
       sheet.cells().map(name => Text(if has_notes and name.is_blank() { "" } else { name.trim() }))
@@ -92,7 +99,7 @@ fn Sheet.next_filled_row(edit self) -> Bool {
     if @reader.row.any(cell => not cell.is_blank()) { break }
   }
 
-  if not @allows_line_breaks and @reader.row.any(cell => cell.find_in(line_breaks) is not none) {
+  if @looks_for_line_breaks and @reader.row.any(cell => cell.find_in(line_breaks) is not none) {
     fail @broken_cell()
   }
 
@@ -165,6 +172,6 @@ fn Sheet.broken_cell(self) -> Mistake {
 
 fn Sheet.malformed(self, error: csv.ParseError) -> Mistake {
   // A row only gets past its first line inside a cell.
-  if not @allows_line_breaks and error.line > @reader.line { return @broken_cell() }
+  if @looks_for_line_breaks and error.line > @reader.line { return @broken_cell() }
   Mistake { file: @file, line: error.line, message: "{error.kind.message()}" }
 }

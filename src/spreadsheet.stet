@@ -14,6 +14,7 @@ pub fn row(cells: [Text]) -> Text {
 fn without_second_marks(written: Str, cells: [Text]) -> Text {
   original = cells.join(",").replace("\"", "\"\"")
   var kept = List<u8>(), matched = 0
+  kept.reserve(written.size)
   for byte in written.bytes {
     is_added = original.get(matched) != byte
     if not is_added { matched += 1 }
