@@ -1,9 +1,8 @@
 # Notes
 
 ## Open questions about the spec
-- **Should a plan say which pairs my days off cost me?** We assume not, since its layout isn't to
-  change. If moving a cross's dates would break rule 3, the pair is left out with no message, though
-  `pairs` and `explain` still call it possible.
+- **Is a row of incompatible.csv blank if all that it holds is a quoted line break?** We assume so,
+  and pass over it, since it can't hide a mark.
 
 ## Rules that must always hold
 1. No parent bears more crosses, or gives more pollen, than its blooms allow, or is in more crosses
@@ -18,10 +17,11 @@
 6. An entry in my files that can't be understood is reported, and never skipped or guessed at.
 7. A season without `pollen_per_bloom`, `sets_seed` and `one_way`, planned without `--per-parent`,
    gets the same answers as it did before I had those, and as fast, apart from what rules 8
-   and 9 change.
+   to 11 change.
 8. The plan never has me collect pollen or pollinate on a day off.
 9. Without `--day-off`, every answer is as it was before I had that option, and as fast, except that
-   a misspelled optional column is refused.
+   a misspelled optional column, a flowering of a year or more and a filled cell with no heading are
+   refused, and apart from what rules 10 and 11 change.
 10. Every row of incompatible.csv is obeyed, or the file is refused. No quote or missing heading can
     hide a mark.
 11. A name in `pairs` reads back exactly as in parents.csv, unless a spreadsheet could run it, or
@@ -40,7 +40,8 @@
   too, and its pollen is collected on the latest working day that it can be. Which parent opens
   later still goes by parents.csv, and pollen ages on days off as well.
 - If a parent would then be out of flower, or the pollen too old, that cross can't be made, and its
-  blooms go to other pairs. With all seven weekdays off, the plan is empty.
+  blooms go to other pairs. The plan doesn't say which pairs that cost. With all seven weekdays off,
+  it's empty.
 - A day off is a date, or a weekday's full English name in any letter case, with no spaces around
   it. Repeats, and dates outside the season, do no harm.
 - The plan takes the best pair that can still be made, again and again. Another plan may have more
@@ -54,8 +55,8 @@
   `no blooms`, `neither way` (each direction fails on a mark, `sets_seed`, a `pollen_per_bloom` of 0
   or its dates) and `possible`. For a possible pair, `explain` gives the first direction that works.
 - In `pairs`, a name that a spreadsheet would run as a formula gets a ' before it. So does such a
-  part of a name, after a comma or a semicolon, as in `Gold,'@1`. A ' that's already there never gets
-  another, so `=1` and `'=1` are printed alike.
+  part of a name, after a comma or a semicolon, as in `Gold,'@1`. A ' that's already there never
+  gets another, so `=1` and `'=1` are printed alike.
 - `pairs` has no byte-order mark, and a name such as 007 is left as it is, though Excel may change
   it.
 - Names are matched exactly, apart from spaces around them. They can't have control characters, and
@@ -72,8 +73,7 @@
 - Rows of incompatible.csv add up. Two opposite one-way rows rule a pair out altogether, and no row
   weakens another.
 - A season's file can't be a link to one outside its folder.
-- A line break in a cell of incompatible.csv is reported on the line where its row begins, ahead of
-  anything else that's wrong with that row. A row of blank cells is passed over even if it has one.
+- A line break in a cell of incompatible.csv is reported on the line where its row begins.
 - The files have to agree: every parent has one genotype row, every segment has one column, and no
   version is missing or unknown. To rest a parent for a season, give it 0 blooms.
 - A `--weight` for a trait that effects.csv lacks counts as a mistake in that file, and exits with
