@@ -8,7 +8,7 @@ import ./samples { Sample }
 const example = embed "../example/"
 
 // Runs a test's commands on a machine whose working folder has a copy of the example.
-fn with_example(scene: fn()) { scenarios.run(main, autostart: false, files: example, scene) }
+pub fn with_example(scene: fn()) { scenarios.run(main, autostart: false, files: example, scene) }
 
 fn replace_in_file(name: Str, before: Str, after: Str) {
   write_file(name, (read_file(name) else panic("the example has that file")).replace(before, after))
