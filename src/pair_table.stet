@@ -5,7 +5,7 @@ import ./all_pairs { Ranking }
 import ./genetics { Genetics }
 import ./quick_rows { Batch, have_potentials }
 import ./ranking { Pair, Scores }
-import ./row_parts { Parts, Status }
+import ./row_parts { Parts }
 import ./season { Season }
 import ./spreadsheet
 
@@ -79,6 +79,6 @@ fn cells_of(season: Season, genetics: Genetics, rank: Size, pair: Pair) -> [Text
     "{scores.spread}",
     "{scores.best}",
     "{scores.potential}",
-    Status.of(season, pair).text,
+    season.status(pair.first, pair.second).text,
   ]
 }

@@ -8,14 +8,15 @@
 // or a negative expected value, since no later score can be negative unless that one is.
 part proofs/quick_rows
 
+import arrays
 import ./columns { points_text }
 import ./digits { Lanes, bytes_of, lane_count, max_number }
 import ./genetics { Genetics, scores_are_in_order }
 import ./ranking { Pair }
 import ./row_parts {
-  Facts, Padded, Parts, Status, has_no_blooms, is_unusual, max_name_size, starts_quotes,
+  Facts, Padded, Parts, ending_at, has_no_blooms, is_unusual, max_name_size, starts_quotes,
 }
-import ./season { Season }
+import ./season { Obstacles, Season, Status }
 
 // Rows are written in batches whose ranks differ only in their last two digits.
 const batch_size = 100
@@ -41,7 +42,8 @@ data Spelling {
   text: [[u8; 16 * lanes_per_batch]; 4] = [[0; 16 * lanes_per_batch]; 4],
   padding: [[u8; lanes_per_batch]; 4] = [[0; lanes_per_batch]; 4],
   size: [[u8; lanes_per_batch]; 4] = [[0; lanes_per_batch]; 4],
-  ending: [u8; lanes_per_batch] = [0; lanes_per_batch],  // A position in `Parts.endings`.
+  is_quoted: [u32; lanes_per_batch] = [0; lanes_per_batch],  // It's 1 if the scores are in quotes.
+  ending: [u8; lanes_per_batch] = [0; lanes_per_batch],      // A position in `Parts.endings`.
 }
 
 // Up to eight bytes of text in each lane, with the first in the lowest byte of `first`.
@@ -74,20 +76,19 @@ pub fn Batch.add_rows(
   if count == 0 { return 0 }
 
   spell_out(@columns, count, edit @spelling)
-  restricted = parts.restricted(season, pairs[..count], @columns.variance_and_flags)
-  set_statuses(edit @spelling.ending, season, pairs, restricted)
+  choose_endings(
+    season,
+    parts,
+    pairs[..count],
+    @columns,
+    @spelling.is_quoted,
+    edit @spelling.ending,
+  )
   prove every row in 0..count { @spelling.row(row).is_for(parts.genetics, pairs[row]) }
 
   size = assemble(parts, rank, pairs[..count], @spelling, edit @buffer)
   out.extend(@buffer[..size])
   count
-}
-
-// The lanes only go by dates and blooms, which isn't enough for these rows.
-fn set_statuses(edit endings: [u8], season: Season, pairs: [Pair], rows: [Size]) {
-  for row in rows {
-    endings[row] = u8(2 * Int(Status.of(season, pairs[row]))) | (endings[row] & 1)
-  }
 }
 
 // It stops at the first pair that isn't usual, and returns how many came before it.
@@ -116,6 +117,62 @@ fn gather(parts: Parts, pairs: [Pair], edit columns: Columns) -> Size {
   pairs.size
 }
 
+// Lanes can't hold a `Status`, so they look up an unrestricted pair's ending by these three bits.
+const quoted_bit = 1
+const no_blooms_bit = 2
+const expires_bit = 4
+
+const endings_by_bits: [u32; 8] = arrays.map([0, 1, 2, 3, 4, 5, 6, 7], bits => {
+  status = Status.of(Obstacles {
+    pollen_expires: bits & expires_bit != 0,
+    lacks_blooms: bits & no_blooms_bit != 0,
+  })
+
+  u32(ending_at(status, is_quoted: bits & quoted_bit != 0))
+})
+
+// Gives each row the ending for its status. Only dates and blooms can stand in the way of most
+// pairs, so the lanes check just those, and the season is asked about any pair that's restricted.
+simd fn choose_endings(
+  season: Season,
+  parts: Parts,
+  pairs: [Pair],
+  columns: Columns,
+  is_quoted: [u32; lanes_per_batch],
+  edit endings: [u8; lanes_per_batch],
+) {
+  require pairs.size <= batch_size
+
+  for group in 0..(pairs.size + lane_count - 1) / lane_count {
+    at = group * lane_count
+    var gap = [i32(0); lane_count], flags = [u32(0); lane_count], found = [u32(0); lane_count]
+    for k in 0..lane_count {
+      gap[k] = days_between(columns.first_span[at + k], columns.second_span[at + k])
+    }
+
+    for k in 0..lane_count { flags[k] = u32.wrap(columns.variance_and_flags[at + k]) }
+    for k in 0..lane_count {
+      quoted: u32 = if is_quoted[at + k] != 0 { quoted_bit } else { 0 }
+      no_blooms: u32 = if flags[k] & (3 * has_no_blooms) != 0 { no_blooms_bit } else { 0 }
+      expires: u32 = if gap[k] > 0 { expires_bit } else { 0 }
+      found[k] = endings_by_bits[quoted | no_blooms | expires]
+    }
+
+    for k in 0..lane_count { endings[at + k] = u8.wrap(found[k]) }
+  }
+
+  for row, pair in pairs {
+    if parts.is_restricted(season, pair, columns.variance_and_flags[row]) {
+      endings[row] = ending_at(season.status(pair.first, pair.second), is_quoted[row] != 0)
+    }
+  }
+}
+
+// It takes two parents' `Facts.span`s, and is above 0 if one begins after the other has ended.
+inline fn days_between(a: u64, b: u64) -> i32 {
+  max(i32.wrap(a) -% i32.wrap(b >> 32), i32.wrap(b) -% i32.wrap(a >> 32))
+}
+
 simd fn spell_out(columns: Columns, count: Size, edit spelling: Spelling) {
   require count <= batch_size
   claim every row in 0..count { spelling.spells(row, columns.numbers(row)) }
@@ -136,7 +193,6 @@ inline fn spell_group(columns: Columns, at: Size, edit spelling: Spelling) {
   var best = [i32(0); lane_count]
   var potential = [i32(0); lane_count]
   var flags = [u32(0); lane_count], spread = [u32(0); lane_count], cents = [u32(0); lane_count]
-  var gap = [i32(0); lane_count]
   for k in 0..lane_count {
     twice_mean[k] = i32.wrap(columns.mean_and_best[at + k]) -% 2 * row_parts.bias
   }
@@ -148,18 +204,12 @@ inline fn spell_group(columns: Columns, at: Size, edit spelling: Spelling) {
   for k in 0..lane_count { flags[k] = u32.wrap(columns.variance_and_flags[at + k]) }
   for k in 0..lane_count { potential[k] = columns.potential[at + k] }
   for k in 0..lane_count {
-    (a, b) = (columns.first_span[at + k], columns.second_span[at + k])
-    gap[k] = max(i32.wrap(a) -% i32.wrap(b >> 32), i32.wrap(b) -% i32.wrap(a >> 32))
-  }
-
-  for k in 0..lane_count {
     hundredths = (50.0 * F64(Int(columns.variance_and_flags[at + k] >> 8)).sqrt()).round()
     whole = ((hundredths + 0.5) * 0.01).floor()
     (spread[k], cents[k]) = (whole_number(whole), whole_number(hundredths - 100.0 * whole))
   }
 
   var is_quoted = [u32(0); lane_count]
-  var ending = [u32(0); lane_count]
   var expected = [u32(0); lane_count]
   var halves = [u32(0); lane_count], opening = [u32(0); lane_count]
   for k in 0..lane_count {
@@ -173,8 +223,6 @@ inline fn spell_group(columns: Columns, at: Size, edit spelling: Spelling) {
     }
 
     is_quoted[k] = if (flags[k] & (3 * starts_quotes) != 0) | (twice_mean[k] < 0) { 1 } else { 0 }
-    status: u32 = if gap[k] > 0 { 6 } else if flags[k] & (3 * has_no_blooms) != 0 { 4 } else { 0 }
-    ending[k] = status | is_quoted[k]
     expected[k] = magnitude(twice_mean[k]) >> 1
     halves[k] = if twice_mean[k] & 1 == 1 { 0x30_352e } else { 0x30_302e }  // .50 or .00
     cents[k] = ((digits.four_of(cents[k]) >> 8) & 0xff_ff00) | '.'
@@ -183,7 +231,7 @@ inline fn spell_group(columns: Columns, at: Size, edit spelling: Spelling) {
     opening[k] = 0x2d_222c | ((1 +% is_quoted[k] +% sign_size(twice_mean[k])) <<% 24)
   }
 
-  spelling.set_ends(at, opening, ending)
+  spelling.set_ends(at, opening, is_quoted)
   nothing = [u32(0); lane_count]
   spelling.set(0, at, expected, after_fraction(halves, is_quoted, [0; lane_count]))
   spelling.set(1, at, spread, after_fraction(cents, is_quoted, best))
@@ -257,14 +305,14 @@ inline fn after_fraction(fraction: Lanes, is_quoted: Lanes, next: [i32; lane_cou
   Joint { first, last, size }
 }
 
-inline fn Spelling.set_ends(edit self, at: Size, opening: Lanes, ending: Lanes) {
+inline fn Spelling.set_ends(edit self, at: Size, opening: Lanes, is_quoted: Lanes) {
   require at + lane_count <= lanes_per_batch
   claim @has_cells_of(old self)
   claim every row, word in @opening {
     word == if at <= row < at + lane_count { opening[row - at] } else { (old @opening)[row] }
   }
 
-  for k in 0..lane_count { @ending[at + k] = u8.wrap(ending[k]) }
+  for k in 0..lane_count { @is_quoted[at + k] = is_quoted[k] }
   for k in 0..lane_count { @opening[at + k] = opening[k] }
 }
 

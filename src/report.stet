@@ -248,7 +248,7 @@ inline fn add_count(edit text: Text, count: Size, noun: Str) {
 // Describes any one pair, with all of its complementary segments.
 pub fn explanation(season: Season, genetics: Genetics, a: ParentIndex, b: ParentIndex) -> Text {
   scores_line(genetics, a, b)
-    + "{timing(season, a, b)}\n\n"
+    + "{status_line(season, a, b)}\n\n"
     + "{all_advantages(season, genetics, a, b)}\n"
     + all_advantages(season, genetics, b, a)
 }
@@ -265,15 +265,19 @@ fn scores_line(genetics: Genetics, a: ParentIndex, b: ParentIndex) -> Text {
   "Expected {pair.expected}, spread {pair.spread}, best {pair.best}, potential {pair.potential}\n"
 }
 
-fn timing(season: Season, a: ParentIndex, b: ParentIndex) -> Text {
-  match season.arrange(min(a, b), max(a, b)) {
+fn status_line(season: Season, a: ParentIndex, b: ParentIndex) -> Text {
+  // The order that they're named in mustn't decide which bears the seed.
+  (first, second) = (min(a, b), max(a, b))
+  match season.status(first, second) {
     :incompatible => "They're marked incompatible."
     :pollen_expires => "The earlier one's pollen would expire before the other flowers."
-    _ if [a, b].first_where(parent => season.parents[parent].blooms == 0) is some(bare) => {
+    :no_blooms => {
+      bare = if season.parents[a].blooms == 0 { a } else { b }
       "{season.parents[bare].name} has no blooms."
     }
     :neither_way => "Neither can bear seed from the other's pollen."
-    :possible(cross) => {
+    :possible => {
+      cross = season.first_cross(first, second) else panic("a possible pair has a cross")
       "Collect pollen from {season.parents[cross.donor].name} on {date(cross.collect_on)}, "
         + "and pollinate {season.parents[cross.seed].name} on {date(cross.pollinate_on)}."
     }

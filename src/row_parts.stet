@@ -4,28 +4,8 @@ import ./genetics { Genetics }
 import ./marks { Marks }
 import ./ranking { Pair }
 import ./scores { Share }
-import ./season { Parent, Season }
+import ./season { Parent, Season, Status }
 import ./spreadsheet
-
-// A pair has the last of these that applies.
-pub table Status | text: Str {
-  possible       | "possible"
-  neither_way    | "neither way"
-  no_blooms      | "no blooms"
-  pollen_expires | "pollen expires"
-  incompatible   | "incompatible"
-}
-
-pub fn Status.of(season: Season, pair: Pair) -> Status {
-  has_blooms = season.parents[pair.first].blooms > 0 and season.parents[pair.second].blooms > 0
-  match season.arrange(pair.first, pair.second) {
-    :incompatible => :incompatible
-    :pollen_expires => :pollen_expires
-    _ if not has_blooms => :no_blooms
-    :neither_way => :neither_way
-    :possible(_) => :possible
-  }
-}
 
 // With its comma and any quotes.
 pub const max_name_size = 128
@@ -38,6 +18,13 @@ pub const is_unusual = 1
 pub const starts_quotes = 4
 pub const has_no_blooms = 16
 pub const lacks_a_role = 64
+
+// A row ends with its status, which may be in quotes.
+const ending_count = 2 * Status.all.size
+
+pub inline fn ending_at(status: Status, is_quoted: Bool) -> u8 {
+  u8(2 * Int(status) + Int(is_quoted))
+}
 
 // It's added to a number to keep it from being negative.
 pub const bias = 1 << 28
@@ -58,8 +45,8 @@ pub type Parts {
   pub readonly names: List<Text>,     // In the same order, each with a comma before it.
   pub readonly has_long_names: Bool,  // Whether any is too long for `Padded`.
   pub readonly parent_count: u32,
-  // All that follows the potential's digits, by status and then by whether it's in quotes.
-  pub readonly endings: [Padded; 10],
+  // All that follows the potential's digits, by `ending_at`.
+  pub readonly endings: [Padded; ending_count],
   marks: Marks,
   pub readonly genetics: ProofOnly<Genetics>,
 }
@@ -105,10 +92,10 @@ pub fn Parts.of(season: Season, genetics: Genetics) -> Parts {
     (names[index], names[count + index]) = (first_form, quoted_form)
   }
 
-  var endings = [padded(""); 10]
+  var endings = [padded(""); ending_count]
   for status in Status.all {
-    endings[2 * Int(status)] = padded(",{status.text}\n")
-    endings[2 * Int(status) + 1] = padded("\",\"{status.text}\"\n")
+    endings[ending_at(status, is_quoted: false)] = padded(",{status.text}\n")
+    endings[ending_at(status, is_quoted: true)] = padded("\",\"{status.text}\"\n")
   }
 
   Parts {
@@ -164,12 +151,8 @@ fn form_after(cell: Str, name: Str) -> (Text, Bool) {
   (row[start..row.bytes.find_last(',') else panic("it has four cells")], row.ends_with("\"\n"))
 }
 
-// Returns the position of each pair that may have a direction ruled out. `flags` has each one's.
-pub simd fn Parts.restricted(self, season: Season, pairs: [Pair], flags: [u64]) -> List<Size> {
-  var found = List<Size>()
-  for index, pair in pairs {
-    if flags[index] & (3 * lacks_a_role) != 0 or @marks.has(season, pair) { found.push(index) }
-  }
-
-  found
+// Whether a mark, `sets_seed` or `pollen_per_bloom` may rule out a direction. `flags` is the sum of
+// the two parents'.
+pub inline fn Parts.is_restricted(self, season: Season, pair: Pair, flags: u64) -> Bool {
+  flags & (3 * lacks_a_role) != 0 or @marks.has(season, pair)
 }

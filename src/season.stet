@@ -31,7 +31,30 @@ pub data Season {
 // Pollen is collected from the donor, and put on a bloom of the seed parent.
 pub data Cross { seed: ParentIndex, donor: ParentIndex, collect_on: Day, pollinate_on: Day }
 
-pub type Arrangement = possible(Cross) | incompatible | pollen_expires | neither_way
+// Whether a pair can be crossed, and if not, why.
+pub table Status | text: Str {
+  possible       | "possible"
+  neither_way    | "neither way"
+  no_blooms      | "no blooms"
+  pollen_expires | "pollen expires"
+  incompatible   | "incompatible"
+}
+
+// All that stands in the way of crossing a pair.
+pub data Obstacles {
+  is_marked_both_ways: Bool = false,
+  pollen_expires: Bool = false,
+  lacks_blooms: Bool = false,
+  has_no_direction: Bool = false,
+}
+
+// Only the first obstacle is reported, and this alone decides their order.
+pub inline fn Status.of(obstacles: Obstacles) -> Status {
+  if obstacles.is_marked_both_ways { return :incompatible }
+  if obstacles.pollen_expires { return :pollen_expires }
+  if obstacles.lacks_blooms { return :no_blooms }
+  if obstacles.has_no_direction { :neither_way } else { :possible }
+}
 
 // Some days in a row, including the first and the last.
 pub data Span { first: Int, last: Int }
@@ -67,33 +90,49 @@ pub inline fn Season.working_days(self, parent: Parent) -> (Day, Day)? {
   @days_off.trim(parent.first_flower, parent.last_flower)
 }
 
-// Judges a pair on its own, and gives the first direction that works.
-pub fn Season.arrange(self, a: ParentIndex, b: ParentIndex) -> Arrangement {
+// Judges a pair on its own, with none of its blooms used yet.
+pub fn Season.status(self, a: ParentIndex, b: ParentIndex) -> Status {
   require a < @parents.size, b < @parents.size
   claim (result is :incompatible) == (@is_marked(a, b) and @is_marked(b, a))
-  claim if result is :possible(cross) {
-    joins(cross, a, b) and @allows(cross) and @has_best_dates(cross)
-  }
-
-  // A pair is only refused if it can't be crossed on any dates, in either direction.
-  claim if result is not :possible(_) {
-    every cross: Cross { not (joins(cross, a, b) and @allows(cross)) }
+  claim if result is not :incompatible {
+    (result is :pollen_expires) == not (@dates_agree(a, b) or @dates_agree(b, a))
   }
 
   claim if result is :pollen_expires {
     every cross: Cross { not (joins(cross, a, b) and is_on_time(@parents, cross)) }
   }
 
-  claim if result is :neither_way { @dates_agree(a, b) or @dates_agree(b, a) }
+  claim if result is not :incompatible | :pollen_expires {
+    (result is :no_blooms) == (@parents[a].blooms == 0 or @parents[b].blooms == 0)
+  }
+
+  claim if result is not :no_blooms { (result is :possible) == (@first_cross(a, b) is not none) }
 
   (seed, donor) = @usual_way(a, b)
-  if (@cross(seed, donor) else @cross(donor, seed)) is some(cross) { return :possible(cross) }
-  if @rules_out(a, b) and @rules_out(b, a) { return :incompatible }
-  if @parents[seed].flowering().overlaps(@parents[donor].span()) {
-    :neither_way
-  } else {
-    :pollen_expires
+  has_no_direction = @first_cross(a, b) is none
+  Status.of(Obstacles {
+    // Marks take longest to look up, and a pair that has a direction can't have both.
+    is_marked_both_ways: has_no_direction and @rules_out(a, b) and @rules_out(b, a),
+    pollen_expires: not @parents[seed].flowering().overlaps(@parents[donor].span()),
+    lacks_blooms: @parents[a].blooms == 0 or @parents[b].blooms == 0,
+    has_no_direction,
+  })
+}
+
+// Returns the pair's cross in the first direction that works, whatever blooms they have.
+pub inline fn Season.first_cross(self, a: ParentIndex, b: ParentIndex) -> Cross? {
+  require a < @parents.size, b < @parents.size
+  claim if result is some(cross) {
+    joins(cross, a, b) and @allows(cross) and @has_best_dates(cross)
   }
+
+  // A pair is only refused if it can't be crossed on any dates, in either direction.
+  claim if result is none {
+    every cross: Cross { not (joins(cross, a, b) and @allows(cross)) }
+  }
+
+  (seed, donor) = @usual_way(a, b)
+  @cross(seed, donor) else @cross(donor, seed)
 }
 
 // Returns the seed parent and the donor to try first. Pollen can wait for a flower, but a flower

@@ -4,56 +4,93 @@ fn flowering(first_flower: Day, last_flower: Day, pollen_days: Size) -> Parent {
 
 fn season_of(a: Parent, b: Parent) -> Season { Season { parents: [a, b], incompatible: Set() } }
 
+fn expect_possible(season: Season, cross: Cross) {
+  expect season.status(0, 1) == :possible and season.first_cross(0, 1) == cross
+}
+
 test "parents that flower together are crossed with fresh pollen, on the first day that they can be" {
-  expect season_of(flowering(10, 20, 0), flowering(15, 30, 0)).arrange(0, 1)
-    == :possible(Cross { seed: 1, donor: 0, collect_on: 15, pollinate_on: 15 })
+  expect_possible(season_of(flowering(10, 20, 0), flowering(15, 30, 0)), Cross {
+    seed: 1,
+    donor: 0,
+    collect_on: 15,
+    pollinate_on: 15,
+  })
 }
 
 test "an early parent's pollen is collected on its last day, and keeps until its life is up" {
   late = flowering(27, 30, 99)
-  expect season_of(late, flowering(10, 20, 7)).arrange(0, 1)
-    == :possible(Cross { seed: 0, donor: 1, collect_on: 20, pollinate_on: 27 })
-  expect season_of(late, flowering(10, 20, 6)).arrange(0, 1) == :pollen_expires
+  expect_possible(season_of(late, flowering(10, 20, 7)), Cross {
+    seed: 0,
+    donor: 1,
+    collect_on: 20,
+    pollinate_on: 27,
+  })
+
+  expect season_of(late, flowering(10, 20, 6)).status(0, 1) == :pollen_expires
 }
 
 test "of two parents that open on the same day, the one that's named first bears the seed" {
-  expect season_of(flowering(10, 10, 0), flowering(10, 12, 0)).arrange(0, 1)
-    == :possible(Cross { seed: 0, donor: 1, collect_on: 10, pollinate_on: 10 })
+  expect_possible(season_of(flowering(10, 10, 0), flowering(10, 12, 0)), Cross {
+    seed: 0,
+    donor: 1,
+    collect_on: 10,
+    pollinate_on: 10,
+  })
 }
 
 test "a mark rules out both directions" {
   var season = season_of(flowering(10, 20, 0), flowering(10, 20, 0))
   season.incompatible.add((1, 0))
-  expect season.arrange(0, 1) == :incompatible and season.arrange(1, 0) == :incompatible
+  expect season.status(0, 1) == :incompatible and season.status(1, 0) == :incompatible
 }
 
 test "dates at the ends of the calendar" {
   season = season_of(flowering(-719_528, -719_528, 1 << 56), flowering(2_932_896, 2_932_896, 0))
-  expect season.arrange(0, 1) is :possible(Cross { seed: 1, .. })
+  expect season.status(0, 1) == :possible and season.first_cross(0, 1)?.seed == 1
 }
 
 test "if the later one sets no seed, the earlier one bears it, while it's still in flower" {
   late = Parent { ..flowering(20, 30, 9), sets_seed: false }
-  expect season_of(late, flowering(10, 20, 9)).arrange(0, 1)
-    == :possible(Cross { seed: 1, donor: 0, collect_on: 20, pollinate_on: 20 })
-  expect season_of(late, flowering(10, 19, 9)).arrange(0, 1) == :neither_way
-  expect season_of(late, flowering(10, 19, 0)).arrange(0, 1) == :pollen_expires
+  expect_possible(season_of(late, flowering(10, 20, 9)), Cross {
+    seed: 1,
+    donor: 0,
+    collect_on: 20,
+    pollinate_on: 20,
+  })
+
+  expect season_of(late, flowering(10, 19, 9)).status(0, 1) == :neither_way
+  expect season_of(late, flowering(10, 19, 0)).status(0, 1) == :pollen_expires
 }
 
 test "parents that open on the same day swap roles, unless neither sets seed" {
   seedless = Parent { ..flowering(10, 10, 0), sets_seed: false }
-  expect season_of(seedless, flowering(10, 10, 0)).arrange(0, 1)
-    == :possible(Cross { seed: 1, donor: 0, collect_on: 10, pollinate_on: 10 })
-  expect season_of(seedless, seedless).arrange(0, 1) == :neither_way
+  expect_possible(season_of(seedless, flowering(10, 10, 0)), Cross {
+    seed: 1,
+    donor: 0,
+    collect_on: 10,
+    pollinate_on: 10,
+  })
+
+  expect season_of(seedless, seedless).status(0, 1) == :neither_way
 }
 
 test "a one-way mark turns a cross round, and two opposite ones rule the pair out" {
   var season = season_of(flowering(15, 20, 0), flowering(10, 20, 0))
   season.one_way.add((0, 1))
-  expect season.arrange(0, 1)
-    == :possible(Cross { seed: 1, donor: 0, collect_on: 15, pollinate_on: 15 })
+  expect_possible(season, Cross { seed: 1, donor: 0, collect_on: 15, pollinate_on: 15 })
   season.one_way.add((1, 0))
-  expect season.arrange(0, 1) == :incompatible
+  expect season.status(0, 1) == :incompatible
+}
+
+test "a lack of blooms is reported after marks and dates, and before a lack of directions" {
+  bare = Parent { ..flowering(10, 20, 0), blooms: 0, sets_seed: false }
+  expect season_of(bare, flowering(10, 20, 0)).status(0, 1) == :no_blooms
+  expect season_of(bare, bare).status(0, 1) == :no_blooms
+
+  var apart = season_of(bare, flowering(21, 30, 0))
+  expect apart.status(0, 1) == :pollen_expires
+  apart.incompatible.add((0, 1))
+  expect apart.status(0, 1) == :incompatible
 }
 
 fn cross_with(dates_off: [Day], seed: Parent, donor: Parent) -> (Day, Day)? {
