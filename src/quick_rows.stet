@@ -46,6 +46,13 @@ data Spelling {
   ending: [u8; lanes_per_batch] = [0; lanes_per_batch],      // A position in `Parts.endings`.
 }
 
+// A group's sums, with a row in each lane.
+data Unpacked {
+  twice_mean: [i32; lane_count],
+  best: [i32; lane_count],
+  potential: [i32; lane_count],
+}
+
 // Up to eight bytes of text in each lane, with the first in the lowest byte of `first`.
 data Joint { first: Lanes, last: Lanes, size: Lanes }
 
@@ -145,12 +152,12 @@ simd fn choose_endings(
 
   for group in 0..(pairs.size + lane_count - 1) / lane_count {
     at = group * lane_count
-    var gap = [i32(0); lane_count], flags = [u32(0); lane_count], found = [u32(0); lane_count]
+    flags = flags_in(columns, at)
+    var gap = [i32(0); lane_count], found = [u32(0); lane_count]
     for k in 0..lane_count {
       gap[k] = days_between(columns.first_span[at + k], columns.second_span[at + k])
     }
 
-    for k in 0..lane_count { flags[k] = u32.wrap(columns.variance_and_flags[at + k]) }
     for k in 0..lane_count {
       quoted: u32 = if is_quoted[at + k] != 0 { quoted_bit } else { 0 }
       no_blooms: u32 = if flags[k] & (3 * has_no_blooms) != 0 { no_blooms_bit } else { 0 }
@@ -184,54 +191,18 @@ simd fn spell_out(columns: Columns, count: Size, edit spelling: Spelling) {
   }
 }
 
+// Spells the scores of the rows from `at` on, with one in each lane.
 inline fn spell_group(columns: Columns, at: Size, edit spelling: Spelling) {
   require at + lane_count <= lanes_per_batch
   claim every row in 0..at { spelling.row(row) == (old spelling).row(row) }
   claim every row in at..at + lane_count { spelling.spells(row, columns.numbers(row)) }
 
-  var twice_mean = [i32(0); lane_count]
-  var best = [i32(0); lane_count]
-  var potential = [i32(0); lane_count]
-  var flags = [u32(0); lane_count], spread = [u32(0); lane_count], cents = [u32(0); lane_count]
-  for k in 0..lane_count {
-    twice_mean[k] = i32.wrap(columns.mean_and_best[at + k]) -% 2 * row_parts.bias
-  }
+  Unpacked { twice_mean, best, potential } = unpack(columns, at)
+  (expected, halves) = expected_parts(twice_mean)
+  (spread, cents) = spread_parts(columns, at)
+  is_quoted = quoted_rows(columns, at, twice_mean)
 
-  for k in 0..lane_count {
-    best[k] = i32.wrap(columns.mean_and_best[at + k] >> 32) -% 2 * row_parts.bias
-  }
-
-  for k in 0..lane_count { flags[k] = u32.wrap(columns.variance_and_flags[at + k]) }
-  for k in 0..lane_count { potential[k] = columns.potential[at + k] }
-  for k in 0..lane_count {
-    hundredths = (50.0 * F64(Int(columns.variance_and_flags[at + k] >> 8)).sqrt()).round()
-    whole = ((hundredths + 0.5) * 0.01).floor()
-    (spread[k], cents[k]) = (whole_number(whole), whole_number(hundredths - 100.0 * whole))
-  }
-
-  var is_quoted = [u32(0); lane_count]
-  var expected = [u32(0); lane_count]
-  var halves = [u32(0); lane_count], opening = [u32(0); lane_count]
-  for k in 0..lane_count {
-    invariant every done in 0..k {
-      is_quoted[done] <= 1
-        and (is_quoted[done] == 1 or twice_mean[done] >= 0)
-        and expected[done] == Int(twice_mean[done]).abs() / 2
-        and halves[done] == half_text(twice_mean[done])
-        and cents[done] < 1 << 24
-        and opening[done] == 0x2d_222c + ((1 + is_quoted[done] + Int(twice_mean[done] < 0)) << 24)
-    }
-
-    is_quoted[k] = if (flags[k] & (3 * starts_quotes) != 0) | (twice_mean[k] < 0) { 1 } else { 0 }
-    expected[k] = magnitude(twice_mean[k]) >> 1
-    halves[k] = if twice_mean[k] & 1 == 1 { 0x30_352e } else { 0x30_302e }  // .50 or .00
-    cents[k] = ((digits.four_of(cents[k]) >> 8) & 0xff_ff00) | '.'
-
-    // It's a comma, and then perhaps a quote and a minus sign. A name closes its own quotes.
-    opening[k] = 0x2d_222c | ((1 +% is_quoted[k] +% sign_size(twice_mean[k])) <<% 24)
-  }
-
-  spelling.set_ends(at, opening, is_quoted)
+  spelling.set_openings(at, openings(is_quoted, twice_mean), is_quoted)
   nothing = [u32(0); lane_count]
   spelling.set(0, at, expected, after_fraction(halves, is_quoted, [0; lane_count]))
   spelling.set(1, at, spread, after_fraction(cents, is_quoted, best))
@@ -251,6 +222,105 @@ inline fn spell_group(columns: Columns, at: Size, edit spelling: Spelling) {
       cells_spell_scores(spelling.row(row), numbers, is_quoted[k] == 1)
     }
   }
+}
+
+inline fn unpack(columns: Columns, at: Size) -> Unpacked {
+  require at + lane_count <= lanes_per_batch
+  claim every k in 0..lane_count {
+    numbers = columns.numbers(at + k)
+    if numbers.are_usual() {
+      result.twice_mean[k] == numbers.twice_mean
+        and result.best[k] == numbers.best
+        and result.potential[k] == numbers.potential
+    }
+  }
+
+  var twice_mean = [i32(0); lane_count]
+  var best = [i32(0); lane_count]
+  var potential = [i32(0); lane_count]
+  for k in 0..lane_count {
+    twice_mean[k] = i32.wrap(columns.mean_and_best[at + k]) -% 2 * row_parts.bias
+  }
+
+  for k in 0..lane_count {
+    best[k] = i32.wrap(columns.mean_and_best[at + k] >> 32) -% 2 * row_parts.bias
+  }
+
+  for k in 0..lane_count { potential[k] = columns.potential[at + k] }
+  Unpacked { twice_mean, best, potential }
+}
+
+// Returns each expected value's whole part, without its sign, and its fraction as text.
+inline fn expected_parts(twice_mean: [i32; lane_count]) -> (Lanes, Lanes) {
+  claim every k in 0..lane_count {
+    result.0[k] == Int(twice_mean[k]).abs() / 2 and result.1[k] == half_text(twice_mean[k])
+  }
+
+  var whole = [u32(0); lane_count], fraction = [u32(0); lane_count]
+  for k in 0..lane_count {
+    whole[k] = magnitude(twice_mean[k]) >> 1
+    fraction[k] = if twice_mean[k] & 1 == 1 { 0x30_352e } else { 0x30_302e }  // .50 or .00
+  }
+
+  (whole, fraction)
+}
+
+// Rounds each spread as `scores.spread` does, and returns its whole part, and its fraction as text.
+inline fn spread_parts(columns: Columns, at: Size) -> (Lanes, Lanes) {
+  require at + lane_count <= lanes_per_batch
+  claim every k in 0..lane_count { result.1[k] < 1 << 24 }
+
+  var whole = [u32(0); lane_count], cents = [u32(0); lane_count], fraction = [u32(0); lane_count]
+  for k in 0..lane_count {
+    hundredths = (50.0 * F64(Int(columns.variance_and_flags[at + k] >> 8)).sqrt()).round()
+    points = ((hundredths + 0.5) * 0.01).floor()
+    (whole[k], cents[k]) = (whole_number(points), whole_number(hundredths - 100.0 * points))
+  }
+
+  for k in 0..lane_count {
+    fraction[k] = ((digits.four_of(cents[k]) >> 8) & 0xff_ff00) | '.'
+  }
+
+  (whole, fraction)
+}
+
+// Returns 1 for each row whose scores are in quotes, for an odd name or a negative expected value.
+inline fn quoted_rows(columns: Columns, at: Size, twice_mean: [i32; lane_count]) -> Lanes {
+  require at + lane_count <= lanes_per_batch
+  claim every k in 0..lane_count { can_be_signed(result[k], twice_mean[k]) }
+
+  flags = flags_in(columns, at)
+  var is_quoted = [u32(0); lane_count]
+  for k in 0..lane_count {
+    is_quoted[k] = if (flags[k] & (3 * starts_quotes) != 0) | (twice_mean[k] < 0) { 1 } else { 0 }
+  }
+
+  is_quoted
+}
+
+inline fn flags_in(columns: Columns, at: Size) -> Lanes {
+  require at + lane_count <= lanes_per_batch
+
+  var flags = [u32(0); lane_count]
+  for k in 0..lane_count { flags[k] = u32.wrap(columns.variance_and_flags[at + k]) }
+  flags
+}
+
+// The scores open with a comma, and then perhaps a quote and a minus sign. A name closes its own
+// quotes.
+inline fn openings(is_quoted: Lanes, twice_mean: [i32; lane_count]) -> Lanes {
+  claim every k in 0..lane_count {
+    if is_quoted[k] <= 1 {
+      result[k] == 0x2d_222c + ((1 + is_quoted[k] + Int(twice_mean[k] < 0)) << 24)
+    }
+  }
+
+  var opening = [u32(0); lane_count]
+  for k in 0..lane_count {
+    opening[k] = 0x2d_222c | ((1 +% is_quoted[k] +% sign_size(twice_mean[k])) <<% 24)
+  }
+
+  opening
 }
 
 inline fn sign_size(number: i32) -> u32 { u32.wrap(number) >> 31 }
@@ -305,7 +375,7 @@ inline fn after_fraction(fraction: Lanes, is_quoted: Lanes, next: [i32; lane_cou
   Joint { first, last, size }
 }
 
-inline fn Spelling.set_ends(edit self, at: Size, opening: Lanes, is_quoted: Lanes) {
+inline fn Spelling.set_openings(edit self, at: Size, opening: Lanes, is_quoted: Lanes) {
   require at + lane_count <= lanes_per_batch
   claim @has_cells_of(old self)
   claim every row, word in @opening {

@@ -76,15 +76,15 @@ pub fn Parts.of(season: Season, genetics: Genetics) -> Parts {
   claim identical(result.genetics, genetics)
   claim every index, parent in season.parents {
     result.facts[index].are_unusual()
-      or (result.names[index] == form_after("0", parent.name).0
-        and result.names[season.parents.size + index] == form_after("-1", parent.name).0)
+      or (result.names[index] == form_after(plain_cell, parent.name).0
+        and result.names[season.parents.size + index] == form_after(quoted_cell, parent.name).0)
   }
 
   count = season.parents.size
   var facts = List.filled(2 * count, Facts {}), names = List.filled(2 * count, Text(""))
   for index, parent in season.parents {
-    (first_form, is_odd) = form_after("0", parent.name)
-    (quoted_form, _) = form_after("-1", parent.name)
+    (first_form, is_odd) = form_after(plain_cell, parent.name)
+    (quoted_form, _) = form_after(quoted_cell, parent.name)
     share = genetics.share(u32(index))
     if max(first_form.size, quoted_form.size) > max_name_size or not is_small(share) { continue }
     facts[index] = Facts.of(parent, share, first_form, is_odd)
@@ -144,10 +144,17 @@ pub fn padded(text: Str) -> Padded {
   found
 }
 
-// Returns what a row has for a name after that cell, and whether it then quotes the next.
+// csv.Writer quotes the first cell that isn't plain, such as a negative number, and all the cells
+// after it. So a name has two forms, and these stand for the two kinds of cell that it can follow.
+const plain_cell = "0"
+const quoted_cell = "-1"
+
+// Returns what a row has for a name after that cell, with its comma, and whether the next cell is
+// in quotes. It's cut from a trial row, so that it can't differ from what spreadsheet.row writes.
 fn form_after(cell: Str, name: Str) -> (Text, Bool) {
-  row = spreadsheet.row(["0", cell, name, "0"])
-  start = 2 + row[2..].bytes.find_or_end(',')
+  row = spreadsheet.row([plain_cell, cell, name, plain_cell])
+  cell_start = plain_cell.size + 1
+  start = cell_start + row[cell_start..].bytes.find_or_end(',')
   (row[start..row.bytes.find_last(',') else panic("it has four cells")], row.ends_with("\"\n"))
 }
 
