@@ -2,6 +2,10 @@
 import csv
 import random
 import server/scenarios { CommandResult, read_file, run_command, write_file }
+import ./end_to_end/helpers {
+  failure, no_marks, printed_plan, replace_in_file, star_and_dawn, with_sample, with_season,
+  with_trial,
+}
 import ./plain
 import ./samples { Sample }
 
@@ -9,14 +13,6 @@ const example = embed "../example/"
 
 // Runs a test's commands on a machine whose working folder has a copy of the example.
 pub fn with_example(scene: fn()) { scenarios.run(main, autostart: false, files: example, scene) }
-
-fn replace_in_file(name: Str, before: Str, after: Str) {
-  write_file(name, (read_file(name) else panic("the example has that file")).replace(before, after))
-}
-
-fn failure(exit_code: u8, message: Str) -> CommandResult {
-  CommandResult { exit_code, stderr: "tulip-cross: {message}\n" }
-}
 
 test "pairs lists every pair of the example" with scenarios {
   expected = """
@@ -234,16 +230,6 @@ test "a damaged file is either read or refused with one line" (
   })
 }
 
-fn with_sample(sample: Sample, scene: fn()) {
-  with_example(() => {
-    write_file("parents.csv", sample.parents_csv())
-    write_file("genotypes.csv", sample.genotypes_csv())
-    write_file("effects.csv", sample.effects_csv())
-    write_file("incompatible.csv", sample.incompatible_csv())
-    scene()
-  })
-}
-
 test "plan prints what the plain version does" (
   seed: u64,
   criterion: Criterion,
@@ -389,27 +375,6 @@ test "a pasted heading with another kind of hyphen is a mistake" with scenarios 
 }
 
 // Whole seasons that plan seed and pollen separately, with the answers that the breeder gave.
-
-// Each parent has the better version of one segment, which is worth less further down the list.
-fn with_trial(parents: Str, incompatible: Str, scene: fn()) {
-  var genotypes = "parent,1a,2a,3a,4a,5a\n", effects_text = "segment,version,color\n"
-  for own, line in parents.lines()[1..] {
-    cells = List.filled_by(5, segment => Text(if segment == own { "A/B" } else { "A/A" }))
-    name = line.cut_text(",2027-").0
-    genotypes += "{name},{cells.join(",")}\n"
-  }
-
-  for at, value in [20, 8, 4, 2, 1] { effects_text += "{at + 1}a,A,0\n{at + 1}a,B,{value}\n" }
-  with_example(() => {
-    write_file("parents.csv", parents)
-    write_file("genotypes.csv", genotypes)
-    write_file("effects.csv", effects_text)
-    write_file("incompatible.csv", incompatible)
-    scene()
-  })
-}
-
-const no_marks = "parent,partner\n"
 
 const shared_pollen = """
   parent,first_flower,last_flower,blooms,pollen_days,pollen_per_bloom
@@ -695,13 +660,6 @@ test "pairs puts no second ' before a cultivar's name" with scenarios {
   })
 }
 
-const star_and_dawn = """
-  parent,first_flower,last_flower,blooms,pollen_days
-  Star,2027-04-13,2027-04-20,1,10
-  Dawn,2027-04-06,2027-04-16,1,7
-
-  """
-
 test "a misspelled column of parents.csv is a mistake" with scenarios {
   parents = """
     parent,first_flower,last_flower,blooms,pollen_days,Sets Seed
@@ -943,7 +901,7 @@ fn yes_or_no(answer: Bool) -> Str {
   if answer { "yes" } else { "no" }
 }
 
-fn write_season(tulips: [Tulip], marks: [Mark]) {
+fn with_tulips(tulips: [Tulip], marks: [Mark], scene: fn()) {
   var parents = "parent,first_flower,last_flower,blooms,pollen_days,pollen_per_bloom,sets_seed\n"
   var genotypes = "parent,x,y\n"
   for t in tulips {
@@ -958,10 +916,7 @@ fn write_season(tulips: [Tulip], marks: [Mark]) {
     incompatible += "{tulips[parent].name},{tulips[partner].name},{yes_or_no(is_one_way)}\n"
   }
 
-  write_file("parents.csv", parents)
-  write_file("genotypes.csv", genotypes)
-  write_file("effects.csv", effects_text)
-  write_file("incompatible.csv", incompatible)
+  with_season(parents, genotypes, effects_text, incompatible, scene)
 }
 
 // The week from April 1.
@@ -1042,20 +997,6 @@ fn model_plan(tulips: [Tulip], marks: [Mark], cap: Int?, off: [Text]) -> List<Te
   crosses
 }
 
-// Joins the crossing list to the pollen calendar, in the model's form.
-fn printed_plan(output: Str) -> List<Text> {
-  sections = output.split_text("\n\n").list()
-  if sections.size == 1 { return [] }
-
-  calendar = sections[2].lines()[1..].map(line => line.words().list())
-  sections[1].lines()[1..].map(line => {
-    cross = line.words().list()
-    pollen = calendar.first_where(row => row[2] == cross[0]) else panic("a cross has no pollen")
-    expect pollen[1] == cross[2] and pollen[3] == cross[3]
-    "{cross[1]} {cross[2]} {pollen[0]} {cross[3]} {cross[6]}"
-  })
-}
-
 test "the printed plan matches the model" (seed: u64, has_roles: Bool, has_days_off: Bool)
     with scenarios {
   var rng = random.new(seed)
@@ -1084,8 +1025,7 @@ test "the printed plan matches the model" (seed: u64, has_roles: Bool, has_days_
 
   var options = cap.map(most => "--per-parent {most}") else ""
   for day in off { options += " --day-off {day}" }
-  with_example(() => {
-    write_season(tulips, marks)
+  with_tulips(tulips, marks, () => {
     outcome = run_command("plan . --rank-by best {options}")
     expect outcome.exit_code == 0
     expect printed_plan(outcome.stdout) == model_plan(tulips, marks, cap, off)

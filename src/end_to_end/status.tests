@@ -1,6 +1,7 @@
 // Whether a pair can be crossed, as `pairs` and `explain` give it.
 import server/scenarios { CommandResult, run_command, write_file }
 import ../main { with_example }
+import ./helpers { with_season }
 
 test "explain names the parent that has no blooms, even if neither sets seed" with scenarios {
   parents = """
@@ -234,11 +235,7 @@ test "pairs gives every status, both in its first 99 rows and after them" with s
     136,T12,T17,"-6.50","3.35","-1","8","no blooms"
 
     """
-  with_example(() => {
-    write_file("parents.csv", parents)
-    write_file("genotypes.csv", genotypes)
-    write_file("effects.csv", effects)
-    write_file("incompatible.csv", incompatible)
+  with_season(parents, genotypes, effects, incompatible, () => {
     expect run_command("pairs . --rank-by expected") == CommandResult { stdout: expected }
   })
 }
