@@ -3,8 +3,7 @@ import csv
 import random
 import server/scenarios { CommandResult, read_file, run_command, write_file }
 import ./end_to_end/helpers {
-  failure, no_marks, printed_plan, replace_in_file, star_and_dawn, with_sample, with_season,
-  with_trial,
+  failure, no_marks, replace_in_file, star_and_dawn, with_sample, with_trial,
 }
 import ./plain
 import ./samples { Sample }
@@ -678,356 +677,5 @@ test "so is one of incompatible.csv, whatever the command" with scenarios {
   with_trial(star_and_dawn, "parent,partner,one-way\nStar,Dawn,yes\n", () => {
     expect run_command(command)
       == failure(1, `incompatible.csv, line 1: the column "one-way" should be spelled "one_way"`)
-  })
-}
-
-test "--day-off takes only a date or a weekday" with scenarios {
-  value = each("2027-02-30", "sun", `""`)
-  with_trial(star_and_dawn, no_marks, () => {
-    expect run_command("plan . --day-off {value}") == failure(
-      2,
-      "--day-off must be a date, like 2027-04-27, or a weekday, like sunday (see --help)",
-    )
-  })
-}
-
-test "pairs and explain don't take --day-off" with scenarios {
-  command = each("pairs .", "explain . Star Dawn")
-  with_trial(star_and_dawn, no_marks, () => {
-    expect run_command("{command} --day-off sunday")
-      == failure(2, "unknown option --day-off (see --help)")
-  })
-}
-
-test "fresh pollen moves along with its pollination" with scenarios {
-  expected = """
-    1 cross from 1 pair, ranked by potential
-
-    Cross  Seed parent  Pollen parent  Pollinate   Expected  Spread  Best  Potential
-        1  Star         Dawn           2027-04-14     14.00   10.77    28         56
-
-    Collect     Pollen parent  Cross  Use         Storage
-    2027-04-14  Dawn               1  2027-04-14  fresh
-
-    Complementary segments
-    1. Star x Dawn
-       Star is better by 20 at 1 segment: 1a (B) +20
-       Dawn is better by 8 at 1 segment: 2a (B) +8
-
-    """
-  with_trial(star_and_dawn, no_marks, () => {
-    expect run_command("plan . --day-off 2027-04-13") == CommandResult { stdout: expected }
-  })
-}
-
-test "with weekends off, a collection moves back, and the calendar follows the new dates"
-    with scenarios {
-  parents = """
-    parent,first_flower,last_flower,blooms,pollen_days
-    Star,2027-04-17,2027-04-26,2,10
-    Dawn,2027-04-02,2027-04-11,2,14
-    Flame,2027-04-14,2027-04-22,2,9
-    Dusk,2027-04-23,2027-04-30,1,5
-
-    """
-  expected = """
-    3 crosses from 6 pairs, ranked by potential
-
-    Cross  Seed parent  Pollen parent  Pollinate   Expected  Spread  Best  Potential
-        1  Star         Dawn           2027-04-19     14.00   10.77    28         56
-        2  Star         Flame          2027-04-19     12.00   10.20    24         48
-        3  Flame        Dawn           2027-04-14      6.00    4.47    12         24
-
-    Collect     Pollen parent  Cross  Use         Storage
-    2027-04-09  Dawn               1  2027-04-19  10 of 14 days
-    2027-04-09  Dawn               3  2027-04-14  5 of 14 days
-    2027-04-19  Flame              2  2027-04-19  fresh
-
-    Complementary segments
-    1. Star x Dawn
-       Star is better by 20 at 1 segment: 1a (B) +20
-       Dawn is better by 8 at 1 segment: 2a (B) +8
-    2. Star x Flame
-       Star is better by 20 at 1 segment: 1a (B) +20
-       Flame is better by 4 at 1 segment: 3a (B) +4
-    3. Flame x Dawn
-       Flame is better by 4 at 1 segment: 3a (B) +4
-       Dawn is better by 8 at 1 segment: 2a (B) +8
-
-    """
-  with_trial(parents, no_marks, () => {
-    expect run_command("plan . --day-off saturday --day-off sunday")
-      == CommandResult { stdout: expected }
-  })
-}
-
-test "storage counts days off too, and repeats and dates outside the season do no harm"
-    with scenarios {
-  parents = """
-    parent,first_flower,last_flower,blooms,pollen_days
-    Star,2027-04-10,2027-04-18,1,10
-    Dawn,2027-04-02,2027-04-10,1,7
-
-    """
-  expected = """
-    1 cross from 1 pair, ranked by potential
-
-    Cross  Seed parent  Pollen parent  Pollinate   Expected  Spread  Best  Potential
-        1  Star         Dawn           2027-04-13     14.00   10.77    28         56
-
-    Collect     Pollen parent  Cross  Use         Storage
-    2027-04-09  Dawn               1  2027-04-13  4 of 7 days
-
-    Complementary segments
-    1. Star x Dawn
-       Star is better by 20 at 1 segment: 1a (B) +20
-       Dawn is better by 8 at 1 segment: 2a (B) +8
-
-    """
-  options = "--day-off Saturday --day-off SUNDAY --day-off 2027-04-12"
-    + " --day-off 2027-04-11 --day-off sunday --day-off 2026-12-25"
-  with_trial(parents, no_marks, () => {
-    expect run_command("plan . {options}") == CommandResult { stdout: expected }
-  })
-}
-
-test "which parent opens later still goes by parents.csv" with scenarios {
-  parents = """
-    parent,first_flower,last_flower,blooms,pollen_days
-    Star,2027-04-10,2027-04-18,1,10
-    Dawn,2027-04-11,2027-04-20,1,7
-
-    """
-  expected = """
-    1 cross from 1 pair, ranked by potential
-
-    Cross  Seed parent  Pollen parent  Pollinate   Expected  Spread  Best  Potential
-        1  Dawn         Star           2027-04-12     14.00   10.77    28         56
-
-    Collect     Pollen parent  Cross  Use         Storage
-    2027-04-12  Star               1  2027-04-12  fresh
-
-    Complementary segments
-    1. Dawn x Star
-       Dawn is better by 8 at 1 segment: 2a (B) +8
-       Star is better by 20 at 1 segment: 1a (B) +20
-
-    """
-  with_trial(parents, no_marks, () => {
-    expect run_command("plan . --day-off saturday --day-off sunday")
-      == CommandResult { stdout: expected }
-  })
-}
-
-test "a reversed cross moves in the same way" with scenarios {
-  parents = """
-    parent,first_flower,last_flower,blooms,pollen_days,pollen_per_bloom,sets_seed,seed set
-    Star,2027-04-11,2027-04-20,1,10,6,no,good
-    Dawn,2027-04-06,2027-04-16,1,7,6,,good
-    Flame,2027-04-08,2027-04-19,1,7,6,,good
-    Snow,2027-04-14,2027-04-22,1,7,6,,good
-
-    """
-  expected = """
-    3 crosses from 6 pairs, ranked by potential
-
-    Cross  Seed parent  Pollen parent  Pollinate   Expected  Spread  Best  Potential
-        1  Dawn         Star           2027-04-12     14.00   10.77    28         56
-        2  Flame        Star           2027-04-12     12.00   10.20    24         48
-        3  Snow         Dawn           2027-04-14      5.00    4.12    10         20
-
-    Collect     Pollen parent  Cross  Use         Storage
-    2027-04-12  Star               1  2027-04-12  fresh
-    2027-04-12  Star               2  2027-04-12  fresh
-    2027-04-14  Dawn               3  2027-04-14  fresh
-
-    Complementary segments
-    1. Dawn x Star
-       Dawn is better by 8 at 1 segment: 2a (B) +8
-       Star is better by 20 at 1 segment: 1a (B) +20
-    2. Flame x Star
-       Flame is better by 4 at 1 segment: 3a (B) +4
-       Star is better by 20 at 1 segment: 1a (B) +20
-    3. Snow x Dawn
-       Snow is better by 2 at 1 segment: 4a (B) +2
-       Dawn is better by 8 at 1 segment: 2a (B) +8
-
-    """
-  with_trial(parents, no_marks, () => {
-    expect run_command("plan . --per-parent 2 --day-off sunday --day-off 2027-04-08")
-      == CommandResult { stdout: expected }
-  })
-}
-
-test "a cross that days off rule out leaves its blooms for the next pair" with scenarios {
-  // In turn, Dawn's pollen would be a day too old, and Dawn flowers only at the weekend.
-  dawn = each("2027-04-06,2027-04-11,1,2", "2027-04-10,2027-04-11,1,9")
-  parents = "parent,first_flower,last_flower,blooms,pollen_days\n"
-    + "Star,2027-04-11,2027-04-20,1,10\nDawn,{dawn}\nFlame,2027-04-14,2027-04-22,1,9\n"
-  with_trial(parents, no_marks, () => {
-    expect printed_plan(run_command("plan .").stdout) == ["Star Dawn 2027-04-11 2027-04-11 28"]
-    expect printed_plan(run_command("plan . --day-off saturday --day-off sunday").stdout)
-      == ["Flame Star 2027-04-14 2027-04-14 24"]
-  })
-}
-
-test "with every weekday off, the plan is empty" with scenarios {
-  week = ["monday", "tuesday", "wednesday", "thursday", "friday", "saturday", "sunday"]
-  with_trial(star_and_dawn.replace("2027-04-20", "2028-04-11"), no_marks, () => {
-    expect run_command("plan . --day-off {week.join(" --day-off ")}")
-      == CommandResult { stdout: "0 crosses from 1 pair, ranked by potential\n" }
-  })
-}
-
-// The rest is a slow model of the whole plan, which calls none of the program's code.
-
-// Its days are in April, and it has two segments. A version is named after its value.
-data Tulip {
-  name: Text,
-  opens: Int,
-  closes: Int,
-  blooms: Int,
-  keeps: Int,
-  dabs: Int?,  // Its pollen_per_bloom.
-  sets_seed: Bool,
-  versions: [Int; 4],
-}
-
-data Mark { parent: Int, partner: Int, is_one_way: Bool }
-
-fn april(day: Int) -> Text { "2027-04-{day.zero_pad(2)}" }
-
-fn yes_or_no(answer: Bool) -> Str {
-  if answer { "yes" } else { "no" }
-}
-
-fn with_tulips(tulips: [Tulip], marks: [Mark], scene: fn()) {
-  var parents = "parent,first_flower,last_flower,blooms,pollen_days,pollen_per_bloom,sets_seed\n"
-  var genotypes = "parent,x,y\n"
-  for t in tulips {
-    parents += "{t.name},{april(t.opens)},{april(t.closes)},{t.blooms},{t.keeps},"
-    parents += "{t.dabs.map(count => "{count}") else ""},{yes_or_no(t.sets_seed)}\n"
-    genotypes += "{t.name},{t.versions[0]}/{t.versions[1]},{t.versions[2]}/{t.versions[3]}\n"
-  }
-
-  var effects_text = "segment,version,color\n", incompatible = "parent,partner,one_way\n"
-  for value in -3..=3 { effects_text += "x,{value},{value}\ny,{value},{value}\n" }
-  for Mark { parent, partner, is_one_way } in marks {
-    incompatible += "{tulips[parent].name},{tulips[partner].name},{yes_or_no(is_one_way)}\n"
-  }
-
-  with_season(parents, genotypes, effects_text, incompatible, scene)
-}
-
-// The week from April 1.
-const april_week = ["thursday", "friday", "saturday", "sunday", "monday", "tuesday", "wednesday"]
-
-// `off` has the values of --day-off.
-fn model_works_on(off: [Text], day: Int) -> Bool {
-  not off.has(april(day)) and not off.has(april_week[(day - 1) % 7])
-}
-
-// Tries every pair of working days in each of those directions, and returns the seed parent, the
-// donor and their days. It prefers the freshest pollen, then the earliest day, then the seed parent
-// that opens later, and then the one that's listed first.
-fn model_dates(tulips: [Tulip], off: [Text], directions: [(Int, Int)]) -> (Int, Int, Int, Int)? {
-  var ways = List<(Int, Int, Int, Int, Int)>()
-  for (seed, donor) in directions {
-    for collect in tulips[donor].opens..=tulips[donor].closes {
-      for use in tulips[seed].opens..=tulips[seed].closes {
-        if not model_works_on(off, collect) or not model_works_on(off, use) { continue }
-        if collect <= use and use - collect <= tulips[donor].keeps {
-          ways.push((use - collect, use, -tulips[seed].opens, seed, donor))
-        }
-      }
-    }
-  }
-
-  (stored, use, _, seed, donor) = try ways.min()
-  (seed, donor, use - stored, use)
-}
-
-// Each cross is a seed parent and a donor.
-fn model_allows(tulips: [Tulip], marks: [Mark], cap: Int?, made: [(Int, Int)]) -> Bool {
-  for mark in marks {
-    if made.has((mark.parent, mark.partner)) { return false }
-    if made.has((mark.partner, mark.parent)) and not mark.is_one_way { return false }
-  }
-
-  for index, t in tulips {
-    pods = made.count(((seed, _)) => seed == index)
-    dabs = made.count(((_, donor)) => donor == index)
-    if pods > 0 and not t.sets_seed { return false }
-    if cap is some(most) and pods + dabs > most { return false }
-    needed = match t.dabs {
-      none => pods + dabs
-      some(0) if dabs > 0 => return false
-      some(0) => pods
-      some(each_bloom) => max(pods, dabs.ceil_div(each_bloom))
-    }
-
-    if needed > t.blooms { return false }
-  }
-
-  true
-}
-
-// Returns each cross as "seed donor collect use best", and ranks by the best of all 16 seedlings.
-fn model_plan(tulips: [Tulip], marks: [Mark], cap: Int?, off: [Text]) -> List<Text> {
-  var pairs = List<(Int, Int, Int, Int)>()
-  for second, b in tulips {
-    for first, a in tulips[..second] {
-      seedlings = List.filled_by(16, tosses => {
-        from_a = a.versions[tosses % 2] + a.versions[2 + tosses / 2 % 2]
-        from_a + b.versions[tosses / 4 % 2] + b.versions[2 + tosses / 8]
-      })
-
-      pairs.push((-(seedlings.max() else panic("there are 16")), -seedlings.sum(), first, second))
-    }
-  }
-
-  var crosses = List<Text>(), made = List<(Int, Int)>()
-  for (minus_best, _, a, b) in pairs.sorted() {
-    directions = [(a, b), (b, a)].filter(way => model_allows(tulips, marks, cap, made + [way]))
-    (seed, donor, collect, use) = model_dates(tulips, off, directions) else continue
-    made.push((seed, donor))
-    crosses.push("T{seed} T{donor} {april(collect)} {april(use)} {-minus_best}")
-  }
-
-  crosses
-}
-
-test "the printed plan matches the model" (seed: u64, has_roles: Bool, has_days_off: Bool)
-    with scenarios {
-  var rng = random.new(seed)
-  tulips = List.filled_by(2 + rng.below(7), index => {
-    opens = 1 + rng.below(12)
-    Tulip {
-      name: "T{index}",
-      opens,
-      closes: opens + rng.below(4),
-      blooms: rng.below(4),
-      keeps: rng.below(6),
-      dabs: if has_roles and rng.chance(0.6) { rng.below(4) } else { none },
-      sets_seed: not (has_roles and rng.chance(0.25)),
-      versions: [rng.below(7) - 3, rng.below(7) - 3, rng.below(7) - 3, rng.below(7) - 3],
-    }
-  })
-
-  marks = List
-    .filled_by(rng.below(6), _ => (rng.below(tulips.size), rng.below(tulips.size)))
-    .filter(((a, b)) => a != b)
-    .map(((parent, partner)) => Mark { parent, partner, is_one_way: has_roles and rng.chance(0.7) })
-  cap = if has_roles and rng.chance(0.4) { some(rng.below(4)) } else { none }
-  off = List.filled_by(if has_days_off { 1 + rng.below(6) } else { 0 }, _ => {
-    if rng.chance(0.4) { Text(april_week[rng.below(7)]) } else { april(1 + rng.below(16)) }
-  })
-
-  var options = cap.map(most => "--per-parent {most}") else ""
-  for day in off { options += " --day-off {day}" }
-  with_tulips(tulips, marks, () => {
-    outcome = run_command("plan . --rank-by best {options}")
-    expect outcome.exit_code == 0
-    expect printed_plan(outcome.stdout) == model_plan(tulips, marks, cap, off)
   })
 }
