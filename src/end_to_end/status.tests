@@ -1,7 +1,70 @@
 // Whether a pair can be crossed, as `pairs` and `explain` give it.
 import server/scenarios { CommandResult, run_command, write_file }
 import ../main { with_example }
-import ./helpers { with_season }
+import ./helpers { replace_in_file, with_season, with_trial }
+import ./roles { one_sided, one_way_marks }
+
+test "explain says why a pair can't be crossed" with scenarios {
+  (pair, reason) = each(
+    (`"Ivory Bell" "Red Lantern"`, "They're marked incompatible."),
+    (
+      `"Late Gold" "Early Ember"`,
+      "The earlier one's pollen would expire before the other flowers.",
+    ),
+    (`"Early Ember" "Red Lantern"`, "Red Lantern has no blooms."),
+  )
+
+  with_example(() => {
+    replace_in_file("parents.csv", "04-27,2", "04-27,0")
+    expect run_command("explain . {pair}").stdout.lines()[1] == reason
+  })
+}
+
+test "pairs says which work neither way" with scenarios {
+  expected = """
+    rank,parent,partner,expected,spread,best,potential,status
+    1,Star,Dawn,14.00,10.77,28,56,possible
+    2,Star,Flame,12.00,10.20,24,48,possible
+    3,Star,Mist,11.00,10.05,22,44,neither way
+    4,Star,Dusk,10.50,10.01,21,42,possible
+    5,Dawn,Flame,6.00,4.47,12,24,neither way
+    6,Dawn,Mist,5.00,4.12,10,20,possible
+    7,Dawn,Dusk,4.50,4.03,9,18,pollen expires
+    8,Flame,Mist,3.00,2.24,6,12,possible
+    9,Flame,Dusk,2.50,2.06,5,10,pollen expires
+    10,Mist,Dusk,1.50,1.12,3,6,incompatible
+
+    """
+  with_trial(one_sided, one_way_marks, () => {
+    expect run_command("pairs .") == CommandResult { stdout: expected }
+  })
+}
+
+test "explain says so if neither direction works" with scenarios {
+  expected = """
+    Expected 11.00, spread 10.05, best 22, potential 44
+    Neither can bear seed from the other's pollen.
+
+    Star is better by 20 at 1 segment
+    Segment  Version  Margin
+    1a       B           +20
+
+    Mist is better by 2 at 1 segment
+    Segment  Version  Margin
+    4a       B            +2
+
+    """
+  with_trial(one_sided, one_way_marks, () => {
+    expect run_command("explain . Star Mist") == CommandResult { stdout: expected }
+  })
+}
+
+test "a lack of blooms comes before neither way" with scenarios {
+  with_trial(one_sided.replace("04-09,3", "04-09,0"), one_way_marks, () => {
+    expect run_command("explain . Star Mist").stdout.lines()[1] == "Mist has no blooms."
+    expect run_command("pairs .").stdout.lines()[3] == "3,Star,Mist,11.00,10.05,22,44,no blooms"
+  })
+}
 
 test "explain names the parent that has no blooms, even if neither sets seed" with scenarios {
   parents = """
