@@ -1,14 +1,10 @@
 // These tests run the real main on a simulated machine.
-import csv
-import random
 import server/scenarios { CommandResult, read_file, run_command, write_file }
-import ./end_to_end/helpers {
-  failure, no_marks, replace_in_file, star_and_dawn, with_sample, with_trial,
-}
+import ./end_to_end/helpers { failure, replace_in_file, with_sample }
 import ./plain
 import ./samples { Sample }
 
-const example = embed "../example/"
+pub const example = embed "../example/"
 
 // Runs a test's commands on a machine whose working folder has a copy of the example.
 pub fn with_example(scene: fn()) { scenarios.run(main, autostart: false, files: example, scene) }
@@ -38,13 +34,6 @@ test "pairs follows the weights and the criterion, and shows a lack of blooms" w
     replace_in_file("parents.csv", "04-27,2", "04-27,0")
     expect run_command("pairs . -w color=2 --rank-by upside").stdout.lines()[1]
       == "1,Red Lantern,Night Velvet,81.50,19.09,114,148,no blooms"
-  })
-}
-
-test "a name can't break the table, or run as a formula" with scenarios {
-  with_example(() => {
-    for name in ["parents.csv", "genotypes.csv"] { replace_in_file(name, "Late Gold", `"=A1,b"`) }
-    expect run_command("pairs .").stdout.contains(`"'=A1,b"`)
   })
 }
 
@@ -191,28 +180,6 @@ test "spaces around a name on the command line make no difference" with scenario
   })
 }
 
-test "a damaged file is either read or refused with one line" (
-  file: u8,
-  position: u16,
-  new_byte: u8?,
-) with scenarios {
-  (name, original) = example[file % example.size]
-  var damaged = copy original
-  at = Int(position) % damaged.size
-  if new_byte is some(byte) { damaged[at] = byte } else { damaged.truncate(at) }
-
-  with_example(() => {
-    write_file(name, damaged)
-    outcome = run_command("plan .")
-    if outcome.exit_code == 0 {
-      expect outcome.stderr == "" and outcome.stdout.contains("from 10 pairs")
-    } else {
-      expect outcome.exit_code == if damaged.utf8() is none { 2 } else { 1 }
-      expect outcome.stdout == "" and outcome.stderr.lines().size == 1
-    }
-  })
-}
-
 test "plan prints what the plain version does" (
   seed: u64,
   criterion: Criterion,
@@ -239,161 +206,5 @@ test "pairs prints what the plain version does" (seed: u64, criterion: Criterion
   with_sample(sample, () => {
     expect run_command("pairs . --rank-by {criterion.name}")
       == CommandResult { stdout: plain.pairs_output(sample, criterion) }
-  })
-}
-
-const name_pieces = [
-  "'",
-  "'",
-  "'",
-  `"`,
-  ",",
-  ";",
-  "=",
-  "@",
-  "+",
-  "-",
-  "＝",
-  " ",
-  "14",
-  "true",
-  "Gold",
-  "é",
-]
-
-// With 17 parents, some rows come after the first 99, and so are written by other code.
-test "a name reads back from pairs, with a ' added only where a formula could run" (seed: u64)
-    with scenarios {
-  var rng = random.new(seed), names = Set<Text>()
-  while names.size < 17 {
-    pieces = List.filled_by(1 + rng.below(5), _ => name_pieces[rng.below(name_pieces.size)])
-    name = pieces.join("").repeat(if rng.chance(0.1) { 20 } else { 1 })
-    if not name.is_blank() { names.add(name.trim()) }
-  }
-
-  var sample = Sample.of(seed, samples.Shape { parents: names.size })
-  for index, name in names.keys() { sample.season.parents[index].name = name }
-  expected = names.map(name => plain.guarded(name))
-  with_sample(sample, () => {
-    printed = run_command("pairs .").stdout
-    rows = csv.rows(printed, ',')
-    for rank, pair in plain.ranking(sample, :potential) {
-      expect rows[rank + 1][1..3] == [expected[pair.first], expected[pair.second]]
-    }
-
-    expect printed == plain.pairs_output(sample, :potential)
-  })
-}
-
-test "empty rows change nothing, in any file or place" (seed: u64) with scenarios {
-  var rng = random.new(seed)
-  sample = Sample.of(seed, samples.any_shape(seed, 6))
-  with_sample(sample, () => {
-    for (name, _) in example {
-      var lines = (read_file(name) else panic("it was written")).lines().map(line => Text(line))
-      for _ in 0..rng.below(3) {
-        cells = List.filled_by(1 + rng.below(6), _ => ["", " ", "\t", `""`][rng.below(4)])
-        lines.insert(rng.below(lines.size + 1), cells.join(","))
-      }
-
-      write_file(name, lines.join("\n"))
-    }
-
-    expect run_command("pairs .")
-      == CommandResult { stdout: plain.pairs_output(sample, :potential) }
-  })
-}
-
-fn expect_every_command_to_refuse(message: Str) {
-  for command in ["plan .", "pairs .", `explain . "Late Gold" "Night Velvet"`] {
-    expect run_command(command) == failure(1, message)
-  }
-}
-
-test "a stray quote in incompatible.csv is a mistake, in a heading or a note" with scenarios {
-  (marks, line) = each(
-    ("parent,partner,\"why\nLate Gold,Night Velvet,\"\nRed Lantern,Ivory Bell,\n", 1),
-    ("parent,partner,why\nRed Lantern,Ivory Bell,\"\rLate Gold,Night Velvet,\"\n", 2),
-    ("parent,partner,why\nRed Lantern,Ivory Bell,\"\nLate Gold,Night velvet,\"\n", 2),
-  )
-
-  with_example(() => {
-    write_file("incompatible.csv", marks)
-    expect_every_command_to_refuse(
-      "incompatible.csv, line {line}: a cell has a line break, so check for a stray quote"
-    )
-  })
-}
-
-test "a second partner under an empty heading is a mistake" with scenarios {
-  with_example(() => {
-    write_file("incompatible.csv", "parent,partner,\nLate Gold,Red Lantern,Night Velvet\n")
-    expect_every_command_to_refuse(
-      `incompatible.csv, line 2: column 3 has "Night Velvet", but no heading`
-    )
-  })
-}
-
-test "a last_flower in the wrong year is a mistake" with scenarios {
-  last_flower = each("2028-04-08", "2028-03-27", "9999-12-31")
-  with_example(() => {
-    replace_in_file("parents.csv", "2027-04-08", last_flower)
-    expect_every_command_to_refuse(
-      "parents.csv, line 2: last_flower is 365 days or more after first_flower, so check the year"
-    )
-  })
-}
-
-test "a pasted heading with another kind of hyphen is a mistake" with scenarios {
-  (file, column) = each(("parents.csv", "sets_seed"), ("incompatible.csv", "one_way"))
-  pasted = column.replace("_", each("\u{2011}", "\u{2010}"))
-  with_example(() => {
-    text = read_file(file) else panic("the example has that file")
-    lines = text.lines()
-    write_file(file, "{lines[0]},{pasted}\n{lines[1..].map(row => "{row},no\n").join("")}")
-    expect_every_command_to_refuse(
-      "{file}, line 1: the column \"{pasted}\" should be spelled \"{column}\""
-    )
-  })
-}
-
-test "pairs puts no second ' before a cultivar's name" with scenarios {
-  parents = """
-    parent,first_flower,last_flower,blooms,pollen_days
-    'Seedling 14',2027-04-10,2027-04-18,1,7
-    't Zand 2,2027-04-06,2027-04-16,1,7
-    "Gold,@1",2027-04-12,2027-04-20,1,7
-
-    """
-  expected = """
-    rank,parent,partner,expected,spread,best,potential,status
-    1,"'Seedling 14'","'t Zand 2","14.00","10.77","28","56","possible"
-    2,"'Seedling 14'","Gold,'@1","12.00","10.20","24","48","possible"
-    3,"'t Zand 2","Gold,'@1","6.00","4.47","12","24","possible"
-
-    """
-  with_trial(parents, no_marks, () => {
-    expect run_command("pairs .") == CommandResult { stdout: expected }
-  })
-}
-
-test "a misspelled column of parents.csv is a mistake" with scenarios {
-  parents = """
-    parent,first_flower,last_flower,blooms,pollen_days,Sets Seed
-    Star,2027-04-13,2027-04-20,1,10,no
-    Dawn,2027-04-06,2027-04-16,1,7,yes
-
-    """
-  with_trial(parents, no_marks, () => {
-    expect run_command("plan .")
-      == failure(1, `parents.csv, line 1: the column "Sets Seed" should be spelled "sets_seed"`)
-  })
-}
-
-test "so is one of incompatible.csv, whatever the command" with scenarios {
-  command = each("pairs .", "plan .", "explain . Star Dawn")
-  with_trial(star_and_dawn, "parent,partner,one-way\nStar,Dawn,yes\n", () => {
-    expect run_command(command)
-      == failure(1, `incompatible.csv, line 1: the column "one-way" should be spelled "one_way"`)
   })
 }
