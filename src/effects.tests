@@ -15,6 +15,10 @@ test "a value adds up the traits, by their weights" {
   expect values(two_traits, [("height", 3), ("color", 0)]) == [[6, 0], [-3]]
 }
 
+test "a heading of a no-break space names a trait, since effects.csv has no notes" {
+  expect values("segment,version,color,\u{a0}\nc1,A,5,2\n", []) == [[7]]
+}
+
 test "a mistake in an effect is reported with its line" {
   (row, message) = each(
     ("c1,A,0,0", "version A of c1 is listed twice"),

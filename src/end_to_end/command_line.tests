@@ -31,6 +31,8 @@ test "explain needs two of the season's parents" with scenarios {
   with_example(() => {
     expect run_command(`explain . "Late Gold" Nobody`)
       == failure(2, `"Nobody" isn't in parents.csv`)
+    expect run_command(`explain . "Late Gold" "Night velvet"`)
+      == failure(2, `"Night velvet" isn't in parents.csv`)
     expect run_command(`explain . "Late Gold" "Late Gold"`)
       == failure(2, "name two different parents")
   })

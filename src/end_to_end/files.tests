@@ -87,6 +87,39 @@ test "a second partner under an empty heading is a mistake" with scenarios {
   })
 }
 
+test "a mark is obeyed under blank headings, and after a row with only a line break"
+    with scenarios {
+  marks = "parent,partner,\u{a0},\u{a0}\n\"\n\",,,\nLate Gold,Night Velvet, ,\n"
+  expected = """
+    1 cross from 10 pairs, ranked by potential
+
+    Cross  Seed parent   Pollen parent  Pollinate   Expected  Spread  Best  Potential
+        1  Night Velvet  Early Ember    2027-04-26     44.50    7.76    57        114
+
+    Collect     Pollen parent  Cross  Use         Storage
+    2027-04-08  Early Ember        1  2027-04-26  18 of 21 days
+
+    Complementary segments
+    1. Night Velvet x Early Ember
+       Night Velvet is better by 32 at 3 segments: 4a (B) +14, 1a (B) +12, 3b (B) +6
+       Early Ember is better by 25 at 2 segments: 1b (B) +16, 3a (B) +9
+
+    """
+  with_example(() => {
+    write_file("incompatible.csv", marks)
+    expect run_command("plan . -n 1") == CommandResult { stdout: expected }
+  })
+}
+
+test "effects.csv and genotypes.csv refuse a column with no heading, even an empty one"
+    with scenarios {
+  (file, column) = each(("effects.csv", 5), ("genotypes.csv", 8))
+  with_example(() => {
+    replace_in_file(file, "\n", ",\n")
+    expect_every_command_to_refuse("{file}, line 1: column {column} has no name")
+  })
+}
+
 test "a misspelled column of parents.csv is a mistake" with scenarios {
   parents = """
     parent,first_flower,last_flower,blooms,pollen_days,Sets Seed
