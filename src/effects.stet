@@ -1,8 +1,10 @@
 // Reads the estimated effects, and gives each version of each segment one value.
 import ./scores { max_segments }
-import ./sheet { Mistake, Sheet }
+import ./sheet { Layout, Sheet }
 
 pub const effects_file = "effects.csv"
+
+const layout = Layout { file: effects_file, required: ["segment", "version"], others: :values }
 
 const whole_number = "a whole number from -2147483648 to 2147483647"
 
@@ -19,14 +21,17 @@ data Trait { name: Text, position: Size, weight: i32 }
 
 // A version's value is the sum of its effects on the traits, each times that trait's weight.
 pub fn read(text: Str, weights: Weights) -> Effects {
-  var sheet = Sheet.open(effects_file, text, ["segment", "version"])
-  traits = sheet.other_columns(["segment", "version"])
+  var sheet = Sheet.open(layout, text)
+  traits = sheet.other_columns(layout)
     .map(((position, name)) => { Trait { name, position, weight: weights.get(name) else 1 } })
 
-  if traits.is_empty() { fail in_file("the header has no column for a trait") }
+  if traits.is_empty() {
+    fail sheet.mistake_in_file("the header has no column for a trait")
+  }
+
   for name, _ in weights {
     if not traits.any(column => column.name == name) {
-      fail in_file("--weight names \"{name}\", which isn't a trait")
+      fail sheet.mistake_in_file("--weight names \"{name}\", which isn't a trait")
     }
   }
 
@@ -45,7 +50,7 @@ pub fn read(text: Str, weights: Weights) -> Effects {
     if effects.size > max_segments { fail sheet.mistake("there are over {max_segments} segments") }
   }
 
-  if effects.is_empty() { fail in_file("there are no segments") }
+  if effects.is_empty() { fail sheet.mistake_in_file("there are no segments") }
   effects
 }
 
@@ -60,5 +65,3 @@ fn read_value(sheet: Sheet, traits: [Trait]) -> i32 {
 }
 
 fn parse_i32(text: Str) -> i32? { i32.of(try text.to_int()) }
-
-fn in_file(message: Str) -> Mistake { Mistake { file: effects_file, line: none, message } }

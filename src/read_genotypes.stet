@@ -3,9 +3,11 @@ import ./catalog { Catalog }
 import ./effects { effects_file }
 import ./genetics { Genotype }
 import ./read_season { Roster }
-import ./sheet { Mistake, Sheet }
+import ./sheet { Layout, Mistake, Sheet }
 
 pub const genotypes_file = "genotypes.csv"
+
+const layout = Layout { file: genotypes_file, required: ["parent"], others: :values }
 
 // How many cells a row has, and which of them has the parent's name and each segment's versions.
 pub data Columns { count: Size, parent: Size, segments: List<Size> }
@@ -16,7 +18,7 @@ pub type BadCell = not_two_versions(segment: Size) | unknown_version(segment: Si
 pub fn read(text: Str, roster: Roster, catalog: Catalog) -> List<Genotype> {
   claim if succeeds { result.all(genotype => genotype.is_from(catalog)) }
 
-  var sheet = Sheet.open(genotypes_file, text, ["parent"])
+  var sheet = Sheet.open(layout, text)
   columns = columns_of(sheet, catalog)
 
   var rows: List<Genotype?> = List.filled(roster.size(), none)
@@ -33,26 +35,28 @@ pub fn read(text: Str, roster: Roster, catalog: Catalog) -> List<Genotype> {
 
   var genotypes = List<Genotype>()
   for parent, row in take rows {
-    genotypes.push(row else fail in_file("there's no row for \"{roster.name(u32(parent))}\""))
+    genotypes.push(
+      row else fail sheet.mistake_in_file("there's no row for \"{roster.name(u32(parent))}\"")
+    )
   }
 
   genotypes
 }
 
 pub fn columns_in(header: Str, catalog: Catalog) -> Columns {
-  columns_of(Sheet.open(genotypes_file, header, ["parent"]), catalog)
+  columns_of(Sheet.open(layout, header), catalog)
 }
 
 fn columns_of(sheet: Sheet, catalog: Catalog) -> Columns {
   var positions: Map<Str, Size?> = Map.of(catalog.segments, segment => (segment.name[..], none))
-  for (position, name) in sheet.other_columns(["parent"]) {
-    edit found =
-      positions.get(name) else fail in_file("the segment \"{name}\" isn't in {effects_file}")
+  for (position, name) in sheet.other_columns(layout) {
+    edit found = positions.get(name)
+      else fail sheet.mistake_in_file("the segment \"{name}\" isn't in {effects_file}")
     found = position
   }
 
   segments = positions.map((name, position) => {
-    position else fail in_file("the header has no column for the segment \"{name}\"")
+    position else fail sheet.mistake_in_file("the header has no column for the segment \"{name}\"")
   })
 
   Columns { count: sheet.column_count(), parent: sheet.position("parent"), segments }
@@ -84,5 +88,3 @@ fn describe(bad: BadCell, sheet: Sheet, catalog: Catalog) -> Mistake {
     }
   }
 }
-
-fn in_file(message: Str) -> Mistake { Mistake { file: genotypes_file, line: none, message } }

@@ -2,10 +2,27 @@
 import parallel
 import csv/split
 import ./season { Parent, ParentIndex, Season }
-import ./sheet { Sheet }
+import ./sheet { Layout, Sheet }
 
 pub const parents_file = "parents.csv"
 pub const incompatible_file = "incompatible.csv"
+
+const parents_layout = Layout {
+  file: parents_file,
+  required: ["parent", "first_flower", "last_flower", "blooms", "pollen_days"],
+  optional: ["pollen_per_bloom", "sets_seed"],
+  others: :notes,
+}
+
+const incompatible_layout = Layout {
+  file: incompatible_file,
+  required: ["parent", "partner"],
+  optional: ["one_way"],
+  others: :notes,
+  // Two stray quotes, such as ditto marks, make one cell of the rows between them. That's sound
+  // CSV, and no other file would show that a row was lost, so a cell has to keep to one line.
+  refuses_line_breaks: true,
+}
 
 // A row of incompatible.csv, with its parent and then its partner.
 data Mark { pair: (ParentIndex, ParentIndex), is_one_way: Bool }
@@ -49,9 +66,7 @@ fn read_parents(text: Str) -> (List<Parent>, Roster) {
     every parent in result.0 { parent.last_flower < parent.first_flower + 365 }
   }
 
-  columns = ["parent", "first_flower", "last_flower", "blooms", "pollen_days"]
-  optional = ["pollen_per_bloom", "sets_seed"]
-  var sheet = Sheet.open(parents_file, text, columns, optional, has_notes: true)
+  var sheet = Sheet.open(parents_layout, text)
   var parents = List<Parent>(), indexes = Map<Text, ParentIndex>()
   while sheet.next() {
     name = sheet.name("parent")
@@ -90,8 +105,7 @@ fn read_incompatible(text: Str, roster: Roster, part_size: Size = 32 * 1024) -> 
 
   header = text[..min(text.bytes.find_or_end('\n') + 1, text.size)]
   rows = text[header.size..]
-  is_whole_header = header.contains("partner") and not header.has('"')
-  if rows.size <= part_size or not is_whole_header { return read_marks(text, roster) }
+  if rows.size <= part_size or not is_whole_header(header) { return read_marks(text, roster) }
 
   var bounds: List<Size> = [0]
   bounds.append(split.split_offsets(rows.bytes, part_size))
@@ -107,18 +121,14 @@ fn read_incompatible(text: Str, roster: Roster, part_size: Size = 32 * 1024) -> 
   parts.flatten()
 }
 
-fn read_marks(text: Str, roster: Roster) -> List<Mark> {
-  // Two stray quotes, such as ditto marks, make one cell of the rows between them. That's sound
-  // CSV, and no other file would show that a row was lost, so a cell has to keep to one line.
-  var sheet = Sheet.open(
-    incompatible_file,
-    text,
-    ["parent", "partner"],
-    optional: ["one_way"],
-    has_notes: true,
-    allows_line_breaks: false,
-  )
+// The first line may be a blank row, with the header further down. One that has a required heading
+// isn't blank, so the header starts there, and without a quote it can't run on to the next line.
+fn is_whole_header(first_line: Str) -> Bool {
+  first_line.contains("partner") and not first_line.has('"')
+}
 
+fn read_marks(text: Str, roster: Roster) -> List<Mark> {
+  var sheet = Sheet.open(incompatible_layout, text)
   var marks = List<Mark>()
   while sheet.next() {
     is_one_way = sheet.yes_or_no_if_given("one_way") else false

@@ -10,48 +10,76 @@ pub fn Mistake.describe(self) -> Text {
   if @line is some(line) { "{@file}, line {line}: {@message}" } else { "{@file}: {@message}" }
 }
 
+// What one of the files has to look like. Its columns may be in any order.
+pub data Layout {
+  file: Text,
+  required: List<Text>,
+  optional: List<Text> = [],
+  others: OtherColumns,
+  refuses_line_breaks: Bool = false,  // In any cell of a row that isn't blank.
+}
+
+// Notes are ignored, and one may have no heading if it has nothing in it. Values are read, so each
+// needs a name.
+pub type OtherColumns = notes | values
+
 // csv.named_reader would take an empty row for the header, or refuse one for its length.
 pub type Sheet {
   file: Text,
   reader: csv.Reader,
-  looks_for_line_breaks: Bool,
-  names: List<Text> = [],
+  refuses_line_breaks: Bool,
+  header: Header = Header {},
 }
+
+// Each column's name, and the positions of those that have none.
+data Header { names: List<Text> = [], unnamed: List<Size> = [] }
 
 const line_breaks = ascii_set("\r\n")
 
-// The header has to have the `required` columns, in any order, and may have others. One that's
-// nearly an `optional` column is refused, since its cells would be ignored. In a file that
-// `has_notes`, a heading of any kind of spaces counts as empty.
-pub fn Sheet.open(
-  file: Str,
-  text: Str,
-  required: [Str],
-  optional: [Str] = [],
-  has_notes: Bool = false,
-  allows_line_breaks: Bool = true,
-) -> Sheet {
-  // Only a quoted cell can have a line break, and most long files have no quotes.
-  looks_for_line_breaks = not allows_line_breaks and text.has('"')
-  var sheet = Sheet { file, reader: csv.reader(text, ','), looks_for_line_breaks }
-  if sheet.next_filled_row() {
-    sheet.names =
-      sheet.cells().map(name => Text(if has_notes and name.is_blank() { "" } else { name.trim() }))
+// Reads the header, and checks it against the layout.
+pub fn Sheet.open(layout: Layout, text: Str) -> Sheet {
+  // Only a quoted cell can have a line break, so a file with no quotes is spared the search.
+  refuses_line_breaks = layout.refuses_line_breaks and text.has('"')
+  var sheet = Sheet { file: layout.file, reader: csv.reader(text, ','), refuses_line_breaks }
+  if sheet.next_filled_row() { sheet.header = Header.of(sheet.cells(), layout.others) }
+  sheet.check_header(layout)
+  sheet
+}
+
+fn Header.of(headings: [Text], others: OtherColumns) -> Header {
+  var header = Header {}
+  for position, heading in headings {
+    name = column_name(heading, others)
+    if name.is_empty() { header.unnamed.push(position) }
+    header.names.push(name)
   }
 
-  named = sheet.names.filter(name => not name.is_empty())
-  if Set.of(named).size < named.size { fail sheet.mistake("two columns have the same name") }
-  if required.first_where(column => not sheet.names.has(column)) is some(missing) {
-    fail Mistake { file, line: none, message: "the header has no column \"{missing}\"" }
+  header
+}
+
+// Among notes, a heading that only looks empty, such as a no-break space, has to count as empty, or
+// it could hide a mark. A column of values is read whatever its name, so it hides nothing.
+fn column_name(heading: Str, others: OtherColumns) -> Str {
+  if others is :notes and heading.is_blank() { "" } else { heading.trim() }
+}
+
+fn Sheet.check_header(self, layout: Layout) {
+  named = @header.names.filter(name => not name.is_empty())
+  if Set.of(named).size < named.size { fail @mistake("two columns have the same name") }
+  if layout.required.first_where(column => not named.has(column)) is some(missing) {
+    fail @mistake_in_file("the header has no column \"{missing}\"")
   }
 
-  for column in optional {
+  // A column that's nearly an optional one would be taken for a note, and its cells ignored.
+  for column in layout.optional {
     if named.first_where(name => is_misspelling(name, column)) is some(name) {
-      fail sheet.mistake("the column \"{name}\" should be spelled \"{column}\"")
+      fail @mistake("the column \"{name}\" should be spelled \"{column}\"")
     }
   }
 
-  sheet
+  if layout.others is :values and @header.unnamed.first() is some(position) {
+    fail @mistake("column {position + 1} has no name")
+  }
 }
 
 fn is_misspelling(name: Str, column: Str) -> Bool {
@@ -64,12 +92,11 @@ fn loose_spelling(name: Str) -> Text {
   unicode.fold_simple(Text.from_chars(kept))
 }
 
-// Returns the position and name of each column that isn't one of `known`.
-pub fn Sheet.other_columns(self, known: [Str]) -> List<(Size, Text)> {
+// Returns the position and name of each column that the layout doesn't require.
+pub fn Sheet.other_columns(self, layout: Layout) -> List<(Size, Text)> {
   var columns = List<(Size, Text)>()
-  for position, name in @names {
-    if name.is_empty() { fail @mistake("column {position + 1} has no name") }
-    if not known.has(name) { columns.push((position, name)) }
+  for position, name in @header.names {
+    if not layout.required.has(name) { columns.push((position, name)) }
   }
 
   columns
@@ -78,12 +105,12 @@ pub fn Sheet.other_columns(self, known: [Str]) -> List<(Size, Text)> {
 // Moves to the next row, which has a cell for each column, and a heading for each filled cell.
 pub fn Sheet.next(edit self) -> Bool {
   if not @next_filled_row() { return false }
-  if @reader.row.size != @names.size {
+  if @reader.row.size != @header.names.size {
     fail @mistake("a row has a different number of cells than the header")
   }
 
-  for position, name in @names {
-    if name.is_empty() and not @cell_at(position).is_blank() {
+  for position in @header.unnamed {
+    if not @cell_at(position).is_blank() {
       fail @mistake("column {position + 1} has \"{@cell_at(position)}\", but no heading")
     }
   }
@@ -99,17 +126,17 @@ fn Sheet.next_filled_row(edit self) -> Bool {
     if @reader.row.any(cell => not cell.is_blank()) { break }
   }
 
-  if @looks_for_line_breaks and @reader.row.any(cell => cell.find_in(line_breaks) is not none) {
+  if @refuses_line_breaks and @reader.row.any(cell => cell.find_in(line_breaks) is not none) {
     fail @broken_cell()
   }
 
   true
 }
 
-pub fn Sheet.column_count(self) -> Size { @names.size }
+pub fn Sheet.column_count(self) -> Size { @header.names.size }
 
 pub fn Sheet.position(self, column: Str) -> Size {
-  @names.find(column) else panic("the column was found in the header")
+  @header.names.find(column) else panic("the column was found in the header")
 }
 
 // The current row, with any spaces around its cells.
@@ -136,7 +163,7 @@ pub fn Sheet.count(self, column: Str) -> Size {
 
 // An empty cell means the same as a missing column.
 fn Sheet.is_given(self, column: Str) -> Bool {
-  @names.find(column) is some(position) and not @cell_at(position).is_empty()
+  @header.names.find(column) is some(position) and not @cell_at(position).is_empty()
 }
 
 pub fn Sheet.count_if_given(self, column: Str) -> Size? {
@@ -166,12 +193,16 @@ pub fn Sheet.mistake(self, message: Str) -> Mistake {
   Mistake { file: @file, line: @reader.line, message }
 }
 
+pub fn Sheet.mistake_in_file(self, message: Str) -> Mistake {
+  Mistake { file: @file, line: none, message }
+}
+
 fn Sheet.broken_cell(self) -> Mistake {
   @mistake("a cell has a line break, so check for a stray quote")
 }
 
 fn Sheet.malformed(self, error: csv.ParseError) -> Mistake {
   // A row only gets past its first line inside a cell.
-  if @looks_for_line_breaks and error.line > @reader.line { return @broken_cell() }
+  if @refuses_line_breaks and error.line > @reader.line { return @broken_cell() }
   Mistake { file: @file, line: error.line, message: "{error.kind.message()}" }
 }
