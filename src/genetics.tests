@@ -1,19 +1,18 @@
 import ./effects
 import ./potential
 import ./read_genotypes
-import ./read_season { Roster }
+import ./read_season
 import ./samples { Sample, Shape }
-import ./season { Parent }
 
 const effects_text = "segment,version,color\nc1,A,5\nc1,B,1\nc1,C,5\nc2,A,0\nc2,B,7\nc2,C,-2\n"
 
 fn read_two(text: Str) -> Genetics {
-  parents = ["Ada", "Bo"].map(name => {
-    Parent { name, first_flower: 0, last_flower: 0, blooms: 1, pollen_days: 0 }
-  })
-
   catalog = Catalog.of(effects.read(effects_text, Map()))
-  Genetics.of(catalog, none, read_genotypes.read(text, Roster.of(parents), catalog))
+  Genetics.of(
+    catalog,
+    none,
+    read_genotypes.read(text, read_season.roster_of(["Ada", "Bo"]), catalog),
+  )
 }
 
 test "an advantage names the better version, and a tie is nobody's" {

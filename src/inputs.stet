@@ -7,10 +7,10 @@ import ./genetics { Genetics }
 import ./heights { Heights }
 import ./quick_genotypes
 import ./read_genotypes { genotypes_file }
-import ./read_season { incompatible_file, parents_file }
+import ./read_season { Roster, incompatible_file, parents_file }
 import ./season { Season }
 
-pub data Inputs { season: Season, genetics: Genetics }
+pub data Inputs { season: Season, roster: Roster, genetics: Genetics }
 
 // All four files are required. If a missing one meant "no marks", then a slip in its name would put
 // incompatible pairs in the plan.
@@ -32,5 +32,5 @@ pub fn Inputs.read(folder: Path, weights: Weights) -> Inputs {
   path: Path = "{folder}/{genotypes_file}"
   genotypes = quick_genotypes.read(path, roster, catalog, heights)
     else read_genotypes.read(io.read_text(path), roster, catalog)
-  Inputs { season, genetics: Genetics.of(catalog, heights, genotypes) }
+  Inputs { season, roster, genetics: Genetics.of(catalog, heights, genotypes) }
 }

@@ -56,7 +56,7 @@ fn by_trait(weights: [(Text, i32)]) -> Weights {
 }
 
 fn print_plan(folder: Path, weights: Weights, options: PlanOptions) {
-  Inputs { season: listed, genetics } = Inputs.read(folder, weights)
+  Inputs { season: listed, genetics, .. } = Inputs.read(folder, weights)
   season = Season { ..listed, days_off: DaysOff.of(options.days_off) }
   limits = Limits { crosses: options.crosses, per_parent: options.per_parent }
   crosses = plan.make(season, genetics, options.rank_by, limits)
@@ -64,14 +64,13 @@ fn print_plan(folder: Path, weights: Weights, options: PlanOptions) {
 }
 
 fn print_pairs(folder: Path, weights: Weights, options: PairsOptions) {
-  Inputs { season, genetics } = Inputs.read(folder, weights)
+  Inputs { season, genetics, .. } = Inputs.read(folder, weights)
   pair_table.write(season, genetics, Ranking.of(genetics, options.rank_by))
 }
 
 fn print_explanation(folder: Path, weights: Weights, parent: Str, partner: Str) {
   if parent == partner { fail UsageError { message: "name two different parents" } }
-  Inputs { season, genetics } = Inputs.read(folder, weights)
-  roster = Roster.of(season.parents)
+  Inputs { season, roster, genetics } = Inputs.read(folder, weights)
   text = report.explanation(season, genetics, named(roster, parent), named(roster, partner))
   io.with_stdout(add => add(text))
 }

@@ -16,7 +16,7 @@ fn summaries(genotypes: [Genotype]) -> Summaries {
 // Returns what this reader makes of the file, and what the plain one does.
 fn read_both_ways(sample: Sample, file: [u8], part_size: Size) -> (Summaries?, Summaries?) {
   catalog = Catalog.of(effects.read(sample.effects_csv(), Map()))
-  roster = Roster.of(sample.season.parents)
+  roster = read_season.roster_of(sample.season.parents.map(parent => parent.name))
   io.save("genotypes.csv", file)
   quick = read("genotypes.csv", roster, catalog, Heights.of(catalog), part_size)
     .map(found => summaries(found))

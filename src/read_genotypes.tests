@@ -1,16 +1,11 @@
 import ./genetics { Genetics }
 import ./scores { Genome }
-import ./season { Parent }
 
 const effects_text = "segment,version,color\nc1,A,5\nc1,B,1\nc1,C,5\nc2,A,0\nc2,B,7\nc2,C,-2\n"
 
 fn read_two(text: Str) -> Genetics {
-  parents = ["Ada", "Bo"].map(name => {
-    Parent { name, first_flower: 0, last_flower: 0, blooms: 1, pollen_days: 0 }
-  })
-
   catalog = Catalog.of(effects.read(effects_text, Map()))
-  Genetics.of(catalog, none, read(text, Roster.of(parents), catalog))
+  Genetics.of(catalog, none, read(text, read_season.roster_of(["Ada", "Bo"]), catalog))
 }
 
 fn mistake_in(text: Str) -> Text {

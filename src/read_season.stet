@@ -30,12 +30,6 @@ data Mark { pair: (ParentIndex, ParentIndex), is_one_way: Bool }
 // Finds a parent by its name.
 pub type Roster { indexes: Map<Text, ParentIndex> }
 
-pub fn Roster.of(parents: [Parent]) -> Roster {
-  var indexes = Map<Text, ParentIndex>()
-  for index, parent in parents { indexes[parent.name] = u32(index) }
-  Roster { indexes }
-}
-
 pub fn Roster.size(self) -> Size { @indexes.size }
 
 pub fn Roster.name(self, parent: ParentIndex) -> Str { @indexes.key_at(parent) }

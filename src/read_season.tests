@@ -6,6 +6,13 @@ const header = "parent,first_flower,last_flower,blooms,pollen_days\n"
 const two_parents = header + "Ada,1970-01-02,1970-01-05,3,7\nBo,1970-01-04,1970-01-04,0,0\n"
 const no_marks = "parent,partner\n"
 
+// For tests that read genotypes without a parents.csv.
+pub fn roster_of(names: [Text]) -> Roster {
+  var indexes = Map<Text, ParentIndex>()
+  for index, name in names { indexes[name] = u32(index) }
+  Roster { indexes }
+}
+
 fn mistake_in(parents: Str, incompatible: Str = no_marks) -> Text {
   _ = read(parents, incompatible) catch mistake { return mistake.describe() }
   "none"
