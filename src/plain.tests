@@ -161,15 +161,15 @@ pub fn pairs_output(sample: Sample, criterion: Criterion) -> Text {
   var text = "rank,parent,partner,expected,spread,best,potential,status\n"
   for rank, pair in ranking(sample, criterion) {
     (a, b) = (sample.season.parents[pair.first], sample.season.parents[pair.second])
-    Scores { expected, spread, best, potential: most } = scores_of(sample, pair.first, pair.second)
+    own = scores_of(sample, pair.first, pair.second)
     cells: List<Text> = [
       "{rank + 1}",
       a.name,
       b.name,
-      "{expected}",
-      "{spread}",
-      "{best}",
-      "{most}",
+      "{own.expected}",
+      "{own.spread}",
+      "{own.best}",
+      "{own.potential}",
       status(sample.season, pair),
     ]
     text += spreadsheet_row(cells)

@@ -266,7 +266,7 @@ test "one_way rules out just the parent's bearing seed, and no row weakens anoth
   )
 
   (season, _) = read(two_parents, "parent,partner,one_way\n{rows}")
-  expect (season.rules_out(0, 1), season.rules_out(1, 0)) == ruled_out
+  expect (season.has_mark_against(0, 1), season.has_mark_against(1, 0)) == ruled_out
 }
 
 test "one_way is read in a long file too, and a mistake in it has its line" {

@@ -35,7 +35,7 @@ type Table {
   expected: Column,
   spread: Column,
   best: Column,
-  most: Column,
+  potential: Column,
 }
 
 pub fn write_plan(
@@ -66,9 +66,9 @@ fn Entry.of(genetics: Genetics, number: Size, cross: Cross) -> Entry {
   claim result.cross == cross, identical(result.genetics, genetics)
 
   (seed_lead, donor_lead) = genetics.leads(cross.seed, cross.donor)
-  most = 2 * (genetics.share(cross.seed).best + donor_lead.total)
+  potential = 2 * (genetics.share(cross.seed).best + donor_lead.total)
   proof margins_give_potential(genetics, cross.seed, cross.donor)
-  scores = Scores.between(genetics, cross.seed, cross.donor, most)
+  scores = Scores.between(genetics, cross.seed, cross.donor, potential)
   Entry { number, cross, scores, seed_lead, donor_lead, genetics: proof_only(genetics) }
 }
 
@@ -102,10 +102,10 @@ fn write_crossing_list(
   expected = Column.right("Expected", points_width(entries, entry => entry.scores.expected))
   spread = Column.right("Spread", points_width(entries, entry => entry.scores.spread))
   best = Column.right("Best", number_width(entries, entry => entry.scores.best))
-  most = Column.right("Potential", number_width(entries, entry => entry.scores.potential))
+  potential = Column.right("Potential", number_width(entries, entry => entry.scores.potential))
 
-  add("\n{columns.header([number, seed, donor, day, expected, spread, best, most])}")
-  table = Table { number, seed, donor, day, expected, spread, best, most }
+  add("\n{columns.header([number, seed, donor, day, expected, spread, best, potential])}")
+  table = Table { number, seed, donor, day, expected, spread, best, potential }
   write_each(
     entries.size,
     add,
@@ -129,7 +129,7 @@ fn Table.add_row(self, edit text: Text, season: Season, name_widths: [Int], entr
   @expected.add_points(edit text, pair.expected)
   @spread.add_points(edit text, pair.spread)
   @best.add_number(edit text, pair.best)
-  @most.add_number(edit text, pair.potential)
+  @potential.add_number(edit text, pair.potential)
   columns.end_row(edit text)
 }
 
@@ -154,7 +154,7 @@ spec fn Table.scores(self, genetics: Genetics, a: Int, b: Int) -> [u8] {
     + gap.bytes
     + @best.number_cell(signed_decimal(genetics.best(a, b)))
     + gap.bytes
-    + @most.number_cell(signed_decimal(genetics.potential(a, b)))
+    + @potential.number_cell(signed_decimal(genetics.potential(a, b)))
     + "\n".bytes
 }
 

@@ -1,7 +1,7 @@
 // What the rows of the table of pairs are made from, worked out once for each parent.
 import ./digits { max_number }
 import ./genetics { Genetics }
-import ./marks { Marks }
+import ./mark_filter { MarkFilter }
 import ./ranking { Pair }
 import ./scores { Share }
 import ./season { Parent, Season, Status }
@@ -47,7 +47,7 @@ pub type Parts {
   pub readonly parent_count: u32,
   // All that follows the potential's digits, by `ending_at`.
   pub readonly endings: [Padded; ending_count],
-  marks: Marks,
+  mark_filter: MarkFilter,
   pub readonly genetics: ProofOnly<Genetics>,
 }
   claim @parent_count == @genetics.genotypes.size, @facts.size == 2 * @parent_count
@@ -104,7 +104,7 @@ pub fn Parts.of(season: Season, genetics: Genetics) -> Parts {
     has_long_names: names.any(name => name.size > 32),
     parent_count: u32(count),
     endings,
-    marks: Marks.of(season),
+    mark_filter: MarkFilter.of(season),
     genetics: proof_only(genetics),
   }
 }
@@ -161,5 +161,5 @@ fn form_after(cell: Str, name: Str) -> (Text, Bool) {
 // Whether a mark, `sets_seed` or `pollen_per_bloom` may rule out a direction. `flags` is the sum of
 // the two parents'.
 pub inline fn Parts.is_restricted(self, season: Season, pair: Pair, flags: u64) -> Bool {
-  flags & (3 * lacks_a_role) != 0 or @marks.has(season, pair)
+  flags & (3 * lacks_a_role) != 0 or @mark_filter.has(season, pair)
 }

@@ -112,7 +112,7 @@ pub fn Season.status(self, a: ParentIndex, b: ParentIndex) -> Status {
   has_no_direction = @first_cross(a, b) is none
   Status.of(Obstacles {
     // Marks take longest to look up, and a pair that has a direction can't have both.
-    is_marked_both_ways: has_no_direction and @rules_out(a, b) and @rules_out(b, a),
+    is_marked_both_ways: has_no_direction and @has_mark_against(a, b) and @has_mark_against(b, a),
     pollen_expires: not @parents[seed].flowering().overlaps(@parents[donor].span()),
     lacks_blooms: @parents[a].blooms == 0 or @parents[b].blooms == 0,
     has_no_direction,
@@ -164,11 +164,12 @@ pub fn Season.cross(self, seed: ParentIndex, donor: ParentIndex) -> Cross? {
   if pollinate_on > bears_until or pollinate_on - collect_on > giver.pollen_days { return none }
 
   // Marks take longest to look up, so they come last.
-  if @rules_out(seed, donor) { return none }
+  if @has_mark_against(seed, donor) { return none }
   Cross { seed, donor, collect_on, pollinate_on }
 }
 
-pub fn Season.rules_out(self, seed: ParentIndex, donor: ParentIndex) -> Bool {
+// `is_marked` says the same for the claims, and is kept apart so that one slip can't change both.
+pub fn Season.has_mark_against(self, seed: ParentIndex, donor: ParentIndex) -> Bool {
   @incompatible.has((seed, donor))
     or @incompatible.has((donor, seed))
     or @one_way.has((seed, donor))

@@ -3,10 +3,10 @@ import ./ranking { Pair }
 import ./season { ParentIndex, Season }
 
 // Each marked pair sets two bits in one word, so few others have to be looked up in the season.
-pub type Marks { filter: List<u64> } where filter.size.is_power_of_two()
+pub type MarkFilter { words: List<u64> } where words.size.is_power_of_two()
 
-pub spec fn Marks.are_of(self, season: Season) -> Bool {
-  all_pass(@filter, season.incompatible) and all_pass(@filter, season.one_way)
+pub spec fn MarkFilter.are_of(self, season: Season) -> Bool {
+  all_pass(@words, season.incompatible) and all_pass(@words, season.one_way)
 }
 
 spec fn all_pass(filter: [u64], marked: Set<(ParentIndex, ParentIndex)>) -> Bool {
@@ -19,14 +19,14 @@ spec fn passes(filter: [u64], first: ParentIndex, second: ParentIndex) -> Bool {
   filter.get(word) is some(set) and set & bits == bits
 }
 
-pub fn Marks.of(season: Season) -> Marks {
+pub fn MarkFilter.of(season: Season) -> MarkFilter {
   claim result.are_of(season)
 
   count = season.incompatible.size + season.one_way.size
   var filter = List.filled(1 << (count / 2).bit_width(), u64(0))
   set_bits(edit filter, season.incompatible)
   set_bits(edit filter, season.one_way)
-  Marks { filter }
+  MarkFilter { words: filter }
 }
 
 fn set_bits(edit filter: [u64], marked: Set<(ParentIndex, ParentIndex)>) {
@@ -53,15 +53,16 @@ spec fn keeps_bits(filter: [u64], before: [u64]) -> Bool {
   }
 }
 
-pub inline fn Marks.has(self, season: Season, pair: Pair) -> Bool {
+pub inline fn MarkFilter.has(self, season: Season, pair: Pair) -> Bool {
   claim if @are_of(season) {
     result
       == (season.is_marked(pair.first, pair.second) or season.is_marked(pair.second, pair.first))
   }
 
-  (word, bits) = filter_bits(pair.first, pair.second, @filter.size)
-  if @filter[word] & bits != bits { return false }
-  season.rules_out(pair.first, pair.second) or season.rules_out(pair.second, pair.first)
+  (word, bits) = filter_bits(pair.first, pair.second, @words.size)
+  if @words[word] & bits != bits { return false }
+  season.has_mark_against(pair.first, pair.second)
+    or season.has_mark_against(pair.second, pair.first)
 }
 
 inline fn filter_bits(first: ParentIndex, second: ParentIndex, word_count: Size) -> (Int, u64) {
