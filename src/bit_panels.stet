@@ -5,7 +5,7 @@
 part proofs/bit_panels
 
 import masks { Lane32 }
-import ./ranks { Block, Ranks, block_size }
+import ./version_ranks { Block, VersionRanks, block_size }
 import ./steps { Couple, Layout, Step }
 
 pub const panel_size = 32
@@ -20,7 +20,7 @@ pub type Words = [u8; 4 * panel_size]
 pub type Lanes = [u8; 2 * panel_size]
 
 // That lane of the words has the bits of the steps that a parent with those versions has.
-pub spec fn has_bits(layout: Layout, words: [Words], lane: Int, versions: Ranks) -> Bool {
+pub spec fn has_bits(layout: Layout, words: [Words], lane: Int, versions: VersionRanks) -> Bool {
   opaque
 
   words.size == layout.steps.size and 0 <= lane < panel_size and every word in 0..words.size {
@@ -31,13 +31,13 @@ pub spec fn has_bits(layout: Layout, words: [Words], lane: Int, versions: Ranks)
 }
 
 // That lane has those versions' ranks.
-pub spec fn has_ranks(ranks: [Lanes], lane: Int, versions: Ranks) -> Bool {
+pub spec fn has_ranks(ranks: [Lanes], lane: Int, versions: VersionRanks) -> Bool {
   0 <= lane < panel_size
     and every s in 0..2 * ranks.size { rank_in(ranks, s, lane) == versions.at(s) }
 }
 
 // Spare lanes hold rank 0, so they have no bits set.
-pub simd fn ranks_by_segment(parents: [read Ranks]) -> List<Lanes> {
+pub simd fn ranks_by_segment(parents: [read VersionRanks]) -> List<Lanes> {
   require 1 <= parents.size <= panel_size
   proved require every parent in parents { parent.depth == parents[0].depth and parent.depth <= 2 }
   claim every lane, parent in parents { has_ranks(result, lane, parent) }
@@ -143,7 +143,7 @@ pub inline fn ranks_at(ranks: [Lanes], segment: u32) -> [u8] {
 
 pub simd fn words_of(layout: Layout, ranks: [Lanes]) -> List<Words> {
   claim every lane in 0..panel_size {
-    every versions: Ranks {
+    every versions: VersionRanks {
       if has_ranks(ranks, lane, versions) { has_bits(layout, result, lane, versions) }
     }
   } by {

@@ -1,6 +1,6 @@
 // The season's segments, and each one's versions in order of rank.
 import ./effects { Effects, Versions }
-import ./ranks { Depth, Ranks }
+import ./version_ranks { Depth, VersionRanks }
 import ./scores { max_segments }
 
 pub data Segment { name: Text, versions: Versions }
@@ -71,13 +71,13 @@ pub fn Catalog.of(take effects: Effects) -> Catalog {
   Catalog { segments, most_versions, values, keys, starts }
 }
 
-pub fn Catalog.depth(self) -> Depth { ranks.depth_for(@most_versions) }
+pub fn Catalog.depth(self) -> Depth { version_ranks.depth_for(@most_versions) }
 
 // The versions have a place for each segment, and are all in the catalog.
-pub spec fn Catalog.has(self, versions: Ranks) -> Bool {
+pub spec fn Catalog.has(self, versions: VersionRanks) -> Bool {
   (versions.depth == 1) == (@most_versions <= 16)
     and (versions.depth <= 2) == (@most_versions <= 256)
-    and versions.blocks.size == @segments.size.ceil_div(ranks.block_size) * versions.depth
+    and versions.blocks.size == @segments.size.ceil_div(version_ranks.block_size) * versions.depth
     and every s in 0..@segments.size { versions.at(s) < @version_count(s) }
 }
 
@@ -123,7 +123,7 @@ pub fn Catalog.ceiling_sum(self) -> Int {
 }
 
 // The values of those versions, by segment.
-pub fn Catalog.values_of(self, versions: Ranks) -> List<i32> {
+pub fn Catalog.values_of(self, versions: VersionRanks) -> List<i32> {
   claim result.size == @segments.size
   claim every s, value in result { value == @value(s, versions.at(s)) }
 

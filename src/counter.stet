@@ -14,7 +14,7 @@ import ./bit_panels {
 }
 import ./catalog { Catalog, values_rise }
 import ./genetics { Genetics, better_versions_give_potential, has_versions }
-import ./ranks { Ranks }
+import ./version_ranks { VersionRanks }
 import ./season { ParentIndex }
 import ./steps { Couple, Layout, Rise, are_steps_of, unreachable }
 
@@ -30,7 +30,7 @@ pub type Counter {
   tail: Layout,
   typical: List<Words>,  // The typical parent's tail, in the first lane.
   typical_sum: Int,      // The heights of those steps.
-  typical_ranks: ProofOnly<Ranks>,
+  typical_ranks: ProofOnly<VersionRanks>,
   pub readonly genetics: ProofOnly<Genetics>,
 }
 
@@ -68,7 +68,7 @@ pub fn Counter.of(
   }
 
   layout = Layout.of(tail)
-  typical_ranks = Ranks.of(typical, genetics.catalog.depth())
+  typical_ranks = VersionRanks.of(typical, genetics.catalog.depth())
   counter = Counter {
     floor_sum: genetics.catalog.floor_sum(),
     head: Layout.of(rises),
@@ -83,7 +83,7 @@ pub fn Counter.of(
   counter
 }
 
-fn height_reached(rises: [Rise], versions: Ranks) -> Int {
+fn height_reached(rises: [Rise], versions: VersionRanks) -> Int {
   claim result == Couple { a: versions, b: versions }.gain(rises)
 
   var sum = 0
@@ -149,7 +149,7 @@ fn ranks_of(genetics: Genetics, parents: [ParentIndex]) -> List<Lanes> {
     genetics.has(parent) and has_ranks(result, lane, genetics.genotypes[parent].better)
   }
 
-  var versions = List<read Ranks>()
+  var versions = List<read VersionRanks>()
   for lane, parent in parents {
     invariant versions.size == lane
     invariant every done, better in versions {

@@ -4,14 +4,14 @@ part proofs/genetics
 import ./catalog { Catalog }
 import ./heights { Bytes64, Heights, are_ranks_in, genome_in, lane }
 import ./lead { Advantage, Lead }
-import ./ranks { Ranks }
+import ./version_ranks { VersionRanks }
 import ./scores { Genome, Share, plain_best, plain_expected, plain_potential }
 import ./season { ParentIndex }
 
 // All that the scores need to know about a parent. Of two equal versions, `better` has the first.
 // `genome` has the values of both its versions of each segment, which only the proofs keep.
 pub type Genotype {
-  pub readonly better: Ranks,
+  pub readonly better: VersionRanks,
   pub readonly share: Share,
   pub readonly genome: ProofOnly<Genome>,
 }
@@ -49,7 +49,7 @@ pub fn Genotype.of(catalog: Catalog, left: [u32], right: [u32]) -> Genotype {
 
   prove every s, rank in better { rank < catalog.version_count(s) }
   Genotype {
-    better: Ranks.of(better, catalog.depth()),
+    better: VersionRanks.of(better, catalog.depth()),
     share: genome.share(),
     genome: proof_only(genome),
   }

@@ -6,7 +6,7 @@ part proofs/heights
 import masks
 import ./catalog { Catalog, values_rise }
 import ./lead { Advantage, Lead, named_count }
-import ./ranks { Ranks, has_one_digit }
+import ./version_ranks { VersionRanks, has_one_digit }
 import ./scores { Genome, Share, Sum, squared }
 
 // A byte for each of 64 segments. Spare lanes hold 0.
@@ -106,7 +106,7 @@ pub fn Heights.summarize(
   left: [Bytes64],
   right: [Bytes64],
   catalog: ProofOnly<Catalog>,
-) -> (Ranks, Share) {
+) -> (VersionRanks, Share) {
   spec genome = genome_in(catalog, left, right)
   proved require @are_of(catalog), are_ranks_in(catalog, left), are_ranks_in(catalog, right)
   claim result.1.is_of(genome), catalog.has(result.0)
@@ -128,7 +128,7 @@ pub fn Heights.summarize(
   (better, share)
 }
 
-simd fn Heights.sum_up(self, left: [Bytes64], right: [Bytes64]) -> (Ranks, Share) {
+simd fn Heights.sum_up(self, left: [Bytes64], right: [Bytes64]) -> (VersionRanks, Share) {
   require left.size == right.size
   proved require every s in 0..64 * left.size { lane(left, s) < 16 and lane(right, s) < 16 }
   claim result.0.depth == 1, result.0.blocks.size == left.size.ceil_div(2)
@@ -192,7 +192,10 @@ simd fn Heights.sum_up(self, left: [Bytes64], right: [Bytes64]) -> (Ranks, Share
     start = end
   }
 
-  (Ranks { blocks, depth: 1 }, Share { twice_mean: 2 * best - gaps, four_variances: squares, best })
+  (
+    VersionRanks { blocks, depth: 1 },
+    Share { twice_mean: 2 * best - gaps, four_variances: squares, best },
+  )
 }
 
 // Returns the greater of each two heights, how much greater it is, and its rank.
@@ -234,8 +237,8 @@ inline fn merge(edit block: Bytes64, bytes: Bytes64) {
 // Returns where the first parent beats the second, and where the second beats the first.
 pub simd fn Heights.leads(
   self,
-  first: Ranks,
-  second: Ranks,
+  first: VersionRanks,
+  second: VersionRanks,
   catalog: ProofOnly<Catalog>,
 ) -> (Lead, Lead) {
   spec segments = range_list(0, catalog.segments.size)
@@ -318,7 +321,12 @@ inline fn subtract(a: Lanes, b: Lanes) -> (Lanes, [Lanes; 2]) {
   (margin, ahead)
 }
 
-fn lead_of(versions: Ranks, total_margin: Int, count: Size, keys: [Int; named_count]) -> Lead {
+fn lead_of(
+  versions: VersionRanks,
+  total_margin: Int,
+  count: Size,
+  keys: [Int; named_count],
+) -> Lead {
   claim result.total == total_margin
 
   var found = Lead { ..Lead.of([]), total: total_margin, count }
@@ -383,7 +391,7 @@ inline fn largest_margins(
   keys
 }
 
-inline fn unpacked(ranks: Ranks, at: Size) -> [Lanes; 2] {
+inline fn unpacked(ranks: VersionRanks, at: Size) -> [Lanes; 2] {
   proved require ranks.depth == 1
   claim every half in 0..2 {
     every k in 0..32 { result[half][k] == ranks.at(64 * at + 32 * half + k) }

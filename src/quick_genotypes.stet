@@ -9,7 +9,7 @@ import ./catalog { Catalog }
 import ./genetics { Genotype }
 import ./heights { Heights }
 import ./lines
-import ./read_genotypes { Columns }
+import ./read_genotypes { Positions }
 import ./read_season { Roster }
 import ./season { ParentIndex }
 import ./template { Reading, Template }
@@ -27,7 +27,7 @@ type Reader {
   roster: read Roster,
   catalog: read Catalog,
   heights: Heights?,
-  columns: Columns,
+  positions: Positions,
   template: Template?,
 }
   claim if @heights is some(narrow) { narrow.are_of(@catalog) }
@@ -87,8 +87,14 @@ fn read_parts(
   file = io.open(path)
   file.fail_if_changed(() => {
     header = lines.first(file)
-    columns = read_genotypes.columns_in(header.utf8() else fail GaveUp {}, catalog)
-    reader = Reader { roster, catalog, heights, template: Template.of(catalog, columns), columns }
+    positions = read_genotypes.positions_in(header.utf8() else fail GaveUp {}, catalog)
+    reader = Reader {
+      roster,
+      catalog,
+      heights,
+      template: Template.of(catalog, positions),
+      positions,
+    }
 
     // Each part reads the line before its own, so it shouldn't be much shorter than a line.
     reader.parts_from(file, header.size, max(part_size, header.size))
@@ -155,9 +161,9 @@ fn Reader.any_row(self, line: [u8], edit cells: csv.LineReader) -> Row? {
   }
 
   if cells.row.all(cell => cell.is_blank()) { return none }
-  if cells.row.size != @columns.count { fail GaveUp {} }
+  if cells.row.size != @positions.count { fail GaveUp {} }
   Row {
-    parent: @roster.find(cells.row[@columns.parent].trim()) else fail GaveUp {},
-    genotype: read_genotypes.genotype_in(cells.row, @columns, @catalog),
+    parent: @roster.find(cells.row[@positions.parent].trim()) else fail GaveUp {},
+    genotype: read_genotypes.genotype_in(cells.row, @positions, @catalog),
   }
 }

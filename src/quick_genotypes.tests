@@ -1,13 +1,13 @@
 import random
 import system { FakeDisk }
 import ./effects
-import ./ranks { Ranks }
+import ./version_ranks { VersionRanks }
 import ./samples { Sample, Shape }
 import ./scores { Share }
 
 with Fs, Disk, FileInfo, FileControl = FakeDisk.new()
 
-type Summaries = List<(Ranks, Share)>
+type Summaries = List<(VersionRanks, Share)>
 
 fn summaries(genotypes: [Genotype]) -> Summaries {
   genotypes.map(genotype => (genotype.better, genotype.share))

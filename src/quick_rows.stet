@@ -27,7 +27,7 @@ const row_room = 2816
 const buffer_size = (2 * max_name_size + 100) * batch_size + row_room
 
 // A batch's pairs, as the sums of their parents' facts, and each parent's span.
-data Columns {
+data PairSums {
   mean_and_best: [u64; lanes_per_batch] = [0; lanes_per_batch],
   variance_and_flags: [u64; lanes_per_batch] = [0; lanes_per_batch],
   first_span: [u64; lanes_per_batch] = [0; lanes_per_batch],
@@ -58,7 +58,7 @@ data Joint { first: Lanes, last: Lanes, size: Lanes }
 
 // The space that a batch takes, which is costly to make each time.
 pub type Batch {
-  columns: Columns = Columns {},
+  sums: PairSums = PairSums {},
   spelling: Spelling = Spelling {},
   buffer: [u8; buffer_size] = [0; buffer_size],
 }
@@ -79,18 +79,11 @@ pub fn Batch.add_rows(
   claim result <= pairs.size, out == old out + @rows_for(parts, rank, pairs[..result])
 
   if rank < batch_size { return 0 }
-  count = gather(parts, pairs.first_items(batch_size - rank % batch_size), edit @columns)
+  count = gather(parts, pairs.first_items(batch_size - rank % batch_size), edit @sums)
   if count == 0 { return 0 }
 
-  spell_out(@columns, count, edit @spelling)
-  choose_endings(
-    season,
-    parts,
-    pairs[..count],
-    @columns,
-    @spelling.is_quoted,
-    edit @spelling.ending,
-  )
+  spell_out(@sums, count, edit @spelling)
+  choose_endings(season, parts, pairs[..count], @sums, @spelling.is_quoted, edit @spelling.ending)
   prove every row in 0..count { @spelling.row(row).is_for(parts.genetics, pairs[row]) }
 
   size = assemble(parts, rank, pairs[..count], @spelling, edit @buffer)
@@ -99,11 +92,11 @@ pub fn Batch.add_rows(
 }
 
 // It stops at the first pair that isn't usual, and returns how many came before it.
-fn gather(parts: Parts, pairs: [Pair], edit columns: Columns) -> Size {
+fn gather(parts: Parts, pairs: [Pair], edit sums: PairSums) -> Size {
   require pairs.size <= batch_size
   proved require have_potentials(parts.genetics, pairs)
   claim result <= pairs.size
-  claim every row in 0..result { columns.numbers(row).are_of(parts.genetics, pairs[row]) }
+  claim every row in 0..result { sums.numbers(row).are_of(parts.genetics, pairs[row]) }
 
   facts = parts.facts[..]
   for row, pair in pairs {
@@ -114,11 +107,11 @@ fn gather(parts: Parts, pairs: [Pair], edit columns: Columns) -> Size {
       return row
     }
 
-    columns.mean_and_best[row] = a.mean_and_best +% b.mean_and_best
-    columns.variance_and_flags[row] = variance_and_flags
-    columns.first_span[row] = a.span
-    columns.second_span[row] = b.span
-    columns.potential[row] = i32(pair.merit)
+    sums.mean_and_best[row] = a.mean_and_best +% b.mean_and_best
+    sums.variance_and_flags[row] = variance_and_flags
+    sums.first_span[row] = a.span
+    sums.second_span[row] = b.span
+    sums.potential[row] = i32(pair.merit)
   }
 
   pairs.size
@@ -144,7 +137,7 @@ simd fn choose_endings(
   season: Season,
   parts: Parts,
   pairs: [Pair],
-  columns: Columns,
+  sums: PairSums,
   is_quoted: [u32; lanes_per_batch],
   edit endings: [u8; lanes_per_batch],
 ) {
@@ -152,10 +145,10 @@ simd fn choose_endings(
 
   for group in 0..(pairs.size + lane_count - 1) / lane_count {
     at = group * lane_count
-    flags = flags_in(columns, at)
+    flags = flags_in(sums, at)
     var gap = [i32(0); lane_count], found = [u32(0); lane_count]
     for k in 0..lane_count {
-      gap[k] = days_between(columns.first_span[at + k], columns.second_span[at + k])
+      gap[k] = days_between(sums.first_span[at + k], sums.second_span[at + k])
     }
 
     for k in 0..lane_count {
@@ -169,7 +162,7 @@ simd fn choose_endings(
   }
 
   for row, pair in pairs {
-    if parts.is_restricted(season, pair, columns.variance_and_flags[row]) {
+    if parts.is_restricted(season, pair, sums.variance_and_flags[row]) {
       endings[row] = ending_at(season.status(pair.first, pair.second), is_quoted[row] != 0)
     }
   }
@@ -180,27 +173,27 @@ inline fn days_between(a: u64, b: u64) -> i32 {
   max(i32.wrap(a) -% i32.wrap(b >> 32), i32.wrap(b) -% i32.wrap(a >> 32))
 }
 
-simd fn spell_out(columns: Columns, count: Size, edit spelling: Spelling) {
+simd fn spell_out(sums: PairSums, count: Size, edit spelling: Spelling) {
   require count <= batch_size
-  claim every row in 0..count { spelling.spells(row, columns.numbers(row)) }
+  claim every row in 0..count { spelling.spells(row, sums.numbers(row)) }
 
   for group in 0..(count + lane_count - 1) / lane_count {
-    invariant every row in 0..group * lane_count { spelling.spells(row, columns.numbers(row)) }
+    invariant every row in 0..group * lane_count { spelling.spells(row, sums.numbers(row)) }
 
-    spell_group(columns, group * lane_count, edit spelling)
+    spell_group(sums, group * lane_count, edit spelling)
   }
 }
 
 // Spells the scores of the rows from `at` on, with one in each lane.
-inline fn spell_group(columns: Columns, at: Size, edit spelling: Spelling) {
+inline fn spell_group(sums: PairSums, at: Size, edit spelling: Spelling) {
   require at + lane_count <= lanes_per_batch
   claim every row in 0..at { spelling.row(row) == (old spelling).row(row) }
-  claim every row in at..at + lane_count { spelling.spells(row, columns.numbers(row)) }
+  claim every row in at..at + lane_count { spelling.spells(row, sums.numbers(row)) }
 
-  Unpacked { twice_mean, best, potential } = unpack(columns, at)
+  Unpacked { twice_mean, best, potential } = unpack(sums, at)
   (expected, halves) = expected_parts(twice_mean)
-  (spread, cents) = spread_parts(columns, at)
-  is_quoted = quoted_rows(columns, at, twice_mean)
+  (spread, cents) = spread_parts(sums, at)
+  is_quoted = quoted_rows(sums, at, twice_mean)
 
   spelling.set_openings(at, openings(is_quoted, twice_mean), is_quoted)
   nothing = [u32(0); lane_count]
@@ -208,8 +201,8 @@ inline fn spell_group(columns: Columns, at: Size, edit spelling: Spelling) {
   spelling.set(1, at, spread, after_fraction(cents, is_quoted, best))
   spelling.set(2, at, magnitudes(best), comma(is_quoted, potential))
   spelling.set(3, at, magnitudes(potential), Joint { first: nothing, last: nothing, size: nothing })
-  prove every row in at..at + lane_count { spelling.spells(row, columns.numbers(row)) } by {
-    (k, numbers) = (row - at, columns.numbers(row))
+  prove every row in at..at + lane_count { spelling.spells(row, sums.numbers(row)) } by {
+    (k, numbers) = (row - at, sums.numbers(row))
     if numbers.are_usual() {
       prove twice_mean[k] == numbers.twice_mean and best[k] == numbers.best
       prove spelling.cell(0, row)
@@ -224,10 +217,10 @@ inline fn spell_group(columns: Columns, at: Size, edit spelling: Spelling) {
   }
 }
 
-inline fn unpack(columns: Columns, at: Size) -> Unpacked {
+inline fn unpack(sums: PairSums, at: Size) -> Unpacked {
   require at + lane_count <= lanes_per_batch
   claim every k in 0..lane_count {
-    numbers = columns.numbers(at + k)
+    numbers = sums.numbers(at + k)
     if numbers.are_usual() {
       result.twice_mean[k] == numbers.twice_mean
         and result.best[k] == numbers.best
@@ -239,14 +232,14 @@ inline fn unpack(columns: Columns, at: Size) -> Unpacked {
   var best = [i32(0); lane_count]
   var potential = [i32(0); lane_count]
   for k in 0..lane_count {
-    twice_mean[k] = i32.wrap(columns.mean_and_best[at + k]) -% 2 * row_parts.bias
+    twice_mean[k] = i32.wrap(sums.mean_and_best[at + k]) -% 2 * row_parts.bias
   }
 
   for k in 0..lane_count {
-    best[k] = i32.wrap(columns.mean_and_best[at + k] >> 32) -% 2 * row_parts.bias
+    best[k] = i32.wrap(sums.mean_and_best[at + k] >> 32) -% 2 * row_parts.bias
   }
 
-  for k in 0..lane_count { potential[k] = columns.potential[at + k] }
+  for k in 0..lane_count { potential[k] = sums.potential[at + k] }
   Unpacked { twice_mean, best, potential }
 }
 
@@ -266,13 +259,13 @@ inline fn expected_parts(twice_mean: [i32; lane_count]) -> (Lanes, Lanes) {
 }
 
 // Rounds each spread as `scores.spread` does, and returns its whole part, and its fraction as text.
-inline fn spread_parts(columns: Columns, at: Size) -> (Lanes, Lanes) {
+inline fn spread_parts(sums: PairSums, at: Size) -> (Lanes, Lanes) {
   require at + lane_count <= lanes_per_batch
   claim every k in 0..lane_count { result.1[k] < 1 << 24 }
 
   var whole = [u32(0); lane_count], cents = [u32(0); lane_count], fraction = [u32(0); lane_count]
   for k in 0..lane_count {
-    hundredths = (50.0 * F64(Int(columns.variance_and_flags[at + k] >> 8)).sqrt()).round()
+    hundredths = (50.0 * F64(Int(sums.variance_and_flags[at + k] >> 8)).sqrt()).round()
     points = ((hundredths + 0.5) * 0.01).floor()
     (whole[k], cents[k]) = (whole_number(points), whole_number(hundredths - 100.0 * points))
   }
@@ -285,11 +278,11 @@ inline fn spread_parts(columns: Columns, at: Size) -> (Lanes, Lanes) {
 }
 
 // Returns 1 for each row whose scores are in quotes, for an odd name or a negative expected value.
-inline fn quoted_rows(columns: Columns, at: Size, twice_mean: [i32; lane_count]) -> Lanes {
+inline fn quoted_rows(sums: PairSums, at: Size, twice_mean: [i32; lane_count]) -> Lanes {
   require at + lane_count <= lanes_per_batch
   claim every k in 0..lane_count { can_be_signed(result[k], twice_mean[k]) }
 
-  flags = flags_in(columns, at)
+  flags = flags_in(sums, at)
   var is_quoted = [u32(0); lane_count]
   for k in 0..lane_count {
     is_quoted[k] = if (flags[k] & (3 * starts_quotes) != 0) | (twice_mean[k] < 0) { 1 } else { 0 }
@@ -298,11 +291,11 @@ inline fn quoted_rows(columns: Columns, at: Size, twice_mean: [i32; lane_count])
   is_quoted
 }
 
-inline fn flags_in(columns: Columns, at: Size) -> Lanes {
+inline fn flags_in(sums: PairSums, at: Size) -> Lanes {
   require at + lane_count <= lanes_per_batch
 
   var flags = [u32(0); lane_count]
-  for k in 0..lane_count { flags[k] = u32.wrap(columns.variance_and_flags[at + k]) }
+  for k in 0..lane_count { flags[k] = u32.wrap(sums.variance_and_flags[at + k]) }
   flags
 }
 

@@ -10,7 +10,7 @@ pub const genotypes_file = "genotypes.csv"
 const layout = Layout { file: genotypes_file, required: ["parent"], others: :values }
 
 // How many cells a row has, and which of them has the parent's name and each segment's versions.
-pub data Columns { count: Size, parent: Size, segments: List<Size> }
+pub data Positions { count: Size, parent: Size, segments: List<Size> }
 
 pub type BadCell = not_two_versions(segment: Size) | unknown_version(segment: Size, name: Text)
 
@@ -19,7 +19,7 @@ pub fn read(text: Str, roster: Roster, catalog: Catalog) -> List<Genotype> {
   claim if succeeds { result.all(genotype => genotype.is_from(catalog)) }
 
   var sheet = Sheet.open(layout, text)
-  columns = columns_of(sheet, catalog)
+  positions = positions_of(sheet, catalog)
 
   var rows: List<Genotype?> = List.filled(roster.size(), none)
   while sheet.next() {
@@ -28,7 +28,7 @@ pub fn read(text: Str, roster: Roster, catalog: Catalog) -> List<Genotype> {
       fail sheet.mistake("\"{roster.name(parent)}\" is listed twice")
     }
 
-    rows[parent] = genotype_in(sheet.cells(), columns, catalog) catch bad {
+    rows[parent] = genotype_in(sheet.cells(), positions, catalog) catch bad {
       fail describe(bad, sheet, catalog)
     }
   }
@@ -43,31 +43,31 @@ pub fn read(text: Str, roster: Roster, catalog: Catalog) -> List<Genotype> {
   genotypes
 }
 
-pub fn columns_in(header: Str, catalog: Catalog) -> Columns {
-  columns_of(Sheet.open(layout, header), catalog)
+pub fn positions_in(header: Str, catalog: Catalog) -> Positions {
+  positions_of(Sheet.open(layout, header), catalog)
 }
 
-fn columns_of(sheet: Sheet, catalog: Catalog) -> Columns {
-  var positions: Map<Str, Size?> = Map.of(catalog.segments, segment => (segment.name[..], none))
+fn positions_of(sheet: Sheet, catalog: Catalog) -> Positions {
+  var by_segment: Map<Str, Size?> = Map.of(catalog.segments, segment => (segment.name[..], none))
   for (position, name) in sheet.other_columns(layout) {
-    edit found = positions.get(name)
+    edit found = by_segment.get(name)
       else fail sheet.mistake_in_file("the segment \"{name}\" isn't in {effects_file}")
     found = position
   }
 
-  segments = positions.map((name, position) => {
+  segments = by_segment.map((name, position) => {
     position else fail sheet.mistake_in_file("the header has no column for the segment \"{name}\"")
   })
 
-  Columns { count: sheet.column_count(), parent: sheet.position("parent"), segments }
+  Positions { count: sheet.column_count(), parent: sheet.position("parent"), segments }
 }
 
-pub fn genotype_in(cells: [Text], columns: Columns, catalog: Catalog) -> Genotype {
+pub fn genotype_in(cells: [Text], positions: Positions, catalog: Catalog) -> Genotype {
   claim if succeeds { result.is_from(catalog) }
 
-  count = columns.segments.size
+  count = positions.segments.size
   var left = List.filled(count, u32(0)), right = List.filled(count, u32(0))
-  for s, column in columns.segments {
+  for s, column in positions.segments {
     (left_name, some(right_name)) = cells[column].cut('/') else fail BadCell.not_two_versions(s)
     left[s] = rank_of(catalog, s, left_name.trim())
     right[s] = rank_of(catalog, s, right_name.trim())

@@ -9,7 +9,7 @@
 part proofs/steps
 
 import ./catalog { Catalog }
-import ./ranks { Ranks }
+import ./version_ranks { VersionRanks }
 
 // A parent has this step if its better version of `segment` has at least this rank.
 pub data Step { segment: u32, rank: u8 }
@@ -28,7 +28,7 @@ pub data Layout {
 }
 
 // The better versions of two parents.
-pub spec data Couple { a: Ranks, b: Ranks }
+pub spec data Couple { a: VersionRanks, b: VersionRanks }
 
 pub spec fn Couple.rank(self, s: Int) -> Int { max(@a.at(s), @b.at(s)) }
 

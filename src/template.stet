@@ -8,8 +8,8 @@ part proofs/template
 import masks
 import ./catalog { Catalog }
 import ./heights { Bytes64, are_ranks_in, lane }
-import ./ranks
-import ./read_genotypes { Columns }
+import ./version_ranks
+import ./read_genotypes { Positions }
 
 // It stands for any letter. No name has it, since it's a control character.
 const blank: u8 = 0
@@ -56,12 +56,12 @@ pub type Reading {
 }
 
 // Returns none unless the parent's column is the first, and the names suit it.
-pub fn Template.of(catalog: Catalog, columns: Columns) -> Template? {
+pub fn Template.of(catalog: Catalog, positions: Positions) -> Template? {
   claim if result is some(template) { template.suits(catalog) }
 
   cell_count = catalog.segments.size
   rank_count = catalog.most_versions
-  if columns.parent != 0 or rank_count > 64 { return none }
+  if positions.parent != 0 or rank_count > 64 { return none }
 
   var stems = List.filled(cell_count, "".bytes)
   var letters = List.filled(cell_count.ceil_div(64) * rank_count, [blank; 64])
@@ -69,7 +69,7 @@ pub fn Template.of(catalog: Catalog, columns: Columns) -> Template? {
     invariant is_spelled_up_to(letters, catalog, s, 0)
 
     stem = try stem_of(segment.versions.key_at(0))
-    stems[columns.segments[s] - 1] = stem
+    stems[positions.segments[s] - 1] = stem
     for rank in 0..rank_count {
       invariant is_spelled_up_to(letters, catalog, s, rank)
 
@@ -92,7 +92,12 @@ pub fn Template.of(catalog: Catalog, columns: Columns) -> Template? {
   }
 
   if row.size < 64 { return none }
-  cells = if columns.segments.is_sorted() { none } else { columns.segments.map(at => u32(at - 1)) }
+  cells = if positions.segments.is_sorted() {
+    none
+  } else {
+    positions.segments.map(at => u32(at - 1))
+  }
+
   Template { windows: windows_of(row), size: row.size, cell_count, cells, letters, rank_count }
 }
 

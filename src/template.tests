@@ -3,7 +3,7 @@ import ./samples { Sample, Shape }
 
 fn template_for(effects_text: Str, header: Str) -> Template? {
   catalog = Catalog.of(effects.read(effects_text, Map()))
-  Template.of(catalog, read_genotypes.columns_in(header, catalog))
+  Template.of(catalog, read_genotypes.positions_in(header, catalog))
 }
 
 // Each of 20 segments has those two versions, and the first is worth more.

@@ -64,11 +64,11 @@ spec fn digit_in(columns: [Block; panel_size], row: Int, k: Int, is_high: Bool) 
 }
 
 // The lane has the digits from the blocks before `end`, and the rest are still 0.
-spec fn has_digits_up_to(ranks: [Lanes], lane: Int, versions: Ranks, end: Int) -> Bool {
+spec fn has_digits_up_to(ranks: [Lanes], lane: Int, versions: VersionRanks, end: Int) -> Bool {
   every s in 0..2 * ranks.size { rank_in(ranks, s, lane) == digits_up_to(versions, s, end) }
 }
 
-spec fn digits_up_to(versions: Ranks, s: Int, end: Int) -> Int {
+spec fn digits_up_to(versions: VersionRanks, s: Int, end: Int) -> Int {
   first = if versions.depth == 1 { s / block_size } else { s / block_size * 2 }
   low = if first < end { versions.digit(s, 0) } else { 0 }
   high = if versions.depth == 2 and first + 1 < end { versions.digit(s, 1) } else { 0 }
@@ -80,7 +80,7 @@ proof fn one_block_is_added(
   after: [Lanes],
   columns: [Block; panel_size],
   lane: Lane32,
-  versions: Ranks,
+  versions: VersionRanks,
   index: Size,
 ) {
   require versions.depth <= 2, index < versions.blocks.size, after.size == before.size
@@ -120,14 +120,14 @@ proof fn digits_are_apart(a: u8, b: u8) {
   claim if a == 0 or (a < 16 and b % 16 == 0) { a | b == Int(a) + b }
 }
 
-proof fn all_blocks_are_added(ranks: [Lanes], lane: Lane32, versions: Ranks, end: Size) {
+proof fn all_blocks_are_added(ranks: [Lanes], lane: Lane32, versions: VersionRanks, end: Size) {
   require versions.depth <= 2, ranks.size == end / versions.depth * block_size / 2
   require has_digits_up_to(ranks, lane, versions, end)
   claim has_ranks(ranks, lane, versions)
 }
 
 // A bit for each of the first `count` steps.
-spec fn bits_of(steps: [Step; 8], versions: Ranks, count: Int) -> Int {
+spec fn bits_of(steps: [Step; 8], versions: VersionRanks, count: Int) -> Int {
   require 0 <= count <= 8
   decreases count
   claim 0 <= result < 1 << count
@@ -140,7 +140,7 @@ spec fn bits_of(steps: [Step; 8], versions: Ranks, count: Int) -> Int {
 
 // The byte has those bits for whichever parent is in the lane.
 spec fn is_byte_for(steps: [Step; 8], ranks: [Lanes], lane: Int, byte: u8, count: Int) -> Bool {
-  0 <= count <= 8 and every versions: Ranks {
+  0 <= count <= 8 and every versions: VersionRanks {
     if has_ranks(ranks, lane, versions) { byte == bits_of(steps, versions, count) }
   }
 }

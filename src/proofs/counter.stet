@@ -4,13 +4,13 @@ spec fn gain_of(couple: Couple, keyed: [(F64, Rise)]) -> Int {
   keyed.sum(entry => if couple.has(entry.1.step) { Int(entry.1.height) } else { 0 })
 }
 
-spec fn worth(layout: Layout, a: Ranks, b: Ranks) -> Int {
+spec fn worth(layout: Layout, a: VersionRanks, b: VersionRanks) -> Int {
   layout.worth(Couple { a, b }, layout.place_ends.size)
 }
 
 spec fn fits(sum: Int) -> Bool { 0 <= sum <= u32.max_value() }
 
-spec fn Counter.allowance(self, versions: Ranks) -> Int {
+spec fn Counter.allowance(self, versions: VersionRanks) -> Int {
   2 * worth(@tail, @typical_ranks, versions) - @typical_sum
 }
 
@@ -32,7 +32,7 @@ spec fn Counter.is_sound(self) -> Bool {
     }
 }
 
-spec fn Counter.splits(self, a: Ranks, b: Ranks, potential: Int) -> Bool {
+spec fn Counter.splits(self, a: VersionRanks, b: VersionRanks, potential: Int) -> Bool {
   (head, tail) = (worth(@head, a, b), worth(@tail, a, b))
   fits(head)
     and fits(tail)
@@ -119,7 +119,12 @@ proof fn steps_give_potential(genetics: Genetics, rises: [Rise], a: Int, b: Int)
 }
 
 // It's the bound that the top of counter.stet describes.
-proof fn typical_bounds_gain(typical: Ranks, a: Ranks, b: Ranks, rises: [Rise]) {
+proof fn typical_bounds_gain(
+  typical: VersionRanks,
+  a: VersionRanks,
+  b: VersionRanks,
+  rises: [Rise],
+) {
   decreases rises.size
   claim Couple { a, b }.gain(rises) + Couple { a: typical, b: typical }.gain(rises)
     <= Couple { a: typical, b: a }.gain(rises) + Couple { a: typical, b }.gain(rises)

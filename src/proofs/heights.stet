@@ -245,15 +245,21 @@ proof fn sign_is_lost(a: Int, b: Int) {
   claim squared(a) == squared(b), squared(0) == 0
 }
 
-spec fn Heights.margin(self, own: Ranks, other: Ranks, s: Int) -> Int {
+spec fn Heights.margin(self, own: VersionRanks, other: VersionRanks, s: Int) -> Int {
   max(@at(s, own.at(s)) - @at(s, other.at(s)), 0)
 }
 
-spec fn Heights.margins(self, own: Ranks, other: Ranks, end: Int) -> Int {
+spec fn Heights.margins(self, own: VersionRanks, other: VersionRanks, end: Int) -> Int {
   range_list(0, end).sum(s => @margin(own, other, s))
 }
 
-proof fn margins_are_summed(heights: Heights, own: Ranks, other: Ranks, s: Size, ahead: Lanes) {
+proof fn margins_are_summed(
+  heights: Heights,
+  own: VersionRanks,
+  other: VersionRanks,
+  s: Size,
+  ahead: Lanes,
+) {
   require every k in 0..32 { ahead[k] == heights.margin(own, other, s + k) }
   claim heights.margins(own, other, s + 32)
     == heights.margins(own, other, s) + range_list(0, 32).sum(k => ahead[k])
@@ -262,8 +268,8 @@ proof fn margins_are_summed(heights: Heights, own: Ranks, other: Ranks, s: Size,
 proof fn margins_are_plain(
   heights: Heights,
   catalog: Catalog,
-  own: Ranks,
-  other: Ranks,
+  own: VersionRanks,
+  other: VersionRanks,
   end: Size,
 ) {
   require heights.are_of(catalog), catalog.has(own), catalog.has(other)

@@ -9,7 +9,7 @@ pub spec fn have_potentials(genetics: Genetics, pairs: [Pair]) -> Bool {
 
 spec data Numbers { twice_mean: Int, best: Int, potential: Int }
 
-spec fn Columns.numbers(self, row: Int) -> Numbers {
+spec fn PairSums.numbers(self, row: Int) -> Numbers {
   both = @mean_and_best.get(row) else 0
   Numbers {
     twice_mean: both % (1 << 32) - 2 * row_parts.bias,

@@ -1,7 +1,7 @@
-part of ranks
+part of version_ranks
 
 // The digits before that place of that segment are stored, and the rest are still 0.
-spec fn has_digits_up_to(stored: Ranks, ranks: [u32], end: Int, end_place: Int) -> Bool {
+spec fn has_digits_up_to(stored: VersionRanks, ranks: [u32], end: Int, end_place: Int) -> Bool {
   every s, rank in ranks {
     every place in 0..stored.depth {
       is_done = s < end or (s == end and place < end_place)
@@ -10,7 +10,13 @@ spec fn has_digits_up_to(stored: Ranks, ranks: [u32], end: Int, end_place: Int) 
   }
 }
 
-proof fn one_digit_is_set(before: Ranks, after: Ranks, s: Size, place: Size, digit: u8) {
+proof fn one_digit_is_set(
+  before: VersionRanks,
+  after: VersionRanks,
+  s: Size,
+  place: Size,
+  digit: u8,
+) {
   index = s / block_size * before.depth + place
 
   require place < before.depth, index < before.blocks.size, digit < 16, after.depth == before.depth
@@ -42,14 +48,14 @@ proof fn halves_are_apart(byte: u8, digit: u8) {
   claim if byte / 16 == 0 { byte | (digit <<% 4) == byte + 16 * digit }
 }
 
-pub proof fn has_one_digit(stored: Ranks, s: Size) {
+pub proof fn has_one_digit(stored: VersionRanks, s: Size) {
   require stored.depth == 1, s / block_size < stored.blocks.size
 
   byte = stored.blocks[s / block_size][s % 64]
   claim stored.at(s) == if s / 64 % 2 == 0 { byte % 16 } else { byte / 16 }
 }
 
-proof fn digits_add_up(stored: Ranks, s: Int, rank: u32) {
+proof fn digits_add_up(stored: VersionRanks, s: Int, rank: u32) {
   require rank < 1 << (4 * stored.depth)
   require every place in 0..stored.depth { stored.digit(s, place) == (rank >> (4 * place)) & 15 }
   claim stored.at(s) == rank

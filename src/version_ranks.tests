@@ -12,6 +12,6 @@ test depth_for {
 test "ranks come back as they were stored" (seed: u64, depth: Depth) {
   var rng = random.new(seed)
   ranks = List.filled_by(rng.below(300), _ => u32(rng.below(1 << (4 * depth))))
-  stored = Ranks.of(ranks, depth)
+  stored = VersionRanks.of(ranks, depth)
   expect List.filled_by(ranks.size, s => stored.get(s)) == ranks
 }
