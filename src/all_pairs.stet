@@ -485,7 +485,8 @@ fn Ranking.add_part(self, bucket: Sorted, start: Size, end: Size?, edit pairs: L
   }
 }
 
-// Returns the same pairs, with each one's potential in place of its merit.
+// Returns the page's pairs in the same order, but rated by potential, whichever criterion ranked
+// them. A merit by any other criterion is never printed.
 pub fn Ranking.potentials_on(self, genetics: Genetics, page: Page) -> List<Pair> {
   proved require @is_of(genetics), @has(page)
   claim result.size == page.pairs.size, every pair in result { genetics.has(pair.second) }
@@ -495,7 +496,7 @@ pub fn Ranking.potentials_on(self, genetics: Genetics, page: Page) -> List<Pair>
   if @format.criterion is not :potential {
     for edit pair in pairs { pair.merit = @stored_potential(pair.first, pair.second) }
   } else {
-    prove every pair in pairs { pair.merit == genetics.potential(pair.first, pair.second) } by {
+    prove every pair in pairs { pair.is_rated_by_potential(genetics) } by {
       unfold @format.criterion.merit(genetics, pair.first, pair.second)
     }
   }

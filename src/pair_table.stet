@@ -59,18 +59,19 @@ fn format_rows(
 }
 
 fn plain_row(season: Season, genetics: Genetics, rank: Size, pair: Pair) -> Text {
-  proved require pair.merit == genetics.potential(pair.first, pair.second)
+  proved require pair.is_rated_by_potential(genetics)
 
   spreadsheet.row(cells_of(season, genetics, rank, pair))
 }
 
 fn cells_of(season: Season, genetics: Genetics, rank: Size, pair: Pair) -> [Text; 8] {
-  proved require pair.merit == genetics.potential(pair.first, pair.second)
+  proved require pair.is_rated_by_potential(genetics)
   claim result[1] == season.parents[pair.first].name, result[2] == season.parents[pair.second].name
   claim result[5].bytes == signed_decimal(genetics.best(pair.first, pair.second))
   claim result[6].bytes == signed_decimal(genetics.potential(pair.first, pair.second))
 
-  scores = Scores.between(genetics, pair.first, pair.second, pair.merit)
+  potential = pair.potential(proof_only(genetics))
+  scores = Scores.between(genetics, pair.first, pair.second, potential)
   [
     "{rank}",
     season.parents[pair.first].name,

@@ -103,7 +103,8 @@ fn gather(parts: Parts, pairs: [Pair], edit sums: PairSums) -> Size {
     proof scores_are_in_order(parts.genetics, pair.first, pair.second)
     (a, b) = (facts[pair.first], facts[pair.second])
     variance_and_flags = a.variance_and_flags +% b.variance_and_flags
-    if variance_and_flags & (3 * is_unusual) != 0 or not (-max_number <= pair.merit <= max_number) {
+    potential = pair.potential(parts.genetics)
+    if variance_and_flags & (3 * is_unusual) != 0 or not (-max_number <= potential <= max_number) {
       return row
     }
 
@@ -111,7 +112,7 @@ fn gather(parts: Parts, pairs: [Pair], edit sums: PairSums) -> Size {
     sums.variance_and_flags[row] = variance_and_flags
     sums.first_span[row] = a.span
     sums.second_span[row] = b.span
-    sums.potential[row] = i32(pair.merit)
+    sums.potential[row] = i32(potential)
   }
 
   pairs.size

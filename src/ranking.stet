@@ -8,11 +8,24 @@ pub data Scores { expected: Points, spread: Points, best: Int, potential: Int }
 
 pub type Criterion = potential | best | upside | expected
 
-// `first` comes before `second` in the list of parents. A merit is only for comparing with others.
+// `first` comes before `second` in the list of parents. `merit` is its score by the criterion that
+// rated it, in that criterion's own units: hundredths for expected and upside, and otherwise whole.
 pub data Pair { first: ParentIndex, second: ParentIndex, merit: Int } where first < second
 
 pub fn Pair.of(a: ParentIndex, b: ParentIndex, merit: Int) -> Pair {
   Pair { first: min(a, b), second: max(a, b), merit }
+}
+
+// It can only be asked of a pair that was rated by potential.
+pub inline fn Pair.potential(self, genetics: ProofOnly<Genetics>) -> Int {
+  proved require @is_rated_by_potential(genetics)
+  claim result == genetics.potential(@first, @second)
+
+  @merit
+}
+
+pub spec fn Pair.is_rated_by_potential(self, genetics: Genetics) -> Bool {
+  @merit == genetics.potential(@first, @second)
 }
 
 pub spec fn Pair.is_of(self, a: Int, b: Int) -> Bool {

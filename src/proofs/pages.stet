@@ -17,8 +17,7 @@ pub spec fn are_numbered(pages: [Page]) -> Bool {
 
 // It's the same two parents as `ranked`.
 pub spec fn has_potential_of(genetics: Genetics, pair: Pair, ranked: Pair) -> Bool {
-  pair.is_of(ranked.first, ranked.second)
-    and pair.merit == genetics.potential(pair.first, pair.second)
+  pair.is_of(ranked.first, ranked.second) and pair.is_rated_by_potential(genetics)
 }
 
 spec fn are_bands_of(format: Format, bands: [Band]) -> Bool {

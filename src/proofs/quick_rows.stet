@@ -1,9 +1,8 @@
 part of quick_rows
 
-// Each pair's `merit` is its potential.
 pub spec fn have_potentials(genetics: Genetics, pairs: [Pair]) -> Bool {
   every pair in pairs {
-    genetics.has(pair.second) and pair.merit == genetics.potential(pair.first, pair.second)
+    genetics.has(pair.second) and pair.is_rated_by_potential(genetics)
   }
 }
 
