@@ -1,19 +1,6 @@
-import ./effects
 import ./potential
-import ./read_genotypes
-import ./read_season
+import ./read_genotypes { read_two }
 import ./samples { Sample, Shape }
-
-const effects_text = "segment,version,color\nc1,A,5\nc1,B,1\nc1,C,5\nc2,A,0\nc2,B,7\nc2,C,-2\n"
-
-fn read_two(text: Str) -> Genetics {
-  catalog = Catalog.of(effects.read(effects_text, Map()))
-  Genetics.of(
-    catalog,
-    none,
-    read_genotypes.read(text, read_season.roster_of(["Ada", "Bo"]), catalog),
-  )
-}
 
 test "an advantage names the better version, and a tie is nobody's" {
   genetics = read_two("parent,c1,c2\nAda,B/C,B/C\nBo,B/B,A/A\n")

@@ -1,15 +1,9 @@
 import ./days_off { DaysOff }
+import ./samples { new_parent }
 import ./season { Day }
 
 fn left(pods: Size, pollen: Size, first_flower: Day = 10, dates_off: [Day] = []) -> Openings {
-  parent = Parent {
-    name: "",
-    first_flower,
-    last_flower: first_flower + 2,
-    blooms: 1,
-    pollen_days: 7,
-  }
-
+  parent = new_parent(first_flower, first_flower + 2, 7)
   days_off = DaysOff { dates: Set.of(dates_off) }
   season = Season { parents: [parent], incompatible: Set(), days_off }
   Openings.of(season, parent, Stock { pods, pollen, crosses: 1 })

@@ -1,6 +1,6 @@
 import system { FakeStdout }
 import ./plain
-import ./samples { Sample, Shape }
+import ./samples { Sample, Shape, new_parent }
 import ./scores { Genome }
 import ./season { Parent }
 
@@ -31,16 +31,7 @@ test "quick rows are what spreadsheet.row writes" (seed: u64, first_rank: u32) {
 
 // Each parent has one segment, and flowers on the day that its name's size gives.
 fn expect_plain_rows_for(names: [Text], versions: [(i32, i32)]) {
-  parents = names.map(name => {
-    Parent {
-      name,
-      first_flower: name.size,
-      last_flower: name.size,
-      blooms: 1,
-      pollen_days: 1 << 56,
-    }
-  })
-
+  parents = names.map(name => Parent { ..new_parent(name.size, name.size, 1 << 56), name })
   genetics =
     samples.genetics_of(versions.map(((left, right)) => Genome { left: [left], right: [right] }))
   var pairs = List<Pair>()

@@ -3,7 +3,8 @@ import ./scores { Genome }
 
 const effects_text = "segment,version,color\nc1,A,5\nc1,B,1\nc1,C,5\nc2,A,0\nc2,B,7\nc2,C,-2\n"
 
-fn read_two(text: Str) -> Genetics {
+// Reads a genotypes.csv for Ada and Bo, with those effects.
+pub fn read_two(text: Str) -> Genetics {
   catalog = Catalog.of(effects.read(effects_text, Map()))
   Genetics.of(catalog, none, read(text, read_season.roster_of(["Ada", "Bo"]), catalog))
 }

@@ -1,4 +1,4 @@
-// Random seasons for the tests, both as values and as the breeder's files.
+// Parents and random seasons for the tests, both as values and as the breeder's files.
 import csv
 import random
 import time
@@ -8,7 +8,7 @@ import ./effects { Effects }
 import ./genetics { Genetics, Genotype }
 import ./heights { Heights }
 import ./scores { Genome }
-import ./season { Parent, Season }
+import ./season { Day, Parent, Season }
 
 pub data Version { name: Text, value: i32 }
 pub data Segment { name: Text, versions: List<Version> }
@@ -26,6 +26,16 @@ pub data Shape {
   naming: Naming = :numbered,
   has_odd_names: Bool = false,
   has_roles: Bool = false,  // Whether it uses the optional columns.
+}
+
+// A parent for a test that's written by hand. Those that keep the usual dates flower together.
+pub fn new_parent(
+  first_flower: Day = 0,
+  last_flower: Day = 5,
+  pollen_days: Size = 3,
+  blooms: Size = 1,
+) -> Parent {
+  Parent { name: "", first_flower, last_flower, blooms, pollen_days }
 }
 
 const odd_names = [

@@ -1,6 +1,4 @@
-fn flowering(first_flower: Day, last_flower: Day, pollen_days: Size) -> Parent {
-  Parent { name: "", first_flower, last_flower, blooms: 1, pollen_days }
-}
+import ./samples { new_parent }
 
 fn season_of(a: Parent, b: Parent) -> Season { Season { parents: [a, b], incompatible: Set() } }
 
@@ -9,7 +7,7 @@ fn expect_possible(season: Season, cross: Cross) {
 }
 
 test "parents that flower together are crossed with fresh pollen, on the first day that they can be" {
-  expect_possible(season_of(flowering(10, 20, 0), flowering(15, 30, 0)), Cross {
+  expect_possible(season_of(new_parent(10, 20, 0), new_parent(15, 30, 0)), Cross {
     seed: 1,
     donor: 0,
     collect_on: 15,
@@ -18,19 +16,19 @@ test "parents that flower together are crossed with fresh pollen, on the first d
 }
 
 test "an early parent's pollen is collected on its last day, and keeps until its life is up" {
-  late = flowering(27, 30, 99)
-  expect_possible(season_of(late, flowering(10, 20, 7)), Cross {
+  late = new_parent(27, 30, 99)
+  expect_possible(season_of(late, new_parent(10, 20, 7)), Cross {
     seed: 0,
     donor: 1,
     collect_on: 20,
     pollinate_on: 27,
   })
 
-  expect season_of(late, flowering(10, 20, 6)).status(0, 1) == :pollen_expires
+  expect season_of(late, new_parent(10, 20, 6)).status(0, 1) == :pollen_expires
 }
 
 test "of two parents that open on the same day, the one that's named first bears the seed" {
-  expect_possible(season_of(flowering(10, 10, 0), flowering(10, 12, 0)), Cross {
+  expect_possible(season_of(new_parent(10, 10, 0), new_parent(10, 12, 0)), Cross {
     seed: 0,
     donor: 1,
     collect_on: 10,
@@ -39,32 +37,32 @@ test "of two parents that open on the same day, the one that's named first bears
 }
 
 test "a mark rules out both directions" {
-  var season = season_of(flowering(10, 20, 0), flowering(10, 20, 0))
+  var season = season_of(new_parent(10, 20, 0), new_parent(10, 20, 0))
   season.incompatible.add((1, 0))
   expect season.status(0, 1) == :incompatible and season.status(1, 0) == :incompatible
 }
 
 test "dates at the ends of the calendar" {
-  season = season_of(flowering(-719_528, -719_528, 1 << 56), flowering(2_932_896, 2_932_896, 0))
+  season = season_of(new_parent(-719_528, -719_528, 1 << 56), new_parent(2_932_896, 2_932_896, 0))
   expect season.status(0, 1) == :possible and season.first_cross(0, 1)?.seed == 1
 }
 
 test "if the later one sets no seed, the earlier one bears it, while it's still in flower" {
-  late = Parent { ..flowering(20, 30, 9), sets_seed: false }
-  expect_possible(season_of(late, flowering(10, 20, 9)), Cross {
+  late = Parent { ..new_parent(20, 30, 9), sets_seed: false }
+  expect_possible(season_of(late, new_parent(10, 20, 9)), Cross {
     seed: 1,
     donor: 0,
     collect_on: 20,
     pollinate_on: 20,
   })
 
-  expect season_of(late, flowering(10, 19, 9)).status(0, 1) == :neither_way
-  expect season_of(late, flowering(10, 19, 0)).status(0, 1) == :pollen_expires
+  expect season_of(late, new_parent(10, 19, 9)).status(0, 1) == :neither_way
+  expect season_of(late, new_parent(10, 19, 0)).status(0, 1) == :pollen_expires
 }
 
 test "parents that open on the same day swap roles, unless neither sets seed" {
-  seedless = Parent { ..flowering(10, 10, 0), sets_seed: false }
-  expect_possible(season_of(seedless, flowering(10, 10, 0)), Cross {
+  seedless = Parent { ..new_parent(10, 10, 0), sets_seed: false }
+  expect_possible(season_of(seedless, new_parent(10, 10, 0)), Cross {
     seed: 1,
     donor: 0,
     collect_on: 10,
@@ -75,7 +73,7 @@ test "parents that open on the same day swap roles, unless neither sets seed" {
 }
 
 test "a one-way mark turns a cross round, and two opposite ones rule the pair out" {
-  var season = season_of(flowering(15, 20, 0), flowering(10, 20, 0))
+  var season = season_of(new_parent(15, 20, 0), new_parent(10, 20, 0))
   season.one_way.add((0, 1))
   expect_possible(season, Cross { seed: 1, donor: 0, collect_on: 15, pollinate_on: 15 })
   season.one_way.add((1, 0))
@@ -83,11 +81,11 @@ test "a one-way mark turns a cross round, and two opposite ones rule the pair ou
 }
 
 test "a lack of blooms is reported after marks and dates, and before a lack of directions" {
-  bare = Parent { ..flowering(10, 20, 0), blooms: 0, sets_seed: false }
-  expect season_of(bare, flowering(10, 20, 0)).status(0, 1) == :no_blooms
+  bare = Parent { ..new_parent(10, 20, 0), blooms: 0, sets_seed: false }
+  expect season_of(bare, new_parent(10, 20, 0)).status(0, 1) == :no_blooms
   expect season_of(bare, bare).status(0, 1) == :no_blooms
 
-  var apart = season_of(bare, flowering(21, 30, 0))
+  var apart = season_of(bare, new_parent(21, 30, 0))
   expect apart.status(0, 1) == :pollen_expires
   apart.incompatible.add((0, 1))
   expect apart.status(0, 1) == :incompatible
@@ -99,22 +97,22 @@ fn cross_with(dates_off: [Day], seed: Parent, donor: Parent) -> (Day, Day)? {
 }
 
 test "a pollination moves on, but not past the seed parent's last flower" {
-  expect cross_with([15, 16], flowering(15, 17, 0), flowering(10, 20, 0)) == (17, 17)
-  expect cross_with([15, 16], flowering(15, 16, 0), flowering(10, 20, 0)) is none
+  expect cross_with([15, 16], new_parent(15, 17, 0), new_parent(10, 20, 0)) == (17, 17)
+  expect cross_with([15, 16], new_parent(15, 16, 0), new_parent(10, 20, 0)) is none
 }
 
 test "a collection moves back, but not before the donor's first flower" {
-  expect cross_with([11, 12], flowering(15, 20, 0), flowering(10, 12, 9)) == (10, 15)
-  expect cross_with([11, 12], flowering(15, 20, 0), flowering(11, 12, 9)) is none
+  expect cross_with([11, 12], new_parent(15, 20, 0), new_parent(10, 12, 9)) == (10, 15)
+  expect cross_with([11, 12], new_parent(15, 20, 0), new_parent(11, 12, 9)) is none
 }
 
 test "pollen that would have been fresh is stored over the days off, if it keeps that long" {
-  expect cross_with([15, 16], flowering(15, 20, 0), flowering(10, 16, 3)) == (14, 17)
-  expect cross_with([15, 16], flowering(15, 20, 0), flowering(10, 16, 2)) is none
+  expect cross_with([15, 16], new_parent(15, 20, 0), new_parent(10, 16, 3)) == (14, 17)
+  expect cross_with([15, 16], new_parent(15, 20, 0), new_parent(10, 16, 2)) is none
 }
 
 test "a reversed cross moves too, while both parents are still in flower" {
-  expect cross_with([15], flowering(10, 16, 9), flowering(15, 16, 9)) == (16, 16)
-  expect cross_with([15], flowering(10, 15, 9), flowering(15, 16, 9)) is none
-  expect cross_with([15], flowering(10, 16, 9), flowering(15, 15, 9)) is none
+  expect cross_with([15], new_parent(10, 16, 9), new_parent(15, 16, 9)) == (16, 16)
+  expect cross_with([15], new_parent(10, 15, 9), new_parent(15, 16, 9)) is none
+  expect cross_with([15], new_parent(10, 16, 9), new_parent(15, 15, 9)) is none
 }
