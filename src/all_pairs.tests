@@ -22,13 +22,13 @@ test "the pages have every pair once, in order" (seed: u64, criterion: Criterion
   expect_plain_ranking(sample, criterion, 1 + Int(page_size))
 }
 
-test "ties everywhere, merits too wide for an entry, and keys too wide for a number" {
+test "the ranking is right with ties everywhere, and with merits or keys that are too wide to pack" {
   sample =
     Sample.of(1, Shape { parents: 65, segments: 9, largest_value: each(0, 1 << 22, 0x7fff_ffff) })
   expect_plain_ranking(sample, each(Criterion.potential, :upside), each(1, 4096))
 }
 
-test "potentials that fit in an entry, with expected values too far apart for a key" {
+test "the ranking is right if potentials fit in an entry, but expected values don't fit in a key" {
   sample = Sample.of(2, Shape { parents: 40 })
   var ranked = Ranking.of(sample.genetics(), :potential)
   expect ranked.format.has_merit

@@ -4,7 +4,7 @@ fn stocks_of(blooms: [Size]) -> List<Stock> {
   blooms.map(count => Stock { pods: count, pollen: count, crosses: count })
 }
 
-test "it hands out each pair that has blooms once, from the highest merit down" (seed: u64) {
+test "a backlog hands out each pair that has blooms once, from the highest merit down" (seed: u64) {
   var rng = random.new(seed)
   stocks = stocks_of([1, 1, 0, 1])
   most = [1, 9, 1000][rng.below(3)]
@@ -28,7 +28,7 @@ test "it hands out each pair that has blooms once, from the highest merit down" 
 }
 
 // If each addition went through the tied pairs, this would take minutes.
-test "pairs are added quickly while very many others tie" {
+test "pairs are added to a backlog quickly while very many others tie" {
   stocks = stocks_of([1, 1])
   pair = Pair { first: 0, second: 1, merit: 7 }
   var backlog = Backlog.of([List.filled(500_000, pair)]), found = List<Pair>()
@@ -45,7 +45,7 @@ test "pairs are added quickly while very many others tie" {
 type Draw = u8 where it < 12
 
 // The work of an addition mustn't grow with the backlog, or this would run out of steps.
-test "it keeps its order through very many additions, however the merits tie" (draw: Draw) {
+test "a backlog keeps its order through very many additions, however the merits tie" (draw: Draw) {
   var rng = random.new(u64(draw))
   stocks = stocks_of([1, 1])
   most = [1, 2, 9, 1_000_000][draw % 4]

@@ -12,7 +12,7 @@ test "a day off is a date, or a weekday's name in any letter case" {
   expect DayOff.read("2027-04-27") is some(:on(date)) and date.day_number() == april(27)
 }
 
-test "nothing else is" {
+test "text that isn't exactly a date or a weekday's name isn't a day off" {
   text = each("", "sun", "sundays", " sunday", "saturday,sunday", "7", "2027-02-30", "2027-4-27")
   expect DayOff.read(text) is none
 }

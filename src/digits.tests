@@ -12,13 +12,13 @@ test "numbers are written as they're printed" (draws: Lanes, places: u8) {
   expect_printed(numbers)
 }
 
-test "numbers on both sides of each power of ten" {
+test "numbers on both sides of each power of ten are written as they're printed" {
   var numbers = [u32(0); lane_count]
   for k in 0..lane_count { numbers[k] = u32(10.pow((k + 1) / 2) - k % 2) }
   expect_printed(numbers)
 }
 
-test "any four digits" {
+test "any four digits are written as they're printed" {
   for number in 0..10_000 {
     expect four_of(u32(number)).le_bytes() == number.zero_pad(4).bytes
   }

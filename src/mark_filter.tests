@@ -1,6 +1,6 @@
 import ./samples { Sample, Shape }
 
-test "it has just the pairs that are marked, in either order" (seed: u64, count: u8) {
+test "a mark filter has just the pairs that are marked, in either order" (seed: u64, count: u8) {
   season = Sample.of(seed, Shape { parents: count % 30, segments: 1, has_roles: true }).season
   filter = MarkFilter.of(season)
   for second in 0..season.parents.size {

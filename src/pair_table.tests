@@ -54,7 +54,7 @@ test "any name is written as spreadsheet.row writes it" (name: Text) {
   )
 }
 
-test "names on both sides of each limit on their size" {
+test "quick rows match plain ones for names on both sides of each limit on their size" {
   sizes = [29, 30, 31, 32, 125, 126, 127, 300]
   expect_plain_rows_for(
     sizes.map(size => "x".repeat(size)),
@@ -62,7 +62,7 @@ test "names on both sides of each limit on their size" {
   )
 }
 
-test "scores around zero, and on both sides of each limit on their size" {
+test "quick rows match plain ones for scores around zero, and around each limit on their size" {
   values = [
     (0, 0),
     (-1, 0),

@@ -50,11 +50,11 @@ test "every pair matches the calculation by hand" (seed: u64, count: u8, segment
   expect_all_pairs_match(random_genomes(seed, count % 70, segments % 20, -(width + 1) / 2, width))
 }
 
-test "bands that are empty, partly filled and full" {
+test "potentials are right for bands that are empty, partly filled and full" {
   expect_all_pairs_match(random_genomes(1, each(0, 1, 2, 31, 32, 33, 64, 65), 9, -50, 100))
 }
 
-test "heights at the edge of each digit" {
+test "potentials are right for heights at the edge of each digit" {
   width = each(255, 256, 65_535, 65_536, 0xff_ffff, 0x100_0000)
   expect_all_pairs_match(random_genomes(2, each(5, 35), 7, i32.min_value(), width))
 }
@@ -80,6 +80,6 @@ test "bits are counted until the ranks fill a byte" {
   expect tile[0][..3] == [0, 34, 2 * (count - 1)]
 }
 
-test "segments that take more than one block" {
+test "potentials are right for segments that take more than one block" {
   expect_all_pairs_match(random_genomes(3, each(3, 33), each(128, 129), -5, each(9, 40)))
 }

@@ -24,7 +24,11 @@ fn read_both_ways(sample: Sample, file: [u8], part_size: Size) -> (Summaries?, S
   (quick, summaries(read_genotypes.read(text, roster, catalog) catch _ { return (quick, none) }))
 }
 
-test "it reads a sound file as the plain reader does" (seed: u64, part_size: u8, style: u8) {
+test "the quick reader reads a sound file as the plain reader does" (
+  seed: u64,
+  part_size: u8,
+  style: u8,
+) {
   sample = Sample.of(seed, samples.any_shape(seed, 8))
   text = sample.genotypes_csv()
   styled = match style % 5 {
@@ -56,7 +60,9 @@ const splinters = [
   "",
 ]
 
-test "it never accepts what the plain reader would refuse or read differently" (seed: u64) {
+test "the quick reader never accepts what the plain one would refuse or read differently" (
+  seed: u64,
+) {
   var rng = random.new(seed)
   sample = Sample.of(seed, Shape { ..samples.any_shape(seed, 3), segments: 1 + rng.below(25) })
   for _ in 0..5 {
@@ -74,7 +80,7 @@ test "it never accepts what the plain reader would refuse or read differently" (
   }
 }
 
-test "it leaves odd rows, and rows that are missing or repeated, to the plain reader" {
+test "the quick reader leaves odd, missing and repeated rows to the plain one" {
   sample = Sample.of(1, Shape { parents: 2 })
   text = sample.genotypes_csv()
   last_row = text.lines()[2]

@@ -153,7 +153,7 @@ test "a line break in any cell of a mark is a mistake, on the line where its row
   expect mistake_in(three_parents, text) == "incompatible.csv, line {3 + rows_above}: {broken_cell}"
 }
 
-test "so is one in a heading, or in a row that goes on to break CSV's rules" {
+test "a line break is a mistake in a heading of incompatible.csv, or in a row that breaks CSV's rules" {
   text = each(
     "\nparent,\"partner\nAda,Bo\"\n",
     "\n\"parent\r\",partner\n",
@@ -164,7 +164,7 @@ test "so is one in a heading, or in a row that goes on to break CSV's rules" {
   expect mistake_in(three_parents, text) == "incompatible.csv, line 2: {broken_cell}"
 }
 
-test "a blank row, or a note in parents.csv, may still have a line break" {
+test "a blank row, or a note in parents.csv, may have a line break" {
   expect mistake_in(two_parents, "parent,partner\n\"\n\",\nAda,Bo\n") == "none"
   expect mistake_in(parent_with("\"my\nnote\"", "\"good,\r\npoor\"")) == "none"
 }
@@ -250,7 +250,7 @@ test "sets_seed is yes or no, in any letter case, and an empty cell is yes" {
   expect read(parent_with("sets_seed", cell), no_marks).0.parents[0].sets_seed == sets_seed
 }
 
-test "any other sets_seed is a mistake" {
+test "a sets_seed that isn't yes or no is a mistake" {
   cell = each("n", "0", "false", "no seed")
   expect mistake_in(parent_with("sets_seed", cell))
     == "parents.csv, line 2: sets_seed is \"{cell}\", but should be yes or no"
@@ -269,7 +269,7 @@ test "one_way rules out just the parent's bearing seed, and no row weakens anoth
   expect (season.has_mark_against(0, 1), season.has_mark_against(1, 0)) == ruled_out
 }
 
-test "one_way is read in a long file too, and a mistake in it has its line" {
+test "one_way is read in a long file, and a mistake in it has its line" {
   text = "one_way,parent,partner\n" + "yes,Ada,Bo\n".repeat(9000)
   (season, _) = read(two_parents, text)
   expect season.one_way.keys() == [(0, 1)] and season.incompatible.is_empty()
@@ -283,7 +283,7 @@ test "pollen_per_bloom is a count, and an empty cell isn't 0" {
     == count
 }
 
-test "any other pollen_per_bloom is a mistake" {
+test "a pollen_per_bloom that isn't a count is a mistake" {
   cell = each("-1", "1.5", "no", "99999999999999999999")
   expect mistake_in(parent_with("pollen_per_bloom", cell))
     == "parents.csv, line 2: pollen_per_bloom is \"{cell}\", but should be a count, of 0 or more"
@@ -342,7 +342,7 @@ test "only a letter or a digit, of any script, sets a heading apart from an opti
   }
 }
 
-test "it's refused with no rows or very many, and beside the right spelling" {
+test "a misspelled column is refused with no rows or very many, and beside the right spelling" {
   text = each(
     "parent,partner,one way\n",
     "\u{feff}one way,parent,partner\n" + "yes,Ada,Bo\n".repeat(9000),
@@ -357,7 +357,7 @@ test "spaces around an optional column's name are fine" {
   expect not read(parent_with(" sets_seed\t", "no"), no_marks).0.parents[0].sets_seed
 }
 
-test "other extra columns are ignored, even if they're nearly the other file's" {
+test "an extra column is ignored unless it's nearly one of its own file's optional ones" {
   column = each("seed set", "set_seed", "sets_seeds", "One Way", "Blooms", "-")
   expect read(parent_with(column, "no"), no_marks).0 == read(parent_with("note", ""), no_marks).0
   expect mistake_in(two_parents, "parent,partner,Sets Seed\nAda,Bo,no\n") == "none"

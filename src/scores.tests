@@ -14,7 +14,7 @@ fn every_seedling(a: Genome, b: Genome) -> List<Int> {
   values
 }
 
-test "a pair worked out by hand" {
+test "a pair's scores are those worked out by hand" {
   a = genome([(4, 1), (0, 0)]).share()
   b = genome([(2, 2), (-1, 3)]).share()
   expect expected(a, b) == 5.50 and spread(a, b) == 2.50 and best(a, b) == 9

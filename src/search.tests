@@ -18,7 +18,7 @@ fn expect_plain_plan(
     == plain.choose(sample.season, ranked, limits)
 }
 
-test "it takes the pairs that a plan takes from the whole ranking" (
+test "the search takes the pairs that a plan takes from the whole ranking" (
   seed: u64,
   criterion: Criterion,
   limit: u8?,
@@ -39,7 +39,9 @@ test "it takes the pairs that a plan takes from the whole ranking" (
 type Draw = u8 where it < 40
 
 // With this many segments, pairs are passed over by the bound on their tails.
-test "it does so in a season that's large enough for bounds and guesses" (draw: Draw) {
+test "the search gives the plain plan in a season that's large enough for bounds and guesses" (
+  draw: Draw,
+) {
   set_time_limit(120s)
   seed = u64(draw)
   var rng = random.new(seed)
@@ -63,27 +65,27 @@ test "it does so in a season that's large enough for bounds and guesses" (draw: 
   }
 }
 
-test "it does so with roles, in a season that takes several shortlists" (draw: Draw) {
+test "the search gives the plain plan with roles, over several shortlists" (draw: Draw) {
   set_time_limit(120s)
   sample = Sample.of(u64(draw), Shape { parents: 200, segments: 20, has_roles: true })
   expect_plain_plan(sample, Criterion.all[draw % 4], none, 1, if draw % 3 == 0 { 5 } else { none })
 }
 
-test "it does so with days off, when some parents flower on no other days" (draw: Draw) {
+test "the search gives the plain plan when some parents flower only on days off" (draw: Draw) {
   set_time_limit(120s)
   var sample = Sample.of(u64(draw), Shape { parents: 200, segments: 20, has_roles: draw % 3 == 0 })
   sample.season.days_off = DaysOff.of(samples.any_days_off(u64(draw)))
   expect_plain_plan(sample, Criterion.all[draw % 4], if draw % 5 == 0 { 30 } else { none }, 1)
 }
 
-test "it does so with more pairs than one stage of the backlog holds" {
+test "the search gives the plain plan with more pairs than one stage of the backlog holds" {
   set_time_limit(120s)
   var sample = Sample.of(4, Shape { parents: 700, segments: 7, largest_value: 10_000 })
   for edit parent in sample.season.parents { parent.blooms *= 40 }
   expect_plain_plan(sample, each(Criterion.potential, :upside), none, 5)
 }
 
-test "many groups, with ties everywhere or hardly anywhere" {
+test "the search gives the plain plan for many groups, with ties everywhere or hardly anywhere" {
   sample = Sample.of(1, Shape { parents: 150, largest_value: each(0, 0x7fff_ffff) })
   expect_plain_plan(sample, each(Criterion.all), none, 1)
 }

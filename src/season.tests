@@ -42,7 +42,7 @@ test "a mark rules out both directions" {
   expect season.status(0, 1) == :incompatible and season.status(1, 0) == :incompatible
 }
 
-test "dates at the ends of the calendar" {
+test "parents at the two ends of the calendar can be crossed" {
   season = season_of(new_parent(-719_528, -719_528, 1 << 56), new_parent(2_932_896, 2_932_896, 0))
   expect season.status(0, 1) == :possible and season.first_cross(0, 1)?.seed == 1
 }
@@ -96,12 +96,12 @@ fn cross_with(dates_off: [Day], seed: Parent, donor: Parent) -> (Day, Day)? {
   season.cross(0, 1).map(cross => (cross.collect_on, cross.pollinate_on))
 }
 
-test "a pollination moves on, but not past the seed parent's last flower" {
+test "days off move a pollination on, but not past the seed parent's last flower" {
   expect cross_with([15, 16], new_parent(15, 17, 0), new_parent(10, 20, 0)) == (17, 17)
   expect cross_with([15, 16], new_parent(15, 16, 0), new_parent(10, 20, 0)) is none
 }
 
-test "a collection moves back, but not before the donor's first flower" {
+test "days off move a collection back, but not before the donor's first flower" {
   expect cross_with([11, 12], new_parent(15, 20, 0), new_parent(10, 12, 9)) == (10, 15)
   expect cross_with([11, 12], new_parent(15, 20, 0), new_parent(11, 12, 9)) is none
 }
@@ -111,7 +111,7 @@ test "pollen that would have been fresh is stored over the days off, if it keeps
   expect cross_with([15, 16], new_parent(15, 20, 0), new_parent(10, 16, 2)) is none
 }
 
-test "a reversed cross moves too, while both parents are still in flower" {
+test "days off move a reversed cross, while both parents are still in flower" {
   expect cross_with([15], new_parent(10, 16, 9), new_parent(15, 16, 9)) == (16, 16)
   expect cross_with([15], new_parent(10, 15, 9), new_parent(15, 16, 9)) is none
   expect cross_with([15], new_parent(10, 16, 9), new_parent(15, 15, 9)) is none

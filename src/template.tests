@@ -41,7 +41,10 @@ test "a row is refused if any one byte is wrong" {
   }
 }
 
-test "it finds the ranks of each segment, whatever the columns' order" (seed: u64, naming: u8) {
+test "a template finds the ranks of each segment, whatever the columns' order" (
+  seed: u64,
+  naming: u8,
+) {
   shape = Shape {
     parents: 2,
     segments: 16 + Int(seed % 130),

@@ -20,7 +20,7 @@ test "pairs and explain don't take --day-off" with scenarios {
   })
 }
 
-test "fresh pollen moves along with its pollination" with scenarios {
+test "fresh pollen moves past a day off along with its pollination" with scenarios {
   expected = """
     1 cross from 1 pair, ranked by potential
 
@@ -112,7 +112,7 @@ test "storage counts days off too, and repeats and dates outside the season do n
   })
 }
 
-test "which parent opens later still goes by parents.csv" with scenarios {
+test "with days off, which parent opens later still goes by parents.csv" with scenarios {
   parents = """
     parent,first_flower,last_flower,blooms,pollen_days
     Star,2027-04-10,2027-04-18,1,10
@@ -140,7 +140,7 @@ test "which parent opens later still goes by parents.csv" with scenarios {
   })
 }
 
-test "a reversed cross moves in the same way" with scenarios {
+test "a reversed cross moves past days off, as the usual direction does" with scenarios {
   parents = """
     parent,first_flower,last_flower,blooms,pollen_days,pollen_per_bloom,sets_seed,seed set
     Star,2027-04-11,2027-04-20,1,10,6,no,good

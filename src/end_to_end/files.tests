@@ -133,7 +133,7 @@ test "a misspelled column of parents.csv is a mistake" with scenarios {
   })
 }
 
-test "so is one of incompatible.csv, whatever the command" with scenarios {
+test "a misspelled column of incompatible.csv is a mistake, whatever the command" with scenarios {
   command = each("pairs .", "plan .", "explain . Star Dawn")
   with_trial(star_and_dawn, "parent,partner,one-way\nStar,Dawn,yes\n", () => {
     expect run_command(command)
