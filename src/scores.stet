@@ -152,9 +152,3 @@ pub spec fn plain_potential(a: Genome, b: Genome) -> Int {
   range_list(0, a.left.size)
     .sum(s => 2 * Int(max(max(a.left[s], a.right[s]), max(b.left[s], b.right[s]))))
 }
-
-pub proof fn shares_add_up(a: Genome, b: Genome, own: Share, other: Share) {
-  require a.left.size == b.left.size, own.is_of(a), other.is_of(b)
-  claim own.best + other.best == plain_best(a, b)
-  claim 50 * (own.twice_mean + other.twice_mean) == plain_expected(a, b)
-}

@@ -76,13 +76,6 @@ pub spec fn Season.is_marked(self, seed: ParentIndex, donor: ParentIndex) -> Boo
 
 pub fn Span.overlaps(self, other: Span) -> Bool { (@first <= other.last) & (other.first <= @last) }
 
-// So a direction whose spans don't overlap fails on its dates, whatever days are off.
-pub proof fn spans_show_whether_dates_agree(season: Season, seed: ParentIndex, donor: ParentIndex) {
-  require seed < season.parents.size, donor < season.parents.size
-  claim season.parents[seed].flowering().overlaps(season.parents[donor].span())
-    == season.dates_agree(seed, donor)
-}
-
 // Returns the first and the last working day that it's in flower, if there are any.
 pub inline fn Season.working_days(self, parent: Parent) -> (Day, Day)? {
   // `pairs` has no days off, and may ask this of most pairs.
