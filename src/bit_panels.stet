@@ -5,8 +5,8 @@
 part proofs/bit_panels
 
 import masks { Lane32 }
-import ./version_ranks { Block, VersionRanks, block_size }
 import ./steps { Couple, Layout, Step }
+import ./version_ranks { Block, VersionRanks, block_size }
 
 pub const panel_size = 32
 

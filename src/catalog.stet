@@ -1,7 +1,7 @@
 // The season's segments, and each one's versions in order of rank.
 import ./effects { Effects, Versions }
-import ./version_ranks { Depth, VersionRanks }
 import ./scores { max_segments }
+import ./version_ranks { Depth, VersionRanks }
 
 pub data Segment { name: Text, versions: Versions }
 

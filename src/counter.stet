@@ -14,9 +14,9 @@ import ./bit_panels {
 }
 import ./catalog { Catalog, values_rise }
 import ./genetics { Genetics, better_versions_give_potential, has_versions }
-import ./version_ranks { VersionRanks }
 import ./season { ParentIndex }
 import ./steps { Couple, Layout, Rise, are_steps_of, unreachable }
+import ./version_ranks { VersionRanks }
 
 // How common a step is comes from this many panels of parents.
 const sample_panels = 4

@@ -4,9 +4,9 @@ part proofs/genetics
 import ./catalog { Catalog }
 import ./heights { Bytes64, Heights, are_ranks_in, genome_in, lane }
 import ./lead { Advantage, Lead }
-import ./version_ranks { VersionRanks }
 import ./scores { Genome, Share, plain_best, plain_expected, plain_potential }
 import ./season { ParentIndex }
+import ./version_ranks { VersionRanks }
 
 // All that the scores need to know about a parent. Of two equal versions, `better` has the first.
 // `genome` has the values of both its versions of each segment, which only the proofs keep.

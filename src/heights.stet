@@ -6,8 +6,8 @@ part proofs/heights
 import masks
 import ./catalog { Catalog, values_rise }
 import ./lead { Advantage, Lead, named_count }
-import ./version_ranks { VersionRanks, has_one_digit }
 import ./scores { Genome, Share, Sum, squared }
+import ./version_ranks { VersionRanks, has_one_digit }
 
 // A byte for each of 64 segments. Spare lanes hold 0.
 pub type Bytes64 = [u8; 64]

@@ -1,9 +1,9 @@
 import random
 import system { FakeDisk }
 import ./effects
-import ./version_ranks { VersionRanks }
 import ./samples { Sample, Shape }
 import ./scores { Share }
+import ./version_ranks { VersionRanks }
 
 with Fs, Disk, FileInfo, FileControl = FakeDisk.new()
 

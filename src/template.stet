@@ -8,8 +8,8 @@ part proofs/template
 import masks
 import ./catalog { Catalog }
 import ./heights { Bytes64, are_ranks_in, lane }
-import ./version_ranks
 import ./read_genotypes { Positions }
+import ./version_ranks
 
 // It stands for any letter. No name has it, since it's a control character.
 const blank: u8 = 0
