@@ -9,7 +9,7 @@ import ./catalog { Catalog }
 import ./genetics { Genotype }
 import ./heights { Heights }
 import ./lines
-import ./read_genotypes { Positions }
+import ./read_genotypes { Positions, are_from }
 import ./read_season { Roster }
 import ./season { ParentIndex }
 import ./template { Reading, Template }
@@ -60,12 +60,6 @@ pub fn read(
   for row in take rows { genotypes.push(try row) }
 
   genotypes
-}
-
-spec fn are_from(catalog: Catalog, rows: [Genotype?]) -> Bool {
-  every row in rows {
-    if row is some(genotype) { genotype.is_from(catalog) }
-  }
 }
 
 fn read_parts(

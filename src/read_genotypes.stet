@@ -23,6 +23,8 @@ pub fn read(text: Str, roster: Roster, catalog: Catalog) -> List<Genotype> {
 
   var rows: List<Genotype?> = List.filled(roster.size(), none)
   while sheet.next() {
+    invariant are_from(catalog, rows)
+
     parent = roster.read(sheet, "parent")
     if rows[parent] is not none {
       fail sheet.mistake("\"{roster.name(parent)}\" is listed twice")
@@ -41,6 +43,12 @@ pub fn read(text: Str, roster: Roster, catalog: Catalog) -> List<Genotype> {
   }
 
   genotypes
+}
+
+pub spec fn are_from(catalog: Catalog, rows: [Genotype?]) -> Bool {
+  every row in rows {
+    if row is some(genotype) { genotype.is_from(catalog) }
+  }
 }
 
 pub fn positions_in(header: Str, catalog: Catalog) -> Positions {
