@@ -206,6 +206,8 @@ inline fn spell_group(sums: PairSums, at: Size, edit spelling: Spelling) {
     (k, numbers) = (row - at, sums.numbers(row))
     if numbers.are_usual() {
       prove twice_mean[k] == numbers.twice_mean and best[k] == numbers.best
+
+      // The prover needn't be told of all four cells, but together they show what a row holds.
       prove spelling.cell(0, row)
         .has(expected[k], bytes_of(halves[k])[..3] + comma_text(is_quoted[k] == 1))
       prove spelling.cell(1, row).joint
@@ -520,6 +522,8 @@ inline fn put_scores(edit out: [u8], start: Size, spelling: Spelling, row: Size)
   out.store_le32(start, spelling.opening[row])
   var at = start + Int(spelling.opening[row] >> 24)
   for score in 0..4 {
+    // The prover can do without this, but it shows that each store overwrites the last one's
+    // excess.
     invariant start <= at <= out.size,
       out[..at] == (old out)[..start] + spelling.row(row).text_before(score)
 
