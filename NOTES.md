@@ -24,6 +24,7 @@ These are the ones that neither SPEC.md nor README.md gives.
 - The usual seed parent is pollinated on its first day. If both parents open on the same day, it's
   the one that's listed first. A reversed cross gets fresh pollen, on the day that the later one
   opens.
+- A cross that's been chosen is never turned round to make room for a later one.
 - Both flowering dates are inclusive. Pollen with a life of 7 days can be used on the 7th day after
   it's collected, and with 0, only on the same day, with the collecting done first.
 - A plan names each parent's five largest complementary segments, and counts the rest.
@@ -32,12 +33,13 @@ These are the ones that neither SPEC.md nor README.md gives.
 ### Days off
 - A day off has no spaces around it. Repeats, and dates outside the season, do no harm.
 - Days off move a reversed cross too. With all seven weekdays off, the plan is empty.
-- The plan doesn't say which pairs the days off cost.
+- Pollen ages on days off as well, and which parent opens later still goes by parents.csv.
 
 ### Names
 - Names are matched exactly, apart from spaces around them. They can't have control characters, and
   a version's can't have a slash.
-- In `pairs`, a ' that's already there never gets another, so `=1` and `'=1` are printed alike.
+- In `pairs`, a formula after a comma or a semicolon in a name gets a ' too, as in `Gold,'@1`. A '
+  that's already there never gets another, so `=1` and `'=1` are printed alike.
 - `pairs` has no byte-order mark, and a name such as 007 is left as it is, though Excel may change
   it.
 
@@ -47,12 +49,15 @@ These are the ones that neither SPEC.md nor README.md gives.
 - Columns and rows may be in any order. No two columns can have the same name, and a message
   numbers them from 1.
 - Blank rows are passed over. A row that holds only a quoted line break is blank, in
-  incompatible.csv too. Any other line break in a cell of that file is reported on the line where
-  its row begins.
-- In parents.csv and incompatible.csv, a heading or a cell of spaces alone counts as empty, with
-  tabs, no-break and zero-width spaces too.
-- A misspelled optional column is a mistake even if the file has no rows, or has the right one too.
-  Only a decimal digit counts as a digit in it, so ² doesn't.
+  incompatible.csv too. Any other line break (LF or CR) in a cell of that file is reported on the
+  line where its row begins.
+- In parents.csv and incompatible.csv, a column with no heading is fine if it's empty throughout.
+  There, a heading or a cell of spaces alone counts as empty, with tabs, no-break and zero-width
+  spaces too. The other two files refuse any column with no heading.
+- A heading that differs from one of its own file's optional columns only in letter case, and in
+  what isn't a letter or digit of any script, is refused with the right spelling, even if the file
+  has no rows, or has the right one too. A digit is a decimal one, so ² isn't.
+- A flowering may run across New Year. The limit of 364 days applies even with 0 blooms.
 - Two opposite one-way marks rule a pair out altogether.
 - Marking a parent incompatible with itself is refused, as a likely slip for another pair.
 - A season's file can't be a link to one outside its folder.
