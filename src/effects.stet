@@ -1,10 +1,10 @@
 // Reads the estimated effects, and gives each version of each segment one value.
 import ./scores { max_segments }
-import ./sheet { Layout, Sheet }
+import ./sheet { FileRules, Sheet }
 
 pub const effects_file = "effects.csv"
 
-const layout = Layout { file: effects_file, required: ["segment", "version"], others: :values }
+const rules = FileRules { file: effects_file, required: ["segment", "version"], others: :values }
 
 const whole_number = "a whole number from -2147483648 to 2147483647"
 
@@ -21,8 +21,8 @@ data Trait { name: Text, position: Size, weight: i32 }
 
 // A version's value is the sum of its effects on the traits, each times that trait's weight.
 pub fn read(text: Str, weights: Weights) -> Effects {
-  var sheet = Sheet.open(layout, text)
-  traits = sheet.other_columns(layout)
+  var sheet = Sheet.open(rules, text)
+  traits = sheet.other_columns(rules)
     .map(((position, name)) => { Trait { name, position, weight: weights.get(name) else 1 } })
 
   if traits.is_empty() {

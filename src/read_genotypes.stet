@@ -3,11 +3,11 @@ import ./catalog { Catalog }
 import ./effects { effects_file }
 import ./genetics { Genotype }
 import ./read_season { Roster }
-import ./sheet { Layout, Mistake, Sheet }
+import ./sheet { FileRules, Mistake, Sheet }
 
 pub const genotypes_file = "genotypes.csv"
 
-const layout = Layout { file: genotypes_file, required: ["parent"], others: :values }
+const rules = FileRules { file: genotypes_file, required: ["parent"], others: :values }
 
 // How many cells a row has, and which of them has the parent's name and each segment's versions.
 pub data Positions { count: Size, parent: Size, segments: List<Size> }
@@ -18,7 +18,7 @@ pub type BadCell = not_two_versions(segment: Size) | unknown_version(segment: Si
 pub fn read(text: Str, roster: Roster, catalog: Catalog) -> List<Genotype> {
   claim if succeeds { result.all(genotype => genotype.is_from(catalog)) }
 
-  var sheet = Sheet.open(layout, text)
+  var sheet = Sheet.open(rules, text)
   positions = positions_of(sheet, catalog)
 
   var rows: List<Genotype?> = List.filled(roster.size(), none)
@@ -52,12 +52,12 @@ pub spec fn are_from(catalog: Catalog, rows: [Genotype?]) -> Bool {
 }
 
 pub fn positions_in(header: Str, catalog: Catalog) -> Positions {
-  positions_of(Sheet.open(layout, header), catalog)
+  positions_of(Sheet.open(rules, header), catalog)
 }
 
 fn positions_of(sheet: Sheet, catalog: Catalog) -> Positions {
   var by_segment: Map<Str, Size?> = Map.of(catalog.segments, segment => (segment.name[..], none))
-  for (position, name) in sheet.other_columns(layout) {
+  for (position, name) in sheet.other_columns(rules) {
     edit found = by_segment.get(name)
       else fail sheet.mistake_in_file("the segment \"{name}\" isn't in {effects_file}")
     found = position

@@ -2,19 +2,19 @@
 import parallel
 import csv/split
 import ./season { Parent, ParentIndex, Season }
-import ./sheet { Layout, Sheet }
+import ./sheet { FileRules, Sheet }
 
 pub const parents_file = "parents.csv"
 pub const incompatible_file = "incompatible.csv"
 
-const parents_layout = Layout {
+const parents_rules = FileRules {
   file: parents_file,
   required: ["parent", "first_flower", "last_flower", "blooms", "pollen_days"],
   optional: ["pollen_per_bloom", "sets_seed"],
   others: :notes,
 }
 
-const incompatible_layout = Layout {
+const incompatible_rules = FileRules {
   file: incompatible_file,
   required: ["parent", "partner"],
   optional: ["one_way"],
@@ -60,7 +60,7 @@ fn read_parents(text: Str) -> (List<Parent>, Roster) {
     every parent in result.0 { parent.last_flower < parent.first_flower + 365 }
   }
 
-  var sheet = Sheet.open(parents_layout, text)
+  var sheet = Sheet.open(parents_rules, text)
   var parents = List<Parent>(), indexes = Map<Text, ParentIndex>()
   while sheet.next() {
     name = sheet.name("parent")
@@ -122,7 +122,7 @@ fn is_whole_header(first_line: Str) -> Bool {
 }
 
 fn read_marks(text: Str, roster: Roster) -> List<Mark> {
-  var sheet = Sheet.open(incompatible_layout, text)
+  var sheet = Sheet.open(incompatible_rules, text)
   var marks = List<Mark>()
   while sheet.next() {
     is_one_way = sheet.yes_or_no_if_given("one_way") else false

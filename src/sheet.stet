@@ -11,7 +11,7 @@ pub fn Mistake.describe(self) -> Text {
 }
 
 // What one of the files has to look like. Its columns may be in any order.
-pub data Layout {
+pub data FileRules {
   file: Text,
   required: List<Text>,
   optional: List<Text> = [],
@@ -36,13 +36,13 @@ data Header { names: List<Text> = [], unnamed: List<Size> = [] }
 
 const line_breaks = ascii_set("\r\n")
 
-// Reads the header, and checks it against the layout.
-pub fn Sheet.open(layout: Layout, text: Str) -> Sheet {
+// Reads the header, and checks it against the rules.
+pub fn Sheet.open(rules: FileRules, text: Str) -> Sheet {
   // Only a quoted cell can have a line break, so a file with no quotes is spared the search.
-  refuses_line_breaks = layout.refuses_line_breaks and text.has('"')
-  var sheet = Sheet { file: layout.file, reader: csv.reader(text, ','), refuses_line_breaks }
-  if sheet.next_filled_row() { sheet.header = Header.of(sheet.cells(), layout.others) }
-  sheet.check_header(layout)
+  refuses_line_breaks = rules.refuses_line_breaks and text.has('"')
+  var sheet = Sheet { file: rules.file, reader: csv.reader(text, ','), refuses_line_breaks }
+  if sheet.next_filled_row() { sheet.header = Header.of(sheet.cells(), rules.others) }
+  sheet.check_header(rules)
   sheet
 }
 
@@ -63,21 +63,21 @@ fn column_name(heading: Str, others: OtherColumns) -> Str {
   if others is :notes and heading.is_blank() { "" } else { heading.trim() }
 }
 
-fn Sheet.check_header(self, layout: Layout) {
+fn Sheet.check_header(self, rules: FileRules) {
   named = @header.names.filter(name => not name.is_empty())
   if Set.of(named).size < named.size { fail @mistake("two columns have the same name") }
-  if layout.required.first_where(column => not named.has(column)) is some(missing) {
+  if rules.required.first_where(column => not named.has(column)) is some(missing) {
     fail @mistake_in_file("the header has no column \"{missing}\"")
   }
 
   // A column that's nearly an optional one would be taken for a note, and its cells ignored.
-  for column in layout.optional {
+  for column in rules.optional {
     if named.first_where(name => is_misspelling(name, column)) is some(name) {
       fail @mistake("the column \"{name}\" should be spelled \"{column}\"")
     }
   }
 
-  if layout.others is :values and @header.unnamed.first() is some(position) {
+  if rules.others is :values and @header.unnamed.first() is some(position) {
     fail @mistake("column {position + 1} has no name")
   }
 }
@@ -92,11 +92,11 @@ fn loose_spelling(name: Str) -> Text {
   unicode.fold_simple(Text.from_chars(kept))
 }
 
-// Returns the position and name of each column that the layout doesn't require.
-pub fn Sheet.other_columns(self, layout: Layout) -> List<(Size, Text)> {
+// Returns the position and name of each column that the rules don't require.
+pub fn Sheet.other_columns(self, rules: FileRules) -> List<(Size, Text)> {
   var columns = List<(Size, Text)>()
   for position, name in @header.names {
-    if not layout.required.has(name) { columns.push((position, name)) }
+    if not rules.required.has(name) { columns.push((position, name)) }
   }
 
   columns
