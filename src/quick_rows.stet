@@ -8,7 +8,6 @@
 // or a negative expected value, since no later score can be negative unless that one is.
 part proofs/quick_rows
 
-import arrays
 import ./columns { points_text }
 import ./digits { Lanes, bytes_of, lane_count, max_number }
 import ./genetics { Genetics, scores_are_in_order }
@@ -123,14 +122,21 @@ const quoted_bit = 1
 const no_blooms_bit = 2
 const expires_bit = 4
 
-const endings_by_bits: [u32; 8] = arrays.map([0, 1, 2, 3, 4, 5, 6, 7], bits => {
-  status = Status.of(Obstacles {
-    pollen_expires: bits & expires_bit != 0,
-    lacks_blooms: bits & no_blooms_bit != 0,
-  })
+const endings_by_bits: [u32; 8] = unrestricted_endings()
 
-  u32(ending_at(status, is_quoted: bits & quoted_bit != 0))
-})
+fn unrestricted_endings() -> [u32; 8] {
+  var endings = [u32(0); 8]
+  for bits, edit ending in endings {
+    status = Status.of(Obstacles {
+      pollen_expires: bits & expires_bit != 0,
+      lacks_blooms: bits & no_blooms_bit != 0,
+    })
+
+    ending = ending_at(status, is_quoted: bits & quoted_bit != 0)
+  }
+
+  endings
+}
 
 // Gives each row the ending for its status. Only dates and blooms can stand in the way of most
 // pairs, so the lanes check just those, and the season is asked about any pair that's restricted.
